@@ -1,20 +1,31 @@
 // Who may do what. Each job has its own list of tokens, and no job includes another.
 import error
+import settings
 import server/auth
 import server/config
 import server/http { SignedIn }
 import server/verbs { NoDatabase }
 
 const checkout_role = 1
+const analyst_role = 2
 
-pub type Credentials { checkouts: config.Tokens }
+pub type Credentials { checkouts: config.Tokens, analysts: config.Tokens }
+
+const shared_token = "has a token that's also in another list"
 
 pub fn Credentials.from_env() -> Credentials {
-  Credentials { checkouts: config.tokens_from_env("CHECKOUT_TOKENS") }
+  checkouts = config.tokens_from_env("CHECKOUT_TOKENS")
+  analysts = config.tokens_from_env("ANALYST_TOKENS")
+  if analysts.overlaps(checkouts) { fail settings.invalid("ANALYST_TOKENS", shared_token) }
+  Credentials { checkouts, analysts }
 }
 
 pub fn Credentials.sign_in(self, request: http.SignInRequest) -> auth.SignIn<Text> {
-  auth.by_proof(auth.verify_token(request.bearer(), @checkouts), checkout_role)
+  if auth.verify_token(request.bearer(), @checkouts) is some(proof) {
+    return auth.by_proof(proof, checkout_role)
+  }
+
+  auth.by_proof(auth.verify_token(request.bearer(), @analysts), analyst_role)
 }
 
 // Submits orders.
@@ -25,5 +36,16 @@ pub Checkout is verbs.Caller<Text> {
   fn admit(take by: SignedIn<Text>, _given: (), edit _tx: NoDatabase) -> Checkout {
     if by.role != checkout_role { fail error.forbidden() }
     Checkout { caller: by }
+  }
+}
+
+// Writes, tries and activates scorecards.
+pub check Analyst { pub readonly caller: SignedIn<Text> }
+
+pub Analyst is verbs.Caller<Text> {
+  checks = ["analyst"]
+  fn admit(take by: SignedIn<Text>, _given: (), edit _tx: NoDatabase) -> Analyst {
+    if by.role != analyst_role { fail error.forbidden() }
+    Analyst { caller: by }
   }
 }

@@ -9,10 +9,12 @@ import server/http
 import server/saved_state
 import ./access
 import ./order_routes
+import ./scorecard_routes
 import ./state { database }
 
 fn add_routes(edit router: http.Router<Text>) {
   order_routes.add_routes(edit router)
+  scorecard_routes.add_routes(edit router)
   router.health("/healthz", () => true)
 }
 
@@ -22,7 +24,7 @@ fn main() {
   host = settings.host("HOST") else "127.0.0.1"
   port = settings.port("PORT") else 8080
   credentials = access.Credentials.from_env()
-  http_config = http.Config { max_body: 65_536 }
+  http_config = http.Config { max_body: 262_144 }
 
   // Check the settings first, since opening the data may upgrade it, and that can't be undone.
   http_config.validate(host)

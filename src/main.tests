@@ -5,9 +5,12 @@ import server/scenarios { Reply, TestClient, anonymous, as_user, kill, start, st
 
 with scenarios
 
-fn with_server(scene: fn()) {
-  scenarios.run(main, settings: ["CHECKOUT_TOKENS=shop:shop-secret-0123456789"], scene)
-}
+const token_settings: List<Text> = [
+  "CHECKOUT_TOKENS=shop:shop-secret-0123456789",
+  "ANALYST_TOKENS=ada:ada-secret-0123456789",
+]
+
+fn with_server(scene: fn()) { scenarios.run(main, settings: token_settings, scene) }
 
 fn client(name: Str) -> TestClient {
   as_user(name).with_header("authorization", "Bearer {name}-secret-0123456789")
@@ -17,6 +20,18 @@ fn submit(id: Str, account: Str = "ann", cents: Int = 500) -> Reply {
   order = json.object().put("id", id).put("account", account).put("amount_cents", cents)
   client("shop").post("/orders", order.finish())
 }
+
+// Saves a scorecard that holds an order at 30 points, and declines it at 70.
+fn add_scorecard(rules: [Str]) -> Reply {
+  start_of_card = `{"name":"card","review_at":30,"decline_at":70,"rules":[`
+  client("ada").post("/scorecards", "{start_of_card}{rules.join(",")}]}")
+}
+
+fn activate(version: Int) -> Reply {
+  client("ada").put("/active-scorecard", json.object().put("version", version).finish())
+}
+
+const busy_account = `{"name":"busy","measure":"orders","scope":"account","within_seconds":3600,"at_least":2,"points":30}`
 
 test "an order that's sent again gets the first answer, even after a crash" {
   with_server(() => {
@@ -61,8 +76,60 @@ test "a malformed order is refused" {
   })
 }
 
-test "a stranger can't submit an order" {
+test "a scorecard is a draft until it's activated" {
   with_server(() => {
-    expect each(anonymous(), client("eve")).post("/orders", "\{}").status() == 401
+    ada = client("ada")
+    expect add_scorecard([busy_account]).int_at("version") == 1
+    expect add_scorecard([]).int_at("version") == 2
+    expect ada.get("/active-scorecard").status() == 404
+    expect activate(3).status() == 404
+    expect activate(1).status() == 200
+
+    kill()
+    start([])
+    expect ada.get("/active-scorecard").json_at("rules.0") == busy_account
+    expect ada.get("/scorecards/1").json_at("is_active") == "true"
+    expect ada.get("/scorecards/2").json_at("is_active") == "false"
+    expect ada.get("/scorecards/3").status() == 404
+  })
+}
+
+test "scorecards are listed in pages, newest first" {
+  with_server(() => {
+    for _ in 0..3 { _ = add_scorecard([]) }
+    first = client("ada").get("/scorecards?limit=2")
+    expect first.int_at("items.size") == 2 and first.int_at("items.0.version") == 3
+    last = client("ada").get("/scorecards?from={first.text_at("next")}")
+    expect last.int_at("items.0.version") == 1 and last.json_at("next") == "null"
+  })
+}
+
+test "a misspelled field in a rule is refused, and not ignored" {
+  with_server(() => {
+    expect add_scorecard([busy_account.replace("within_seconds", "within")]).status() == 400
+  })
+}
+
+// Each route, and who may call it.
+const permissions: List<(Text, Text, List<Text>)> = [
+  ("POST", "/orders", ["shop"]),
+  ("POST", "/scorecards", ["ada"]),
+  ("GET", "/scorecards", ["ada"]),
+  ("GET", "/scorecards/1", ["ada"]),
+  ("PUT", "/active-scorecard", ["ada"]),
+  ("GET", "/active-scorecard", ["ada"]),
+]
+
+test "each route is only for those whose job it is" {
+  with_server(() => {
+    for (method, path, allowed) in permissions {
+      body = if method == "GET" { "" } else { "\{}" }
+      expect anonymous().call(method, path, body).status() == 401
+      expect client("eve").call(method, path, body).status() == 401
+      for name in ["shop", "ada"] {
+        status = client(name).call(method, path, body).status()
+        expect status != 401 and (status == 403) == not allowed.has(name)
+      }
+    }
   })
 }

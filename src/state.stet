@@ -2,6 +2,10 @@
 import server/saved_state { Tx }
 import server/store
 import ./events { Arrival, Event, Order, Position }
+import ./scorecard { Scorecard }
+
+// Scorecards are numbered from 1. To change one, an analyst saves another.
+pub type Version = Int
 
 pub data LogIndexes { order_id: store.Index<Text> }
 
@@ -14,6 +18,8 @@ pub LogIndexes is store.Indexes<Position, Event> {
 
 pub type State {
   pub readonly log: store.Table<Position, Event, store.InMemory, LogIndexes> = store.Table(),
+  pub readonly scorecards: store.Table<Version, Scorecard> = store.Table(),
+  pub readonly active: Version? = none,
 }
 
 pub State is store.Tables { may edit }
@@ -42,11 +48,24 @@ pub fn State.submit(edit self, order: Order, now: Moment) -> Submitted {
   :first(position)
 }
 
+pub fn State.add_scorecard(edit self, card: Scorecard) -> Version {
+  version = @scorecards.size() + 1
+  @scorecards.insert(version, card)
+  version
+}
+
+// Returns false if there's no such version.
+pub fn State.activate(edit self, version: Version) -> Bool {
+  if not @scorecards.has(version) { return false }
+  @active = version
+  true
+}
+
 pub State is saved_state.Stored {
   // This runs after every change. If a rule is broken, nothing is saved.
   fn rules(before: State, after: State, edit tx: Tx) {
     // A new table won't compile until it's listed here.
-    State { log } = after
+    State { log, scorecards, active: _ } = after
 
     only_grows = log.all_changes(before.log, (position, was, _) => {
       was is none and position >= before.log.size()
@@ -54,5 +73,9 @@ pub State is saved_state.Stored {
 
     kept_log = tx.keeps_rule("the past is never rewritten", only_grows)
     proved require kept_log
+
+    cards_are_fixed = scorecards.all_old_rows(before.scorecards, _ => false)
+    kept_cards = tx.keeps_rule("a scorecard is never changed or removed", cards_are_fixed)
+    proved require kept_cards
   }
 }

@@ -1,0 +1,60 @@
+// The routes for analysts. A scorecard is saved as a draft, and affects nobody until it's
+// activated.
+import error
+import format
+import json { Json }
+import server/http { Request, Response }
+import server/verbs { Verbs }
+import ./access { Analyst }
+import ./paging { Page, PageQuery }
+import ./scorecard { Scorecard }
+import ./state { database, State, Version }
+
+pub fn add_routes(edit router: http.Router<Text>) {
+  // allow(mass-assignment): every field of a scorecard is the analyst's to set.
+  router.write("POST /scorecards", add)
+  router.read("GET /scorecards", list)
+  router.read("GET /scorecards/:version", show)
+  router.write("PUT /active-scorecard", activate)
+  router.read("GET /active-scorecard", show_active)
+}
+
+data ScorecardView is Json { version: Version, is_active: Bool, card: format.Flat<Scorecard> }
+
+// Fails with 404 if there's no such version.
+fn view(state: State, version: Version) -> ScorecardView {
+  card = error.found(state.scorecards.get(version))
+  ScorecardView { version, is_active: state.active == version, card: format.Flat(card) }
+}
+
+fn add(analyst: Analyst, request: Request, card: Scorecard) -> Response {
+  database.write(request, analyst.caller, (state, _) => {
+    version = state.add_scorecard(card)
+    http.json_of(201, view(state, version))
+  })
+}
+
+fn list(_: Analyst, request: Request, query: PageQuery) -> Page<ScorecardView> {
+  database.read(request, state => {
+    newest_first = state.scorecards.all().reversed()
+    page = newest_first.page(query.from, query.limit, (version, _) => some(view(state, version)))
+    Page { items: page.items, next: page.next }
+  })
+}
+
+fn show(_: Analyst, request: Request, version: Version) -> ScorecardView {
+  database.read(request, state => view(state, version))
+}
+
+data Choice is Json { version: Version }
+
+fn activate(analyst: Analyst, request: Request, choice: Choice) -> Response {
+  database.write(request, analyst.caller, (state, _) => {
+    if not state.activate(choice.version) { fail error.not_found() }
+    http.json_of(200, view(state, choice.version))
+  })
+}
+
+fn show_active(_: Analyst, request: Request) -> ScorecardView {
+  database.read(request, state => view(state, error.found(state.active)))
+}
