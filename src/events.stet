@@ -1,5 +1,6 @@
 // What the service learns about the shop. Each event is kept in a log, in the order that it came.
 import json { Json }
+import unicode
 
 // An event's place in the log, counting from 0. It settles what came first, whatever the clock
 // says.
@@ -8,8 +9,10 @@ pub type Position = Int
 // The shop's name for an order, an account or a means of payment.
 pub type Id = Text where 1 <= it.size <= 200
 
+// A placeholder such as "-" is refused, since it would link everyone who sent it.
 pub type Address = Text
-  where it.size <= 1_000 and not it.is_blank(), "must have a word in it, and at most 1000 bytes"
+  where it.size <= 1_000 and it.chars.any(c => unicode.is_letter(c) or c.is_digit()),
+    "must have a letter or a digit, and at most 1000 bytes"
 
 pub type Cents = Int where 0 <= it <= 100_000_000_000
 

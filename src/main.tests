@@ -68,6 +68,7 @@ test "a malformed order is refused" {
       `{"id":"o1","account":"ann","amount_cents":-1}`,
       `{"id":"o1","account":"ann","amount_cents":100000000001}`,
       `{"id":"o1","account":"ann","amount_cents":1,"address":" "}`,
+      `{"id":"o1","account":"ann","amount_cents":1,"address":"., -"}`,
       `{"id":"o1","account":"ann","amount_cents":1,"payment_token":""}`,
       `{"id":"o1","account":"ann","amount_cents":1,"received_at":"2020-01-01T00:00:00Z"}`,
     )

@@ -1,0 +1,77 @@
+import ./events { Address, Id }
+import ./scorecard { WindowSeconds }
+
+// Adds an order that arrives this long after the start.
+fn History.buy(
+  edit self,
+  account: Id,
+  at: Duration = 0s,
+  address: Address? = none,
+  token: Id? = none,
+  cents: Cents = 100,
+) {
+  position = @entries.size()
+  order = Order { id: "o{position}", account, amount_cents: cents, address, payment_token: token }
+  @add_order(position, Arrival { order, at: Moment.from_seconds(1_800_000_000) + at })
+}
+
+// What a rule measures for the newest order.
+fn History.value(self, measure: Measure, scope: Scope, within: WindowSeconds? = none) -> Int? {
+  rule = Rule { name: "any", measure, scope, within_seconds: within, at_least: 0, points: 1 }
+  card = Scorecard { name: "card", review_at: 1, decline_at: 2, rules: [rule] }
+  @score_newest(card).rules.first()?.value
+}
+
+test "a window has the newest order, and not one that's exactly as old as the window" {
+  var history = History()
+  history.buy("ann", at: 0s, cents: 1)
+  history.buy("ann", at: 1ms, cents: 20)
+  history.buy("bo", at: 30s, cents: 300)
+  history.buy("ann", at: 60s, cents: 4000)
+  expect history.value(:orders, :account, within: 60) == 2
+  expect history.value(:amount_cents, :account, within: 60) == 4020
+  expect history.value(:amount_cents, :account) == 4021
+  expect history.value(:amount_cents, :order) == 4000
+}
+
+test "a detail counts once, for as long as its latest use is in the window" {
+  var history = History()
+  history.buy("ann", at: 0s, token: "visa")
+  history.buy("ann", at: 0s, token: "amex")
+  history.buy("ann", at: 50s, token: "visa")
+  history.buy("ann", at: 90s, token: "gift")
+  expect history.value(:payment_tokens, :account) == 3
+  expect history.value(:payment_tokens, :account, within: 60) == 2
+}
+
+test "an address is the same however it's typed" {
+  var history = History()
+  history.buy("ann", address: "12 Rue d'Été, Paris")
+  history.buy("bo", address: "1 2 Rue d'Été, Paris")
+  history.buy("cy", address: " 12  RUE D'ÉTÉ\nparis.")
+  expect history.value(:accounts, :address) == 2
+}
+
+test "a missing detail is shared with nobody" {
+  var history = History()
+  history.buy("ann")
+  history.buy("bo")
+  expect history.value(:orders, each(:address, :payment_token)) is none
+  expect history.value(:addresses, each(:order, :account)) == 0
+}
+
+test "an account and a token that are spelled alike are unrelated" {
+  var history = History()
+  history.buy("x")
+  history.buy("ann", token: "x")
+  expect history.value(:orders, :payment_token) == 1
+}
+
+test "windows keep sliding after a clock that ran far ahead is put right" {
+  var history = History()
+  history.buy("ann", at: 24h * 3650)
+  history.buy("ann", at: 0s)
+  expect history.value(:orders, :account, within: 60) == 2
+  history.buy("ann", at: 60s)
+  expect history.value(:orders, :account, within: 60) == 1
+}
