@@ -1,7 +1,7 @@
 // These tests run the real server on a simulated network, disk and clock.
 import json
 import tasks
-import server/scenarios { Reply, TestClient, anonymous, as_user, kill, start, stored_rows }
+import server/scenarios { Reply, TestClient, anonymous, as_user, kill, start, stored_rows, wait }
 
 with scenarios
 
@@ -33,23 +33,73 @@ fn activate(version: Int) -> Reply {
 
 const busy_account = `{"name":"busy","measure":"orders","scope":"account","within_seconds":3600,"at_least":2,"points":30}`
 
-test "an order that's sent again gets the first answer, even after a crash" {
+fn use_rules(rules: [Str]) {
+  expect activate(add_scorecard(rules).int_at("version")).status() == 200
+}
+
+test "orders are accepted until a scorecard is active, and count toward its rules" {
   with_server(() => {
-    first = submit("o1")
+    _ = add_scorecard([busy_account])
+    expect submit("o1").body
+      == `{"id":"o1","scorecard":null,"outcome":"accept","score":0,"rules":[]}`
+
+    _ = activate(1)
+    expect submit("o2").body
+      == `{"id":"o2","scorecard":1,"outcome":"review","score":30,`
+        + `"rules":[{"name":"busy","value":2,"points":30}]}`
+
+    wait(1h)
+    expect submit("o3").text_at("outcome") == "accept"
+  })
+}
+
+test "an order that's sent again gets the first answer and raises no count, even after a crash" {
+  with_server(() => {
+    use_rules([busy_account])
+    _ = submit("o1")
+    first = submit("o2")
     expect first.status() == 201
 
     kill()
     start([])
-    again = submit("o1")
+    use_rules([busy_account.replace("30", "70")])
+    again = submit("o2")
     expect again.status() == 200 and again.body == first.body
+    expect submit("o3").int_at("rules.0.value") == 3
+  })
+}
+
+test "orders that arrive together each count those before them" {
+  with_server(() => {
+    use_rules([busy_account])
+    _ = submit("first")
+    replies = simulate(only: [], () => tasks.map_index(3, i => submit("o{i}")))
+    expect replies.map(reply => reply.int_at("rules.0.value")).sorted() == [2, 3, 4]
+  })
+}
+
+// This runs many times, each with a different crash, power loss or disk fault.
+test "whatever fails, an answer stands, and a retry doesn't count twice" {
+  with_server(() => {
+    use_rules([busy_account])
+    replies = simulate(() => tasks.map_index(3, i => submit("o{i}")))
+    for i, reply in replies {
+      retry = submit("o{i}")
+      expect retry.status() == 200 or retry.status() == 201
+      if reply.end is :status(201) { expect retry.status() == 200 and retry.body == reply.body }
+    }
+
+    expect submit("last").int_at("rules.0.value") == 4
   })
 }
 
 test "a different order can't take an id that's in use" {
   with_server(() => {
+    use_rules([busy_account])
     _ = submit("o1")
     expect submit("o1", cents: 501).status() == 409
     expect submit("o1", account: "bo").text_at("error") == "id_taken"
+    expect submit("o2").int_at("rules.0.value") == 2
   })
 }
 

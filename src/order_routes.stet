@@ -1,24 +1,29 @@
 // The routes for orders.
 import error
+import format
 import json { Json }
 import server/http { Request, Response }
 import server/verbs { Verbs }
 import ./access { Checkout }
 import ./events { Order }
-import ./state { database }
+import ./scorecard { Decision }
+import ./state { database, Version }
 
 pub fn add_routes(edit router: http.Router<Text>) { router.write("POST /orders", submit) }
 
-data Answer is Json { id: Text }
+data Answer { id: Text, scorecard: Version?, decision: format.Flat<Decision> }
+Answer is Json { writes_null = true }
 
 fn submit(checkout: Checkout, request: Request, order: Order) -> Response {
   database.write(request, checkout.caller, (state, tx) => {
-    status: u16 = match state.submit(order, tx.now) {
-      :first(_) => 201
-      :repeat(_) => 200
+    submitted = state.submit(order, tx.now)
+    position = match submitted {
+      :first(at) | :repeat(at) => at
       :id_taken => fail error.conflict("A different order has this id.", code: "id_taken")
     }
 
-    http.json_of(status, Answer { id: order.id })
+    case = state.case_at(position)
+    answer = Answer { id: order.id, scorecard: case.version, decision: format.Flat(case.decision) }
+    http.json_of(if submitted is :first(_) { 201 } else { 200 }, answer)
   })
 }

@@ -49,6 +49,9 @@ pub type Threshold = Int where it >= 1
 pub data Scorecard is Json { name: Name, review_at: Threshold, decline_at: Threshold, rules: Rules }
   where review_at <= decline_at, "review_at can't be above decline_at"
 
+// What's used until a scorecard is activated. It has no rules, so it accepts every order.
+pub const blank = Scorecard { name: "blank", review_at: 1, decline_at: 1, rules: [] }
+
 pub type Outcome = accept | review | decline
 
 // A rule that an order met, and the value that met it.

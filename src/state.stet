@@ -2,7 +2,8 @@
 import server/saved_state { Tx }
 import server/store
 import ./events { Arrival, Event, Order, Position }
-import ./scorecard { Scorecard }
+import ./history { History }
+import ./scorecard { Decision, Scorecard }
 
 // Scorecards are numbered from 1. To change one, an analyst saves another.
 pub type Version = Int
@@ -16,8 +17,13 @@ pub LogIndexes is store.Indexes<Position, Event> {
   }
 }
 
+// What became of an order. `version` is none if no scorecard was active.
+pub data Case { version: Version?, decision: Decision }
+
 pub type State {
   pub readonly log: store.Table<Position, Event, store.InMemory, LogIndexes> = store.Table(),
+  pub readonly cases: store.Table<Position, Case> = store.Table(),
+  history: History = History(),
   pub readonly scorecards: store.Table<Version, Scorecard> = store.Table(),
   pub readonly active: Version? = none,
 }
@@ -44,8 +50,21 @@ pub fn State.submit(edit self, order: Order, now: Moment) -> Submitted {
   }
 
   position = @log.size()
-  @log.insert(position, :ordered(Arrival { order, at: now }))
+  arrival = Arrival { order, at: now }
+  @log.insert(position, :ordered(arrival))
+  @history.add_order(position, arrival)
+  decision = @history.score_newest(@active_scorecard())
+  @cases.insert(position, Case { version: @active, decision })
   :first(position)
+}
+
+pub fn State.case_at(self, position: Position) -> Case {
+  @cases.get(position) else panic("every order has a case")
+}
+
+fn State.active_scorecard(self) -> Scorecard {
+  version = @active else return scorecard.blank
+  @scorecards.get(version) else panic("a scorecard is never removed")
 }
 
 pub fn State.add_scorecard(edit self, card: Scorecard) -> Version {
@@ -65,7 +84,7 @@ pub State is saved_state.Stored {
   // This runs after every change. If a rule is broken, nothing is saved.
   fn rules(before: State, after: State, edit tx: Tx) {
     // A new table won't compile until it's listed here.
-    State { log, scorecards, active: _ } = after
+    State { log, cases, history: _, scorecards, active: _ } = after
 
     only_grows = log.all_changes(before.log, (position, was, _) => {
       was is none and position >= before.log.size()
@@ -73,6 +92,10 @@ pub State is saved_state.Stored {
 
     kept_log = tx.keeps_rule("the past is never rewritten", only_grows)
     proved require kept_log
+
+    decisions_stand = cases.all_old_rows(before.cases, _ => false)
+    kept_decisions = tx.keeps_rule("a decision is never changed or removed", decisions_stand)
+    proved require kept_decisions
 
     cards_are_fixed = scorecards.all_old_rows(before.scorecards, _ => false)
     kept_cards = tx.keeps_rule("a scorecard is never changed or removed", cards_are_fixed)

@@ -1,8 +1,6 @@
 // The routes never break `State.rules`, so these tests break each rule on purpose.
 import ./events { Id }
 
-const blank_card = Scorecard { name: "blank", review_at: 1, decline_at: 2, rules: [] }
-
 fn order(id: Id) -> Order { Order { id, account: "ann", amount_cents: 500 } }
 
 fn arrival_of(id: Id) -> Event { :ordered(Arrival { order: order(id), at: Moment.epoch() }) }
@@ -11,7 +9,7 @@ fn arrival_of(id: Id) -> Event { :ordered(Arrival { order: order(id), at: Moment
 fn is_allowed(make_edit: fn(edit State)) -> Bool {
   var before = State {}
   _ = before.submit(order("o1"), Moment.epoch())
-  _ = before.add_scorecard(blank_card)
+  _ = before.add_scorecard(scorecard.blank)
   var after = copy before, tx = saved_state.fake_tx("", Moment.epoch())
   make_edit(edit after)
   saved_state.run_rules(before, after, edit tx)
@@ -26,7 +24,15 @@ test "the past is never rewritten" {
 }
 
 test "a scorecard is never changed or removed" {
-  expect is_allowed(state => _ = state.add_scorecard(blank_card))
+  expect is_allowed(state => _ = state.add_scorecard(scorecard.blank))
   expect not is_allowed(state => state.scorecards.remove(1))
-  expect not is_allowed(state => state.scorecards.put(1, Scorecard { ..blank_card, decline_at: 3 }))
+  expect not is_allowed(state => state.scorecards.put(1, Scorecard {
+    ..scorecard.blank,
+    decline_at: 3,
+  }))
+}
+
+test "a decision is never changed or removed" {
+  expect not is_allowed(state => state.cases.remove(0))
+  expect not is_allowed(state => _ = state.cases.update(0, case => { case.version = 1 }))
 }
