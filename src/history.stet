@@ -5,7 +5,7 @@ import server/store
 import ./events { Arrival, Cents, Order, Position }
 import ./scorecard { Decision, Measure, Rule, Scope, Scorecard }
 
-// A number that stands for one account, address or payment token.
+// A number that stands for one account, address, payment token or group.
 type Subject = Int
 
 // The code is saved in keys, so it must never change.
@@ -15,22 +15,21 @@ table Kind      | code: u8 {
   payment_token | 3
 }
 
-data Entry {
-  elapsed_ms: Int,  // History's own time when the order came.
-  cents: Cents,
-  account: Subject,
-  address: Subject?,
-  payment_token: Subject?,
+data Details { account: Subject, address: Subject? = none, payment_token: Subject? = none }
+
+fn Details.list(self) -> List<(Kind, Subject)> {
+  var all: List<(Kind, Subject)> = [(:account, @account)]
+  if @address is some(address) { all.push((:address, address)) }
+  if @payment_token is some(token) { all.push((:payment_token, token)) }
+  all
 }
 
-fn Entry.details(self) -> List<(Kind, Subject)> {
-  var details: List<(Kind, Subject)> = [(:account, @account)]
-  if @address is some(address) { details.push((:address, address)) }
-  if @payment_token is some(token) { details.push((:payment_token, token)) }
-  details
-}
+// An order. `elapsed_ms` is History's own time when it came.
+data Entry { elapsed_ms: Int, cents: Cents, details: Details, group: Subject }
 
-fn Entry.subjects(self) -> List<Subject> { @details().map(((_, subject)) => subject) }
+fn Entry.subjects(self) -> List<Subject> {
+  @details.list().map(((_, subject)) => subject) + [@group]
+}
 
 data EntryIndexes { time: store.Index<Int>, subject: store.Index<(Subject, Position)> }
 
@@ -40,6 +39,8 @@ EntryIndexes is store.Indexes<Position, Entry> {
     for subject in entry.subjects() { @subject.add((subject, position)) }
   }
 }
+
+type Orders = store.Iter<Position, Entry, store.InMemory, store.ByIndex<(Subject, Position)>>
 
 // The latest order in which a subject was seen with some detail, such as an account with a token.
 // Counting the recent sightings counts each such detail once.
@@ -75,22 +76,19 @@ pub fn History.add_order(edit self, position: Position, arrival: Arrival) {
   @last_arrival = arrival.at
 
   order = arrival.order
-  var entry = Entry {
-    elapsed_ms: @elapsed_ms,
-    cents: order.amount_cents,
-    account: @subject_for(:account, order.account),
-    address: none,
-    payment_token: none,
+  var details = Details { account: @subject_for(:account, order.account) }
+  if order.address is some(address) {
+    details.address = @subject_for(:address, address_key(address))
   }
 
-  if order.address is some(address) { entry.address = @subject_for(:address, address_key(address)) }
   if order.payment_token is some(token) {
-    entry.payment_token = @subject_for(:payment_token, token)
+    details.payment_token = @subject_for(:payment_token, token)
   }
 
-  details = entry.details()
+  group = @link(details)
+  entry = Entry { elapsed_ms: @elapsed_ms, cents: order.amount_cents, details, group }
   for subject in entry.subjects() {
-    for (kind, detail) in details {
+    for (kind, detail) in details.list() {
       @sightings.put((subject, detail), Sighting { kind, latest: position })
     }
   }
@@ -98,16 +96,55 @@ pub fn History.add_order(edit self, position: Position, arrival: Arrival) {
   @entries.insert(position, entry)
 }
 
+fn History.new_subject(edit self) -> Subject {
+  @last_subject += 1
+  @last_subject
+}
+
 fn History.subject_for(edit self, kind: Kind, name: Str) -> Subject {
   if @subjects.get((kind.code, name)) is some(known) { return known }
-  @last_subject += 1
-  @subjects.insert((kind.code, name), @last_subject)
-  @last_subject
+  subject = @new_subject()
+  @subjects.insert((kind.code, name), subject)
+  subject
 }
 
 // Two addresses are the same if they differ only in case, spacing, commas and full stops.
 fn address_key(address: Str) -> Text {
   unicode.words(unicode.name_key(address).replace(",", " ").replace(".", " ")).join(" ")
+}
+
+// Joins the groups that these details belong to, and returns the group that results.
+fn History.link(edit self, details: Details) -> Subject {
+  groups = Set.of(details.list().filter_map(((_, detail)) => @group_of(detail))).keys()
+
+  // The largest stays where it is, so an order only moves when its group at least doubles.
+  largest = groups.max_by(group => @orders_of(group).count()) else return @new_subject()
+  for group in groups {
+    if group != largest { @move_group(group, largest) }
+  }
+
+  largest
+}
+
+// Returns none for a detail that no order has had yet.
+fn History.group_of(self, detail: Subject) -> Subject? {
+  @orders_of(detail).limit(1).values().first()?.group
+}
+
+fn History.move_group(edit self, source: Subject, target: Subject) {
+  for position in @orders_of(source).keys() {
+    _ = @entries.update(position, entry => { entry.group = target })
+  }
+
+  // A detail is in just one group, so the target has none of these.
+  for (key, sighting) in @sightings.all().under(source).to_list() {
+    @sightings.remove(key)
+    @sightings.insert((target, key.1), sighting)
+  }
+}
+
+fn History.orders_of(self, subject: Subject) -> Orders {
+  @entries.all_by(it => it.subject).under(subject)
 }
 
 // Scores the order that was added last. Each count includes that order.
@@ -119,9 +156,10 @@ pub fn History.score_newest(self, card: Scorecard) -> Decision {
 fn History.measure(self, rule: Rule, newest: Entry) -> Int? {
   subject = match rule.scope {
     :order => return newest.measure_alone(rule.measure)
-    :account => newest.account
-    :address => try newest.address
-    :payment_token => try newest.payment_token
+    :account => newest.details.account
+    :address => try newest.details.address
+    :payment_token => try newest.details.payment_token
+    :group => newest.group
   }
 
   @measure_since(rule.measure, subject, @window_start(rule))
@@ -131,8 +169,8 @@ fn Entry.measure_alone(self, measure: Measure) -> Int {
   match measure {
     :orders | :accounts => 1
     :amount_cents => @cents
-    :addresses => if @address is none { 0 } else { 1 }
-    :payment_tokens => if @payment_token is none { 0 } else { 1 }
+    :addresses => if @details.address is none { 0 } else { 1 }
+    :payment_tokens => if @details.payment_token is none { 0 } else { 1 }
   }
 }
 
@@ -146,7 +184,7 @@ fn History.window_start(self, rule: Rule) -> Position {
 }
 
 fn History.measure_since(self, measure: Measure, subject: Subject, start: Position) -> Int {
-  orders = @entries.all_by(it => it.subject).under(subject).from((subject, start))
+  orders = @orders_of(subject).from((subject, start))
   match measure {
     :orders => orders.count()
     :amount_cents => orders.map(row => row.value().cents).sum()

@@ -75,3 +75,34 @@ test "windows keep sliding after a clock that ran far ahead is put right" {
   history.buy("ann", at: 60s)
   expect history.value(:orders, :account, within: 60) == 1
 }
+
+test "accounts are linked through any number of shared details" {
+  var history = History()
+  history.buy("ann", address: "1 High St", token: "visa")
+  history.buy("bo", address: "2 Low Rd", token: "visa")
+  history.buy("stranger", address: "3 Far Way", token: "amex")
+  history.buy("cy", address: "2 Low Rd")
+  expect history.value(:accounts, :group) == 3
+  expect history.value(:addresses, :group) == 2
+  expect history.value(:accounts, :address) == 2
+}
+
+test "one order can join three groups, whose earlier orders keep their times" {
+  var history = History()
+  history.buy("ann", at: 0s, cents: 1)
+  history.buy("bo", at: 0s, address: "2 Low Rd", cents: 20)
+  history.buy("bo", at: 10s, token: "amex", cents: 300)
+  history.buy("cy", at: 20s, token: "visa", cents: 4000)
+  history.buy("ann", at: 65s, address: "2 Low Rd", token: "visa", cents: 50_000)
+  expect history.value(:amount_cents, :group) == 54_321
+  expect history.value(:amount_cents, :group, within: 60) == 54_300
+  expect history.value(:payment_tokens, :group, within: 50) == 1
+  expect history.value(:accounts, :group) == 3
+}
+
+test "accounts with no address or token aren't linked" {
+  var history = History()
+  history.buy("ann")
+  history.buy("bo")
+  expect history.value(:accounts, :group) == 1
+}

@@ -2,8 +2,9 @@
 import json { Json }
 import server/store
 
-// Which orders a rule looks at: the one being scored, or all that share something with it.
-pub type Scope = order | account | address | payment_token
+// Which orders a rule looks at: the one being scored, or all that share something with it. A
+// group is all the accounts that are linked by shared addresses and tokens, in any number of steps.
+pub type Scope = order | account | address | payment_token | group
 
 // What a rule counts in those orders. Accounts, addresses and tokens count once each.
 pub type Measure = orders | amount_cents | accounts | addresses | payment_tokens
