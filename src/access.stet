@@ -8,16 +8,22 @@ import server/verbs { NoDatabase }
 
 const checkout_role = 1
 const analyst_role = 2
+const reviewer_role = 3
 
-pub type Credentials { checkouts: config.Tokens, analysts: config.Tokens }
+pub type Credentials { checkouts: config.Tokens, analysts: config.Tokens, reviewers: config.Tokens }
 
 const shared_token = "has a token that's also in another list"
 
 pub fn Credentials.from_env() -> Credentials {
   checkouts = config.tokens_from_env("CHECKOUT_TOKENS")
   analysts = config.tokens_from_env("ANALYST_TOKENS")
+  reviewers = config.tokens_from_env("REVIEWER_TOKENS")
   if analysts.overlaps(checkouts) { fail settings.invalid("ANALYST_TOKENS", shared_token) }
-  Credentials { checkouts, analysts }
+  if reviewers.overlaps(checkouts) or reviewers.overlaps(analysts) {
+    fail settings.invalid("REVIEWER_TOKENS", shared_token)
+  }
+
+  Credentials { checkouts, analysts, reviewers }
 }
 
 pub fn Credentials.sign_in(self, request: http.SignInRequest) -> auth.SignIn<Text> {
@@ -25,7 +31,11 @@ pub fn Credentials.sign_in(self, request: http.SignInRequest) -> auth.SignIn<Tex
     return auth.by_proof(proof, checkout_role)
   }
 
-  auth.by_proof(auth.verify_token(request.bearer(), @analysts), analyst_role)
+  if auth.verify_token(request.bearer(), @analysts) is some(proof) {
+    return auth.by_proof(proof, analyst_role)
+  }
+
+  auth.by_proof(auth.verify_token(request.bearer(), @reviewers), reviewer_role)
 }
 
 // Submits orders.
@@ -47,5 +57,16 @@ pub Analyst is verbs.Caller<Text> {
   fn admit(take by: SignedIn<Text>, _given: (), edit _tx: NoDatabase) -> Analyst {
     if by.role != analyst_role { fail error.forbidden() }
     Analyst { caller: by }
+  }
+}
+
+// Labels orders.
+pub check Reviewer { pub readonly caller: SignedIn<Text> }
+
+pub Reviewer is verbs.Caller<Text> {
+  checks = ["reviewer"]
+  fn admit(take by: SignedIn<Text>, _given: (), edit _tx: NoDatabase) -> Reviewer {
+    if by.role != reviewer_role { fail error.forbidden() }
+    Reviewer { caller: by }
   }
 }

@@ -6,8 +6,18 @@ import unicode
 // says.
 pub type Position = Int
 
-// The shop's name for an order, an account or a means of payment.
+// The shop's name for an account or a means of payment.
 pub type Id = Text where 1 <= it.size <= 200
+
+// An order's id also has to work in a URL's path, or the order could never be labeled.
+pub type OrderId = Text
+  where 1 <= it.size <= 200 and fits_in_path(it),
+    "must have 1 to 200 bytes, with no control character, and no part that's only dots"
+
+fn fits_in_path(id: Str) -> Bool {
+  id.bytes.all(byte => byte >= ' ' and byte != 127)
+    and id.split_in(ascii_set(`/\;`)).all(part => part != "." and part != "..")
+}
 
 // A placeholder such as "-" is refused, since it would link everyone who sent it.
 pub type Address = Text
@@ -18,7 +28,7 @@ pub type Cents = Int where 0 <= it <= 100_000_000_000
 
 // An order as the checkout sends it. A download has no address, and an invoice has no token.
 pub data Order is Json {
-  id: Id,
+  id: OrderId,
   account: Id,
   amount_cents: Cents,
   address: Address? = none,
@@ -27,4 +37,9 @@ pub data Order is Json {
 
 pub data Arrival { order: Order, at: Moment }
 
-pub type Event = ordered(Arrival)
+pub type Verdict = honest | fraudulent
+
+// What a reviewer found out about an order. A later label replaces it.
+pub data Label is Json { verdict: Verdict, reviewer: Text, at: Moment }
+
+pub type Event = ordered(Arrival) | labeled(order: Position, label: Label)

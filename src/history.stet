@@ -2,7 +2,7 @@
 // attack can put a great many orders on one account, and each of them still has to be scored fast.
 import unicode
 import server/store
-import ./events { Arrival, Cents, Order, Position }
+import ./events { Arrival, Cents, Event, Position, Verdict }
 import ./scorecard { Decision, Measure, Rule, Scope, Scorecard }
 
 // A number that stands for one account, address, payment token or group.
@@ -25,18 +25,31 @@ fn Details.list(self) -> List<(Kind, Subject)> {
 }
 
 // An order. `elapsed_ms` is History's own time when it came.
-data Entry { elapsed_ms: Int, cents: Cents, details: Details, group: Subject }
+data Entry {
+  elapsed_ms: Int,
+  cents: Cents,
+  details: Details,
+  group: Subject,
+  verdict: Verdict? = none,
+}
 
 fn Entry.subjects(self) -> List<Subject> {
   @details.list().map(((_, subject)) => subject) + [@group]
 }
 
-data EntryIndexes { time: store.Index<Int>, subject: store.Index<(Subject, Position)> }
+data EntryIndexes {
+  time: store.Index<Int>,
+  subject: store.Index<(Subject, Position)>,
+  verdict: store.Index<(Subject, Text, Position)>,
+}
 
 EntryIndexes is store.Indexes<Position, Entry> {
   fn add_keys(edit self, position: Position, entry: Entry) {
     @time.add(entry.elapsed_ms)
-    for subject in entry.subjects() { @subject.add((subject, position)) }
+    for subject in entry.subjects() {
+      @subject.add((subject, position))
+      if entry.verdict is some(verdict) { @verdict.add((subject, verdict.name, position)) }
+    }
   }
 }
 
@@ -70,8 +83,18 @@ pub History is store.Tables { may edit }
 
 pub fn History.new() -> History { History {} }
 
-// Adds the next order of the log.
-pub fn History.add_order(edit self, position: Position, arrival: Arrival) {
+// Adds the next event of the log.
+pub fn History.learn(edit self, position: Position, event: Event) {
+  match event {
+    :ordered(arrival) => @add_order(position, arrival)
+    :labeled(order, label) => {
+      is_known = @entries.update(order, entry => { entry.verdict = label.verdict })
+      if not is_known { panic("a label comes after its order") }
+    }
+  }
+}
+
+fn History.add_order(edit self, position: Position, arrival: Arrival) {
   @elapsed_ms += max((arrival.at - @last_arrival).ms(), 0)
   @last_arrival = arrival.at
 
@@ -171,6 +194,7 @@ fn Entry.measure_alone(self, measure: Measure) -> Int {
     :amount_cents => @cents
     :addresses => if @details.address is none { 0 } else { 1 }
     :payment_tokens => if @details.payment_token is none { 0 } else { 1 }
+    :honest_orders | :fraudulent_orders => 0  // It's scored before anyone can label it.
   }
 }
 
@@ -191,10 +215,17 @@ fn History.measure_since(self, measure: Measure, subject: Subject, start: Positi
     :accounts => @count_details(:account, subject, start)
     :addresses => @count_details(:address, subject, start)
     :payment_tokens => @count_details(:payment_token, subject, start)
+    :honest_orders => @count_labeled(:honest, subject, start)
+    :fraudulent_orders => @count_labeled(:fraudulent, subject, start)
   }
 }
 
 fn History.count_details(self, kind: Kind, subject: Subject, start: Position) -> Int {
   of_kind = @sightings.all_by(it => it.recency).under((subject, kind.code))
   of_kind.from((subject, kind.code, start)).count()
+}
+
+fn History.count_labeled(self, verdict: Verdict, subject: Subject, start: Position) -> Int {
+  labeled = @entries.all_by(it => it.verdict).under((subject, verdict.name))
+  labeled.from((subject, verdict.name, start)).count()
 }

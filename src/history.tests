@@ -1,4 +1,4 @@
-import ./events { Address, Id }
+import ./events { Address, Id, Label, Order }
 import ./scorecard { WindowSeconds }
 
 // Adds an order that arrives this long after the start.
@@ -13,6 +13,10 @@ fn History.buy(
   position = @entries.size()
   order = Order { id: "o{position}", account, amount_cents: cents, address, payment_token: token }
   @add_order(position, Arrival { order, at: Moment.from_seconds(1_800_000_000) + at })
+}
+
+fn History.label(edit self, order: Position, verdict: Verdict) {
+  @learn(@entries.size(), :labeled(order, Label { verdict, reviewer: "rex", at: @last_arrival }))
 }
 
 // What a rule measures for the newest order.
@@ -105,4 +109,28 @@ test "accounts with no address or token aren't linked" {
   history.buy("ann")
   history.buy("bo")
   expect history.value(:accounts, :group) == 1
+}
+
+test "an order counts under its latest label, which follows it into a larger group" {
+  var history = History()
+  history.buy("ann", token: "visa")
+  history.buy("bo")
+  history.buy("bo")
+  history.label(0, :honest)
+  history.label(0, :fraudulent)
+  history.label(1, :honest)
+  history.buy("bo", token: "visa")
+  expect history.value(:fraudulent_orders, :group) == 1
+  expect history.value(:honest_orders, :group) == 1
+  expect history.value(:fraudulent_orders, :account) == 0
+}
+
+test "a window goes by when an order came, and not by when it was labeled" {
+  var history = History()
+  history.buy("ann", at: 0s)
+  history.buy("ann", at: 100s)
+  history.label(0, :fraudulent)
+  history.buy("ann", at: 101s)
+  expect history.value(:fraudulent_orders, :account, within: 60) == 0
+  expect history.value(:fraudulent_orders, :account, within: 102) == 1
 }

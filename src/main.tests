@@ -8,6 +8,7 @@ with scenarios
 const token_settings: List<Text> = [
   "CHECKOUT_TOKENS=shop:shop-secret-0123456789",
   "ANALYST_TOKENS=ada:ada-secret-0123456789",
+  "REVIEWER_TOKENS=rex:rex-secret-0123456789,rae:rae-secret-0123456789",
 ]
 
 fn with_server(scene: fn()) { scenarios.run(main, settings: token_settings, scene) }
@@ -161,9 +162,71 @@ test "a misspelled field in a rule is refused, and not ignored" {
   })
 }
 
+fn label(id: Str, verdict: Str, reviewer: Str = "rex") -> Reply {
+  body = json.object().put("verdict", verdict).finish()
+  client(reviewer).put("/orders/{id.percent_encode()}/label", body)
+}
+
+const known_fraud =
+  `{"name":"fraud","measure":"fraudulent_orders","scope":"group","at_least":1,"points":70}`
+
+test "a label counts against later orders, until it's corrected" {
+  with_server(() => {
+    use_rules([known_fraud])
+    first = submit("o1")
+    expect label("o1", "fraudulent").text_at("reviewer") == "rex"
+    expect label("o1", "fraudulent", "rae").text_at("reviewer") == "rex"
+    expect submit("o1").body == first.body
+
+    kill()
+    start([])
+    second = submit("o2")
+    expect second.text_at("outcome") == "decline" and second.int_at("rules.0.value") == 1
+    expect label("o1", "honest", "rae").text_at("reviewer") == "rae"
+    expect submit("o3").text_at("outcome") == "accept"
+  })
+}
+
+test "a label needs an order and a verdict" {
+  with_server(() => {
+    expect label("o1", "honest").status() == 404
+    _ = submit("o1")
+    expect label("o1", "unsure").status() == 400
+  })
+}
+
+test "an order whose id needs escaping can be labeled" {
+  with_server(() => {
+    for id in [
+      "2027/#1?",
+      "é +%",
+      `a\b`,
+      "/",
+      "a//b",
+      "...",
+      "%2e%2e",
+      "%00",
+      " ",
+      "a;b",
+      "\u{85}",
+    ] {
+      expect submit(id).status() == 201 and label(id, "honest").status() == 200
+    }
+  })
+}
+
+test "an id that no path could name is refused" {
+  with_server(() => {
+    for id in ["..", ".", "a/../b", `a\.`, "..;a", "a\nb", "a\u{0}"] {
+      expect submit(id).status() == 400
+    }
+  })
+}
+
 // Each route, and who may call it.
 const permissions: List<(Text, Text, List<Text>)> = [
   ("POST", "/orders", ["shop"]),
+  ("PUT", "/orders/o1/label", ["rex"]),
   ("POST", "/scorecards", ["ada"]),
   ("GET", "/scorecards", ["ada"]),
   ("GET", "/scorecards/1", ["ada"]),
@@ -177,7 +240,7 @@ test "each route is only for those whose job it is" {
       body = if method == "GET" { "" } else { "\{}" }
       expect anonymous().call(method, path, body).status() == 401
       expect client("eve").call(method, path, body).status() == 401
-      for name in ["shop", "ada"] {
+      for name in ["shop", "ada", "rex"] {
         status = client(name).call(method, path, body).status()
         expect status != 401 and (status == 403) == not allowed.has(name)
       }

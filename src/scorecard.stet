@@ -7,7 +7,14 @@ import server/store
 pub type Scope = order | account | address | payment_token | group
 
 // What a rule counts in those orders. Accounts, addresses and tokens count once each.
-pub type Measure = orders | amount_cents | accounts | addresses | payment_tokens
+pub type Measure =
+  | orders
+  | amount_cents
+  | accounts
+  | addresses
+  | payment_tokens
+  | honest_orders
+  | fraudulent_orders
 
 pub type Name = Text
   where it.size <= 200 and not it.is_blank(), "must have a word in it, and at most 200 bytes"

@@ -1,7 +1,7 @@
 // The stored data, the changes that can be made to it, and the rules that every change follows.
 import server/saved_state { Tx }
 import server/store
-import ./events { Arrival, Event, Order, Position }
+import ./events { Arrival, Event, Label, Order, Position }
 import ./history { History }
 import ./scorecard { Decision, Scorecard }
 
@@ -12,13 +12,12 @@ pub data LogIndexes { order_id: store.Index<Text> }
 
 pub LogIndexes is store.Indexes<Position, Event> {
   fn add_keys(edit self, _position: Position, event: Event) {
-    :ordered(arrival) = event
-    @order_id.add_unique(arrival.order.id)
+    if event is :ordered(arrival) { @order_id.add_unique(arrival.order.id) }
   }
 }
 
 // What became of an order. `version` is none if no scorecard was active.
-pub data Case { version: Version?, decision: Decision }
+pub data Case { version: Version?, decision: Decision, label: Label? = none }
 
 pub type State {
   pub readonly log: store.Table<Position, Event, store.InMemory, LogIndexes> = store.Table(),
@@ -34,7 +33,7 @@ pub const database = saved_state.Database<State>.new()
 
 pub fn State.find_order(self, id: Str) -> (Position, Arrival)? {
   (position, event) = try @log.find(it => it.order_id, id)
-  :ordered(arrival) = event
+  :ordered(arrival) = event else panic("only orders have ids")
   (position, arrival)
 }
 
@@ -49,13 +48,27 @@ pub fn State.submit(edit self, order: Order, now: Moment) -> Submitted {
     return if earlier.order == order { :repeat(position) } else { :id_taken }
   }
 
-  position = @log.size()
-  arrival = Arrival { order, at: now }
-  @log.insert(position, :ordered(arrival))
-  @history.add_order(position, arrival)
+  position = @record(:ordered(Arrival { order, at: now }))
   decision = @history.score_newest(@active_scorecard())
   @cases.insert(position, Case { version: @active, decision })
   :first(position)
+}
+
+// Labels the order at this position, unless it has that verdict already.
+pub fn State.label(edit self, position: Position, label: Label) {
+  var case = @case_at(position)
+  if case.label?.verdict == label.verdict { return }
+  _ = @record(:labeled(position, label))
+  case.label = label
+  @cases.put(position, case)
+}
+
+// History learns each event as it's logged, and nothing else.
+fn State.record(edit self, event: Event) -> Position {
+  position = @log.size()
+  @log.insert(position, event)
+  @history.learn(position, event)
+  position
 }
 
 pub fn State.case_at(self, position: Position) -> Case {
@@ -93,7 +106,11 @@ pub State is saved_state.Stored {
     kept_log = tx.keeps_rule("the past is never rewritten", only_grows)
     proved require kept_log
 
-    decisions_stand = cases.all_old_rows(before.cases, _ => false)
+    decisions_stand = cases.all_changes(before.cases, (_, old_case, new_case) => {
+      was = old_case else return true
+      new_case is some(now) and now.decision == was.decision and now.version == was.version
+    })
+
     kept_decisions = tx.keeps_rule("a decision is never changed or removed", decisions_stand)
     proved require kept_decisions
 

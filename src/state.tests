@@ -1,9 +1,9 @@
 // The routes never break `State.rules`, so these tests break each rule on purpose.
-import ./events { Id }
+import ./events { OrderId }
 
-fn order(id: Id) -> Order { Order { id, account: "ann", amount_cents: 500 } }
+fn order(id: OrderId) -> Order { Order { id, account: "ann", amount_cents: 500 } }
 
-fn arrival_of(id: Id) -> Event { :ordered(Arrival { order: order(id), at: Moment.epoch() }) }
+fn arrival_of(id: OrderId) -> Event { :ordered(Arrival { order: order(id), at: Moment.epoch() }) }
 
 // Returns whether the rules allow this edit to a State that has one order and one scorecard.
 fn is_allowed(make_edit: fn(edit State)) -> Bool {
@@ -33,6 +33,12 @@ test "a scorecard is never changed or removed" {
 }
 
 test "a decision is never changed or removed" {
+  label = Label { verdict: :honest, reviewer: "rex", at: Moment.epoch() }
+  expect is_allowed(state => state.label(0, label))
   expect not is_allowed(state => state.cases.remove(0))
+
+  rule = scorecard.Rule { name: "all", measure: :orders, scope: :order, at_least: 1, points: 1 }
+  declined = Scorecard { ..scorecard.blank, rules: [rule] }.decide([1])
+  expect not is_allowed(state => _ = state.cases.update(0, case => { case.decision = declined }))
   expect not is_allowed(state => _ = state.cases.update(0, case => { case.version = 1 }))
 }
