@@ -70,3 +70,14 @@ pub Reviewer is verbs.Caller<Text> {
     Reviewer { caller: by }
   }
 }
+
+// An analyst or a reviewer, who may both read orders. The checkout may not.
+pub check Reader {}
+
+pub Reader is verbs.Caller<Text> {
+  checks = ["analyst or reviewer"]
+  fn admit(take by: SignedIn<Text>, _given: (), edit _tx: NoDatabase) -> Reader {
+    if by.role != analyst_role and by.role != reviewer_role { fail error.forbidden() }
+    Reader {}
+  }
+}

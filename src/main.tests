@@ -223,9 +223,50 @@ test "an id that no path could name is refused" {
   })
 }
 
+test "a reviewer sees an order as it was sent, with its decision and its label" {
+  with_server(() => {
+    use_rules([busy_account])
+    _ = submit("o1")
+    sent = `{"id":"a/2","account":"ann","amount_cents":7,"address":"1 High St."}`
+    answer = client("shop").post("/orders", sent)
+    _ = label("a/2", "honest")
+
+    shown = client("rex").get("/orders/a%2F2")
+    expect shown.text_at("address") == "1 High St." and shown.int_at("amount_cents") == 7
+    expect shown.text_at("received_at").starts_with("2027-03-01T09:00")
+    expect shown.json_at("rules") == answer.json_at("rules") and shown.int_at("score") == 30
+    expect shown.text_at("label.verdict") == "honest"
+    expect client("rex").get("/orders/o1").json_at("label") == "null"
+    expect client("rex").get("/orders/o3").status() == 404
+  })
+}
+
+fn ids_listed(path: Str) -> List<Text> {
+  page = client("rex").get(path)
+  List.filled_by(Size(page.int_at("items.size")), i => page.text_at("items.{i}.id"))
+}
+
+test "the queue has the held orders, oldest first, until they're labeled" {
+  with_server(() => {
+    use_rules([busy_account, known_fraud])
+    for id in ["accepted", "held-1", "held-2", "held-3"] { _ = submit(id) }
+    _ = label("held-2", "fraudulent")
+    _ = submit("declined")
+    expect ids_listed("/review-queue") == ["held-1", "held-3"]
+    expect ids_listed("/orders?limit=3") == ["declined", "held-3", "held-2"]
+
+    next = client("rex").get("/review-queue?limit=1").text_at("next")
+    _ = label("held-1", "honest")
+    expect ids_listed("/review-queue?from={next}") == ["held-3"]
+  })
+}
+
 // Each route, and who may call it.
 const permissions: List<(Text, Text, List<Text>)> = [
   ("POST", "/orders", ["shop"]),
+  ("GET", "/orders", ["ada", "rex"]),
+  ("GET", "/orders/o1", ["ada", "rex"]),
+  ("GET", "/review-queue", ["ada", "rex"]),
   ("PUT", "/orders/o1/label", ["rex"]),
   ("POST", "/scorecards", ["ada"]),
   ("GET", "/scorecards", ["ada"]),

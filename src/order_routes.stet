@@ -4,13 +4,17 @@ import format
 import json { Json }
 import server/http { Request, Response }
 import server/verbs { Verbs }
-import ./access { Checkout, Reviewer }
-import ./events { Label, Order, Verdict }
+import ./access { Checkout, Reader, Reviewer }
+import ./events { Label, Order, Position, Verdict }
+import ./paging { Page, PageQuery }
 import ./scorecard { Decision }
-import ./state { database, Version }
+import ./state { Case, database, State, Version }
 
 pub fn add_routes(edit router: http.Router<Text>) {
   router.write("POST /orders", submit)
+  router.read("GET /orders", list)
+  router.read("GET /orders/:id*", show)
+  router.read("GET /review-queue", list_awaiting_review)
   router.write("PUT /orders/:id*/label", label)
 }
 
@@ -28,6 +32,50 @@ fn submit(checkout: Checkout, request: Request, order: Order) -> Response {
     case = state.case_at(position)
     answer = Answer { id: order.id, scorecard: case.version, decision: format.Flat(case.decision) }
     http.json_of(if submitted is :first(_) { 201 } else { 200 }, answer)
+  })
+}
+
+data OrderView {
+  order: format.Flat<Order>,
+  received_at: Moment,
+  scorecard: Version?,
+  decision: format.Flat<Decision>,
+  label: Label?,
+}
+
+OrderView is Json { writes_null = true }
+
+fn view(state: State, position: Position, case: Case) -> OrderView {
+  arrival = state.arrival_at(position)
+  OrderView {
+    order: format.Flat(arrival.order),
+    received_at: arrival.at,
+    scorecard: case.version,
+    decision: format.Flat(case.decision),
+    label: case.label,
+  }
+}
+
+fn show(_: Reader, request: Request, id: http.WithSlashes) -> OrderView {
+  database.read(request, state => {
+    (position, _) = error.found(state.find_order(id.text))
+    view(state, position, state.case_at(position))
+  })
+}
+
+fn list(_: Reader, request: Request, query: PageQuery) -> Page<OrderView> {
+  database.read(request, state => {
+    newest_first = state.cases.all().reversed()
+    page = newest_first.page(query.from, query.limit, (at, case) => some(view(state, at, case)))
+    Page { items: page.items, next: page.next }
+  })
+}
+
+fn list_awaiting_review(_: Reader, request: Request, query: PageQuery) -> Page<OrderView> {
+  database.read(request, state => {
+    oldest_first = state.cases.all_by(it => it.awaiting_review)
+    page = oldest_first.page(query.from, query.limit, (at, case) => some(view(state, at, case)))
+    Page { items: page.items, next: page.next }
   })
 }
 

@@ -19,9 +19,18 @@ pub LogIndexes is store.Indexes<Position, Event> {
 // What became of an order. `version` is none if no scorecard was active.
 pub data Case { version: Version?, decision: Decision, label: Label? = none }
 
+// Held orders that nobody has labeled yet.
+pub data CaseIndexes { awaiting_review: store.Index<Position> }
+
+pub CaseIndexes is store.Indexes<Position, Case> {
+  fn add_keys(edit self, position: Position, case: Case) {
+    if case.decision.outcome is :review and case.label is none { @awaiting_review.add(position) }
+  }
+}
+
 pub type State {
   pub readonly log: store.Table<Position, Event, store.InMemory, LogIndexes> = store.Table(),
-  pub readonly cases: store.Table<Position, Case> = store.Table(),
+  pub readonly cases: store.Table<Position, Case, store.InMemory, CaseIndexes> = store.Table(),
   history: History = History(),
   pub readonly scorecards: store.Table<Version, Scorecard> = store.Table(),
   pub readonly active: Version? = none,
@@ -69,6 +78,11 @@ fn State.record(edit self, event: Event) -> Position {
   @log.insert(position, event)
   @history.learn(position, event)
   position
+}
+
+pub fn State.arrival_at(self, position: Position) -> Arrival {
+  some(:ordered(arrival)) = @log.get(position) else panic("every case has an order")
+  arrival
 }
 
 pub fn State.case_at(self, position: Position) -> Case {
