@@ -1,7 +1,9 @@
 // These tests run the real server on a simulated network, disk and clock.
 import json
 import tasks
-import server/scenarios { Reply, TestClient, anonymous, as_user, kill, start, stored_rows, wait }
+import server/scenarios {
+  Reply, TestClient, anonymous, as_user, kill, move_clock, start, stored_rows, wait,
+}
 
 with scenarios
 
@@ -261,6 +263,95 @@ test "the queue has the held orders, oldest first, until they're labeled" {
   })
 }
 
+fn try_rules(rules: [Str], query: Str = "") -> Reply {
+  client("ada").get("/scorecards/{add_scorecard(rules).int_at("version")}/trial{query}")
+}
+
+test "a trial counts what a draft would have caught and wrongly stopped, and changes nothing" {
+  with_server(() => {
+    for i, account in ["ann", "ann", "thief", "thief", "thief", "cy", "cy"] {
+      _ = submit("o{i}", account)
+    }
+
+    for id in ["o0", "o1"] { _ = label(id, "honest") }
+    for id in ["o2", "o3", "o4"] { _ = label(id, "fraudulent") }
+    orders_before = client("ada").get("/orders").body
+
+    very_busy = `{"name":"very busy","measure":"orders","scope":"account","at_least":3,"points":40}`
+    report = try_rules([busy_account, very_busy])
+    expect report.int_at("orders") == 7
+    expect report.json_at("trial")
+      == `{"caught":2,"missed":1,"wrongly_stopped":1,`
+        + `"fraudulent":{"accept":1,"review":1,"decline":1},`
+        + `"honest":{"accept":1,"review":1,"decline":0},`
+        + `"unlabeled":{"accept":1,"review":1,"decline":0}}`
+
+    expect report.int_at("actual.caught") == 0 and report.int_at("actual.missed") == 3
+    expect client("ada").get("/orders").body == orders_before
+    expect submit("o7", "thief").text_at("outcome") == "accept"
+  })
+}
+
+test "a trial doesn't know of a label until it was given" {
+  with_server(() => {
+    _ = submit("unknown-1")
+    _ = submit("unknown-2")
+    _ = label("unknown-1", "fraudulent")
+    _ = submit("known")
+    for id in ["unknown-2", "known"] { _ = label(id, "fraudulent") }
+    report = try_rules([known_fraud])
+    expect report.int_at("trial.caught") == 1 and report.int_at("trial.missed") == 2
+  })
+}
+
+test "a trial goes by a label that was wrong at the time" {
+  with_server(() => {
+    _ = submit("mistaken")
+    _ = label("mistaken", "fraudulent")
+    _ = submit("stopped")
+    for id in ["mistaken", "stopped"] { _ = label(id, "honest") }
+    _ = submit("cleared")
+    report = try_rules([known_fraud])
+    expect report.int_at("trial.wrongly_stopped") == 1
+    expect report.int_at("trial.unlabeled.accept") == 1
+  })
+}
+
+fn submit_with_token(id: Str, account: Str) -> Reply {
+  order = json.object().put("id", id).put("account", account).put("amount_cents", 1)
+  client("shop").post("/orders", order.put("payment_token", "visa").finish())
+}
+
+test "a trial doesn't know of a link until an order made it" {
+  with_server(() => {
+    _ = submit_with_token("fraud", "thief")
+    _ = label("fraud", "fraudulent")
+    _ = submit("before the link", "ann")
+    _ = submit_with_token("the link", "ann")
+    _ = submit("after the link", "ann")
+    expect try_rules([known_fraud]).json_at("trial.unlabeled")
+      == `{"accept":1,"review":0,"decline":2}`
+  })
+}
+
+test "a trial of a period counts just its orders, which still have their history" {
+  with_server(() => {
+    for i in 0..3 {
+      _ = submit("o{i}")
+      move_clock(10m)
+    }
+
+    (from, before) = (received_at("o1"), received_at("o2"))
+    report = try_rules([busy_account], "?from={from}&before={before}")
+    expect report.int_at("orders") == 1 and report.int_at("trial.unlabeled.review") == 1
+    expect try_rules([], "?from=2099-01-01T00:00:00Z").int_at("orders") == 0
+    expect try_rules([], "?from={before}&before={from}").status() == 400
+    expect client("ada").get("/scorecards/9/trial").status() == 404
+  })
+}
+
+fn received_at(id: Str) -> Text { client("ada").get("/orders/{id}").text_at("received_at") }
+
 // Each route, and who may call it.
 const permissions: List<(Text, Text, List<Text>)> = [
   ("POST", "/orders", ["shop"]),
@@ -271,6 +362,7 @@ const permissions: List<(Text, Text, List<Text>)> = [
   ("POST", "/scorecards", ["ada"]),
   ("GET", "/scorecards", ["ada"]),
   ("GET", "/scorecards/1", ["ada"]),
+  ("GET", "/scorecards/1/trial", ["ada"]),
   ("PUT", "/active-scorecard", ["ada"]),
   ("GET", "/active-scorecard", ["ada"]),
 ]

@@ -9,6 +9,7 @@ import ./access { Analyst }
 import ./paging { Page, PageQuery }
 import ./scorecard { Scorecard }
 import ./state { database, State, Version }
+import ./trial { Period, Report }
 
 pub fn add_routes(edit router: http.Router<Text>) {
   // allow(mass-assignment): every field of a scorecard is the analyst's to set.
@@ -17,6 +18,12 @@ pub fn add_routes(edit router: http.Router<Text>) {
   router.read("GET /scorecards/:version", show)
   router.write("PUT /active-scorecard", activate)
   router.read("GET /active-scorecard", show_active)
+
+  // A trial reads the whole log, and builds a History of its own.
+  router.with(
+    http.Options { time_limit: 10m, cpu: 60s, memory: 8 << 30, priority: :low },
+    group => { group.read("GET /scorecards/:version/trial", run_trial) },
+  )
 }
 
 data ScorecardView is Json { version: Version, is_active: Bool, card: format.Flat<Scorecard> }
@@ -57,4 +64,15 @@ fn activate(analyst: Analyst, request: Request, choice: Choice) -> Response {
 
 fn show_active(_: Analyst, request: Request) -> ScorecardView {
   database.read(request, state => view(state, error.found(state.active)))
+}
+
+fn run_trial(_: Analyst, request: Request, version: Version, period: Period) -> Report {
+  if period.from is some(from) and period.before is some(before) and from >= before {
+    fail error.bad_request("`from` has to be earlier than `before`.")
+  }
+
+  database.read(
+    request,
+    state => trial.run(state, error.found(state.scorecards.get(version)), period),
+  )
 }

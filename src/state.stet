@@ -16,6 +16,8 @@ pub LogIndexes is store.Indexes<Position, Event> {
   }
 }
 
+pub type EventLog = store.Table<Position, Event, store.InMemory, LogIndexes>
+
 // What became of an order. `version` is none if no scorecard was active.
 pub data Case { version: Version?, decision: Decision, label: Label? = none }
 
@@ -29,7 +31,7 @@ pub CaseIndexes is store.Indexes<Position, Case> {
 }
 
 pub type State {
-  pub readonly log: store.Table<Position, Event, store.InMemory, LogIndexes> = store.Table(),
+  pub readonly log: EventLog = store.Table(),
   pub readonly cases: store.Table<Position, Case, store.InMemory, CaseIndexes> = store.Table(),
   history: History = History(),
   pub readonly scorecards: store.Table<Version, Scorecard> = store.Table(),
