@@ -40,6 +40,8 @@ pub type State {
 
 pub State is store.Tables { may edit }
 
+pub fn State.new() -> State { State {} }
+
 pub const database = saved_state.Database<State>.new()
 
 pub fn State.find_order(self, id: Str) -> (Position, Arrival)? {
