@@ -1,6 +1,7 @@
 // What the service learns about the shop. Each event is kept in a log, in the order that it came.
 import json { Json }
 import unicode
+import server/store
 
 // An event's place in the log, counting from 0. It settles what came first, whatever the clock
 // says.
@@ -43,3 +44,13 @@ pub type Verdict = honest | fraudulent
 pub data Label is Json { verdict: Verdict, reviewer: Text, at: Moment }
 
 pub type Event = ordered(Arrival) | labeled(order: Position, label: Label)
+
+pub data LogIndexes { order_id: store.Index<Text> }
+
+pub LogIndexes is store.Indexes<Position, Event> {
+  fn add_keys(edit self, _position: Position, event: Event) {
+    if event is :ordered(arrival) { @order_id.add_unique(arrival.order.id) }
+  }
+}
+
+pub type EventLog = store.Table<Position, Event, store.InMemory, LogIndexes>

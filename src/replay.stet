@@ -1,9 +1,8 @@
 // Scores the past again. It starts from an empty History and learns one event at a time, so when an
 // order is scored, nothing that came after it has been read.
-import ./events { Event, Position }
+import ./events { Event, EventLog, Position }
 import ./history { History }
 import ./scorecard { Decision, Outcome, Scorecard }
-import ./state { EventLog }
 
 pub data Replayed { position: Position, outcome: Outcome }
 
@@ -62,7 +61,7 @@ pub proof fn future_is_ignored(a: EventLog, b: EventLog, position: Size, card: S
   same_start_same_history(a, b, position + 1)
 }
 
-proof fn same_start_same_history(a: EventLog, b: EventLog, count: Int) {
+pub proof fn same_start_same_history(a: EventLog, b: EventLog, count: Int) {
   require every at in 0..count { a.row(at) == b.row(at) }
   claim identical(history_after(a, count), history_after(b, count))
 
