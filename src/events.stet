@@ -25,6 +25,11 @@ pub type Address = Text
   where it.size <= 1_000 and it.chars.any(c => unicode.is_letter(c) or c.is_digit()),
     "must have a letter or a digit, and at most 1000 bytes"
 
+// Two addresses are the same if they differ only in case, spacing, commas and full stops.
+pub fn address_key(address: Str) -> Text {
+  unicode.words(unicode.name_key(address).replace(",", " ").replace(".", " ")).join(" ")
+}
+
 pub type Cents = Int where 0 <= it <= 100_000_000_000
 
 // An order as the checkout sends it. A download has no address, and an invoice has no token.

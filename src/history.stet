@@ -1,8 +1,7 @@
 // What's known about the orders so far, arranged so that a rule can be measured from indexes. An
 // attack can put a great many orders on one account, and each of them still has to be scored fast.
-import unicode
 import server/store
-import ./events { Arrival, Cents, Event, Position, Verdict }
+import ./events { Arrival, Cents, Event, Position, Verdict, address_key }
 import ./scorecard { Decision, Measure, Rule, Scope, Scorecard }
 
 // A number that stands for one account, address, payment token or group.
@@ -129,11 +128,6 @@ fn History.subject_for(edit self, kind: Kind, name: Str) -> Subject {
   subject = @new_subject()
   @subjects.insert((kind.code, name), subject)
   subject
-}
-
-// Two addresses are the same if they differ only in case, spacing, commas and full stops.
-fn address_key(address: Str) -> Text {
-  unicode.words(unicode.name_key(address).replace(",", " ").replace(".", " ")).join(" ")
 }
 
 // Joins the groups that these details belong to, and returns the group that results.

@@ -4,6 +4,7 @@ import random
 import ./events { Label, Order, Verdict }
 import ./replay { replay }
 import ./scorecard { Measure, Rule, Scope, Scorecard }
+import ./scorer { Scorer }
 import ./state { State }
 
 // There are few of each thing, so that orders often share them.
@@ -117,7 +118,12 @@ fn check_against_model(steps: [Step]) {
     }
   }
 
-  // A trial of the active scorecard decides as the checkout was told.
+  // A trial of the active scorecard decides as the checkout was told, down to each rule's value.
+  var trial = Scorer(card)
+  for (position, event) in shop.log.all().to_list() {
+    expect trial.learn(position, event) == shop.cases.get(position)?.decision
+  }
+
   expect replay(shop.log, card).map(it => it.outcome)
     == shop.cases.all().map(row => row.value().decision.outcome)
 }
