@@ -1,5 +1,6 @@
 // What's known about the orders so far, arranged so that a rule can be measured from indexes. An
 // attack can put a great many orders on one account, and each of them still has to be scored fast.
+// This serves the checkout, whose scorecard can change at any time. A trial uses scorer.stet.
 import server/store
 import ./events { Arrival, Cents, Event, Position, Verdict, address_key }
 import ./scorecard { Decision, Measure, Rule, Scope, Scorecard }

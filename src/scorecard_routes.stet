@@ -19,7 +19,7 @@ pub fn add_routes(edit router: http.Router<Text>) {
   router.write("PUT /active-scorecard", activate)
   router.read("GET /active-scorecard", show_active)
 
-  // A trial reads the whole log, and builds a History of its own.
+  // A trial reads the whole log, and keeps a little of every order in memory.
   router.with(
     http.Options { time_limit: 10m, cpu: 60s, memory: 8 << 30, priority: :low },
     group => { group.read("GET /scorecards/:version/trial", run_trial) },

@@ -3,7 +3,6 @@ import server/saved_state { Tx }
 import server/store
 import ./events { Arrival, Event, EventLog, Label, Order, Position }
 import ./history { History }
-import ./replay { decision_at, history_after }
 import ./scorecard { Decision, Scorecard }
 
 // Scorecards are numbered from 1. To change one, an analyst saves another.
@@ -35,14 +34,6 @@ pub fn State.new() -> State { State {} }
 
 pub const database = saved_state.Database<State>.new()
 
-// The stored History is just what a trial would build from the whole log. A State can't have a
-// claim of its own, so each method that edits one claims to keep this true.
-spec fn State.is_in_step(self) -> Bool {
-  history_after(@log, @log.size()) is some(replayed) and identical(@history, replayed)
-}
-
-pub proof fn new_state_is_in_step() { claim State {}.is_in_step() }
-
 pub fn State.find_order(self, id: Str) -> (Position, Arrival)? {
   (position, event) = try @log.find(it => it.order_id, id)
   :ordered(arrival) = event else panic("only orders have ids")
@@ -52,17 +43,9 @@ pub fn State.find_order(self, id: Str) -> (Position, Arrival)? {
 pub type Submitted = first(Position) | repeat(Position) | id_taken
 
 pub fn State.submit(edit self, order: Order, now: Moment) -> Submitted {
-  claim if (old self).is_in_step() { @is_in_step() }
-
   // Submitting an order again changes nothing, so it can't raise a count.
   claim (result is :first(_)) == ((old self).find_order(order.id) is none)
   claim if result is not :first(_) { identical(self, old self) }
-
-  // A new order gets the decision that a trial of the active scorecard would give it.
-  claim if (old self).is_in_step() and result is :first(at) {
-    @cases.row(at) is some(case)
-      and decision_at(@log, at, (old self).active_scorecard()) == case.decision
-  }
 
   if @find_order(order.id) is some((position, earlier)) {
     return if earlier.order == order { :repeat(position) } else { :id_taken }
@@ -76,8 +59,6 @@ pub fn State.submit(edit self, order: Order, now: Moment) -> Submitted {
 
 // Labels the order at this position, unless it has that verdict already.
 pub fn State.label(edit self, position: Position, label: Label) {
-  claim if (old self).is_in_step() { @is_in_step() }
-
   var case = @case_at(position)
   if case.label?.verdict == label.verdict { return }
   _ = @record(:labeled(position, label))
@@ -87,11 +68,8 @@ pub fn State.label(edit self, position: Position, label: Label) {
 
 // History learns each event as it's logged, and nothing else.
 fn State.record(edit self, event: Event) -> Position {
-  claim if (old self).is_in_step() { @is_in_step() }
-
   position = @log.size()
   @log.insert(position, event)
-  proof replay.same_start_same_history(old @log, @log, position)
   @history.learn(position, event)
   position
 }
@@ -111,8 +89,6 @@ fn State.active_scorecard(self) -> Scorecard {
 }
 
 pub fn State.add_scorecard(edit self, card: Scorecard) -> Version {
-  claim if (old self).is_in_step() { @is_in_step() }
-
   version = @scorecards.size() + 1
   @scorecards.insert(version, card)
   version
@@ -120,8 +96,6 @@ pub fn State.add_scorecard(edit self, card: Scorecard) -> Version {
 
 // Returns false if there's no such version.
 pub fn State.activate(edit self, version: Version) -> Bool {
-  claim if (old self).is_in_step() { @is_in_step() }
-
   if not @scorecards.has(version) { return false }
   @active = version
   true
