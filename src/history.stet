@@ -37,10 +37,15 @@ fn Entry.subjects(self) -> List<Subject> {
   @details.list().map(((_, subject)) => subject) + [@group]
 }
 
+// The store can count a range of keys without reading its rows, but it can only total one key. So
+// amounts are also kept for each block of this many positions.
+const block_size = 1024
+
 data EntryIndexes {
   time: store.Index<Int>,
   subject: store.Index<(Subject, Position)>,
   verdict: store.Index<(Subject, Text, Position)>,
+  cents_by_block: store.Index<(Subject, Int)>,
 }
 
 EntryIndexes is store.Indexes<Position, Entry> {
@@ -48,6 +53,7 @@ EntryIndexes is store.Indexes<Position, Entry> {
     @time.add(entry.elapsed_ms)
     for subject in entry.subjects() {
       @subject.add((subject, position))
+      @cents_by_block.add_amount((subject, position / block_size), entry.cents)
       if entry.verdict is some(verdict) { @verdict.add((subject, verdict.name, position)) }
     }
   }
@@ -203,15 +209,30 @@ fn History.window_start(self, rule: Rule) -> Position {
 }
 
 fn History.measure_since(self, measure: Measure, subject: Subject, start: Position) -> Int {
-  orders = @orders_of(subject).from((subject, start))
   match measure {
-    :orders => orders.count()
-    :amount_cents => orders.map(row => row.value().cents).sum()
+    :orders => @orders_of(subject).from((subject, start)).count()
+    :amount_cents => @total_cents(subject, start)
     :accounts => @count_details(:account, subject, start)
     :addresses => @count_details(:address, subject, start)
     :payment_tokens => @count_details(:payment_token, subject, start)
     :honest_orders => @count_labeled(:honest, subject, start)
     :fraudulent_orders => @count_labeled(:fraudulent, subject, start)
+  }
+}
+
+fn History.total_cents(self, subject: Subject, start: Position) -> Int {
+  // The window may begin partway through a block, so that one's orders are read one by one.
+  var block = start / block_size
+  first_orders =
+    @orders_of(subject).from((subject, start)).before((subject, (block + 1) * block_size))
+  var total = first_orders.map(row => Int(row.value().cents)).sum()
+
+  // Then it skips to each later block in which the subject has an order.
+  loop {
+    later_orders = @orders_of(subject).from((subject, (block + 1) * block_size))
+    [next] = later_orders.limit(1).keys() else return total
+    block = next / block_size
+    total += @entries.sum_by(it => it.cents_by_block, (subject, block))
   }
 }
 

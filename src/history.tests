@@ -134,3 +134,17 @@ test "a window goes by when an order came, and not by when it was labeled" {
   expect history.value(:fraudulent_orders, :account, within: 60) == 0
   expect history.value(:fraudulent_orders, :account, within: 102) == 1
 }
+
+test "an amount is exact wherever its window begins among the blocks" {
+  positions = [0, 1, 1023, 1024, 1025, 2047, 2048, 9000, 9001, 20_480]
+  var history = History()
+  for i, position in positions {
+    order = Order { id: "o{i}", account: "ann", amount_cents: 1 << i }
+    history.add_order(position, Arrival { order, at: Moment.from_seconds(i) })
+  }
+
+  scope: Scope = each(:account, :group)
+  for seconds in 1..=10 {
+    expect history.value(:amount_cents, scope, within: seconds) == 1024 - (1024 >> seconds)
+  }
+}
