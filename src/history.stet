@@ -72,12 +72,23 @@ SightingIndexes is store.Indexes<(Subject, Subject), Sighting> {
   }
 }
 
+data AnnexIndexes { owner: store.Index<Subject> }
+
+AnnexIndexes is store.Indexes<Subject, Subject> {
+  fn add_keys(edit self, _part: Subject, owner: Subject) { @owner.add(owner) }
+}
+
 pub type History {
   entries: store.Table<Position, Entry, store.InMemory, EntryIndexes> = store.Table(),
   subjects: store.Table<(u8, Text), Subject> = store.Table(),
   sightings: store.Table<(Subject, Subject), Sighting, store.InMemory, SightingIndexes> =
     store.Table(),
   last_subject: Subject = 0,
+
+  // When two groups are joined, the smaller one's orders are moved to the larger. If there are too
+  // many to move in one change, it's annexed: it keeps its orders, and they count for the larger.
+  annexed_by: store.Table<Subject, Subject, store.InMemory, AnnexIndexes> = store.Table(),
+  max_orders_moved: Size = 2_000,
 
   // Windows are measured in a time that only goes forward, so a clock that's set back can't stall
   // them.
@@ -88,6 +99,9 @@ pub type History {
 pub History is store.Tables { may edit }
 
 pub fn History.new() -> History { History {} }
+
+// For tests, in which a small group has to stand for a huge one.
+pub fn History.moving_at_most(max_orders_moved: Size) -> History { History { max_orders_moved } }
 
 // Adds the next event of the log.
 pub fn History.learn(edit self, position: Position, event: Event) {
@@ -115,13 +129,15 @@ fn History.add_order(edit self, position: Position, arrival: Arrival) {
   }
 
   group = @link(details)
-  entry = Entry { elapsed_ms: @elapsed_ms, cents: order.amount_cents, details, group }
-  for subject in entry.subjects() {
-    for (kind, detail) in details.list() {
-      @sightings.put((subject, detail), Sighting { kind, latest: position })
-    }
+  for (kind, detail) in details.list() {
+    sighting = Sighting { kind, latest: position }
+    for (_, subject) in details.list() { @sightings.put((subject, detail), sighting) }
+
+    // A detail stays in one part of its group, or the group would count it once for each part.
+    @sightings.put((@part_of(detail) else group, detail), sighting)
   }
 
+  entry = Entry { elapsed_ms: @elapsed_ms, cents: order.amount_cents, details, group }
   @entries.insert(position, entry)
 }
 
@@ -144,7 +160,12 @@ fn History.link(edit self, details: Details) -> Subject {
   // The largest stays where it is, so an order only moves when its group at least doubles.
   largest = groups.max_by(group => @orders_of(group).count()) else return @new_subject()
   for group in groups {
-    if group != largest { @move_group(group, largest) }
+    if group == largest { continue }
+    if @orders_of(group).count() <= @max_orders_moved {
+      @move_group(group, largest)
+    } else {
+      for part in @parts_of(group) { @annexed_by.put(part, largest) }
+    }
   }
 
   largest
@@ -152,9 +173,21 @@ fn History.link(edit self, details: Details) -> Subject {
 
 // Returns none for a detail that no order has had yet.
 fn History.group_of(self, detail: Subject) -> Subject? {
+  part = try @part_of(detail)
+  @annexed_by.get(part) else part
+}
+
+// The part of its group that has this detail's first order.
+fn History.part_of(self, detail: Subject) -> Subject? {
   @orders_of(detail).limit(1).values().first()?.group
 }
 
+// A group, and those that it has annexed.
+fn History.parts_of(self, group: Subject) -> List<Subject> {
+  @annexed_by.all_with_key(it => it.owner, group).keys() + [group]
+}
+
+// The source has no other parts, since only a group that's too large to move can annex one.
 fn History.move_group(edit self, source: Subject, target: Subject) {
   for position in @orders_of(source).keys() {
     _ = @entries.update(position, entry => { entry.group = target })
@@ -178,15 +211,17 @@ pub fn History.score_newest(self, card: Scorecard) -> Decision {
 }
 
 fn History.measure(self, rule: Rule, newest: Entry) -> Int? {
-  subject = match rule.scope {
+  subjects: List<Subject> = match rule.scope {
     :order => return newest.measure_alone(rule.measure)
-    :account => newest.details.account
-    :address => try newest.details.address
-    :payment_token => try newest.details.payment_token
-    :group => newest.group
+    :account => [newest.details.account]
+    :address => [try newest.details.address]
+    :payment_token => [try newest.details.payment_token]
+    :group => @parts_of(newest.group)
   }
 
-  @measure_since(rule.measure, subject, @window_start(rule))
+  // A group's parts have no order or detail in common, so their values add up.
+  start = @window_start(rule)
+  subjects.sum(subject => @measure_since(rule.measure, subject, start))
 }
 
 fn Entry.measure_alone(self, measure: Measure) -> Int {

@@ -148,3 +148,21 @@ test "an amount is exact wherever its window begins among the blocks" {
     expect history.value(:amount_cents, scope, within: seconds) == 1024 - (1024 >> seconds)
   }
 }
+
+test "groups that are too large to move are still counted as one" {
+  var history = History.moving_at_most(0)
+  for account in ["ann", "bo", "cy", "cy", "cy", "cy", "di"] {
+    history.buy(account, token: account)
+  }
+
+  history.buy("ann", token: "bo")
+  history.buy("cy", token: "di")
+  expect history.value(:orders, :group) == 6
+
+  history.buy("bo", token: "di")
+  history.label(1, :fraudulent)
+  history.buy("ann")
+  expect history.annexed_by.size() == 3
+  expect history.value(:orders, :group) == 11 and history.value(:accounts, :group) == 4
+  expect history.value(:fraudulent_orders, :group) == 1
+}

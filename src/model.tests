@@ -2,6 +2,7 @@
 // list of orders, and works out each window and group afresh.
 import random
 import ./events { Label, Order, Verdict }
+import ./history { History }
 import ./replay { replay }
 import ./scorecard { Measure, Rule, Scope, Scorecard }
 import ./scorer { Scorer }
@@ -85,8 +86,9 @@ fn to_order(number: Int, purchase: Purchase) -> Order {
   order
 }
 
-fn check_against_model(steps: [Step]) {
-  var shop = State(), orders = List<Past>(), now = Moment.from_seconds(1_800_000_000), second = 0
+fn check_against_model(steps: [Step], max_orders_moved: Size) {
+  var shop = State(History.moving_at_most(max_orders_moved))
+  var orders = List<Past>(), now = Moment.from_seconds(1_800_000_000), second = 0
   version = shop.add_scorecard(card)
   expect shop.activate(version)
 
@@ -128,7 +130,9 @@ fn check_against_model(steps: [Step]) {
     == shop.cases.all().map(row => row.value().decision.outcome)
 }
 
-test "every count agrees with the model" (steps: List<Step>) { check_against_model(steps) }
+test "every count agrees with the model" (steps: List<Step>) {
+  check_against_model(steps, max_orders_moved: each(0, 2, 2_000))
+}
 
 // Generated lists are short. In this one, details are seldom shared, so that groups grow large
 // before they meet.
@@ -151,5 +155,5 @@ test "every count agrees with the model over a long run" {
     }
   }
 
-  check_against_model(steps)
+  check_against_model(steps, max_orders_moved: each(10, 2_000))
 }

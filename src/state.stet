@@ -30,7 +30,7 @@ pub type State {
 
 pub State is store.Tables { may edit }
 
-pub fn State.new() -> State { State {} }
+pub fn State.new(take history: History) -> State { State { history } }
 
 pub const database = saved_state.Database<State>.new()
 
