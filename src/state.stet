@@ -40,12 +40,21 @@ pub fn State.find_order(self, id: Str) -> (Position, Arrival)? {
   (position, arrival)
 }
 
+spec fn State.has_order(self, id: Str) -> Bool {
+  any at: Position {
+    @log.row(at) is some(:ordered(arrival)) and arrival.order.id == id
+  }
+}
+
 pub type Submitted = first(Position) | repeat(Position) | id_taken
 
 pub fn State.submit(edit self, order: Order, now: Moment) -> Submitted {
   // Submitting an order again changes nothing, so it can't raise a count.
-  claim (result is :first(_)) == ((old self).find_order(order.id) is none)
+  claim (result is :first(_)) == not (old self).has_order(order.id)
   claim if result is not :first(_) { identical(self, old self) }
+
+  // Once an order has been submitted, its id is known.
+  claim @has_order(order.id)
 
   if @find_order(order.id) is some((position, earlier)) {
     return if earlier.order == order { :repeat(position) } else { :id_taken }
