@@ -2,6 +2,7 @@
 // must always hold, and README.md says what checks each one.
 
 import cores
+import semaphore
 import settings
 import system
 import server/config
@@ -9,7 +10,7 @@ import server/http
 import server/saved_state
 import ./access
 import ./order_routes
-import ./scorecard_routes
+import ./scorecard_routes { TrialSlots, trials_at_once }
 import ./state { database }
 
 fn add_routes(edit router: http.Router<Text>) {
@@ -28,7 +29,7 @@ fn main() {
 
   // Check the settings first, since opening the data may upgrade it, and that can't be undone.
   http_config.validate(host)
-  with saved_state.Store = database.open() {
+  with saved_state.Store = database.open(), TrialSlots = semaphore.Semaphore.new(trials_at_once) {
     cores.each(config.core_count(port), _ => {
       http.serve(
         host,

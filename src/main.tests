@@ -350,6 +350,20 @@ test "a trial of a period counts just its orders, which still have their history
   })
 }
 
+test "trials that overlap with orders, labels and each other all get a consistent answer" {
+  with_server(() => {
+    use_rules([known_fraud])
+    _ = submit("first")
+    replies = simulate(only: [], () => tasks.map_index(7, i => match i {
+      0 => label("first", "fraudulent")
+      1 | 2 => submit("o{i}")
+      else => client("ada").get("/scorecards/1/trial")
+    }))
+
+    for report in replies[3..] { expect report.json_at("trial") == report.json_at("actual") }
+  })
+}
+
 fn received_at(id: Str) -> Text { client("ada").get("/orders/{id}").text_at("received_at") }
 
 // Each route, and who may call it.

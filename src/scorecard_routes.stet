@@ -3,6 +3,8 @@
 import error
 import format
 import json { Json }
+import semaphore
+import tasks
 import server/http { Request, Response }
 import server/verbs { Verbs }
 import ./access { Analyst }
@@ -66,13 +68,18 @@ fn show_active(_: Analyst, request: Request) -> ScorecardView {
   database.read(request, state => view(state, error.found(state.active)))
 }
 
+// Trials take turns, so that they can't use up the memory that the checkout's orders need.
+pub locked port TrialSlots = semaphore.Semaphore
+pub const trials_at_once = 2
+
 fn run_trial(_: Analyst, request: Request, version: Version, period: Period) -> Report {
   if period.from is some(from) and period.before is some(before) and from >= before {
     fail error.bad_request("`from` has to be earlier than `before`.")
   }
 
-  database.read(
-    request,
-    state => trial.run(state, error.found(state.scorecards.get(version)), period),
-  )
+  semaphore.with_permit(TrialSlots, () => database.read(request, state => {
+    trial.run(state, error.found(state.scorecards.get(version)), period)
+  })) catch tasks.CancelReason(_) {
+    fail error.new(503, "The trial was stopped while it waited for its turn.", code: "busy")
+  }
 }
