@@ -1,8 +1,10 @@
 // These tests run the real server on a simulated network, disk and clock.
 import json
 import tasks
+import server/access_test { Customer }
+import server/request_search
 import server/scenarios {
-  Reply, TestClient, anonymous, as_user, kill, move_clock, start, stored_rows, wait,
+  Reply, TestClient, anonymous, as_user, checkpoint, kill, move_clock, start, stored_rows, wait,
 }
 
 with scenarios
@@ -393,4 +395,27 @@ test "each route is only for those whose job it is" {
       }
     }
   })
+}
+
+test "the server won't start if one token has two jobs" {
+  shared_token =
+    each("ANALYST_TOKENS=ada:shop-secret-0123456789", "REVIEWER_TOKENS=rex:ada-secret-0123456789")
+  with_server(() => {
+    kill()
+    since = checkpoint()
+    start([shared_token])
+    expect since.exit_codes() == [2] and since.was_logged("also in another list")
+  })
+}
+
+fn set_up_shop(name: Str) -> Customer {
+  use_rules([busy_account, known_fraud])
+  for i in 0..2 { _ = submit_with_token("{name}-{i}", name) }
+  _ = label("{name}-0", "fraudulent")
+  Customer { people: [client("ada"), client("rex"), client("shop")] }
+}
+
+// This sends thousands of generated requests, and fails if one causes a panic or gets a 500.
+test "no sequence of requests breaks a rule" (seed: request_search.Seed) {
+  request_search.run(with_server, seed, set_up_shop)
 }
