@@ -256,18 +256,17 @@ fn History.measure_since(self, measure: Measure, subject: Subject, start: Positi
 }
 
 fn History.total_cents(self, subject: Subject, start: Position) -> Int {
-  // The window may begin partway through a block, so that one's orders are read one by one.
-  var block = start / block_size
-  first_orders =
-    @orders_of(subject).from((subject, start)).before((subject, (block + 1) * block_size))
+  // The orders before the window's first whole block are read one by one.
+  var edge = start.round_up(block_size)
+  first_orders = @orders_of(subject).from((subject, start)).before((subject, edge))
   var total = first_orders.map(row => Int(row.value().cents)).sum()
 
-  // Then it skips to each later block in which the subject has an order.
+  // Then it skips to each block in which the subject has an order.
   loop {
-    later_orders = @orders_of(subject).from((subject, (block + 1) * block_size))
-    [next] = later_orders.limit(1).keys() else return total
+    [next] = @orders_of(subject).from((subject, edge)).limit(1).keys() else return total
     block = next / block_size
     total += @entries.sum_by(it => it.cents_by_block, (subject, block))
+    edge = (block + 1) * block_size
   }
 }
 
