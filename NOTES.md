@@ -18,3 +18,22 @@
    scorecard been active. The trial itself changes nothing.
 6. What has been answered stays as it was: no order, decision or scorecard is ever lost or rewritten.
 7. Only the checkout submits orders, only analysts change the scoring, and only reviewers label.
+
+## Other rules
+- Two addresses are the same if they differ only in case, spacing, commas and full stops. So "St" and
+  "Street" differ. An address needs a letter or a digit. Accounts, tokens and ids are compared exactly.
+- A repeat has to match the first order exactly, including how its address is typed.
+- An order's id has to work in a path, so it has no control character, and no part that's `.` or `..`
+  between `/`, `\` or `;`. A slash is sent as `%2F`.
+- A window goes by when an order came, and not by when it was labeled. It limits which orders count,
+  and not which links make up the group.
+- If the clock is set back, no time is taken to have passed between the orders on either side of that.
+- Any order can be labeled, whatever its outcome. Giving the verdict that it already has changes nothing.
+- A trial takes the orders and labels as they happened. It doesn't guess which orders wouldn't have
+  been placed, or which would have been reviewed, under the other scorecard.
+- Two trials run at a time, and others wait. One that takes over ten minutes in all is stopped.
+- Thresholds are at least 1, and `review_at` is at most `decline_at`. If they're equal, nothing is held.
+- A scorecard has up to 100 rules with different names, each worth up to a million points either way.
+  Names, ids and tokens take up to 200 bytes, an address 1,000, and an amount is 0 to 10^11 cents.
+- Nothing is ever deleted, so addresses and tokens stay in the data folder.
+- The server doesn't start unless all three lists of tokens are set, and no token is in two of them.

@@ -1,4 +1,92 @@
 # Order Risk Scorecard
 
-An HTTP service that scores a web shop's orders for the risk of fraud. SPEC.md describes it, and
-NOTES.md has the rules that it follows.
+An HTTP service that scores a web shop's orders. The checkout submits an order and gets `accept`,
+`review` or `decline`, with the rules that contributed. Reviewers label orders as honest or
+fraudulent, and analysts try a draft scorecard against that history before they activate it.
+
+## Run it
+Each job has its own list of `name:token` pairs, separated by commas. Use long random tokens.
+
+    stet build
+    export CHECKOUT_TOKENS=shop:checkout-secret-1234
+    export ANALYST_TOKENS=ada:analyst-secret-1234
+    export REVIEWER_TOKENS=rex:reviewer-secret-1234
+    tmp/main
+
+It listens on `HOST` and `PORT` (127.0.0.1:8080), and keeps its data in the folder `DATA` (data).
+
+    as() { token=$1; shift; curl -s -H "Authorization: Bearer $token-secret-1234" "$@"; echo; }
+
+    as analyst 127.0.0.1:8080/scorecards --json '{"name": "first", "review_at": 30, "decline_at": 70,
+      "rules": [
+        {"name": "shared card", "measure": "accounts", "scope": "payment_token",
+         "within_seconds": 86400, "at_least": 2, "points": 40},
+        {"name": "linked to fraud", "measure": "fraudulent_orders", "scope": "group",
+         "at_least": 1, "points": 70}]}'
+    as analyst -X PUT 127.0.0.1:8080/active-scorecard --json '{"version": 1}'
+
+    as checkout 127.0.0.1:8080/orders --json '{"id": "o1", "account": "ann", "amount_cents": 2500,
+      "address": "1 High St", "payment_token": "tok_1"}'
+    as checkout 127.0.0.1:8080/orders --json '{"id": "o2", "account": "bo", "amount_cents": 90000,
+      "payment_token": "tok_1"}'
+    # {"id":"o2","scorecard":1,"outcome":"review","score":40,"rules":[{"name":"shared card","value":2,"points":40}]}
+
+    as reviewer -X PUT 127.0.0.1:8080/orders/o2/label --json '{"verdict": "fraudulent"}'
+    as analyst 127.0.0.1:8080/scorecards/1/trial
+    # {"orders":2,"trial":{"caught":1,"missed":0,"wrongly_stopped":0, …
+
+## Routes
+| Route | Who | What it does |
+|-|-|-|
+| `POST /orders` | checkout | Scores a new order (201). The same order again gets the first answer (200), and a different one with that id gets 409. `address` and `payment_token` are optional |
+| `GET /orders`, `GET /orders/:id` | analyst, reviewer | Orders with their decisions and labels, newest first |
+| `GET /review-queue` | analyst, reviewer | Held orders that have no label, oldest first |
+| `PUT /orders/:id/label` | reviewer | Sets or corrects the `verdict`: `honest` or `fraudulent` |
+| `POST /scorecards` | analyst | Saves a draft under the next version. A saved scorecard never changes |
+| `GET /scorecards`, `GET /scorecards/:version` | analyst | Scorecards, newest first |
+| `PUT /active-scorecard`, `GET /active-scorecard` | analyst | Chooses or shows the one that scores new orders |
+| `GET /scorecards/:version/trial` | analyst | Runs a trial. `from` and `before`, as in `2027-01-01T00:00:00Z`, count just the orders of that period |
+| `GET /healthz` | anyone | Says whether it's ready |
+
+A list is `{"items": […], "next": …}`. Pass `next` as `from` for the next page, and `limit` for its
+size, up to 200. An error is `{"error": CODE, "message": …}`.
+
+## Rules
+A rule takes a `measure` of the orders in a `scope`. If the value is `at_least` and `at_most` what
+the rule says (it needs one or both), its `points` are added, and they may be negative. A score that
+reaches `review_at` is held for review, and one that reaches `decline_at` is declined.
+
+- **`scope`** is `order` for this order alone, or all the orders of its `account`, `address`,
+  `payment_token` or `group`. A group is the accounts that are linked by shared addresses and
+  tokens, in any number of steps. A rule about an address or a token isn't met by an order with none.
+- **`measure`** is `orders`, their total `amount_cents`, how many different `accounts`, `addresses`
+  or `payment_tokens` they have, or how many are labeled: `honest_orders` or `fraudulent_orders`.
+- **`within_seconds`** keeps just the orders that are less than that old. Without it, all count.
+
+The order that's being scored is included, and so are orders that were held or declined.
+
+## Trials
+A trial replays the orders and labels in the order that they came, so each order is scored with the
+counts, links and labels of that moment. Only then are the outcomes set against today's labels.
+`caught` is the fraudulent orders that would have been held or declined, `missed` is the rest of
+them, and `wrongly_stopped` is the honest ones that would have been held or declined. Each outcome is
+also counted by label. `trial` has these for the scorecard, and `actual` for what the checkout was told.
+
+With a million orders and ten rules, on four cores, it took about 4,500 orders a second, 500 MB of
+memory, 10 s to start, and under 10 s and 300 MB more for a trial.
+
+## What's proved, and what's tested
+Proved, taking the store's word for what it holds:
+- A trial scores every order once, and nothing that was logged after an order can change its outcome.
+- Submitting an order whose id has been submitted before changes no stored order, count or decision.
+- A decision lists exactly the rules whose measured values are within their bounds. Their points add
+  up to its score, and its outcome follows from the score and the two thresholds.
+- No order is held or declined unless a listed rule has points against it.
+- No route changes or removes a logged order or label, a decision or a scorecard. This is also
+  checked at every change.
+
+Only tested:
+- The measured values: windows, groups and label counts. The checkout's and a trial's come from
+  different code, and generated histories compare both with a plain model.
+- A trial's totals and its period, and that a repeat is sent the first answer.
+- Who may call each route, and that answers survive crashes, disk faults and requests that overlap.
