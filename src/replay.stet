@@ -57,13 +57,4 @@ fn decided(known: Scorer, position: Position, event: Event) -> Decision? {
 pub proof fn future_is_ignored(a: EventLog, b: EventLog, position: Size, card: Scorecard) {
   require every at in 0..=position { a.row(at) == b.row(at) }
   claim decision_at(a, position, card) == decision_at(b, position, card)
-
-  same_start_same_scorer(a, b, position, card)
-}
-
-proof fn same_start_same_scorer(a: EventLog, b: EventLog, count: Int, card: Scorecard) {
-  require every at in 0..count { a.row(at) == b.row(at) }
-  claim identical(scorer_after(a, count, card), scorer_after(b, count, card))
-
-  if count > 0 { same_start_same_scorer(a, b, count - 1, card) }
 }

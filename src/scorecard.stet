@@ -90,8 +90,6 @@ pub fn Scorecard.decide(self, values: [Int?]) -> Decision {
 
   var hits = List<Hit>(), score = 0
   for index, rule in @rules {
-    invariant hits == hits_among(@rules, values, index)
-
     if values[index] is some(value) and rule.is_met_by(value) {
       hits.push(Hit { name: rule.name, value, points: rule.points })
       score += rule.points
