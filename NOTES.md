@@ -31,7 +31,8 @@
 - Any order can be labeled, whatever its outcome. Giving the verdict that it already has changes nothing.
 - A trial takes the orders and labels as they happened. It doesn't guess which orders wouldn't have
   been placed, or which would have been reviewed, under the other scorecard.
-- Two trials run at a time, and others wait. One that takes over ten minutes in all is stopped.
+- Two trials run at a time, and others wait. One is stopped after ten minutes in all, and on a busy
+  server it may be stopped after a minute of computing.
 - Thresholds are at least 1, and `review_at` is at most `decline_at`. If they're equal, nothing is held.
 - A scorecard has up to 100 rules with different names, each worth up to a million points either way.
   Names, ids and tokens take up to 200 bytes, an address 1,000, and an amount is 0 to 10^11 cents.
