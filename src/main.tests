@@ -368,6 +368,83 @@ test "trials that overlap with orders, labels and each other all get a consisten
 
 fn received_at(id: Str) -> Text { client("ada").get("/orders/{id}").text_at("received_at") }
 
+const address_rules: List<Text> = [
+  `{"name":"shared address","measure":"accounts","scope":"address","at_least":2,"points":40}`,
+  `{"name":"linked to fraud","measure":"fraudulent_orders","scope":"group","at_least":1,"points":70}`,
+]
+
+// Submits an order from an account of its own.
+fn ship(id: Str, address: Str?, token: Str? = none) -> Reply {
+  var order = json.object().put("id", id).put("account", id).put("amount_cents", 500)
+  if address is some(text) { order = order.put("address", text) }
+  if token is some(text) { order = order.put("payment_token", text) }
+  client("shop").post("/orders", order.finish())
+}
+
+// The outcome and the score, and then each listed rule with its value.
+fn decision_in(reply: Reply) -> Text {
+  var summary = "{reply.text_at("outcome")} {reply.int_at("score")}"
+  for i in 0..reply.int_at("rules.size") {
+    summary.add(", {reply.text_at("rules.{i}.name")} {reply.int_at("rules.{i}.value")}")
+  }
+
+  summary
+}
+
+test "one address is linked however it's typed, but is shown and repeated as it was sent" {
+  with_server(() => {
+    use_rules(address_rules)
+    expect decision_in(ship("box-1", "P.O. Box 5, Leeds")) == "accept 0"
+    second = ship("box-2", "PO Box 5, Leeds")
+    expect decision_in(second) == "review 40, shared address 2"
+    expect decision_in(ship("box-3", "p o box5 leeds")) == "review 40, shared address 3"
+
+    expect decision_in(ship("mill-1", "10 Mill Lane, London SW1A 1AA")) == "accept 0"
+    _ = label("mill-1", "fraudulent")
+    expect decision_in(ship("mill-2", "10 Mill Lane, London SW1A1AA"))
+      == "decline 110, shared address 2, linked to fraud 1"
+
+    for flat in ["Flat 1, 12 High St", "Flat 11, 2 High St", "Flat 112 High St"] {
+      expect decision_in(ship(flat, flat)) == "accept 0"
+    }
+
+    expect decision_in(ship("flat", "flat1 . 12 HighSt.")) == "review 40, shared address 2"
+
+    again = ship("box-2", "PO Box 5, Leeds")
+    expect again.status() == 200 and again.body == second.body
+    expect ship("box-2", "P.O. Box 5, Leeds").status() == 409
+    expect client("rex").get("/orders/box-2").text_at("address") == "PO Box 5, Leeds"
+
+    report = client("ada").get("/scorecards/1/trial")
+    expect report.int_at("orders") == 9 and report.json_at("trial") == report.json_at("actual")
+    expect report.json_at("trial.fraudulent") == `{"accept":1,"review":0,"decline":0}`
+    expect report.json_at("trial.unlabeled") == `{"accept":4,"review":3,"decline":1}`
+  })
+}
+
+// The first release wrote this data folder, with `address_rules` active. Order a went to
+// "P.O. Box 5, Leeds" and was labeled fraudulent. Then order b went to "PO Box 5, Leeds" with the
+// token tok_b. Both were accepted.
+const first_release_data: [(Str, [u8])] = embed "../test/first-release/"
+
+test "orders that the first release stored are linked too, and keep their decisions" {
+  scenarios.run(main, settings: token_settings, files: first_release_data, () => {
+    expect decision_in(ship("c", none, "tok_b")) == "decline 70, linked to fraud 1"
+    again = ship("b", "PO Box 5, Leeds", "tok_b")
+    expect again.status() == 200 and decision_in(again) == "accept 0"
+    expect client("rex").get("/orders/a").text_at("label.verdict") == "fraudulent"
+
+    report = client("ada").get("/scorecards/1/trial")
+    expect report.int_at("orders") == 3
+    expect report.json_at("trial.unlabeled") == `{"accept":0,"review":0,"decline":2}`
+    expect report.json_at("actual.unlabeled") == `{"accept":1,"review":0,"decline":1}`
+
+    start([])
+    expect decision_in(ship("d", "P.O. Box 5, Leeds"))
+      == "decline 110, shared address 3, linked to fraud 1"
+  })
+}
+
 // Each route, and who may call it.
 const permissions: List<(Text, Text, List<Text>)> = [
   ("POST", "/orders", ["shop"]),

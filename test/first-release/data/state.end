@@ -1,0 +1,2 @@
+
+700073950 4707 9 2 3403
