@@ -13,7 +13,29 @@ type Name = Int where 0 <= it <= 7
 type Cents = Int where 0 <= it <= 999
 type Seconds = Int where -3 <= it <= 8
 
-data Purchase { account: Name, address: Name?, token: Name?, cents: Cents, delay: Seconds }
+// Each row is one address, typed in three ways. Some are spelled like an account or a token.
+const spellings: List<List<Text>> = [
+  ["0", " 0.", "0,"],
+  ["1", ".1", "1\n"],
+  ["P.O. Box 5, Leeds", "PO Box 5, Leeds", "p o box5 leeds"],
+  ["Flat 1, 12 High St", "flat1 . 12 HighSt.", "FLAT 1.12 HIGH ST"],
+  ["Flat 11, 2 High St", "flat11,2highst", "F lat 11\t2 High S.t."],
+  ["Flat 112 High St", "flat112highst", "Flat, 112, High St"],
+  ["M1 1AA", "m1,1aa", "M 1 1 A A"],
+  ["M11AA", "m 11 aa", "M.11.A.A."],
+]
+
+type Spelling = Int where 0 <= it <= 2
+
+data Purchase {
+  account: Name,
+  address: Name?,
+  spelling: Spelling,
+  token: Name?,
+  cents: Cents,
+  delay: Seconds,
+}
+
 type Step = buy(Purchase) | resend(u8) | label(u8, Verdict)
 
 data Past { purchase: Purchase, second: Int, verdict: Verdict? = none }
@@ -81,7 +103,7 @@ const card = Scorecard { name: "all", review_at: 42, decline_at: 52, rules: ever
 
 fn to_order(number: Int, purchase: Purchase) -> Order {
   var order = Order { id: "{number}", account: "{purchase.account}", amount_cents: purchase.cents }
-  if purchase.address is some(name) { order.address = "{name}" }
+  if purchase.address is some(name) { order.address = spellings[name][purchase.spelling] }
   if purchase.token is some(name) { order.payment_token = "{name}" }
   order
 }
@@ -145,6 +167,7 @@ test "every count agrees with the model over a long run" {
     steps.push(:buy(Purchase {
       account,
       address,
+      spelling: rng.below(3),
       token,
       cents: rng.below(1000),
       delay: rng.below(2),

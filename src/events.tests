@@ -1,0 +1,73 @@
+// Which addresses are the same. These try every short text, and draw longer ones.
+
+type Sort = letter | digit | filler | other
+
+// The characters that the tests' addresses are made of.
+table Typed      | text: Str | sort: Sort {
+  a              | "a"       | :letter
+  capital_a      | "A"       | :letter
+  capital_omega  | "Ω"       | :letter
+  one            | "1"       | :digit
+  two            | "2"       | :digit
+  arabic_three   | "٣"       | :digit
+  space          | " "       | :filler
+  new_line       | "\n"      | :filler
+  no_break_space | "\u{a0}"  | :filler
+  comma          | ","       | :filler
+  full_stop      | "."       | :filler
+  hyphen         | "-"       | :other
+  accent         | "\u{301}" | :other
+}
+
+fn text_of(address: [Typed]) -> Text { address.map(it => it.text).join("") }
+
+fn every_address(max_size: Size) -> List<List<Typed>> {
+  var all: List<List<Typed>> = [[]]
+  for _ in 0..max_size {
+    all = all.flat_map(address => Typed.all.map(next => address + [next]))
+    all.push([])
+  }
+
+  all
+}
+
+// Adding a filler makes another address if it splits a number, and only then. Read backwards, the
+// same goes for removing one.
+fn check_filler_between(before: [Typed], after: [Typed]) {
+  splits_number = before.last()?.sort is some(:digit) and after.first()?.sort is some(:digit)
+  without = text_of(before + after)
+  for filler in Typed.all.filter(it => it.sort is :filler) {
+    with_filler = text_of(before) + filler.text + text_of(after)
+    is_same = address_key(with_filler) == address_key(without)
+    expect (with_filler, is_same) == (with_filler, not splits_number)
+  }
+}
+
+test "spacing, commas and full stops only matter where they split a number" {
+  for address in every_address(3) {
+    for at in 0..=address.size { check_filler_between(address[..at], address[at..]) }
+  }
+}
+
+test "the same goes for a longer address" (before: List<Typed>, after: List<Typed>) {
+  check_filler_between(before, after)
+}
+
+test "case makes no difference" (address: List<Typed>) {
+  text = text_of(address)
+  expect address_key(unicode.upper(text)) == address_key(unicode.lower(text))
+}
+
+test "addresses that differ in a letter, a digit or where a number is split are never the same" {
+  var first_with_key = Map<Text, (Text, List<Text>)>()
+  for address in every_address(4) {
+    symbols = unicode.lower(text_of(address.filter(it => it.sort is not :filler)))
+    numbers = address.split_where(it => it.sort is not :digit).map(run => text_of(run))
+    reading = (symbols, numbers.filter(it => not it.is_empty()))
+    expect first_with_key.get_or_insert(address_key(text_of(address)), reading) == reading
+  }
+}
+
+expect address_key("M1 1AA") != address_key("M11AA")
+expect address_key("1 High St") != address_key("1 High Street")
+expect address_key("Rue d'E\u{301}te\u{301}") == address_key("rue d'été")
