@@ -25,9 +25,26 @@ pub type Address = Text
   where it.size <= 1_000 and it.chars.any(c => unicode.is_letter(c) or c.is_digit()),
     "must have a letter or a digit, and at most 1000 bytes"
 
-// Two addresses are the same if they differ only in case, spacing, commas and full stops.
+// Case, spacing, commas and full stops make no difference to an address, except that between two
+// digits a run of them is one break. These keys are saved, so if they change, History needs a new
+// name in State's line for store.Tables.
 pub fn address_key(address: Str) -> Text {
-  unicode.words(unicode.name_key(address).replace(",", " ").replace(".", " ")).join(" ")
+  var kept = "", follows_digit = false, follows_gap = false
+  for c in address.chars {
+    if c.is_space() or c is ',' | '.' {
+      follows_gap = true
+      continue
+    }
+
+    is_digit = unicode.is_digit(c)
+    if follows_digit and follows_gap and is_digit { kept.push(' ') }
+    kept.push_char(c)
+    follows_digit = is_digit
+    follows_gap = false
+  }
+
+  // This comes last, so that a gap can't keep an accent from joining its letter.
+  unicode.name_key(kept)
 }
 
 pub type Cents = Int where 0 <= it <= 100_000_000_000

@@ -2,7 +2,7 @@
 // attack can put a great many orders on one account, and each of them still has to be scored fast.
 // This serves the checkout, whose scorecard can change at any time. A trial uses scorer.stet.
 import server/store
-import ./events { Arrival, Cents, Event, Position, Verdict, address_key }
+import ./events { Arrival, Cents, Event, EventLog, Position, Verdict, address_key }
 import ./scorecard { Decision, Measure, Rule, Scope, Scorecard }
 
 // A number that stands for one account, address, payment token or group.
@@ -84,11 +84,13 @@ pub type History {
   sightings: store.Table<(Subject, Subject), Sighting, store.InMemory, SightingIndexes> =
     store.Table(),
   last_subject: Subject = 0,
+  pub readonly events_learned: Size = 0,
 
   // When two groups are joined, the smaller one's orders are moved to the larger. If there are too
   // many to move in one change, it's annexed: it keeps its orders, and they count for the larger.
   annexed_by: store.Table<Subject, Subject, store.InMemory, AnnexIndexes> = store.Table(),
   max_orders_moved: Size = 2_000,
+  total_orders_moved: Int = 0,
 
   // Windows are measured in a time that only goes forward, so a clock that's set back can't stall
   // them.
@@ -103,8 +105,21 @@ pub fn History.new() -> History { History {} }
 // For tests, in which a small group has to stand for a huge one.
 pub fn History.moving_at_most(max_orders_moved: Size) -> History { History { max_orders_moved } }
 
+// Learns the events that it's missing, but stops once it has written `batch_size` orders, so that
+// they fit in one change. Moved orders count too, since one event can move thousands.
+pub fn History.catch_up(edit self, log: EventLog, batch_size: Size) {
+  stop_at = @events_learned + @total_orders_moved + batch_size
+  while @events_learned < log.size() and @events_learned + @total_orders_moved < stop_at {
+    event = log.get(@events_learned) else panic("the log has no gaps")
+    @learn(@events_learned, event)
+  }
+}
+
 // Adds the next event of the log.
 pub fn History.learn(edit self, position: Position, event: Event) {
+  require position == @events_learned
+
+  @events_learned += 1
   match event {
     :ordered(arrival) => @add_order(position, arrival)
     :labeled(order, label) => {
@@ -191,6 +206,7 @@ fn History.parts_of(self, group: Subject) -> List<Subject> {
 fn History.move_group(edit self, source: Subject, target: Subject) {
   for position in @orders_of(source).keys() {
     _ = @entries.update(position, entry => { entry.group = target })
+    @total_orders_moved += 1
   }
 
   // A detail is in just one group, so the target has none of these.

@@ -10,13 +10,13 @@ fn History.buy(
   token: Id? = none,
   cents: Cents = 100,
 ) {
-  position = @entries.size()
+  position = @events_learned
   order = Order { id: "o{position}", account, amount_cents: cents, address, payment_token: token }
-  @add_order(position, Arrival { order, at: Moment.from_seconds(1_800_000_000) + at })
+  @learn(position, :ordered(Arrival { order, at: Moment.from_seconds(1_800_000_000) + at }))
 }
 
 fn History.label(edit self, order: Position, verdict: Verdict) {
-  @learn(@entries.size(), :labeled(order, Label { verdict, reviewer: "rex", at: @last_arrival }))
+  @learn(@events_learned, :labeled(order, Label { verdict, reviewer: "rex", at: @last_arrival }))
 }
 
 // What a rule measures for the newest order.

@@ -30,6 +30,7 @@ fn main() {
   // Check the settings first, since opening the data may upgrade it, and that can't be undone.
   http_config.validate(host)
   with saved_state.Store = database.open(), TrialSlots = semaphore.Semaphore.new(trials_at_once) {
+    state.catch_up()
     cores.each(config.core_count(port), _ => {
       http.serve(
         host,

@@ -1,4 +1,5 @@
 // The stored data, the changes that can be made to it, and the rules that every change follows.
+import server/rules
 import server/saved_state { Tx }
 import server/store
 import ./events { Arrival, Event, EventLog, Label, Order, Position }
@@ -28,11 +29,38 @@ pub type State {
   pub readonly active: Version? = none,
 }
 
-pub State is store.Tables { may edit }
+// History is worked out from the log. When the way of doing that changes, give it a new saved name
+// and remove the old fields. It then starts out empty, and `catch_up` fills it again.
+pub State is store.Tables {
+  may edit
+  history as "history_2"
+  removed = [
+    "history.entries", "history.subjects", "history.sightings", "history.last_subject",
+    "history.annexed_by", "history.max_orders_moved", "history.elapsed_ms", "history.last_arrival",
+  ]
+}
 
 pub fn State.new(take history: History) -> State { State { history } }
 
 pub const database = saved_state.Database<State>.new()
+
+// An order writes up to 16 rows, and the store wants at most about 10,000 in one change.
+const batch_size = 500
+
+// Brings History up to date with the log, which has to be done before any order or label is taken.
+// Each batch is saved, so a start that's cut short is carried on by the next.
+pub fn catch_up() {
+  behind = database.state().events_behind()
+  if behind > 0 {
+    Log.line("counting {behind} stored orders and labels again before listening")
+  }
+
+  while database.state().events_behind() > 0 {
+    database.change(rules.no_caller(), (state, _) => state.history.catch_up(state.log, batch_size))
+  }
+}
+
+fn State.events_behind(self) -> Int { @log.size() - @history.events_learned }
 
 pub fn State.find_order(self, id: Str) -> (Position, Arrival)? {
   (position, event) = try @log.find(it => it.order_id, id)
