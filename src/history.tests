@@ -166,3 +166,22 @@ test "groups that are too large to move are still counted as one" {
   expect history.value(:orders, :group) == 11 and history.value(:accounts, :group) == 4
   expect history.value(:fraudulent_orders, :group) == 1
 }
+
+test "a batch ends early if its events move many orders" {
+  var log = EventLog()
+  accounts = ["ann", "ann", "ann", "bo", "bo", "bo", "ann", "bo", "bo", "bo"]
+  for position, account in accounts {
+    // The order at 6 joins the two accounts, which moves three orders.
+    token = if position == 6 { "bo" } else { account }
+    order = Order { id: "o{position}", account, amount_cents: 1, payment_token: token }
+    log.insert(position, :ordered(Arrival { order, at: Moment.epoch() }))
+  }
+
+  var history = History()
+  for learned in [4, 7, 10, 10] {
+    history.catch_up(log, batch_size: 4)
+    expect history.events_learned == learned
+  }
+
+  expect history.value(:orders, :group) == 10
+}

@@ -4,7 +4,8 @@ import tasks
 import server/access_test { Customer }
 import server/request_search
 import server/scenarios {
-  Reply, TestClient, anonymous, as_user, checkpoint, kill, move_clock, start, stored_rows, wait,
+  Reply, TestClient, anonymous, as_user, becomes_true, checkpoint, kill, move_clock, start,
+  stored_rows, wait, wait_for,
 }
 
 with scenarios
@@ -442,6 +443,28 @@ test "orders that the first release stored are linked too, and keep their decisi
     start([])
     expect decision_in(ship("d", "P.O. Box 5, Leeds"))
       == "decline 110, shared address 3, linked to fraud 1"
+  })
+}
+
+fn is_ready() -> Bool { anonymous().get("/healthz").end is :status(200) }
+
+test "whatever fails during the upgrade, each stored order counts once" {
+  scenarios.run(main, autostart: false, settings: token_settings, files: first_release_data, () => {
+    // Under a fault, `start` can return before the server listens.
+    simulate(() => {
+      start([])
+      wait_for(5s, is_ready)
+    })
+
+    expect becomes_true(5s, is_ready)
+    expect decision_in(ship("c", "PO Box5 Leeds"))
+      == "decline 110, shared address 3, linked to fraud 1"
+
+    since = checkpoint()
+    start([])
+    expect not since.was_logged("counting")
+    use_rules([`{"name":"all","measure":"orders","scope":"group","at_least":1,"points":1}`])
+    expect decision_in(ship("d", none, "tok_b")) == "accept 1, all 4"
   })
 }
 

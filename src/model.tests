@@ -110,6 +110,7 @@ fn to_order(number: Int, purchase: Purchase) -> Order {
 
 fn check_against_model(steps: [Step], max_orders_moved: Size) {
   var shop = State(History.moving_at_most(max_orders_moved))
+  var rebuilt = History.moving_at_most(max_orders_moved)
   var orders = List<Past>(), now = Moment.from_seconds(1_800_000_000), second = 0
   version = shop.add_scorecard(card)
   expect shop.activate(version)
@@ -127,6 +128,12 @@ fn check_against_model(steps: [Step], max_orders_moved: Size) {
         for rule in card.rules {
           value = listed.first_where(hit => hit.name == rule.name)?.value else 0
           expect (rule.name, value) == (rule.name, expected_value(orders, group, rule) else 0)
+        }
+
+        // A History that's filled from the log afterward, in batches, has the same counts.
+        if orders.size % 3 == 0 {
+          while rebuilt.events_learned < shop.log.size() { rebuilt.catch_up(shop.log, 2) }
+          expect rebuilt.score_newest(card) == shop.case_at(position).decision
         }
       }
       :resend(pick) => if not orders.is_empty() {
