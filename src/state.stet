@@ -44,8 +44,8 @@ pub fn State.new(take history: History) -> State { State { history } }
 
 pub const database = saved_state.Database<State>.new()
 
-// An order writes up to 16 rows, and the store wants at most about 10,000 in one change.
-const batch_size = 500
+// An order edits about 36 rows and index keys, and the store warns of a change with over 10,000.
+const batch_size = 250
 
 // Brings History up to date with the log, which has to be done before any order or label is taken.
 // Each batch is saved, so a start that's cut short is carried on by the next.
