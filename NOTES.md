@@ -1,13 +1,7 @@
 # Notes
 
 ## Open questions
-- **Should old orders be imported?** An order's time is when it reaches this service, so that no
-  caller can rewrite what was known when. History therefore begins on the day that the service does.
-- **Should a link ever expire?** Here it doesn't. A parcel locker, or a stolen card, joins strangers
-  in one group for good, so rules about a group should usually have a window.
-- **What should the checkout hear before any scorecard is active?** Here it's `accept`, with a score
-  of 0, so that the shop keeps selling while history builds up.
-- **Is there one currency?** Amounts are added up as they come, so the shop has to convert them.
+None.
 
 ## What must always hold
 1. A trial scores each order using only the orders and labels known at that moment.
@@ -20,6 +14,12 @@
 7. Only the checkout submits orders, only analysts change the scoring, and only reviewers label.
 
 ## Other rules
+- Old orders aren't imported. An order's time is when it reaches this service, so that no caller can
+  rewrite what was known when. History begins on the day that the service does.
+- A link doesn't expire with age. A parcel locker, or a stolen card, joins strangers in one group for
+  good, so rules about a group should usually have a window.
+- Until a scorecard is active, every order gets `accept` with a score of 0, and counts as history.
+- There's one currency. Amounts are added up as they come, so the shop has to convert them.
 - Two addresses are the same if they differ only in case, spacing, commas and full stops. So "St" and
   "Street" differ. An address needs a letter or a digit. Accounts, tokens and ids are compared exactly.
 - A repeat has to match the first order exactly, including how its address is typed.
