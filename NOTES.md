@@ -12,6 +12,10 @@ None.
    scorecard been active. The trial itself changes nothing.
 6. What has been answered stays as it was: no order, decision or scorecard is ever lost or rewritten.
 7. Only the checkout submits orders, only analysts change the scoring, and only reviewers label.
+8. Adding or removing spacing, commas or full stops never makes an address a different one, unless it
+   joins or splits a number.
+9. Addresses that differ in a letter, a digit or where a number is split are never the same.
+10. No stored order drops out of a count, whichever release stored it.
 
 ## Other rules
 - Old orders aren't imported. An order's time is when it reaches this service, so that no caller can
@@ -20,8 +24,9 @@ None.
   good, so rules about a group should usually have a window.
 - Until a scorecard is active, every order gets `accept` with a score of 0, and counts as history.
 - There's one currency. Amounts are added up as they come, so the shop has to convert them.
-- Two addresses are the same if they differ only in case, spacing, commas and full stops. So "St" and
-  "Street" differ. An address needs a letter or a digit. Accounts, tokens and ids are compared exactly.
+- In comparing addresses, spacing is any of Unicode's white space, and a digit is 0 to 9 in any
+  script. Commas and full stops are just `,` and `.`. Every other character counts, even an invisible one.
+- An address needs a letter or a digit. Accounts, tokens and ids are compared exactly.
 - A repeat has to match the first order exactly, including how its address is typed.
 - An order's id has to work in a path, so it has no control character, and no part that's `.` or `..`
   between `/`, `\` or `;`. A slash is sent as `%2F`.

@@ -35,6 +35,12 @@ It listens on `HOST` and `PORT` (127.0.0.1:8080), and keeps its data in the fold
     as analyst 127.0.0.1:8080/scorecards/1/trial
     # {"orders":2,"trial":{"caught":1,"missed":0,"wrongly_stopped":0, …
 
+### Upgrading from the first release
+The first release compared addresses in another way, so the first start on its data counts every
+stored order again before it listens. That took about four minutes for a million orders. If it's
+stopped, the next start carries on. Decisions and labels stay as they are. Take a backup first, since
+the first release can't open the folder afterward.
+
 ## Routes
 | Route | Who | What it does |
 |-|-|-|
@@ -65,12 +71,19 @@ reaches `review_at` is held for review, and one that reaches `decline_at` is dec
 
 The order that's being scored is included, and so are orders that were held or declined.
 
+Case, spacing, commas and full stops make no difference to an address, so "P.O. Box 5, Leeds" is
+"po box5 leeds". There's one exception: between two digits, any run of spacing, commas and full stops
+is one break, so that "Flat 1, 12 High St" isn't "Flat 11, 2 High St". So "M1 1AA" and "M11AA" are
+different addresses, and so are "St" and "Street". An address is always shown as it was sent.
+
 ## Trials
 A trial replays the orders and labels in the order that they came, so each order is scored with the
 counts, links and labels of that moment. Only then are the outcomes set against today's labels.
 `caught` is the fraudulent orders that would have been held or declined, `missed` is the rest of
 them, and `wrongly_stopped` is the honest ones that would have been held or declined. Each outcome is
 also counted by label. `trial` has these for the scorecard, and `actual` for what the checkout was told.
+A trial compares all addresses as above, so for orders that the first release scored, the two can
+differ even with the same scorecard.
 
 With a million orders and ten rules, on four cores, it took about 4,500 orders a second, 500 MB of
 memory, 10 s to start, and under 10 s and 300 MB more for a trial.
@@ -88,5 +101,6 @@ Proved, taking the store's word for what it holds:
 Only tested:
 - The measured values: windows, groups and label counts. The checkout's and a trial's come from
   different code, and generated histories compare both with a plain model.
+- Which addresses are the same, and that an upgrade counts each stored order once, even if it crashes.
 - A trial's totals and its period, and that a repeat is sent the first answer.
 - Who may call each route, and that answers survive crashes, disk faults and requests that overlap.
