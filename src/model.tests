@@ -4,14 +4,23 @@ import random
 import ./events { Label, Order, Verdict }
 import ./history { History }
 import ./replay { replay }
-import ./scorecard { Measure, Rule, Scope, Scorecard }
+import ./scorecard { Hit, Measure, Outcome, Rule, Scope, Scorecard, WindowSeconds }
 import ./scorer { Scorer }
-import ./state { State }
+import ./state { State, Version }
+import ./trial { Outcomes, Period, Report, Tally }
 
 // There are few of each thing, so that orders often share them.
 type Name = Int where 0 <= it <= 7
 type Cents = Int where 0 <= it <= 999
 type Seconds = Int where -3 <= it <= 8
+
+// These put an order on a window's edge, a millisecond to either side, or well away from it.
+table Fraction | ms: Int {
+  whole        | 0
+  just_over    | 1
+  just_under   | -1
+  half         | 500
+}
 
 // Each row is one address, typed in three ways. Some are spelled like an account or a token.
 const spellings: List<List<Text>> = [
@@ -34,11 +43,34 @@ data Purchase {
   token: Name?,
   cents: Cents,
   delay: Seconds,
+  fraction: Fraction,
 }
 
-type Step = buy(Purchase) | resend(u8) | label(u8, Verdict)
+type Few = Int where 0 <= it <= 4
+type Length = Int where 1 <= it <= 12
+type Weight = Int where -2 <= it <= 4
 
-data Past { purchase: Purchase, second: Int, verdict: Verdict? = none }
+data DraftRule {
+  measure: Measure,
+  scope: Scope,
+  window: Length?,
+  at_least: Few?,
+  width: Few?,
+  points: Weight,
+}
+
+type DraftRules = List<DraftRule> where it.size <= 100
+data Draft { review_above: Few, width: Few, rules: DraftRules }
+
+type Step =
+  | buy(Purchase)
+  | resend(u8)
+  | reuse_id(u8, Purchase)
+  | label(u8, Verdict)
+  | activate(Draft)
+
+// `at` is what the clock said, and `ms` leaves out the times that it was set back.
+data Past { purchase: Purchase, at: Moment, ms: Int, verdict: Verdict? = none }
 
 fn are_linked(a: Purchase, b: Purchase) -> Bool {
   a.account == b.account
@@ -72,7 +104,7 @@ fn expected_value(orders: [Past], group: [Past], rule: Rule) -> Int? {
     :group => group
   }
 
-  if rule.within_seconds is some(window) { seen.retain(it => last.second - it.second < window) }
+  if rule.within_seconds is some(window) { seen.retain(it => last.ms - it.ms < window * 1000) }
   match rule.measure {
     :orders => seen.size
     :amount_cents => seen.sum(it => Int(it.purchase.cents))
@@ -84,22 +116,63 @@ fn expected_value(orders: [Past], group: [Past], rule: Rule) -> Int? {
   }
 }
 
-// Every measure of every scope, with and without a window. Each is met by any value above 0, so a
-// decision shows them all.
-fn every_rule() -> List<Rule> {
+// The outcome for the last of these orders, and the rules that it meets.
+fn expected_decision(orders: [Past], card: Scorecard) -> (Outcome, List<Hit>) {
+  group = group_of_last(orders)
+  hits = card.rules.filter_map(rule => {
+    value = try expected_value(orders, group, rule)
+    if value < (rule.at_least else value) or value > (rule.at_most else value) { return none }
+    some(Hit { name: rule.name, value, points: rule.points })
+  })
+
+  score = hits.sum(hit => Int(hit.points))
+  (Outcome.all[[card.review_at, card.decline_at].count(threshold => score >= threshold)], hits)
+}
+
+fn expected_tally(orders: [(Outcome, Verdict?)]) -> Tally {
+  [fraudulent, honest, unlabeled] = [some(Verdict.fraudulent), some(:honest), none].map(verdict => {
+    Outcomes {
+      accept: orders.count(it => it == (:accept, verdict)),
+      review: orders.count(it => it == (:review, verdict)),
+      decline: orders.count(it => it == (:decline, verdict)),
+    }
+  }) else panic("there are three")
+
+  Tally {
+    caught: fraudulent.review + fraudulent.decline,
+    missed: fraudulent.accept,
+    wrongly_stopped: honest.review + honest.decline,
+    fraudulent,
+    honest,
+    unlabeled,
+  }
+}
+
+// Every measure of every scope, with and without a window. Each is met by any value that's at least
+// `least`, so a decision shows them all.
+fn every_rule(window: WindowSeconds, least: Few) -> Scorecard {
   var rules = List<Rule>()
   for measure in Measure.all {
     for scope in Scope.all {
-      rule = Rule { name: "{measure} of {scope}", measure, scope, at_least: 1, points: 1 }
-      rules.push(Rule { ..rule, name: "recent {rule.name}", within_seconds: 10 })
+      rule = Rule { name: "{measure} of {scope}", measure, scope, at_least: least, points: 1 }
+      rules.push(Rule { ..rule, name: "recent {rule.name}", within_seconds: window })
       rules.push(rule)
     }
   }
 
-  rules
+  Scorecard { name: "all", review_at: 42, decline_at: 52, rules }
 }
 
-const card = Scorecard { name: "all", review_at: 42, decline_at: 52, rules: every_rule() }
+fn to_scorecard(draft: Draft) -> Scorecard {
+  rules = List.filled_by(draft.rules.size, i => {
+    DraftRule { measure, scope, window, at_least, width, points } = draft.rules[i]
+    at_most = if at_least is some(least) { width.map(it => least + it) } else { width else 0 }
+    Rule { name: "{i}", measure, scope, within_seconds: window, at_least, at_most, points }
+  })
+
+  review_at = draft.review_above + 1
+  Scorecard { name: "draft", review_at, decline_at: review_at + draft.width, rules }
+}
 
 fn to_order(number: Int, purchase: Purchase) -> Order {
   var order = Order { id: "{number}", account: "{purchase.account}", amount_cents: purchase.cents }
@@ -108,65 +181,126 @@ fn to_order(number: Int, purchase: Purchase) -> Order {
   order
 }
 
-fn check_against_model(steps: [Step], max_orders_moved: Size) {
-  var shop = State(History.moving_at_most(max_orders_moved))
-  var rebuilt = History.moving_at_most(max_orders_moved)
-  var orders = List<Past>(), now = Moment.from_seconds(1_800_000_000), second = 0
-  version = shop.add_scorecard(card)
-  expect shop.activate(version)
+// The service and the model, which take each step side by side.
+type Run {
+  shop: State,
+  rebuilt: History,
+  now: Moment = Moment.from_seconds(1_800_000_000),
+  card: Scorecard = scorecard.blank,
+  version: Version? = none,
+  orders: List<Past> = [],
+  known_then: List<List<Past>> = [],  // `orders`, as it was when each order came.
+  told: List<Outcome> = [],
+}
 
+fn Run.new(max_orders_moved: Size) -> Run {
+  history = History.moving_at_most(max_orders_moved)
+  Run { shop: State(copy history), rebuilt: history }
+}
+
+fn Run.activate(edit self, card: Scorecard) {
+  version = @shop.add_scorecard(card)
+  expect @shop.activate(version)
+  @card = card
+  @version = version
+}
+
+fn Run.buy(edit self, purchase: Purchase) {
+  delay_ms = purchase.delay * 1000 + purchase.fraction.ms
+  @now += Duration.from_ms(delay_ms)
+  :first(position) = @shop.submit(to_order(@orders.size, purchase), @now) else panic("it's new")
+  @orders.push(Past { purchase, at: @now, ms: (@orders.last()?.ms else 0) + max(delay_ms, 0) })
+  @known_then.push(@orders)
+
+  case = @shop.case_at(position)
+  expect (case.decision.outcome, case.decision.rules) == expected_decision(@orders, @card)
+  expect case.version == @version
+  @told.push(case.decision.outcome)
+
+  // A History that's filled from the log afterward, in batches, has the same counts.
+  if @orders.size % 3 == 0 {
+    while @rebuilt.events_learned < @shop.log.size() { @rebuilt.catch_up(@shop.log, 2) }
+    expect @rebuilt.score_newest(@card) == case.decision
+  }
+}
+
+fn Run.send_again(edit self, number: Int, purchase: Purchase) {
+  order = to_order(number, purchase)
+  (position, _) = @shop.find_order(order.id) else panic("it was submitted")
+  is_same = order == to_order(number, @orders[number].purchase)
+  expect @shop.submit(order, @now) == if is_same { :repeat(position) } else { :id_taken }
+}
+
+fn Run.take_steps(edit self, steps: [Step]) {
   for step in steps {
+    count = @orders.size
     match step {
-      :buy(purchase) => {
-        now += Duration.from_seconds(purchase.delay)
-        second += max(purchase.delay, 0)
-        :first(position) = shop.submit(to_order(orders.size, purchase), now) else panic("it's new")
-        orders.push(Past { purchase, second })
-
-        listed = shop.case_at(position).decision.rules
-        group = group_of_last(orders)
-        for rule in card.rules {
-          value = listed.first_where(hit => hit.name == rule.name)?.value else 0
-          expect (rule.name, value) == (rule.name, expected_value(orders, group, rule) else 0)
-        }
-
-        // A History that's filled from the log afterward, in batches, has the same counts.
-        if orders.size % 3 == 0 {
-          while rebuilt.events_learned < shop.log.size() { rebuilt.catch_up(shop.log, 2) }
-          expect rebuilt.score_newest(card) == shop.case_at(position).decision
-        }
-      }
-      :resend(pick) => if not orders.is_empty() {
-        at = pick % orders.size
-        expect shop.submit(to_order(at, orders[at].purchase), now) is :repeat(_)
-      }
-      :label(pick, verdict) => if not orders.is_empty() {
-        at = pick % orders.size
-        (position, _) = shop.find_order("{at}") else panic("it was submitted")
-        shop.label(position, Label { verdict, reviewer: "rex", at: now })
-        orders[at].verdict = verdict
+      :activate(draft) => @activate(to_scorecard(draft))
+      :buy(purchase) => @buy(purchase)
+      :resend(pick) => if count > 0 { @send_again(pick % count, @orders[pick % count].purchase) }
+      :reuse_id(pick, purchase) => if count > 0 { @send_again(pick % count, purchase) }
+      :label(pick, verdict) => if count > 0 {
+        (position, _) = @shop.find_order("{pick % count}") else panic("it was submitted")
+        @shop.label(position, Label { verdict, reviewer: "rex", at: @now })
+        @orders[pick % count].verdict = verdict
       }
     }
   }
-
-  // A trial of the active scorecard decides as the checkout was told, down to each rule's value.
-  var trial = Scorer(card)
-  for (position, event) in shop.log.all().to_list() {
-    expect trial.learn(position, event) == shop.cases.get(position)?.decision
-  }
-
-  expect replay(shop.log, card).map(it => it.outcome)
-    == shop.cases.all().map(row => row.value().decision.outcome)
 }
 
-test "every count agrees with the model" (steps: List<Step>) {
-  check_against_model(steps, max_orders_moved: each(0, 2, 2_000))
+// A trial decides as the checkout would have been told, down to each rule's value.
+fn Run.check_trial(self, card: Scorecard, period: Period = Period {}) {
+  expected = @known_then.map(orders => expected_decision(orders, card))
+  var scorer = Scorer(card), decisions = List<(Outcome, List<Hit>)>()
+  for (position, event) in @shop.log.all().to_list() {
+    if scorer.learn(position, event) is some(it) { decisions.push((it.outcome, it.rules)) }
+  }
+
+  expect decisions == expected
+  expect replay(@shop.log, card).map(it => it.outcome) == expected.map(it => it.0)
+
+  var counted = List.filled_by(@orders.size, i => i)
+  if period.from is some(from) { counted.retain(i => @orders[i].at >= from) }
+  if period.before is some(before) { counted.retain(i => @orders[i].at < before) }
+  expect trial.run(@shop, card, period) == Report {
+    orders: counted.size,
+    trial: expected_tally(counted.map(i => (expected[i].0, @orders[i].verdict))),
+    actual: expected_tally(counted.map(i => (@told[i], @orders[i].verdict))),
+  }
+}
+
+// A time at or near that of one of the orders.
+fn Run.time_near(self, pick: (u8, Fraction)?) -> Moment? {
+  (number, fraction) = try pick
+  if @orders.is_empty() { return none }
+  @orders[number % @orders.size].at + Duration.from_ms(fraction.ms)
+}
+
+test "every count agrees with the model" (steps: List<Step>, window: Length) {
+  card = every_rule(window, least: 0)
+  var run = Run(max_orders_moved: each(0, 2, 2_000))
+  run.activate(card)
+  run.take_steps(steps.filter(it => it is not :activate(_)))
+  run.check_trial(card)
+}
+
+test "decisions and a trial's report agree with the model, for any scorecards and period" (
+  steps: List<Step>,
+  draft: Draft,
+  from: (u8, Fraction)?,
+  before: (u8, Fraction)?,
+) {
+  var run = Run(max_orders_moved: 2)
+  run.take_steps(steps)
+  run.check_trial(to_scorecard(draft))
+  run.check_trial(run.card, Period { from: run.time_near(from), before: run.time_near(before) })
 }
 
 // Generated lists are short. In this one, details are seldom shared, so that groups grow large
 // before they meet.
 test "every count agrees with the model over a long run" {
-  var rng = random.new(each(1..=4)), steps = List<Step>()
+  (seed, window) = each((1, 10), (2, 1), (3, 10), (4, 60))
+  var rng = random.new(seed), steps = List<Step>()
   for _ in 0..400 {
     account = rng.below(8)
     address = if rng.below(60) == 0 { rng.below(8) } else { account }
@@ -178,6 +312,7 @@ test "every count agrees with the model over a long run" {
       token,
       cents: rng.below(1000),
       delay: rng.below(2),
+      fraction: Fraction.all[rng.below(4)],
     }))
 
     if rng.below(4) == 0 {
@@ -185,5 +320,9 @@ test "every count agrees with the model over a long run" {
     }
   }
 
-  check_against_model(steps, max_orders_moved: each(10, 2_000))
+  card = every_rule(window, least: 1)
+  var run = Run(max_orders_moved: each(10, 2_000))
+  run.activate(card)
+  run.take_steps(steps)
+  run.check_trial(card)
 }
