@@ -22,17 +22,46 @@ data Answer { id: Text, scorecard: Version?, decision: format.Flat<Decision> }
 Answer is Json { writes_null = true }
 
 fn submit(checkout: Checkout, request: Request, order: Order) -> Response {
-  database.write(request, checkout.caller, (state, tx) => {
-    submitted = state.submit(order, tx.now)
-    position = match submitted {
-      :first(at) | :repeat(at) => at
-      :id_taken => fail error.conflict("A different order has this id.", code: "id_taken")
-    }
+  database.write(request, checkout.caller, (state, tx) => take_order(edit state, order, tx.now))
+}
 
-    case = state.case_at(position)
-    answer = Answer { id: order.id, scorecard: case.version, decision: format.Flat(case.decision) }
-    http.json_of(if submitted is :first(_) { 201 } else { 200 }, answer)
-  })
+fn take_order(edit state: State, order: Order, now: Moment) -> Response {
+  // An order with a new id is taken, and is told the decision that's saved for it.
+  claim if not (old state).has_order(order.id) {
+    succeeds and tells(result, 201, order, state.cases.row(old state.log.size()))
+  }
+
+  // A repeat is told that same decision, which State.rules keeps from ever changing. A different
+  // order with that id is refused.
+  claim every at: Position {
+    if (old state).log.row(at) is some(:ordered(first)) and first.order.id == order.id {
+      if first.order == order {
+        succeeds and tells(result, 200, order, (old state).cases.row(at))
+      } else {
+        fails error.Error { status: 409, .. }
+      }
+    }
+  }
+
+  claim if (old state).has_order(order.id) { identical(state, old state) }
+
+  match state.submit(order, now) {
+    :first(at) => reply(201, order, state.case_at(at))
+    :repeat(at) => reply(200, order, state.case_at(at))
+    :id_taken => fail error.conflict("A different order has this id.", code: "id_taken")
+  }
+}
+
+fn reply(status: http.Success, order: Order, case: Case) -> Response {
+  answer = Answer { id: order.id, scorecard: case.version, decision: format.Flat(case.decision) }
+  http.json_of(status, answer)
+}
+
+// The reply is made from the order's id, the scorecard and the decision alone.
+spec fn tells(sent: Response, status: http.Success, order: Order, saved: Case?) -> Bool {
+  case = saved else return false
+  answer = Answer { id: order.id, scorecard: case.version, decision: format.Flat(case.decision) }
+  identical(sent, http.json_of(status, answer))
 }
 
 data OrderView {

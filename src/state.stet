@@ -68,7 +68,7 @@ pub fn State.find_order(self, id: Str) -> (Position, Arrival)? {
   (position, arrival)
 }
 
-spec fn State.has_order(self, id: Str) -> Bool {
+pub spec fn State.has_order(self, id: Str) -> Bool {
   any at: Position {
     @log.row(at) is some(:ordered(arrival)) and arrival.order.id == id
   }
@@ -83,6 +83,22 @@ pub fn State.submit(edit self, order: Order, now: Moment) -> Submitted {
 
   // Once an order has been submitted, its id is known.
   claim @has_order(order.id)
+
+  // A new order is logged as it was sent, and gets a case that names the active scorecard.
+  claim if result is :first(at) {
+    at == old @log.size()
+      and @log.row(at) == :ordered(Arrival { order, at: now })
+      and @cases.row(at) is some(case)
+      and case.version == old @active
+      and case.label is none
+  }
+
+  // The same order leads back to the first one, and a different order can't have its id.
+  claim every at: Position {
+    if (old @log).row(at) is some(:ordered(first)) and first.order.id == order.id {
+      result == if first.order == order { :repeat(at) } else { :id_taken }
+    }
+  }
 
   if @find_order(order.id) is some((position, earlier)) {
     return if earlier.order == order { :repeat(position) } else { :id_taken }
