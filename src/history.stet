@@ -105,11 +105,47 @@ pub fn History.new() -> History { History {} }
 // For tests, in which a small group has to stand for a huge one.
 pub fn History.moving_at_most(max_orders_moved: Size) -> History { History { max_orders_moved } }
 
+// It's just what comes of learning the log's first events one by one, each once and in order.
+pub spec fn History.is_built_from(self, log: EventLog) -> Bool {
+  history_after(log, @events_learned) is some(expected) and identical(self, expected)
+}
+
+pub spec fn history_after(log: EventLog, count: Int) -> History? {
+  if count <= 0 { return empty_history() }
+  position = try Size.of(count - 1)
+  learned(try history_after(log, count - 1), position, try log.row(position))
+}
+
+// These let a claim call History's code. To a proof, each is none if that code doesn't return.
+fn empty_history() -> History? { History() }
+
+fn learned(known: History, position: Position, event: Event) -> History? {
+  var next = copy known
+  next.learn(position, event)
+  next
+}
+
+pub proof fn later_events_are_ignored(a: EventLog, b: EventLog, count: Int) {
+  require every at in 0..count { a.row(at) == b.row(at) }
+  claim identical(history_after(a, count), history_after(b, count))
+}
+
 // Learns the events that it's missing, but stops once it has written `batch_size` orders, so that
 // they fit in one change. Moved orders count too, since one event can move thousands.
 pub fn History.catch_up(edit self, log: EventLog, batch_size: Size) {
+  claim if (old self).is_built_from(log) { @is_built_from(log) }
+
+  // Every batch gets further, and none goes past the end.
+  claim if old @events_learned < log.size() and batch_size > 0 {
+    old @events_learned < @events_learned <= log.size()
+  }
+
   stop_at = @events_learned + @total_orders_moved + batch_size
   while @events_learned < log.size() and @events_learned + @total_orders_moved < stop_at {
+    invariant if (old self).is_built_from(log) { @is_built_from(log) }
+    invariant old @events_learned < @events_learned <= log.size()
+      or (@events_learned == old @events_learned and @total_orders_moved == old @total_orders_moved)
+
     event = log.get(@events_learned) else panic("the log has no gaps")
     @learn(@events_learned, event)
   }
@@ -118,6 +154,7 @@ pub fn History.catch_up(edit self, log: EventLog, batch_size: Size) {
 // Adds the next event of the log.
 pub fn History.learn(edit self, position: Position, event: Event) {
   require position == @events_learned
+  claim @events_learned == position + 1
 
   @events_learned += 1
   match event {

@@ -9,9 +9,13 @@ import server/config
 import server/http
 import server/saved_state
 import ./access
+import ./history
 import ./order_routes
 import ./scorecard_routes { TrialSlots, trials_at_once }
 import ./state { database }
+
+// The counts only take in an event as it's logged, or from the log in a rebuild.
+claim never uses history.History.learn except [state.State.record, state.State.count_batch]
 
 fn add_routes(edit router: http.Router<Text>) {
   order_routes.add_routes(edit router)
@@ -21,6 +25,9 @@ fn add_routes(edit router: http.Router<Text>) {
 
 // HOSTS lists the names that the server answers to, and DATA is the folder for its data.
 fn main() {
+  // No request is taken until the counts have caught up with the log.
+  claim before http.serve { state.catch_up returned _ }
+
   system.private_file_modes()  // so that this machine's other users can't read what it saves
   host = settings.host("HOST") else "127.0.0.1"
   port = settings.port("PORT") else 8080

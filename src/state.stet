@@ -3,7 +3,7 @@ import server/rules
 import server/saved_state { Tx }
 import server/store
 import ./events { Arrival, Event, EventLog, Label, Order, Position }
-import ./history { History }
+import ./history { History, history_after }
 import ./scorecard { Decision, Scorecard }
 
 // Scorecards are numbered from 1. To change one, an analyst saves another.
@@ -50,17 +50,33 @@ const batch_size = 250
 // Brings History up to date with the log, which has to be done before any order or label is taken.
 // Each batch is saved, so a start that's cut short is carried on by the next.
 pub fn catch_up() {
+  claim if succeeds { last State.events_behind returned left and left <= 0 }
+
   behind = database.state().events_behind()
   if behind > 0 {
     Log.line("counting {behind} stored orders and labels again before listening")
   }
 
   while database.state().events_behind() > 0 {
-    database.change(rules.no_caller(), (state, _) => state.history.catch_up(state.log, batch_size))
+    database.change(rules.no_caller(), (state, _) => state.count_batch())
   }
 }
 
+fn State.count_batch(edit self) {
+  claim if (old self).is_in_step() { @is_in_step() }
+
+  @history.catch_up(@log, batch_size)
+}
+
 fn State.events_behind(self) -> Int { @log.size() - @history.events_learned }
+
+// The counts depend on the log alone, so a rebuild ends with those that scoring the orders as they
+// came would have left, wherever its batches end. A State can't have a claim, so each method that
+// edits one claims to keep this true.
+spec fn State.is_in_step(self) -> Bool { @history.is_built_from(@log) }
+
+// It's true of a new store, and of an old one whose History has been dropped.
+pub proof fn empty_history_is_in_step(log: EventLog) { claim State { log }.is_in_step() }
 
 pub fn State.find_order(self, id: Str) -> (Position, Arrival)? {
   (position, event) = try @log.find(it => it.order_id, id)
@@ -77,6 +93,8 @@ pub spec fn State.has_order(self, id: Str) -> Bool {
 pub type Submitted = first(Position) | repeat(Position) | id_taken
 
 pub fn State.submit(edit self, order: Order, now: Moment) -> Submitted {
+  claim if (old self).is_in_step() { @is_in_step() }
+
   // Submitting an order again changes nothing, so it can't raise a count.
   claim (result is :first(_)) == not (old self).has_order(order.id)
   claim if result is not :first(_) { identical(self, old self) }
@@ -91,6 +109,12 @@ pub fn State.submit(edit self, order: Order, now: Moment) -> Submitted {
       and @cases.row(at) is some(case)
       and case.version == old @active
       and case.label is none
+  }
+
+  // It's scored by that scorecard, on the counts that the whole log gives, itself included.
+  claim if result is :first(at) and (old self).is_in_step() {
+    history_after(@log, @log.size()) is some(counts)
+      and @cases.row(at)?.decision == counts.score_newest((old self).active_scorecard())
   }
 
   // The same order leads back to the first one, and a different order can't have its id.
@@ -112,6 +136,8 @@ pub fn State.submit(edit self, order: Order, now: Moment) -> Submitted {
 
 // Labels the order at this position, unless it has that verdict already.
 pub fn State.label(edit self, position: Position, label: Label) {
+  claim if (old self).is_in_step() { @is_in_step() }
+
   var case = @case_at(position)
   if case.label?.verdict == label.verdict { return }
   _ = @record(:labeled(position, label))
@@ -121,8 +147,12 @@ pub fn State.label(edit self, position: Position, label: Label) {
 
 // History learns each event as it's logged, and nothing else.
 fn State.record(edit self, event: Event) -> Position {
+  claim if (old self).is_in_step() { @is_in_step() }
+  claim @history.events_learned == @log.size()
+
   position = @log.size()
   @log.insert(position, event)
+  proof history.later_events_are_ignored(old @log, @log, position)
   @history.learn(position, event)
   position
 }
@@ -142,6 +172,8 @@ fn State.active_scorecard(self) -> Scorecard {
 }
 
 pub fn State.add_scorecard(edit self, card: Scorecard) -> Version {
+  claim if (old self).is_in_step() { @is_in_step() }
+
   version = @scorecards.size() + 1
   @scorecards.insert(version, card)
   version
@@ -149,6 +181,8 @@ pub fn State.add_scorecard(edit self, card: Scorecard) -> Version {
 
 // Returns false if there's no such version.
 pub fn State.activate(edit self, version: Version) -> Bool {
+  claim if (old self).is_in_step() { @is_in_step() }
+
   if not @scorecards.has(version) { return false }
   @active = version
   true
@@ -158,7 +192,7 @@ pub State is saved_state.Stored {
   // This runs after every change. If a rule is broken, nothing is saved.
   fn rules(before: State, after: State, edit tx: Tx) {
     // A new table won't compile until it's listed here.
-    State { log, cases, history: _, scorecards, active: _ } = after
+    State { log, cases, history: counts, scorecards, active: _ } = after
 
     only_grows = log.all_changes(before.log, (position, was, _) => {
       was is none and position >= before.log.size()
@@ -178,5 +212,9 @@ pub State is saved_state.Stored {
     cards_are_fixed = scorecards.all_old_rows(before.scorecards, _ => false)
     kept_cards = tx.keeps_rule("a scorecard is never changed or removed", cards_are_fixed)
     proved require kept_cards
+
+    is_counted = log.size() == before.log.size() or counts.events_learned == log.size()
+    kept_counts = tx.keeps_rule("nothing is logged unless the whole log is counted", is_counted)
+    proved require kept_counts
   }
 }

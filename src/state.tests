@@ -5,28 +5,34 @@ fn order(id: OrderId) -> Order { Order { id, account: "ann", amount_cents: 500 }
 
 fn arrival_of(id: OrderId) -> Event { :ordered(Arrival { order: order(id), at: Moment.epoch() }) }
 
-// Returns whether the rules allow this edit to a State that has one order and one scorecard.
-fn is_allowed(make_edit: fn(edit State)) -> Bool {
+// The first rule that this edit breaks, in a State that has one order and one scorecard.
+fn broken_rule(make_edit: fn(edit State)) -> Text? {
   var before = State {}
   _ = before.submit(order("o1"), Moment.epoch())
   _ = before.add_scorecard(scorecard.blank)
   var after = copy before, tx = saved_state.fake_tx("", Moment.epoch())
   make_edit(edit after)
   saved_state.run_rules(before, after, edit tx)
-  tx.broken_rule is none
+  tx.broken_rule.map(rule => "{rule.text()}")
+}
+
+fn is_allowed(make_edit: fn(edit State)) -> Bool { broken_rule(make_edit) is none }
+
+fn breaks(word: Str, make_edit: fn(edit State)) -> Bool {
+  broken_rule(make_edit) is some(rule) and rule.contains(word)
 }
 
 test "the past is never rewritten" {
   expect is_allowed(state => _ = state.submit(order("o2"), Moment.epoch()))
-  expect not is_allowed(state => state.log.remove(0))
-  expect not is_allowed(state => state.log.put(0, arrival_of("o2")))
-  expect not is_allowed(state => state.log.insert(-1, arrival_of("o2")))
+  expect breaks("past", state => state.log.remove(0))
+  expect breaks("past", state => state.log.put(0, arrival_of("o2")))
+  expect breaks("past", state => state.log.insert(-1, arrival_of("o2")))
 }
 
 test "a scorecard is never changed or removed" {
   expect is_allowed(state => _ = state.add_scorecard(scorecard.blank))
-  expect not is_allowed(state => state.scorecards.remove(1))
-  expect not is_allowed(state => state.scorecards.put(1, Scorecard {
+  expect breaks("scorecard", state => state.scorecards.remove(1))
+  expect breaks("scorecard", state => state.scorecards.put(1, Scorecard {
     ..scorecard.blank,
     decline_at: 3,
   }))
@@ -35,10 +41,32 @@ test "a scorecard is never changed or removed" {
 test "a decision is never changed or removed" {
   label = Label { verdict: :honest, reviewer: "rex", at: Moment.epoch() }
   expect is_allowed(state => state.label(0, label))
-  expect not is_allowed(state => state.cases.remove(0))
+  expect breaks("decision", state => state.cases.remove(0))
 
   rule = scorecard.Rule { name: "all", measure: :orders, scope: :order, at_least: 1, points: 1 }
   declined = Scorecard { ..scorecard.blank, rules: [rule] }.decide([1])
-  expect not is_allowed(state => _ = state.cases.update(0, case => { case.decision = declined }))
-  expect not is_allowed(state => _ = state.cases.update(0, case => { case.version = 1 }))
+  expect breaks("decision", state => _ =
+    state.cases.update(0, case => { case.decision = declined }))
+  expect breaks("decision", state => _ = state.cases.update(0, case => { case.version = 1 }))
+}
+
+test "nothing is logged unless the whole log is counted" {
+  expect breaks("counted", state => state.log.insert(1, arrival_of("o2")))
+}
+
+test "a rebuild of several batches leaves the counts that the orders left as they came" {
+  var live = State {}
+  for i in 0..2 * batch_size + 1 { _ = live.submit(order("o{i}"), Moment.from_ms(i * 7)) }
+  live.label(3, Label { verdict: :fraudulent, reviewer: "rex", at: Moment.epoch() })
+
+  var upgraded = State { ..live, history: History() }
+  for _ in 0..3 { upgraded.count_batch() }
+  expect upgraded.events_behind() == 0
+
+  rules = scorecard.Measure.all.map(measure => {
+    scorecard.Rule { name: "{measure}", measure, scope: :group, at_least: 0, points: 1 }
+  })
+
+  card = Scorecard { ..scorecard.blank, rules }
+  expect upgraded.history.score_newest(card) == live.history.score_newest(card)
 }
