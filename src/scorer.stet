@@ -1,6 +1,8 @@
 // Scores a stream of events with one scorecard, for a trial. Each rule keeps running totals, which
 // an order joins when it comes and leaves when it's too old, so each order takes about the same
 // time however long the history is. It has to agree with history.stet, and model.tests checks that.
+part proofs/totals
+
 import graph { UnionFind }
 import ./events { Arrival, Cents, Event, Position, Verdict, address_key }
 import ./scorecard { Decision, Measure, Rule, Scope, Scorecard }
@@ -19,6 +21,9 @@ data Seen {
   verdict: Verdict? = none,
 }
 
+// A subject, and a detail that it was seen with.
+type Use = (Subject, Subject)
+
 // One rule's totals over the orders in its window.
 type Window {
   measure: Measure,
@@ -28,7 +33,7 @@ type Window {
   totals: Map<Subject, Int> = Map(),
 
   // How many of those orders have each detail, for a measure that counts a detail once.
-  uses: Map<(Subject, Subject), Int> = Map(),
+  uses: Map<Use, Int> = Map(),
 }
 
 pub type Scorer {
@@ -42,6 +47,8 @@ pub type Scorer {
 }
 
 pub fn Scorer.new(card: Scorecard) -> Scorer {
+  claim result.is_sound()
+
   windows = card.rules.map(rule => {
     Window { measure: rule.measure, scope: rule.scope, seconds: rule.within_seconds }
   })
@@ -52,9 +59,13 @@ pub fn Scorer.new(card: Scorecard) -> Scorer {
 // Takes the next event of the log, and returns a decision if it's an order.
 pub fn Scorer.learn(edit self, position: Position, event: Event) -> Decision? {
   claim (result is not none) == (event is :ordered(_))
+  claim if (old self).is_sound() { @is_sound() }
 
   match event {
-    :ordered(arrival) => @add_order(position, arrival)
+    :ordered(arrival) => {
+      @add_order(position, arrival)
+      @card.decide(slide_all(edit @windows, @orders, edit @groups))
+    }
     :labeled(order, label) => {
       @relabel(order, label.verdict)
       none
@@ -62,7 +73,16 @@ pub fn Scorer.learn(edit self, position: Position, event: Event) -> Decision? {
   }
 }
 
-fn Scorer.add_order(edit self, position: Position, arrival: Arrival) -> Decision {
+fn Scorer.add_order(edit self, position: Position, arrival: Arrival) {
+  claim @orders.size > 0 and @orders[..@orders.size - 1] == old @orders
+  claim @orders[@orders.size - 1].elapsed_ms == @elapsed_ms
+  claim have_same_rules(@windows, old @windows)
+  claim if (old self).is_sound() {
+    all_cover(@windows, old @orders, @groups)
+      and are_grouped(@orders, @groups)
+      and are_in_order(@orders)
+  }
+
   @elapsed_ms += max((arrival.at - @last_arrival).ms(), 0)
   @last_arrival = arrival.at
 
@@ -79,15 +99,6 @@ fn Scorer.add_order(edit self, position: Position, arrival: Arrival) -> Decision
   if seen.address is some(address) { @link(seen.account, address) }
   if seen.payment_token is some(token) { @link(seen.account, token) }
   @orders.push(seen)
-
-  var values = List<Int?>()
-  for edit window in @windows {
-    window.count(seen, 1, edit @groups)
-    window.expire(@orders, @elapsed_ms, edit @groups)
-    values.push(window.value_for(seen, edit @groups))
-  }
-
-  @card.decide(values)
 }
 
 fn Scorer.subject_for(edit self, kind: Scope, name: Str) -> Subject {
@@ -95,37 +106,187 @@ fn Scorer.subject_for(edit self, kind: Scope, name: Str) -> Subject {
   @subjects.get_or_insert((kind, name), next)
 }
 
-// Two groups have no order or detail in common, so their totals just add up.
 fn Scorer.link(edit self, a: Subject, b: Subject) {
+  claim are_joined(@groups, old @groups, a, b)
+  claim have_same_rules(@windows, old @windows)
+  claim if all_cover(old @windows, @orders, old @groups) { all_cover(@windows, @orders, @groups) }
+
   (group_a, group_b) = (@groups.find(a), @groups.find(b))
+  proof lookups_are_harmless(@windows, @orders, old @groups, @groups)
   if group_a == group_b { return }
   _ = @groups.union(a, b)
 
   kept = @groups.find(a)
   absorbed = if kept == group_a { group_b } else { group_a }
-  for edit window in @windows {
-    if window.scope is :group and window.totals.swap_remove(absorbed) is some(total) {
-      _ = add(edit window.totals, kept, total)
-    }
+  prove is_merge(@groups, old @groups, absorbed, kept)
+  for done, edit window in @windows {
+    invariant every i in 0..done { @windows[i].is_merge_of((old @windows)[i], absorbed, kept) }
+
+    window.merge(absorbed, kept)
+  }
+
+  prove every i in 0..@windows.size {
+    if (old @windows)[i].covers(@orders, old @groups) { @windows[i].covers(@orders, @groups) }
+  } by {
+    merging(@windows[i], (old @windows)[i], @orders, @groups, old @groups, absorbed, kept)
   }
 }
 
 fn Scorer.relabel(edit self, position: Position, verdict: Verdict) {
+  claim if (old self).is_sound() { @is_sound() }
+
   index = @orders.partition_point(seen => seen.position < position)
   was = copy @orders[index]
   if was.position != position { panic("a label names an order") }
   @orders[index].verdict = verdict
 
-  for edit window in @windows {
-    if index >= window.oldest {
-      window.count(was, -1, edit @groups)
-      window.count(@orders[index], 1, edit @groups)
+  for done, edit window in @windows {
+    invariant are_same(@groups, old @groups)
+    invariant every i in 0..done {
+      @windows[i].is_recount_of((old @windows)[i], index, was, @orders[index], old @groups)
+    }
+
+    window.recount(index, was, @orders[index], edit @groups)
+  }
+
+  prove every i in 0..@windows.size {
+    if (old @windows)[i].covers(old @orders, old @groups) {
+      @windows[i].covers(@orders, old @groups)
+    }
+  } by {
+    relabeling(@windows[i], (old @windows)[i], @orders, old @orders, old @groups, index)
+  }
+
+  proof lookups_are_harmless(@windows, @orders, old @groups, @groups)
+}
+
+// Moves each window on to the last of the orders, and returns what its rule measures for that one.
+fn slide_all(edit windows: List<Window>, orders: [Seen], edit groups: UnionFind) -> List<Int?> {
+  require orders.size > 0
+  spec was_sound = all_cover(old windows, orders[..orders.size - 1], old groups)
+    and are_grouped(orders, old groups)
+    and are_in_order(orders)
+
+  claim are_same(groups, old groups) and have_same_rules(windows, old windows)
+  claim result.size == windows.size
+  claim if was_sound { all_cover(windows, orders, groups) }
+  claim if was_sound {
+    every i in 0..windows.size {
+      windows[i].covers(orders, old groups) and result[i] == windows[i].value_in(orders, old groups)
     }
   }
+
+  var values = List<Int?>()
+  for done, edit window in windows {
+    invariant are_same(groups, old groups) and values.size == done
+    invariant have_same_rules(windows, old windows)
+    invariant if was_sound {
+      every i in 0..done {
+        windows[i].covers(orders, old groups)
+          and values[i] == windows[i].value_in(orders, old groups)
+      }
+    }
+
+    values.push(window.slide(orders, edit groups, proof_only(old groups)))
+  }
+
+  proof lookups_are_harmless(windows, orders, old groups, groups)
+  values
+}
+
+// `first_groups` is `groups` before any window looked something up in it.
+fn Window.slide(
+  edit self,
+  orders: [Seen],
+  edit groups: UnionFind,
+  first_groups: ProofOnly<UnionFind>,
+) -> Int? {
+  require orders.size > 0
+  proved require are_same(groups, first_groups)
+  claim are_same(groups, first_groups) and @has_same_rule(old self)
+  claim if (old self).covers(orders[..orders.size - 1], first_groups)
+      and are_grouped(orders, first_groups)
+      and are_in_order(orders) {
+    @covers(orders, first_groups) and result == @value_in(orders, first_groups)
+  }
+
+  seen = orders[orders.size - 1]
+  proof adding_an_order(@scope, @measure, first_groups, orders, @oldest)
+  @count(seen, 1, edit groups)
+  prove if (old self).adds_up(orders[..orders.size - 1], first_groups)
+      and are_grouped(orders, first_groups) {
+    @adds_up(orders, first_groups)
+  }
+
+  @expire(orders, seen.elapsed_ms, edit groups, first_groups)
+  @value_for(seen, edit groups)
+}
+
+fn Window.expire(
+  edit self,
+  orders: [Seen],
+  now_ms: Int,
+  edit groups: UnionFind,
+  first_groups: ProofOnly<UnionFind>,
+) {
+  proved require are_same(groups, first_groups)
+  claim are_same(groups, first_groups) and @has_same_rule(old self)
+  claim if (old self).adds_up(orders, first_groups) { @adds_up(orders, first_groups) }
+  claim @oldest >= old @oldest
+  claim every i in old @oldest..@oldest { i < orders.size and @is_too_old(orders[i], now_ms) }
+  claim if @oldest < orders.size { not @is_too_old(orders[@oldest], now_ms) }
+
+  seconds = @seconds else return
+  while now_ms - orders[@oldest].elapsed_ms >= seconds * 1000 {
+    invariant are_same(groups, first_groups) and @has_same_rule(old self)
+    invariant if (old self).adds_up(orders, first_groups) { @adds_up(orders, first_groups) }
+    invariant every i in old @oldest..@oldest { i < orders.size and @is_too_old(orders[i], now_ms) }
+
+    proof dropping_an_order(@scope, @measure, first_groups, orders, @oldest)
+    @count(orders[@oldest], -1, edit groups)
+    @oldest += 1
+  }
+}
+
+// Two groups have no order or detail in common, so their totals just add up.
+fn Window.merge(edit self, absorbed: Subject, kept: Subject) {
+  require absorbed != kept
+  claim @is_merge_of(old self, absorbed, kept)
+
+  if @scope is :group and @totals.swap_remove(absorbed) is some(total) {
+    _ = add(edit @totals, kept, total)
+  }
+}
+
+// Counts the order at this index under its new label.
+fn Window.recount(edit self, index: Int, was: Seen, now: Seen, edit groups: UnionFind) {
+  proved require now == Seen { ..was, verdict: now.verdict }
+  claim are_same(groups, old groups) and @is_recount_of(old self, index, was, now, old groups)
+
+  if index < @oldest { return }
+  @count(was, -1, edit groups)
+  @count(now, 1, edit groups)
 }
 
 // Counts an order in with a `sign` of 1, or back out with -1.
 fn Window.count(edit self, seen: Seen, sign: Int, edit groups: UnionFind) {
+  require sign == 1 or sign == -1
+  spec counted_for = seen.subject_in(old @scope, old groups)
+  spec key = seen.use_in(old @scope, old @measure)
+  spec has_other =
+    key is some(it) and (old self).uses_of(it) > 0 and (old self).uses_of(it) + sign > 0
+  spec weight = if has_other { 0 } else { seen.weight(old @measure) }
+  spec change = if sign == 1 { weight } else { -weight }
+
+  claim are_same(groups, old groups) and @has_same_reach(old self)
+  claim every it: Use {
+    @uses_of(it) == (old self).uses_of(it) + if key == it { sign } else { 0 }
+  }
+
+  claim every it: Subject {
+    @total(it) == (old self).total(it) + if counted_for == it { change } else { 0 }
+  }
+
   subject = seen.subject(@scope, edit groups) else return
   if seen.detail(@measure) is some(detail) {
     // A group's number may change, but a detail is in just one group, so it can stand in for that.
@@ -137,21 +298,24 @@ fn Window.count(edit self, seen: Seen, sign: Int, edit groups: UnionFind) {
   _ = add(edit @totals, subject, sign * seen.weight(@measure))
 }
 
-fn Window.expire(edit self, orders: [Seen], now_ms: Int, edit groups: UnionFind) {
-  seconds = @seconds else return
-  while now_ms - orders[@oldest].elapsed_ms >= seconds * 1000 {
-    @count(orders[@oldest], -1, edit groups)
-    @oldest += 1
-  }
-}
-
 fn Window.value_for(self, seen: Seen, edit groups: UnionFind) -> Int? {
+  claim are_same(groups, old groups)
+  claim if @scope is :order {
+    result == seen.weight(@measure)
+  } else if seen.subject_in(@scope, old groups) is some(it) {
+    Size.of(it) is some(subject) and result == @total(subject)
+  } else {
+    result is none
+  }
+
   if @scope is :order { return seen.weight(@measure) }
   @totals.get(try seen.subject(@scope, edit groups)) else 0
 }
 
 // What the order shares with others in this scope, if anything.
 fn Seen.subject(self, scope: Scope, edit groups: UnionFind) -> Subject? {
+  claim are_same(groups, old groups) and result == @subject_in(scope, old groups)
+
   match scope {
     :order => none
     :account => @account
@@ -184,6 +348,11 @@ fn Seen.weight(self, measure: Measure) -> Int {
 
 // Returns the new total. A total of 0 isn't kept, so a short window takes little memory.
 fn add<K: Key + Copy + Owned>(edit totals: Map<K, Int>, key: K, amount: Int) -> Int {
+  claim result == ((old totals).get(key) else 0) + amount
+  claim every other: K {
+    (totals.get(other) else 0) == if other == key { result } else { (old totals).get(other) else 0 }
+  }
+
   total = (totals.get(key) else 0) + amount
   if total == 0 { _ = totals.swap_remove(key) } else { totals[key] = total }
   total

@@ -1,0 +1,436 @@
+// Why a Window's running totals are those of the orders inside it.
+part of scorer
+
+spec fn Scorer.is_sound(self) -> Bool {
+  all_cover(@windows, @orders, @groups)
+    and are_grouped(@orders, @groups)
+    and are_in_order(@orders)
+    and @elapsed_ms == (@orders.last()?.elapsed_ms else 0)
+    and @windows.size == @card.rules.size
+    and every i in 0..@windows.size { @windows[i].follows(@card.rules[i]) }
+}
+
+spec fn Window.follows(self, rule: Rule) -> Bool {
+  @measure == rule.measure and @scope == rule.scope and @seconds == rule.within_seconds
+}
+
+spec fn have_same_rules(a: [Window], b: [Window]) -> Bool {
+  a.size == b.size and every i in 0..a.size { a[i].has_same_rule(b[i]) }
+}
+
+spec fn are_in_order(orders: [Seen]) -> Bool {
+  every j in 0..orders.size {
+    every i in 0..j { orders[i].elapsed_ms <= orders[j].elapsed_ms }
+  }
+}
+
+spec fn all_cover(windows: [Window], orders: [Seen], groups: UnionFind) -> Bool {
+  every i in 0..windows.size { windows[i].covers(orders, groups) }
+}
+
+// It has the totals of just those orders that weren't too old when the last one came.
+spec fn Window.covers(self, orders: [Seen], groups: UnionFind) -> Bool {
+  @adds_up(orders, groups) and every i in 0..orders.size {
+    (i < @oldest) == @is_too_old(orders[i], orders[orders.size - 1].elapsed_ms)
+  }
+}
+
+spec fn Window.total(self, subject: Subject) -> Int { @totals.get(subject) else 0 }
+spec fn Window.uses_of(self, key: Use) -> Int { @uses.get(key) else 0 }
+
+spec fn Window.adds_up(self, orders: [Seen], groups: UnionFind) -> Bool {
+  @oldest <= orders.size
+    and (every key: Use {
+      @uses_of(key) == uses_in(@scope, @measure, orders, @oldest, key)
+    })
+    and every subject: Subject {
+      @total(subject) == total_in(@scope, @measure, groups, orders, @oldest, subject)
+    }
+}
+
+spec fn Window.has_same_rule(self, other: Window) -> Bool {
+  @measure == other.measure and @scope == other.scope and @seconds == other.seconds
+}
+
+spec fn Window.has_same_reach(self, other: Window) -> Bool {
+  @has_same_rule(other) and @oldest == other.oldest
+}
+
+spec fn Window.is_too_old(self, seen: Seen, now_ms: Int) -> Bool {
+  @seconds is some(seconds) and now_ms - seen.elapsed_ms >= seconds * 1000
+}
+
+// What the window's rule measures for the last of the orders.
+spec fn Window.value_in(self, orders: [Seen], groups: UnionFind) -> Int? {
+  seen = try orders.last()
+  if @scope is :order { return seen.weight(@measure) }
+  total_in(@scope, @measure, groups, orders, @oldest, try seen.subject_in(@scope, groups))
+}
+
+// Looking up a group edits the UnionFind, but leaves everything in the group that it was in.
+spec fn are_same(a: UnionFind, b: UnionFind) -> Bool {
+  every it: Subject { a.smallest_in_set(it) == b.smallest_in_set(it) }
+}
+
+// All of an order's details are in one group.
+spec fn Seen.is_grouped(self, groups: UnionFind) -> Bool {
+  group = groups.smallest_in_set(@account)
+  groups.smallest_in_set(@address else @account) == group
+    and groups.smallest_in_set(@payment_token else @account) == group
+}
+
+spec fn are_grouped(orders: [Seen], groups: UnionFind) -> Bool {
+  every i in 0..orders.size { orders[i].is_grouped(groups) }
+}
+
+spec fn Seen.subject_in(self, scope: Scope, groups: UnionFind) -> Int? {
+  match scope {
+    :order => none
+    :account => @account
+    :address => @address
+    :payment_token => @payment_token
+    :group => groups.smallest_in_set(@account)
+  }
+}
+
+spec fn Seen.use_in(self, scope: Scope, measure: Measure) -> Use? {
+  detail = try @detail(measure)
+  match scope {
+    :order => none
+    :account => (@account, detail)
+    :address => (try @address, detail)
+    :payment_token => (try @payment_token, detail)
+    :group => (detail, detail)
+  }
+}
+
+// These two go over the orders from the index `start` on.
+spec fn uses_in(scope: Scope, measure: Measure, orders: [Seen], start: Int, key: Use) -> Int {
+  decreases orders.size - start
+  claim result >= 0
+
+  if not (0 <= start < orders.size) { return 0 }
+  Int(orders[start].use_in(scope, measure) == key) + uses_in(scope, measure, orders, start + 1, key)
+}
+
+spec fn total_in(
+  scope: Scope,
+  measure: Measure,
+  groups: UnionFind,
+  orders: [Seen],
+  start: Int,
+  subject: Int,
+) -> Int {
+  decreases orders.size - start
+
+  if not (0 <= start < orders.size) { return 0 }
+  seen = orders[start]
+  later = total_in(scope, measure, groups, orders, start + 1, subject)
+  counts = seen.subject_in(scope, groups) == subject
+    and not is_used(scope, measure, orders, start + 1, seen)
+  if counts { seen.weight(measure) + later } else { later }
+}
+
+spec fn is_used(scope: Scope, measure: Measure, orders: [Seen], start: Int, seen: Seen) -> Bool {
+  seen.use_in(scope, measure) is some(key) and uses_in(scope, measure, orders, start, key) > 0
+}
+
+proof fn dropping_an_order(
+  scope: Scope,
+  measure: Measure,
+  groups: UnionFind,
+  orders: [Seen],
+  start: Int,
+) {
+  require 0 <= start < orders.size
+
+  spec seen = orders[start]
+  claim every key: Use {
+    uses_in(scope, measure, orders, start, key)
+      == uses_in(scope, measure, orders, start + 1, key) + Int(seen.use_in(scope, measure) == key)
+  }
+
+  claim every subject: Subject {
+    counts = seen.subject_in(scope, groups) == subject
+      and not is_used(scope, measure, orders, start + 1, seen)
+    total_in(scope, measure, groups, orders, start, subject)
+      == total_in(scope, measure, groups, orders, start + 1, subject)
+        + if counts { seen.weight(measure) } else { 0 }
+  }
+}
+
+proof fn same_use_same_subject(
+  scope: Scope,
+  measure: Measure,
+  groups: UnionFind,
+  a: Seen,
+  b: Seen,
+) {
+  require a.is_grouped(groups), b.is_grouped(groups)
+  claim if a.use_in(scope, measure) is some(key) and b.use_in(scope, measure) == key {
+    a.subject_in(scope, groups) == b.subject_in(scope, groups)
+      and a.weight(measure) == b.weight(measure)
+  }
+}
+
+proof fn adding_a_use(scope: Scope, measure: Measure, orders: [Seen], start: Int, key: Use) {
+  require 0 <= start < orders.size
+  decreases orders.size - start
+  claim uses_in(scope, measure, orders, start, key)
+    == uses_in(scope, measure, orders[..orders.size - 1], start, key)
+      + Int(orders[orders.size - 1].use_in(scope, measure) == key)
+
+  if start < orders.size - 1 { adding_a_use(scope, measure, orders, start + 1, key) }
+}
+
+proof fn adding_to_a_total(
+  scope: Scope,
+  measure: Measure,
+  groups: UnionFind,
+  orders: [Seen],
+  start: Int,
+  subject: Int,
+) {
+  require 0 <= start < orders.size, are_grouped(orders, groups)
+  decreases orders.size - start
+
+  spec earlier = orders[..orders.size - 1]
+  spec seen = orders[orders.size - 1]
+  spec counts =
+    seen.subject_in(scope, groups) == subject and not is_used(scope, measure, earlier, start, seen)
+  claim total_in(scope, measure, groups, orders, start, subject)
+    == total_in(scope, measure, groups, earlier, start, subject)
+      + if counts { seen.weight(measure) } else { 0 }
+
+  if start < earlier.size {
+    adding_to_a_total(scope, measure, groups, orders, start + 1, subject)
+    same_use_same_subject(scope, measure, groups, orders[start], seen)
+    if orders[start].use_in(scope, measure) is some(key) {
+      adding_a_use(scope, measure, orders, start + 1, key)
+    }
+  }
+}
+
+proof fn adding_an_order(
+  scope: Scope,
+  measure: Measure,
+  groups: UnionFind,
+  orders: [Seen],
+  start: Size,
+) {
+  require orders.size > 0
+
+  spec earlier = orders[..orders.size - 1]
+  spec seen = orders[orders.size - 1]
+  claim every key: Use {
+    if start < orders.size {
+      uses_in(scope, measure, orders, start, key)
+        == uses_in(scope, measure, earlier, start, key) + Int(seen.use_in(scope, measure) == key)
+    }
+  } by {
+    adding_a_use(scope, measure, orders, start, key)
+  }
+
+  claim every subject: Subject {
+    if start < orders.size and are_grouped(orders, groups) {
+      counts = seen.subject_in(scope, groups) == subject
+        and not is_used(scope, measure, earlier, start, seen)
+      total_in(scope, measure, groups, orders, start, subject)
+        == total_in(scope, measure, groups, earlier, start, subject)
+          + if counts { seen.weight(measure) } else { 0 }
+    }
+  } by {
+    adding_to_a_total(scope, measure, groups, orders, start, subject)
+  }
+}
+
+spec fn are_together(groups: UnionFind, a: Subject, b: Subject) -> Bool {
+  groups.smallest_in_set(a) == groups.smallest_in_set(b)
+}
+
+// The groups of a and b are now one, and the others are as they were.
+spec fn are_joined(now: UnionFind, was: UnionFind, a: Subject, b: Subject) -> Bool {
+  every x: Subject {
+    every y: Subject {
+      joins_x = are_together(was, x, a) or are_together(was, x, b)
+      joins_y = are_together(was, y, a) or are_together(was, y, b)
+      are_together(now, x, y) == (are_together(was, x, y) or (joins_x and joins_y))
+    }
+  }
+}
+
+spec fn is_merge(now: UnionFind, was: UnionFind, absorbed: Subject, kept: Subject) -> Bool {
+  every it: Subject {
+    group = was.smallest_in_set(it)
+    now.smallest_in_set(it) == if group == absorbed { kept } else { group }
+  }
+}
+
+spec fn Window.is_merge_of(self, was: Window, absorbed: Subject, kept: Subject) -> Bool {
+  moved = if @scope is :group { was.total(absorbed) } else { 0 }
+  @has_same_reach(was) and identical(@uses, was.uses) and every it: Subject {
+    @total(it)
+      == was.total(it)
+        + (if it == kept { moved } else { 0 })
+        - if it == absorbed { moved } else { 0 }
+  }
+}
+
+proof fn merging_a_total(
+  window: Window,
+  orders: [Seen],
+  now: UnionFind,
+  was: UnionFind,
+  absorbed: Subject,
+  kept: Subject,
+  start: Int,
+  it: Subject,
+) {
+  require is_merge(now, was, absorbed, kept)
+  decreases orders.size - start
+
+  spec scope = window.scope
+  spec measure = window.measure
+  spec moved = if scope is :group {
+    total_in(scope, measure, was, orders, start, absorbed)
+  } else {
+    0
+  }
+
+  claim total_in(scope, measure, now, orders, start, it)
+    == total_in(scope, measure, was, orders, start, it)
+      + (if it == kept { moved } else { 0 })
+      - if it == absorbed { moved } else { 0 }
+
+  if 0 <= start < orders.size {
+    merging_a_total(window, orders, now, was, absorbed, kept, start + 1, it)
+  }
+}
+
+proof fn merging(
+  merged: Window,
+  window: Window,
+  orders: [Seen],
+  now: UnionFind,
+  was: UnionFind,
+  absorbed: Subject,
+  kept: Subject,
+) {
+  require is_merge(now, was, absorbed, kept), merged.is_merge_of(window, absorbed, kept)
+  claim if window.covers(orders, was) { merged.covers(orders, now) }
+
+  if window.covers(orders, was) {
+    prove every it: Subject {
+      merged.total(it) == total_in(window.scope, window.measure, now, orders, window.oldest, it)
+    } by {
+      merging_a_total(window, orders, now, was, absorbed, kept, window.oldest, it)
+    }
+  }
+}
+
+// This is the merge of a group with itself.
+proof fn lookups_are_harmless(windows: [Window], orders: [Seen], was: UnionFind, now: UnionFind) {
+  require are_same(now, was)
+  claim if all_cover(windows, orders, was) { all_cover(windows, orders, now) }
+
+  prove every i in 0..windows.size {
+    if windows[i].covers(orders, was) { windows[i].covers(orders, now) }
+  } by {
+    merging(windows[i], windows[i], orders, now, was, 0, 0)
+  }
+}
+
+spec fn Window.is_recount_of(
+  self,
+  window: Window,
+  index: Int,
+  was: Seen,
+  now: Seen,
+  groups: UnionFind,
+) -> Bool {
+  change = if index < @oldest { 0 } else { now.weight(@measure) - was.weight(@measure) }
+  @has_same_reach(window)
+    and (every it: Use { @uses_of(it) == window.uses_of(it) })
+    and every it: Subject {
+      @total(it) == window.total(it) + if was.subject_in(@scope, groups) == it { change } else { 0 }
+    }
+}
+
+spec fn differ_in_a_label(now: [Seen], was: [Seen], index: Int) -> Bool {
+  now.size == was.size
+    and 0 <= index < now.size
+    and now[index] == Seen { ..was[index], verdict: now[index].verdict }
+    and every i in 0..now.size { i == index or now[i] == was[i] }
+}
+
+proof fn relabeling_a_use(
+  scope: Scope,
+  measure: Measure,
+  now: [Seen],
+  was: [Seen],
+  index: Int,
+  start: Int,
+  key: Use,
+) {
+  require differ_in_a_label(now, was, index)
+  decreases now.size - start
+  claim uses_in(scope, measure, now, start, key) == uses_in(scope, measure, was, start, key)
+
+  if 0 <= start < now.size {
+    relabeling_a_use(scope, measure, now, was, index, start + 1, key)
+  }
+}
+
+proof fn relabeling_a_total(
+  scope: Scope,
+  measure: Measure,
+  groups: UnionFind,
+  now: [Seen],
+  was: [Seen],
+  index: Int,
+  start: Int,
+  it: Subject,
+) {
+  require differ_in_a_label(now, was, index), start >= 0
+  decreases now.size - start
+
+  spec counts = start <= index and was[index].subject_in(scope, groups) == it
+  claim total_in(scope, measure, groups, now, start, it)
+    == total_in(scope, measure, groups, was, start, it)
+      + if counts { now[index].weight(measure) - was[index].weight(measure) } else { 0 }
+
+  if start < now.size {
+    relabeling_a_total(scope, measure, groups, now, was, index, start + 1, it)
+    if was[start].use_in(scope, measure) is some(key) {
+      relabeling_a_use(scope, measure, now, was, index, start + 1, key)
+    }
+  }
+}
+
+proof fn relabeling(
+  recounted: Window,
+  window: Window,
+  now: [Seen],
+  was: [Seen],
+  groups: UnionFind,
+  index: Int,
+) {
+  require differ_in_a_label(now, was, index)
+  require recounted.is_recount_of(window, index, was[index], now[index], groups)
+  claim if window.covers(was, groups) { recounted.covers(now, groups) }
+
+  Window { scope, measure, oldest, .. } = window
+  if window.covers(was, groups) {
+    prove every key: Use {
+      recounted.uses_of(key) == uses_in(scope, measure, now, oldest, key)
+    } by {
+      relabeling_a_use(scope, measure, now, was, index, oldest, key)
+    }
+
+    prove every it: Subject {
+      recounted.total(it) == total_in(scope, measure, groups, now, oldest, it)
+    } by {
+      relabeling_a_total(scope, measure, groups, now, was, index, oldest, it)
+    }
+  }
+}
