@@ -1,7 +1,8 @@
 // Scores the past again. A new Scorer learns one event at a time, so when an order is scored,
 // nothing that came after it has been read.
-import ./events { Event, EventLog, Position }
-import ./scorecard { Decision, Outcome, Scorecard }
+import ./events { EventLog, Position }
+import ./measures { known_after, outcome_of }
+import ./scorecard { Outcome, Scorecard }
 import ./scorer { Scorer }
 
 pub data Replayed { position: Position, outcome: Outcome }
@@ -12,14 +13,16 @@ pub fn replay(log: EventLog, card: Scorecard) -> List<Replayed> {
     == range_list(0, log.size()).filter(at => log.row(at) is some(:ordered(_)))
 
   // Each is scored from what was known when it came.
-  claim every it in result { decision_at(log, it.position, card)?.outcome == it.outcome }
+  claim every it in result { it.outcome == outcome_at(log, it.position, card) }
 
-  var known = Scorer(card), replayed = List<Replayed>()
+  var scorer = Scorer(card), replayed = List<Replayed>()
   for position in 0..log.size() {
-    invariant scorer_after(log, position, card) is some(expected) and identical(known, expected)
+    invariant scorer.is_right()
+      and scorer.card == card
+      and scorer.known == known_after(log, position)
 
     event = log.get(position) else panic("the log has no gaps")
-    if known.learn(position, event) is some(decision) {
+    if scorer.learn(position, event) is some(decision) {
       replayed.push(Replayed { position, outcome: decision.outcome })
     }
   }
@@ -27,34 +30,23 @@ pub fn replay(log: EventLog, card: Scorecard) -> List<Replayed> {
   replayed
 }
 
-// The decision for the order at this position, from the log up to it.
-pub spec fn decision_at(log: EventLog, position: Position, card: Scorecard) -> Decision? {
-  decided(try scorer_after(log, position, card), position, try log.row(position))
+// The outcome for the order at this position, from the log up to it.
+pub spec fn outcome_at(log: EventLog, position: Int, card: Scorecard) -> Outcome {
+  outcome_of(card, known_after(log, position + 1))
 }
 
-// The Scorer that has learned the log's first `count` events, and no others.
-spec fn scorer_after(log: EventLog, count: Int, card: Scorecard) -> Scorer? {
-  if count <= 0 { return new_scorer(card) }
-  position = try Size.of(count - 1)
-  learned(try scorer_after(log, count - 1, card), position, try log.row(position))
-}
-
-// These let a claim call the Scorer's code. To a proof, each is none if that code doesn't return.
-fn new_scorer(card: Scorecard) -> Scorer? { Scorer(card) }
-
-fn learned(known: Scorer, position: Position, event: Event) -> Scorer? {
-  var next = copy known
-  _ = next.learn(position, event)
-  next
-}
-
-fn decided(known: Scorer, position: Position, event: Event) -> Decision? {
-  var next = copy known
-  next.learn(position, event)
-}
-
-// Whatever is logged after an order, it makes no difference to that order's decision.
+// Whatever is logged after an order, it makes no difference to that order's outcome.
 pub proof fn future_is_ignored(a: EventLog, b: EventLog, position: Size, card: Scorecard) {
   require every at in 0..=position { a.row(at) == b.row(at) }
-  claim decision_at(a, position, card) == decision_at(b, position, card)
+  claim outcome_at(a, position, card) == outcome_at(b, position, card)
+
+  same_start_same_orders(a, b, position + 1)
+}
+
+proof fn same_start_same_orders(a: EventLog, b: EventLog, count: Int) {
+  require every at: Size {
+    if at < count { a.row(at) == b.row(at) }
+  }
+
+  claim known_after(a, count) == known_after(b, count)
 }

@@ -85,6 +85,7 @@ pub fn Scorecard.decide(self, values: [Int?]) -> Decision {
   require values.size == @rules.size
 
   claim result.rules == hits_among(@rules, values, @rules.size)
+  claim result.score == range_list(0, @rules.size).sum(i => points_for(@rules[i], values[i]))
   claim (result.outcome is :accept) == (result.score < @review_at)
   claim (result.outcome is :decline) == (result.score >= @decline_at)
 
@@ -107,6 +108,11 @@ fn Rule.is_met_by(self, value: Int) -> Bool {
 
 fn Scorecard.outcome_for(self, score: Int) -> Outcome {
   if score >= @decline_at { :decline } else if score >= @review_at { :review } else { :accept }
+}
+
+pub spec fn points_for(rule: Rule, measured: Int?) -> Int {
+  value = measured else return 0
+  if (rule.at_least else value) <= value <= (rule.at_most else value) { rule.points } else { 0 }
 }
 
 // Those of the first `count` rules whose value is within their bounds.

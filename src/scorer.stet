@@ -1,10 +1,14 @@
 // Scores a stream of events with one scorecard, for a trial. Each rule keeps running totals, which
 // an order joins when it comes and leaves when it's too old, so each order takes about the same
 // time however long the history is. It has to agree with history.stet, and model.tests checks that.
-part proofs/totals
+part proofs/totals, proofs/values
 
 import graph { UnionFind }
 import ./events { Arrival, Cents, Event, Position, Verdict, address_key }
+import ./measures {
+  Detail, Past, are_linked, have_own_positions, is_counted, measure_of, next_order, outcome_of,
+  value_of, with_event, with_label,
+}
 import ./scorecard { Decision, Measure, Rule, Scope, Scorecard }
 
 // A number that stands for one account, address or payment token. A group goes by the number of
@@ -37,17 +41,18 @@ type Window {
 }
 
 pub type Scorer {
-  card: Scorecard,
+  pub readonly card: Scorecard,
   windows: List<Window>,
   orders: List<Seen> = [],
   subjects: Map<(Scope, Text), Subject> = Map(),
   groups: UnionFind = UnionFind(),
   elapsed_ms: Int = 0,  // This only goes forward, even if the clock was set back.
   last_arrival: Moment = Moment.epoch(),
+  pub readonly known: ProofOnly<List<Past>> = proof_only([]),
 }
 
 pub fn Scorer.new(card: Scorecard) -> Scorer {
-  claim result.is_sound()
+  claim result.is_right() and result.known.is_empty() and result.card == card
 
   windows = card.rules.map(rule => {
     Window { measure: rule.measure, scope: rule.scope, seconds: rule.within_seconds }
@@ -59,18 +64,38 @@ pub fn Scorer.new(card: Scorecard) -> Scorer {
 // Takes the next event of the log, and returns a decision if it's an order.
 pub fn Scorer.learn(edit self, position: Position, event: Event) -> Decision? {
   claim (result is not none) == (event is :ordered(_))
-  claim if (old self).is_sound() { @is_sound() }
+  claim @known == with_event(old @known, position, event)
+  claim if (old self).is_right() and have_own_positions(old @known) {
+    @is_right() and if result is some(decision) { decision.outcome == outcome_of(@card, @known) }
+  }
 
   match event {
-    :ordered(arrival) => {
-      @add_order(position, arrival)
-      @card.decide(slide_all(edit @windows, @orders, edit @groups))
-    }
+    :ordered(arrival) => @card.decide(@measure(position, arrival))
     :labeled(order, label) => {
       @relabel(order, label.verdict)
       none
     }
   }
+}
+
+// Adds an order, and returns what each rule measures for it.
+fn Scorer.measure(edit self, position: Position, arrival: Arrival) -> List<Int?> {
+  claim @known == old @known + [next_order(old @known, position, arrival)]
+  claim if (old self).is_right() {
+    @is_right() and every i in 0..result.size { result[i] == value_of(@card.rules[i], @known) }
+  }
+
+  @add_order(position, arrival)
+  spec linked = self
+  values = slide_all(edit @windows, @orders, edit @groups)
+  prove if (old self).is_right() { @is_sound() and @is_true_to(@known) }
+  prove every i in 0..values.size {
+    if (old self).is_right() { values[i] == value_of(@card.rules[i], @known) }
+  } by {
+    window_has_the_value(linked, @known, @windows[i], @card.rules[i])
+  }
+
+  values
 }
 
 fn Scorer.add_order(edit self, position: Position, arrival: Arrival) {
@@ -83,6 +108,10 @@ fn Scorer.add_order(edit self, position: Position, arrival: Arrival) {
       and are_in_order(@orders)
   }
 
+  claim @known == old @known + [next_order(old @known, position, arrival)]
+  claim if (old self).is_right() { @is_true_to(@known) }
+
+  spec past = next_order(@known, position, arrival)
   @elapsed_ms += max((arrival.at - @last_arrival).ms(), 0)
   @last_arrival = arrival.at
 
@@ -96,14 +125,29 @@ fn Scorer.add_order(edit self, position: Position, arrival: Arrival) {
     payment_token: order.payment_token.map(token => @subject_for(:payment_token, token)),
   }
 
+  prove if (old self).is_right() { seen.stands_for(past, @subjects) }
+  prove if (old self).is_right() { all_stand_for(@orders, @known, @subjects) }
   if seen.address is some(address) { @link(seen.account, address) }
   if seen.payment_token is some(token) { @link(seen.account, token) }
+  prove has_joined(@groups, old @groups, seen)
+  proof linking(@known, past, seen, @subjects, old @groups, @groups)
   @orders.push(seen)
+  @known = proof_only(@known + [past])
+  prove if (old self).is_right() { all_stand_for(@orders, @known, @subjects) }
 }
 
 fn Scorer.subject_for(edit self, kind: Scope, name: Str) -> Subject {
+  claim @subjects.get((kind, name)) == result
+  claim every it: Detail {
+    if (old @subjects).get(it) is some(n) { @subjects.get(it) == n }
+  }
+
+  claim if has_links(@known, old @subjects, @groups) { has_links(@known, @subjects, @groups) }
+
   next = @subjects.size
-  @subjects.get_or_insert((kind, name), next)
+  subject = copy @subjects.get_or_insert((kind, name), next)
+  proof numbering(@known, old @subjects, @subjects, (kind, name), @groups)
+  subject
 }
 
 fn Scorer.link(edit self, a: Subject, b: Subject) {
@@ -133,8 +177,14 @@ fn Scorer.link(edit self, a: Subject, b: Subject) {
 }
 
 fn Scorer.relabel(edit self, position: Position, verdict: Verdict) {
+  claim @known == with_label(old @known, position, verdict)
   claim if (old self).is_sound() { @is_sound() }
+  claim if (old self).is_true_to(old @known) and have_own_positions(old @known) {
+    @is_true_to(@known)
+  }
 
+  proof labels_link_nothing(@known, position, verdict)
+  @known = proof_only(with_label(@known, position, verdict))
   index = @orders.partition_point(seen => seen.position < position)
   was = copy @orders[index]
   if was.position != position { panic("a label names an order") }

@@ -1,0 +1,155 @@
+// What a rule measures, as README.md defines it. This is only for claims, so it's slow and plain,
+// and shares no code with the scoring except `address_key`.
+import ./events { Arrival, Cents, Event, EventLog, Position, Verdict, address_key }
+import ./scorecard { Measure, Outcome, Rule, Scope, Scorecard, points_for }
+
+// An account, an address or a payment token.
+pub type Detail = (Scope, Text)
+
+// An order, with the label that it has at some point in the log. `elapsed_ms` leaves out the times
+// that the clock was set back.
+pub spec data Past {
+  position: Position,
+  at: Moment,
+  elapsed_ms: Int,
+  cents: Cents,
+  account: Detail,
+  address: Detail?,
+  payment_token: Detail?,
+  verdict: Verdict?,
+}
+
+// The orders that are known from the log's first `count` events.
+pub spec fn known_after(log: EventLog, count: Int) -> [Past] {
+  claim have_own_positions(result) and every i in 0..result.size { result[i].position < count }
+
+  if count <= 0 { return [] }
+  earlier = known_after(log, count - 1)
+  position = Size.of(count - 1) else return earlier
+  event = log.row(position) else return earlier
+  with_event(earlier, position, event)
+}
+
+pub spec fn have_own_positions(orders: [Past]) -> Bool {
+  every j in 0..orders.size {
+    every i in 0..j { orders[i].position < orders[j].position }
+  }
+}
+
+pub spec fn with_event(orders: [Past], position: Position, event: Event) -> [Past] {
+  match event {
+    :ordered(arrival) => orders + [next_order(orders, position, arrival)]
+    :labeled(order, label) => with_label(orders, order, label.verdict)
+  }
+}
+
+pub spec fn next_order(orders: [Past], position: Position, arrival: Arrival) -> Past {
+  gap = arrival.at - (orders.last()?.at else Moment.epoch())
+  order = arrival.order
+  Past {
+    position,
+    at: arrival.at,
+    elapsed_ms: (orders.last()?.elapsed_ms else 0) + max(gap.ms(), 0),
+    cents: order.amount_cents,
+    account: (:account, order.account),
+    address: if order.address is some(text) and key_of(text) is some(key) {
+      (:address, key)
+    } else {
+      none
+    },
+    payment_token: if order.payment_token is some(token) { (:payment_token, token) } else { none },
+    verdict: none,
+  }
+}
+
+// To a proof, this is none if `address_key` doesn't return.
+fn key_of(address: Str) -> Text? { address_key(address) }
+
+pub spec fn with_label(orders: [Past], position: Position, verdict: Verdict) -> [Past] {
+  orders.map(it => if it.position == position { Past { ..it, verdict } } else { it })
+}
+
+// Whether the orders link two details, in any number of steps. Each order joins everything that was
+// linked to one of its own details.
+pub spec fn are_linked(orders: [Past], a: Detail, b: Detail) -> Bool {
+  decreases (orders.size, 0)
+
+  last = orders.last() else return a == b
+  earlier = orders[..orders.size - 1]
+  are_linked(earlier, a, b) or (last.joins(earlier, a) and last.joins(earlier, b))
+}
+
+pub spec fn Past.joins(self, earlier: [Past], detail: Detail) -> Bool {
+  decreases (earlier.size, 1)
+
+  are_linked(earlier, detail, @account)
+    or are_linked(earlier, detail, @address else @account)
+    or are_linked(earlier, detail, @payment_token else @account)
+}
+
+// What the scorecard makes of the last of these orders.
+pub spec fn outcome_of(card: Scorecard, orders: [Past]) -> Outcome {
+  score = score_of(card.rules, orders)
+  if score < card.review_at {
+    :accept
+  } else if score < card.decline_at {
+    :review
+  } else {
+    :decline
+  }
+}
+
+pub spec fn score_of(rules: [Rule], orders: [Past]) -> Int {
+  range_list(0, rules.size).sum(i => points_for(rules[i], value_of(rules[i], orders)))
+}
+
+// What the rule measures for the last of these orders, or none if it lacks what the rule is about.
+pub spec fn value_of(rule: Rule, orders: [Past]) -> Int? {
+  last = try orders.last()
+  if rule.scope is :order { return measure_of(rule.measure, [last]) }
+  if not is_in_scope(rule.scope, orders, last, last) { return none }
+  measure_of(rule.measure, orders.filter(it => is_counted(rule, orders, last, it)))
+}
+
+pub spec fn is_counted(rule: Rule, orders: [Past], last: Past, other: Past) -> Bool {
+  age_ms = last.elapsed_ms - other.elapsed_ms
+  is_too_old = rule.within_seconds is some(seconds) and age_ms >= seconds * 1000
+  is_in_scope(rule.scope, orders, last, other) and not is_too_old
+}
+
+pub spec fn is_in_scope(scope: Scope, orders: [Past], last: Past, other: Past) -> Bool {
+  match scope {
+    :order => other.position == last.position
+    :account => other.account == last.account
+    :address => other.address is not none and other.address == last.address
+    :payment_token => other.payment_token is not none and other.payment_token == last.payment_token
+    :group => are_linked(orders, other.account, last.account)
+  }
+}
+
+pub spec fn measure_of(measure: Measure, orders: [Past]) -> Int {
+  match measure {
+    :orders => orders.size
+    :amount_cents => orders.sum(it => it.cents)
+    :accounts | :addresses | :payment_tokens => count_different(measure, orders)
+    :honest_orders => orders.count(it => it.verdict is some(:honest))
+    :fraudulent_orders => orders.count(it => it.verdict is some(:fraudulent))
+  }
+}
+
+// Each detail counts at the last order that has it.
+pub spec fn count_different(measure: Measure, orders: [Past]) -> Int {
+  first = orders.first() else return 0
+  detail = first.detail(measure)
+  is_last = detail is not none and not orders[1..].any(it => it.detail(measure) == detail)
+  Int(is_last) + count_different(measure, orders[1..])
+}
+
+pub spec fn Past.detail(self, measure: Measure) -> Detail? {
+  match measure {
+    :accounts => @account
+    :addresses => @address
+    :payment_tokens => @payment_token
+    :orders | :amount_cents | :honest_orders | :fraudulent_orders => none
+  }
+}

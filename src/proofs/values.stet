@@ -1,0 +1,334 @@
+// Why a Scorer's totals, which are kept by number, are the values that measures.stet defines.
+part of scorer
+
+type Numbers = Map<Detail, Subject>
+
+pub spec fn Scorer.is_right(self) -> Bool { @is_sound() and @is_true_to(@known) }
+
+spec fn Scorer.is_true_to(self, known: [Past]) -> Bool {
+  all_stand_for(@orders, known, @subjects)
+    and has_links(known, @subjects, @groups)
+    and @last_arrival == (known.last()?.at else Moment.epoch())
+}
+
+spec fn all_stand_for(orders: [Seen], known: [Past], numbers: Numbers) -> Bool {
+  orders.size == known.size
+    and every i in 0..orders.size { orders[i].stands_for(known[i], numbers) }
+}
+
+spec fn Seen.stands_for(self, past: Past, numbers: Numbers) -> Bool {
+  @position == past.position
+    and @elapsed_ms == past.elapsed_ms
+    and @cents == past.cents
+    and @verdict == past.verdict
+    and numbers.get(past.account) == @account
+    and is_number_of(@address, past.address, numbers)
+    and is_number_of(@payment_token, past.payment_token, numbers)
+}
+
+spec fn is_number_of(subject: Subject?, detail: Detail?, numbers: Numbers) -> Bool {
+  if detail is some(it) {
+    subject is not none and numbers.get(it) == subject
+  } else {
+    subject is none
+  }
+}
+
+// Each detail has its own number, and two are in one group just if the orders link them.
+spec fn has_links(known: [Past], numbers: Numbers, groups: UnionFind) -> Bool {
+  are_distinct(numbers) and unused_are_alone(numbers, groups) and every a: Detail {
+    every b: Detail {
+      are_linked(known, a, b) == share_a_group(numbers, groups, a, b)
+    }
+  }
+}
+
+spec fn share_a_group(numbers: Numbers, groups: UnionFind, a: Detail, b: Detail) -> Bool {
+  a == b or (numbers.get(a) is some(x) and numbers.get(b) is some(y) and are_together(groups, x, y))
+}
+
+spec fn are_distinct(numbers: Numbers) -> Bool {
+  every a: Detail {
+    if numbers.get(a) is some(number) {
+      number < numbers.size and every b: Detail { a == b or numbers.get(b) != number }
+    }
+  }
+}
+
+spec fn unused_are_alone(numbers: Numbers, groups: UnionFind) -> Bool {
+  every x: Subject {
+    every y: Subject {
+      if x >= numbers.size and are_together(groups, x, y) { x == y }
+    }
+  }
+}
+
+proof fn numbering(known: [Past], was: Numbers, now: Numbers, added: Detail, groups: UnionFind) {
+  require every it: Detail { it == added or now.get(it) == was.get(it) }
+  require now.get(added) == (was.get(added) else was.size)
+  require now.size == was.size + Int(was.get(added) is none)
+  claim if has_links(known, was, groups) { has_links(known, now, groups) }
+
+  if has_links(known, was, groups) {
+    prove are_distinct(now)
+    prove every a: Detail {
+      every b: Detail {
+        share_a_group(now, groups, a, b) == share_a_group(was, groups, a, b)
+      }
+    }
+  }
+}
+
+spec fn Seen.joins(self, groups: UnionFind, subject: Subject) -> Bool {
+  are_together(groups, subject, @account)
+    or are_together(groups, subject, @address else @account)
+    or are_together(groups, subject, @payment_token else @account)
+}
+
+// The groups of this order's details are now one, and the others are as they were.
+spec fn has_joined(now: UnionFind, was: UnionFind, seen: Seen) -> Bool {
+  every x: Subject {
+    every y: Subject {
+      are_together(now, x, y)
+        == (are_together(was, x, y) or (seen.joins(was, x) and seen.joins(was, y)))
+    }
+  }
+}
+
+proof fn linking(
+  known: [Past],
+  past: Past,
+  seen: Seen,
+  numbers: Numbers,
+  was: UnionFind,
+  now: UnionFind,
+) {
+  require has_joined(now, was, seen)
+  claim if has_links(known, numbers, was) and seen.stands_for(past, numbers) {
+    has_links(known + [past], numbers, now)
+  }
+
+  if has_links(known, numbers, was) and seen.stands_for(past, numbers) {
+    prove unused_are_alone(numbers, now)
+    prove every a: Detail {
+      every b: Detail {
+        are_linked(known + [past], a, b) == share_a_group(numbers, now, a, b)
+      }
+    } by {
+      linking_two(known, past, seen, numbers, was, now, a, b)
+    }
+  }
+}
+
+proof fn linking_two(
+  known: [Past],
+  past: Past,
+  seen: Seen,
+  numbers: Numbers,
+  was: UnionFind,
+  now: UnionFind,
+  a: Detail,
+  b: Detail,
+) {
+  require has_joined(now, was, seen), has_links(known, numbers, was), seen.stands_for(past, numbers)
+  claim are_linked(known + [past], a, b) == share_a_group(numbers, now, a, b)
+
+  prove (known + [past])[..known.size] == known
+
+  joining(known, past, seen, numbers, was, a)
+  joining(known, past, seen, numbers, was, b)
+  prove are_linked(known, a, b) == share_a_group(numbers, was, a, b)
+  if numbers.get(a) is some(x) and numbers.get(b) is some(y) {
+    prove are_together(now, x, y)
+      == (are_together(was, x, y) or (seen.joins(was, x) and seen.joins(was, y)))
+  }
+}
+
+proof fn joining(
+  known: [Past],
+  past: Past,
+  seen: Seen,
+  numbers: Numbers,
+  groups: UnionFind,
+  it: Detail,
+) {
+  require has_links(known, numbers, groups), seen.stands_for(past, numbers)
+  claim past.joins(known, it) == (numbers.get(it) is some(subject) and seen.joins(groups, subject))
+}
+
+proof fn labels_link_nothing(known: [Past], position: Position, verdict: Verdict) {
+  spec labeled = with_label(known, position, verdict)
+  claim every a: Detail {
+    every b: Detail { are_linked(labeled, a, b) == are_linked(known, a, b) }
+  } by {
+    same_details_same_links(labeled, known, a, b)
+  }
+}
+
+proof fn same_details_same_links(now: [Past], was: [Past], a: Detail, b: Detail) {
+  require now.size == was.size
+  require every i in 0..now.size {
+    now[i].account == was[i].account
+      and now[i].address == was[i].address
+      and now[i].payment_token == was[i].payment_token
+  }
+
+  decreases now.size
+  claim are_linked(now, a, b) == are_linked(was, a, b)
+
+  last = now.last() else return
+  (earlier_now, earlier_was) = (now[..now.size - 1], was[..was.size - 1])
+  (address, token) = (last.address else last.account, last.payment_token else last.account)
+  same_details_same_links(earlier_now, earlier_was, a, b)
+  same_details_same_links(earlier_now, earlier_was, a, last.account)
+  same_details_same_links(earlier_now, earlier_was, a, address)
+  same_details_same_links(earlier_now, earlier_was, a, token)
+  same_details_same_links(earlier_now, earlier_was, b, last.account)
+  same_details_same_links(earlier_now, earlier_was, b, address)
+  same_details_same_links(earlier_now, earlier_was, b, token)
+}
+
+// The orders from the index `start` on that the rule counts.
+spec fn counted_from(rule: Rule, known: [Past], start: Int) -> [Past] {
+  decreases known.size - start
+  claim if 0 <= start <= known.size and known.last() is some(last) {
+    result == known[start..].filter(it => is_counted(rule, known, last, it))
+  }
+
+  if not (0 <= start < known.size) { return [] }
+  later = counted_from(rule, known, start + 1)
+  if is_counted_at(rule, known, start) { [known[start]] + later } else { later }
+}
+
+spec fn is_counted_at(rule: Rule, known: [Past], index: Int) -> Bool {
+  0 <= index < known.size and is_counted(rule, known, known[known.size - 1], known[index])
+}
+
+// The window's orders of this subject are those that the rule counts.
+spec fn Window.picks(self, scorer: Scorer, known: [Past], rule: Rule, subject: Int) -> Bool {
+  @follows(rule)
+    and all_stand_for(scorer.orders, known, scorer.subjects)
+    and are_distinct(scorer.subjects)
+    and are_grouped(scorer.orders, scorer.groups)
+    and every i in 0..known.size {
+      is_counted_at(rule, known, i)
+        == (i >= @oldest and scorer.orders[i].subject_in(@scope, scorer.groups) == subject)
+    }
+}
+
+spec fn has_detail_of(orders: [Past], measure: Measure, past: Past) -> Bool {
+  past.detail(measure) is not none and orders.any(it => it.detail(measure) == past.detail(measure))
+}
+
+proof fn one_more_order(measure: Measure, past: Past, later: [Past], seen: Seen, numbers: Numbers) {
+  require seen.stands_for(past, numbers)
+  claim measure_of(measure, [past] + later)
+    == measure_of(measure, later)
+      + if has_detail_of(later, measure, past) { 0 } else { seen.weight(measure) }
+
+  prove ([past] + later)[1..] == later
+}
+
+proof fn same_use_same_detail(
+  scope: Scope,
+  measure: Measure,
+  scorer: Scorer,
+  a: Seen,
+  past_a: Past,
+  b: Seen,
+  past_b: Past,
+) {
+  require a.stands_for(past_a, scorer.subjects),
+    b.stands_for(past_b, scorer.subjects),
+    are_distinct(scorer.subjects)
+  require a.subject_in(scope, scorer.groups) is not none
+  claim (a.use_in(scope, measure) is none) == (past_a.detail(measure) is none)
+  claim if a.subject_in(scope, scorer.groups) == b.subject_in(scope, scorer.groups) {
+    (a.use_in(scope, measure) == b.use_in(scope, measure))
+      == (past_a.detail(measure) == past_b.detail(measure))
+  }
+}
+
+proof fn uses_are_right(
+  scorer: Scorer,
+  known: [Past],
+  window: Window,
+  rule: Rule,
+  subject: Int,
+  index: Int,
+  start: Int,
+) {
+  require window.picks(scorer, known, rule, subject),
+    is_counted_at(rule, known, index),
+    index < start
+  decreases known.size - start
+  claim is_used(rule.scope, rule.measure, scorer.orders, start, scorer.orders[index])
+    == has_detail_of(counted_from(rule, known, start), rule.measure, known[index])
+
+  if start < known.size {
+    (a, b) = (scorer.orders[index], scorer.orders[start])
+    uses_are_right(scorer, known, window, rule, subject, index, start + 1)
+    same_use_same_subject(rule.scope, rule.measure, scorer.groups, a, b)
+    same_use_same_detail(rule.scope, rule.measure, scorer, a, known[index], b, known[start])
+  }
+}
+
+proof fn total_is_right(
+  scorer: Scorer,
+  known: [Past],
+  window: Window,
+  rule: Rule,
+  subject: Int,
+  start: Int,
+) {
+  require window.picks(scorer, known, rule, subject), start >= 0
+  decreases known.size - start
+  claim total_in(
+    rule.scope,
+    rule.measure,
+    scorer.groups,
+    scorer.orders,
+    max(start, window.oldest),
+    subject,
+  ) == measure_of(rule.measure, counted_from(rule, known, start))
+
+  if start < known.size {
+    total_is_right(scorer, known, window, rule, subject, start + 1)
+  }
+
+  if is_counted_at(rule, known, start) {
+    later = counted_from(rule, known, start + 1)
+    uses_are_right(scorer, known, window, rule, subject, start, start + 1)
+    one_more_order(rule.measure, known[start], later, scorer.orders[start], scorer.subjects)
+  }
+}
+
+proof fn scope_is_right(scorer: Scorer, known: [Past], scope: Scope, index: Int) {
+  require scorer.is_true_to(known), 0 <= index < known.size, scope is not :order
+
+  spec last = known.size - 1
+  spec subject = scorer.orders[index].subject_in(scope, scorer.groups)
+  claim measures.is_in_scope(scope, known, known[last], known[index])
+    == (subject is not none and subject == scorer.orders[last].subject_in(scope, scorer.groups))
+}
+
+proof fn window_has_the_value(scorer: Scorer, known: [Past], window: Window, rule: Rule) {
+  require scorer.is_true_to(known), are_grouped(scorer.orders, scorer.groups), known.size > 0
+  require window.follows(rule), window.covers(scorer.orders, scorer.groups)
+  claim window.value_in(scorer.orders, scorer.groups) == value_of(rule, known)
+
+  last = known.size - 1
+  if rule.scope is not :order { scope_is_right(scorer, known, rule.scope, last) }
+  one_more_order(rule.measure, known[last], [], scorer.orders[last], scorer.subjects)
+  if scorer.orders[last].subject_in(rule.scope, scorer.groups) is some(subject) {
+    prove every i in 0..known.size {
+      is_counted_at(rule, known, i)
+        == (i >= window.oldest
+          and scorer.orders[i].subject_in(rule.scope, scorer.groups) == subject)
+    } by {
+      scope_is_right(scorer, known, rule.scope, i)
+    }
+
+    total_is_right(scorer, known, window, rule, subject, 0)
+  }
+}
