@@ -73,12 +73,15 @@ pub locked port TrialSlots = semaphore.Semaphore
 pub const trials_at_once = 2
 
 fn run_trial(_: Analyst, request: Request, version: Version, period: Period) -> Report {
+  // What's sent is the report for the version and the period that were asked for.
+  claim if succeeds { trial.run_saved(_, version, period) returned result }
+
   if period.from is some(from) and period.before is some(before) and from >= before {
     fail error.bad_request("`from` has to be earlier than `before`.")
   }
 
   semaphore.with_permit(TrialSlots, () => database.read(request, state => {
-    trial.run(state, error.found(state.scorecards.get(version)), period)
+    trial.run_saved(state, version, period)
   })) catch tasks.CancelReason(_) {
     fail error.new(503, "The trial was stopped while it waited for its turn.", code: "busy")
   }

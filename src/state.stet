@@ -138,6 +138,17 @@ pub fn State.submit(edit self, order: Order, now: Moment) -> Submitted {
 pub fn State.label(edit self, position: Position, label: Label) {
   claim if (old self).is_in_step() { @is_in_step() }
 
+  // Today's verdict, which a trial's report goes by, is the one that was given last.
+  claim @cases.row(position)?.label?.verdict == label.verdict
+  claim @cases.differs_only_at(old @cases, position)
+
+  // It only changes along with the log, from which later orders are scored.
+  claim if (old @cases).row(position)?.label?.verdict == label.verdict {
+    identical(self, old self)
+  } else {
+    @log.size() == old @log.size() + 1 and @log.row(old @log.size()) == :labeled(position, label)
+  }
+
   var case = @case_at(position)
   if case.label?.verdict == label.verdict { return }
   _ = @record(:labeled(position, label))
