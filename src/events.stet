@@ -1,4 +1,6 @@
 // What the service learns about the shop. Each event is kept in a log, in the order that it came.
+part proofs/addresses
+
 import json { Json }
 import unicode
 import server/store
@@ -29,22 +31,38 @@ pub type Address = Text
 // digits a run of them is one break. These keys are saved, so if they change, History needs a new
 // name in State's line for store.Tables.
 pub fn address_key(address: Str) -> Text {
+  // Gaps go first, so that one can't keep an accent from joining its letter.
+  unicode.name_key(close_gaps(address))
+}
+
+fn close_gaps(address: Str) -> Text {
+  claim result.char_list() == without_gaps(address.char_list())
+
   var kept = "", follows_digit = false, follows_gap = false
+  spec var done: [Char] = []
   for c in address.chars {
+    invariant address.char_list() == done + _rest.char_list()
+    invariant kept.char_list() == without_gaps(done)
+    invariant follows_digit == ends_in_digit(without_gaps(done))
+    invariant follows_gap == ends_in_gap(done)
+
+    proof one_more_char(done, c)
+    spec done = done + [c]
     if c.is_space() or c is ',' | '.' {
       follows_gap = true
       continue
     }
 
     is_digit = unicode.is_digit(c)
+    proof utf8_push(kept, ' ')
     if follows_digit and follows_gap and is_digit { kept.push(' ') }
+    proof utf8_push(kept, Int(c))
     kept.push_char(c)
     follows_digit = is_digit
     follows_gap = false
   }
 
-  // This comes last, so that a gap can't keep an accent from joining its letter.
-  unicode.name_key(kept)
+  kept
 }
 
 pub type Cents = Int where 0 <= it <= 100_000_000_000

@@ -71,3 +71,29 @@ test "addresses that differ in a letter, a digit or where a number is split are 
 expect address_key("M1 1AA") != address_key("M11AA")
 expect address_key("1 High St") != address_key("1 High Street")
 expect address_key("Rue d'E\u{301}te\u{301}") == address_key("rue d'été")
+
+// The proofs stop before case and accents are evened out, so these try that on all of Unicode.
+fn every_char() -> List<Char> {
+  List.filled_by(0x11_0000, n => u32(n)).filter_map(n => Char.of(n))
+}
+
+test "no character is dropped but a gap, and no other can pass for a digit" {
+  var gaps = 0
+  for c in every_char() {
+    key = address_key("{c}")
+    if key.is_empty() { gaps += 1 }
+    if unicode.is_digit(c) or key.chars.any(it => unicode.is_digit(it)) { expect key == "{c}" }
+  }
+
+  expect gaps == 25 + 2  // Unicode's white space, the comma and the full stop.
+}
+
+test "two characters are only the same if they differ in case, or in how an accent is stored" {
+  var first_with_key = Map<Text, Text>()
+  for c in every_char() {
+    key = address_key("{c}")
+    if key.is_empty() { continue }
+    capital = unicode.nfc(unicode.upper(unicode.lower("{c}")))
+    expect (c, first_with_key.get_or_insert(key, capital)) == (c, capital)
+  }
+}
