@@ -29,7 +29,7 @@ pub type Address = Text
 
 // Case, spacing, commas and full stops make no difference to an address, except that between two
 // digits a run of them is one break. These keys are saved, so if they change, History needs a new
-// name in State's line for store.Tables.
+// name in State's line for store.Tables. Tests fail until it has one.
 pub fn address_key(address: Str) -> Text {
   // Gaps go first, so that one can't keep an accent from joining its letter.
   unicode.name_key(close_gaps(address))

@@ -1,4 +1,6 @@
 // Which addresses are the same. These try every short text, and draw longer ones.
+import codec
+import sha256
 
 type Sort = letter | digit | filler | other
 
@@ -96,4 +98,16 @@ test "two characters are only the same if they differ in case, or in how an acce
     capital = unicode.nfc(unicode.upper(unicode.lower("{c}")))
     expect (c, first_with_key.get_or_insert(key, capital)) == (c, capital)
   }
+}
+
+// Keys are saved, and a toolchain with a newer Unicode can change them as well as an edit can. If
+// this fails, give History a new saved name in state.stet before you update the digest.
+test "the keys are those that history_2 was saved with" {
+  var hash = sha256.Sha256()
+  for chars in every_char().chunks(64) {
+    hash.add(address_key(chars.map(c => "1 {c}a{c}").join("")))
+  }
+
+  expect codec.hex(hash.digest())
+    == "7df80c0a66f75dff746f846f60502bd9139c196d08d7bc3721c1fd6d9f14ca3f"
 }

@@ -446,6 +446,22 @@ test "orders that the first release stored are linked too, and keep their decisi
   })
 }
 
+// The second release wrote this one, with `address_rules` active. Each of its nine orders went to
+// an address of its own, with unusual characters in it, and was labeled fraudulent.
+const second_release_data: [(Str, [u8])] = embed "../test/second-release/"
+
+// This fails if the keys of addresses change and History keeps its saved name. Rename History in
+// state.stet, and leave the folder as it is.
+test "the addresses that the second release stored are still found" {
+  scenarios.run(main, settings: token_settings, files: second_release_data, () => {
+    for i in 0..9 {
+      address = client("rex").get("/orders/old-{i}").text_at("address")
+      expect decision_in(ship("new-{i}", address))
+        == "decline 110, shared address 2, linked to fraud 1"
+    }
+  })
+}
+
 fn is_ready() -> Bool { anonymous().get("/healthz").end is :status(200) }
 
 test "whatever fails during the upgrade, each stored order counts once" {
