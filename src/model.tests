@@ -1,7 +1,7 @@
 // Compares the service with a slow, plain model that's written from README.md. The model keeps a
 // list of orders, and works out each window and group afresh.
 import random
-import ./events { Label, Order, Verdict }
+import ./events { Arrival, Event, Label, Order, Verdict }
 import ./history { History }
 import ./replay { replay }
 import ./scorecard { Hit, Measure, Outcome, Rule, Scope, Scorecard, WindowSeconds }
@@ -325,4 +325,41 @@ test "every count agrees with the model over a long run" {
   run.activate(card)
   run.take_steps(steps)
   run.check_trial(card)
+}
+
+// The model is too slow for a history that spans History's blocks. A Scorer's values are proved, so
+// it can stand in.
+test "the checkout agrees with a trial over thousands of orders, whose groups keep joining" {
+  set_time_limit(120s)
+  card = every_rule(window: 500, least: 0)
+  var history = History.moving_at_most(each(20, 2_000)), scorer = Scorer(card)
+  var rng = random.new(7), now = Moment.from_seconds(1_800_000_000), orders = List<Int>()
+  for position in 0..3_200 {
+    event: Event = if rng.below(5) == 0 and rng.choice(orders) is some(order) {
+      :labeled(order, Label { verdict: Verdict.all[rng.below(2)], reviewer: "rex", at: now })
+    } else {
+      now += Duration.from_ms(rng.below(1_000) - 100)
+      orders.push(position)
+      :ordered(Arrival { order: seldom_linked_order(edit rng), at: now })
+    }
+
+    history.learn(position, event)
+    if scorer.learn(position, event) is some(decision) and position % 3 == 0 {
+      expect history.score_newest(card) == decision
+    }
+  }
+}
+
+// Each account has a few addresses and tokens of its own, and now and then uses another's.
+fn seldom_linked_order(edit rng: random.Rng) -> Order {
+  account = rng.below(40)
+  var order = Order { id: "any", account: "{account}", amount_cents: rng.below(100_000) }
+  (resident, holder) = (mostly(account, edit rng), mostly(account, edit rng))
+  if rng.below(4) > 0 { order.address = "Flat {rng.below(9)}, {resident} High St" }
+  if rng.below(4) > 0 { order.payment_token = "{holder}-{rng.below(9)}" }
+  order
+}
+
+fn mostly(account: Int, edit rng: random.Rng) -> Int {
+  if rng.below(80) == 0 { rng.below(40) } else { account }
 }
