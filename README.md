@@ -89,18 +89,41 @@ With a million orders and ten rules, on four cores, it took about 4,500 orders a
 memory, 10 s to start, and under 10 s and 300 MB more for a trial.
 
 ## What's proved, and what's tested
-Proved, taking the store's word for what it holds:
-- A trial scores every order once, and nothing that was logged after an order can change its outcome.
-- Submitting an order whose id has been submitted before changes no stored order, count or decision.
-- A decision lists exactly the rules whose measured values are within their bounds. Their points add
-  up to its score, and its outcome follows from the score and the two thresholds.
-- No order is held or declined unless a listed rule has points against it.
-- No route changes or removes a logged order or label, a decision or a scorecard. This is also
-  checked at every change.
+Proved for calls that return, taking the store's word for what it holds:
+- **A trial** scores every order once, and nothing that was logged after an order can change its
+  outcome. Its windows, groups and label counts are those that "Rules" describes, which
+  src/measures.stet defines with plain lists. That takes the keys of addresses as given.
+- **A trial's report** is for the scorecard and the period that were asked for. It counts each order
+  of that period once, under its outcome and the label that it has now, and `caught`, `missed` and
+  `wrongly_stopped` follow from those counts. The proof stops at the report that the handler returns.
+- **A repeat** changes no stored order, count or decision, and its reply is made from the decision
+  that was saved for the first. A different order with that id is refused with 409, and an order with
+  a new id is taken. The proof stops at the reply that's handed to the store.
+- **A decision** lists exactly the rules whose measured values are within their bounds. Their points
+  add up to its score, and its outcome follows from the score and the two thresholds. No order is
+  held or declined unless a listed rule has points against it.
+- **A label** replaces its order's verdict and no other's, and is logged whenever it changes one.
+- **The checkout's counts** have taken in the whole log whenever an order or a label is added, and the
+  server doesn't listen until they've caught up. A rebuild ends with the counts that the orders left
+  as they came, wherever its batches end. That last proof starts from empty counts, so it takes counts
+  that an earlier release saved on trust. None of this says that the counts are right (see below).
+- **Addresses** stay the same if spacing, a comma or a full stop is added or removed, unless that
+  splits or joins a number. Taking those out loses no other character, and no split in a number. That
+  second proof stops before case and accents are evened out.
+- **No route changes or removes** a logged order or label, a decision or a scorecard.
+- **Orders, labels, new scorecards and activations** each come in through one handler.
+
+Also checked at every change: that nothing logged, decided or saved as a scorecard is rewritten, and
+that nothing is logged unless the whole log has been counted.
 
 Only tested:
-- The measured values: windows, groups and label counts. The checkout's and a trial's come from
-  different code, and generated histories compare both with a plain model.
-- Which addresses are the same, and that an upgrade counts each stored order once, even if it crashes.
-- A trial's totals and its period, and that a repeat is sent the first answer.
+- **The values that the checkout measures,** and so that it agrees with a trial. They're counts of
+  ranges in the store's indexes, about which the prover knows nothing. Generated histories and
+  scorecards compare them with a plain model, and a long history with a trial's proved values.
+- That evening out case and accents keeps different letters and digits apart. Every character of
+  Unicode is tried alone, and a few are tried in combination.
+- That the saved keys of addresses still match. Tests open folders that earlier releases wrote, and
+  pin the keys of all of Unicode, so they fail if a key changes and the counts aren't rebuilt.
+- That an upgrade counts each stored order once, even if it crashes.
+- Reading requests, finding the order that a path names, writing JSON, and what the lists show.
 - Who may call each route, and that answers survive crashes, disk faults and requests that overlap.

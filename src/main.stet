@@ -17,6 +17,12 @@ import ./state { database }
 // The counts only take in an event as it's logged, or from the log in a rebuild.
 claim never uses history.History.learn except [state.State.record, state.State.count_batch]
 
+// Each change has one handler, whose first parameter says whose job it is.
+claim never uses state.State.submit except [order_routes.submit]
+claim never uses state.State.label except [order_routes.label]
+claim never uses state.State.add_scorecard except [scorecard_routes.add]
+claim never uses state.State.activate except [scorecard_routes.activate]
+
 fn add_routes(edit router: http.Router<Text>) {
   order_routes.add_routes(edit router)
   scorecard_routes.add_routes(edit router)
