@@ -54,9 +54,7 @@ fn close_gaps(address: Str) -> Text {
     }
 
     is_digit = unicode.is_digit(c)
-    proof utf8_push(kept, ' ')
     if follows_digit and follows_gap and is_digit { kept.push(' ') }
-    proof utf8_push(kept, Int(c))
     kept.push_char(c)
     follows_digit = is_digit
     follows_gap = false

@@ -39,14 +39,4 @@ pub spec fn outcome_at(log: EventLog, position: Int, card: Scorecard) -> Outcome
 pub proof fn future_is_ignored(a: EventLog, b: EventLog, position: Size, card: Scorecard) {
   require every at in 0..=position { a.row(at) == b.row(at) }
   claim outcome_at(a, position, card) == outcome_at(b, position, card)
-
-  same_start_same_orders(a, b, position + 1)
-}
-
-proof fn same_start_same_orders(a: EventLog, b: EventLog, count: Int) {
-  require every at: Size {
-    if at < count { a.row(at) == b.row(at) }
-  }
-
-  claim known_after(a, count) == known_after(b, count)
 }

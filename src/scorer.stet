@@ -88,7 +88,6 @@ fn Scorer.measure(edit self, position: Position, arrival: Arrival) -> List<Int?>
   @add_order(position, arrival)
   spec linked = self
   values = slide_all(edit @windows, @orders, edit @groups)
-  prove if (old self).is_right() { @is_sound() and @is_true_to(@known) }
   prove every i in 0..values.size {
     if (old self).is_right() { values[i] == value_of(@card.rules[i], @known) }
   } by {
@@ -129,11 +128,9 @@ fn Scorer.add_order(edit self, position: Position, arrival: Arrival) {
   prove if (old self).is_right() { all_stand_for(@orders, @known, @subjects) }
   if seen.address is some(address) { @link(seen.account, address) }
   if seen.payment_token is some(token) { @link(seen.account, token) }
-  prove has_joined(@groups, old @groups, seen)
   proof linking(@known, past, seen, @subjects, old @groups, @groups)
   @orders.push(seen)
   @known = proof_only(@known + [past])
-  prove if (old self).is_right() { all_stand_for(@orders, @known, @subjects) }
 }
 
 fn Scorer.subject_for(edit self, kind: Scope, name: Str) -> Subject {
@@ -145,9 +142,7 @@ fn Scorer.subject_for(edit self, kind: Scope, name: Str) -> Subject {
   claim if has_links(@known, old @subjects, @groups) { has_links(@known, @subjects, @groups) }
 
   next = @subjects.size
-  subject = copy @subjects.get_or_insert((kind, name), next)
-  proof numbering(@known, old @subjects, @subjects, (kind, name), @groups)
-  subject
+  @subjects.get_or_insert((kind, name), next)
 }
 
 fn Scorer.link(edit self, a: Subject, b: Subject) {
@@ -163,11 +158,7 @@ fn Scorer.link(edit self, a: Subject, b: Subject) {
   kept = @groups.find(a)
   absorbed = if kept == group_a { group_b } else { group_a }
   prove is_merge(@groups, old @groups, absorbed, kept)
-  for done, edit window in @windows {
-    invariant every i in 0..done { @windows[i].is_merge_of((old @windows)[i], absorbed, kept) }
-
-    window.merge(absorbed, kept)
-  }
+  for edit window in @windows { window.merge(absorbed, kept) }
 
   prove every i in 0..@windows.size {
     if (old @windows)[i].covers(@orders, old @groups) { @windows[i].covers(@orders, @groups) }
@@ -229,13 +220,6 @@ fn slide_all(edit windows: List<Window>, orders: [Seen], edit groups: UnionFind)
   var values = List<Int?>()
   for done, edit window in windows {
     invariant are_same(groups, old groups) and values.size == done
-    invariant have_same_rules(windows, old windows)
-    invariant if was_sound {
-      every i in 0..done {
-        windows[i].covers(orders, old groups)
-          and values[i] == windows[i].value_in(orders, old groups)
-      }
-    }
 
     values.push(window.slide(orders, edit groups, proof_only(old groups)))
   }
@@ -263,10 +247,6 @@ fn Window.slide(
   seen = orders[orders.size - 1]
   proof adding_an_order(@scope, @measure, first_groups, orders, @oldest)
   @count(seen, 1, edit groups)
-  prove if (old self).adds_up(orders[..orders.size - 1], first_groups)
-      and are_grouped(orders, first_groups) {
-    @adds_up(orders, first_groups)
-  }
 
   @expire(orders, seen.elapsed_ms, edit groups, first_groups)
   @value_for(seen, edit groups)
@@ -288,11 +268,6 @@ fn Window.expire(
 
   seconds = @seconds else return
   while now_ms - orders[@oldest].elapsed_ms >= seconds * 1000 {
-    invariant are_same(groups, first_groups) and @has_same_rule(old self)
-    invariant if (old self).adds_up(orders, first_groups) { @adds_up(orders, first_groups) }
-    invariant every i in old @oldest..@oldest { i < orders.size and @is_too_old(orders[i], now_ms) }
-
-    proof dropping_an_order(@scope, @measure, first_groups, orders, @oldest)
     @count(orders[@oldest], -1, edit groups)
     @oldest += 1
   }

@@ -23,8 +23,6 @@ proof fn one_more_char(chars: [Char], c: Char) {
   spec is_break = ends_in_digit(kept) and ends_in_gap(chars) and is_digit_char(c)
   claim without_gaps(chars + [c])
     == if is_gap(c) { kept } else if is_break { kept + [' '] + [c] } else { kept + [c] }
-
-  prove (chars + [c])[..chars.size] == chars
 }
 
 spec fn splits_a_number(before: [Char], after: [Char]) -> Bool {
@@ -78,6 +76,7 @@ spec fn reading(chars: [Char]) -> [(Char, Bool)] {
 pub proof fn only_gaps_are_ignored(a: Str, b: Str) {
   claim if close_gaps(a) == close_gaps(b) { reading(a.char_list()) == reading(b.char_list()) }
 
+  // Each reads just as it does with its gaps closed.
   reading_is_kept(a.char_list())
   reading_is_kept(b.char_list())
 }
@@ -102,6 +101,4 @@ proof fn reading_one_more(chars: [Char], c: Char) {
     } else {
       reading(chars) + [(c, is_digit_char(c) and ends_in_digit(chars))]
     }
-
-  prove (chars + [c])[..chars.size] == chars
 }

@@ -135,44 +135,6 @@ spec fn is_used(scope: Scope, measure: Measure, orders: [Seen], start: Int, seen
   seen.use_in(scope, measure) is some(key) and uses_in(scope, measure, orders, start, key) > 0
 }
 
-proof fn dropping_an_order(
-  scope: Scope,
-  measure: Measure,
-  groups: UnionFind,
-  orders: [Seen],
-  start: Int,
-) {
-  require 0 <= start < orders.size
-
-  spec seen = orders[start]
-  claim every key: Use {
-    uses_in(scope, measure, orders, start, key)
-      == uses_in(scope, measure, orders, start + 1, key) + Int(seen.use_in(scope, measure) == key)
-  }
-
-  claim every subject: Subject {
-    counts = seen.subject_in(scope, groups) == subject
-      and not is_used(scope, measure, orders, start + 1, seen)
-    total_in(scope, measure, groups, orders, start, subject)
-      == total_in(scope, measure, groups, orders, start + 1, subject)
-        + if counts { seen.weight(measure) } else { 0 }
-  }
-}
-
-proof fn same_use_same_subject(
-  scope: Scope,
-  measure: Measure,
-  groups: UnionFind,
-  a: Seen,
-  b: Seen,
-) {
-  require a.is_grouped(groups), b.is_grouped(groups)
-  claim if a.use_in(scope, measure) is some(key) and b.use_in(scope, measure) == key {
-    a.subject_in(scope, groups) == b.subject_in(scope, groups)
-      and a.weight(measure) == b.weight(measure)
-  }
-}
-
 proof fn adding_a_use(scope: Scope, measure: Measure, orders: [Seen], start: Int, key: Use) {
   require 0 <= start < orders.size
   decreases orders.size - start
@@ -204,7 +166,6 @@ proof fn adding_to_a_total(
 
   if start < earlier.size {
     adding_to_a_total(scope, measure, groups, orders, start + 1, subject)
-    same_use_same_subject(scope, measure, groups, orders[start], seen)
     if orders[start].use_in(scope, measure) is some(key) {
       adding_a_use(scope, measure, orders, start + 1, key)
     }
@@ -227,8 +188,6 @@ proof fn adding_an_order(
       uses_in(scope, measure, orders, start, key)
         == uses_in(scope, measure, earlier, start, key) + Int(seen.use_in(scope, measure) == key)
     }
-  } by {
-    adding_a_use(scope, measure, orders, start, key)
   }
 
   claim every subject: Subject {
@@ -276,37 +235,6 @@ spec fn Window.is_merge_of(self, was: Window, absorbed: Subject, kept: Subject) 
   }
 }
 
-proof fn merging_a_total(
-  window: Window,
-  orders: [Seen],
-  now: UnionFind,
-  was: UnionFind,
-  absorbed: Subject,
-  kept: Subject,
-  start: Int,
-  it: Subject,
-) {
-  require is_merge(now, was, absorbed, kept)
-  decreases orders.size - start
-
-  spec scope = window.scope
-  spec measure = window.measure
-  spec moved = if scope is :group {
-    total_in(scope, measure, was, orders, start, absorbed)
-  } else {
-    0
-  }
-
-  claim total_in(scope, measure, now, orders, start, it)
-    == total_in(scope, measure, was, orders, start, it)
-      + (if it == kept { moved } else { 0 })
-      - if it == absorbed { moved } else { 0 }
-
-  if 0 <= start < orders.size {
-    merging_a_total(window, orders, now, was, absorbed, kept, start + 1, it)
-  }
-}
-
 proof fn merging(
   merged: Window,
   window: Window,
@@ -322,8 +250,6 @@ proof fn merging(
   if window.covers(orders, was) {
     prove every it: Subject {
       merged.total(it) == total_in(window.scope, window.measure, now, orders, window.oldest, it)
-    } by {
-      merging_a_total(window, orders, now, was, absorbed, kept, window.oldest, it)
     }
   }
 }
@@ -332,12 +258,6 @@ proof fn merging(
 proof fn lookups_are_harmless(windows: [Window], orders: [Seen], was: UnionFind, now: UnionFind) {
   require are_same(now, was)
   claim if all_cover(windows, orders, was) { all_cover(windows, orders, now) }
-
-  prove every i in 0..windows.size {
-    if windows[i].covers(orders, was) { windows[i].covers(orders, now) }
-  } by {
-    merging(windows[i], windows[i], orders, now, was, 0, 0)
-  }
 }
 
 spec fn Window.is_recount_of(
@@ -423,8 +343,6 @@ proof fn relabeling(
   if window.covers(was, groups) {
     prove every key: Use {
       recounted.uses_of(key) == uses_in(scope, measure, now, oldest, key)
-    } by {
-      relabeling_a_use(scope, measure, now, was, index, oldest, key)
     }
 
     prove every it: Subject {

@@ -63,22 +63,6 @@ spec fn unused_are_alone(numbers: Numbers, groups: UnionFind) -> Bool {
   }
 }
 
-proof fn numbering(known: [Past], was: Numbers, now: Numbers, added: Detail, groups: UnionFind) {
-  require every it: Detail { it == added or now.get(it) == was.get(it) }
-  require now.get(added) == (was.get(added) else was.size)
-  require now.size == was.size + Int(was.get(added) is none)
-  claim if has_links(known, was, groups) { has_links(known, now, groups) }
-
-  if has_links(known, was, groups) {
-    prove are_distinct(now)
-    prove every a: Detail {
-      every b: Detail {
-        share_a_group(now, groups, a, b) == share_a_group(was, groups, a, b)
-      }
-    }
-  }
-}
-
 spec fn Seen.joins(self, groups: UnionFind, subject: Subject) -> Bool {
   are_together(groups, subject, @account)
     or are_together(groups, subject, @address else @account)
@@ -109,51 +93,12 @@ proof fn linking(
   }
 
   if has_links(known, numbers, was) and seen.stands_for(past, numbers) {
-    prove unused_are_alone(numbers, now)
     prove every a: Detail {
       every b: Detail {
         are_linked(known + [past], a, b) == share_a_group(numbers, now, a, b)
       }
-    } by {
-      linking_two(known, past, seen, numbers, was, now, a, b)
     }
   }
-}
-
-proof fn linking_two(
-  known: [Past],
-  past: Past,
-  seen: Seen,
-  numbers: Numbers,
-  was: UnionFind,
-  now: UnionFind,
-  a: Detail,
-  b: Detail,
-) {
-  require has_joined(now, was, seen), has_links(known, numbers, was), seen.stands_for(past, numbers)
-  claim are_linked(known + [past], a, b) == share_a_group(numbers, now, a, b)
-
-  prove (known + [past])[..known.size] == known
-
-  joining(known, past, seen, numbers, was, a)
-  joining(known, past, seen, numbers, was, b)
-  prove are_linked(known, a, b) == share_a_group(numbers, was, a, b)
-  if numbers.get(a) is some(x) and numbers.get(b) is some(y) {
-    prove are_together(now, x, y)
-      == (are_together(was, x, y) or (seen.joins(was, x) and seen.joins(was, y)))
-  }
-}
-
-proof fn joining(
-  known: [Past],
-  past: Past,
-  seen: Seen,
-  numbers: Numbers,
-  groups: UnionFind,
-  it: Detail,
-) {
-  require has_links(known, numbers, groups), seen.stands_for(past, numbers)
-  claim past.joins(known, it) == (numbers.get(it) is some(subject) and seen.joins(groups, subject))
 }
 
 proof fn labels_link_nothing(known: [Past], position: Position, verdict: Verdict) {
@@ -225,8 +170,6 @@ proof fn one_more_order(measure: Measure, past: Past, later: [Past], seen: Seen,
   claim measure_of(measure, [past] + later)
     == measure_of(measure, later)
       + if has_detail_of(later, measure, past) { 0 } else { seen.weight(measure) }
-
-  prove ([past] + later)[1..] == later
 }
 
 proof fn same_use_same_detail(
@@ -268,7 +211,6 @@ proof fn uses_are_right(
   if start < known.size {
     (a, b) = (scorer.orders[index], scorer.orders[start])
     uses_are_right(scorer, known, window, rule, subject, index, start + 1)
-    same_use_same_subject(rule.scope, rule.measure, scorer.groups, a, b)
     same_use_same_detail(rule.scope, rule.measure, scorer, a, known[index], b, known[start])
   }
 }
@@ -319,16 +261,7 @@ proof fn window_has_the_value(scorer: Scorer, known: [Past], window: Window, rul
 
   last = known.size - 1
   if rule.scope is not :order { scope_is_right(scorer, known, rule.scope, last) }
-  one_more_order(rule.measure, known[last], [], scorer.orders[last], scorer.subjects)
   if scorer.orders[last].subject_in(rule.scope, scorer.groups) is some(subject) {
-    prove every i in 0..known.size {
-      is_counted_at(rule, known, i)
-        == (i >= window.oldest
-          and scorer.orders[i].subject_in(rule.scope, scorer.groups) == subject)
-    } by {
-      scope_is_right(scorer, known, rule.scope, i)
-    }
-
     total_is_right(scorer, known, window, rule, subject, 0)
   }
 }
