@@ -22,9 +22,10 @@ fn client(name: Str) -> TestClient {
   as_user(name).with_header("authorization", "Bearer {name}-secret-0123456789")
 }
 
-fn submit(id: Str, account: Str = "ann", cents: Int = 500) -> Reply {
+// `key` is an idempotency-key header. An empty one isn't sent.
+fn submit(id: Str, account: Str = "ann", cents: Int = 500, key: Str = "") -> Reply {
   order = json.object().put("id", id).put("account", account).put("amount_cents", cents)
-  client("shop").post("/orders", order.finish())
+  client("shop").with_header("idempotency-key", key).post("/orders", order.finish())
 }
 
 // Saves a scorecard that holds an order at 30 points, and declines it at 70.
@@ -106,6 +107,14 @@ test "a different order can't take an id that's in use" {
     expect submit("o1", cents: 501).status() == 409
     expect submit("o1", account: "bo").text_at("error") == "id_taken"
     expect submit("o2").int_at("rules.0.value") == 2
+  })
+}
+
+test "an idempotency key can't get a new order refused, or pass a repeat off as new" {
+  with_server(() => {
+    expect submit("o1", key: "cart-7").status() == 201
+    expect submit("o2", key: "cart-7").status() == 201
+    expect submit("o1", key: "cart-7").status() == 200
   })
 }
 
