@@ -118,6 +118,34 @@ test "an idempotency key can't get a new order refused, or pass a repeat off as 
   })
 }
 
+type Few = Int where 0 <= it <= 2
+data Attempt { id: Few, cents: Few, key: Few }
+
+// No key, a usual one, and one that the store would refuse.
+const keys: List<Text> = ["", "cart-7", `""`]
+
+test "an order's answer goes by its id and what it says, whatever key comes with it" (
+  attempts: List<Attempt>,
+) {
+  with_server(() => {
+    use_rules([busy_account])
+    var firsts = Map<Few, (Few, Text)>()
+    for attempt in attempts {
+      reply = submit("o{attempt.id}", cents: attempt.cents, key: keys[attempt.key])
+      match firsts.get(attempt.id) {
+        none => {
+          expect reply.status() == 201
+          firsts[attempt.id] = (attempt.cents, reply.body)
+        }
+        some((cents, body)) if cents == attempt.cents => {
+          expect reply.status() == 200 and reply.body == body
+        }
+        some(_) => expect reply.status() == 409 and reply.text_at("error") == "id_taken"
+      }
+    }
+  })
+}
+
 test "of several copies of an order that arrive together, one is the first" {
   with_server(() => {
     statuses = simulate(only: [], () => tasks.map_index(3, _ => submit("o1").status()))
