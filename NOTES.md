@@ -28,6 +28,8 @@ None.
   script. Commas and full stops are just `,` and `.`. Every other character counts, even an invisible one.
 - An address needs a letter or a digit. Accounts, tokens and ids are compared exactly.
 - A repeat has to match the first order exactly, including how its address is typed.
+- An order's `idempotency-key` header is ignored, since its id does that job. Other writes honor one:
+  for a day, the same key gets the first reply and changes nothing. Each caller may use 100,000 a day.
 - An order's id has to work in a path, so it has no control character, and no part that's `.` or `..`
   between `/`, `\` or `;`. A slash is sent as `%2F`.
 - A window goes by when an order came, and not by when it was labeled. It limits which orders count,

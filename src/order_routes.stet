@@ -3,6 +3,7 @@ import error
 import format
 import json { Json }
 import server/http { Request, Response }
+import server/rules
 import server/verbs { Verbs }
 import ./access { Checkout, Reader, Reviewer }
 import ./events { Label, Order, Position, Verdict }
@@ -22,7 +23,9 @@ data Answer { id: Text, scorecard: Version?, decision: format.Flat<Decision> }
 Answer is Json { writes_null = true }
 
 fn submit(checkout: Checkout, request: Request, order: Order) -> Response {
-  database.write(request, checkout.caller, (state, tx) => take_order(edit state, order, tx.now))
+  // An order's id already tells a repeat, and the store's own check of keys can refuse a new order.
+  caller = rules.caller(checkout.caller).ignore_idempotency_key()
+  database.write(request, caller, (state, tx) => take_order(edit state, order, tx.now))
 }
 
 fn take_order(edit state: State, order: Order, now: Moment) -> Response {
