@@ -1,10 +1,9 @@
 // Runs the built server through an attack, with the largest scorecard and orders that it takes.
-// PROGRAM is the server's path, and URL is the address that it will listen on.
 import exec
 import json
-import settings
 import tasks
 import web
+import ./service { Answer, Order, Rule, Scorecard, activate, client, start }
 
 // Each of two accounts gets half, which is too many to move when they're linked.
 const order_count = 5_000
@@ -14,55 +13,9 @@ const measures: List<Text> = [
   "orders", "amount_cents", "accounts", "payment_tokens", "fraudulent_orders",
 ]
 
-fn token_of(role: Str) -> Text { "{role}-secret-0123456789" }
-
-fn start() -> exec.Child {
-  program = settings.program("PROGRAM") else panic("PROGRAM isn't set")
-  options = exec.Start {
-    output: :pipe,
-    overrides: exec.any_environment(),
-    settings: [
-      exec.EnvVar { name: "CHECKOUT_TOKENS", value: "shop:shop-secret-0123456789" },
-      exec.EnvVar { name: "ANALYST_TOKENS", value: "ada:ada-secret-0123456789" },
-      exec.EnvVar { name: "REVIEWER_TOKENS", value: "rex:rex-secret-0123456789" },
-    ],
-  }
-
-  :started(server) = exec.start(program, options) else panic("the server didn't start")
-  if Exec.stream(server, :output)?.next() is none { panic("the server didn't start") }
-  server
-}
-
-fn client(name: Str) -> web.Client {
-  url = settings.url("URL") else panic("URL isn't set")
-  web.Client { site: web.site(url), auth: web.bearer_from_secret(token_of(name), url) }
-}
-
 fn longest(name: Str) -> Text { name.pad_end(200, 'x') }
 
-data Rule is json.Json {
-  name: Text,
-  measure: Text,
-  scope: Text,
-  within_seconds: Int,
-  at_least: Int,
-  points: Int,
-}
-
-data Scorecard is json.Json { name: Text, review_at: Int, decline_at: Int, rules: List<Rule> }
-data Version is json.Json { version: Int }
 data Finding is json.Json { verdict: Text }
-
-data Order is json.Json {
-  id: Text,
-  account: Text,
-  amount_cents: Int,
-  address: Text,
-  payment_token: Text,
-}
-
-data Hit { value: Int, points: Int }
-data Answer is json.Json { outcome: Text, score: Int, rules: List<Hit> }
 
 data Outcomes { accept: Int, review: Int, decline: Int }
 data Tally { caught: Int, missed: Int, wrongly_stopped: Int, unlabeled: Outcomes }
@@ -96,11 +49,7 @@ fn submit(shop: web.Client, id: Str, account: Int, token: Int) -> Answer {
 fn main() {
   var server = start()
   (shop, analyst, reviewer) = (client("shop"), client("ada"), client("rex"))
-  saved = analyst.post_json<Version>("/scorecards", json.encode(largest_scorecard()))
-  _ = analyst.request("/active-scorecard", web.Request {
-    method: "PUT",
-    body: :json(json.encode(saved)),
-  })
+  saved = activate(analyst, largest_scorecard())
 
   _ = tasks.map_index(
     order_count,

@@ -1,0 +1,63 @@
+// Starts the built server and talks to it, for the scripts.
+// PROGRAM is the server's path, and URL is the address that it will listen on.
+import exec
+import json
+import settings
+import web
+
+fn token_of(role: Str) -> Text { "{role}-secret-0123456789" }
+
+pub fn start() -> exec.Child {
+  program = settings.program("PROGRAM") else panic("PROGRAM isn't set")
+  options = exec.Start {
+    output: :pipe,
+    overrides: exec.any_environment(),
+    settings: [
+      exec.EnvVar { name: "CHECKOUT_TOKENS", value: "shop:shop-secret-0123456789" },
+      exec.EnvVar { name: "ANALYST_TOKENS", value: "ada:ada-secret-0123456789" },
+      exec.EnvVar { name: "REVIEWER_TOKENS", value: "rex:rex-secret-0123456789" },
+    ],
+  }
+
+  :started(server) = exec.start(program, options) else panic("the server didn't start")
+  if Exec.stream(server, :output)?.next() is none { panic("the server didn't start") }
+  server
+}
+
+pub fn client(name: Str) -> web.Client {
+  url = settings.url("URL") else panic("URL isn't set")
+  web.Client { site: web.site(url), auth: web.bearer_from_secret(token_of(name), url) }
+}
+
+pub data Rule is json.Json {
+  name: Text,
+  measure: Text,
+  scope: Text,
+  within_seconds: Int,
+  at_least: Int,
+  points: Int,
+}
+
+pub data Scorecard is json.Json { name: Text, review_at: Int, decline_at: Int, rules: List<Rule> }
+pub data Version is json.Json { version: Int }
+
+pub data Order is json.Json {
+  id: Text,
+  account: Text,
+  amount_cents: Int,
+  address: Text,
+  payment_token: Text,
+}
+
+pub data Hit { value: Int, points: Int }
+pub data Answer is json.Json { outcome: Text, score: Int, rules: List<Hit> }
+
+pub fn activate(analyst: web.Client, card: Scorecard) -> Version {
+  saved = analyst.post_json<Version>("/scorecards", json.encode(card))
+  _ = analyst.request("/active-scorecard", web.Request {
+    method: "PUT",
+    body: :json(json.encode(saved)),
+  })
+
+  saved
+}
