@@ -1,3 +1,4 @@
+import sim
 import ./events { Address, Id, Label, Order }
 import ./scorecard { WindowSeconds }
 
@@ -184,4 +185,46 @@ test "a batch ends early if its events move many orders" {
   }
 
   expect history.value(:orders, :group) == 10
+}
+
+// Ann's group is made of this many accounts that were too large to move. Each has an order in each
+// of this many blocks.
+fn joined_group(parts: Int, blocks: Int) -> History {
+  var history = History.moving_at_most(0)
+  for block in 0..blocks {
+    history.events_learned = Size(block * block_size)
+    for part in 0..parts { history.buy("{part}", at: 1s * block, token: "{part}") }
+  }
+
+  for part in 0..parts {
+    history.buy("ann", at: 1s * blocks, address: "1 High St", token: "{part}")
+  }
+
+  history
+}
+
+// Each lookup in the store allocates, so this stands for the longest that such a rule takes.
+fn History.most_work(self, measure: Measure, scope: Scope) -> Int {
+  var most = 0
+  windows: List<WindowSeconds?> = [none, 1, 7, 40, 100, 600]
+  for within in windows {
+    most = max(most, sim.bytes_allocated(() => _ = @value(measure, scope, within)))
+  }
+
+  most
+}
+
+// Both grow with the history, and an order that takes over a second is refused.
+test "no rule's work is a group's parts multiplied by its blocks" {
+  both = joined_group(parts: 10, blocks: 600)
+  (wide, long) = (joined_group(parts: 10, blocks: 40), joined_group(parts: 1, blocks: 600))
+  var too_slow = List<Text>()
+  for measure in Measure.all {
+    for scope in Scope.all {
+      apart = wide.most_work(measure, scope) + long.most_work(measure, scope)
+      if both.most_work(measure, scope) > 2 * apart { too_slow.push("{measure} of {scope}") }
+    }
+  }
+
+  expect too_slow == []
 }
