@@ -41,11 +41,16 @@ fn Entry.subjects(self) -> List<Subject> {
 // amounts are also kept for each block of this many positions.
 const block_size = 1024
 
+// A group can have hundreds of parts with orders in every block, so its amounts are kept for larger
+// blocks too. Doing that for every detail would take over half as much memory again.
+const group_block_sizes = [block_size * 512, block_size * 64, block_size * 8, block_size]
+
 data EntryIndexes {
   time: store.Index<Int>,
   subject: store.Index<(Subject, Position)>,
   verdict: store.Index<(Subject, Text, Position)>,
-  cents_by_block: store.Index<(Subject, Int)>,
+  detail_cents: store.Index<(Subject, Int)>,      // By block.
+  group_cents: store.Index<(Subject, Int, Int)>,  // By the size of a block, and then by block.
 }
 
 EntryIndexes is store.Indexes<Position, Entry> {
@@ -53,8 +58,15 @@ EntryIndexes is store.Indexes<Position, Entry> {
     @time.add(entry.elapsed_ms)
     for subject in entry.subjects() {
       @subject.add((subject, position))
-      @cents_by_block.add_amount((subject, position / block_size), entry.cents)
       if entry.verdict is some(verdict) { @verdict.add((subject, verdict.name, position)) }
+    }
+
+    for (_, detail) in entry.details.list() {
+      @detail_cents.add_amount((detail, position / block_size), entry.cents)
+    }
+
+    for size in group_block_sizes {
+      @group_cents.add_amount((entry.group, size, position / size), entry.cents)
     }
   }
 }
@@ -274,7 +286,7 @@ fn History.measure(self, rule: Rule, newest: Entry) -> Int? {
 
   // A group's parts have no order or detail in common, so their values add up.
   start = @window_start(rule)
-  subjects.sum(subject => @measure_since(rule.measure, subject, start))
+  subjects.sum(subject => @measure_since(rule, subject, start))
 }
 
 fn Entry.measure_alone(self, measure: Measure) -> Int {
@@ -296,10 +308,11 @@ fn History.window_start(self, rule: Rule) -> Position {
   first
 }
 
-fn History.measure_since(self, measure: Measure, subject: Subject, start: Position) -> Int {
-  match measure {
+fn History.measure_since(self, rule: Rule, subject: Subject, start: Position) -> Int {
+  match rule.measure {
     :orders => @orders_of(subject).from((subject, start)).count()
-    :amount_cents => @total_cents(subject, start)
+    :amount_cents if rule.scope is :group => @total_for_part(subject, start)
+    :amount_cents => @total_for_detail(subject, start)
     :accounts => @count_details(:account, subject, start)
     :addresses => @count_details(:address, subject, start)
     :payment_tokens => @count_details(:payment_token, subject, start)
@@ -308,19 +321,33 @@ fn History.measure_since(self, measure: Measure, subject: Subject, start: Positi
   }
 }
 
-fn History.total_cents(self, subject: Subject, start: Position) -> Int {
-  // The orders before the window's first whole block are read one by one.
-  var edge = start.round_up(block_size)
-  first_orders = @orders_of(subject).from((subject, start)).before((subject, edge))
-  var total = first_orders.map(row => Int(row.value().cents)).sum()
-
-  // Then it skips to each block in which the subject has an order.
+// Skips to each block in which the detail has an order.
+fn History.total_for_detail(self, detail: Subject, start: Position) -> Int {
+  var edge = start.round_up(block_size), total = @total_between(detail, start, edge)
   loop {
-    [next] = @orders_of(subject).from((subject, edge)).limit(1).keys() else return total
+    [next] = @orders_of(detail).from((detail, edge)).limit(1).keys() else return total
     block = next / block_size
-    total += @entries.sum_by(it => it.cents_by_block, (subject, block))
+    total += @entries.sum_by(it => it.detail_cents, (detail, block))
     edge = (block + 1) * block_size
   }
+}
+
+// Takes the largest block that begins at each edge.
+fn History.total_for_part(self, part: Subject, start: Position) -> Int {
+  var edge = start.round_up(block_size), total = @total_between(part, start, edge)
+  while edge < @events_learned {
+    size = group_block_sizes.first_where(it => edge % it == 0) else panic("a block begins here")
+    total += @entries.sum_by(it => it.group_cents, (part, size, edge / size))
+    edge += size
+  }
+
+  total
+}
+
+// Reads the orders one by one, so it's only for those before a window's first whole block.
+fn History.total_between(self, subject: Subject, start: Position, end: Position) -> Int {
+  orders = @orders_of(subject).from((subject, start)).before((subject, end))
+  orders.map(row => Int(row.value().cents)).sum()
 }
 
 fn History.count_details(self, kind: Kind, subject: Subject, start: Position) -> Int {

@@ -136,18 +136,40 @@ test "a window goes by when an order came, and not by when it was labeled" {
   expect history.value(:fraudulent_orders, :account, within: 102) == 1
 }
 
-test "an amount is exact wherever its window begins among the blocks" {
-  positions = [0, 1, 1023, 1024, 1025, 2047, 2048, 9000, 9001, 20_480]
-  var history = History()
+// Adds an order at each position, a second apart. Each has its own bit of the total.
+fn History.buy_at(edit self, positions: [Int], account: fn(Int) -> Id) {
   for i, position in positions {
-    order = Order { id: "o{i}", account: "ann", amount_cents: 1 << i }
-    history.add_order(position, Arrival { order, at: Moment.from_seconds(i) })
+    @events_learned = Size(position)
+    @buy(account(i), at: 1s * i, token: account(i), cents: 1 << i)
   }
+}
+
+test "an amount is exact wherever its window begins among the blocks" {
+  var history = History()
+  history.buy_at([0, 1, 1023, 1024, 1025, 2047, 2048, 9000, 9001, 20_480], _ => "ann")
 
   scope: Scope = each(:account, :group)
   for seconds in 1..=10 {
     expect history.value(:amount_cents, scope, within: seconds) == 1024 - (1024 >> seconds)
   }
+}
+
+test "so is a group's, among blocks of every size, whether its orders were moved or annexed" {
+  edges = [1, 2, 7, 8, 9, 63, 64, 72, 511, 512, 1024].map(block => block * block_size)
+  positions = edges.flat_map(edge => List.filled_by(3, i => edge - 1 + i))
+  var history = History.moving_at_most(each(0, 2_000))
+  history.buy_at(positions, i => "{i % 2}")
+
+  // The order that links the two is the first of a block, or isn't.
+  history.events_learned = each(1025 * block_size, 1536 * block_size, 2_000_001)
+  count = positions.size
+  history.buy("0", at: 1s * count, token: "1", cents: 1 << count)
+  all = 2 << count
+  for seconds in 1..=count + 1 {
+    expect history.value(:amount_cents, :group, within: seconds) == all - (all >> seconds)
+  }
+
+  expect history.value(:amount_cents, :group) == all - 1
 }
 
 test "groups that are too large to move are still counted as one" {
