@@ -460,6 +460,12 @@ test "one address is linked however it's typed, but is shown and repeated as it 
   })
 }
 
+test "an address that's only a number is taken, in any script" {
+  with_server(() => {
+    for number in ["123", "١٢٣", "１２３"] { expect ship(number, number).status() == 201 }
+  })
+}
+
 // The first release wrote this data folder, with `address_rules` active. Order a went to
 // "P.O. Box 5, Leeds" and was labeled fraudulent. Then order b went to "PO Box 5, Leeds" with the
 // token tok_b. Both were accepted.
