@@ -24,7 +24,7 @@ fn fits_in_path(id: Str) -> Bool {
 
 // A placeholder such as "-" is refused, since it would link everyone who sent it.
 pub type Address = Text
-  where it.size <= 1_000 and it.chars.any(c => unicode.is_letter(c) or c.is_digit()),
+  where it.size <= 1_000 and it.chars.any(c => unicode.is_letter(c) or unicode.is_digit(c)),
     "must have a letter or a digit, and at most 1000 bytes"
 
 // Case, spacing, commas and full stops make no difference to an address, except that between two
