@@ -64,11 +64,18 @@ pub fn catch_up() {
 
 fn State.count_batch(edit self) {
   claim if (old self).is_in_step() { @is_in_step() }
+  claim if old @history.events_learned < @log.size() {
+    @history.events_learned > old @history.events_learned
+  }
 
   @history.catch_up(@log, batch_size)
 }
 
-fn State.events_behind(self) -> Int { @log.size() - @history.events_learned }
+fn State.events_behind(self) -> Int {
+  claim (result <= 0) == (@history.events_learned >= @log.size())
+
+  @log.size() - @history.events_learned
+}
 
 // The counts depend on the log alone, so a rebuild ends with those that scoring the orders as they
 // came would have left, wherever its batches end. A State can't have a claim, so each method that
@@ -178,12 +185,18 @@ pub fn State.case_at(self, position: Position) -> Case {
 }
 
 fn State.active_scorecard(self) -> Scorecard {
+  claim if @active is some(chosen) { @scorecards.row(chosen) == result } else { result.rules == [] }
+
   version = @active else return scorecard.blank
   @scorecards.get(version) else panic("a scorecard is never removed")
 }
 
 pub fn State.add_scorecard(edit self, card: Scorecard) -> Version {
   claim if (old self).is_in_step() { @is_in_step() }
+
+  // It's saved as it was sent, under a new version, and is only a draft.
+  claim @scorecards.row(result) == card and (old @scorecards).row(result) is none
+  claim @active == old @active
 
   version = @scorecards.size() + 1
   @scorecards.insert(version, card)
@@ -193,6 +206,8 @@ pub fn State.add_scorecard(edit self, card: Scorecard) -> Version {
 // Returns false if there's no such version.
 pub fn State.activate(edit self, version: Version) -> Bool {
   claim if (old self).is_in_step() { @is_in_step() }
+  claim result == (@scorecards.row(version) is not none)
+  claim @active == if result { some(version) } else { old @active }
 
   if not @scorecards.has(version) { return false }
   @active = version
