@@ -74,7 +74,8 @@ The order that's being scored is included, and so are orders that were held or d
 Case, spacing, commas and full stops make no difference to an address, so "P.O. Box 5, Leeds" is
 "po box5 leeds". There's one exception: between two digits, any run of spacing, commas and full stops
 is one break, so that "Flat 1, 12 High St" isn't "Flat 11, 2 High St". So "M1 1AA" and "M11AA" are
-different addresses, and so are "St" and "Street". An address is always shown as it was sent.
+different addresses, and so are "St" and "Street". Case follows Unicode's default rules and not
+Turkish ones, so "IŞIK" isn't "Işık", and "İzmir" isn't "izmir". An address is always shown as it was sent.
 
 ## Trials
 A trial replays the orders and labels in the order that they came, so each order is scored with the

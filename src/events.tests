@@ -100,6 +100,18 @@ test "two characters are only the same if they differ in case, or in how an acce
   }
 }
 
+// In Turkish, the capital of ı is I. Elsewhere that's the capital of i, which is another letter.
+test "every character is the same in either case, except for the dotless ı" {
+  exceptions = every_char().filter(c => {
+    key = address_key("{c}")
+    key != address_key(unicode.upper("{c}")) or key != address_key(unicode.lower("{c}"))
+  })
+
+  expect exceptions == ['ı']
+}
+
+expect address_key("İzmir") != address_key("izmir")
+
 // Keys are saved, and a toolchain with a newer Unicode can change them as well as an edit can. If
 // this fails, give History a new saved name in state.stet before you update the digest.
 test "the keys are those that history_2 was saved with" {
