@@ -1,7 +1,15 @@
 # Notes
 
 ## Open questions
-None.
+1. Should invisible characters in an address be ignored? Today they count, so a zero-width space gets
+   an order past every rule about its address, and it looks the same to a reviewer. Ignoring them
+   means counting the stored orders again.
+2. Should Turkish İ, I, ı and i all be one letter in an address? Today "IŞIK" isn't "Işık". Making them
+   one would fix that, but would break rule 9 for ı and i, and means counting again too.
+3. Can the checkout send a placeholder, such as a token of " " or an address of "N/A"? Today that's
+   taken as real, and joins all who send it in one group for good. It could be refused or left out.
+4. Should a trial refuse a parameter that it doesn't know? Today `?until=…` is ignored, and the report
+   covers all of history.
 
 ## What must always hold
 1. A trial scores each order using only the orders and labels known at that moment.
@@ -26,7 +34,7 @@ None.
 - There's one currency. Amounts are added up as they come, so the shop has to convert them.
 - In comparing addresses, spacing is any of Unicode's white space, and a digit is 0 to 9 in any
   script. Commas and full stops are just `,` and `.`. Every other character counts, even an invisible one.
-- An address needs a letter or a digit. Accounts, tokens and ids are compared exactly.
+- An address needs a letter or a digit, in any script. Accounts, tokens and ids are compared exactly.
 - A repeat has to match the first order exactly, including how its address is typed.
 - An order's `idempotency-key` header is ignored, since its id does that job. Other writes honor one:
   for a day, the same key gets the first reply and changes nothing. Each caller may use 100,000 a day.
@@ -40,6 +48,8 @@ None.
   been placed, or which would have been reviewed, under the other scorecard.
 - Two trials run at a time, and others wait. One is stopped after ten minutes in all, and on a busy
   server it may be stopped after a minute of computing.
+- An order that takes over a second to score gets 422 and isn't stored, and other orders wait for it.
+  README.md's "Size" says what could take that long.
 - Thresholds are at least 1, and `review_at` is at most `decline_at`. If they're equal, nothing is held.
 - A scorecard has up to 100 rules with different names, each worth up to a million points either way.
   Names, ids and tokens take up to 200 bytes, an address 1,000, and an amount is 0 to 10^11 cents.

@@ -86,8 +86,16 @@ also counted by label. `trial` has these for the scorecard, and `actual` for wha
 A trial compares all addresses as above, so for orders that the first release scored, the two can
 differ even with the same scorecard.
 
-With a million orders and ten rules, on four cores, it took about 4,500 orders a second, 500 MB of
-memory, 10 s to start, and under 10 s and 300 MB more for a trial.
+## Size
+On four cores it takes 2,000 to 5,000 orders a second. A million orders, each with its own account and
+token, took 1.2 GB of memory and 20 to 30 s to start. A trial of them took 6 s and under 1 GB more with
+ten rules, and 40 s and over 4 GB with a hundred. A trial that runs out of memory gets 507, and orders
+go on.
+
+Scoring is slowest in a group that's made of many groups of over 2,000 orders each. With a million
+orders in 450 of those, three rules about the group's amount took 5 ms an order, and a hundred took up
+to 0.5 s. That grows with their number. It also grows, more slowly, for the amount of an account,
+address or token that's in use throughout the history.
 
 ## What's proved, and what's tested
 Proved for calls that return, taking the store's word for what it holds:
@@ -99,10 +107,13 @@ Proved for calls that return, taking the store's word for what it holds:
   `wrongly_stopped` follow from those counts. The proof stops at the report that the handler returns.
 - **A repeat** changes no stored order, count or decision, and its reply is made from the decision
   that was saved for the first. A different order with that id is refused with 409, and an order with
-  a new id is taken. The proof stops at the reply that's handed to the store.
+  a new id is taken. The proof starts once the store runs the change, and stops at the reply that's
+  handed back.
 - **A decision** lists exactly the rules whose measured values are within their bounds. Their points
   add up to its score, and its outcome follows from the score and the two thresholds. No order is
   held or declined unless a listed rule has points against it.
+- **A scorecard** is saved as it was given, under a new version, and saving it activates nothing. An
+  order is scored by the active one, which its decision names.
 - **A label** replaces its order's verdict and no other's, and is logged whenever it changes one.
 - **The checkout's counts** have taken in the whole log whenever an order or a label is added, and the
   server doesn't listen until they've caught up. A rebuild ends with the counts that the orders left
@@ -121,8 +132,10 @@ Only tested:
 - **The values that the checkout measures,** and so that it agrees with a trial. They're counts of
   ranges in the store's indexes, about which the prover knows nothing. Generated histories and
   scorecards compare them with a plain model, and a long history with a trial's proved values.
-- That evening out case and accents keeps different letters and digits apart. Every character of
-  Unicode is tried alone, and a few are tried in combination.
+- That case makes no difference, and that evening out case and accents keeps different letters and
+  digits apart. Every character of Unicode is tried alone, and a few are tried in combination.
+- That no rule's work is a group's parts multiplied by the length of its history.
+- That an `idempotency-key` header makes no difference to an order.
 - That the saved keys of addresses still match. Tests open folders that earlier releases wrote, and
   pin the keys of all of Unicode, so they fail if a key changes and the counts aren't rebuilt.
 - That an upgrade counts each stored order once, even if it crashes.
