@@ -112,8 +112,8 @@ Proved for calls that return, taking the store's word for what it holds:
 - **A decision** lists exactly the rules whose measured values are within their bounds. Their points
   add up to its score, and its outcome follows from the score and the two thresholds. No order is
   held or declined unless a listed rule has points against it.
-- **A scorecard** is saved as it was given, under a new version, and saving it activates nothing. An
-  order is scored by the active one, which its decision names.
+- **A scorecard** is saved as it was given, under a new version, and saving it activates nothing. The
+  one that's passed to the checkout's scoring is the active one, which the decision names.
 - **A label** replaces its order's verdict and no other's, and is logged whenever it changes one.
 - **The checkout's counts** have taken in the whole log whenever an order or a label is added, and the
   server doesn't listen until they've caught up. A rebuild ends with the counts that the orders left
