@@ -466,6 +466,38 @@ test "an address that's only a number is taken, in any script" {
   })
 }
 
+fn send_invisible_characters() {
+  expect decision_in(ship("high", "12 High St")) == "accept 0"
+  _ = label("high", "fraudulent")
+  for i, address in [
+    "12 Hi\u{200b}gh St",
+    "1\u{ad}2 High St",
+    "\u{202a}12 High St\u{202c}",
+    "12 High St\u{3164}",
+    "12 High St\u{1}",
+  ] {
+    expect decision_in(ship("high-{i}", address))
+      == "decline 110, shared address {i + 2}, linked to fraud 1"
+  }
+
+  expect decision_in(ship("split", "1 2 High St")) == "accept 0"
+  expect decision_in(ship("split-0", "1 \u{200b}2 High St")) == "review 40, shared address 2"
+  expect decision_in(ship("split-1", "1\u{200b}\t2 High St")) == "review 40, shared address 3"
+}
+
+test "invisible characters don't hide an address, which is shown and repeated as it was sent" {
+  with_server(() => {
+    use_rules(address_rules)
+    send_invisible_characters()
+
+    again = ship("high-0", "12 Hi\u{200b}gh St")
+    expect again.status() == 200
+    expect decision_in(again) == "decline 110, shared address 2, linked to fraud 1"
+    expect ship("high-0", "12 High St").status() == 409
+    expect client("rex").get("/orders/high-0").text_at("address") == "12 Hi\u{200b}gh St"
+  })
+}
+
 // The first release wrote this data folder, with `address_rules` active. Order a went to
 // "P.O. Box 5, Leeds" and was labeled fraudulent. Then order b went to "PO Box 5, Leeds" with the
 // token tok_b. Both were accepted.
@@ -502,6 +534,34 @@ test "the addresses that the second release stored are still found" {
       expect decision_in(ship("new-{i}", address))
         == "decline 110, shared address 2, linked to fraud 1"
     }
+  })
+}
+
+// The third release wrote this one, with `address_rules` active. Order a went to "12 High St" and
+// was labeled fraudulent. Then came orders b and c, as they're sent below. All three were accepted.
+const third_release_data: [(Str, [u8])] = embed "../test/third-release/"
+
+fn submit_blanks(id: Str) -> Reply {
+  order = json.object().put("id", id).put("account", " ").put("amount_cents", 500)
+  client("shop")
+    .post("/orders", order.put("address", "\u{3164}").put("payment_token", " ").finish())
+}
+
+test "stored orders with invisible or blank details count, and keep their decisions" {
+  scenarios.run(main, settings: token_settings, files: third_release_data, () => {
+    expect decision_in(ship("d", none, "tok_b")) == "decline 70, linked to fraud 1"
+    for again in [ship("b", "12 Hi\u{200b}gh St", "tok_b"), submit_blanks("c")] {
+      expect again.status() == 200 and decision_in(again) == "accept 0"
+    }
+
+    report = client("ada").get("/scorecards/1/trial")
+    expect report.int_at("orders") == 4
+    expect report.json_at("trial.unlabeled") == `{"accept":1,"review":0,"decline":2}`
+    expect report.json_at("actual.unlabeled") == `{"accept":2,"review":0,"decline":1}`
+
+    start([])
+    expect decision_in(ship("e", "12 High St"))
+      == "decline 110, shared address 3, linked to fraud 1"
   })
 }
 

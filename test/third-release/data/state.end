@@ -1,0 +1,2 @@
+
+216003447 6653 10 2 4717
