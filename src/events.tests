@@ -79,6 +79,46 @@ fn every_char() -> List<Char> {
   List.filled_by(0x11_0000, n => u32(n)).filter_map(n => Char.of(n))
 }
 
+// The controls that aren't white space, and then Default_Ignorable_Code_Point, as Unicode lists it.
+const invisible_ranges = [
+  (0x0, 0x8),
+  (0xe, 0x1f),
+  (0x7f, 0x84),
+  (0x86, 0x9f),
+  (0xad, 0xad),
+  (0x34f, 0x34f),
+  (0x61c, 0x61c),
+  (0x115f, 0x1160),
+  (0x17b4, 0x17b5),
+  (0x180b, 0x180f),
+  (0x200b, 0x200f),
+  (0x202a, 0x202e),
+  (0x2060, 0x206f),
+  (0x3164, 0x3164),
+  (0xfe00, 0xfe0f),
+  (0xfeff, 0xfeff),
+  (0xffa0, 0xffa0),
+  (0xfff0, 0xfff8),
+  (0x1bca0, 0x1bca3),
+  (0x1d173, 0x1d17a),
+  (0xe0000, 0xe0fff),
+]
+
+fn is_listed_as_invisible(c: Char) -> Bool {
+  invisible_ranges.any(((first, last)) => first <= Int(c) <= last)
+}
+
+test "no invisible character makes a difference, wherever it stands" {
+  address = "12, 3 Rue d'E\u{301}té".char_list()
+  key = address_key(address.map(c => "{c}").join(""))
+  for hidden in every_char().filter(c => is_listed_as_invisible(c)) {
+    for at in 0..=address.size {
+      disguised = (address[..at] + [hidden] + address[at..]).map(c => "{c}").join("")
+      expect (disguised, address_key(disguised)) == (disguised, key)
+    }
+  }
+}
+
 test "no character is dropped but a gap, and no other can pass for a digit" {
   var gaps = 0
   for c in every_char() {

@@ -22,19 +22,19 @@ table Fraction | ms: Int {
   half         | 500
 }
 
-// Each row is one address, typed in three ways. Some are spelled like an account or a token.
+// Each row is one address, typed in four ways. Some are spelled like an account or a token.
 const spellings: List<List<Text>> = [
-  ["0", " 0.", "0,"],
-  ["1", ".1", "1\n"],
-  ["P.O. Box 5, Leeds", "PO Box 5, Leeds", "p o box5 leeds"],
-  ["Flat 1, 12 High St", "flat1 . 12 HighSt.", "FLAT 1.12 HIGH ST"],
-  ["Flat 11, 2 High St", "flat11,2highst", "F lat 11\t2 High S.t."],
-  ["Flat 112 High St", "flat112highst", "Flat, 112, High St"],
-  ["M1 1AA", "m1,1aa", "M 1 1 A A"],
-  ["M11AA", "m 11 aa", "M.11.A.A."],
+  ["0", " 0.", "0,", "\u{feff}0"],
+  ["1", ".1", "1\n", "1\u{3164}"],
+  ["P.O. Box 5, Leeds", "PO Box 5, Leeds", "p o box5 leeds", "PO B\u{200b}ox 5 Leeds"],
+  ["Flat 1, 12 High St", "flat1 . 12 HighSt.", "FLAT 1.12 HIGH ST", "Flat 1\u{1} 12 High St"],
+  ["Flat 11, 2 High St", "flat11,2highst", "F lat 11\t2 High S.t.", "Flat 11 \u{200d}2 High St"],
+  ["Flat 112 High St", "flat112highst", "Flat, 112, High St", "Flat 1\u{ad}12 High St"],
+  ["M1 1AA", "m1,1aa", "M 1 1 A A", "\u{202a}M1 1AA\u{202c}"],
+  ["M11AA", "m 11 aa", "M.11.A.A.", "M1\u{200b}1AA"],
 ]
 
-type Spelling = Int where 0 <= it <= 2
+type Spelling = Int where 0 <= it <= 3
 
 data Purchase {
   account: Name,
@@ -308,7 +308,7 @@ test "every count agrees with the model over a long run" {
     steps.push(:buy(Purchase {
       account,
       address,
-      spelling: rng.below(3),
+      spelling: rng.below(4),
       token,
       cents: rng.below(1000),
       delay: rng.below(2),

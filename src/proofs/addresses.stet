@@ -1,6 +1,18 @@
 // Which addresses are the same. These stop at `unicode.name_key`, which has no claims.
 part of events
 
+spec fn is_seen(c: Char) -> Bool {
+  not unicode.is_default_ignorable(c) and if unicode.category(c) is :control { c.is_space() }
+}
+
+spec fn seen(chars: [Char]) -> [Char] { chars.filter(c => is_seen(c)) }
+
+// Adding or removing invisible characters never makes an address a different one.
+pub proof fn invisible_characters_are_ignored(a: Str, b: Str) {
+  require seen(a.char_list()) == seen(b.char_list())
+  claim address_key(a) == address_key(b)
+}
+
 spec fn is_gap(c: Char) -> Bool { c.is_space() or c == ',' or c == '.' }
 spec fn is_digit_char(c: Char) -> Bool { not is_gap(c) and unicode.is_digit(c) }
 spec fn ends_in_gap(chars: [Char]) -> Bool { chars.last() is some(c) and is_gap(c) }
