@@ -1,14 +1,11 @@
 # Notes
 
 ## Open questions
-1. Should invisible characters in an address be ignored? Today they count, so a zero-width space gets
-   an order past every rule about its address, and it looks the same to a reviewer. Ignoring them
-   means counting the stored orders again.
-2. Should Turkish İ, I, ı and i all be one letter in an address? Today "IŞIK" isn't "Işık". Making them
+1. Should Turkish İ, I, ı and i all be one letter in an address? Today "IŞIK" isn't "Işık". Making them
    one would fix that, but would break rule 9 for ı and i, and means counting again too.
-3. Can the checkout send a placeholder, such as a token of " " or an address of "N/A"? Today that's
+2. Can the checkout send a placeholder, such as a token of " " or an address of "N/A"? Today that's
    taken as real, and joins all who send it in one group for good. It could be refused or left out.
-4. Should a trial refuse a parameter that it doesn't know? Today `?until=…` is ignored, and the report
+3. Should a trial refuse a parameter that it doesn't know? Today `?until=…` is ignored, and the report
    covers all of history.
 
 ## What must always hold
@@ -22,8 +19,9 @@
 7. Only the checkout submits orders, only analysts change the scoring, and only reviewers label.
 8. Adding or removing spacing, commas or full stops never makes an address a different one, unless it
    joins or splits a number.
-9. Addresses that differ in a letter, a digit or where a number is split are never the same.
+9. Addresses that differ in a visible letter, a digit or where a number is split are never the same.
 10. No stored order drops out of a count, whichever release stored it.
+11. Adding or removing invisible characters never makes an address a different one.
 
 ## Other rules
 - Old orders aren't imported. An order's time is when it reaches this service, so that no caller can
@@ -33,7 +31,7 @@
 - Until a scorecard is active, every order gets `accept` with a score of 0, and counts as history.
 - There's one currency. Amounts are added up as they come, so the shop has to convert them.
 - In comparing addresses, spacing is any of Unicode's white space, and a digit is 0 to 9 in any
-  script. Commas and full stops are just `,` and `.`. Every other character counts, even an invisible one.
+  script. Commas and full stops are just `,` and `.`.
 - An address needs a letter or a digit, in any script. Accounts, tokens and ids are compared exactly.
 - A repeat has to match the first order exactly, including how its address is typed.
 - An order's `idempotency-key` header is ignored, since its id does that job. Other writes honor one:

@@ -77,6 +77,10 @@ is one break, so that "Flat 1, 12 High St" isn't "Flat 11, 2 High St". So "M1 1A
 different addresses, and so are "St" and "Street". Case follows Unicode's default rules and not
 Turkish ones, so "IŞIK" isn't "Işık", and "İzmir" isn't "izmir". An address is always shown as it was sent.
 
+An address is compared as if its invisible characters weren't there, so one between two digits isn't
+a break, and one beside a break doesn't hide it. They are Unicode's default ignorable code points,
+such as a zero-width space, and the control characters that aren't white space.
+
 ## Trials
 A trial replays the orders and labels in the order that they came, so each order is scored with the
 counts, links and labels of that moment. Only then are the outcomes set against today's labels.
@@ -119,9 +123,9 @@ Proved for calls that return, taking the store's word for what it holds:
   server doesn't listen until they've caught up. A rebuild ends with the counts that the orders left
   as they came, wherever its batches end. That last proof starts from empty counts, so it takes counts
   that an earlier release saved on trust. None of this says that the counts are right (see below).
-- **Addresses** stay the same if spacing, a comma or a full stop is added or removed, unless that
-  splits or joins a number. Taking those out loses no other character, and no split in a number. That
-  second proof stops before case and accents are evened out.
+- **Addresses** stay the same if invisible characters are added or removed. So they do for spacing,
+  a comma or a full stop, unless that splits or joins a number. Taking all those out loses no other
+  character, and no split in a number. That last proof stops before case and accents are evened out.
 - **No route changes or removes** a logged order or label, a decision or a scorecard.
 - **Orders, labels, new scorecards and activations** each come in through one handler.
 
@@ -132,6 +136,7 @@ Only tested:
 - **The values that the checkout measures,** and so that it agrees with a trial. They're counts of
   ranges in the store's indexes, about which the prover knows nothing. Generated histories and
   scorecards compare them with a plain model, and a long history with a trial's proved values.
+- That the library's tables of invisible characters, which the proofs take as given, match Unicode's list.
 - That case makes no difference, and that evening out case and accents keeps different letters and
   digits apart. Every character of Unicode is tried alone, and a few are tried in combination.
 - That no rule's work is a group's parts multiplied by the length of its history.

@@ -28,24 +28,31 @@ pub type Address = Text
     "must have a letter or a digit, and at most 1000 bytes"
 
 // Case, spacing, commas and full stops make no difference to an address, except that between two
-// digits a run of them is one break. These keys are saved, so if they change, History needs a new
-// name in State's line for store.Tables. Tests fail until it has one.
+// digits a run of them is one break. Invisible characters never do. These keys are saved, so if
+// they change, History needs a new name in State's line for store.Tables. Tests fail until it has
+// one.
 pub fn address_key(address: Str) -> Text {
   // Gaps go first, so that one can't keep an accent from joining its letter.
   unicode.name_key(close_gaps(address))
 }
 
+fn is_invisible(c: Char) -> Bool {
+  unicode.is_default_ignorable(c) or (unicode.category(c) is :control and not c.is_space())
+}
+
+// An invisible character is skipped, so it neither makes a break nor hides one.
 fn close_gaps(address: Str) -> Text {
-  claim result.char_list() == without_gaps(address.char_list())
+  claim result.char_list() == without_gaps(seen(address.char_list()))
 
   var kept = "", follows_digit = false, follows_gap = false
   spec var done: [Char] = []
   for c in address.chars {
-    invariant address.char_list() == done + _rest.char_list()
+    invariant seen(address.char_list()) == done + seen(_rest.char_list())
     invariant kept.char_list() == without_gaps(done)
     invariant follows_digit == ends_in_digit(without_gaps(done))
     invariant follows_gap == ends_in_gap(done)
 
+    if is_invisible(c) { continue }
     proof one_more_char(done, c)
     spec done = done + [c]
     if c.is_space() or c is ',' | '.' {

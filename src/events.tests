@@ -119,11 +119,11 @@ test "no invisible character makes a difference, wherever it stands" {
   }
 }
 
-test "no character is dropped but a gap, and no other can pass for a digit" {
+test "no character is dropped but a gap or an invisible one, and no other can pass for a digit" {
   var gaps = 0
   for c in every_char() {
     key = address_key("{c}")
-    if key.is_empty() { gaps += 1 }
+    if key.is_empty() and not is_listed_as_invisible(c) { gaps += 1 }
     if unicode.is_digit(c) or key.chars.any(it => unicode.is_digit(it)) { expect key == "{c}" }
   }
 
@@ -154,12 +154,12 @@ expect address_key("İzmir") != address_key("izmir")
 
 // Keys are saved, and a toolchain with a newer Unicode can change them as well as an edit can. If
 // this fails, give History a new saved name in state.stet before you update the digest.
-test "the keys are those that history_2 was saved with" {
+test "the keys are those that history_3 was saved with" {
   var hash = sha256.Sha256()
   for chars in every_char().chunks(64) {
     hash.add(address_key(chars.map(c => "1 {c}a{c}").join("")))
   }
 
   expect codec.hex(hash.digest())
-    == "7df80c0a66f75dff746f846f60502bd9139c196d08d7bc3721c1fd6d9f14ca3f"
+    == "f6b6e11951ad255e8cfcf10a12e970ddfe9bf08025530624d6ba00f0e093aa04"
 }

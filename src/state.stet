@@ -33,10 +33,13 @@ pub type State {
 // and remove the old fields. It then starts out empty, and `catch_up` fills it again.
 pub State is store.Tables {
   may edit
-  history as "history_2"
+  history as "history_3"
   removed = [
     "history.entries", "history.subjects", "history.sightings", "history.last_subject",
     "history.annexed_by", "history.max_orders_moved", "history.elapsed_ms", "history.last_arrival",
+    "history_2.entries", "history_2.subjects", "history_2.sightings", "history_2.last_subject",
+    "history_2.events_learned", "history_2.annexed_by", "history_2.max_orders_moved",
+    "history_2.total_orders_moved", "history_2.elapsed_ms", "history_2.last_arrival",
   ]
 }
 

@@ -11,6 +11,8 @@ spec fn seen(chars: [Char]) -> [Char] { chars.filter(c => is_seen(c)) }
 pub proof fn invisible_characters_are_ignored(a: Str, b: Str) {
   require seen(a.char_list()) == seen(b.char_list())
   claim address_key(a) == address_key(b)
+
+  same_chars_same_text(close_gaps(a), close_gaps(b))
 }
 
 spec fn is_gap(c: Char) -> Bool { c.is_space() or c == ',' or c == '.' }
@@ -45,10 +47,10 @@ spec fn splits_a_number(before: [Char], after: [Char]) -> Bool {
 // the same goes for removing one.
 pub proof fn a_gap_is_ignored(a: Str, b: Str, before: [Char], gap: Char, after: [Char]) {
   require a.char_list() == before + after, b.char_list() == before + [gap] + after
-  require is_gap(gap), not splits_a_number(before, after)
+  require is_gap(gap), not splits_a_number(seen(before), seen(after))
   claim address_key(a) == address_key(b)
 
-  adding_a_gap(before, gap, after)
+  adding_a_gap(seen(before), gap, seen(after))
   same_chars_same_text(close_gaps(a), close_gaps(b))
 }
 
@@ -83,14 +85,16 @@ spec fn reading(chars: [Char]) -> [(Char, Bool)] {
   reading(earlier) + [(last, is_digit_char(last) and ends_in_digit(earlier))]
 }
 
-// Closing the gaps never confuses addresses that differ in another character, or in where a number
-// is split.
+// Closing the gaps never confuses addresses that differ in another visible character, or in where a
+// number is split.
 pub proof fn only_gaps_are_ignored(a: Str, b: Str) {
-  claim if close_gaps(a) == close_gaps(b) { reading(a.char_list()) == reading(b.char_list()) }
+  claim if close_gaps(a) == close_gaps(b) {
+    reading(seen(a.char_list())) == reading(seen(b.char_list()))
+  }
 
   // Each reads just as it does with its gaps closed.
-  reading_is_kept(a.char_list())
-  reading_is_kept(b.char_list())
+  reading_is_kept(seen(a.char_list()))
+  reading_is_kept(seen(b.char_list()))
 }
 
 proof fn reading_is_kept(chars: [Char]) {
