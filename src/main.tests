@@ -498,6 +498,20 @@ test "invisible characters don't hide an address, which is shown and repeated as
   })
 }
 
+fn send_turkish_addresses() {
+  expect decision_in(ship("izmir", "Işık Sk 3, İzmir")) == "accept 0"
+  expect decision_in(ship("izmir-0", "IŞIK SK 3, İZMİR")) == "review 40, shared address 2"
+  expect decision_in(ship("izmir-1", "işik sk 3, i\u{307}zmir")) == "review 40, shared address 3"
+  expect decision_in(ship("no-cedilla", "Isik Sk 3, Izmir")) == "accept 0"
+}
+
+test "a Turkish address is the same in capitals, but not without its accents" {
+  with_server(() => {
+    use_rules(address_rules)
+    send_turkish_addresses()
+  })
+}
+
 // The first release wrote this data folder, with `address_rules` active. Order a went to
 // "P.O. Box 5, Leeds" and was labeled fraudulent. Then order b went to "PO Box 5, Leeds" with the
 // token tok_b. Both were accepted.
@@ -534,6 +548,16 @@ test "the addresses that the second release stored are still found" {
       expect decision_in(ship("new-{i}", address))
         == "decline 110, shared address 2, linked to fraud 1"
     }
+  })
+}
+
+// Order old-6 went to this address, with "İstiklal" and "Işık".
+test "a Turkish address that was stored is found in capitals" {
+  scenarios.run(main, settings: token_settings, files: second_release_data, () => {
+    expect decision_in(ship("new", "ISTIKLAL CD IŞIK ٣ ٤"))
+      == "decline 110, shared address 2, linked to fraud 1"
+
+    expect client("ada").get("/scorecards/1/trial").int_at("trial.unlabeled.decline") == 1
   })
 }
 
