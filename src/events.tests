@@ -135,22 +135,70 @@ test "two characters are only the same if they differ in case, or in how an acce
   for c in every_char() {
     key = address_key("{c}")
     if key.is_empty() { continue }
-    capital = unicode.nfc(unicode.upper(unicode.lower("{c}")))
+
+    // The capital of i is İ in Turkish, and I elsewhere.
+    capital = unicode.nfc(unicode.upper(unicode.lower("{c}"))).replace("İ", "I")
     expect (c, first_with_key.get_or_insert(key, capital)) == (c, capital)
   }
 }
 
-// In Turkish, the capital of ı is I. Elsewhere that's the capital of i, which is another letter.
-test "every character is the same in either case, except for the dotless ı" {
-  exceptions = every_char().filter(c => {
-    key = address_key("{c}")
-    key != address_key(unicode.upper("{c}")) or key != address_key(unicode.lower("{c}"))
-  })
-
-  expect exceptions == ['ı']
+fn check_every_case_of(text: Str) {
+  turkish_upper = unicode.upper(text.replace("i", "İ"))
+  turkish_lower = unicode.lower(text.replace("İ", "i").replace("I", "ı"))
+  key = address_key(text)
+  for other in [unicode.upper(text), unicode.lower(text), turkish_upper, turkish_lower] {
+    expect (text, address_key(other)) == (text, key)
+  }
 }
 
-expect address_key("İzmir") != address_key("izmir")
+test "every character is the same in either case, by Turkish rules too" {
+  for c in every_char() { check_every_case_of("{c}") }
+}
+
+const ways_to_type_i: List<Text> = ["i", "I", "İ", "ı", "i\u{307}", "I\u{307}"]
+
+fn every_mark() -> List<Char> {
+  every_char().filter(c => unicode.category(c).label.starts_with("M"))
+}
+
+test "every i is the same letter under any accent, and the accent still counts" {
+  for mark in every_mark() {
+    key = address_key("i{mark}")
+    for i in ways_to_type_i { expect (i, mark, address_key("{i}{mark}")) == (i, mark, key) }
+    is_ignored = mark == '\u{307}' or is_listed_as_invisible(mark)
+    expect (mark, key == address_key("i")) == (mark, is_ignored)
+  }
+}
+
+test "a dot above counts unless it's directly on an i" {
+  for c in every_char().filter(c => unicode.is_letter(c) and not is_listed_as_invisible(c)) {
+    // The second kind is an i with an accent below it, as in į.
+    is_i = address_key("{c}").ends_with("i") or "ĮįḬḭỊị".contains("{c}")
+    expect (c, address_key("{c}\u{307}") == address_key("{c}")) == (c, is_i)
+  }
+}
+
+// Letters and marks that the rules of case, or of how accents are stored, treat specially.
+table Tricky    | text: Str {
+  small_i       | "i"
+  capital_i     | "I"
+  dotless_i     | "ı"
+  dotted_i      | "İ"
+  i_with_ogonek | "į"
+  ligature_fi   | "ﬁ"
+  z             | "z"
+  dot_above     | "\u{307}"
+  dot_below     | "\u{323}"
+  acute         | "\u{301}"
+  space         | " "
+  joiner        | "\u{34f}"
+}
+
+test "nor does case matter in combination, or how accents are stored" (address: List<Tricky>) {
+  text = address.map(it => it.text).join("")
+  check_every_case_of(text)
+  expect address_key(unicode.nfd(text)) == address_key(unicode.nfc(text))
+}
 
 // Keys are saved, and a toolchain with a newer Unicode can change them as well as an edit can. If
 // this fails, give History a new saved name in state.stet before you update the digest.

@@ -26,7 +26,7 @@ table Fraction | ms: Int {
 const spellings: List<List<Text>> = [
   ["0", " 0.", "0,", "\u{feff}0"],
   ["1", ".1", "1\n", "1\u{3164}"],
-  ["P.O. Box 5, Leeds", "PO Box 5, Leeds", "p o box5 leeds", "PO B\u{200b}ox 5 Leeds"],
+  ["P.O. Box 5, Iğdır", "PO BOX 5, IĞDIR", "p o box5 ığdır", "PO B\u{200b}ox 5 İğdir"],
   ["Flat 1, 12 High St", "flat1 . 12 HighSt.", "FLAT 1.12 HIGH ST", "Flat 1\u{1} 12 High St"],
   ["Flat 11, 2 High St", "flat11,2highst", "F lat 11\t2 High S.t.", "Flat 11 \u{200d}2 High St"],
   ["Flat 112 High St", "flat112highst", "Flat, 112, High St", "Flat 1\u{ad}12 High St"],
