@@ -1,11 +1,9 @@
 # Notes
 
 ## Open questions
-1. Should Turkish İ, I, ı and i all be one letter in an address? Today "IŞIK" isn't "Işık". Making them
-   one would fix that, but would break rule 9 for ı and i, and means counting again too.
-2. Can the checkout send a placeholder, such as a token of " " or an address of "N/A"? Today that's
+1. Can the checkout send a placeholder, such as a token of " " or an address of "N/A"? Today that's
    taken as real, and joins all who send it in one group for good. It could be refused or left out.
-3. Should a trial refuse a parameter that it doesn't know? Today `?until=…` is ignored, and the report
+2. Should a trial refuse a parameter that it doesn't know? Today `?until=…` is ignored, and the report
    covers all of history.
 
 ## What must always hold
@@ -20,6 +18,7 @@
 8. Adding or removing spacing, commas or full stops never makes an address a different one, unless it
    joins or splits a number.
 9. Addresses that differ in a visible letter, a digit or where a number is split are never the same.
+   İ, I, ı and i are one letter, with or without a combining dot above.
 10. No stored order drops out of a count, whichever release stored it.
 11. Adding or removing invisible characters never makes an address a different one.
 
@@ -32,6 +31,8 @@
 - There's one currency. Amounts are added up as they come, so the shop has to convert them.
 - In comparing addresses, spacing is any of Unicode's white space, and a digit is 0 to 9 in any
   script. Commas and full stops are just `,` and `.`.
+- A dot on an i is ignored even if it's repeated, or the i has an accent below it. One that's above
+  another accent counts.
 - An address needs a letter or a digit, in any script. Accounts, tokens and ids are compared exactly.
 - A repeat has to match the first order exactly, including how its address is typed.
 - An order's `idempotency-key` header is ignored, since its id does that job. Other writes honor one:

@@ -74,8 +74,11 @@ The order that's being scored is included, and so are orders that were held or d
 Case, spacing, commas and full stops make no difference to an address, so "P.O. Box 5, Leeds" is
 "po box5 leeds". There's one exception: between two digits, any run of spacing, commas and full stops
 is one break, so that "Flat 1, 12 High St" isn't "Flat 11, 2 High St". So "M1 1AA" and "M11AA" are
-different addresses, and so are "St" and "Street". Case follows Unicode's default rules and not
-Turkish ones, so "IŞIK" isn't "Işık", and "İzmir" isn't "izmir". An address is always shown as it was sent.
+different addresses, and so are "St" and "Street". An address is always shown as it was sent.
+
+İ, I, ı and i are all one letter, as is I or i with a combining dot above, so "IŞIK" is "Işık". Other
+accents count, so neither is "Isik". So do visible characters that only look alike, such as a Cyrillic
+"а" or a full-width "１": an address with one of those isn't linked to the one that it imitates.
 
 An address is compared as if its invisible characters weren't there, so one between two digits isn't
 a break, and one beside a break doesn't hide it. They are Unicode's default ignorable code points,
@@ -137,8 +140,9 @@ Only tested:
   ranges in the store's indexes, about which the prover knows nothing. Generated histories and
   scorecards compare them with a plain model, and a long history with a trial's proved values.
 - That the library's tables of invisible characters, which the proofs take as given, match Unicode's list.
-- That case makes no difference, and that evening out case and accents keeps different letters and
-  digits apart. Every character of Unicode is tried alone, and a few are tried in combination.
+- That case makes no difference, that every i is one letter, and that evening out case and accents
+  keeps other letters and digits apart. Every character of Unicode is tried alone, every accent on an
+  i, and a few characters in combination.
 - That no rule's work is a group's parts multiplied by the length of its history.
 - That an `idempotency-key` header makes no difference to an order.
 - That the saved keys of addresses still match. Tests open folders that earlier releases wrote, and

@@ -33,8 +33,28 @@ pub type Address = Text
 // one.
 pub fn address_key(address: Str) -> Text {
   // Gaps go first, so that one can't keep an accent from joining its letter.
-  unicode.name_key(close_gaps(address))
+  with_plain_i(unicode.name_key(close_gaps(address)))
 }
+
+const dot_above = '\u{307}'
+
+// Turkish pairs İ with i and I with ı, and other languages pair I with i, so all four are one
+// letter. In the lower case of a name's key, İ is an i with a dot above.
+fn with_plain_i(take key: Text) -> Text {
+  if not key.contains("ı") and not key.contains("\u{307}") { return key }
+
+  var plain = "", is_on_i = false
+  for c in unicode.nfd(key.replace("ı", "i")).chars {
+    if is_on_i and c == dot_above { continue }
+    plain.push_char(c)
+    is_on_i = c == 'i' or (is_on_i and is_stored_before_dot(c))
+  }
+
+  unicode.nfc(plain)
+}
+
+// Unicode puts some accents, such as those below a letter, between that letter and its dot.
+fn is_stored_before_dot(c: Char) -> Bool { unicode.nfd("{dot_above}{c}") == "{c}{dot_above}" }
 
 fn is_invisible(c: Char) -> Bool {
   unicode.is_default_ignorable(c) or (unicode.category(c) is :control and not c.is_space())

@@ -209,5 +209,5 @@ test "the keys are those that history_3 was saved with" {
   }
 
   expect codec.hex(hash.digest())
-    == "f6b6e11951ad255e8cfcf10a12e970ddfe9bf08025530624d6ba00f0e093aa04"
+    == "4ee13fd76b50b2271d5efce0266c333fc3417a568c1a497d57851aadabebedd0"
 }
