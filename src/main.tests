@@ -512,6 +512,31 @@ test "a Turkish address is the same in capitals, but not without its accents" {
   })
 }
 
+fn expect_refused(reply: Reply, field: Str) {
+  expect reply.status() == 400
+  expect reply.text_at("field") == field and reply.text_at("message").starts_with("{field}: ")
+}
+
+fn send_blank_details() {
+  expect_refused(ship("x", none, " "), "payment_token")
+  expect_refused(ship("x", none, "\t\u{200b}"), "payment_token")
+  expect_refused(submit("x", account: " "), "account")
+  expect_refused(ship("x", "\u{3164}"), "address")
+  expect client("rex").get("/orders/x").status() == 404
+
+  taken = ship("x", none, "tok_1")
+  expect taken.status() == 201 and decision_in(taken) == "accept 0"
+  _ = label("x", "fraudulent")
+  expect decision_in(ship("padded", none, " tok_1")) == "accept 0"
+}
+
+test "a new order with a blank detail is refused, and other tokens are compared exactly" {
+  with_server(() => {
+    use_rules(address_rules)
+    send_blank_details()
+  })
+}
+
 // The first release wrote this data folder, with `address_rules` active. Order a went to
 // "P.O. Box 5, Leeds" and was labeled fraudulent. Then order b went to "PO Box 5, Leeds" with the
 // token tok_b. Both were accepted.
@@ -577,6 +602,9 @@ test "stored orders with invisible or blank details count, and keep their decisi
     for again in [ship("b", "12 Hi\u{200b}gh St", "tok_b"), submit_blanks("c")] {
       expect again.status() == 200 and decision_in(again) == "accept 0"
     }
+
+    expect_refused(submit_blanks("new"), "account")
+    expect submit_blanks("b").status() == 409
 
     report = client("ada").get("/scorecards/1/trial")
     expect report.int_at("orders") == 4
