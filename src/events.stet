@@ -1,5 +1,5 @@
 // What the service learns about the shop. Each event is kept in a log, in the order that it came.
-part proofs/addresses
+part proofs/addresses, proofs/details
 
 import json { Json }
 import unicode

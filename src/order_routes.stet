@@ -30,8 +30,13 @@ fn submit(checkout: Checkout, request: Request, order: Order) -> Response {
 
 fn take_order(edit state: State, order: Order, now: Moment) -> Response {
   // An order with a new id is taken, and is told the decision that's saved for it.
-  claim if not (old state).has_order(order.id) {
+  claim if not (old state).has_order(order.id) and not order.has_blank() {
     succeeds and tells(result, 201, order, state.cases.row(old state.log.size()))
+  }
+
+  // If it has a blank detail it's refused, and nothing is stored.
+  claim if not (old state).has_order(order.id) and order.has_blank() {
+    fails error.Error { status: 400, .. } and identical(state, old state)
   }
 
   // A repeat is told that same decision, which State.rules keeps from ever changing. A different

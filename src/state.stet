@@ -105,12 +105,12 @@ pub type Submitted = first(Position) | repeat(Position) | id_taken
 pub fn State.submit(edit self, order: Order, now: Moment) -> Submitted {
   claim if (old self).is_in_step() { @is_in_step() }
 
-  // Submitting an order again changes nothing, so it can't raise a count.
-  claim (result is :first(_)) == not (old self).has_order(order.id)
+  // Submitting an order again changes nothing, so it can't raise a count. Nor does a blank one.
+  claim (result is :first(_)) == (not (old self).has_order(order.id) and not order.has_blank())
   claim if result is not :first(_) { identical(self, old self) }
 
-  // Once an order has been submitted, its id is known.
-  claim @has_order(order.id)
+  // Once an order has been taken, its id is known.
+  claim if not order.has_blank() { @has_order(order.id) }
 
   // A new order is logged as it was sent, and gets a case that names the active scorecard.
   claim if result is :first(at) {
@@ -168,6 +168,9 @@ pub fn State.label(edit self, position: Position, label: Label) {
 
 // History learns each event as it's logged, and nothing else.
 fn State.record(edit self, event: Event) -> Position {
+  // No blank detail gets in to link strangers. Earlier releases did log some.
+  proved require if event is :ordered(arrival) { not arrival.order.has_blank() }
+
   claim if (old self).is_in_step() { @is_in_step() }
   claim @history.events_learned == @log.size()
 
