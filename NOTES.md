@@ -1,9 +1,7 @@
 # Notes
 
 ## Open questions
-1. Can the checkout send a placeholder, such as a token of " " or an address of "N/A"? Today that's
-   taken as real, and joins all who send it in one group for good. It could be refused or left out.
-2. Should a trial refuse a parameter that it doesn't know? Today `?until=…` is ignored, and the report
+1. Should a trial refuse a parameter that it doesn't know? Today `?until=…` is ignored, and the report
    covers all of history.
 
 ## What must always hold
@@ -21,6 +19,8 @@
    İ, I, ı and i are one letter, with or without a combining dot above.
 10. No stored order drops out of a count, whichever release stored it.
 11. Adding or removing invisible characters never makes an address a different one.
+12. No new order is stored with a blank account, address or token. One that's already stored still
+    counts, and a repeat of it gets its first answer.
 
 ## Other rules
 - Old orders aren't imported. An order's time is when it reaches this service, so that no caller can
@@ -33,7 +33,11 @@
   script. Commas and full stops are just `,` and `.`.
 - A dot on an i is ignored even if it's repeated, or the i has an accent below it. One that's above
   another accent counts.
-- An address needs a letter or a digit, in any script. Accounts, tokens and ids are compared exactly.
+- An address's letter or digit may be in any script. Accounts, tokens and ids are compared exactly.
+- An order with a blank detail gets 409, and not 400, if a different order has its id. With several
+  blanks, the 400 names the first of `account`, `address` and `payment_token`.
+- Blank details that are already stored still link their orders. Stored addresses that have only
+  invisible characters and gaps are all one address.
 - A repeat has to match the first order exactly, including how its address is typed.
 - An order's `idempotency-key` header is ignored, since its id does that job. Other writes honor one:
   for a day, the same key gets the first reply and changes nothing. Each caller may use 100,000 a day.

@@ -54,6 +54,11 @@ the first release can't open the folder afterward.
 | `GET /scorecards/:version/trial` | analyst | Runs a trial. `from` and `before`, as in `2027-01-01T00:00:00Z`, count just the orders of that period |
 | `GET /healthz` | anyone | Says whether it's ready |
 
+A new order gets 400, naming the field, if its account or token has nothing but spacing and invisible
+characters, or its address has no visible letter or digit. **If there's no address or token, the
+checkout should leave the field out.** A placeholder such as "N/A" is taken as real, and links everyone
+who sends it for good.
+
 A list is `{"items": […], "next": …}`. Pass `next` as `from` for the next page, and `limit` for its
 size, up to 200. An error is `{"error": CODE, "message": …}`.
 
@@ -113,9 +118,11 @@ Proved for calls that return, taking the store's word for what it holds:
   of that period once, under its outcome and the label that it has now, and `caught`, `missed` and
   `wrongly_stopped` follow from those counts. The proof stops at the report that the handler returns.
 - **A repeat** changes no stored order, count or decision, and its reply is made from the decision
-  that was saved for the first. A different order with that id is refused with 409, and an order with
-  a new id is taken. The proof starts once the store runs the change, and stops at the reply that's
-  handed back.
+  that was saved for the first, even if it has a blank detail. A different order with that id is
+  refused with 409.
+- **An order with a new id** is taken, unless it has a blank detail. Then it gets 400, and nothing is
+  stored. This proof and the last start once the store runs the change, and stop at the reply or the
+  failure that's handed back.
 - **A decision** lists exactly the rules whose measured values are within their bounds. Their points
   add up to its score, and its outcome follows from the score and the two thresholds. No order is
   held or declined unless a listed rule has points against it.
@@ -143,6 +150,7 @@ Only tested:
 - That case makes no difference, that every i is one letter, and that evening out case and accents
   keeps other letters and digits apart. Every character of Unicode is tried alone, every accent on an
   i, and a few characters in combination.
+- That the 400 for a blank detail names its field.
 - That no rule's work is a group's parts multiplied by the length of its history.
 - That an `idempotency-key` header makes no difference to an order.
 - That the saved keys of addresses still match. Tests open folders that earlier releases wrote, and

@@ -101,6 +101,30 @@ pub data Order is Json {
   payment_token: Id? = none,
 }
 
+// The fields that link orders, and what to tell a checkout that sends a blank one.
+pub table LinkField | if_blank: Literal {
+  account           | "must have more than spacing and invisible characters"
+  address           | "must have a visible letter or a digit"
+  payment_token     | "must have more than spacing and invisible characters"
+}
+
+// A new order can't have a blank detail. The types allow one, since stored orders may have it, and
+// so may their repeats.
+pub fn Order.blank_field(self) -> LinkField? {
+  claim if result is some(field) { @is_blank_at(field.name) } else { not @has_blank() }
+
+  if is_blank(@account) { return :account }
+  if @address is some(address) and not has_visible_letter_or_digit(address) { return :address }
+  if @payment_token is some(token) and is_blank(token) { return :payment_token }
+  none
+}
+
+fn is_blank(text: Str) -> Bool { text.chars.all(c => c.is_space() or is_invisible(c)) }
+
+fn has_visible_letter_or_digit(text: Str) -> Bool {
+  text.chars.any(c => (unicode.is_letter(c) or unicode.is_digit(c)) and not is_invisible(c))
+}
+
 pub data Arrival { order: Order, at: Moment }
 
 pub type Verdict = honest | fraudulent

@@ -119,6 +119,23 @@ test "no invisible character makes a difference, wherever it stands" {
   }
 }
 
+test "a detail is blank if it has only spacing and invisible characters, or an address no letter" {
+  plain = Order { id: "o1", account: "ann", amount_cents: 1 }
+  for c in every_char() {
+    text = " {c}\u{3164}"
+    is_empty = c.is_space() or is_listed_as_invisible(c)
+    is_wordless = is_empty or not (unicode.is_letter(c) or unicode.is_digit(c))
+    orders = [
+      Order { ..plain, account: text },
+      Order { ..plain, address: text },
+      Order { ..plain, payment_token: text },
+    ]
+
+    refused = orders.map(order => order.blank_field() is not none)
+    expect (c, refused) == (c, [is_empty, is_wordless, is_empty])
+  }
+}
+
 test "no character is dropped but a gap or an invisible one, and no other can pass for a digit" {
   var gaps = 0
   for c in every_char() {

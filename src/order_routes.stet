@@ -57,6 +57,7 @@ fn take_order(edit state: State, order: Order, now: Moment) -> Response {
     :first(at) => reply(201, order, state.case_at(at))
     :repeat(at) => reply(200, order, state.case_at(at))
     :id_taken => fail error.conflict("A different order has this id.", code: "id_taken")
+    :blank(field) => fail error.with_field(error.bad_request("{field.if_blank}"), field.name)
   }
 }
 

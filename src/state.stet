@@ -2,7 +2,7 @@
 import server/rules
 import server/saved_state { Tx }
 import server/store
-import ./events { Arrival, Event, EventLog, Label, Order, Position }
+import ./events { Arrival, Event, EventLog, Label, LinkField, Order, Position }
 import ./history { History, history_after }
 import ./scorecard { Decision, Scorecard }
 
@@ -100,7 +100,7 @@ pub spec fn State.has_order(self, id: Str) -> Bool {
   }
 }
 
-pub type Submitted = first(Position) | repeat(Position) | id_taken
+pub type Submitted = first(Position) | repeat(Position) | id_taken | blank(LinkField)
 
 pub fn State.submit(edit self, order: Order, now: Moment) -> Submitted {
   claim if (old self).is_in_step() { @is_in_step() }
@@ -108,6 +108,9 @@ pub fn State.submit(edit self, order: Order, now: Moment) -> Submitted {
   // Submitting an order again changes nothing, so it can't raise a count. Nor does a blank one.
   claim (result is :first(_)) == (not (old self).has_order(order.id) and not order.has_blank())
   claim if result is not :first(_) { identical(self, old self) }
+
+  // A field that's said to be blank is blank.
+  claim if result is :blank(field) { order.is_blank_at(field.name) }
 
   // Once an order has been taken, its id is known.
   claim if not order.has_blank() { @has_order(order.id) }
@@ -137,6 +140,8 @@ pub fn State.submit(edit self, order: Order, now: Moment) -> Submitted {
   if @find_order(order.id) is some((position, earlier)) {
     return if earlier.order == order { :repeat(position) } else { :id_taken }
   }
+
+  if order.blank_field() is some(field) { return :blank(field) }
 
   position = @record(:ordered(Arrival { order, at: now }))
   decision = @history.score_newest(@active_scorecard())
