@@ -537,6 +537,31 @@ test "a new order with a blank detail is refused, and other tokens are compared 
   })
 }
 
+fn trial_with(query: Str) -> Reply { client("ada").get("/scorecards/1/trial{query}") }
+
+test "a trial refuses a parameter that it doesn't know, and otherwise agrees with the checkout" {
+  with_server(() => {
+    use_rules(address_rules)
+    send_invisible_characters()
+    send_turkish_addresses()
+    send_blank_details()
+
+    expect_refused(trial_with("?until=2020-01-01T00:00:00Z"), "until")
+    expect_refused(trial_with("?From=2020-01-01T00:00:00Z"), "From")
+    expect_refused(trial_with("?from=2020-01-01T00:00:00Z&limit=5"), "limit")
+    for query in ["?from=2020-01-01T00:00:00Z", ""] {
+      report = trial_with(query)
+      expect report.int_at("orders") == 15 and report.json_at("trial") == report.json_at("actual")
+      expect report.json_at("trial.fraudulent") == `{"accept":2,"review":0,"decline":0}`
+      expect report.json_at("trial.unlabeled") == `{"accept":4,"review":4,"decline":5}`
+    }
+
+    for path in ["/orders", "/review-queue", "/scorecards", "/scorecards/1"] {
+      expect client("ada").get("{path}?until=1").status() == 200
+    }
+  })
+}
+
 // The first release wrote this data folder, with `address_rules` active. Order a went to
 // "P.O. Box 5, Leeds" and was labeled fraudulent. Then order b went to "PO Box 5, Leeds" with the
 // token tok_b. Both were accepted.
