@@ -562,6 +562,45 @@ test "a trial refuses a parameter that it doesn't know, and otherwise agrees wit
   })
 }
 
+// A part of a query string, and the name that it has to be refused for.
+table Parameter  | sent: Str                       | unknown: Str? {
+  from           | "from=2020-01-01T00:00:00Z"     | none
+  escaped_before | "%62efore=2099-01-01T00:00:00Z" | none
+  nothing        | ""                              | none
+  capital        | "Before=2020-01-01T00:00:00Z"   | "Before"
+  longer         | "from_=2020-01-01T00:00:00Z"    | "from_"
+  shorter        | "fro=2020-01-01T00:00:00Z"      | "fro"
+  spaced         | "from+=2020-01-01T00:00:00Z"    | "from "
+  second_mark    | "?from=2020-01-01T00:00:00Z"    | "?from"
+  escaped_equals | "from%3D2020"                   | "from=2020"
+  no_value       | "verbose"                       | "verbose"
+  empty_value    | "to="                           | "to"
+  not_utf8       | "%ff=1"                         | "\u{fffd}"
+}
+
+test "a trial reports just if it knows every parameter, and otherwise names one that it doesn't" (
+  drawn: List<Parameter>,
+) {
+  with_server(() => {
+    _ = add_scorecard([])
+    parameters = Set.of(drawn).keys()
+    reply = trial_with("?{parameters.map(it => it.sent).join("&")}")
+    unknown = parameters.filter_map(it => it.unknown)
+    expect reply.status() == if unknown.is_empty() { 200 } else { 400 }
+    expect unknown.is_empty()
+      or unknown.any(name => reply.text_at("message").starts_with("{name}: "))
+  })
+}
+
+test "an unknown parameter is refused with no name too, and is named before a bad time is" {
+  with_server(() => {
+    _ = add_scorecard([])
+    expect trial_with("?=2020-01-01T00:00:00Z").status() == 400
+    expect_refused(trial_with("?from=yesterday&until=today"), "until")
+    expect_refused(trial_with("?from=yesterday"), "from")
+  })
+}
+
 // The first release wrote this data folder, with `address_rules` active. Order a went to
 // "P.O. Box 5, Leeds" and was labeled fraudulent. Then order b went to "PO Box 5, Leeds" with the
 // token tok_b. Both were accepted.

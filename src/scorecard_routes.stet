@@ -5,6 +5,7 @@ import format
 import json { Json }
 import semaphore
 import tasks
+import url
 import server/http { Request, Response }
 import server/verbs { Verbs }
 import ./access { Analyst }
@@ -75,6 +76,13 @@ pub const trials_at_once = 2
 fn run_trial(_: Analyst, request: Request, version: Version, period: Period) -> Report {
   // What's sent is the report for the version and the period that were asked for.
   claim if succeeds { trial.run_saved(_, version, period) returned result }
+
+  // It never reports while ignoring a parameter.
+  claim if succeeds and request.target().cut('?').1 is some(query) {
+    every parameter in url.parse_query(query) {
+      parameter.name == "from" or parameter.name == "before"
+    }
+  }
 
   if period.from is some(from) and period.before is some(before) and from >= before {
     fail error.bad_request("`from` has to be earlier than `before`.")
