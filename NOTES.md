@@ -1,8 +1,8 @@
 # Notes
 
 ## Open questions
-1. Should a trial refuse a parameter that it doesn't know? Today `?until=…` is ignored, and the report
-   covers all of history.
+1. Should a trial refuse an empty `from` or `before`? Today `?from=` is taken as left out, so a script
+   whose date is missing gets a report on all of history.
 
 ## What must always hold
 1. A trial scores each order using only the orders and labels known at that moment.
@@ -21,6 +21,7 @@
 11. Adding or removing invisible characters never makes an address a different one.
 12. No new order is stored with a blank account, address or token. One that's already stored still
     counts, and a repeat of it gets its first answer.
+13. A trial never reports while ignoring a parameter that it doesn't know.
 
 ## Other rules
 - Old orders aren't imported. An order's time is when it reaches this service, so that no caller can
@@ -49,6 +50,8 @@
 - Any order can be labeled, whatever its outcome. Giving the verdict that it already has changes nothing.
 - A trial takes the orders and labels as they happened. It doesn't guess which orders wouldn't have
   been placed, or which would have been reviewed, under the other scorecard.
+- A trial's parameters are compared once their percent escapes are decoded. Other routes ignore a
+  parameter that they don't know.
 - Two trials run at a time, and others wait. One is stopped after ten minutes in all, and on a busy
   server it may be stopped after a minute of computing.
 - An order that takes over a second to score gets 422 and isn't stored, and other orders wait for it.

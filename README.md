@@ -51,7 +51,7 @@ the first release can't open the folder afterward.
 | `POST /scorecards` | analyst | Saves a draft under the next version. A saved scorecard never changes |
 | `GET /scorecards`, `GET /scorecards/:version` | analyst | Scorecards, newest first |
 | `PUT /active-scorecard`, `GET /active-scorecard` | analyst | Chooses or shows the one that scores new orders |
-| `GET /scorecards/:version/trial` | analyst | Runs a trial. `from` and `before`, as in `2027-01-01T00:00:00Z`, count just the orders of that period |
+| `GET /scorecards/:version/trial` | analyst | Runs a trial. `from` and `before`, as in `2027-01-01T00:00:00Z`, count just the orders of that period. Any other parameter gets 400, which names it |
 | `GET /healthz` | anyone | Says whether it's ready |
 
 A new order gets 400, naming the field, if its account or token has nothing but spacing and invisible
@@ -116,7 +116,8 @@ Proved for calls that return, taking the store's word for what it holds:
   src/measures.stet defines with plain lists. That takes the keys of addresses as given.
 - **A trial's report** is for the scorecard and the period that were asked for. It counts each order
   of that period once, under its outcome and the label that it has now, and `caught`, `missed` and
-  `wrongly_stopped` follow from those counts. The proof stops at the report that the handler returns.
+  `wrongly_stopped` follow from those counts. There's no report if the query has a parameter other
+  than `from` and `before`. The proof stops at the report that the handler returns.
 - **A repeat** changes no stored order, count or decision, and its reply is made from the decision
   that was saved for the first, even if it has a blank detail. A different order with that id is
   refused with 409.
@@ -150,7 +151,8 @@ Only tested:
 - That case makes no difference, that every i is one letter, and that evening out case and accents
   keeps other letters and digits apart. Every character of Unicode is tried alone, every accent on an
   i, and a few characters in combination.
-- That the 400 for a blank detail names its field.
+- That the 400 for a blank detail names its field, that a trial's unknown parameter gets a 400 that
+  names it, and that a trial with just `from` and `before` gets its report.
 - That no rule's work is a group's parts multiplied by the length of its history.
 - That an `idempotency-key` header makes no difference to an order.
 - That the saved keys of addresses still match. Tests open folders that earlier releases wrote, and

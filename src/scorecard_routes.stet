@@ -73,9 +73,12 @@ fn show_active(_: Analyst, request: Request) -> ScorecardView {
 pub locked port TrialSlots = semaphore.Semaphore
 pub const trials_at_once = 2
 
-fn run_trial(_: Analyst, request: Request, version: Version, period: Period) -> Report {
+fn run_trial(_: Analyst, request: Request, version: Version, asked: http.Later<Period>) -> Report {
   // What's sent is the report for the version and the period that were asked for.
-  claim if succeeds { trial.run_saved(_, version, period) returned result }
+  claim if succeeds {
+    last http.Later<Period>.read(asked) returned wanted
+      and trial.run_saved(_, version, wanted) returned result
+  }
 
   // It never reports while ignoring a parameter.
   claim if succeeds and request.target().cut('?').1 is some(query) {
@@ -84,6 +87,8 @@ fn run_trial(_: Analyst, request: Request, version: Version, period: Period) -> 
     }
   }
 
+  refuse_unknown_parameters(request)
+  period = asked.read()
   if period.from is some(from) and period.before is some(before) and from >= before {
     fail error.bad_request("`from` has to be earlier than `before`.")
   }
@@ -92,5 +97,16 @@ fn run_trial(_: Analyst, request: Request, version: Version, period: Period) -> 
     trial.run_saved(state, version, period)
   })) catch tasks.CancelReason(_) {
     fail error.new(503, "The trial was stopped while it waited for its turn.", code: "busy")
+  }
+}
+
+// The library ignores a name that Period doesn't have, so a misspelled one would widen the period.
+fn refuse_unknown_parameters(request: Request) {
+  query = request.target().cut('?').1 else return
+  for parameter in url.parse_query(query) {
+    if parameter.name != "from" and parameter.name != "before" {
+      refusal = error.bad_request("isn't a parameter that a trial knows")
+      fail error.with_field(refusal, parameter.name)
+    }
   }
 }
