@@ -35,11 +35,11 @@ It listens on `HOST` and `PORT` (127.0.0.1:8080), and keeps its data in the fold
     as analyst 127.0.0.1:8080/scorecards/1/trial
     # {"orders":2,"trial":{"caught":1,"missed":0,"wrongly_stopped":0, …
 
-### Upgrading from the first release
-The first release compared addresses in another way, so the first start on its data counts every
-stored order again before it listens. That took about four minutes for a million orders. If it's
+### Upgrading from an earlier release
+Earlier releases compared addresses in other ways, so the first start on their data counts every
+stored order again before it listens. That has taken one to four minutes for a million orders. If it's
 stopped, the next start carries on. Decisions and labels stay as they are. Take a backup first, since
-the first release can't open the folder afterward.
+an earlier release can't open the folder afterward.
 
 ## Routes
 | Route | Who | What it does |
@@ -95,7 +95,7 @@ counts, links and labels of that moment. Only then are the outcomes set against 
 `caught` is the fraudulent orders that would have been held or declined, `missed` is the rest of
 them, and `wrongly_stopped` is the honest ones that would have been held or declined. Each outcome is
 also counted by label. `trial` has these for the scorecard, and `actual` for what the checkout was told.
-A trial compares all addresses as above, so for orders that the first release scored, the two can
+A trial compares all addresses as above, so for orders that an earlier release scored, the two can
 differ even with the same scorecard.
 
 ## Size
