@@ -124,7 +124,6 @@ fn Scorer.add_order(edit self, position: Position, arrival: Arrival) {
     payment_token: order.payment_token.map(token => @subject_for(:payment_token, token)),
   }
 
-  prove if (old self).is_right() { seen.stands_for(past, @subjects) }
   prove if (old self).is_right() { all_stand_for(@orders, @known, @subjects) }
   if seen.address is some(address) { @link(seen.account, address) }
   if seen.payment_token is some(token) { @link(seen.account, token) }
