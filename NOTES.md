@@ -1,18 +1,18 @@
 # Notes
 
 ## Open questions
-1. Should a trial refuse an empty `from` or `before`? Today `?from=` is taken as left out, so a script
-   whose date is missing gets a report on all of history.
+None.
 
 ## What must always hold
-1. A trial scores each order using only the orders and labels known at that moment.
+1. A trial scores each order using only the orders, labels and marks known at that moment.
 2. Submitting the same order twice never raises any count, and gets the first answer again.
 3. The listed points always add up to the score.
 4. An order that meets no rule is never held or declined.
 5. A trial of a scorecard decides each order just as the checkout would have been told, had that
    scorecard been active. The trial itself changes nothing.
 6. What has been answered stays as it was: no order, decision or scorecard is ever lost or rewritten.
-7. Only the checkout submits orders, only analysts change the scoring, and only reviewers label.
+7. Only the checkout submits orders, only analysts change the scoring or mark a detail as public, and
+   only reviewers label.
 8. Adding or removing spacing, commas or full stops never makes an address a different one, unless it
    joins or splits a number.
 9. Addresses that differ in a visible letter, a digit or where a number is split are never the same.
@@ -21,13 +21,23 @@
 11. Adding or removing invisible characters never makes an address a different one.
 12. No new order is stored with a blank account, address or token. One that's already stored still
     counts, and a repeat of it gets its first answer.
-13. A trial never reports while ignoring a parameter that it doesn't know.
+13. A trial never reports while ignoring a parameter that it doesn't know, or an empty `from` or
+    `before`.
+14. While a detail is public, no two accounts are in one group because of it, and no other link is lost.
+15. Putting a mark on or taking it off never changes how an earlier order is scored, in an answer or a
+    trial.
+16. No order is scored with half of a request to mark applied, even after a crash.
+17. Once a mark is off, new orders are scored as if it had never been on.
 
 ## Other rules
 - Old orders aren't imported. An order's time is when it reaches this service, so that no caller can
   rewrite what was known when. History begins on the day that the service does.
-- A link doesn't expire with age. A parcel locker, or a stolen card, joins strangers in one group for
-  good, so rules about a group should usually have a window.
+- A link doesn't expire with age. A parcel locker, or a stolen card, joins strangers in one group
+  until it's marked as public, so rules about a group should usually have a window.
+- A request to mark takes effect when it has been worked out, and that's its `at`. Orders that come
+  meanwhile are scored with the marks from before it. One that's cut short isn't carried on.
+- If a request has one detail several times, the list shows the first spelling. A detail that's
+  marked again after its mark was taken off is listed under the later request.
 - Until a scorecard is active, every order gets `accept` with a score of 0, and counts as history.
 - There's one currency. Amounts are added up as they come, so the shop has to convert them.
 - In comparing addresses, spacing is any of Unicode's white space, and a digit is 0 to 9 in any
@@ -37,8 +47,8 @@
 - An address's letter or digit may be in any script. Accounts, tokens and ids are compared exactly.
 - An order with a blank detail gets 409, and not 400, if a different order has its id. With several
   blanks, the 400 names the first of `account`, `address` and `payment_token`.
-- Blank details that are already stored still link their orders. Stored addresses that have only
-  invisible characters and gaps are all one address.
+- Blank details that are already stored link their orders until they're marked. Stored addresses that
+  have only invisible characters and gaps are all one address, which marking " " makes public.
 - A repeat has to match the first order exactly, including how its address is typed.
 - An order's `idempotency-key` header is ignored, since its id does that job. Other writes honor one:
   for a day, the same key gets the first reply and changes nothing. Each caller may use 100,000 a day.
