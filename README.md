@@ -51,7 +51,7 @@ an earlier release can't open the folder afterward.
 | `POST /scorecards` | analyst | Saves a draft under the next version. A saved scorecard never changes |
 | `GET /scorecards`, `GET /scorecards/:version` | analyst | Scorecards, newest first |
 | `PUT /active-scorecard`, `GET /active-scorecard` | analyst | Chooses or shows the one that scores new orders |
-| `GET /scorecards/:version/trial` | analyst | Runs a trial. `from` and `before`, as in `2027-01-01T00:00:00Z`, count just the orders of that period. Any other parameter gets 400, which names it |
+| `GET /scorecards/:version/trial` | analyst | Runs a trial. `from` and `before`, as in `2027-01-01T00:00:00Z`, count just the orders of that period. An empty one, or any other parameter, gets 400, which names it |
 | `GET /healthz` | anyone | Says whether it's ready |
 
 A new order gets 400, naming the field, if its account or token has nothing but spacing and invisible

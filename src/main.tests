@@ -601,6 +601,20 @@ test "an unknown parameter is refused with no name too, and is named before a ba
   })
 }
 
+test "a trial refuses an empty time, and names it" {
+  with_server(() => {
+    _ = add_scorecard([])
+    for (name, other) in [("from", "before"), ("before", "from")] {
+      for empty in ["{name}=", "{name}"] {
+        expect_refused(trial_with("?{empty}"), name)
+        expect_refused(trial_with("?{other}=2020-01-01T00:00:00Z&{empty}"), name)
+        expect_refused(trial_with("?{name}=2020-01-01T00:00:00Z&{empty}"), name)
+        expect_refused(trial_with("?{empty}&{name}=2020-01-01T00:00:00Z"), name)
+      }
+    }
+  })
+}
+
 // The first release wrote this data folder, with `address_rules` active. Order a went to
 // "P.O. Box 5, Leeds" and was labeled fraudulent. Then order b went to "PO Box 5, Leeds" with the
 // token tok_b. Both were accepted.

@@ -9,7 +9,10 @@ import ./scorecard { Outcome, Scorecard }
 import ./state { Case, State, Version }
 
 // Which orders to count, by when they came. Earlier ones are still history for these.
-pub data Period is http.Query { from: Moment? = none, before: Moment? = none }
+pub data Period { from: Moment? = none, before: Moment? = none }
+
+// An empty time is refused, or a script whose date is missing would get all of history.
+pub Period is http.Query { null_is_none = false }
 
 fn Period.has(self, at: Moment) -> Bool {
   (@from else at) <= at and not (@before is some(end) and at >= end)
