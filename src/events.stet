@@ -4,6 +4,8 @@ part proofs/addresses, proofs/details
 import json { Json }
 import unicode
 import server/store
+import ./measures { named_in }
+import ./scorecard { Scope }
 
 // An event's place in the log, counting from 0. It settles what came first, whatever the clock
 // says.
@@ -132,7 +134,31 @@ pub type Verdict = honest | fraudulent
 // What a reviewer found out about an order. A later label replaces it.
 pub data Label is Json { verdict: Verdict, reviewer: Text, at: Moment }
 
-pub type Event = ordered(Arrival) | labeled(order: Position, label: Label)
+// An account, an address's key or a payment token.
+pub type Detail = (Scope, Text)
+
+// It may be blank, since some stored orders' addresses are.
+pub type MarkedAddress = Text where 1 <= it.size <= 1_000
+
+// An analyst's request to make some details public, so that they link nobody, or to undo that.
+pub data Marking {
+  is_public: Bool,
+  addresses: List<MarkedAddress> = [],
+  payment_tokens: List<Id> = [],
+}
+
+// One for each value that was given, with the addresses first.
+pub fn Marking.details(self) -> List<Detail> {
+  claim result == named_in(self)
+
+  @addresses.map(it => (Scope.address, address_key(it)))
+    + @payment_tokens.map(it => (Scope.payment_token, Text(it)))
+}
+
+pub type Event =
+  | ordered(Arrival)
+  | labeled(order: Position, label: Label)
+  | marked(marking: Marking, analyst: Text, at: Moment)
 
 pub data LogIndexes { order_id: store.Index<Text> }
 

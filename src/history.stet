@@ -175,6 +175,7 @@ pub fn History.learn(edit self, position: Position, event: Event) {
       is_known = @entries.update(order, entry => { entry.verdict = label.verdict })
       if not is_known { panic("a label comes after its order") }
     }
+    :marked(_, _, _) => {}
   }
 }
 

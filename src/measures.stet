@@ -1,10 +1,7 @@
 // What a rule measures, as README.md defines it. This is only for claims, so it's slow and plain,
 // and shares no code with the scoring except `address_key`.
-import ./events { Arrival, Cents, Event, EventLog, Position, Verdict, address_key }
+import ./events { Arrival, Cents, Detail, Event, EventLog, Marking, Position, Verdict, address_key }
 import ./scorecard { Measure, Outcome, Rule, Scope, Scorecard, points_for }
-
-// An account, an address or a payment token.
-pub type Detail = (Scope, Text)
 
 // An order, with the label that it has at some point in the log. `elapsed_ms` leaves out the times
 // that the clock was set back.
@@ -40,7 +37,34 @@ pub spec fn with_event(orders: [Past], position: Position, event: Event) -> [Pas
   match event {
     :ordered(arrival) => orders + [next_order(orders, position, arrival)]
     :labeled(order, label) => with_label(orders, order, label.verdict)
+    :marked(_, _, _) => orders
   }
+}
+
+// The details that are public at some point in the log.
+pub type Public = SpecSet<Detail>
+
+pub spec fn public_after(log: EventLog, count: Int) -> Public {
+  if count <= 0 { return SpecSet<Detail>() }
+  earlier = public_after(log, count - 1)
+  position = Size.of(count - 1) else return earlier
+  event = log.row(position) else return earlier
+  with_marks(earlier, event)
+}
+
+pub spec fn with_marks(public: Public, event: Event) -> Public {
+  :marked(marking, _, _) = event else return public
+  named = SpecSet.of(named_in(marking))
+  if marking.is_public { public.union(named) } else { public.difference(named) }
+}
+
+pub spec fn named_in(marking: Marking) -> [Detail] {
+  marking.addresses.map(it => (Scope.address, key_of(it) else ""))
+    + marking.payment_tokens.map(it => (Scope.payment_token, Text(it)))
+}
+
+pub spec fn is_public(detail: Detail?, public: Public) -> Bool {
+  detail is some(it) and public.has(it)
 }
 
 pub spec fn next_order(orders: [Past], position: Position, arrival: Arrival) -> Past {
@@ -70,26 +94,31 @@ pub spec fn with_label(orders: [Past], position: Position, verdict: Verdict) -> 
 }
 
 // Whether the orders link two details, in any number of steps. Each order joins everything that was
-// linked to one of its own details.
-pub spec fn are_linked(orders: [Past], a: Detail, b: Detail) -> Bool {
+// linked to its account, or to one of its other details that isn't public.
+pub spec fn are_linked(orders: [Past], public: Public, a: Detail, b: Detail) -> Bool {
   decreases (orders.size, 0)
 
   last = orders.last() else return a == b
   earlier = orders[..orders.size - 1]
-  are_linked(earlier, a, b) or (last.joins(earlier, a) and last.joins(earlier, b))
+  are_linked(earlier, public, a, b)
+    or (last.joins(earlier, public, a) and last.joins(earlier, public, b))
 }
 
-pub spec fn Past.joins(self, earlier: [Past], detail: Detail) -> Bool {
+pub spec fn Past.joins(self, earlier: [Past], public: Public, detail: Detail) -> Bool {
   decreases (earlier.size, 1)
 
-  are_linked(earlier, detail, @account)
-    or are_linked(earlier, detail, @address else @account)
-    or are_linked(earlier, detail, @payment_token else @account)
+  are_linked(earlier, public, detail, @account)
+    or are_linked(earlier, public, detail, unless_public(@address, public) else @account)
+    or are_linked(earlier, public, detail, unless_public(@payment_token, public) else @account)
+}
+
+pub spec fn unless_public(detail: Detail?, public: Public) -> Detail? {
+  if is_public(detail, public) { none } else { detail }
 }
 
 // What the scorecard makes of the last of these orders.
-pub spec fn outcome_of(card: Scorecard, orders: [Past]) -> Outcome {
-  score = score_of(card.rules, orders)
+pub spec fn outcome_of(card: Scorecard, orders: [Past], public: Public) -> Outcome {
+  score = score_of(card.rules, orders, public)
   if score < card.review_at {
     :accept
   } else if score < card.decline_at {
@@ -99,31 +128,46 @@ pub spec fn outcome_of(card: Scorecard, orders: [Past]) -> Outcome {
   }
 }
 
-pub spec fn score_of(rules: [Rule], orders: [Past]) -> Int {
-  range_list(0, rules.size).sum(i => points_for(rules[i], value_of(rules[i], orders)))
+pub spec fn score_of(rules: [Rule], orders: [Past], public: Public) -> Int {
+  range_list(0, rules.size).sum(i => points_for(rules[i], value_of(rules[i], orders, public)))
 }
 
-// What the rule measures for the last of these orders, or none if it lacks what the rule is about.
-pub spec fn value_of(rule: Rule, orders: [Past]) -> Int? {
+// What the rule measures for the last of these orders. It's none if that lacks what the rule is
+// about, or if that's public.
+pub spec fn value_of(rule: Rule, orders: [Past], public: Public) -> Int? {
   last = try orders.last()
   if rule.scope is :order { return measure_of(rule.measure, [last]) }
-  if not is_in_scope(rule.scope, orders, last, last) { return none }
-  measure_of(rule.measure, orders.filter(it => is_counted(rule, orders, last, it)))
+  if rule.scope is :address and is_public(last.address, public) { return none }
+  if rule.scope is :payment_token and is_public(last.payment_token, public) { return none }
+  if not is_in_scope(rule.scope, orders, public, last, last) { return none }
+  measure_of(rule.measure, orders.filter(it => is_counted(rule, orders, public, last, it)))
 }
 
-pub spec fn is_counted(rule: Rule, orders: [Past], last: Past, other: Past) -> Bool {
+pub spec fn is_counted(
+  rule: Rule,
+  orders: [Past],
+  public: Public,
+  last: Past,
+  other: Past,
+) -> Bool {
   age_ms = last.elapsed_ms - other.elapsed_ms
   is_too_old = rule.within_seconds is some(seconds) and age_ms >= seconds * 1000
-  is_in_scope(rule.scope, orders, last, other) and not is_too_old
+  is_in_scope(rule.scope, orders, public, last, other) and not is_too_old
 }
 
-pub spec fn is_in_scope(scope: Scope, orders: [Past], last: Past, other: Past) -> Bool {
+pub spec fn is_in_scope(
+  scope: Scope,
+  orders: [Past],
+  public: Public,
+  last: Past,
+  other: Past,
+) -> Bool {
   match scope {
     :order => other.position == last.position
     :account => other.account == last.account
     :address => other.address is not none and other.address == last.address
     :payment_token => other.payment_token is not none and other.payment_token == last.payment_token
-    :group => are_linked(orders, other.account, last.account)
+    :group => are_linked(orders, public, other.account, last.account)
   }
 }
 

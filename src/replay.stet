@@ -1,7 +1,7 @@
 // Scores the past again. A new Scorer learns one event at a time, so when an order is scored,
 // nothing that came after it has been read.
 import ./events { EventLog, Position }
-import ./measures { known_after, outcome_of }
+import ./measures { known_after, outcome_of, public_after }
 import ./scorecard { Outcome, Scorecard }
 import ./scorer { Scorer }
 
@@ -20,6 +20,7 @@ pub fn replay(log: EventLog, card: Scorecard) -> List<Replayed> {
     invariant scorer.is_right()
       and scorer.card == card
       and scorer.known == known_after(log, position)
+      and identical(scorer.known_public, public_after(log, position))
 
     event = log.get(position) else panic("the log has no gaps")
     if scorer.learn(position, event) is some(decision) {
@@ -32,7 +33,7 @@ pub fn replay(log: EventLog, card: Scorecard) -> List<Replayed> {
 
 // The outcome for the order at this position, from the log up to it.
 pub spec fn outcome_at(log: EventLog, position: Int, card: Scorecard) -> Outcome {
-  outcome_of(card, known_after(log, position + 1))
+  outcome_of(card, known_after(log, position + 1), public_after(log, position + 1))
 }
 
 // Whatever is logged after an order, it makes no difference to that order's outcome.

@@ -4,11 +4,12 @@
 part proofs/totals, proofs/values
 
 import graph { UnionFind }
-import ./events { Arrival, Cents, Event, Position, Verdict, address_key }
+import ./events { Arrival, Cents, Detail, Event, Marking, Position, Verdict, address_key }
 import ./measures {
-  Detail, Past, are_linked, have_own_positions, is_counted, measure_of, next_order, outcome_of,
-  value_of, with_event, with_label,
+  Past, Public, are_linked, have_own_positions, is_counted, is_public, measure_of, named_in,
+  next_order, outcome_of, unless_public, value_of, with_event, with_label, with_marks,
 }
+import ./tallies { Tallies, add }
 import ./scorecard { Decision, Measure, Rule, Scope, Scorecard }
 
 // A number that stands for one account, address or payment token. A group goes by the number of
@@ -23,6 +24,10 @@ data Seen {
   address: Subject?,
   payment_token: Subject?,
   verdict: Verdict? = none,
+
+  // These say what's public now, and not what was when the order came.
+  is_address_public: Bool = false,
+  is_token_public: Bool = false,
 }
 
 // A subject, and a detail that it was seen with.
@@ -38,6 +43,10 @@ type Window {
 
   // How many of those orders have each detail, for a measure that counts a detail once.
   uses: Map<Use, Int> = Map(),
+
+  // A public detail can be in several groups, and counts once in each. So it's left out of a
+  // group's total, and each group tallies its orders that have one.
+  public_uses: Tallies = Tallies(),
 }
 
 pub type Scorer {
@@ -45,14 +54,17 @@ pub type Scorer {
   windows: List<Window>,
   orders: List<Seen> = [],
   subjects: Map<(Scope, Text), Subject> = Map(),
+  public: Set<Subject> = Set(),
   groups: UnionFind = UnionFind(),
   elapsed_ms: Int = 0,  // This only goes forward, even if the clock was set back.
   last_arrival: Moment = Moment.epoch(),
   pub readonly known: ProofOnly<List<Past>> = proof_only([]),
+  pub readonly known_public: ProofOnly<Public> = proof_only(SpecSet<Detail>()),
 }
 
 pub fn Scorer.new(card: Scorecard) -> Scorer {
   claim result.is_right() and result.known.is_empty() and result.card == card
+  claim identical(result.known_public, SpecSet<Detail>())
 
   windows = card.rules.map(rule => {
     Window { measure: rule.measure, scope: rule.scope, seconds: rule.within_seconds }
@@ -65,14 +77,22 @@ pub fn Scorer.new(card: Scorecard) -> Scorer {
 pub fn Scorer.learn(edit self, position: Position, event: Event) -> Decision? {
   claim (result is not none) == (event is :ordered(_))
   claim @known == with_event(old @known, position, event)
+  claim identical(@known_public, with_marks(old @known_public, event))
   claim if (old self).is_right() and have_own_positions(old @known) {
-    @is_right() and if result is some(decision) { decision.outcome == outcome_of(@card, @known) }
+    @is_right()
+      and if result is some(decision) {
+        decision.outcome == outcome_of(@card, @known, @known_public)
+      }
   }
 
   match event {
     :ordered(arrival) => @card.decide(@measure(position, arrival))
     :labeled(order, label) => {
       @relabel(order, label.verdict)
+      none
+    }
+    :marked(marking, _, _) => {
+      @mark(marking)
       none
     }
   }
@@ -82,14 +102,15 @@ pub fn Scorer.learn(edit self, position: Position, event: Event) -> Decision? {
 fn Scorer.measure(edit self, position: Position, arrival: Arrival) -> List<Int?> {
   claim @known == old @known + [next_order(old @known, position, arrival)]
   claim if (old self).is_right() {
-    @is_right() and every i in 0..result.size { result[i] == value_of(@card.rules[i], @known) }
+    @is_right()
+      and every i in 0..result.size { result[i] == value_of(@card.rules[i], @known, @known_public) }
   }
 
   @add_order(position, arrival)
   spec linked = self
   values = slide_all(edit @windows, @orders, edit @groups)
   prove every i in 0..values.size {
-    if (old self).is_right() { values[i] == value_of(@card.rules[i], @known) }
+    if (old self).is_right() { values[i] == value_of(@card.rules[i], @known, @known_public) }
   } by {
     window_has_the_value(linked, @known, @windows[i], @card.rules[i])
   }
@@ -115,7 +136,7 @@ fn Scorer.add_order(edit self, position: Position, arrival: Arrival) {
   @last_arrival = arrival.at
 
   order = arrival.order
-  seen = Seen {
+  var seen = Seen {
     position,
     elapsed_ms: @elapsed_ms,
     cents: order.amount_cents,
@@ -124,10 +145,11 @@ fn Scorer.add_order(edit self, position: Position, arrival: Arrival) {
     payment_token: order.payment_token.map(token => @subject_for(:payment_token, token)),
   }
 
+  seen.take_marks(@public)
   prove if (old self).is_right() { all_stand_for(@orders, @known, @subjects) }
-  if seen.address is some(address) { @link(seen.account, address) }
-  if seen.payment_token is some(token) { @link(seen.account, token) }
-  proof linking(@known, past, seen, @subjects, old @groups, @groups)
+  if seen.linking_address() is some(address) { @link(seen.account, address) }
+  if seen.linking_token() is some(token) { @link(seen.account, token) }
+  proof linking(@known, @known_public, past, seen, @subjects, old @groups, @groups)
   @orders.push(seen)
   @known = proof_only(@known + [past])
 }
@@ -138,7 +160,9 @@ fn Scorer.subject_for(edit self, kind: Scope, name: Str) -> Subject {
     if (old @subjects).get(it) is some(n) { @subjects.get(it) == n }
   }
 
-  claim if has_links(@known, old @subjects, @groups) { has_links(@known, @subjects, @groups) }
+  claim if has_links(@known, @known_public, old @subjects, @groups) {
+    has_links(@known, @known_public, @subjects, @groups)
+  }
 
   next = @subjects.size
   @subjects.get_or_insert((kind, name), next)
@@ -173,7 +197,7 @@ fn Scorer.relabel(edit self, position: Position, verdict: Verdict) {
     @is_true_to(@known)
   }
 
-  proof labels_link_nothing(@known, position, verdict)
+  proof labels_link_nothing(@known, @known_public, position, verdict)
   @known = proof_only(with_label(@known, position, verdict))
   index = @orders.partition_point(seen => seen.position < position)
   was = copy @orders[index]
@@ -198,6 +222,28 @@ fn Scorer.relabel(edit self, position: Position, verdict: Verdict) {
   }
 
   proof lookups_are_harmless(@windows, @orders, old @groups, @groups)
+}
+
+// A group can't be split, so the groups and their totals are worked out again from the orders.
+fn Scorer.mark(edit self, marking: Marking) {
+  for (kind, name) in marking.details() {
+    subject = @subject_for(kind, name)
+    if marking.is_public { _ = @public.add(subject) } else { _ = @public.swap_remove(subject) }
+  }
+
+  for edit seen in @orders { seen.take_marks(@public) }
+  @groups = groups_of(@orders)
+  for edit window in @windows { window.regroup(@orders, edit @groups) }
+}
+
+fn groups_of(orders: [Seen]) -> UnionFind {
+  var groups = UnionFind()
+  for seen in orders {
+    if seen.linking_address() is some(address) { _ = groups.union(seen.account, address) }
+    if seen.linking_token() is some(token) { _ = groups.union(seen.account, token) }
+  }
+
+  groups
 }
 
 // Moves each window on to the last of the orders, and returns what its rule measures for that one.
@@ -272,7 +318,7 @@ fn Window.expire(
   }
 }
 
-// Two groups have no order or detail in common, so their totals just add up.
+// Two groups have no order in common, nor any detail that's in their totals, so those just add up.
 fn Window.merge(edit self, absorbed: Subject, kept: Subject) {
   require absorbed != kept
   claim @is_merge_of(old self, absorbed, kept)
@@ -280,6 +326,15 @@ fn Window.merge(edit self, absorbed: Subject, kept: Subject) {
   if @scope is :group and @totals.swap_remove(absorbed) is some(total) {
     _ = add(edit @totals, kept, total)
   }
+
+  @public_uses.merge(absorbed, kept)
+}
+
+// Counts the orders that are inside the window again, for their new groups.
+fn Window.regroup(edit self, orders: [Seen], edit groups: UnionFind) {
+  if @scope is not :group { return }
+  self = Window { measure: @measure, scope: @scope, seconds: @seconds, oldest: @oldest }
+  for index in @oldest..orders.size { @count(orders[index], 1, edit groups) }
 }
 
 // Counts the order at this index under its new label.
@@ -312,6 +367,10 @@ fn Window.count(edit self, seen: Seen, sign: Int, edit groups: UnionFind) {
   }
 
   subject = seen.subject(@scope, edit groups) else return
+  if seen.public_detail(@scope, @measure) is some(detail) {
+    return @public_uses.add(subject, detail, sign)
+  }
+
   if seen.detail(@measure) is some(detail) {
     // A group's number may change, but a detail is in just one group, so it can stand in for that.
     holder = if @scope is :group { detail } else { subject }
@@ -333,7 +392,36 @@ fn Window.value_for(self, seen: Seen, edit groups: UnionFind) -> Int? {
   }
 
   if @scope is :order { return seen.weight(@measure) }
-  @totals.get(try seen.subject(@scope, edit groups)) else 0
+  if seen.is_public_in(@scope) { return none }
+  subject = try seen.subject(@scope, edit groups)
+  (@totals.get(subject) else 0) + @public_uses.count_different(subject)
+}
+
+fn Seen.take_marks(edit self, public: Set<Subject>) {
+  @is_address_public = @address is some(address) and public.has(address)
+  @is_token_public = @payment_token is some(token) and public.has(token)
+}
+
+fn Seen.linking_address(self) -> Subject? {
+  if @is_address_public { none } else { @address }
+}
+
+fn Seen.linking_token(self) -> Subject? {
+  if @is_token_public { none } else { @payment_token }
+}
+
+// The orders of a public address or token are still totaled, for when its mark is taken off.
+fn Seen.is_public_in(self, scope: Scope) -> Bool {
+  (scope is :address and @is_address_public) or (scope is :payment_token and @is_token_public)
+}
+
+// The detail that this rule counts in `Window.public_uses`, if any.
+fn Seen.public_detail(self, scope: Scope, measure: Measure) -> Subject? {
+  match (scope, measure) {
+    (:group, :addresses) if @is_address_public => @address
+    (:group, :payment_tokens) if @is_token_public => @payment_token
+    else => none
+  }
 }
 
 // What the order shares with others in this scope, if anything.
@@ -368,16 +456,4 @@ fn Seen.weight(self, measure: Measure) -> Int {
     :honest_orders => if @verdict is some(:honest) { 1 } else { 0 }
     :fraudulent_orders => if @verdict is some(:fraudulent) { 1 } else { 0 }
   }
-}
-
-// Returns the new total. A total of 0 isn't kept, so a short window takes little memory.
-fn add<K: Key + Copy + Owned>(edit totals: Map<K, Int>, key: K, amount: Int) -> Int {
-  claim result == ((old totals).get(key) else 0) + amount
-  claim every other: K {
-    (totals.get(other) else 0) == if other == key { result } else { (old totals).get(other) else 0 }
-  }
-
-  total = (totals.get(key) else 0) + amount
-  if total == 0 { _ = totals.swap_remove(key) } else { totals[key] = total }
-  total
 }

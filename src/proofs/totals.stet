@@ -72,11 +72,11 @@ spec fn are_same(a: UnionFind, b: UnionFind) -> Bool {
   every it: Subject { a.smallest_in_set(it) == b.smallest_in_set(it) }
 }
 
-// All of an order's details are in one group.
+// All of an order's details that aren't public are in one group.
 spec fn Seen.is_grouped(self, groups: UnionFind) -> Bool {
   group = groups.smallest_in_set(@account)
-  groups.smallest_in_set(@address else @account) == group
-    and groups.smallest_in_set(@payment_token else @account) == group
+  groups.smallest_in_set(@linking_address() else @account) == group
+    and groups.smallest_in_set(@linking_token() else @account) == group
 }
 
 spec fn are_grouped(orders: [Seen], groups: UnionFind) -> Bool {

@@ -7,7 +7,7 @@ pub spec fn Scorer.is_right(self) -> Bool { @is_sound() and @is_true_to(@known) 
 
 spec fn Scorer.is_true_to(self, known: [Past]) -> Bool {
   all_stand_for(@orders, known, @subjects)
-    and has_links(known, @subjects, @groups)
+    and has_links(known, @known_public, @subjects, @groups)
     and @last_arrival == (known.last()?.at else Moment.epoch())
 }
 
@@ -35,10 +35,10 @@ spec fn is_number_of(subject: Subject?, detail: Detail?, numbers: Numbers) -> Bo
 }
 
 // Each detail has its own number, and two are in one group just if the orders link them.
-spec fn has_links(known: [Past], numbers: Numbers, groups: UnionFind) -> Bool {
+spec fn has_links(known: [Past], public: Public, numbers: Numbers, groups: UnionFind) -> Bool {
   are_distinct(numbers) and unused_are_alone(numbers, groups) and every a: Detail {
     every b: Detail {
-      are_linked(known, a, b) == share_a_group(numbers, groups, a, b)
+      are_linked(known, public, a, b) == share_a_group(numbers, groups, a, b)
     }
   }
 }
@@ -65,8 +65,8 @@ spec fn unused_are_alone(numbers: Numbers, groups: UnionFind) -> Bool {
 
 spec fn Seen.joins(self, groups: UnionFind, subject: Subject) -> Bool {
   are_together(groups, subject, @account)
-    or are_together(groups, subject, @address else @account)
-    or are_together(groups, subject, @payment_token else @account)
+    or are_together(groups, subject, @linking_address() else @account)
+    or are_together(groups, subject, @linking_token() else @account)
 }
 
 // The groups of this order's details are now one, and the others are as they were.
@@ -81,6 +81,7 @@ spec fn has_joined(now: UnionFind, was: UnionFind, seen: Seen) -> Bool {
 
 proof fn linking(
   known: [Past],
+  public: Public,
   past: Past,
   seen: Seen,
   numbers: Numbers,
@@ -88,29 +89,31 @@ proof fn linking(
   now: UnionFind,
 ) {
   require has_joined(now, was, seen)
-  claim if has_links(known, numbers, was) and seen.stands_for(past, numbers) {
-    has_links(known + [past], numbers, now)
+  claim if has_links(known, public, numbers, was) and seen.stands_for(past, numbers) {
+    has_links(known + [past], public, numbers, now)
   }
 
-  if has_links(known, numbers, was) and seen.stands_for(past, numbers) {
+  if has_links(known, public, numbers, was) and seen.stands_for(past, numbers) {
     prove every a: Detail {
       every b: Detail {
-        are_linked(known + [past], a, b) == share_a_group(numbers, now, a, b)
+        are_linked(known + [past], public, a, b) == share_a_group(numbers, now, a, b)
       }
     }
   }
 }
 
-proof fn labels_link_nothing(known: [Past], position: Position, verdict: Verdict) {
+proof fn labels_link_nothing(known: [Past], public: Public, position: Position, verdict: Verdict) {
   spec labeled = with_label(known, position, verdict)
   claim every a: Detail {
-    every b: Detail { are_linked(labeled, a, b) == are_linked(known, a, b) }
+    every b: Detail {
+      are_linked(labeled, public, a, b) == are_linked(known, public, a, b)
+    }
   } by {
-    same_details_same_links(labeled, known, a, b)
+    same_details_same_links(labeled, known, public, a, b)
   }
 }
 
-proof fn same_details_same_links(now: [Past], was: [Past], a: Detail, b: Detail) {
+proof fn same_details_same_links(now: [Past], was: [Past], public: Public, a: Detail, b: Detail) {
   require now.size == was.size
   require every i in 0..now.size {
     now[i].account == was[i].account
@@ -119,34 +122,35 @@ proof fn same_details_same_links(now: [Past], was: [Past], a: Detail, b: Detail)
   }
 
   decreases now.size
-  claim are_linked(now, a, b) == are_linked(was, a, b)
+  claim are_linked(now, public, a, b) == are_linked(was, public, a, b)
 
   last = now.last() else return
   (earlier_now, earlier_was) = (now[..now.size - 1], was[..was.size - 1])
-  (address, token) = (last.address else last.account, last.payment_token else last.account)
-  same_details_same_links(earlier_now, earlier_was, a, b)
-  same_details_same_links(earlier_now, earlier_was, a, last.account)
-  same_details_same_links(earlier_now, earlier_was, a, address)
-  same_details_same_links(earlier_now, earlier_was, a, token)
-  same_details_same_links(earlier_now, earlier_was, b, last.account)
-  same_details_same_links(earlier_now, earlier_was, b, address)
-  same_details_same_links(earlier_now, earlier_was, b, token)
+  address = unless_public(last.address, public) else last.account
+  token = unless_public(last.payment_token, public) else last.account
+  same_details_same_links(earlier_now, earlier_was, public, a, b)
+  same_details_same_links(earlier_now, earlier_was, public, a, last.account)
+  same_details_same_links(earlier_now, earlier_was, public, a, address)
+  same_details_same_links(earlier_now, earlier_was, public, a, token)
+  same_details_same_links(earlier_now, earlier_was, public, b, last.account)
+  same_details_same_links(earlier_now, earlier_was, public, b, address)
+  same_details_same_links(earlier_now, earlier_was, public, b, token)
 }
 
 // The orders from the index `start` on that the rule counts.
-spec fn counted_from(rule: Rule, known: [Past], start: Int) -> [Past] {
+spec fn counted_from(rule: Rule, known: [Past], public: Public, start: Int) -> [Past] {
   decreases known.size - start
   claim if 0 <= start <= known.size and known.last() is some(last) {
-    result == known[start..].filter(it => is_counted(rule, known, last, it))
+    result == known[start..].filter(it => is_counted(rule, known, public, last, it))
   }
 
   if not (0 <= start < known.size) { return [] }
-  later = counted_from(rule, known, start + 1)
-  if is_counted_at(rule, known, start) { [known[start]] + later } else { later }
+  later = counted_from(rule, known, public, start + 1)
+  if is_counted_at(rule, known, public, start) { [known[start]] + later } else { later }
 }
 
-spec fn is_counted_at(rule: Rule, known: [Past], index: Int) -> Bool {
-  0 <= index < known.size and is_counted(rule, known, known[known.size - 1], known[index])
+spec fn is_counted_at(rule: Rule, known: [Past], public: Public, index: Int) -> Bool {
+  0 <= index < known.size and is_counted(rule, known, public, known[known.size - 1], known[index])
 }
 
 // The window's orders of this subject are those that the rule counts.
@@ -156,7 +160,7 @@ spec fn Window.picks(self, scorer: Scorer, known: [Past], rule: Rule, subject: I
     and are_distinct(scorer.subjects)
     and are_grouped(scorer.orders, scorer.groups)
     and every i in 0..known.size {
-      is_counted_at(rule, known, i)
+      is_counted_at(rule, known, scorer.known_public, i)
         == (i >= @oldest and scorer.orders[i].subject_in(@scope, scorer.groups) == subject)
     }
 }
@@ -202,11 +206,15 @@ proof fn uses_are_right(
   start: Int,
 ) {
   require window.picks(scorer, known, rule, subject),
-    is_counted_at(rule, known, index),
+    is_counted_at(rule, known, scorer.known_public, index),
     index < start
   decreases known.size - start
   claim is_used(rule.scope, rule.measure, scorer.orders, start, scorer.orders[index])
-    == has_detail_of(counted_from(rule, known, start), rule.measure, known[index])
+    == has_detail_of(
+      counted_from(rule, known, scorer.known_public, start),
+      rule.measure,
+      known[index],
+    )
 
   if start < known.size {
     (a, b) = (scorer.orders[index], scorer.orders[start])
@@ -232,14 +240,14 @@ proof fn total_is_right(
     scorer.orders,
     max(start, window.oldest),
     subject,
-  ) == measure_of(rule.measure, counted_from(rule, known, start))
+  ) == measure_of(rule.measure, counted_from(rule, known, scorer.known_public, start))
 
   if start < known.size {
     total_is_right(scorer, known, window, rule, subject, start + 1)
   }
 
-  if is_counted_at(rule, known, start) {
-    later = counted_from(rule, known, start + 1)
+  if is_counted_at(rule, known, scorer.known_public, start) {
+    later = counted_from(rule, known, scorer.known_public, start + 1)
     uses_are_right(scorer, known, window, rule, subject, start, start + 1)
     one_more_order(rule.measure, known[start], later, scorer.orders[start], scorer.subjects)
   }
@@ -250,14 +258,14 @@ proof fn scope_is_right(scorer: Scorer, known: [Past], scope: Scope, index: Int)
 
   spec last = known.size - 1
   spec subject = scorer.orders[index].subject_in(scope, scorer.groups)
-  claim measures.is_in_scope(scope, known, known[last], known[index])
+  claim measures.is_in_scope(scope, known, scorer.known_public, known[last], known[index])
     == (subject is not none and subject == scorer.orders[last].subject_in(scope, scorer.groups))
 }
 
 proof fn window_has_the_value(scorer: Scorer, known: [Past], window: Window, rule: Rule) {
   require scorer.is_true_to(known), are_grouped(scorer.orders, scorer.groups), known.size > 0
   require window.follows(rule), window.covers(scorer.orders, scorer.groups)
-  claim window.value_in(scorer.orders, scorer.groups) == value_of(rule, known)
+  claim window.value_in(scorer.orders, scorer.groups) == value_of(rule, known, scorer.known_public)
 
   last = known.size - 1
   if rule.scope is not :order { scope_is_right(scorer, known, rule.scope, last) }

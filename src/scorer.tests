@@ -1,0 +1,66 @@
+// model.tests compares a Scorer with a plain model. These show how it takes a mark.
+import ./events { Address, Id, Label, Order }
+
+// A Scorer with one rule, which any value meets, and the position of its next event.
+type Replay { scorer: Scorer, position: Position = 0 }
+
+fn Replay.new(measure: Measure, scope: Scope) -> Replay {
+  rule = Rule { name: "any", measure, scope, within_seconds: 60, at_least: 0, points: 1 }
+  Replay { scorer: Scorer(Scorecard { ..scorecard.blank, rules: [rule] }) }
+}
+
+fn Replay.learn(edit self, event: Event) -> Decision? {
+  @position += 1
+  @scorer.learn(@position - 1, event)
+}
+
+// Returns what the rule measures.
+fn Replay.buy(edit self, account: Id, address: Address?, token: Id?, at: Duration = 0s) -> Int? {
+  order = Order { id: "any", account, amount_cents: 1, address, payment_token: token }
+  decision = try @learn(:ordered(Arrival { order, at: Moment.epoch() + at }))
+  decision.rules.first()?.value
+}
+
+fn Replay.mark_locker(edit self, is_public: Bool) {
+  _ = @learn(:marked(Marking { is_public, addresses: ["LOCKER 7."] }, "ada", Moment.epoch()))
+}
+
+test "a mark splits a group, and taking it off links the orders that came meanwhile" {
+  var replay = Replay(:accounts, :group)
+  _ = replay.buy("ann", "Locker 7", "visa")
+  _ = replay.buy("bo", "Locker 7", "visa")
+  expect replay.buy("cy", "Locker 7", none) == 3
+
+  replay.mark_locker(true)
+  expect replay.buy("cy", none, none) == 1 and replay.buy("bo", none, none) == 2
+  expect replay.buy("di", "Locker 7", none) == 1
+
+  replay.mark_locker(false)
+  expect replay.buy("ann", none, none) == 4
+}
+
+test "a label stays with its own part of a group that's split" {
+  var replay = Replay(:fraudulent_orders, :group)
+  for account in ["ann", "bo"] { _ = replay.buy(account, "Locker 7", none) }
+  _ = replay.learn(:labeled(0, Label { verdict: :fraudulent, reviewer: "rex", at: Moment.epoch() }))
+  replay.mark_locker(true)
+  expect replay.buy("ann", none, none) == 1 and replay.buy("bo", none, none) == 0
+}
+
+test "a rule about a public address isn't met" {
+  var replay = Replay(:orders, :address)
+  replay.mark_locker(true)
+  expect replay.buy("ann", "Locker 7", none) is none
+  replay.mark_locker(false)
+  expect replay.buy("bo", "Locker 7", none) == 2
+}
+
+test "a public address counts once in each group, and once when they join" {
+  var replay = Replay(:addresses, :group)
+  replay.mark_locker(true)
+  expect replay.buy("ann", "Locker 7", "visa", at: 0s) == 1
+  expect replay.buy("bo", "Locker 7", none, at: 30s) == 1
+  expect replay.buy("bo", "2 Elm St", "visa", at: 40s) == 2
+  expect replay.buy("ann", none, none, at: 60s) == 2
+  expect replay.buy("ann", none, none, at: 90s) == 1
+}
