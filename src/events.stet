@@ -32,7 +32,7 @@ pub type Address = Text
 // Case, spacing, commas and full stops make no difference to an address, except that between two
 // digits a run of them is one break. Invisible characters never do. These keys are saved, so if
 // they change, History needs a new name in State's line for store.Tables. Tests fail until it has
-// one.
+// one. The keys of Marks then need a new version too.
 pub fn address_key(address: Str) -> Text {
   // Gaps go first, so that one can't keep an accent from joining its letter.
   with_plain_i(unicode.name_key(close_gaps(address)))
@@ -147,7 +147,12 @@ pub data Marking {
   payment_tokens: List<Id> = [],
 }
 
-// One for each value that was given, with the addresses first.
+// The addresses and then the tokens, as they were given.
+pub fn Marking.values(self) -> List<Text> {
+  @addresses.map(it => Text(it)) + @payment_tokens.map(it => Text(it))
+}
+
+// One for each of those values.
 pub fn Marking.details(self) -> List<Detail> {
   claim result == named_in(self)
 

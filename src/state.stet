@@ -4,6 +4,7 @@ import server/saved_state { Tx }
 import server/store
 import ./events { Arrival, Event, EventLog, Label, LinkField, Order, Position }
 import ./history { History, history_after }
+import ./marks { Marks }
 import ./scorecard { Decision, Scorecard }
 
 // Scorecards are numbered from 1. To change one, an analyst saves another.
@@ -25,6 +26,7 @@ pub type State {
   pub readonly log: EventLog = store.Table(),
   pub readonly cases: store.Table<Position, Case, store.InMemory, CaseIndexes> = store.Table(),
   history: History = History(),
+  pub readonly marks: Marks = Marks(),
   pub readonly scorecards: store.Table<Version, Scorecard> = store.Table(),
   pub readonly active: Version? = none,
 }
@@ -229,7 +231,7 @@ pub State is saved_state.Stored {
   // This runs after every change. If a rule is broken, nothing is saved.
   fn rules(before: State, after: State, edit tx: Tx) {
     // A new table won't compile until it's listed here.
-    State { log, cases, history: counts, scorecards, active: _ } = after
+    State { log, cases, history: counts, marks: _, scorecards, active: _ } = after
 
     only_grows = log.all_changes(before.log, (position, was, _) => {
       was is none and position >= before.log.size()
