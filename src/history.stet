@@ -1,8 +1,11 @@
 // What's known about the orders so far, arranged so that a rule can be measured from indexes. An
 // attack can put a great many orders on one account, and each of them still has to be scored fast.
 // This serves the checkout, whose scorecard can change at any time. A trial uses scorer.stet.
+//
+// A History is for one set of public details. To change that set, another is counted from the log.
 import server/store
 import ./events { Arrival, Cents, Event, EventLog, Position, Verdict, address_key }
+import ./marks { Marks, PublicFields, When }
 import ./scorecard { Decision, Measure, Rule, Scope, Scorecard }
 
 // A number that stands for one account, address, payment token or group.
@@ -15,13 +18,31 @@ table Kind      | code: u8 {
   payment_token | 3
 }
 
-data Details { account: Subject, address: Subject? = none, payment_token: Subject? = none }
+data Details {
+  account: Subject,
+  address: Subject? = none,
+  payment_token: Subject? = none,
+  public: PublicFields = PublicFields {},
+}
 
 fn Details.list(self) -> List<(Kind, Subject)> {
   var all: List<(Kind, Subject)> = [(:account, @account)]
   if @address is some(address) { all.push((:address, address)) }
   if @payment_token is some(token) { all.push((:payment_token, token)) }
   all
+}
+
+fn Details.is_public(self, kind: Kind) -> Bool {
+  match kind {
+    :account => false
+    :address => @public.address
+    :payment_token => @public.payment_token
+  }
+}
+
+// The details that an order is filed under. A public one has no orders, and so is in no group.
+fn Details.links(self) -> List<Subject> {
+  @list().filter_map(((kind, subject)) => if @is_public(kind) { none } else { some(subject) })
 }
 
 // An order. `elapsed_ms` is History's own time when it came.
@@ -33,9 +54,7 @@ data Entry {
   verdict: Verdict? = none,
 }
 
-fn Entry.subjects(self) -> List<Subject> {
-  @details.list().map(((_, subject)) => subject) + [@group]
-}
+fn Entry.subjects(self) -> List<Subject> { @details.links() + [@group] }
 
 // The store can count a range of keys without reading its rows, but it can only total one key. So
 // amounts are also kept for each block of this many positions.
@@ -61,7 +80,7 @@ EntryIndexes is store.Indexes<Position, Entry> {
       if entry.verdict is some(verdict) { @verdict.add((subject, verdict.name, position)) }
     }
 
-    for (_, detail) in entry.details.list() {
+    for detail in entry.details.links() {
       @detail_cents.add_amount((detail, position / block_size), entry.cents)
     }
 
@@ -75,12 +94,13 @@ type Orders = store.Iter<Position, Entry, store.InMemory, store.ByIndex<(Subject
 
 // The latest order in which a subject was seen with some detail, such as an account with a token.
 // Counting the recent sightings counts each such detail once.
-data Sighting { kind: Kind, latest: Position }
-data SightingIndexes { recency: store.Index<(Subject, u8, Position)> }
+data Sighting { kind: Kind, latest: Position, is_public: Bool = false }
+data SightingIndexes { recency: store.Index<(Subject, u8, Position)>, public: store.Index<Subject> }
 
 SightingIndexes is store.Indexes<(Subject, Subject), Sighting> {
   fn add_keys(edit self, key: (Subject, Subject), sighting: Sighting) {
     @recency.add((key.0, sighting.kind.code, sighting.latest))
+    if sighting.is_public { @public.add(key.0) }
   }
 }
 
@@ -102,7 +122,7 @@ pub type History {
   // many to move in one change, it's annexed: it keeps its orders, and they count for the larger.
   annexed_by: store.Table<Subject, Subject, store.InMemory, AnnexIndexes> = store.Table(),
   max_orders_moved: Size = 2_000,
-  total_orders_moved: Int = 0,
+  total_orders_moved: Int = 0,  // This includes the public sightings that were annexed.
 
   // Windows are measured in a time that only goes forward, so a clock that's set back can't stall
   // them.
@@ -118,34 +138,42 @@ pub fn History.new() -> History { History {} }
 pub fn History.moving_at_most(max_orders_moved: Size) -> History { History { max_orders_moved } }
 
 // It's just what comes of learning the log's first events one by one, each once and in order.
-pub spec fn History.is_built_from(self, log: EventLog) -> Bool {
-  history_after(log, @events_learned) is some(expected) and identical(self, expected)
+pub spec fn History.is_built_from(self, log: EventLog, marks: Marks, when: When) -> Bool {
+  history_after(log, @events_learned, marks, when) is some(expected) and identical(self, expected)
 }
 
-pub spec fn history_after(log: EventLog, count: Int) -> History? {
+pub spec fn history_after(log: EventLog, count: Int, marks: Marks, when: When) -> History? {
   if count <= 0 { return empty_history() }
   position = try Size.of(count - 1)
-  learned(try history_after(log, count - 1), position, try log.row(position))
+  event = try log.row(position)
+  earlier = try history_after(log, count - 1, marks, when)
+  learned(earlier, position, event, marks.public_in(event, when))
 }
 
 // These let a claim call History's code. To a proof, each is none if that code doesn't return.
 fn empty_history() -> History? { History() }
 
-fn learned(known: History, position: Position, event: Event) -> History? {
+fn learned(known: History, position: Position, event: Event, public: PublicFields) -> History? {
   var next = copy known
-  next.learn(position, event)
+  next.learn(position, event, public)
   next
 }
 
-pub proof fn later_events_are_ignored(a: EventLog, b: EventLog, count: Int) {
+pub proof fn later_events_are_ignored(
+  a: EventLog,
+  b: EventLog,
+  count: Int,
+  marks: Marks,
+  when: When,
+) {
   require every at in 0..count { a.row(at) == b.row(at) }
-  claim identical(history_after(a, count), history_after(b, count))
+  claim identical(history_after(a, count, marks, when), history_after(b, count, marks, when))
 }
 
 // Learns the events that it's missing, but stops once it has written `batch_size` orders, so that
 // they fit in one change. Moved orders count too, since one event can move thousands.
-pub fn History.catch_up(edit self, log: EventLog, batch_size: Size) {
-  claim if (old self).is_built_from(log) { @is_built_from(log) }
+pub fn History.catch_up(edit self, log: EventLog, marks: Marks, when: When, batch_size: Size) {
+  claim if (old self).is_built_from(log, marks, when) { @is_built_from(log, marks, when) }
 
   // Every batch gets further, and none goes past the end.
   claim if old @events_learned < log.size() and batch_size > 0 {
@@ -154,23 +182,23 @@ pub fn History.catch_up(edit self, log: EventLog, batch_size: Size) {
 
   stop_at = @events_learned + @total_orders_moved + batch_size
   while @events_learned < log.size() and @events_learned + @total_orders_moved < stop_at {
-    invariant if (old self).is_built_from(log) { @is_built_from(log) }
+    invariant if (old self).is_built_from(log, marks, when) { @is_built_from(log, marks, when) }
     invariant old @events_learned < @events_learned <= log.size()
       or (@events_learned == old @events_learned and @total_orders_moved == old @total_orders_moved)
 
     event = log.get(@events_learned) else panic("the log has no gaps")
-    @learn(@events_learned, event)
+    @learn(@events_learned, event, marks.public_in(event, when))
   }
 }
 
 // Adds the next event of the log.
-pub fn History.learn(edit self, position: Position, event: Event) {
+pub fn History.learn(edit self, position: Position, event: Event, public: PublicFields) {
   require position == @events_learned
   claim @events_learned == position + 1
 
   @events_learned += 1
   match event {
-    :ordered(arrival) => @add_order(position, arrival)
+    :ordered(arrival) => @add_order(position, arrival, public)
     :labeled(order, label) => {
       is_known = @entries.update(order, entry => { entry.verdict = label.verdict })
       if not is_known { panic("a label comes after its order") }
@@ -179,12 +207,12 @@ pub fn History.learn(edit self, position: Position, event: Event) {
   }
 }
 
-fn History.add_order(edit self, position: Position, arrival: Arrival) {
+fn History.add_order(edit self, position: Position, arrival: Arrival, public: PublicFields) {
   @elapsed_ms += max((arrival.at - @last_arrival).ms(), 0)
   @last_arrival = arrival.at
 
   order = arrival.order
-  var details = Details { account: @subject_for(:account, order.account) }
+  var details = Details { account: @subject_for(:account, order.account), public }
   if order.address is some(address) {
     details.address = @subject_for(:address, address_key(address))
   }
@@ -195,10 +223,11 @@ fn History.add_order(edit self, position: Position, arrival: Arrival) {
 
   group = @link(details)
   for (kind, detail) in details.list() {
-    sighting = Sighting { kind, latest: position }
-    for (_, subject) in details.list() { @sightings.put((subject, detail), sighting) }
+    sighting = Sighting { kind, latest: position, is_public: details.is_public(kind) }
+    for subject in details.links() { @sightings.put((subject, detail), sighting) }
 
-    // A detail stays in one part of its group, or the group would count it once for each part.
+    // A detail stays in one part of its group, or the group would count it once for each part. A
+    // public one is kept by the part that owns the others.
     @sightings.put((@part_of(detail) else group, detail), sighting)
   }
 
@@ -220,7 +249,7 @@ fn History.subject_for(edit self, kind: Kind, name: Str) -> Subject {
 
 // Joins the groups that these details belong to, and returns the group that results.
 fn History.link(edit self, details: Details) -> Subject {
-  groups = Set.of(details.list().filter_map(((_, detail)) => @group_of(detail))).keys()
+  groups = Set.of(details.links().filter_map(detail => @group_of(detail))).keys()
 
   // The largest stays where it is, so an order only moves when its group at least doubles.
   largest = groups.max_by(group => @orders_of(group).count()) else return @new_subject()
@@ -229,7 +258,7 @@ fn History.link(edit self, details: Details) -> Subject {
     if @orders_of(group).count() <= @max_orders_moved {
       @move_group(group, largest)
     } else {
-      for part in @parts_of(group) { @annexed_by.put(part, largest) }
+      @annex_group(group, largest)
     }
   }
 
@@ -259,11 +288,24 @@ fn History.move_group(edit self, source: Subject, target: Subject) {
     @total_orders_moved += 1
   }
 
-  // A detail is in just one group, so the target has none of these.
   for (key, sighting) in @sightings.all().under(source).to_list() {
-    @sightings.remove(key)
-    @sightings.insert((target, key.1), sighting)
+    @move_sighting(key, sighting, target)
   }
+}
+
+fn History.annex_group(edit self, source: Subject, target: Subject) {
+  for part in @parts_of(source) { @annexed_by.put(part, target) }
+  for (key, sighting) in @sightings.all_with_key(it => it.public, source).to_list() {
+    @move_sighting(key, sighting, target)
+    @total_orders_moved += 1
+  }
+}
+
+// Both groups may have seen a public detail, and then the later sighting stands.
+fn History.move_sighting(edit self, key: (Subject, Subject), sighting: Sighting, target: Subject) {
+  @sightings.remove(key)
+  if @sightings.get((target, key.1)) is some(other) and other.latest > sighting.latest { return }
+  @sightings.put((target, key.1), sighting)
 }
 
 fn History.orders_of(self, subject: Subject) -> Orders {
@@ -280,7 +322,9 @@ fn History.measure(self, rule: Rule, newest: Entry) -> Int? {
   subjects: List<Subject> = match rule.scope {
     :order => return newest.measure_alone(rule.measure)
     :account => [newest.details.account]
+    :address if newest.details.public.address => return none
     :address => [try newest.details.address]
+    :payment_token if newest.details.public.payment_token => return none
     :payment_token => [try newest.details.payment_token]
     :group => @parts_of(newest.group)
   }

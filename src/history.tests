@@ -2,7 +2,7 @@ import sim
 import ./events { Address, Id, Label, Order }
 import ./scorecard { WindowSeconds }
 
-// Adds an order that arrives this long after the start.
+// Adds an order that arrives this long after the start. Lockers and wallets are public.
 fn History.buy(
   edit self,
   account: Id,
@@ -13,11 +13,17 @@ fn History.buy(
 ) {
   position = @events_learned
   order = Order { id: "o{position}", account, amount_cents: cents, address, payment_token: token }
-  @learn(position, :ordered(Arrival { order, at: Moment.from_seconds(1_800_000_000) + at }))
+  public = PublicFields {
+    address: address is some(text) and text.starts_with("Locker"),
+    payment_token: token is some(text) and text.starts_with("wallet"),
+  }
+
+  @learn(position, :ordered(Arrival { order, at: Moment.from_seconds(1_800_000_000) + at }), public)
 }
 
 fn History.label(edit self, order: Position, verdict: Verdict) {
-  @learn(@events_learned, :labeled(order, Label { verdict, reviewer: "rex", at: @last_arrival }))
+  label = Label { verdict, reviewer: "rex", at: @last_arrival }
+  @learn(@events_learned, :labeled(order, label), PublicFields {})
 }
 
 // What a rule measures for the newest order.
@@ -190,6 +196,39 @@ test "groups that are too large to move are still counted as one" {
   expect history.value(:fraudulent_orders, :group) == 1
 }
 
+test "a public detail links nobody, and meets no rule of its own scope" {
+  var history = History()
+  history.buy("ann", address: "Locker 7", token: "wallet")
+  history.buy("bo", address: "Locker 7", token: "wallet")
+  expect history.value(:orders, :group) == 1
+  expect history.value(:orders, each(:address, :payment_token)) is none
+}
+
+test "an order with a public detail still counts for the rest, and so does the detail" {
+  var history = History()
+  history.buy("ann", address: "Locker 7", token: "visa")
+  history.buy("bo", address: "Locker 7", token: "visa")
+  history.buy("bo", address: "Locker 8", token: "visa")
+  expect history.value(:orders, each(:group, :payment_token)) == 3
+  expect history.value(:addresses, each(:account, :group, :payment_token)) == 2
+  expect history.value(:addresses, :order) == 1
+}
+
+test "groups that join count a public detail once, from its latest use in either" {
+  var history = History.moving_at_most(each(0, 2_000))
+  (early, late) = each(("ann", "bo"), ("bo", "ann"))
+  history.buy("ann", at: 0s, token: "visa")
+  history.buy(early, at: 0s, address: "Locker 7")
+  history.buy(late, at: 30s, address: "Locker 7")
+  history.buy("bo", at: 60s, token: "visa")
+  expect history.value(:addresses, :group) == 1
+  expect history.value(:addresses, :group, within: 31) == 1
+  expect history.value(:addresses, :group, within: 30) == 0
+
+  history.buy(each("ann", "bo"), at: 60s, address: "Locker 7")
+  expect history.value(:addresses, :group) == 1
+}
+
 test "a batch ends early if its events move many orders" {
   var log = EventLog()
   accounts = ["ann", "ann", "ann", "bo", "bo", "bo", "ann", "bo", "bo", "bo"]
@@ -202,7 +241,7 @@ test "a batch ends early if its events move many orders" {
 
   var history = History()
   for learned in [4, 7, 10, 10] {
-    history.catch_up(log, batch_size: 4)
+    history.catch_up(log, Marks(), :now, batch_size: 4)
     expect history.events_learned == learned
   }
 

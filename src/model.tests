@@ -3,6 +3,7 @@
 import random
 import ./events { Arrival, Event, Label, Order, Verdict }
 import ./history { History }
+import ./marks { PublicFields }
 import ./replay { replay }
 import ./scorecard { Hit, Measure, Outcome, Rule, Scope, Scorecard, WindowSeconds }
 import ./scorer { Scorer }
@@ -219,7 +220,10 @@ fn Run.buy(edit self, purchase: Purchase) {
 
   // A History that's filled from the log afterward, in batches, has the same counts.
   if @orders.size % 3 == 0 {
-    while @rebuilt.events_learned < @shop.log.size() { @rebuilt.catch_up(@shop.log, 2) }
+    while @rebuilt.events_learned < @shop.log.size() {
+      @rebuilt.catch_up(@shop.log, @shop.marks, :now, 2)
+    }
+
     expect @rebuilt.score_newest(@card) == case.decision
   }
 }
@@ -343,7 +347,7 @@ test "the checkout agrees with a trial over thousands of orders, whose groups ke
       :ordered(Arrival { order: seldom_linked_order(edit rng), at: now })
     }
 
-    history.learn(position, event)
+    history.learn(position, event, PublicFields {})
     if scorer.learn(position, event) is some(decision) and position % 3 == 0 {
       expect history.score_newest(card) == decision
     }

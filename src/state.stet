@@ -73,7 +73,7 @@ fn State.count_batch(edit self) {
     @history.events_learned > old @history.events_learned
   }
 
-  @history.catch_up(@log, batch_size)
+  @history.catch_up(@log, @marks, :now, batch_size)
 }
 
 fn State.events_behind(self) -> Int {
@@ -85,7 +85,7 @@ fn State.events_behind(self) -> Int {
 // The counts depend on the log alone, so a rebuild ends with those that scoring the orders as they
 // came would have left, wherever its batches end. A State can't have a claim, so each method that
 // edits one claims to keep this true.
-spec fn State.is_in_step(self) -> Bool { @history.is_built_from(@log) }
+spec fn State.is_in_step(self) -> Bool { @history.is_built_from(@log, @marks, :now) }
 
 // It's true of a new store, and of an old one whose History has been dropped.
 pub proof fn empty_history_is_in_step(log: EventLog) { claim State { log }.is_in_step() }
@@ -128,7 +128,7 @@ pub fn State.submit(edit self, order: Order, now: Moment) -> Submitted {
 
   // It's scored by that scorecard, on the counts that the whole log gives, itself included.
   claim if result is :first(at) and (old self).is_in_step() {
-    history_after(@log, @log.size()) is some(counts)
+    history_after(@log, @log.size(), @marks, :now) is some(counts)
       and @cases.row(at)?.decision == counts.score_newest((old self).active_scorecard())
   }
 
@@ -183,8 +183,8 @@ fn State.record(edit self, event: Event) -> Position {
 
   position = @log.size()
   @log.insert(position, event)
-  proof history.later_events_are_ignored(old @log, @log, position)
-  @history.learn(position, event)
+  proof history.later_events_are_ignored(old @log, @log, position, @marks, :now)
+  @history.learn(position, event, @marks.public_in(event, :now))
   position
 }
 
