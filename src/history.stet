@@ -137,6 +137,32 @@ pub fn History.new() -> History { History {} }
 // For tests, in which a small group has to stand for a huge one.
 pub fn History.moving_at_most(max_orders_moved: Size) -> History { History { max_orders_moved } }
 
+pub fn History.is_empty(self) -> Bool {
+  @events_learned == 0
+    and @entries.size() == 0
+    and @subjects.size() == 0
+    and @sightings.size() == 0
+    and @annexed_by.size() == 0
+    and @last_subject == 0
+    and @total_orders_moved == 0
+    and @elapsed_ms == 0
+    and @last_arrival == Moment.epoch()
+}
+
+// Removes about as many rows as `batch_size` orders add, since the store can't drop a table at
+// once. The counts mean nothing from then on, until it's empty.
+pub fn History.discard_some(edit self, batch_size: Size) {
+  _ = @entries.remove_range(:all, batch_size)
+  _ = @subjects.remove_range(:all, batch_size * 3)
+  _ = @sightings.remove_range(:all, batch_size * 12)
+  _ = @annexed_by.remove_range(:all, batch_size)
+  @events_learned = 0
+  @last_subject = 0
+  @total_orders_moved = 0
+  @elapsed_ms = 0
+  @last_arrival = Moment.epoch()
+}
+
 // It's just what comes of learning the log's first events one by one, each once and in order.
 pub spec fn History.is_built_from(self, log: EventLog, marks: Marks, when: When) -> Bool {
   history_after(log, @events_learned, marks, when) is some(expected) and identical(self, expected)

@@ -1,7 +1,7 @@
 // Compares the service with a slow, plain model that's written from README.md. The model keeps a
 // list of orders, and works out each window and group afresh.
 import random
-import ./events { Arrival, Event, Label, Order, Verdict }
+import ./events { Arrival, Event, Label, Marking, Order, Verdict }
 import ./history { History }
 import ./marks { PublicFields }
 import ./replay { replay }
@@ -63,29 +63,43 @@ data DraftRule {
 type DraftRules = List<DraftRule> where it.size <= 100
 data Draft { review_above: Few, width: Few, rules: DraftRules }
 
+type Names = List<Name> where it.size <= 3
+data Request { is_public: Bool, addresses: Names, spelling: Spelling, tokens: Names }
+
+// A request to mark takes several steps, and any others can come between them.
 type Step =
   | buy(Purchase)
   | resend(u8)
   | reuse_id(u8, Purchase)
   | label(u8, Verdict)
   | activate(Draft)
+  | mark(Request)
+  | begin_marking(Request)
+  | prepare
+  | finish_marking
 
 // `at` is what the clock said, and `ms` leaves out the times that it was set back.
 data Past { purchase: Purchase, at: Moment, ms: Int, verdict: Verdict? = none }
 
-fn are_linked(a: Purchase, b: Purchase) -> Bool {
-  a.account == b.account
-    or (a.address is not none and a.address == b.address)
-    or (a.token is not none and a.token == b.token)
+data Public { addresses: Set<Name> = Set(), tokens: Set<Name> = Set() }
+
+fn is_private(detail: Name?, public: Set<Name>) -> Bool {
+  detail is some(it) and not public.has(it)
 }
 
-fn group_of_last(orders: [Past]) -> List<Past> {
+fn are_linked(a: Purchase, b: Purchase, public: Public) -> Bool {
+  a.account == b.account
+    or (is_private(a.address, public.addresses) and a.address == b.address)
+    or (is_private(a.token, public.tokens) and a.token == b.token)
+}
+
+fn group_of_last(orders: [Past], public: Public) -> List<Past> {
   var members = List<Past>(), others = copy orders, done = 0
   members.push(others.pop() else panic("there's an order"))
   while done < members.size {
     member = copy members[done].purchase
-    members.extend(others.filter(it => are_linked(member, it.purchase)))
-    others.retain(it => not are_linked(member, it.purchase))
+    members.extend(others.filter(it => are_linked(member, it.purchase, public)))
+    others.retain(it => not are_linked(member, it.purchase, public))
     done += 1
   }
 
@@ -93,14 +107,14 @@ fn group_of_last(orders: [Past]) -> List<Past> {
 }
 
 // What the rule measures for the last of these orders, whose group is given.
-fn expected_value(orders: [Past], group: [Past], rule: Rule) -> Int? {
+fn expected_value(orders: [Past], group: [Past], public: Public, rule: Rule) -> Int? {
   last = orders[orders.size - 1]
   var seen: List<Past> = match rule.scope {
     :order => [last]
     :account => orders.filter(it => it.purchase.account == last.purchase.account)
-    :address if last.purchase.address is none => return none
+    :address if not is_private(last.purchase.address, public.addresses) => return none
     :address => orders.filter(it => it.purchase.address == last.purchase.address)
-    :payment_token if last.purchase.token is none => return none
+    :payment_token if not is_private(last.purchase.token, public.tokens) => return none
     :payment_token => orders.filter(it => it.purchase.token == last.purchase.token)
     :group => group
   }
@@ -118,10 +132,10 @@ fn expected_value(orders: [Past], group: [Past], rule: Rule) -> Int? {
 }
 
 // The outcome for the last of these orders, and the rules that it meets.
-fn expected_decision(orders: [Past], card: Scorecard) -> (Outcome, List<Hit>) {
-  group = group_of_last(orders)
+fn expected_decision(orders: [Past], public: Public, card: Scorecard) -> (Outcome, List<Hit>) {
+  group = group_of_last(orders, public)
   hits = card.rules.filter_map(rule => {
-    value = try expected_value(orders, group, rule)
+    value = try expected_value(orders, group, public, rule)
     if value < (rule.at_least else value) or value > (rule.at_most else value) { return none }
     some(Hit { name: rule.name, value, points: rule.points })
   })
@@ -182,21 +196,38 @@ fn to_order(number: Int, purchase: Purchase) -> Order {
   order
 }
 
+fn to_marking(request: Request) -> Marking {
+  var marking = Marking { is_public: request.is_public }
+  for name in request.addresses { marking.addresses.push(spellings[name][request.spelling]) }
+  for name in request.tokens { marking.payment_tokens.push("{name}") }
+  marking
+}
+
+// Returns how many it changed.
+fn set_public(edit public: Set<Name>, names: [Name], is_public: Bool) -> Int {
+  was = public.size
+  if is_public { public.extend(names) } else { public.retain(it => not names.has(it)) }
+  (public.size - was).abs()
+}
+
 // The service and the model, which take each step side by side.
 type Run {
   shop: State,
+  empty: History,
   rebuilt: History,
   now: Moment = Moment.from_seconds(1_800_000_000),
   card: Scorecard = scorecard.blank,
   version: Version? = none,
   orders: List<Past> = [],
-  known_then: List<List<Past>> = [],  // `orders`, as it was when each order came.
+  public: Public = Public {},
+  known_then: List<(List<Past>, Public)> = [],  // Those two, as they were when each order came.
   told: List<Outcome> = [],
+  unfinished: Request? = none,
 }
 
 fn Run.new(max_orders_moved: Size) -> Run {
   history = History.moving_at_most(max_orders_moved)
-  Run { shop: State(copy history), rebuilt: history }
+  Run { shop: State(copy history), empty: copy history, rebuilt: history }
 }
 
 fn Run.activate(edit self, card: Scorecard) {
@@ -211,10 +242,10 @@ fn Run.buy(edit self, purchase: Purchase) {
   @now += Duration.from_ms(delay_ms)
   :first(position) = @shop.submit(to_order(@orders.size, purchase), @now) else panic("it's new")
   @orders.push(Past { purchase, at: @now, ms: (@orders.last()?.ms else 0) + max(delay_ms, 0) })
-  @known_then.push(@orders)
+  @known_then.push((@orders, @public))
 
   case = @shop.case_at(position)
-  expect (case.decision.outcome, case.decision.rules) == expected_decision(@orders, @card)
+  expect (case.decision.outcome, case.decision.rules) == expected_decision(@orders, @public, @card)
   expect case.version == @version
   @told.push(case.decision.outcome)
 
@@ -235,12 +266,34 @@ fn Run.send_again(edit self, number: Int, purchase: Purchase) {
   expect @shop.submit(order, @now) == if is_same { :repeat(position) } else { :id_taken }
 }
 
+// Any request that's unfinished is dropped, as it would be by a crash.
+fn Run.begin_marking(edit self, request: Request) {
+  while @shop.has_leftovers() { @shop.discard_batch() }
+  @shop.plan(to_marking(request))
+  @unfinished = request
+}
+
+fn Run.finish_marking(edit self) {
+  request = @unfinished.take() else return
+  changed = set_public(edit @public.addresses, request.addresses, request.is_public)
+    + set_public(edit @public.tokens, request.tokens, request.is_public)
+  expect @shop.mark(to_marking(request), "ada", @now) == changed
+  @rebuilt = copy @empty
+}
+
 fn Run.take_steps(edit self, steps: [Step]) {
   for step in steps {
     count = @orders.size
     match step {
       :activate(draft) => @activate(to_scorecard(draft))
       :buy(purchase) => @buy(purchase)
+      :mark(request) => {
+        @begin_marking(request)
+        @finish_marking()
+      }
+      :begin_marking(request) => @begin_marking(request)
+      :prepare => _ = @shop.prepare_batch(arrived: 0)
+      :finish_marking => @finish_marking()
       :resend(pick) => if count > 0 { @send_again(pick % count, @orders[pick % count].purchase) }
       :reuse_id(pick, purchase) => if count > 0 { @send_again(pick % count, purchase) }
       :label(pick, verdict) => if count > 0 {
@@ -254,7 +307,7 @@ fn Run.take_steps(edit self, steps: [Step]) {
 
 // A trial decides as the checkout would have been told, down to each rule's value.
 fn Run.check_trial(self, card: Scorecard, period: Period = Period {}) {
-  expected = @known_then.map(orders => expected_decision(orders, card))
+  expected = @known_then.map(((orders, public)) => expected_decision(orders, public, card))
   var scorer = Scorer(card), decisions = List<(Outcome, List<Hit>)>()
   for (position, event) in @shop.log.all().to_list() {
     if scorer.learn(position, event) is some(it) { decisions.push((it.outcome, it.rules)) }
@@ -326,6 +379,50 @@ test "every count agrees with the model over a long run" {
 
   card = every_rule(window, least: 1)
   var run = Run(max_orders_moved: each(10, 2_000))
+  run.activate(card)
+  run.take_steps(steps)
+  run.check_trial(card)
+}
+
+// In this one, strangers often share two of the addresses and two of the tokens. Those are public
+// for most of the run, so the groups that have them stay apart for a while.
+test "every count agrees with the model over a long run, while marks go on and off" {
+  var rng = random.new(each(1, 2, 3))
+  everything = Request { is_public: true, addresses: [0, 1], spelling: 0, tokens: [0, 1] }
+  var steps: List<Step> = [:mark(everything)]
+  for _ in 0..250 {
+    account = 2 + rng.below(6)
+    steps.push(:buy(Purchase {
+      account,
+      address: if rng.below(3) == 0 { rng.below(2) } else { account },
+      spelling: rng.below(4),
+      token: match rng.below(60) {
+        0 => rng.below(8)
+        1..=15 => rng.below(2)
+        else => account
+      },
+      cents: rng.below(1000),
+      delay: rng.below(2),
+      fraction: Fraction.all[rng.below(4)],
+    }))
+
+    match rng.below(40) {
+      0 => steps.push(:begin_marking(Request {
+        is_public: rng.below(2) == 0,
+        addresses: [rng.below(8)],
+        spelling: rng.below(4),
+        tokens: [rng.below(8)],
+      }))
+      1 => steps.push(:begin_marking(everything))
+      2..=5 => steps.push(:prepare)
+      6..=8 => steps.push(:finish_marking)
+      9..=16 => steps.push(:label(u8(rng.below(256)), Verdict.all[rng.below(2)]))
+      else => {}
+    }
+  }
+
+  card = every_rule(window: 10, least: 0)
+  var run = Run(max_orders_moved: each(3, 2_000))
   run.activate(card)
   run.take_steps(steps)
   run.check_trial(card)

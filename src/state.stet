@@ -2,7 +2,7 @@
 import server/rules
 import server/saved_state { Tx }
 import server/store
-import ./events { Arrival, Event, EventLog, Label, LinkField, Order, Position }
+import ./events { Arrival, Event, EventLog, Label, LinkField, Marking, Order, Position }
 import ./history { History, history_after }
 import ./marks { Marks }
 import ./scorecard { Decision, Scorecard }
@@ -25,14 +25,27 @@ pub CaseIndexes is store.Indexes<Position, Case> {
 pub type State {
   pub readonly log: EventLog = store.Table(),
   pub readonly cases: store.Table<Position, Case, store.InMemory, CaseIndexes> = store.Table(),
-  history: History = History(),
   pub readonly marks: Marks = Marks(),
   pub readonly scorecards: store.Table<Version, Scorecard> = store.Table(),
   pub readonly active: Version? = none,
+
+  // One of these scores the orders. The other is a spare, which is filled for the marks that a
+  // request plans, and takes over in the change that applies them.
+  history: History = History(),
+  second_history: History = History(),
+  uses_second: Bool = false,
 }
 
-// History is worked out from the log. When the way of doing that changes, give it a new saved name
-// and remove the old fields. It then starts out empty, and `catch_up` fills it again.
+fn State.counts(self) -> edit History {
+  if @uses_second { @second_history } else { @history }
+}
+
+fn State.spare(self) -> edit History {
+  if @uses_second { @history } else { @second_history }
+}
+
+// History is worked out from the log. When the way of doing that changes, give both a new saved
+// name and remove the old fields. They then start out empty, and `catch_up` fills one again.
 pub State is store.Tables {
   may edit
   history as "history_3"
@@ -45,12 +58,15 @@ pub State is store.Tables {
   ]
 }
 
-pub fn State.new(take history: History) -> State { State { history } }
+pub fn State.new(take history: History) -> State { State { second_history: copy history, history } }
 
 pub const database = saved_state.Database<State>.new()
 
 // An order edits about 36 rows and index keys, and the store warns of a change with over 10,000.
-const batch_size = 250
+const batch_size = 200
+
+// Orders wait for a batch, so even when they come fast it's kept to a fraction of a second.
+const max_batch_size = 2_000
 
 // Brings History up to date with the log, which has to be done before any order or label is taken.
 // Each batch is saved, so a start that's cut short is carried on by the next.
@@ -69,23 +85,23 @@ pub fn catch_up() {
 
 fn State.count_batch(edit self) {
   claim if (old self).is_in_step() { @is_in_step() }
-  claim if old @history.events_learned < @log.size() {
-    @history.events_learned > old @history.events_learned
+  claim if (old self).counts().events_learned < @log.size() {
+    @counts().events_learned > (old self).counts().events_learned
   }
 
-  @history.catch_up(@log, @marks, :now, batch_size)
+  @counts().catch_up(@log, @marks, :now, batch_size)
 }
 
 fn State.events_behind(self) -> Int {
-  claim (result <= 0) == (@history.events_learned >= @log.size())
+  claim (result <= 0) == (@counts().events_learned >= @log.size())
 
-  @log.size() - @history.events_learned
+  @log.size() - @counts().events_learned
 }
 
 // The counts depend on the log alone, so a rebuild ends with those that scoring the orders as they
 // came would have left, wherever its batches end. A State can't have a claim, so each method that
 // edits one claims to keep this true.
-spec fn State.is_in_step(self) -> Bool { @history.is_built_from(@log, @marks, :now) }
+spec fn State.is_in_step(self) -> Bool { @counts().is_built_from(@log, @marks, :now) }
 
 // It's true of a new store, and of an old one whose History has been dropped.
 pub proof fn empty_history_is_in_step(log: EventLog) { claim State { log }.is_in_step() }
@@ -146,7 +162,7 @@ pub fn State.submit(edit self, order: Order, now: Moment) -> Submitted {
   if order.blank_field() is some(field) { return :blank(field) }
 
   position = @record(:ordered(Arrival { order, at: now }))
-  decision = @history.score_newest(@active_scorecard())
+  decision = @counts().score_newest(@active_scorecard())
   @cases.insert(position, Case { version: @active, decision })
   :first(position)
 }
@@ -173,18 +189,54 @@ pub fn State.label(edit self, position: Position, label: Label) {
   @cases.put(position, case)
 }
 
+// Whether an earlier request to mark has left a plan, or counts that are no longer needed.
+pub fn State.has_leftovers(self) -> Bool { @marks.has_plan() or not @spare().is_empty() }
+
+pub fn State.discard_batch(edit self) {
+  @marks.drop_plan()
+  @spare().discard_some(batch_size)
+}
+
+// The first step of a request to mark. It changes nothing that a caller can see.
+pub fn State.plan(edit self, marking: Marking) {
+  require not @has_leftovers()
+
+  @marks.make_plan(marking)
+}
+
+// The second step, which is repeated until it returns true, while orders and labels keep coming.
+// `arrived` is how many came since the last time. It does extra for those, so that it gains on
+// them.
+pub fn State.prepare_batch(edit self, arrived: Size) -> Bool {
+  if not @marks.has_plan() { return true }
+  @spare().catch_up(@log, @marks, :as_planned, min(batch_size + 2 * arrived, max_batch_size))
+  @spare().events_learned == @log.size()
+}
+
+// The last step, in which the request takes effect. Returns how many details it changed.
+pub fn State.mark(edit self, marking: Marking, analyst: Str, now: Moment) -> Int {
+  changed = @marks.apply(marking, @log.size(), analyst, now)
+  if changed == 0 { return 0 }
+
+  // The spare lacks only this event, and any that came since the last batch.
+  @log.insert(@log.size(), :marked(marking, analyst, now))
+  @uses_second = not @uses_second
+  while @events_behind() > 0 { @count_batch() }
+  changed
+}
+
 // History learns each event as it's logged, and nothing else.
 fn State.record(edit self, event: Event) -> Position {
   // No blank detail gets in to link strangers. Earlier releases did log some.
   proved require if event is :ordered(arrival) { not arrival.order.has_blank() }
 
   claim if (old self).is_in_step() { @is_in_step() }
-  claim @history.events_learned == @log.size()
+  claim @counts().events_learned == @log.size()
 
   position = @log.size()
   @log.insert(position, event)
   proof history.later_events_are_ignored(old @log, @log, position, @marks, :now)
-  @history.learn(position, event, @marks.public_in(event, :now))
+  @counts().learn(position, event, @marks.public_in(event, :now))
   position
 }
 
@@ -231,7 +283,16 @@ pub State is saved_state.Stored {
   // This runs after every change. If a rule is broken, nothing is saved.
   fn rules(before: State, after: State, edit tx: Tx) {
     // A new table won't compile until it's listed here.
-    State { log, cases, history: counts, marks: _, scorecards, active: _ } = after
+    State {
+      log,
+      cases,
+      marks: _,
+      scorecards,
+      active: _,
+      history: _,
+      second_history: _,
+      uses_second: _,
+    } = after
 
     only_grows = log.all_changes(before.log, (position, was, _) => {
       was is none and position >= before.log.size()
@@ -252,7 +313,7 @@ pub State is saved_state.Stored {
     kept_cards = tx.keeps_rule("a scorecard is never changed or removed", cards_are_fixed)
     proved require kept_cards
 
-    is_counted = log.size() == before.log.size() or counts.events_learned == log.size()
+    is_counted = log.size() == before.log.size() or after.counts().events_learned == log.size()
     kept_counts = tx.keeps_rule("nothing is logged unless the whole log is counted", is_counted)
     proved require kept_counts
   }

@@ -70,3 +70,54 @@ test "a rebuild of several batches leaves the counts that the orders left as the
   card = Scorecard { ..scorecard.blank, rules }
   expect upgraded.history.score_newest(card) == live.history.score_newest(card)
 }
+
+const wallet = Marking { is_public: true, payment_tokens: ["wallet"] }
+
+// Each order is from an account of its own. Returns how many accounts are in the last one's group.
+fn State.pay_by_wallet(edit self, count: Int) -> Int {
+  for _ in 0..count {
+    id: OrderId = "o{@log.size()}"
+    _ = @submit(Order { ..order(id), account: id, payment_token: "wallet" }, Moment.epoch())
+  }
+
+  rule = scorecard.Rule { name: "all", measure: :accounts, scope: :group, at_least: 0, points: 1 }
+  @counts().score_newest(Scorecard { ..scorecard.blank, rules: [rule] }).rules[0].value
+}
+
+test "a request gains on orders that come faster than its usual batches, and changes none of them" {
+  var state = State {}
+  _ = state.pay_by_wallet(3 * batch_size)
+  state.plan(wallet)
+
+  var arrived = 0, batches = 1
+  while not state.prepare_batch(arrived) {
+    arrived = batch_size + 1
+    expect state.pay_by_wallet(arrived) == state.log.size()
+    batches += 1
+    expect batches <= 3
+  }
+
+  expect state.pay_by_wallet(1) == state.log.size()
+  expect state.mark(wallet, "ada", Moment.epoch()) == 1
+  expect state.pay_by_wallet(1) == 1
+}
+
+test "counts that are discarded in several batches can be filled again" {
+  var state = State {}
+  _ = state.pay_by_wallet(2 * batch_size)
+  for is_public in [true, false, true] {
+    while state.has_leftovers() { state.discard_batch() }
+    state.plan(Marking { ..wallet, is_public })
+    expect state.mark(Marking { ..wallet, is_public }, "ada", Moment.epoch()) == 1
+    expect state.pay_by_wallet(1) == if is_public { 1 } else { state.cases.size() }
+  }
+}
+
+test "a request that changes nothing isn't logged, and needs no counting" {
+  var state = State {}
+  _ = state.pay_by_wallet(2 * batch_size)
+  state.plan(Marking { ..wallet, is_public: false })
+  expect state.prepare_batch(arrived: 0) and not state.has_leftovers()
+  expect state.mark(Marking { ..wallet, is_public: false }, "ada", Moment.epoch()) == 0
+  expect state.log.size() == 2 * batch_size
+}
