@@ -10,22 +10,29 @@ import server/http
 import server/saved_state
 import ./access
 import ./history
+import ./mark_routes { SpareTurn }
 import ./order_routes
 import ./scorecard_routes { TrialSlots, trials_at_once }
 import ./state { database }
 
 // The counts only take in an event as it's logged, or from the log in a rebuild.
-claim never uses history.History.learn except [state.State.record, state.State.count_batch]
+claim never uses history.History.learn except [
+  state.State.record,
+  state.State.count_batch,
+  state.State.prepare_batch,
+]
 
 // Each change has one handler, whose first parameter says whose job it is.
 claim never uses state.State.submit except [order_routes.submit]
 claim never uses state.State.label except [order_routes.label]
 claim never uses state.State.add_scorecard except [scorecard_routes.add]
 claim never uses state.State.activate except [scorecard_routes.activate]
+claim never uses state.State.mark except [mark_routes.mark]
 
 fn add_routes(edit router: http.Router<Text>) {
   order_routes.add_routes(edit router)
   scorecard_routes.add_routes(edit router)
+  mark_routes.add_routes(edit router)
   router.health("/healthz", () => true)
 }
 
@@ -42,7 +49,9 @@ fn main() {
 
   // Check the settings first, since opening the data may upgrade it, and that can't be undone.
   http_config.validate(host)
-  with saved_state.Store = database.open(), TrialSlots = semaphore.Semaphore.new(trials_at_once) {
+  with saved_state.Store = database.open(),
+      TrialSlots = semaphore.Semaphore.new(trials_at_once),
+      SpareTurn = semaphore.Semaphore.new(1) {
     state.catch_up()
     cores.each(config.core_count(port), _ => {
       http.serve(

@@ -717,6 +717,164 @@ test "whatever fails during the upgrade, each stored order counts once" {
   })
 }
 
+const locker_rules: List<Text> = [
+  `{"name":"shared address","measure":"accounts","scope":"address","at_least":2,"points":40}`,
+  `{"name":"shared card","measure":"accounts","scope":"payment_token","at_least":2,"points":30}`,
+  `{"name":"linked to fraud","measure":"fraudulent_orders","scope":"group","at_least":1,"points":70}`,
+  `{"name":"accounts","measure":"accounts","scope":"group","at_least":1,"points":1}`,
+  `{"name":"addresses","measure":"addresses","scope":"group","at_least":1,"points":1}`,
+]
+
+fn send(id: Str, account: Str, address: Str? = none, token: Str? = none) -> Reply {
+  var order = json.object().put("id", id).put("account", account).put("amount_cents", 500)
+  if address is some(text) { order = order.put("address", text) }
+  if token is some(text) { order = order.put("payment_token", text) }
+  client("shop").post("/orders", order.finish())
+}
+
+// The outcome and the score, and then the value of each of `locker_rules`, or a dash.
+fn values_in(reply: Reply) -> Text {
+  listed = Map.of_pairs(List.filled_by(Size(reply.int_at("rules.size")), i => {
+    (reply.text_at("rules.{i}.name"), "{reply.int_at("rules.{i}.value")}")
+  }))
+
+  values = locker_rules.map(rule => listed.get(json.parse(rule).at("name").text()) else "-")
+  "{reply.text_at("outcome")} {reply.int_at("score")} [{values.join(", ")}]"
+}
+
+fn mark(public: Bool, addresses: List<Text> = [], tokens: List<Text> = [], key: Str = "") -> Reply {
+  var body = json.object().put("public", public)
+  if not addresses.is_empty() { body = body.put("addresses", addresses) }
+  if not tokens.is_empty() { body = body.put("payment_tokens", tokens) }
+  client("ada").with_header("idempotency-key", key).post("/public-details", body.finish())
+}
+
+fn public_details(query: Str = "") -> List<Text> {
+  page = client("rex").get("/public-details{query}")
+  List.filled_by(Size(page.int_at("items.size")), i => {
+    expect page.text_at("items.{i}.analyst") == "ada"
+    "{page.text_at("items.{i}.kind")} {page.text_at("items.{i}.value")}"
+  })
+}
+
+const alone = "accept 2 [-, -, -, 1, 1]"
+
+fn mark_a_locker() {
+  use_rules(locker_rules)
+  expect values_in(send("o1", "ann", "Locker 7", "t_ann")) == alone
+  _ = label("o1", "fraudulent")
+  second = send("o2", "bo", "locker7", "t_bo")
+  expect values_in(second) == "decline 112 [2, -, 1, 2, 1]"
+  expect values_in(send("o3", "bo", "2 Elm St", "t_bo")) == "decline 72 [-, -, 1, 2, 2]"
+  for id in ["o2", "o3"] { _ = label(id, "honest") }
+
+  orders_before = client("rex").get("/orders").body
+  marked = mark(true, ["LOCKER 7.", "Locker 7"])
+  expect marked.status() == 200 and marked.body == `{"changed":1}`
+  expect client("rex").get("/orders").body == orders_before
+
+  expect values_in(send("o4", "bo", "Locker 7", "t_bo")) == "accept 2 [-, -, -, 1, 2]"
+  again = send("o2", "bo", "locker7", "t_bo")
+  expect again.status() == 200 and again.body == second.body
+
+  expect values_in(send("o5", "ann", "Locker 7")) == "decline 72 [-, -, 1, 1, 1]"
+  expect values_in(send("o6", "cy", "Locker 7", "t_ann")) == "decline 102 [-, 2, 1, 2, 1]"
+  expect values_in(send("o7", "di", "Locker 7")) == alone
+}
+
+fn mark_a_placeholder_and_a_token() {
+  expect mark(true, ["N/A", "locker 7"], ["t_ann"]).int_at("changed") == 2
+  expect values_in(send("o8", "cy", none, "t_ann")) == alone
+  expect values_in(send("o9", "ed", "n/a")) == alone
+  expect values_in(send("o10", "flo", "N/A")) == alone
+  expect public_details() == ["address LOCKER 7.", "address N/A", "payment_token t_ann"]
+}
+
+fn take_the_lockers_mark_off() {
+  expect mark(false, ["locker 7"], ["T_ANN"]).int_at("changed") == 1
+  kill()
+  start([])
+  expect public_details() == ["address N/A", "payment_token t_ann"]
+  expect values_in(send("o11", "di")) == "decline 72 [-, -, 1, 4, 2]"
+}
+
+test "a public detail links nobody until its mark is off, and a trial has the marks of each moment" {
+  with_server(() => {
+    mark_a_locker()
+    mark_a_placeholder_and_a_token()
+    take_the_lockers_mark_off()
+
+    report = trial_with("")
+    expect report.int_at("orders") == 11 and report.json_at("trial") == report.json_at("actual")
+    expect report.json_at("trial.fraudulent") == `{"accept":1,"review":0,"decline":0}`
+    expect report.json_at("trial.honest") == `{"accept":0,"review":0,"decline":2}`
+    expect report.json_at("trial.unlabeled") == `{"accept":5,"review":0,"decline":3}`
+
+    expect mark(true, ["Locker 7"]).int_at("changed") == 1
+    expect trial_with("").body == report.body
+    expect public_details() == ["address N/A", "payment_token t_ann", "address Locker 7"]
+  })
+}
+
+test "a bad request to mark changes nothing" {
+  with_server(() => {
+    _ = mark(true, ["N/A"])
+    many = List.filled_by(1_001, i => "{i}")
+    for reply in [
+      client("ada").post("/public-details", `{"addresses":["2 Elm St"]}`),
+      client("ada").post("/public-details", `{"public":true,"addresses":[],"payment_tokens":[]}`),
+      client("ada").post("/public-details", `{"public":true,"addresses":["1"],"accounts":["ann"]}`),
+      mark(true),
+      mark(true, many),
+      mark(true, many[..500], many[500..]),
+      mark(true, ["2 Elm St", ""]),
+      mark(false, ["N/A"], [""]),
+      mark(true, ["x".repeat(1_001)]),
+      mark(true, [], ["x".repeat(201)]),
+    ] {
+      expect reply.status() == 400
+    }
+
+    expect public_details() == ["address N/A"]
+  })
+}
+
+test "a blank detail can be marked, and a new order still can't have it" {
+  with_server(() => {
+    expect mark(true, [], [" "]).int_at("changed") == 1
+    expect_refused(send("o1", "ann", none, " "), "payment_token")
+  })
+}
+
+test "public details are listed in pages, with the time of their request" {
+  with_server(() => {
+    longest = "ΐ".repeat(500)
+    _ = mark(true, ["b", longest], ["a"])
+    move_clock(1h)
+    _ = mark(true, ["a"])
+    expect public_details("?limit=2") == ["address b", "address {longest}"]
+
+    first = client("ada").get("/public-details?limit=2")
+    last = client("ada").get("/public-details?from={first.text_at("next")}")
+    expect last.int_at("items.size") == 2 and last.json_at("next") == "null"
+    expect last.text_at("items.0.at") == first.text_at("items.0.at")
+    expect last.text_at("items.1.at").starts_with("2027-03-01T10:00")
+  })
+}
+
+test "a request to mark that's repeated under its key gets the first reply, and changes nothing" {
+  with_server(() => {
+    use_rules(locker_rules)
+    _ = send("o1", "ann", "Locker 7")
+    first = mark(true, ["Locker 7"], key: "k")
+    _ = mark(false, ["Locker 7"])
+    expect mark(true, ["Locker 7"], key: "k").body == first.body
+    expect public_details() == []
+    expect values_in(send("o2", "bo", "Locker 7")) == "review 42 [2, -, -, 2, 1]"
+    expect mark(true, ["N/A"]).int_at("changed") == 1 and public_details() == ["address N/A"]
+  })
+}
+
 // Each route, and who may call it.
 const permissions: List<(Text, Text, List<Text>)> = [
   ("POST", "/orders", ["shop"]),
@@ -730,6 +888,8 @@ const permissions: List<(Text, Text, List<Text>)> = [
   ("GET", "/scorecards/1/trial", ["ada"]),
   ("PUT", "/active-scorecard", ["ada"]),
   ("GET", "/active-scorecard", ["ada"]),
+  ("POST", "/public-details", ["ada"]),
+  ("GET", "/public-details", ["ada", "rex"]),
 ]
 
 test "each route is only for those whose job it is" {
@@ -761,6 +921,7 @@ fn set_up_shop(name: Str) -> Customer {
   use_rules([busy_account, known_fraud])
   for i in 0..2 { _ = submit_with_token("{name}-{i}", name) }
   _ = label("{name}-0", "fraudulent")
+  _ = mark(true, ["Locker {name}"])
   Customer { people: [client("ada"), client("rex"), client("shop")] }
 }
 

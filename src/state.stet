@@ -83,6 +83,26 @@ pub fn catch_up() {
   }
 }
 
+// Gets the spare History ready for `State.mark`. Each batch is a change of its own, so orders and
+// labels are taken between them. Nothing else may use the spare meanwhile.
+pub fn prepare(marking: Marking) {
+  discard_leftovers()
+  database.change(rules.no_caller(), (state, _) => state.plan(marking))
+
+  var logged = database.state().log.size()
+  loop {
+    arrived = database.state().log.size() - logged
+    logged += arrived
+    if database.change(rules.no_caller(), (state, _) => state.prepare_batch(arrived)) { return }
+  }
+}
+
+pub fn discard_leftovers() {
+  while database.state().has_leftovers() {
+    database.change(rules.no_caller(), (state, _) => state.discard_batch())
+  }
+}
+
 fn State.count_batch(edit self) {
   claim if (old self).is_in_step() { @is_in_step() }
   claim if (old self).counts().events_learned < @log.size() {
