@@ -13,8 +13,8 @@ import ./state { database }
 
 pub fn add_routes(edit router: http.Router<Text>) {
   // The largest request takes 6 MB if every byte is escaped. Each one counts the whole log again,
-  // and without a time limit of its own, it would be stopped after 10 s of that.
-  router.with(http.Options { max_body: 8 << 20, time_limit: 24h }, group => {
+  // and may compute for 40 times `cpu` in all, so the default would stop it after 10 s.
+  router.with(http.Options { max_body: 8 << 20, time_limit: 24h, cpu: 60s }, group => {
     group.write("POST /public-details", mark)
   })
 

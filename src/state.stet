@@ -66,7 +66,7 @@ pub const database = saved_state.Database<State>.new()
 const batch_size = 200
 
 // Orders wait for a batch, so even when they come fast it's kept to a fraction of a second.
-const max_batch_size = 2_000
+const max_batch_size = 1_000
 
 // Brings History up to date with the log, which has to be done before any order or label is taken.
 // Each batch is saved, so a start that's cut short is carried on by the next.
