@@ -875,6 +875,105 @@ test "a request to mark that's repeated under its key gets the first reply, and 
   })
 }
 
+// The fourth release wrote this one, with `locker_rules` active. Five accounts each sent an order
+// to "Locker 7", and the first, old-0, was labeled fraudulent.
+const fourth_release_data: [(Str, [u8])] = embed "../test/fourth-release/"
+
+fn with_old_locker(scene: fn()) {
+  scenarios.run(main, settings: token_settings, files: fourth_release_data, scene)
+}
+
+fn expect_trial_to_agree() {
+  report = trial_with("")
+  expect report.json_at("trial") == report.json_at("actual")
+}
+
+test "the last release's data opens with nothing public, and its links can be undone" {
+  with_old_locker(() => {
+    expect public_details() == []
+    expect values_in(ship("a", "Locker 7")) == "decline 112 [6, -, 1, 6, 1]"
+    expect mark(true, ["Locker 7"]).int_at("changed") == 1
+    expect values_in(send("b", "old-1", "Locker 7")) == alone
+    expect values_in(send("c", "old-0", "Locker 7")) == "decline 72 [-, -, 1, 1, 1]"
+    expect_trial_to_agree()
+  })
+}
+
+// Either link alone would join the order to the fraud, so half of a request would show.
+fn ship_to_both(id: Str) -> Reply { ship(id, "Locker 7", "wallet") }
+fn mark_both(public: Bool) -> Reply { mark(public, ["Locker 7"], ["wallet"]) }
+
+// Returns true if the order was scored with both marks, and false if it was with neither.
+fn had_marks(reply: Reply) -> Bool {
+  if values_in(reply) == alone { return true }
+  expect reply.int_at("score") == 142
+  false
+}
+
+test "orders and labels are taken during a request to mark, which takes effect at one moment" {
+  with_old_locker(() => {
+    _ = ship_to_both("first")
+    marked = simulate(only: [], () => tasks.map_index(3, i => match i {
+      0 => {
+        expect mark_both(true).int_at("changed") == 2
+        expect had_marks(ship_to_both("after"))
+        List<Bool>()
+      }
+      1 => {
+        expect label("old-1", "fraudulent").status() == 200
+        List<Bool>()
+      }
+      else => List.filled_by(4, n => had_marks(ship_to_both("o{n}")))
+    }))
+
+    expect marked[2].is_sorted()
+    expect values_in(send("labeled", "old-1")) == "decline 72 [-, -, 1, 1, 1]"
+    expect_trial_to_agree()
+  })
+}
+
+test "requests to mark that arrive together take turns" {
+  with_old_locker(() => {
+    changed = simulate(only: [], () => tasks.map_index(3, i => {
+      mark(true, ["Locker 7", "Locker 1{i}"]).int_at("changed")
+    }))
+
+    expect changed.sorted() == [1, 1, 2] and public_details().size == 4
+    expect values_in(ship("new", "Locker 7")) == alone
+  })
+}
+
+test "whatever fails, a request to mark takes effect wholly or not at all, and an answer stands" {
+  with_old_locker(() => {
+    public = each(true, false)
+    _ = ship_to_both("first")
+    _ = mark_both(not public)
+    replies = simulate(() => tasks.map_index(2, i => {
+      if i == 0 { mark_both(public) } else { ship_to_both("during") }
+    }))
+
+    // A request whose reply was lost may still be running, and this one waits its turn.
+    expect mark(false, ["never marked"]).int_at("changed") == 0
+    is_marked = had_marks(ship_to_both("after"))
+    expect public_details().size == if is_marked { 2 } else { 0 }
+    if replies[0].end is :status(200) { expect is_marked == public }
+    _ = had_marks(ship_to_both("during"))
+
+    expect mark_both(public).int_at("changed") == if is_marked == public { 0 } else { 2 }
+    expect had_marks(ship_to_both("last")) == public
+    expect_trial_to_agree()
+  })
+}
+
+test "the counts that a request replaced are freed" {
+  with_old_locker(() => {
+    _ = mark(true, ["Locker 7"])
+    wait(2s)
+    expect stored_rows("history_3.entries").size == 0
+    expect stored_rows("second_history.entries").size == 5
+  })
+}
+
 // Each route, and who may call it.
 const permissions: List<(Text, Text, List<Text>)> = [
   ("POST", "/orders", ["shop"]),

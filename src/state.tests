@@ -80,6 +80,10 @@ fn State.pay_by_wallet(edit self, count: Int) -> Int {
     _ = @submit(Order { ..order(id), account: id, payment_token: "wallet" }, Moment.epoch())
   }
 
+  @accounts_in_last_group()
+}
+
+fn State.accounts_in_last_group(self) -> Int {
   rule = scorecard.Rule { name: "all", measure: :accounts, scope: :group, at_least: 0, points: 1 }
   @counts().score_newest(Scorecard { ..scorecard.blank, rules: [rule] }).rules[0].value
 }
@@ -120,4 +124,20 @@ test "a request that changes nothing isn't logged, and needs no counting" {
   expect state.prepare_batch(arrived: 0) and not state.has_leftovers()
   expect state.mark(Marking { ..wallet, is_public: false }, "ada", Moment.epoch()) == 0
   expect state.log.size() == 2 * batch_size
+}
+
+test "the blank details of old orders can be made public" {
+  var state = State {}
+  for id in ["ann", "bo"] {
+    blank = Order { ..order(id), account: id, address: "\u{3164}", payment_token: " " }
+    state.log.insert(state.log.size(), :ordered(Arrival { order: blank, at: Moment.epoch() }))
+  }
+
+  state.count_batch()
+  expect state.accounts_in_last_group() == 2
+
+  blanks = Marking { is_public: true, addresses: [" "], payment_tokens: [" "] }
+  state.plan(blanks)
+  expect state.mark(blanks, "ada", Moment.epoch()) == 2
+  expect state.accounts_in_last_group() == 1
 }

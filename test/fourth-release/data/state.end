@@ -1,0 +1,2 @@
+
+359852416 8843 12 2 5861
