@@ -1,9 +1,13 @@
-// Runs the built server through an attack, with the largest scorecard and orders that it takes.
+// Runs the built server through an attack, with the largest scorecard, orders and request to mark
+// that it takes.
 import exec
 import json
 import tasks
 import web
-import ./service { Answer, Order, Rule, Scorecard, activate, client, start }
+import ./service {
+  Answer, Marking, Order, Rule, Scorecard, activate, client, label_fraudulent, mark, run_trial,
+  start,
+}
 
 // Each of two accounts gets half, which is too many to move when they're linked.
 const order_count = 5_000
@@ -14,12 +18,6 @@ const measures: List<Text> = [
 ]
 
 fn longest(name: Str) -> Text { name.pad_end(200, 'x') }
-
-data Finding is json.Json { verdict: Text }
-
-data Outcomes { accept: Int, review: Int, decline: Int }
-data Tally { caught: Int, missed: Int, wrongly_stopped: Int, unlabeled: Outcomes }
-data Report is json.Json { orders: Int, trial: Tally, actual: Tally }
 
 fn largest_scorecard() -> Scorecard {
   rules = List.filled_by(100, i => Rule {
@@ -56,12 +54,7 @@ fn main() {
     max_tasks: 32,
     i => submit(shop, "{i}", account: i % 2, token: i).score,
   )
-  finding = web.Request {
-    method: "PUT",
-    body: :json(json.encode(Finding { verdict: "fraudulent" })),
-  }
-
-  _ = reviewer.request("/orders/{longest("{order_count - 1}")}/label", finding)
+  label_fraudulent(reviewer, longest("{order_count - 1}"))
 
   // All of that is really on the disk, and one order joins the two accounts.
   _ = exec.stop(server, :kill, 0s)
@@ -74,8 +67,21 @@ fn main() {
 
   if submit(shop, "link", account: 0, token: 1) != link { panic("a repeat got another answer") }
 
-  report = analyst.get_json<Report>("/scorecards/{saved.version}/trial")
-  if report.orders != total or report.trial.caught != 1 or report.trial != report.actual {
+  // These take six bytes for each of their own in JSON. The token splits the group again.
+  addresses = List.filled_by(999, i => "{i}".pad_end(1000, '\u{1}'))
+  marking = Marking { public: true, addresses, payment_tokens: [longest("1")] }
+  if mark(analyst, marking) != 1_000 { panic("a detail wasn't marked") }
+
+  _ = exec.stop(server, :kill, 0s)
+  server = start()
+  split = submit(shop, "split", account: 1, token: 1)
+  half = order_count / 2
+  if split.rules[..5].map(hit => hit.value) != [half + 1, (half + 1) * max_cents, 1, half, 1] {
+    panic("the split group's counts are wrong")
+  }
+
+  report = run_trial(analyst, saved)
+  if report.orders != total + 1 or report.trial.caught != 1 or report.trial != report.actual {
     panic("the trial doesn't match what happened")
   }
 

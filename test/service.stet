@@ -33,7 +33,7 @@ pub data Rule is json.Json {
   name: Text,
   measure: Text,
   scope: Text,
-  within_seconds: Int,
+  within_seconds: Int? = none,
   at_least: Int,
   points: Int,
 }
@@ -46,7 +46,7 @@ pub data Order is json.Json {
   account: Text,
   amount_cents: Int,
   address: Text,
-  payment_token: Text,
+  payment_token: Text? = none,
 }
 
 pub data Hit { value: Int, points: Int }
@@ -60,4 +60,36 @@ pub fn activate(analyst: web.Client, card: Scorecard) -> Version {
   })
 
   saved
+}
+
+data Finding is json.Json { verdict: Text }
+
+pub fn label_fraudulent(reviewer: web.Client, id: Str) {
+  _ = reviewer.request("/orders/{id}/label", web.Request {
+    method: "PUT",
+    body: :json(json.encode(Finding { verdict: "fraudulent" })),
+  })
+}
+
+pub data Marking is json.Json {
+  public: Bool,
+  addresses: List<Text> = [],
+  payment_tokens: List<Text> = [],
+}
+
+data Changed is json.Json { changed: Int }
+
+// Returns how many details changed.
+pub fn mark(analyst: web.Client, marking: Marking) -> Int {
+  request = web.Request { method: "POST", body: :json(json.encode(marking)), timeout: 10m }
+  analyst.request("/public-details", request).parse_json<Changed>().changed
+}
+
+pub data Outcomes { accept: Int, review: Int, decline: Int }
+pub data Tally { caught: Int, missed: Int, wrongly_stopped: Int, unlabeled: Outcomes }
+pub data Report is json.Json { orders: Int, trial: Tally, actual: Tally }
+
+pub fn run_trial(analyst: web.Client, card: Version) -> Report {
+  request = web.Request { timeout: 10m }
+  analyst.request("/scorecards/{card.version}/trial", request).parse_json<Report>()
 }
