@@ -163,37 +163,82 @@ pub fn History.discard_some(edit self, batch_size: Size) {
   @last_arrival = Moment.epoch()
 }
 
-// It's just what comes of learning the log's first events one by one, each once and in order.
+// It's just what comes of learning the log's first events one by one, each once and in order, with
+// these marks throughout. To a proof, tables that have been emptied aren't the same as new ones, so
+// it may have started from either.
 pub spec fn History.is_built_from(self, log: EventLog, marks: Marks, when: When) -> Bool {
-  history_after(log, @events_learned, marks, when) is some(expected) and identical(self, expected)
+  any start: History { @is_built_on(start, log, marks, when) }
 }
 
-pub spec fn history_after(log: EventLog, count: Int, marks: Marks, when: When) -> History? {
-  if count <= 0 { return empty_history() }
+spec fn History.is_built_on(self, start: History, log: EventLog, marks: Marks, when: When) -> Bool {
+  start.is_empty()
+    and history_after(start, log, @events_learned, marks, when) is some(expected)
+    and identical(self, expected)
+}
+
+spec fn history_after(
+  start: History,
+  log: EventLog,
+  count: Int,
+  marks: Marks,
+  when: When,
+) -> History? {
+  if count <= 0 { return start }
   position = try Size.of(count - 1)
   event = try log.row(position)
-  earlier = try history_after(log, count - 1, marks, when)
-  learned(earlier, position, event, marks.public_in(event, when))
+  earlier = try history_after(start, log, count - 1, marks, when)
+  learned(earlier, position, event, marks.fields_of(event, when))
 }
 
-// These let a claim call History's code. To a proof, each is none if that code doesn't return.
-fn empty_history() -> History? { History() }
-
+// This lets a claim call History's code. To a proof, it's none if that code doesn't return.
 fn learned(known: History, position: Position, event: Event, public: PublicFields) -> History? {
   var next = copy known
   next.learn(position, event, public)
   next
 }
 
-pub proof fn later_events_are_ignored(
-  a: EventLog,
-  b: EventLog,
-  count: Int,
-  marks: Marks,
-  when: When,
+pub proof fn empty_is_built(history: History, log: EventLog, marks: Marks, when: When) {
+  claim if history.is_empty() { history.is_built_from(log, marks, when) }
+
+  prove if history.is_empty() { history.is_built_on(history, log, marks, when) }
+}
+
+// Neither later events nor the way that the marks are stored make any difference.
+pub proof fn is_still_built(
+  history: History,
+  was: (EventLog, Marks, When),
+  now: (EventLog, Marks, When),
 ) {
-  require every at in 0..count { a.row(at) == b.row(at) }
-  claim identical(history_after(a, count, marks, when), history_after(b, count, marks, when))
+  require now.1.agree(now.2, was.1, was.2)
+  require every at in 0..history.events_learned {
+    was.0.row(at) is none or now.0.row(at) == was.0.row(at)
+  }
+
+  claim if history.is_built_from(was.0, was.1, was.2) { history.is_built_from(now.0, now.1, now.2) }
+
+  prove every start: History {
+    if history.is_built_on(start, was.0, was.1, was.2) {
+      history.is_built_on(start, now.0, now.1, now.2)
+    }
+  } by {
+    same_events_same_history(start, history.events_learned, was, now)
+  }
+}
+
+proof fn same_events_same_history(
+  start: History,
+  count: Int,
+  was: (EventLog, Marks, When),
+  now: (EventLog, Marks, When),
+) {
+  require now.1.agree(now.2, was.1, was.2)
+  require every at in 0..count { was.0.row(at) is none or now.0.row(at) == was.0.row(at) }
+  decreases count
+
+  spec before = history_after(start, was.0, count, was.1, was.2)
+  claim before is none or identical(history_after(start, now.0, count, now.1, now.2), before)
+
+  if count > 0 { same_events_same_history(start, count - 1, was, now) }
 }
 
 // Learns the events that it's missing, but stops once it has written `batch_size` orders, so that
@@ -212,8 +257,19 @@ pub fn History.catch_up(edit self, log: EventLog, marks: Marks, when: When, batc
     invariant old @events_learned < @events_learned <= log.size()
       or (@events_learned == old @events_learned and @total_orders_moved == old @total_orders_moved)
 
-    event = log.get(@events_learned) else panic("the log has no gaps")
-    @learn(@events_learned, event, marks.public_in(event, when))
+    @learn_next(log, marks, when)
+  }
+}
+
+// Learns the first event that it's missing.
+pub fn History.learn_next(edit self, log: EventLog, marks: Marks, when: When) {
+  claim @events_learned == old @events_learned + 1
+  claim if (old self).is_built_from(log, marks, when) { @is_built_from(log, marks, when) }
+
+  event = log.get(@events_learned) else panic("the log has no gaps")
+  @learn(@events_learned, event, marks.public_in(event, when))
+  prove every start: History {
+    if (old self).is_built_on(start, log, marks, when) { @is_built_on(start, log, marks, when) }
   }
 }
 

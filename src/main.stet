@@ -20,6 +20,7 @@ claim never uses history.History.learn except [
   state.State.record,
   state.State.count_batch,
   state.State.prepare_batch,
+  state.State.mark,
 ]
 
 // Each change has one handler, whose first parameter says whose job it is.

@@ -52,8 +52,21 @@ pub spec fn public_after(log: EventLog, count: Int) -> Public {
   with_marks(earlier, event)
 }
 
+pub proof fn later_marks_are_ignored(a: EventLog, b: EventLog, count: Int) {
+  require every at in 0..count { a.row(at) == b.row(at) }
+  claim identical(public_after(a, count), public_after(b, count))
+}
+
+pub proof fn nothing_is_public(log: EventLog, count: Int) {
+  require every at: Position { log.row(at) is not some(:marked(_, _, _)) }
+  claim identical(public_after(log, count), SpecSet<Detail>())
+}
+
 pub spec fn with_marks(public: Public, event: Event) -> Public {
-  :marked(marking, _, _) = event else return public
+  if event is :marked(marking, _, _) { with_marking(public, marking) } else { public }
+}
+
+pub spec fn with_marking(public: Public, marking: Marking) -> Public {
   named = SpecSet.of(named_in(marking))
   if marking.is_public { public.union(named) } else { public.difference(named) }
 }
@@ -87,7 +100,7 @@ pub spec fn next_order(orders: [Past], position: Position, arrival: Arrival) -> 
 }
 
 // To a proof, this is none if `address_key` doesn't return.
-fn key_of(address: Str) -> Text? { address_key(address) }
+pub fn key_of(address: Str) -> Text? { address_key(address) }
 
 pub spec fn with_label(orders: [Past], position: Position, verdict: Verdict) -> [Past] {
   orders.map(it => if it.position == position { Past { ..it, verdict } } else { it })
@@ -114,6 +127,35 @@ pub spec fn Past.joins(self, earlier: [Past], public: Public, detail: Detail) ->
 
 pub spec fn unless_public(detail: Detail?, public: Public) -> Detail? {
   if is_public(detail, public) { none } else { detail }
+}
+
+// The groups are just those that there would be if no order had ever had a public detail. So nobody
+// is linked by one, and no other link is lost.
+pub proof fn public_details_link_nobody(orders: [Past], public: Public, a: Detail, b: Detail) {
+  decreases orders.size
+  claim are_linked(orders, public, a, b)
+    == are_linked(orders.map(it => it.without(public)), SpecSet<Detail>(), a, b)
+
+  last = orders.last() else return
+  earlier = orders[..orders.size - 1]
+  prove orders.map(it => it.without(public))[..earlier.size]
+    == earlier.map(it => it.without(public))
+  address = unless_public(last.address, public) else last.account
+  token = unless_public(last.payment_token, public) else last.account
+  public_details_link_nobody(earlier, public, a, b)
+  public_details_link_nobody(earlier, public, a, last.account)
+  public_details_link_nobody(earlier, public, a, address)
+  public_details_link_nobody(earlier, public, a, token)
+  public_details_link_nobody(earlier, public, b, last.account)
+  public_details_link_nobody(earlier, public, b, address)
+  public_details_link_nobody(earlier, public, b, token)
+}
+
+spec fn Past.without(self, public: Public) -> Past {
+  var rest = self
+  if @address is some(address) and public.has(address) { rest.address = none }
+  if @payment_token is some(token) and public.has(token) { rest.payment_token = none }
+  rest
 }
 
 // What the scorecard makes of the last of these orders.

@@ -7,7 +7,7 @@ import graph { UnionFind }
 import ./events { Arrival, Cents, Detail, Event, Marking, Position, Verdict, address_key }
 import ./measures {
   Past, Public, are_linked, have_own_positions, is_counted, is_public, measure_of, named_in,
-  next_order, outcome_of, unless_public, value_of, with_event, with_label, with_marks,
+  next_order, outcome_of, unless_public, value_of, with_event, with_label, with_marking, with_marks,
 }
 import ./tallies { Tallies, add }
 import ./scorecard { Decision, Measure, Rule, Scope, Scorecard }
@@ -146,7 +146,7 @@ fn Scorer.add_order(edit self, position: Position, arrival: Arrival) {
   }
 
   seen.take_marks(@public)
-  prove if (old self).is_right() { all_stand_for(@orders, @known, @subjects) }
+  prove if (old self).is_right() { all_stand_for(@orders, @known, @subjects, @known_public) }
   if seen.linking_address() is some(address) { @link(seen.account, address) }
   if seen.linking_token() is some(token) { @link(seen.account, token) }
   proof linking(@known, @known_public, past, seen, @subjects, old @groups, @groups)
@@ -156,12 +156,14 @@ fn Scorer.add_order(edit self, position: Position, arrival: Arrival) {
 
 fn Scorer.subject_for(edit self, kind: Scope, name: Str) -> Subject {
   claim @subjects.get((kind, name)) == result
-  claim every it: Detail {
-    if (old @subjects).get(it) is some(n) { @subjects.get(it) == n }
-  }
-
+  claim are_kept(@subjects, old @subjects)
   claim if has_links(@known, @known_public, old @subjects, @groups) {
     has_links(@known, @known_public, @subjects, @groups)
+  }
+
+  claim if are_distinct(old @subjects) { are_distinct(@subjects) }
+  claim if stand_for_public(@public, @known_public, old @subjects) {
+    stand_for_public(@public, @known_public, @subjects)
   }
 
   next = @subjects.size
@@ -226,24 +228,105 @@ fn Scorer.relabel(edit self, position: Position, verdict: Verdict) {
 
 // A group can't be split, so the groups and their totals are worked out again from the orders.
 fn Scorer.mark(edit self, marking: Marking) {
-  for (kind, name) in marking.details() {
-    subject = @subject_for(kind, name)
-    if marking.is_public { _ = @public.add(subject) } else { _ = @public.swap_remove(subject) }
+  claim identical(@known_public, with_marking(old @known_public, marking))
+  claim if (old self).is_right() { @is_right() }
+
+  @set_public(marking)
+  take_all_marks(edit @orders, @public)
+  prove if (old self).is_right() { all_stand_for(@orders, @known, @subjects, @known_public) }
+  @groups = @find_groups()
+
+  spec new_groups = @groups
+  for done, edit window in @windows {
+    invariant are_same(@groups, new_groups)
+    invariant every i in 0..done {
+      @windows[i].is_regrouping_of((old @windows)[i], @orders, new_groups)
+    }
+
+    window.regroup(@orders, edit @groups, proof_only(new_groups))
   }
 
-  for edit seen in @orders { seen.take_marks(@public) }
-  @groups = groups_of(@orders)
-  for edit window in @windows { window.regroup(@orders, edit @groups) }
+  prove every i in 0..@windows.size {
+    if (old @windows)[i].covers(old @orders, old @groups) {
+      @windows[i].covers(@orders, new_groups)
+    }
+  } by {
+    regrouping(@windows[i], (old @windows)[i], @orders, old @orders, new_groups, old @groups)
+  }
+
+  proof lookups_are_harmless(@windows, @orders, new_groups, @groups)
 }
 
-fn groups_of(orders: [Seen]) -> UnionFind {
+fn Scorer.set_public(edit self, marking: Marking) {
+  spec was_right =
+    are_distinct(old @subjects) and stand_for_public(old @public, old @known_public, old @subjects)
+  claim identical(@known_public, with_marking(old @known_public, marking))
+  claim are_kept(@subjects, old @subjects)
+  claim if was_right {
+    are_distinct(@subjects) and stand_for_public(@public, @known_public, @subjects)
+  }
+
+  details = marking.details()
+  for done, (kind, name) in details {
+    invariant are_kept(@subjects, old @subjects)
+    invariant if was_right {
+      are_distinct(@subjects) and stand_for_public(@public, @known_public, @subjects)
+    }
+
+    invariant every it: Detail {
+      @known_public.has(it)
+        == if details[..done].has(it) { marking.is_public } else { (old @known_public).has(it) }
+    }
+
+    subject = @subject_for(kind, name)
+    if marking.is_public {
+      _ = @public.add(subject)
+      @known_public = proof_only(@known_public.with_key((kind, name)))
+    } else {
+      _ = @public.swap_remove(subject)
+      @known_public = proof_only(@known_public.without((kind, name)))
+    }
+  }
+
+  @known_public = proof_only(with_marking(old @known_public, marking))
+}
+
+fn take_all_marks(edit orders: List<Seen>, public: Set<Subject>) {
+  claim differ_in_marks(orders, old orders)
+  claim every i in 0..orders.size { orders[i].has_marks(public) }
+
+  for edit seen in orders { seen.take_marks(public) }
+}
+
+fn Scorer.find_groups(self) -> UnionFind {
+  spec is_known =
+    all_stand_for(@orders, @known, @subjects, @known_public) and are_distinct(@subjects)
+  claim are_grouped(@orders, result)
+  claim if is_known { has_links(@known, @known_public, @subjects, result) }
+
   var groups = UnionFind()
-  for seen in orders {
-    if seen.linking_address() is some(address) { _ = groups.union(seen.account, address) }
-    if seen.linking_token() is some(token) { _ = groups.union(seen.account, token) }
+  for done, seen in @orders {
+    invariant every i in 0..done { @orders[i].is_grouped(groups) }
+    invariant if is_known { has_links(@known[..done], @known_public, @subjects, groups) }
+
+    spec was = groups
+    seen.join_details(edit groups)
+    prove if is_known {
+      has_links(@known[..done + 1], @known_public, @subjects, groups)
+    } by {
+      linking(@known[..done], @known_public, @known[done], seen, @subjects, was, groups)
+      prove @known[..done] + [@known[done]] == @known[..done + 1]
+    }
   }
 
   groups
+}
+
+fn Seen.join_details(self, edit groups: UnionFind) {
+  claim has_joined(groups, old groups, self)
+
+  if @linking_address() is some(address) { _ = groups.union(@account, address) }
+  if @linking_token() is some(token) { _ = groups.union(@account, token) }
 }
 
 // Moves each window on to the last of the orders, and returns what its rule measures for that one.
@@ -294,6 +377,15 @@ fn Window.slide(
   @count(seen, 1, edit groups)
 
   @expire(orders, seen.elapsed_ms, edit groups, first_groups)
+  prove every it: Subject {
+    if @adds_up(orders, first_groups) {
+      @public_uses.items(it).size()
+        == public_details_in(@scope, @measure, first_groups, orders, @oldest, it)
+    }
+  } by {
+    reading_public_details(self, orders, first_groups, it)
+  }
+
   @value_for(seen, edit groups)
 }
 
@@ -331,10 +423,27 @@ fn Window.merge(edit self, absorbed: Subject, kept: Subject) {
 }
 
 // Counts the orders that are inside the window again, for their new groups.
-fn Window.regroup(edit self, orders: [Seen], edit groups: UnionFind) {
+fn Window.regroup(
+  edit self,
+  orders: [Seen],
+  edit groups: UnionFind,
+  first_groups: ProofOnly<UnionFind>,
+) {
+  proved require are_same(groups, first_groups)
+  claim are_same(groups, first_groups) and @is_regrouping_of(old self, orders, first_groups)
+
   if @scope is not :group { return }
   self = Window { measure: @measure, scope: @scope, seconds: @seconds, oldest: @oldest }
-  for index in @oldest..orders.size { @count(orders[index], 1, edit groups) }
+  for index in @oldest..orders.size {
+    invariant are_same(groups, first_groups) and @has_same_reach(old self)
+    invariant if @oldest <= orders.size and are_grouped(orders, first_groups) {
+      @adds_up(orders[..index], first_groups)
+    }
+
+    proof adding_an_order(@scope, @measure, first_groups, orders[..index + 1], @oldest)
+    prove orders[..index + 1][..index] == orders[..index]
+    @count(orders[index], 1, edit groups)
+  }
 }
 
 // Counts the order at this index under its new label.
@@ -352,14 +461,19 @@ fn Window.count(edit self, seen: Seen, sign: Int, edit groups: UnionFind) {
   require sign == 1 or sign == -1
   spec counted_for = seen.subject_in(old @scope, old groups)
   spec key = seen.use_in(old @scope, old @measure)
+  spec public_key = seen.public_use_in(old @scope, old @measure, old groups)
   spec has_other =
     key is some(it) and (old self).uses_of(it) > 0 and (old self).uses_of(it) + sign > 0
-  spec weight = if has_other { 0 } else { seen.weight(old @measure) }
+  spec weight = if has_other { 0 } else { seen.weight_in(old @scope, old @measure) }
   spec change = if sign == 1 { weight } else { -weight }
 
   claim are_same(groups, old groups) and @has_same_reach(old self)
   claim every it: Use {
     @uses_of(it) == (old self).uses_of(it) + if key == it { sign } else { 0 }
+  }
+
+  claim every it: Use {
+    @public_uses_of(it) == (old self).public_uses_of(it) + if public_key == it { sign } else { 0 }
   }
 
   claim every it: Subject {
@@ -385,8 +499,8 @@ fn Window.value_for(self, seen: Seen, edit groups: UnionFind) -> Int? {
   claim are_same(groups, old groups)
   claim if @scope is :order {
     result == seen.weight(@measure)
-  } else if seen.subject_in(@scope, old groups) is some(it) {
-    Size.of(it) is some(subject) and result == @total(subject)
+  } else if not seen.is_public_in(@scope) and seen.subject_in(@scope, old groups) is some(it) {
+    Size.of(it) is some(subject) and result == @total(subject) + @public_uses.items(subject).size()
   } else {
     result is none
   }

@@ -2,9 +2,10 @@
 import server/rules
 import server/saved_state { Tx }
 import server/store
-import ./events { Arrival, Event, EventLog, Label, LinkField, Marking, Order, Position }
-import ./history { History, history_after }
+import ./events { Arrival, Detail, Event, EventLog, Label, LinkField, Marking, Order, Position }
+import ./history { History }
 import ./marks { Marks }
+import ./measures { named_in, public_after }
 import ./scorecard { Decision, Scorecard }
 
 // Scorecards are numbered from 1. To change one, an analyst saves another.
@@ -118,13 +119,40 @@ fn State.events_behind(self) -> Int {
   @log.size() - @counts().events_learned
 }
 
-// The counts depend on the log alone, so a rebuild ends with those that scoring the orders as they
-// came would have left, wherever its batches end. A State can't have a claim, so each method that
-// edits one claims to keep this true.
-spec fn State.is_in_step(self) -> Bool { @counts().is_built_from(@log, @marks, :now) }
+// What's public is what the logged requests say, each taken whole. The counts are those that the
+// log gives with just those details public throughout, whatever was public before and wherever a
+// rebuild's batches ended. A State can't have a claim, so each method that edits one claims to keep
+// this true.
+spec fn State.is_in_step(self) -> Bool {
+  @marks.are(public_after(@log, @log.size()))
+    and @counts().is_built_from(@log, @marks, :now)
+    and if @marks.has_plan() { @spare().is_built_from(@log, @marks, :as_planned) }
+}
 
-// It's true of a new store, and of an old one whose History has been dropped.
-pub proof fn empty_history_is_in_step(log: EventLog) { claim State { log }.is_in_step() }
+// It's true of a new store, and of one from before there were marks whose History has been dropped.
+pub proof fn empty_history_is_in_step(log: EventLog) {
+  require every at: Position { log.row(at) is not some(:marked(_, _, _)) }
+  claim State { log }.is_in_step()
+
+  empty = State { log }
+  history.empty_is_built(empty.counts(), log, empty.marks, :now)
+  measures.nothing_is_public(log, log.size())
+}
+
+// Everything that a caller could notice is the same.
+spec fn State.looks_like(self, was: State) -> Bool {
+  identical(@log, was.log)
+    and identical(@cases, was.cases)
+    and identical(@counts(), was.counts())
+    and @marks.agree(:now, was.marks, :now)
+}
+
+proof fn counts_still_stand(now: State, was: State) {
+  require now.looks_like(was)
+  claim if was.is_in_step() { now.counts().is_built_from(now.log, now.marks, :now) }
+
+  history.is_still_built(was.counts(), (was.log, was.marks, :now), (now.log, now.marks, :now))
+}
 
 pub fn State.find_order(self, id: Str) -> (Position, Arrival)? {
   (position, event) = try @log.find(it => it.order_id, id)
@@ -163,9 +191,9 @@ pub fn State.submit(edit self, order: Order, now: Moment) -> Submitted {
   }
 
   // It's scored by that scorecard, on the counts that the whole log gives, itself included.
-  claim if result is :first(at) and (old self).is_in_step() {
-    history_after(@log, @log.size(), @marks, :now) is some(counts)
-      and @cases.row(at)?.decision == counts.score_newest((old self).active_scorecard())
+  claim if result is :first(at) {
+    @counts().events_learned == @log.size()
+      and @cases.row(at)?.decision == @counts().score_newest((old self).active_scorecard())
   }
 
   // The same order leads back to the first one, and a different order can't have its id.
@@ -213,21 +241,29 @@ pub fn State.label(edit self, position: Position, label: Label) {
 pub fn State.has_leftovers(self) -> Bool { @marks.has_plan() or not @spare().is_empty() }
 
 pub fn State.discard_batch(edit self) {
+  claim @looks_like(old self) and if (old self).is_in_step() { @is_in_step() }
+
   @marks.drop_plan()
   @spare().discard_some(batch_size)
+  proof counts_still_stand(self, old self)
 }
 
-// The first step of a request to mark. It changes nothing that a caller can see.
+// The first step of a request to mark.
 pub fn State.plan(edit self, marking: Marking) {
   require not @has_leftovers()
+  claim @looks_like(old self) and if (old self).is_in_step() { @is_in_step() }
 
   @marks.make_plan(marking)
+  proof counts_still_stand(self, old self)
+  proof history.empty_is_built(@spare(), @log, @marks, :as_planned)
 }
 
 // The second step, which is repeated until it returns true, while orders and labels keep coming.
 // `arrived` is how many came since the last time. It does extra for those, so that it gains on
 // them.
 pub fn State.prepare_batch(edit self, arrived: Size) -> Bool {
+  claim @looks_like(old self) and if (old self).is_in_step() { @is_in_step() }
+
   if not @marks.has_plan() { return true }
   @spare().catch_up(@log, @marks, :as_planned, min(batch_size + 2 * arrived, max_batch_size))
   @spare().events_learned == @log.size()
@@ -235,13 +271,39 @@ pub fn State.prepare_batch(edit self, arrived: Size) -> Bool {
 
 // The last step, in which the request takes effect. Returns how many details it changed.
 pub fn State.mark(edit self, marking: Marking, analyst: Str, now: Moment) -> Int {
+  claim if (old self).is_in_step() { @is_in_step() }
+
+  // Each detail that's named ends up as it was asked to, and no other changes.
+  claim every it: Detail {
+    @marks.has(it, :now)
+      == if named_in(marking).has(it) { marking.is_public } else { (old @marks).has(it, :now) }
+  }
+
+  // No decision changes. If a mark does, the request is logged for trials, and is fully counted.
+  claim identical(@cases, old @cases)
+  claim if result == 0 {
+    identical(self, old self)
+  } else {
+    @log.size() == old @log.size() + 1
+      and @log.row(old @log.size()) == :marked(marking, analyst, now)
+      and @counts().events_learned == @log.size()
+  }
+
   changed = @marks.apply(marking, @log.size(), analyst, now)
   if changed == 0 { return 0 }
 
   // The spare lacks only this event, and any that came since the last batch.
   @log.insert(@log.size(), :marked(marking, analyst, now))
   @uses_second = not @uses_second
-  while @events_behind() > 0 { @count_batch() }
+  proof measures.later_marks_are_ignored(old @log, @log, old @log.size())
+  proof history.is_still_built(@counts(), (old @log, old @marks, :as_planned), (@log, @marks, :now))
+  edit counts = @counts()
+  while counts.events_learned != @log.size() {
+    invariant if (old self).is_in_step() { counts.is_built_from(@log, @marks, :now) }
+
+    counts.learn_next(@log, @marks, :now)
+  }
+
   changed
 }
 
@@ -249,14 +311,22 @@ pub fn State.mark(edit self, marking: Marking, analyst: Str, now: Moment) -> Int
 fn State.record(edit self, event: Event) -> Position {
   // No blank detail gets in to link strangers. Earlier releases did log some.
   proved require if event is :ordered(arrival) { not arrival.order.has_blank() }
+  proved require event is not :marked(_, _, _)
+  require @events_behind() == 0
 
   claim if (old self).is_in_step() { @is_in_step() }
   claim @counts().events_learned == @log.size()
 
   position = @log.size()
   @log.insert(position, event)
-  proof history.later_events_are_ignored(old @log, @log, position, @marks, :now)
-  @counts().learn(position, event, @marks.public_in(event, :now))
+  proof measures.later_marks_are_ignored(old @log, @log, position)
+  proof history.is_still_built(@counts(), (old @log, @marks, :now), (@log, @marks, :now))
+  proof history.is_still_built(
+    @spare(),
+    (old @log, @marks, :as_planned),
+    (@log, @marks, :as_planned),
+  )
+  @counts().learn_next(@log, @marks, :now)
   position
 }
 

@@ -37,11 +37,15 @@ spec fn Window.covers(self, orders: [Seen], groups: UnionFind) -> Bool {
 
 spec fn Window.total(self, subject: Subject) -> Int { @totals.get(subject) else 0 }
 spec fn Window.uses_of(self, key: Use) -> Int { @uses.get(key) else 0 }
+spec fn Window.public_uses_of(self, key: Use) -> Int { @public_uses.of(key.0, key.1) }
 
 spec fn Window.adds_up(self, orders: [Seen], groups: UnionFind) -> Bool {
   @oldest <= orders.size
     and (every key: Use {
       @uses_of(key) == uses_in(@scope, @measure, orders, @oldest, key)
+    })
+    and (every key: Use {
+      @public_uses_of(key) == public_uses_in(@scope, @measure, groups, orders, @oldest, key)
     })
     and every subject: Subject {
       @total(subject) == total_in(@scope, @measure, groups, orders, @oldest, subject)
@@ -64,7 +68,10 @@ spec fn Window.is_too_old(self, seen: Seen, now_ms: Int) -> Bool {
 spec fn Window.value_in(self, orders: [Seen], groups: UnionFind) -> Int? {
   seen = try orders.last()
   if @scope is :order { return seen.weight(@measure) }
-  total_in(@scope, @measure, groups, orders, @oldest, try seen.subject_in(@scope, groups))
+  if seen.is_public_in(@scope) { return none }
+  subject = try seen.subject_in(@scope, groups)
+  total_in(@scope, @measure, groups, orders, @oldest, subject)
+    + public_details_in(@scope, @measure, groups, orders, @oldest, subject)
 }
 
 // Looking up a group edits the UnionFind, but leaves everything in the group that it was in.
@@ -94,6 +101,7 @@ spec fn Seen.subject_in(self, scope: Scope, groups: UnionFind) -> Int? {
 }
 
 spec fn Seen.use_in(self, scope: Scope, measure: Measure) -> Use? {
+  if @public_detail(scope, measure) is not none { return none }
   detail = try @detail(measure)
   match scope {
     :order => none
@@ -104,7 +112,17 @@ spec fn Seen.use_in(self, scope: Scope, measure: Measure) -> Use? {
   }
 }
 
-// These two go over the orders from the index `start` on.
+// The order's group, and the public detail that it counts there.
+spec fn Seen.public_use_in(self, scope: Scope, measure: Measure, groups: UnionFind) -> Use? {
+  detail = try @public_detail(scope, measure)
+  (try Size.of(groups.smallest_in_set(@account)), detail)
+}
+
+spec fn Seen.weight_in(self, scope: Scope, measure: Measure) -> Int {
+  if @public_detail(scope, measure) is none { @weight(measure) } else { 0 }
+}
+
+// These go over the orders from the index `start` on.
 spec fn uses_in(scope: Scope, measure: Measure, orders: [Seen], start: Int, key: Use) -> Int {
   decreases orders.size - start
   claim result >= 0
@@ -128,7 +146,96 @@ spec fn total_in(
   later = total_in(scope, measure, groups, orders, start + 1, subject)
   counts = seen.subject_in(scope, groups) == subject
     and not is_used(scope, measure, orders, start + 1, seen)
-  if counts { seen.weight(measure) + later } else { later }
+  if counts { seen.weight_in(scope, measure) + later } else { later }
+}
+
+spec fn public_uses_in(
+  scope: Scope,
+  measure: Measure,
+  groups: UnionFind,
+  orders: [Seen],
+  start: Int,
+  key: Use,
+) -> Int {
+  decreases orders.size - start
+  claim result >= 0 and (scope is :group or result == 0)
+
+  if not (0 <= start < orders.size) { return 0 }
+  Int(orders[start].public_use_in(scope, measure, groups) == key)
+    + public_uses_in(scope, measure, groups, orders, start + 1, key)
+}
+
+// Each public detail counts at the group's last order that has it.
+spec fn public_details_in(
+  scope: Scope,
+  measure: Measure,
+  groups: UnionFind,
+  orders: [Seen],
+  start: Int,
+  group: Int,
+) -> Int {
+  decreases orders.size - start
+
+  if not (0 <= start < orders.size) { return 0 }
+  counts = orders[start].public_use_in(scope, measure, groups) is some(key)
+    and key.0 == group
+    and public_uses_in(scope, measure, groups, orders, start + 1, key) == 0
+  Int(counts) + public_details_in(scope, measure, groups, orders, start + 1, group)
+}
+
+proof fn counting_public_details(
+  scope: Scope,
+  measure: Measure,
+  groups: UnionFind,
+  orders: [Seen],
+  start: Int,
+  group: Subject,
+  details: SpecMap<Subject, Int>,
+) {
+  require every it: Subject {
+    details.has(it) == (public_uses_in(scope, measure, groups, orders, start, (group, it)) > 0)
+  }
+
+  decreases orders.size - start
+  claim details.size() == public_details_in(scope, measure, groups, orders, start, group)
+
+  if not (0 <= start < orders.size) { return }
+  if orders[start].public_use_in(scope, measure, groups) is some(key)
+      and key.0 == group
+      and public_uses_in(scope, measure, groups, orders, start + 1, key) == 0 {
+    counting_public_details(
+      scope,
+      measure,
+      groups,
+      orders,
+      start + 1,
+      group,
+      details.without(key.1),
+    )
+  } else {
+    counting_public_details(scope, measure, groups, orders, start + 1, group, details)
+  }
+}
+
+proof fn reading_public_details(window: Window, orders: [Seen], groups: UnionFind, group: Subject) {
+  spec details = window.public_uses.items(group)
+  claim if window.adds_up(orders, groups) {
+    details.size()
+      == public_details_in(window.scope, window.measure, groups, orders, window.oldest, group)
+  }
+
+  Window { scope, measure, oldest, .. } = window
+  if window.adds_up(orders, groups) {
+    tallies.items_are_those_counted(window.public_uses, group)
+    prove every it: Subject {
+      details.has(it) == (public_uses_in(scope, measure, groups, orders, oldest, (group, it)) > 0)
+    } by {
+      prove window.public_uses_of((group, it))
+        == public_uses_in(scope, measure, groups, orders, oldest, (group, it))
+    }
+
+    counting_public_details(scope, measure, groups, orders, oldest, group, details)
+  }
 }
 
 spec fn is_used(scope: Scope, measure: Measure, orders: [Seen], start: Int, seen: Seen) -> Bool {
@@ -143,6 +250,25 @@ proof fn adding_a_use(scope: Scope, measure: Measure, orders: [Seen], start: Int
       + Int(orders[orders.size - 1].use_in(scope, measure) == key)
 
   if start < orders.size - 1 { adding_a_use(scope, measure, orders, start + 1, key) }
+}
+
+proof fn adding_a_public_use(
+  scope: Scope,
+  measure: Measure,
+  groups: UnionFind,
+  orders: [Seen],
+  start: Int,
+  key: Use,
+) {
+  require 0 <= start < orders.size
+  decreases orders.size - start
+  claim public_uses_in(scope, measure, groups, orders, start, key)
+    == public_uses_in(scope, measure, groups, orders[..orders.size - 1], start, key)
+      + Int(orders[orders.size - 1].public_use_in(scope, measure, groups) == key)
+
+  if start < orders.size - 1 {
+    adding_a_public_use(scope, measure, groups, orders, start + 1, key)
+  }
 }
 
 proof fn adding_to_a_total(
@@ -162,7 +288,7 @@ proof fn adding_to_a_total(
     seen.subject_in(scope, groups) == subject and not is_used(scope, measure, earlier, start, seen)
   claim total_in(scope, measure, groups, orders, start, subject)
     == total_in(scope, measure, groups, earlier, start, subject)
-      + if counts { seen.weight(measure) } else { 0 }
+      + if counts { seen.weight_in(scope, measure) } else { 0 }
 
   if start < earlier.size {
     adding_to_a_total(scope, measure, groups, orders, start + 1, subject)
@@ -190,13 +316,23 @@ proof fn adding_an_order(
     }
   }
 
+  claim every key: Use {
+    if start < orders.size {
+      public_uses_in(scope, measure, groups, orders, start, key)
+        == public_uses_in(scope, measure, groups, earlier, start, key)
+          + Int(seen.public_use_in(scope, measure, groups) == key)
+    }
+  } by {
+    adding_a_public_use(scope, measure, groups, orders, start, key)
+  }
+
   claim every subject: Subject {
     if start < orders.size and are_grouped(orders, groups) {
       counts = seen.subject_in(scope, groups) == subject
         and not is_used(scope, measure, earlier, start, seen)
       total_in(scope, measure, groups, orders, start, subject)
         == total_in(scope, measure, groups, earlier, start, subject)
-          + if counts { seen.weight(measure) } else { 0 }
+          + if counts { seen.weight_in(scope, measure) } else { 0 }
     }
   } by {
     adding_to_a_total(scope, measure, groups, orders, start, subject)
@@ -227,11 +363,41 @@ spec fn is_merge(now: UnionFind, was: UnionFind, absorbed: Subject, kept: Subjec
 
 spec fn Window.is_merge_of(self, was: Window, absorbed: Subject, kept: Subject) -> Bool {
   moved = if @scope is :group { was.total(absorbed) } else { 0 }
-  @has_same_reach(was) and identical(@uses, was.uses) and every it: Subject {
-    @total(it)
-      == was.total(it)
-        + (if it == kept { moved } else { 0 })
-        - if it == absorbed { moved } else { 0 }
+  @has_same_reach(was)
+    and identical(@uses, was.uses)
+    and (every it: Use {
+      gained = if it.0 == kept { was.public_uses_of((absorbed, it.1)) } else { 0 }
+      @public_uses_of(it) == if it.0 == absorbed { 0 } else { was.public_uses_of(it) + gained }
+    })
+    and every it: Subject {
+      @total(it)
+        == was.total(it)
+          + (if it == kept { moved } else { 0 })
+          - if it == absorbed { moved } else { 0 }
+    }
+}
+
+proof fn merging_a_public_use(
+  scope: Scope,
+  measure: Measure,
+  orders: [Seen],
+  start: Int,
+  now: UnionFind,
+  was: UnionFind,
+  absorbed: Subject,
+  kept: Subject,
+  key: Use,
+) {
+  require is_merge(now, was, absorbed, kept), absorbed != kept
+  decreases orders.size - start
+
+  spec had = public_uses_in(scope, measure, was, orders, start, key)
+  spec moved = public_uses_in(scope, measure, was, orders, start, (absorbed, key.1))
+  claim public_uses_in(scope, measure, now, orders, start, key)
+    == if key.0 == absorbed { 0 } else if key.0 == kept { had + moved } else { had }
+
+  if 0 <= start < orders.size {
+    merging_a_public_use(scope, measure, orders, start + 1, now, was, absorbed, kept, key)
   }
 }
 
@@ -244,12 +410,21 @@ proof fn merging(
   absorbed: Subject,
   kept: Subject,
 ) {
-  require is_merge(now, was, absorbed, kept), merged.is_merge_of(window, absorbed, kept)
+  require is_merge(now, was, absorbed, kept),
+    merged.is_merge_of(window, absorbed, kept),
+    absorbed != kept
   claim if window.covers(orders, was) { merged.covers(orders, now) }
 
+  Window { scope, measure, oldest, .. } = window
   if window.covers(orders, was) {
     prove every it: Subject {
-      merged.total(it) == total_in(window.scope, window.measure, now, orders, window.oldest, it)
+      merged.total(it) == total_in(scope, measure, now, orders, oldest, it)
+    }
+
+    prove every key: Use {
+      merged.public_uses_of(key) == public_uses_in(scope, measure, now, orders, oldest, key)
+    } by {
+      merging_a_public_use(scope, measure, orders, oldest, now, was, absorbed, kept, key)
     }
   }
 }
@@ -271,6 +446,7 @@ spec fn Window.is_recount_of(
   change = if index < @oldest { 0 } else { now.weight(@measure) - was.weight(@measure) }
   @has_same_reach(window)
     and (every it: Use { @uses_of(it) == window.uses_of(it) })
+    and (every it: Use { @public_uses_of(it) == window.public_uses_of(it) })
     and every it: Subject {
       @total(it) == window.total(it) + if was.subject_in(@scope, groups) == it { change } else { 0 }
     }
@@ -345,10 +521,106 @@ proof fn relabeling(
       recounted.uses_of(key) == uses_in(scope, measure, now, oldest, key)
     }
 
+    prove every key: Use {
+      recounted.public_uses_of(key) == public_uses_in(scope, measure, groups, now, oldest, key)
+    }
+
     prove every it: Subject {
       recounted.total(it) == total_in(scope, measure, groups, now, oldest, it)
     } by {
       relabeling_a_total(scope, measure, groups, now, was, index, oldest, it)
+    }
+  }
+}
+
+spec fn Seen.with_marks_of(self, other: Seen) -> Seen {
+  Seen {
+    ..self,
+    is_address_public: other.is_address_public,
+    is_token_public: other.is_token_public,
+  }
+}
+
+spec fn differ_in_marks(now: [Seen], was: [Seen]) -> Bool {
+  now.size == was.size and every i in 0..now.size { now[i] == was[i].with_marks_of(now[i]) }
+}
+
+spec fn Window.is_regrouping_of(self, window: Window, orders: [Seen], groups: UnionFind) -> Bool {
+  @has_same_reach(window)
+    and if @scope is :group {
+      if @oldest <= orders.size and are_grouped(orders, groups) { @adds_up(orders, groups) }
+    } else {
+      identical(self, window)
+    }
+}
+
+// Outside a group's windows, neither the marks nor the groups matter to what's counted.
+proof fn marking_a_use(
+  scope: Scope,
+  measure: Measure,
+  now: [Seen],
+  was: [Seen],
+  start: Int,
+  key: Use,
+) {
+  require differ_in_marks(now, was), scope is not :group
+  decreases now.size - start
+  claim uses_in(scope, measure, now, start, key) == uses_in(scope, measure, was, start, key)
+
+  if 0 <= start < now.size { marking_a_use(scope, measure, now, was, start + 1, key) }
+}
+
+proof fn marking_a_total(
+  scope: Scope,
+  measure: Measure,
+  groups: UnionFind,
+  old_groups: UnionFind,
+  now: [Seen],
+  was: [Seen],
+  start: Int,
+  it: Subject,
+) {
+  require differ_in_marks(now, was), scope is not :group
+  decreases now.size - start
+  claim total_in(scope, measure, groups, now, start, it)
+    == total_in(scope, measure, old_groups, was, start, it)
+
+  if 0 <= start < now.size {
+    marking_a_total(scope, measure, groups, old_groups, now, was, start + 1, it)
+    if was[start].use_in(scope, measure) is some(key) {
+      marking_a_use(scope, measure, now, was, start + 1, key)
+    }
+  }
+}
+
+proof fn regrouping(
+  regrouped: Window,
+  window: Window,
+  now: [Seen],
+  was: [Seen],
+  groups: UnionFind,
+  old_groups: UnionFind,
+) {
+  require differ_in_marks(now, was), are_grouped(now, groups)
+  require regrouped.is_regrouping_of(window, now, groups)
+  claim if window.covers(was, old_groups) { regrouped.covers(now, groups) }
+
+  Window { scope, measure, oldest, .. } = window
+  if window.covers(was, old_groups) and scope is not :group {
+    prove every key: Use {
+      window.uses_of(key) == uses_in(scope, measure, now, oldest, key)
+    } by {
+      marking_a_use(scope, measure, now, was, oldest, key)
+    }
+
+    prove every key: Use {
+      window.public_uses_of(key) == public_uses_in(scope, measure, groups, now, oldest, key)
+    }
+
+    prove every it: Subject {
+      window.total(it) == total_in(scope, measure, groups, now, oldest, it)
+    } by {
+      marking_a_total(scope, measure, groups, old_groups, now, was, oldest, it)
     }
   }
 }

@@ -6,17 +6,18 @@ type Numbers = Map<Detail, Subject>
 pub spec fn Scorer.is_right(self) -> Bool { @is_sound() and @is_true_to(@known) }
 
 spec fn Scorer.is_true_to(self, known: [Past]) -> Bool {
-  all_stand_for(@orders, known, @subjects)
+  all_stand_for(@orders, known, @subjects, @known_public)
+    and stand_for_public(@public, @known_public, @subjects)
     and has_links(known, @known_public, @subjects, @groups)
     and @last_arrival == (known.last()?.at else Moment.epoch())
 }
 
-spec fn all_stand_for(orders: [Seen], known: [Past], numbers: Numbers) -> Bool {
+spec fn all_stand_for(orders: [Seen], known: [Past], numbers: Numbers, public: Public) -> Bool {
   orders.size == known.size
-    and every i in 0..orders.size { orders[i].stands_for(known[i], numbers) }
+    and every i in 0..orders.size { orders[i].stands_for(known[i], numbers, public) }
 }
 
-spec fn Seen.stands_for(self, past: Past, numbers: Numbers) -> Bool {
+spec fn Seen.stands_for(self, past: Past, numbers: Numbers, public: Public) -> Bool {
   @position == past.position
     and @elapsed_ms == past.elapsed_ms
     and @cents == past.cents
@@ -24,6 +25,28 @@ spec fn Seen.stands_for(self, past: Past, numbers: Numbers) -> Bool {
     and numbers.get(past.account) == @account
     and is_number_of(@address, past.address, numbers)
     and is_number_of(@payment_token, past.payment_token, numbers)
+    and @is_address_public == is_public(past.address, public)
+    and @is_token_public == is_public(past.payment_token, public)
+}
+
+spec fn stand_for_public(subjects: Set<Subject>, public: Public, numbers: Numbers) -> Bool {
+  (every it: Subject {
+    if subjects.has(it) { it < numbers.size }
+  })
+    and every it: Detail {
+      public.has(it) == (numbers.get(it) is some(subject) and subjects.has(subject))
+    }
+}
+
+spec fn Seen.has_marks(self, public: Set<Subject>) -> Bool {
+  @is_address_public == (@address is some(it) and public.has(it))
+    and @is_token_public == (@payment_token is some(it) and public.has(it))
+}
+
+spec fn are_kept(now: Numbers, was: Numbers) -> Bool {
+  every it: Detail {
+    if was.get(it) is some(number) { now.get(it) == number }
+  }
 }
 
 spec fn is_number_of(subject: Subject?, detail: Detail?, numbers: Numbers) -> Bool {
@@ -89,11 +112,11 @@ proof fn linking(
   now: UnionFind,
 ) {
   require has_joined(now, was, seen)
-  claim if has_links(known, public, numbers, was) and seen.stands_for(past, numbers) {
+  claim if has_links(known, public, numbers, was) and seen.stands_for(past, numbers, public) {
     has_links(known + [past], public, numbers, now)
   }
 
-  if has_links(known, public, numbers, was) and seen.stands_for(past, numbers) {
+  if has_links(known, public, numbers, was) and seen.stands_for(past, numbers, public) {
     prove every a: Detail {
       every b: Detail {
         are_linked(known + [past], public, a, b) == share_a_group(numbers, now, a, b)
@@ -156,7 +179,7 @@ spec fn is_counted_at(rule: Rule, known: [Past], public: Public, index: Int) -> 
 // The window's orders of this subject are those that the rule counts.
 spec fn Window.picks(self, scorer: Scorer, known: [Past], rule: Rule, subject: Int) -> Bool {
   @follows(rule)
-    and all_stand_for(scorer.orders, known, scorer.subjects)
+    and all_stand_for(scorer.orders, known, scorer.subjects, scorer.known_public)
     and are_distinct(scorer.subjects)
     and are_grouped(scorer.orders, scorer.groups)
     and every i in 0..known.size {
@@ -169,8 +192,15 @@ spec fn has_detail_of(orders: [Past], measure: Measure, past: Past) -> Bool {
   past.detail(measure) is not none and orders.any(it => it.detail(measure) == past.detail(measure))
 }
 
-proof fn one_more_order(measure: Measure, past: Past, later: [Past], seen: Seen, numbers: Numbers) {
-  require seen.stands_for(past, numbers)
+proof fn one_more_order(
+  measure: Measure,
+  past: Past,
+  later: [Past],
+  seen: Seen,
+  numbers: Numbers,
+  public: Public,
+) {
+  require seen.stands_for(past, numbers, public)
   claim measure_of(measure, [past] + later)
     == measure_of(measure, later)
       + if has_detail_of(later, measure, past) { 0 } else { seen.weight(measure) }
@@ -185,14 +215,23 @@ proof fn same_use_same_detail(
   b: Seen,
   past_b: Past,
 ) {
-  require a.stands_for(past_a, scorer.subjects),
-    b.stands_for(past_b, scorer.subjects),
+  require a.stands_for(past_a, scorer.subjects, scorer.known_public),
+    b.stands_for(past_b, scorer.subjects, scorer.known_public),
     are_distinct(scorer.subjects)
   require a.subject_in(scope, scorer.groups) is not none
-  claim (a.use_in(scope, measure) is none) == (past_a.detail(measure) is none)
-  claim if a.subject_in(scope, scorer.groups) == b.subject_in(scope, scorer.groups) {
-    (a.use_in(scope, measure) == b.use_in(scope, measure))
-      == (past_a.detail(measure) == past_b.detail(measure))
+
+  spec key = a.use_in(scope, measure)
+  spec public_key = a.public_use_in(scope, measure, scorer.groups)
+  spec is_same = a.subject_in(scope, scorer.groups) == b.subject_in(scope, scorer.groups)
+    and past_a.detail(measure) == past_b.detail(measure)
+  claim (key is none and public_key is none) == (past_a.detail(measure) is none)
+  claim if key is not none
+      and a.subject_in(scope, scorer.groups) == b.subject_in(scope, scorer.groups) {
+    (key == b.use_in(scope, measure)) == is_same
+  }
+
+  claim if public_key is not none {
+    (public_key == b.public_use_in(scope, measure, scorer.groups)) == is_same
   }
 }
 
@@ -209,7 +248,11 @@ proof fn uses_are_right(
     is_counted_at(rule, known, scorer.known_public, index),
     index < start
   decreases known.size - start
-  claim is_used(rule.scope, rule.measure, scorer.orders, start, scorer.orders[index])
+
+  spec seen = scorer.orders[index]
+  spec is_used_publicly = seen.public_use_in(rule.scope, rule.measure, scorer.groups) is some(key)
+    and public_uses_in(rule.scope, rule.measure, scorer.groups, scorer.orders, start, key) > 0
+  claim (is_used(rule.scope, rule.measure, scorer.orders, start, seen) or is_used_publicly)
     == has_detail_of(
       counted_from(rule, known, scorer.known_public, start),
       rule.measure,
@@ -233,14 +276,11 @@ proof fn total_is_right(
 ) {
   require window.picks(scorer, known, rule, subject), start >= 0
   decreases known.size - start
-  claim total_in(
-    rule.scope,
-    rule.measure,
-    scorer.groups,
-    scorer.orders,
-    max(start, window.oldest),
-    subject,
-  ) == measure_of(rule.measure, counted_from(rule, known, scorer.known_public, start))
+
+  spec first = max(start, window.oldest)
+  claim total_in(rule.scope, rule.measure, scorer.groups, scorer.orders, first, subject)
+      + public_details_in(rule.scope, rule.measure, scorer.groups, scorer.orders, first, subject)
+    == measure_of(rule.measure, counted_from(rule, known, scorer.known_public, start))
 
   if start < known.size {
     total_is_right(scorer, known, window, rule, subject, start + 1)
@@ -249,7 +289,14 @@ proof fn total_is_right(
   if is_counted_at(rule, known, scorer.known_public, start) {
     later = counted_from(rule, known, scorer.known_public, start + 1)
     uses_are_right(scorer, known, window, rule, subject, start, start + 1)
-    one_more_order(rule.measure, known[start], later, scorer.orders[start], scorer.subjects)
+    one_more_order(
+      rule.measure,
+      known[start],
+      later,
+      scorer.orders[start],
+      scorer.subjects,
+      scorer.known_public,
+    )
   }
 }
 
