@@ -199,8 +199,6 @@ fn learned(known: History, position: Position, event: Event, public: PublicField
 
 pub proof fn empty_is_built(history: History, log: EventLog, marks: Marks, when: When) {
   claim if history.is_empty() { history.is_built_from(log, marks, when) }
-
-  prove if history.is_empty() { history.is_built_on(history, log, marks, when) }
 }
 
 // Neither later events nor the way that the marks are stored make any difference.
@@ -253,6 +251,7 @@ pub fn History.catch_up(edit self, log: EventLog, marks: Marks, when: When, batc
 
   stop_at = @events_learned + @total_orders_moved + batch_size
   while @events_learned < log.size() and @events_learned + @total_orders_moved < stop_at {
+    // This holds after every event, so it doesn't matter where a batch ends.
     invariant if (old self).is_built_from(log, marks, when) { @is_built_from(log, marks, when) }
     invariant old @events_learned < @events_learned <= log.size()
       or (@events_learned == old @events_learned and @total_orders_moved == old @total_orders_moved)

@@ -138,8 +138,6 @@ pub proof fn public_details_link_nobody(orders: [Past], public: Public, a: Detai
 
   last = orders.last() else return
   earlier = orders[..orders.size - 1]
-  prove orders.map(it => it.without(public))[..earlier.size]
-    == earlier.map(it => it.without(public))
   address = unless_public(last.address, public) else last.account
   token = unless_public(last.payment_token, public) else last.account
   public_details_link_nobody(earlier, public, a, b)

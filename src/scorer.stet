@@ -238,7 +238,6 @@ fn Scorer.mark(edit self, marking: Marking) {
 
   spec new_groups = @groups
   for done, edit window in @windows {
-    invariant are_same(@groups, new_groups)
     invariant every i in 0..done {
       @windows[i].is_regrouping_of((old @windows)[i], @orders, new_groups)
     }
@@ -268,7 +267,6 @@ fn Scorer.set_public(edit self, marking: Marking) {
 
   details = marking.details()
   for done, (kind, name) in details {
-    invariant are_kept(@subjects, old @subjects)
     invariant if was_right {
       are_distinct(@subjects) and stand_for_public(@public, @known_public, @subjects)
     }
@@ -315,7 +313,6 @@ fn Scorer.find_groups(self) -> UnionFind {
       has_links(@known[..done + 1], @known_public, @subjects, groups)
     } by {
       linking(@known[..done], @known_public, @known[done], seen, @subjects, was, groups)
-      prove @known[..done] + [@known[done]] == @known[..done + 1]
     }
   }
 
@@ -441,7 +438,6 @@ fn Window.regroup(
     }
 
     proof adding_an_order(@scope, @measure, first_groups, orders[..index + 1], @oldest)
-    prove orders[..index + 1][..index] == orders[..index]
     @count(orders[index], 1, edit groups)
   }
 }

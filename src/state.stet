@@ -134,8 +134,6 @@ pub proof fn empty_history_is_in_step(log: EventLog) {
   require every at: Position { log.row(at) is not some(:marked(_, _, _)) }
   claim State { log }.is_in_step()
 
-  empty = State { log }
-  history.empty_is_built(empty.counts(), log, empty.marks, :now)
   measures.nothing_is_public(log, log.size())
 }
 

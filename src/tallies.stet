@@ -36,12 +36,6 @@ pub spec fn Tallies.items(self, owner: Size) -> SpecMap<Size, Int> {
   SpecMap.of(counts)
 }
 
-pub proof fn items_are_those_counted(tallies: Tallies, owner: Size) {
-  claim every item: Size {
-    tallies.items(owner).has(item) == (tallies.of(owner, item) != 0)
-  }
-}
-
 pub fn Tallies.new() -> Tallies {
   claim every key: (Size, Size) { result.of(key.0, key.1) == 0 }
 
@@ -85,13 +79,5 @@ fn add_all(edit counts: Map<Size, Int>, more: Map<Size, Int>) {
     (counts.get(item) else 0) == ((old counts).get(item) else 0) + (more.get(item) else 0)
   }
 
-  for item, count in more {
-    invariant if has_no_zero(old counts) { has_no_zero(counts) }
-    invariant every it: Size {
-      added = if _rest.has(it) { 0 } else { more.get(it) else 0 }
-      (counts.get(it) else 0) == ((old counts).get(it) else 0) + added
-    }
-
-    _ = add(edit counts, item, count)
-  }
+  for item, count in more { _ = add(edit counts, item, count) }
 }

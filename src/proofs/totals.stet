@@ -226,14 +226,6 @@ proof fn reading_public_details(window: Window, orders: [Seen], groups: UnionFin
 
   Window { scope, measure, oldest, .. } = window
   if window.adds_up(orders, groups) {
-    tallies.items_are_those_counted(window.public_uses, group)
-    prove every it: Subject {
-      details.has(it) == (public_uses_in(scope, measure, groups, orders, oldest, (group, it)) > 0)
-    } by {
-      prove window.public_uses_of((group, it))
-        == public_uses_in(scope, measure, groups, orders, oldest, (group, it))
-    }
-
     counting_public_details(scope, measure, groups, orders, oldest, group, details)
   }
 }
@@ -250,25 +242,6 @@ proof fn adding_a_use(scope: Scope, measure: Measure, orders: [Seen], start: Int
       + Int(orders[orders.size - 1].use_in(scope, measure) == key)
 
   if start < orders.size - 1 { adding_a_use(scope, measure, orders, start + 1, key) }
-}
-
-proof fn adding_a_public_use(
-  scope: Scope,
-  measure: Measure,
-  groups: UnionFind,
-  orders: [Seen],
-  start: Int,
-  key: Use,
-) {
-  require 0 <= start < orders.size
-  decreases orders.size - start
-  claim public_uses_in(scope, measure, groups, orders, start, key)
-    == public_uses_in(scope, measure, groups, orders[..orders.size - 1], start, key)
-      + Int(orders[orders.size - 1].public_use_in(scope, measure, groups) == key)
-
-  if start < orders.size - 1 {
-    adding_a_public_use(scope, measure, groups, orders, start + 1, key)
-  }
 }
 
 proof fn adding_to_a_total(
@@ -322,8 +295,6 @@ proof fn adding_an_order(
         == public_uses_in(scope, measure, groups, earlier, start, key)
           + Int(seen.public_use_in(scope, measure, groups) == key)
     }
-  } by {
-    adding_a_public_use(scope, measure, groups, orders, start, key)
   }
 
   claim every subject: Subject {
@@ -607,16 +578,6 @@ proof fn regrouping(
 
   Window { scope, measure, oldest, .. } = window
   if window.covers(was, old_groups) and scope is not :group {
-    prove every key: Use {
-      window.uses_of(key) == uses_in(scope, measure, now, oldest, key)
-    } by {
-      marking_a_use(scope, measure, now, was, oldest, key)
-    }
-
-    prove every key: Use {
-      window.public_uses_of(key) == public_uses_in(scope, measure, groups, now, oldest, key)
-    }
-
     prove every it: Subject {
       window.total(it) == total_in(scope, measure, groups, now, oldest, it)
     } by {
