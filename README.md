@@ -2,7 +2,8 @@
 
 An HTTP service that scores a web shop's orders. The checkout submits an order and gets `accept`,
 `review` or `decline`, with the rules that contributed. Reviewers label orders as honest or
-fraudulent, and analysts try a draft scorecard against that history before they activate it.
+fraudulent, and analysts try a draft scorecard against that history before they activate it. They
+can also mark an address or a token as public, so that it stops linking strangers.
 
 ## Run it
 Each job has its own list of `name:token` pairs, separated by commas. Use long random tokens.
@@ -36,10 +37,11 @@ It listens on `HOST` and `PORT` (127.0.0.1:8080), and keeps its data in the fold
     # {"orders":2,"trial":{"caught":1,"missed":0,"wrongly_stopped":0, …
 
 ### Upgrading from an earlier release
-Earlier releases compared addresses in other ways, so the first start on their data counts every
-stored order again before it listens. That has taken one to four minutes for a million orders. If it's
-stopped, the next start carries on. Decisions and labels stay as they are. Take a backup first, since
-an earlier release can't open the folder afterward.
+The last release's data opens as it is, with nothing public. Those before it compared addresses in
+other ways, so the first start on their data counts every stored order again before it listens. That
+has taken one to four minutes for a million orders. If it's stopped, the next start carries on.
+Decisions and labels stay as they are. Either way, take a backup first, since an earlier release can't
+open the folder afterward.
 
 ## Routes
 | Route | Who | What it does |
@@ -52,12 +54,14 @@ an earlier release can't open the folder afterward.
 | `GET /scorecards`, `GET /scorecards/:version` | analyst | Scorecards, newest first |
 | `PUT /active-scorecard`, `GET /active-scorecard` | analyst | Chooses or shows the one that scores new orders |
 | `GET /scorecards/:version/trial` | analyst | Runs a trial. `from` and `before`, as in `2027-01-01T00:00:00Z`, count just the orders of that period. An empty one, or any other parameter, gets 400, which names it |
+| `POST /public-details` | analyst | Marks addresses and tokens as public, or takes their marks off |
+| `GET /public-details` | analyst, reviewer | What's public now, oldest first. Each has its `kind`, and the `value`, `analyst` and `at` of the request that made it public |
 | `GET /healthz` | anyone | Says whether it's ready |
 
 A new order gets 400, naming the field, if its account or token has nothing but spacing and invisible
 characters, or its address has no visible letter or digit. **If there's no address or token, the
 checkout should leave the field out.** A placeholder such as "N/A" is taken as real, and links everyone
-who sends it for good.
+who sends it, until an analyst marks it as public.
 
 A list is `{"items": […], "next": …}`. Pass `next` as `from` for the next page, and `limit` for its
 size, up to 200. An error is `{"error": CODE, "message": …}`.
@@ -89,9 +93,34 @@ An address is compared as if its invisible characters weren't there, so one betw
 a break, and one beside a break doesn't hide it. They are Unicode's default ignorable code points,
 such as a zero-width space, and the control characters that aren't white space.
 
+## Public details
+A parcel locker, a placeholder or a payment provider's shared token joins strangers in one group. To
+undo that, mark it:
+
+    as analyst 127.0.0.1:8080/public-details --json '{"public": true,
+      "addresses": ["Locker 7"], "payment_tokens": ["tok_wallet"]}'
+    # {"changed":2}
+
+`"public": false` takes marks off. Either list may be left out, but together they have 1 to 1,000
+values. An address has 1 to 1,000 bytes and a token 1 to 200, and they may be blank. They're compared
+as in orders, and needn't have been seen yet. `changed` is how many different details became public, or
+stopped being so. While a detail is public:
+- It links nobody, even through orders from before the mark. Other links stay.
+- A rule whose scope is that address or token isn't met.
+- An order that has it still counts for its account, its group and its other detail, and the detail
+  still counts once among their `addresses` or `payment_tokens`.
+
+Once a mark is off, new orders are scored as if it had never been on. Earlier decisions never change.
+
+A request that changes anything counts the whole history again, beside the counts that are in use, and
+then takes effect all at once. **So put many values in one request, and allow minutes for its answer.**
+Orders and labels are taken meanwhile, and other requests to mark wait their turn. It carries on if the
+client disconnects. If the server stops first, it has no effect, and can be sent again.
+
 ## Trials
-A trial replays the orders and labels in the order that they came, so each order is scored with the
-counts, links and labels of that moment. Only then are the outcomes set against today's labels.
+A trial replays the orders, labels and marks in the order that they came, so each order is scored with
+the counts, links, labels and marks of that moment, including marks from before `from`. Only then are
+the outcomes set against today's labels.
 `caught` is the fraudulent orders that would have been held or declined, `missed` is the rest of
 them, and `wrongly_stopped` is the honest ones that would have been held or declined. Each outcome is
 also counted by label. `trial` has these for the scorecard, and `actual` for what the checkout was told.
@@ -109,11 +138,35 @@ orders in 450 of those, three rules about the group's amount took 5 ms an order,
 to 0.5 s. That grows with their number. It also grows, more slowly, for the amount of an account,
 address or token that's in use throughout the history.
 
+These are single runs of marking a locker that every order went to, each from its own account:
+
+| Stored orders | Checkouts sending | The request took | Slowest order | Memory before, and at most |
+|-|-|-|-|-|
+| 200,000 with no token | 1 | 9 s | 0.06 s | 140 MB, 240 MB |
+| 200,000 with a token each | 4 | 16 s, and 23 s to undo | 0.1 s | 230 MB, 400 MB |
+| 228,000, and 188,000 more meanwhile | 400 | 67 s | 0.6 s | 280 MB, 510 MB |
+| A million with a token each | 4 | 82 s | 0.1 s | 1.0 GB, 1.9 GB |
+
+The largest request, of 1,000 long addresses, adds up to 0.7 s. A trial of 200,000 orders with ten
+rules took 1 s, or 2 s and 160 MB with twenty requests among them. These are the limits:
+- **Marking needs room for nearly twice the usual memory,** within three quarters of `STET_MEMORY` or
+  the machine's. Without that, the request gets 507 and has no effect, and orders get 507 too for the
+  second or so until its memory is freed.
+- Each order waits for a batch of the count, so a checkout that sends one at a time gets through about
+  a hundred a second. That goes on for some seconds after the answer, while the old counts are freed.
+- A request is stopped after 40 minutes of computing, or a day in all.
+- A trial works out its groups again at each request that changed something, in about 0.1 s for 200,000
+  earlier orders. So with many hundreds of requests, a trial can run out of time.
+- An order that joins two groups of over 2,000 orders each has to merge their public details. With
+  40,000 different ones in each, that took 0.7 s. With many more it would take over a second, and that
+  order would get 422.
+
 ## What's proved, and what's tested
 Proved for calls that return, taking the store's word for what it holds:
 - **A trial** scores every order once, and nothing that was logged after an order can change its
-  outcome. Its windows, groups and label counts are those that "Rules" describes, which
-  src/measures.stet defines with plain lists. That takes the keys of addresses as given.
+  outcome, including a mark that goes on or off. Its windows, groups and counts are those that "Rules"
+  and "Public details" describe, which src/measures.stet defines with plain lists. Its groups are just
+  those there would be if no order had had a public detail. That takes the keys of addresses as given.
 - **A trial's report** is for the scorecard and the period that were asked for. It counts each order
   of that period once, under its outcome and the label that it has now, and `caught`, `missed` and
   `wrongly_stopped` follow from those counts. There's no report if the query has a parameter other
@@ -130,29 +183,37 @@ Proved for calls that return, taking the store's word for what it holds:
 - **A scorecard** is saved as it was given, under a new version, and saving it activates nothing. The
   one that's passed to the checkout's scoring is the active one, which the decision names.
 - **A label** replaces its order's verdict and no other's, and is logged whenever it changes one.
-- **The checkout's counts** have taken in the whole log whenever an order or a label is added, and the
-  server doesn't listen until they've caught up. A rebuild ends with the counts that the orders left
-  as they came, wherever its batches end. That last proof starts from empty counts, so it takes counts
-  that an earlier release saved on trust. None of this says that the counts are right (see below).
+- **A request to mark** leaves each detail that it names as it asks, and no other changes. If any
+  does change, the request is logged in the same step. It changes no decision, and the steps before
+  that one change no mark, logged event or count that's in use. The proof stops at the stored data.
+- **The checkout's counts** have taken in the whole log whenever an order, a label or a request to mark
+  is added, and the server doesn't listen until they've caught up. They're what comes of counting the
+  log into empty tables with just today's public details, whatever was public before and wherever a
+  rebuild's batches ended. Those details are the ones that the logged requests give, each taken whole.
+  That proof starts from empty counts, so it takes counts that an earlier release saved on trust. None
+  of this says that the counts are right (see below).
 - **Addresses** stay the same if invisible characters are added or removed. So they do for spacing,
   a comma or a full stop, unless that splits or joins a number. Taking all those out loses no other
   character, and no split in a number. That last proof stops before case and accents are evened out.
-- **No route changes or removes** a logged order or label, a decision or a scorecard.
-- **Orders, labels, new scorecards and activations** each come in through one handler.
+- **No route changes or removes** a logged order, label or request to mark, a decision or a scorecard.
+- **Orders, labels, marks, new scorecards and activations** each come in through one handler.
 
 Also checked at every change: that nothing logged, decided or saved as a scorecard is rewritten, and
 that nothing is logged unless the whole log has been counted.
 
 Only tested:
 - **The values that the checkout measures,** and so that it agrees with a trial. They're counts of
-  ranges in the store's indexes, about which the prover knows nothing. Generated histories and
-  scorecards compare them with a plain model, and a long history with a trial's proved values.
+  ranges in the store's indexes, about which the prover knows nothing. That includes that a public
+  detail links nobody there, and that no other link is lost. Generated histories, marks and scorecards
+  compare them with a plain model, and a long history with a trial's proved values.
+- That a request to mark finishes, that its answer has the right `changed`, and that orders don't wait
+  long for it. slow/public_locker.stet tries that on 200,000 orders.
 - That the library's tables of invisible characters, which the proofs take as given, match Unicode's list.
 - That case makes no difference, that every i is one letter, and that evening out case and accents
   keeps other letters and digits apart. Every character of Unicode is tried alone, every accent on an
   i, and a few characters in combination.
-- That the 400 for a blank detail names its field, that a trial's unknown parameter gets a 400 that
-  names it, and that a trial with just `from` and `before` gets its report.
+- That the 400 for a blank detail names its field, that a trial's unknown or empty parameter gets a
+  400 that names it, and that a trial with just `from` and `before` gets its report.
 - That no rule's work is a group's parts multiplied by the length of its history.
 - That an `idempotency-key` header makes no difference to an order.
 - That the saved keys of addresses still match. Tests open folders that earlier releases wrote, and
