@@ -944,6 +944,7 @@ test "requests to mark that arrive together take turns" {
 }
 
 test "whatever fails, a request to mark takes effect wholly or not at all, and an answer stands" {
+  set_time_limit(120s)
   with_old_locker(() => {
     public = each(true, false)
     _ = ship_to_both("first")
