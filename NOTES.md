@@ -1,7 +1,10 @@
 # Notes
 
 ## Open questions
-None.
+- Should rule 17 reach the outcomes that were given while a mark was on? A mark can change whether an
+  order is declined, and so a later `declined_orders`. It's taken not to, since the ticket counts the
+  orders that were declined and no others, and rules 6 and 15 keep those outcomes as they were. So
+  taking a mark off restores every link, but no earlier order is scored again.
 
 ## What must always hold
 1. A trial scores each order using only the orders, labels and marks known at that moment.
@@ -28,6 +31,9 @@ None.
     trial.
 16. No order is scored with half of a request to mark applied, even after a crash.
 17. Once a mark is off, new orders are scored as if it had never been on.
+18. An order never counts in its own `declined_orders`.
+19. A scorecard that doesn't use `declined_orders` scores every order the same, whichever earlier orders
+    were declined.
 
 ## Other rules
 - Old orders aren't imported. An order's time is when it reaches this service, so that no caller can
@@ -60,6 +66,10 @@ None.
 - Any order can be labeled, whatever its outcome. Giving the verdict that it already has changes nothing.
 - A trial takes the orders and labels as they happened. It doesn't guess which orders wouldn't have
   been placed, or which would have been reviewed, under the other scorecard.
+- By rule 5, a trial's `declined_orders` counts the orders that its own scorecard would have declined,
+  from the first order on, even before `from`. What the checkout was really told plays no part.
+- The checkout's `declined_orders` goes by the answer that each order got, whichever scorecard, marks
+  or release gave it.
 - A trial's parameters are compared once their percent escapes are decoded. Other routes ignore a
   parameter that they don't know.
 - Two trials run at a time, and others wait. One is stopped after ten minutes in all, and on a busy
