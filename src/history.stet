@@ -6,7 +6,8 @@
 import server/store
 import ./events { Arrival, Cents, Event, EventLog, Position, Verdict, address_key }
 import ./marks { Marks, PublicFields, When }
-import ./scorecard { Decision, Measure, Rule, Scope, Scorecard }
+import ./scorecard { Decision, Measure, Outcome, Rule, Scope, Scorecard }
+import ./state { Cases }
 
 // A number that stands for one account, address, payment token or group.
 type Subject = Int
@@ -52,6 +53,7 @@ data Entry {
   details: Details,
   group: Subject,
   verdict: Verdict? = none,
+  is_declined: Bool = false,
 }
 
 fn Entry.subjects(self) -> List<Subject> { @details.links() + [@group] }
@@ -164,21 +166,35 @@ pub fn History.discard_some(edit self, batch_size: Size) {
 }
 
 // It's just what comes of learning the log's first events one by one, each once and in order, with
-// these marks throughout. To a proof, tables that have been emptied aren't the same as new ones, so
-// it may have started from either.
-pub spec fn History.is_built_from(self, log: EventLog, marks: Marks, when: When) -> Bool {
-  any start: History { @is_built_on(start, log, marks, when) }
+// the outcomes that these cases have and these marks throughout. To a proof, tables that have been
+// emptied aren't the same as new ones, so it may have started from either.
+pub spec fn History.is_built_from(
+  self,
+  log: EventLog,
+  cases: Cases,
+  marks: Marks,
+  when: When,
+) -> Bool {
+  any start: History { @is_built_on(start, log, cases, marks, when) }
 }
 
-spec fn History.is_built_on(self, start: History, log: EventLog, marks: Marks, when: When) -> Bool {
+spec fn History.is_built_on(
+  self,
+  start: History,
+  log: EventLog,
+  cases: Cases,
+  marks: Marks,
+  when: When,
+) -> Bool {
   start.is_empty()
-    and history_after(start, log, @events_learned, marks, when) is some(expected)
+    and history_after(start, log, cases, @events_learned, marks, when) is some(expected)
     and identical(self, expected)
 }
 
 spec fn history_after(
   start: History,
   log: EventLog,
+  cases: Cases,
   count: Int,
   marks: Marks,
   when: When,
@@ -186,37 +202,58 @@ spec fn history_after(
   if count <= 0 { return start }
   position = try Size.of(count - 1)
   event = try log.row(position)
-  earlier = try history_after(start, log, count - 1, marks, when)
-  learned(earlier, position, event, marks.fields_of(event, when))
+  earlier = try history_after(start, log, cases, count - 1, marks, when)
+  previous = cases.row(position - 1)?.decision.outcome
+  learned(earlier, position, event, marks.fields_of(event, when), previous)
+}
+
+spec fn have_same_decisions(a: Cases, b: Cases, end: Int) -> Bool {
+  every at: Position { at >= end or a.row(at)?.decision == b.row(at)?.decision }
 }
 
 // This lets a claim call History's code. To a proof, it's none if that code doesn't return.
-fn learned(known: History, position: Position, event: Event, public: PublicFields) -> History? {
+fn learned(
+  known: History,
+  position: Position,
+  event: Event,
+  public: PublicFields,
+  previous: Outcome?,
+) -> History? {
   var next = copy known
-  next.learn(position, event, public)
+  next.learn(position, event, public, previous)
   next
 }
 
-pub proof fn empty_is_built(history: History, log: EventLog, marks: Marks, when: When) {
-  claim if history.is_empty() { history.is_built_from(log, marks, when) }
+pub proof fn empty_is_built(
+  history: History,
+  log: EventLog,
+  cases: Cases,
+  marks: Marks,
+  when: When,
+) {
+  claim if history.is_empty() { history.is_built_from(log, cases, marks, when) }
 }
 
-// Neither later events nor the way that the marks are stored make any difference.
+// It makes no difference what comes later, which labels the cases have, or how marks are stored.
 pub proof fn is_still_built(
   history: History,
-  was: (EventLog, Marks, When),
-  now: (EventLog, Marks, When),
+  was: (EventLog, Cases, Marks, When),
+  now: (EventLog, Cases, Marks, When),
 ) {
-  require now.1.agree(now.2, was.1, was.2)
+  require now.2.agree(now.3, was.2, was.3)
   require every at in 0..history.events_learned {
     was.0.row(at) is none or now.0.row(at) == was.0.row(at)
   }
 
-  claim if history.is_built_from(was.0, was.1, was.2) { history.is_built_from(now.0, now.1, now.2) }
+  require have_same_decisions(now.1, was.1, end: history.events_learned - 1)
+
+  claim if history.is_built_from(was.0, was.1, was.2, was.3) {
+    history.is_built_from(now.0, now.1, now.2, now.3)
+  }
 
   prove every start: History {
-    if history.is_built_on(start, was.0, was.1, was.2) {
-      history.is_built_on(start, now.0, now.1, now.2)
+    if history.is_built_on(start, was.0, was.1, was.2, was.3) {
+      history.is_built_on(start, now.0, now.1, now.2, now.3)
     }
   } by {
     same_events_same_history(start, history.events_learned, was, now)
@@ -226,23 +263,33 @@ pub proof fn is_still_built(
 proof fn same_events_same_history(
   start: History,
   count: Int,
-  was: (EventLog, Marks, When),
-  now: (EventLog, Marks, When),
+  was: (EventLog, Cases, Marks, When),
+  now: (EventLog, Cases, Marks, When),
 ) {
-  require now.1.agree(now.2, was.1, was.2)
+  require now.2.agree(now.3, was.2, was.3)
   require every at in 0..count { was.0.row(at) is none or now.0.row(at) == was.0.row(at) }
+  require have_same_decisions(now.1, was.1, end: count - 1)
   decreases count
 
-  spec before = history_after(start, was.0, count, was.1, was.2)
-  claim before is none or identical(history_after(start, now.0, count, now.1, now.2), before)
+  spec before = history_after(start, was.0, was.1, count, was.2, was.3)
+  claim before is none or identical(history_after(start, now.0, now.1, count, now.2, now.3), before)
 
   if count > 0 { same_events_same_history(start, count - 1, was, now) }
 }
 
 // Learns the events that it's missing, but stops once it has written `batch_size` orders, so that
 // they fit in one change. Moved orders count too, since one event can move thousands.
-pub fn History.catch_up(edit self, log: EventLog, marks: Marks, when: When, batch_size: Size) {
-  claim if (old self).is_built_from(log, marks, when) { @is_built_from(log, marks, when) }
+pub fn History.catch_up(
+  edit self,
+  log: EventLog,
+  cases: Cases,
+  marks: Marks,
+  when: When,
+  batch_size: Size,
+) {
+  claim if (old self).is_built_from(log, cases, marks, when) {
+    @is_built_from(log, cases, marks, when)
+  }
 
   // Every batch gets further, and none goes past the end.
   claim if old @events_learned < log.size() and batch_size > 0 {
@@ -252,30 +299,50 @@ pub fn History.catch_up(edit self, log: EventLog, marks: Marks, when: When, batc
   stop_at = @events_learned + @total_orders_moved + batch_size
   while @events_learned < log.size() and @events_learned + @total_orders_moved < stop_at {
     // This holds after every event, so it doesn't matter where a batch ends.
-    invariant if (old self).is_built_from(log, marks, when) { @is_built_from(log, marks, when) }
+    invariant if (old self).is_built_from(log, cases, marks, when) {
+      @is_built_from(log, cases, marks, when)
+    }
+
     invariant old @events_learned < @events_learned <= log.size()
       or (@events_learned == old @events_learned and @total_orders_moved == old @total_orders_moved)
 
-    @learn_next(log, marks, when)
+    @learn_next(log, cases, marks, when)
   }
 }
 
 // Learns the first event that it's missing.
-pub fn History.learn_next(edit self, log: EventLog, marks: Marks, when: When) {
+pub fn History.learn_next(edit self, log: EventLog, cases: Cases, marks: Marks, when: When) {
   claim @events_learned == old @events_learned + 1
-  claim if (old self).is_built_from(log, marks, when) { @is_built_from(log, marks, when) }
+  claim if (old self).is_built_from(log, cases, marks, when) {
+    @is_built_from(log, cases, marks, when)
+  }
 
   event = log.get(@events_learned) else panic("the log has no gaps")
-  @learn(@events_learned, event, marks.public_in(event, when))
+  previous = cases.get(@events_learned - 1)?.decision.outcome
+  @learn(@events_learned, event, marks.public_in(event, when), previous)
   prove every start: History {
-    if (old self).is_built_on(start, log, marks, when) { @is_built_on(start, log, marks, when) }
+    if (old self).is_built_on(start, log, cases, marks, when) {
+      @is_built_on(start, log, cases, marks, when)
+    }
   }
 }
 
-// Adds the next event of the log.
-pub fn History.learn(edit self, position: Position, event: Event, public: PublicFields) {
+// Adds the next event of the log. An order has no outcome until it's been added and scored, so that
+// comes with the event after it, as `previous`.
+pub fn History.learn(
+  edit self,
+  position: Position,
+  event: Event,
+  public: PublicFields,
+  previous: Outcome?,
+) {
   require position == @events_learned
   claim @events_learned == position + 1
+
+  if previous is some(:decline) {
+    is_known = @entries.update(position - 1, entry => { entry.is_declined = true })
+    if not is_known { panic("only an order is declined") }
+  }
 
   @events_learned += 1
   match event {

@@ -10,6 +10,7 @@ fn History.buy(
   address: Address? = none,
   token: Id? = none,
   cents: Cents = 100,
+  previous: Outcome? = none,
 ) {
   position = @events_learned
   order = Order { id: "o{position}", account, amount_cents: cents, address, payment_token: token }
@@ -18,12 +19,17 @@ fn History.buy(
     payment_token: token is some(text) and text.starts_with("wallet"),
   }
 
-  @learn(position, :ordered(Arrival { order, at: Moment.from_seconds(1_800_000_000) + at }), public)
+  @learn(
+    position,
+    :ordered(Arrival { order, at: Moment.from_seconds(1_800_000_000) + at }),
+    public,
+    previous,
+  )
 }
 
 fn History.label(edit self, order: Position, verdict: Verdict) {
   label = Label { verdict, reviewer: "rex", at: @last_arrival }
-  @learn(@events_learned, :labeled(order, label), PublicFields {})
+  @learn(@events_learned, :labeled(order, label), PublicFields {}, previous: none)
 }
 
 // What a rule measures for the newest order.
@@ -142,6 +148,13 @@ test "a window goes by when an order came, and not by when it was labeled" {
   expect history.value(:fraudulent_orders, :account, within: 102) == 1
 }
 
+test "an order's outcome comes with the next event" {
+  var history = History()
+  history.buy("ann")
+  for outcome in Outcome.all { history.buy("ann", previous: outcome) }
+  expect history.entries.all().values().map(it => it.is_declined) == [false, false, true, false]
+}
+
 // Adds an order at each position, a second apart. Each has its own bit of the total.
 fn History.buy_at(edit self, positions: [Int], account: fn(Int) -> Id) {
   for i, position in positions {
@@ -241,7 +254,7 @@ test "a batch ends early if its events move many orders" {
 
   var history = History()
   for learned in [4, 7, 10, 10] {
-    history.catch_up(log, Marks(), :now, batch_size: 4)
+    history.catch_up(log, Cases(), Marks(), :now, batch_size: 4)
     expect history.events_learned == learned
   }
 

@@ -888,7 +888,7 @@ fn expect_trial_to_agree() {
   expect report.json_at("trial") == report.json_at("actual")
 }
 
-test "the last release's data opens with nothing public, and its links can be undone" {
+test "the fourth release's data opens with nothing public, and its links can be undone" {
   with_old_locker(() => {
     expect public_details() == []
     expect values_in(ship("a", "Locker 7")) == "decline 112 [6, -, 1, 6, 1]"
@@ -970,8 +970,24 @@ test "the counts that a request replaced are freed" {
   with_old_locker(() => {
     _ = mark(true, ["Locker 7"])
     wait(2s)
-    expect stored_rows("history_3.entries").size == 0
-    expect stored_rows("second_history.entries").size == 5
+    expect stored_rows("history_4.entries").size == 0
+    expect stored_rows("second_history_4.entries").size == 5
+  })
+}
+
+// The fifth release wrote this one, with rules on the amount. Di's order was declined, Ed's held
+// and Flo's accepted. Then "Locker 7" was marked public, and Gus's was declined. All four went
+// there.
+const fifth_release_data: [(Str, [u8])] = embed "../test/fifth-release/"
+
+test "the fifth release's data is counted again, with its marks" {
+  scenarios.run(main, settings: token_settings, files: fifth_release_data, () => {
+    expect public_details() == ["address Locker 7"]
+    expect_trial_to_agree()
+    use_rules(locker_rules)
+    expect values_in(send("a", "di", "Locker 7")) == alone
+    expect mark(false, ["Locker 7"]).int_at("changed") == 1
+    expect values_in(send("b", "di", "Locker 7")) == "review 42 [4, -, -, 4, 1]"
   })
 }
 

@@ -252,7 +252,7 @@ fn Run.buy(edit self, purchase: Purchase) {
   // A History that's filled from the log afterward, in batches, has the same counts.
   if @orders.size % 3 == 0 {
     while @rebuilt.events_learned < @shop.log.size() {
-      @rebuilt.catch_up(@shop.log, @shop.marks, :now, 2)
+      @rebuilt.catch_up(@shop.log, @shop.cases, @shop.marks, :now, 2)
     }
 
     expect @rebuilt.score_newest(@card) == case.decision
@@ -444,7 +444,7 @@ test "the checkout agrees with a trial over thousands of orders, whose groups ke
       :ordered(Arrival { order: seldom_linked_order(edit rng), at: now })
     }
 
-    history.learn(position, event, PublicFields {})
+    history.learn(position, event, PublicFields {}, previous: none)
     if scorer.learn(position, event) is some(decision) and position % 3 == 0 {
       expect history.score_newest(card) == decision
     }

@@ -23,9 +23,11 @@ pub CaseIndexes is store.Indexes<Position, Case> {
   }
 }
 
+pub type Cases = store.Table<Position, Case, store.InMemory, CaseIndexes>
+
 pub type State {
   pub readonly log: EventLog = store.Table(),
-  pub readonly cases: store.Table<Position, Case, store.InMemory, CaseIndexes> = store.Table(),
+  pub readonly cases: Cases = store.Table(),
   pub readonly marks: Marks = Marks(),
   pub readonly scorecards: store.Table<Version, Scorecard> = store.Table(),
   pub readonly active: Version? = none,
@@ -45,17 +47,25 @@ fn State.spare(self) -> edit History {
   if @uses_second { @history } else { @second_history }
 }
 
-// History is worked out from the log. When the way of doing that changes, give both a new saved
-// name and remove the old fields. They then start out empty, and `catch_up` fills one again.
+// History is worked out from the log and the cases. When the way of doing that changes, give both a
+// new saved name and remove the old fields. They then start out empty, and `catch_up` fills one.
 pub State is store.Tables {
   may edit
-  history as "history_3"
+  history as "history_4"
+  second_history as "second_history_4"
   removed = [
     "history.entries", "history.subjects", "history.sightings", "history.last_subject",
     "history.annexed_by", "history.max_orders_moved", "history.elapsed_ms", "history.last_arrival",
     "history_2.entries", "history_2.subjects", "history_2.sightings", "history_2.last_subject",
     "history_2.events_learned", "history_2.annexed_by", "history_2.max_orders_moved",
     "history_2.total_orders_moved", "history_2.elapsed_ms", "history_2.last_arrival",
+    "history_3.entries", "history_3.subjects", "history_3.sightings", "history_3.last_subject",
+    "history_3.events_learned", "history_3.annexed_by", "history_3.max_orders_moved",
+    "history_3.total_orders_moved", "history_3.elapsed_ms", "history_3.last_arrival",
+    "second_history.entries", "second_history.subjects", "second_history.sightings",
+    "second_history.last_subject", "second_history.events_learned", "second_history.annexed_by",
+    "second_history.max_orders_moved", "second_history.total_orders_moved",
+    "second_history.elapsed_ms", "second_history.last_arrival",
   ]
 }
 
@@ -110,7 +120,7 @@ fn State.count_batch(edit self) {
     @counts().events_learned > (old self).counts().events_learned
   }
 
-  @counts().catch_up(@log, @marks, :now, batch_size)
+  @counts().catch_up(@log, @cases, @marks, :now, batch_size)
 }
 
 fn State.events_behind(self) -> Int {
@@ -125,8 +135,8 @@ fn State.events_behind(self) -> Int {
 // this true.
 spec fn State.is_in_step(self) -> Bool {
   @marks.are(public_after(@log, @log.size()))
-    and @counts().is_built_from(@log, @marks, :now)
-    and if @marks.has_plan() { @spare().is_built_from(@log, @marks, :as_planned) }
+    and @counts().is_built_from(@log, @cases, @marks, :now)
+    and if @marks.has_plan() { @spare().is_built_from(@log, @cases, @marks, :as_planned) }
 }
 
 // It's true of a new store, and of one from before there were marks whose History has been dropped.
@@ -147,9 +157,15 @@ spec fn State.looks_like(self, was: State) -> Bool {
 
 proof fn counts_still_stand(now: State, was: State) {
   require now.looks_like(was)
-  claim if was.is_in_step() { now.counts().is_built_from(now.log, now.marks, :now) }
+  claim if was.is_in_step() {
+    now.counts().is_built_from(now.log, now.cases, now.marks, :now)
+  }
 
-  history.is_still_built(was.counts(), (was.log, was.marks, :now), (now.log, now.marks, :now))
+  history.is_still_built(
+    was.counts(),
+    (was.log, was.cases, was.marks, :now),
+    (now.log, now.cases, now.marks, :now),
+  )
 }
 
 pub fn State.find_order(self, id: Str) -> (Position, Arrival)? {
@@ -253,7 +269,7 @@ pub fn State.plan(edit self, marking: Marking) {
 
   @marks.make_plan(marking)
   proof counts_still_stand(self, old self)
-  proof history.empty_is_built(@spare(), @log, @marks, :as_planned)
+  proof history.empty_is_built(@spare(), @log, @cases, @marks, :as_planned)
 }
 
 // The second step, which is repeated until it returns true, while orders and labels keep coming.
@@ -263,7 +279,8 @@ pub fn State.prepare_batch(edit self, arrived: Size) -> Bool {
   claim @looks_like(old self) and if (old self).is_in_step() { @is_in_step() }
 
   if not @marks.has_plan() { return true }
-  @spare().catch_up(@log, @marks, :as_planned, min(batch_size + 2 * arrived, max_batch_size))
+  @spare()
+    .catch_up(@log, @cases, @marks, :as_planned, min(batch_size + 2 * arrived, max_batch_size))
   @spare().events_learned == @log.size()
 }
 
@@ -294,12 +311,16 @@ pub fn State.mark(edit self, marking: Marking, analyst: Str, now: Moment) -> Int
   @log.insert(@log.size(), :marked(marking, analyst, now))
   @uses_second = not @uses_second
   proof measures.later_marks_are_ignored(old @log, @log, old @log.size())
-  proof history.is_still_built(@counts(), (old @log, old @marks, :as_planned), (@log, @marks, :now))
+  proof history.is_still_built(
+    @counts(),
+    (old @log, @cases, old @marks, :as_planned),
+    (@log, @cases, @marks, :now),
+  )
   edit counts = @counts()
   while counts.events_learned != @log.size() {
-    invariant if (old self).is_in_step() { counts.is_built_from(@log, @marks, :now) }
+    invariant if (old self).is_in_step() { counts.is_built_from(@log, @cases, @marks, :now) }
 
-    counts.learn_next(@log, @marks, :now)
+    counts.learn_next(@log, @cases, @marks, :now)
   }
 
   changed
@@ -318,13 +339,17 @@ fn State.record(edit self, event: Event) -> Position {
   position = @log.size()
   @log.insert(position, event)
   proof measures.later_marks_are_ignored(old @log, @log, position)
-  proof history.is_still_built(@counts(), (old @log, @marks, :now), (@log, @marks, :now))
+  proof history.is_still_built(
+    @counts(),
+    (old @log, @cases, @marks, :now),
+    (@log, @cases, @marks, :now),
+  )
   proof history.is_still_built(
     @spare(),
-    (old @log, @marks, :as_planned),
-    (@log, @marks, :as_planned),
+    (old @log, @cases, @marks, :as_planned),
+    (@log, @cases, @marks, :as_planned),
   )
-  @counts().learn_next(@log, @marks, :now)
+  @counts().learn_next(@log, @cases, @marks, :now)
   position
 }
 
