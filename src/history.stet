@@ -70,6 +70,7 @@ data EntryIndexes {
   time: store.Index<Int>,
   subject: store.Index<(Subject, Position)>,
   verdict: store.Index<(Subject, Text, Position)>,
+  declined: store.Index<(Subject, Position)>,
   detail_cents: store.Index<(Subject, Int)>,      // By block.
   group_cents: store.Index<(Subject, Int, Int)>,  // By the size of a block, and then by block.
 }
@@ -80,6 +81,7 @@ EntryIndexes is store.Indexes<Position, Entry> {
     for subject in entry.subjects() {
       @subject.add((subject, position))
       if entry.verdict is some(verdict) { @verdict.add((subject, verdict.name, position)) }
+      if entry.is_declined { @declined.add((subject, position)) }
     }
 
     for detail in entry.details.links() {
@@ -460,7 +462,7 @@ fn History.orders_of(self, subject: Subject) -> Orders {
   @entries.all_by(it => it.subject).under(subject)
 }
 
-// Scores the order that was added last. Each count includes that order.
+// Scores the order that was added last. Each count includes that order, which has no outcome yet.
 pub fn History.score_newest(self, card: Scorecard) -> Decision {
   [newest] = @entries.all().reversed().limit(1).values() else panic("no order has been added")
   card.decide(card.rules.map(rule => @measure(rule, newest)))
@@ -488,7 +490,8 @@ fn Entry.measure_alone(self, measure: Measure) -> Int {
     :amount_cents => @cents
     :addresses => if @details.address is none { 0 } else { 1 }
     :payment_tokens => if @details.payment_token is none { 0 } else { 1 }
-    :honest_orders | :fraudulent_orders => 0  // It's scored before anyone can label it.
+    // It's scored before it has an outcome, and before anyone can label it.
+    :honest_orders | :fraudulent_orders | :declined_orders => 0
   }
 }
 
@@ -511,6 +514,7 @@ fn History.measure_since(self, rule: Rule, subject: Subject, start: Position) ->
     :payment_tokens => @count_details(:payment_token, subject, start)
     :honest_orders => @count_labeled(:honest, subject, start)
     :fraudulent_orders => @count_labeled(:fraudulent, subject, start)
+    :declined_orders => @count_declined(subject, start)
   }
 }
 
@@ -551,4 +555,8 @@ fn History.count_details(self, kind: Kind, subject: Subject, start: Position) ->
 fn History.count_labeled(self, verdict: Verdict, subject: Subject, start: Position) -> Int {
   labeled = @entries.all_by(it => it.verdict).under((subject, verdict.name))
   labeled.from((subject, verdict.name, start)).count()
+}
+
+fn History.count_declined(self, subject: Subject, start: Position) -> Int {
+  @entries.all_by(it => it.declined).under(subject).from((subject, start)).count()
 }

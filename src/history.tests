@@ -148,11 +148,25 @@ test "a window goes by when an order came, and not by when it was labeled" {
   expect history.value(:fraudulent_orders, :account, within: 102) == 1
 }
 
-test "an order's outcome comes with the next event" {
+test "an order's outcome comes with the next event, and only a decline counts" {
   var history = History()
   history.buy("ann")
   for outcome in Outcome.all { history.buy("ann", previous: outcome) }
   expect history.entries.all().values().map(it => it.is_declined) == [false, false, true, false]
+  expect history.value(:declined_orders, each(:account, :group)) == 1
+  expect history.value(:declined_orders, :order) == 0
+}
+
+test "a declined order counts from when it came, whether its group is moved or annexed" {
+  var history = History.moving_at_most(each(0, 2_000))
+  history.buy("ann", at: 0s, token: "visa")
+  history.buy("bo", at: 30s, previous: :decline)
+  history.buy("bo", at: 30s, previous: :decline)
+  history.buy("bo", at: 60s, token: "visa", previous: :review)
+  expect history.value(:declined_orders, :group) == 2
+  expect history.value(:declined_orders, :group, within: 60) == 1
+  expect history.value(:declined_orders, :payment_token, within: 61) == 1
+  expect history.value(:declined_orders, :address) is none
 }
 
 // Adds an order at each position, a second apart. Each has its own bit of the total.

@@ -4,7 +4,7 @@ import ./events { Arrival, Cents, Detail, Event, EventLog, Marking, Position, Ve
 import ./scorecard { Measure, Outcome, Rule, Scope, Scorecard, points_for }
 
 // An order, with the label that it has at some point in the log. `elapsed_ms` leaves out the times
-// that the clock was set back.
+// that the clock was set back. `is_declined` is false until the order has been scored.
 pub spec data Past {
   position: Position,
   at: Moment,
@@ -14,17 +14,18 @@ pub spec data Past {
   address: Detail?,
   payment_token: Detail?,
   verdict: Verdict?,
+  is_declined: Bool,
 }
 
-// The orders that are known from the log's first `count` events.
-pub spec fn known_after(log: EventLog, count: Int) -> [Past] {
+// The orders that are known from the log's first `count` events, had this scorecard decided them.
+pub spec fn known_after(log: EventLog, count: Int, card: Scorecard) -> [Past] {
   claim have_own_positions(result) and every i in 0..result.size { result[i].position < count }
 
   if count <= 0 { return [] }
-  earlier = known_after(log, count - 1)
+  earlier = known_after(log, count - 1, card)
   position = Size.of(count - 1) else return earlier
   event = log.row(position) else return earlier
-  with_event(earlier, position, event)
+  with_decision(with_event(earlier, position, event), event, card, public_after(log, count))
 }
 
 pub spec fn have_own_positions(orders: [Past]) -> Bool {
@@ -39,6 +40,17 @@ pub spec fn with_event(orders: [Past], position: Position, event: Event) -> [Pas
     :labeled(order, label) => with_label(orders, order, label.verdict)
     :marked(_, _, _) => orders
   }
+}
+
+// If the event is an order, it's the last of these, and now gets its outcome.
+pub spec fn with_decision(orders: [Past], event: Event, card: Scorecard, public: Public) -> [Past] {
+  is_declined = event is :ordered(_) and outcome_of(card, orders, public) is :decline
+  if is_declined { with_last_declined(orders) } else { orders }
+}
+
+pub spec fn with_last_declined(orders: [Past]) -> [Past] {
+  last = orders.last() else return []
+  orders[..orders.size - 1] + [Past { ..last, is_declined: true }]
 }
 
 // The details that are public at some point in the log.
@@ -96,6 +108,7 @@ pub spec fn next_order(orders: [Past], position: Position, arrival: Arrival) -> 
     },
     payment_token: if order.payment_token is some(token) { (:payment_token, token) } else { none },
     verdict: none,
+    is_declined: false,
   }
 }
 
@@ -218,6 +231,7 @@ pub spec fn measure_of(measure: Measure, orders: [Past]) -> Int {
     :accounts | :addresses | :payment_tokens => count_different(measure, orders)
     :honest_orders => orders.count(it => it.verdict is some(:honest))
     :fraudulent_orders => orders.count(it => it.verdict is some(:fraudulent))
+    :declined_orders => orders.count(it => it.is_declined)
   }
 }
 
@@ -234,6 +248,6 @@ pub spec fn Past.detail(self, measure: Measure) -> Detail? {
     :accounts => @account
     :addresses => @address
     :payment_tokens => @payment_token
-    :orders | :amount_cents | :honest_orders | :fraudulent_orders => none
+    :orders | :amount_cents | :honest_orders | :fraudulent_orders | :declined_orders => none
   }
 }

@@ -79,7 +79,13 @@ type Step =
   | finish_marking
 
 // `at` is what the clock said, and `ms` leaves out the times that it was set back.
-data Past { purchase: Purchase, at: Moment, ms: Int, verdict: Verdict? = none }
+data Past {
+  purchase: Purchase,
+  at: Moment,
+  ms: Int,
+  verdict: Verdict? = none,
+  outcome: Outcome? = none,
+}
 
 data Public { addresses: Set<Name> = Set(), tokens: Set<Name> = Set() }
 
@@ -128,6 +134,7 @@ fn expected_value(orders: [Past], group: [Past], public: Public, rule: Rule) -> 
     :payment_tokens => Set.of(seen.filter_map(it => it.purchase.token)).size
     :honest_orders => seen.count(it => it.verdict is some(:honest))
     :fraudulent_orders => seen.count(it => it.verdict is some(:fraudulent))
+    :declined_orders => seen.count(it => it.outcome is some(:decline))
   }
 }
 
@@ -164,9 +171,13 @@ fn expected_tally(orders: [(Outcome, Verdict?)]) -> Tally {
 }
 
 // Every measure of every scope, with and without a window. Each is met by any value that's at least
-// `least`, so a decision shows them all.
-fn every_rule(window: WindowSeconds, least: Few) -> Scorecard {
-  var rules = List<Rule>()
+// `least`, so a decision shows them all. One more is for a `large` amount, without which no order
+// is declined, so that some are and some aren't.
+fn every_rule(window: WindowSeconds, least: Few, large: Size = 500) -> Scorecard {
+  var rules: List<Rule> = [
+    Rule { name: "large", measure: :amount_cents, scope: :order, at_least: large, points: 40 },
+  ]
+
   for measure in Measure.all {
     for scope in Scope.all {
       rule = Rule { name: "{measure} of {scope}", measure, scope, at_least: least, points: 1 }
@@ -175,7 +186,7 @@ fn every_rule(window: WindowSeconds, least: Few) -> Scorecard {
     }
   }
 
-  Scorecard { name: "all", review_at: 42, decline_at: 52, rules }
+  Scorecard { name: "all", review_at: 56, decline_at: 88, rules }
 }
 
 fn to_scorecard(draft: Draft) -> Scorecard {
@@ -221,7 +232,6 @@ type Run {
   orders: List<Past> = [],
   public: Public = Public {},
   known_then: List<(List<Past>, Public)> = [],  // Those two, as they were when each order came.
-  told: List<Outcome> = [],
   unfinished: Request? = none,
 }
 
@@ -247,7 +257,7 @@ fn Run.buy(edit self, purchase: Purchase) {
   case = @shop.case_at(position)
   expect (case.decision.outcome, case.decision.rules) == expected_decision(@orders, @public, @card)
   expect case.version == @version
-  @told.push(case.decision.outcome)
+  @orders[@orders.size - 1].outcome = case.decision.outcome
 
   // A History that's filled from the log afterward, in batches, has the same counts.
   if @orders.size % 3 == 0 {
@@ -307,7 +317,14 @@ fn Run.take_steps(edit self, steps: [Step]) {
 
 // A trial decides as the checkout would have been told, down to each rule's value.
 fn Run.check_trial(self, card: Scorecard, period: Period = Period {}) {
-  expected = @known_then.map(((orders, public)) => expected_decision(orders, public, card))
+  var expected = List<(Outcome, List<Hit>)>()
+  for (known, public) in @known_then {
+    // Had this scorecard been active, it would have decided the earlier orders too.
+    var orders = copy known
+    for i, (outcome, _) in expected { orders[i].outcome = outcome }
+    expected.push(expected_decision(orders, public, card))
+  }
+
   var scorer = Scorer(card), decisions = List<(Outcome, List<Hit>)>()
   for (position, event) in @shop.log.all().to_list() {
     if scorer.learn(position, event) is some(it) { decisions.push((it.outcome, it.rules)) }
@@ -319,10 +336,11 @@ fn Run.check_trial(self, card: Scorecard, period: Period = Period {}) {
   var counted = List.filled_by(@orders.size, i => i)
   if period.from is some(from) { counted.retain(i => @orders[i].at >= from) }
   if period.before is some(before) { counted.retain(i => @orders[i].at < before) }
+  told = @orders.filter_map(it => it.outcome)
   expect trial.run(@shop, card, period) == Report {
     orders: counted.size,
     trial: expected_tally(counted.map(i => (expected[i].0, @orders[i].verdict))),
-    actual: expected_tally(counted.map(i => (@told[i], @orders[i].verdict))),
+    actual: expected_tally(counted.map(i => (told[i], @orders[i].verdict))),
   }
 }
 
@@ -351,6 +369,31 @@ test "decisions and a trial's report agree with the model, for any scorecards an
   run.take_steps(steps)
   run.check_trial(to_scorecard(draft))
   run.check_trial(run.card, Period { from: run.time_near(from), before: run.time_near(before) })
+}
+
+// Few drafts have an order's outcome hang on those before it. In these two, it always does.
+test "so they do where one decline leads to the next, or prevents it" (
+  steps: List<Step>,
+  scopes: (Scope, Scope),
+  window: Length?,
+) {
+  large = Rule { name: "large", measure: :amount_cents, scope: :order, at_least: 500, points: 2 }
+  retry = Rule {
+    ..large,
+    name: "retry",
+    measure: :declined_orders,
+    within_seconds: window,
+    at_least: 1,
+  }
+
+  blank = Scorecard { ..scorecard.blank, decline_at: 2 }
+  leads = Scorecard { ..blank, rules: [large, Rule { ..retry, scope: scopes.0 }] }
+  prevents = Scorecard { ..blank, rules: [large, Rule { ..retry, scope: scopes.1, points: -1 }] }
+
+  var run = Run(max_orders_moved: 2)
+  run.activate(each(leads, prevents))
+  run.take_steps(steps)
+  for card in [leads, prevents] { run.check_trial(card) }
 }
 
 // Generated lists are short. In this one, details are seldom shared, so that groups grow large
@@ -432,9 +475,10 @@ test "every count agrees with the model over a long run, while marks go on and o
 // it can stand in.
 test "the checkout agrees with a trial over thousands of orders, whose groups keep joining" {
   set_time_limit(120s)
-  card = every_rule(window: 500, least: 0)
+  card = every_rule(window: 500, least: 0, large: 50_000)
   var history = History.moving_at_most(each(20, 2_000)), scorer = Scorer(card)
   var rng = random.new(7), now = Moment.from_seconds(1_800_000_000), orders = List<Int>()
+  var previous: Outcome? = none
   for position in 0..3_200 {
     event: Event = if rng.below(5) == 0 and rng.choice(orders) is some(order) {
       :labeled(order, Label { verdict: Verdict.all[rng.below(2)], reviewer: "rex", at: now })
@@ -444,8 +488,10 @@ test "the checkout agrees with a trial over thousands of orders, whose groups ke
       :ordered(Arrival { order: seldom_linked_order(edit rng), at: now })
     }
 
-    history.learn(position, event, PublicFields {}, previous: none)
-    if scorer.learn(position, event) is some(decision) and position % 3 == 0 {
+    history.learn(position, event, PublicFields {}, previous)
+    decided = scorer.learn(position, event)
+    previous = decided?.outcome
+    if decided is some(decision) and position % 3 == 0 {
       expect history.score_newest(card) == decision
     }
   }

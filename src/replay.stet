@@ -1,7 +1,7 @@
 // Scores the past again. A new Scorer learns one event at a time, so when an order is scored,
 // nothing that came after it has been read.
 import ./events { EventLog, Position }
-import ./measures { known_after, outcome_of, public_after }
+import ./measures { known_after, outcome_of, public_after, with_event }
 import ./scorecard { Outcome, Scorecard }
 import ./scorer { Scorer }
 
@@ -19,7 +19,7 @@ pub fn replay(log: EventLog, card: Scorecard) -> List<Replayed> {
   for position in 0..log.size() {
     invariant scorer.is_right()
       and scorer.card == card
-      and scorer.known == known_after(log, position)
+      and scorer.known == known_after(log, position, card)
       and identical(scorer.known_public, public_after(log, position))
 
     event = log.get(position) else panic("the log has no gaps")
@@ -31,9 +31,14 @@ pub fn replay(log: EventLog, card: Scorecard) -> List<Replayed> {
   replayed
 }
 
-// The outcome for the order at this position, from the log up to it.
+// The outcome for the order at this position, from the log up to it and the outcomes that this
+// scorecard gives the orders before it. It's only asked about orders, so the defaults are never
+// used.
 pub spec fn outcome_at(log: EventLog, position: Int, card: Scorecard) -> Outcome {
-  outcome_of(card, known_after(log, position + 1), public_after(log, position + 1))
+  at = Size.of(position) else return :accept
+  event = log.row(at) else return :accept
+  orders = with_event(known_after(log, at, card), at, event)
+  outcome_of(card, orders, public_after(log, at + 1))
 }
 
 // Whatever is logged after an order, it makes no difference to that order's outcome.

@@ -15,6 +15,7 @@ pub type Measure =
   | payment_tokens
   | honest_orders
   | fraudulent_orders
+  | declined_orders
 
 pub type Name = Text
   where it.size <= 200 and not it.is_blank(), "must have a word in it, and at most 200 bytes"

@@ -7,7 +7,8 @@ import graph { UnionFind }
 import ./events { Arrival, Cents, Detail, Event, Marking, Position, Verdict, address_key }
 import ./measures {
   Past, Public, are_linked, have_own_positions, is_counted, is_public, measure_of, named_in,
-  next_order, outcome_of, unless_public, value_of, with_event, with_label, with_marking, with_marks,
+  next_order, outcome_of, unless_public, value_of, with_decision, with_event, with_label,
+  with_last_declined, with_marking, with_marks,
 }
 import ./tallies { Tallies, add }
 import ./scorecard { Decision, Measure, Rule, Scope, Scorecard }
@@ -24,6 +25,7 @@ data Seen {
   address: Subject?,
   payment_token: Subject?,
   verdict: Verdict? = none,
+  is_declined: Bool = false,  // By this scorecard, whatever the checkout was told.
 
   // These say what's public now, and not what was when the order came.
   is_address_public: Bool = false,
@@ -75,18 +77,23 @@ pub fn Scorer.new(card: Scorecard) -> Scorer {
 
 // Takes the next event of the log, and returns a decision if it's an order.
 pub fn Scorer.learn(edit self, position: Position, event: Event) -> Decision? {
+  spec undecided = with_event(old @known, position, event)
   claim (result is not none) == (event is :ordered(_))
-  claim @known == with_event(old @known, position, event)
   claim identical(@known_public, with_marks(old @known_public, event))
   claim if (old self).is_right() and have_own_positions(old @known) {
     @is_right()
+      and @known == with_decision(undecided, event, @card, @known_public)
       and if result is some(decision) {
-        decision.outcome == outcome_of(@card, @known, @known_public)
+        decision.outcome == outcome_of(@card, undecided, @known_public)
       }
   }
 
   match event {
-    :ordered(arrival) => @card.decide(@measure(position, arrival))
+    :ordered(arrival) => {
+      decision = @card.decide(@measure(position, arrival))
+      if decision.outcome is :decline { @decline_newest() }
+      decision
+    }
     :labeled(order, label) => {
       @relabel(order, label.verdict)
       none
@@ -202,17 +209,37 @@ fn Scorer.relabel(edit self, position: Position, verdict: Verdict) {
   proof labels_link_nothing(@known, @known_public, position, verdict)
   @known = proof_only(with_label(@known, position, verdict))
   index = @orders.partition_point(seen => seen.position < position)
-  was = copy @orders[index]
-  if was.position != position { panic("a label names an order") }
-  @orders[index].verdict = verdict
+  if @orders[index].position != position { panic("a label names an order") }
+  @revise(index, Seen { ..@orders[index], verdict })
+}
 
+fn Scorer.decline_newest(edit self) {
+  require @orders.size > 0
+  claim @known == with_last_declined(old @known)
+  claim if (old self).is_right() { @is_right() }
+
+  proof declines_link_nothing(@known, @known_public)
+  @known = proof_only(with_last_declined(@known))
+  newest = @orders.size - 1
+  @revise(newest, Seen { ..@orders[newest], is_declined: true })
+}
+
+// Replaces the order at this index, which has been labeled or declined.
+fn Scorer.revise(edit self, index: Int, now: Seen) {
+  require 0 <= index < @orders.size
+  proved require now.is_revision_of(@orders[index])
+  claim differ_in_a_revision(@orders, old @orders, index) and @orders[index] == now
+  claim are_same(@groups, old @groups)
+  claim if (old self).is_sound() { @is_sound() }
+
+  was = replace(edit @orders[index], now)
   for done, edit window in @windows {
     invariant are_same(@groups, old @groups)
     invariant every i in 0..done {
-      @windows[i].is_recount_of((old @windows)[i], index, was, @orders[index], old @groups)
+      @windows[i].is_recount_of((old @windows)[i], index, was, now, old @groups)
     }
 
-    window.recount(index, was, @orders[index], edit @groups)
+    window.recount(index, was, now, edit @groups)
   }
 
   prove every i in 0..@windows.size {
@@ -220,7 +247,7 @@ fn Scorer.relabel(edit self, position: Position, verdict: Verdict) {
       @windows[i].covers(@orders, old @groups)
     }
   } by {
-    relabeling(@windows[i], (old @windows)[i], @orders, old @orders, old @groups, index)
+    revising(@windows[i], (old @windows)[i], @orders, old @orders, old @groups, index)
   }
 
   proof lookups_are_harmless(@windows, @orders, old @groups, @groups)
@@ -442,12 +469,12 @@ fn Window.regroup(
   }
 }
 
-// Counts the order at this index under its new label.
+// Counts the order at this index under its new label or outcome.
 fn Window.recount(edit self, index: Int, was: Seen, now: Seen, edit groups: UnionFind) {
-  proved require now == Seen { ..was, verdict: now.verdict }
+  proved require now.is_revision_of(was)
   claim are_same(groups, old groups) and @is_recount_of(old self, index, was, now, old groups)
 
-  if index < @oldest { return }
+  if index < @oldest or now.weight(@measure) == was.weight(@measure) { return }
   @count(was, -1, edit groups)
   @count(now, 1, edit groups)
 }
@@ -553,7 +580,7 @@ fn Seen.detail(self, measure: Measure) -> Subject? {
     :accounts => @account
     :addresses => @address
     :payment_tokens => @payment_token
-    :orders | :amount_cents | :honest_orders | :fraudulent_orders => none
+    :orders | :amount_cents | :honest_orders | :fraudulent_orders | :declined_orders => none
   }
 }
 
@@ -565,5 +592,6 @@ fn Seen.weight(self, measure: Measure) -> Int {
     :accounts | :addresses | :payment_tokens => if @detail(measure) is none { 0 } else { 1 }
     :honest_orders => if @verdict is some(:honest) { 1 } else { 0 }
     :fraudulent_orders => if @verdict is some(:fraudulent) { 1 } else { 0 }
+    :declined_orders => if @is_declined { 1 } else { 0 }
   }
 }

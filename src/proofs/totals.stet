@@ -423,14 +423,19 @@ spec fn Window.is_recount_of(
     }
 }
 
-spec fn differ_in_a_label(now: [Seen], was: [Seen], index: Int) -> Bool {
+// It's the same order, but may have another label or outcome.
+spec fn Seen.is_revision_of(self, was: Seen) -> Bool {
+  self == Seen { ..was, verdict: @verdict, is_declined: @is_declined }
+}
+
+spec fn differ_in_a_revision(now: [Seen], was: [Seen], index: Int) -> Bool {
   now.size == was.size
     and 0 <= index < now.size
-    and now[index] == Seen { ..was[index], verdict: now[index].verdict }
+    and now[index].is_revision_of(was[index])
     and every i in 0..now.size { i == index or now[i] == was[i] }
 }
 
-proof fn relabeling_a_use(
+proof fn revising_a_use(
   scope: Scope,
   measure: Measure,
   now: [Seen],
@@ -439,16 +444,16 @@ proof fn relabeling_a_use(
   start: Int,
   key: Use,
 ) {
-  require differ_in_a_label(now, was, index)
+  require differ_in_a_revision(now, was, index)
   decreases now.size - start
   claim uses_in(scope, measure, now, start, key) == uses_in(scope, measure, was, start, key)
 
   if 0 <= start < now.size {
-    relabeling_a_use(scope, measure, now, was, index, start + 1, key)
+    revising_a_use(scope, measure, now, was, index, start + 1, key)
   }
 }
 
-proof fn relabeling_a_total(
+proof fn revising_a_total(
   scope: Scope,
   measure: Measure,
   groups: UnionFind,
@@ -458,7 +463,7 @@ proof fn relabeling_a_total(
   start: Int,
   it: Subject,
 ) {
-  require differ_in_a_label(now, was, index), start >= 0
+  require differ_in_a_revision(now, was, index), start >= 0
   decreases now.size - start
 
   spec counts = start <= index and was[index].subject_in(scope, groups) == it
@@ -467,14 +472,14 @@ proof fn relabeling_a_total(
       + if counts { now[index].weight(measure) - was[index].weight(measure) } else { 0 }
 
   if start < now.size {
-    relabeling_a_total(scope, measure, groups, now, was, index, start + 1, it)
+    revising_a_total(scope, measure, groups, now, was, index, start + 1, it)
     if was[start].use_in(scope, measure) is some(key) {
-      relabeling_a_use(scope, measure, now, was, index, start + 1, key)
+      revising_a_use(scope, measure, now, was, index, start + 1, key)
     }
   }
 }
 
-proof fn relabeling(
+proof fn revising(
   recounted: Window,
   window: Window,
   now: [Seen],
@@ -482,7 +487,7 @@ proof fn relabeling(
   groups: UnionFind,
   index: Int,
 ) {
-  require differ_in_a_label(now, was, index)
+  require differ_in_a_revision(now, was, index)
   require recounted.is_recount_of(window, index, was[index], now[index], groups)
   claim if window.covers(was, groups) { recounted.covers(now, groups) }
 
@@ -499,7 +504,7 @@ proof fn relabeling(
     prove every it: Subject {
       recounted.total(it) == total_in(scope, measure, groups, now, oldest, it)
     } by {
-      relabeling_a_total(scope, measure, groups, now, was, index, oldest, it)
+      revising_a_total(scope, measure, groups, now, was, index, oldest, it)
     }
   }
 }

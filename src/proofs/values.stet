@@ -22,6 +22,7 @@ spec fn Seen.stands_for(self, past: Past, numbers: Numbers, public: Public) -> B
     and @elapsed_ms == past.elapsed_ms
     and @cents == past.cents
     and @verdict == past.verdict
+    and @is_declined == past.is_declined
     and numbers.get(past.account) == @account
     and is_number_of(@address, past.address, numbers)
     and is_number_of(@payment_token, past.payment_token, numbers)
@@ -133,6 +134,17 @@ proof fn labels_link_nothing(known: [Past], public: Public, position: Position, 
     }
   } by {
     same_details_same_links(labeled, known, public, a, b)
+  }
+}
+
+proof fn declines_link_nothing(known: [Past], public: Public) {
+  spec declined = with_last_declined(known)
+  claim every a: Detail {
+    every b: Detail {
+      are_linked(declined, public, a, b) == are_linked(known, public, a, b)
+    }
+  } by {
+    same_details_same_links(declined, known, public, a, b)
   }
 }
 
