@@ -1,6 +1,7 @@
 // These tests run the real server on a simulated network, disk and clock.
 import json
 import tasks
+import time
 import server/access_test { Customer }
 import server/request_search
 import server/scenarios {
@@ -725,20 +726,26 @@ const locker_rules: List<Text> = [
   `{"name":"addresses","measure":"addresses","scope":"group","at_least":1,"points":1}`,
 ]
 
-fn send(id: Str, account: Str, address: Str? = none, token: Str? = none) -> Reply {
-  var order = json.object().put("id", id).put("account", account).put("amount_cents", 500)
+fn send(
+  id: Str,
+  account: Str,
+  address: Str? = none,
+  token: Str? = none,
+  cents: Int = 500,
+) -> Reply {
+  var order = json.object().put("id", id).put("account", account).put("amount_cents", cents)
   if address is some(text) { order = order.put("address", text) }
   if token is some(text) { order = order.put("payment_token", text) }
   client("shop").post("/orders", order.finish())
 }
 
-// The outcome and the score, and then the value of each of `locker_rules`, or a dash.
-fn values_in(reply: Reply) -> Text {
+// The outcome and the score, and then the value of each of these rules, or a dash.
+fn values_in(reply: Reply, rules: [Text] = locker_rules) -> Text {
   listed = Map.of_pairs(List.filled_by(Size(reply.int_at("rules.size")), i => {
     (reply.text_at("rules.{i}.name"), "{reply.int_at("rules.{i}.value")}")
   }))
 
-  values = locker_rules.map(rule => listed.get(json.parse(rule).at("name").text()) else "-")
+  values = rules.map(rule => listed.get(json.parse(rule).at("name").text()) else "-")
   "{reply.text_at("outcome")} {reply.int_at("score")} [{values.join(", ")}]"
 }
 
@@ -988,6 +995,137 @@ test "the fifth release's data is counted again, with its marks" {
     expect values_in(send("a", "di", "Locker 7")) == alone
     expect mark(false, ["Locker 7"]).int_at("changed") == 1
     expect values_in(send("b", "di", "Locker 7")) == "review 42 [4, -, -, 4, 1]"
+  })
+}
+
+const large =
+  `{"name":"large","measure":"amount_cents","scope":"order","at_least":50000,"points":70}`
+
+const retry_rules: List<Text> = [
+  large,
+  `{"name":"retry","measure":"declined_orders","scope":"account","within_seconds":3600,"at_least":1,"points":30}`,
+  `{"name":"address","measure":"declined_orders","scope":"address","at_least":1,"points":5}`,
+  `{"name":"ring","measure":"declined_orders","scope":"group","at_least":2,"points":40}`,
+]
+
+// Sends an order, and shows what the rules about declined orders measured.
+fn buy(id: Str, account: Str, cents: Int, address: Str? = none, token: Str? = none) -> Text {
+  values_in(send(id, account, address, token, cents), retry_rules[1..])
+}
+
+fn retry_after_declines() {
+  use_rules(retry_rules)
+  expect buy("o1", "ann", 90_000, "1 High St", "t1") == "decline 70 [-, -, -]"
+  expect buy("o2", "ann", 400, "1 High St", "t1") == "review 35 [1, 1, -]"
+  expect buy("o3", "ann", 400) == "review 30 [1, -, -]"
+  expect buy("o4", "bo", 60_000, "1 high st") == "decline 75 [-, 1, -]"
+  expect buy("o5", "cy", 400, none, "t1") == "review 40 [-, -, 2]"
+
+  _ = label("o1", "honest")
+  _ = label("o2", "fraudulent")
+  kill()
+  start([])
+  expect buy("o6", "ann", 400, "1 High St") == "decline 75 [1, 2, 2]"
+
+  expect mark(true, ["1 High St"]).int_at("changed") == 1
+  expect buy("o7", "bo", 400, "1 High St") == "review 30 [1, -, -]"
+  expect buy("o8", "cy", 400) == "review 40 [-, -, 2]"
+}
+
+test "a declined order counts against later ones, across labels, a restart and a mark" {
+  with_server(() => {
+    retry_after_declines()
+    expect client("ada").get("/scorecards/1").json_at("rules.1") == retry_rules[1]
+
+    report = trial_with("")
+    expect report.int_at("orders") == 8 and report.json_at("trial") == report.json_at("actual")
+    expect report.json_at("trial.honest") == `{"accept":0,"review":0,"decline":1}`
+    expect report.json_at("trial.fraudulent") == `{"accept":0,"review":1,"decline":0}`
+    expect report.json_at("trial.unlabeled") == `{"accept":0,"review":4,"decline":2}`
+  })
+}
+
+test "another scorecard counts the orders that an earlier one declined" {
+  with_server(() => {
+    retry_after_declines()
+    use_rules([
+      `{"name":"own","measure":"declined_orders","scope":"order","at_most":0,"points":1}`,
+      `{"name":"ever","measure":"declined_orders","scope":"account","at_least":1,"points":2}`,
+      `{"name":"just now","measure":"declined_orders","scope":"account","within_seconds":1,"at_least":1,"points":4}`,
+    ])
+
+    wait(2s)
+    expect decision_in(submit("o9", cents: 400)) == "accept 3, own 0, ever 2"
+  })
+}
+
+test "orders that the fifth release declined count, and those that it held or accepted don't" {
+  scenarios.run(main, settings: token_settings, files: fifth_release_data, () => {
+    declined_at = time.parse(received_at("old-di")) else panic("it's a time")
+    move_clock(declined_at + 59m - Clock.now())
+    use_rules(retry_rules)
+    for account in ["di", "gus"] { expect buy(account, account, 400) == "review 30 [1, -, -]" }
+    for account in ["ed", "flo"] { expect buy(account, account, 400) == "accept 0 [-, -, -]" }
+
+    wait(1m)
+    expect buy("late", "di", 400) == "accept 0 [-, -, -]"
+    _ = mark(false, ["Locker 7"])
+    expect buy("linked", "flo", 400, "Locker 7") == "review 45 [-, 2, 2]"
+  })
+}
+
+test "a trial counts the orders that its own scorecard declines, even before its period" {
+  with_server(() => {
+    use_rules([large.replace(`"at_least":50000`, `"at_most":1`)])
+    expect buy("declined then", "bo", 1) == "decline 70 [-, -, -]"
+    expect buy("declined in the trial", "ann", 90_000) == "accept 0 [-, -, -]"
+    move_clock(10m)
+    for id in ["ann", "bo"] { _ = submit(id, account: id) }
+    _ = label("ann", "fraudulent")
+    _ = label("bo", "honest")
+
+    report = try_rules(retry_rules, each("", "?from={received_at("ann")}"))
+    expect report.int_at("trial.caught") == 1 and report.int_at("trial.wrongly_stopped") == 0
+
+    // The checkout goes by what was really declined, which the trial didn't change.
+    use_rules(retry_rules)
+    expect buy("ann again", "ann", 400) == "accept 0 [-, -, -]"
+    expect buy("bo again", "bo", 400) == "review 30 [1, -, -]"
+  })
+}
+
+test "taking a mark off restores its links, and leaves the outcomes that were given meanwhile" {
+  with_server(() => {
+    use_rules(retry_rules)
+    _ = buy("o1", "ann", 90_000, "Locker 7")
+    _ = mark(true, ["Locker 7"])
+    expect buy("o2", "bo", 90_000, "Locker 7") == "decline 70 [-, -, -]"
+    expect buy("would have been declined", "bo", 400, "Locker 7") == "review 30 [1, -, -]"
+    _ = mark(false, ["Locker 7"])
+    expect buy("o4", "cy", 400, "Locker 7") == "review 45 [-, 2, 2]"
+    expect_trial_to_agree()
+  })
+}
+
+test "whatever fails, declined orders that arrive together count once each, and not for themselves" {
+  set_time_limit(120s)
+  with_server(() => {
+    use_rules([large, retry_rules[1].replace(`"at_least":1`, `"at_least":0`)])
+    _ = simulate(() => tasks.map_index(3, i => submit("o{i}", cents: 90_000)))
+    repeats = List.filled_by(3, i => submit("o{i}", cents: 90_000))
+    expect repeats.map(reply => reply.int_at("rules.1.value")).sorted() == [0, 1, 2]
+    expect decision_in(submit("last")) == "review 30, retry 3"
+  })
+}
+
+test "an order that's declined during a request to mark counts after it" {
+  with_old_locker(() => {
+    use_rules(retry_rules)
+    _ = simulate(only: [], () => tasks.map_index(3, i => {
+      if i == 0 { mark(true, ["Locker 7"]) } else { submit("o{i}", cents: 90_000) }
+    }))
+
+    expect buy("last", "ann", 400) == "decline 70 [2, -, 2]"
   })
 }
 
