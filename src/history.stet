@@ -209,7 +209,7 @@ spec fn history_after(
   learned(earlier, position, event, marks.fields_of(event, when), previous)
 }
 
-spec fn have_same_decisions(a: Cases, b: Cases, end: Int) -> Bool {
+pub spec fn have_same_decisions(a: Cases, b: Cases, end: Int) -> Bool {
   every at: Position { at >= end or a.row(at)?.decision == b.row(at)?.decision }
 }
 
@@ -296,6 +296,8 @@ pub fn History.catch_up(
   // Every batch gets further, and none goes past the end.
   claim if old @events_learned < log.size() and batch_size > 0 {
     old @events_learned < @events_learned <= log.size()
+  } else {
+    @events_learned == old @events_learned
   }
 
   stop_at = @events_learned + @total_orders_moved + batch_size
