@@ -251,3 +251,33 @@ pub spec fn Past.detail(self, measure: Measure) -> Detail? {
     :orders | :amount_cents | :honest_orders | :fraudulent_orders | :declined_orders => none
   }
 }
+
+pub proof fn same_details_same_links(
+  now: [Past],
+  was: [Past],
+  public: Public,
+  a: Detail,
+  b: Detail,
+) {
+  require now.size == was.size
+  require every i in 0..now.size {
+    now[i].account == was[i].account
+      and now[i].address == was[i].address
+      and now[i].payment_token == was[i].payment_token
+  }
+
+  decreases now.size
+  claim are_linked(now, public, a, b) == are_linked(was, public, a, b)
+
+  last = now.last() else return
+  (earlier_now, earlier_was) = (now[..now.size - 1], was[..was.size - 1])
+  address = unless_public(last.address, public) else last.account
+  token = unless_public(last.payment_token, public) else last.account
+  same_details_same_links(earlier_now, earlier_was, public, a, b)
+  same_details_same_links(earlier_now, earlier_was, public, a, last.account)
+  same_details_same_links(earlier_now, earlier_was, public, a, address)
+  same_details_same_links(earlier_now, earlier_was, public, a, token)
+  same_details_same_links(earlier_now, earlier_was, public, b, last.account)
+  same_details_same_links(earlier_now, earlier_was, public, b, address)
+  same_details_same_links(earlier_now, earlier_was, public, b, token)
+}

@@ -1,8 +1,13 @@
 // Scores the past again. A new Scorer learns one event at a time, so when an order is scored,
 // nothing that came after it has been read.
-import ./events { EventLog, Position }
-import ./measures { known_after, outcome_of, public_after, with_event }
-import ./scorecard { Outcome, Scorecard }
+part proofs/declines
+
+import ./events { Arrival, EventLog, Position }
+import ./measures {
+  Past, Public, is_counted, known_after, measure_of, next_order, outcome_of, public_after, value_of,
+  with_event,
+}
+import ./scorecard { Measure, Outcome, Rule, Scorecard }
 import ./scorer { Scorer }
 
 pub data Replayed { position: Position, outcome: Outcome }

@@ -133,7 +133,7 @@ proof fn labels_link_nothing(known: [Past], public: Public, position: Position, 
       are_linked(labeled, public, a, b) == are_linked(known, public, a, b)
     }
   } by {
-    same_details_same_links(labeled, known, public, a, b)
+    measures.same_details_same_links(labeled, known, public, a, b)
   }
 }
 
@@ -144,32 +144,8 @@ proof fn declines_link_nothing(known: [Past], public: Public) {
       are_linked(declined, public, a, b) == are_linked(known, public, a, b)
     }
   } by {
-    same_details_same_links(declined, known, public, a, b)
+    measures.same_details_same_links(declined, known, public, a, b)
   }
-}
-
-proof fn same_details_same_links(now: [Past], was: [Past], public: Public, a: Detail, b: Detail) {
-  require now.size == was.size
-  require every i in 0..now.size {
-    now[i].account == was[i].account
-      and now[i].address == was[i].address
-      and now[i].payment_token == was[i].payment_token
-  }
-
-  decreases now.size
-  claim are_linked(now, public, a, b) == are_linked(was, public, a, b)
-
-  last = now.last() else return
-  (earlier_now, earlier_was) = (now[..now.size - 1], was[..was.size - 1])
-  address = unless_public(last.address, public) else last.account
-  token = unless_public(last.payment_token, public) else last.account
-  same_details_same_links(earlier_now, earlier_was, public, a, b)
-  same_details_same_links(earlier_now, earlier_was, public, a, last.account)
-  same_details_same_links(earlier_now, earlier_was, public, a, address)
-  same_details_same_links(earlier_now, earlier_was, public, a, token)
-  same_details_same_links(earlier_now, earlier_was, public, b, last.account)
-  same_details_same_links(earlier_now, earlier_was, public, b, address)
-  same_details_same_links(earlier_now, earlier_was, public, b, token)
 }
 
 // The orders from the index `start` on that the rule counts.
