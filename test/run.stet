@@ -14,7 +14,7 @@ const order_count = 5_000
 const max_cents = 100_000_000_000
 
 const measures: List<Text> = [
-  "orders", "amount_cents", "accounts", "payment_tokens", "fraudulent_orders",
+  "orders", "amount_cents", "accounts", "payment_tokens", "fraudulent_orders", "declined_orders",
 ]
 
 fn longest(name: Str) -> Text { name.pad_end(200, 'x') }
@@ -49,11 +49,14 @@ fn main() {
   (shop, analyst, reviewer) = (client("shop"), client("ada"), client("rex"))
   saved = activate(analyst, largest_scorecard())
 
-  _ = tasks.map_index(
+  outcomes = tasks.map_index(
     order_count,
     max_tasks: 32,
-    i => submit(shop, "{i}", account: i % 2, token: i).score,
+    i => submit(shop, "{i}", account: i % 2, token: i).outcome,
   )
+
+  declined = List.filled_by(order_count, i => i).filter(i => outcomes[i] == "decline")
+  if not (0 < declined.size < order_count) { panic("some orders should be declined, and not all") }
   label_fraudulent(reviewer, longest("{order_count - 1}"))
 
   // All of that is really on the disk, and one order joins the two accounts.
@@ -65,6 +68,7 @@ fn main() {
     panic("the joined group's counts are wrong")
   }
 
+  if link.rules[5].value != declined.size { panic("the joined group's declines are wrong") }
   if submit(shop, "link", account: 0, token: 1) != link { panic("a repeat got another answer") }
 
   // These take six bytes for each of their own in JSON. The token splits the group again.
@@ -78,6 +82,10 @@ fn main() {
   half = order_count / 2
   if split.rules[..5].map(hit => hit.value) != [half + 1, (half + 1) * max_cents, 1, half, 1] {
     panic("the split group's counts are wrong")
+  }
+
+  if split.rules[5].value != declined.count(i => i % 2 == 1) {
+    panic("the split group's declines are wrong")
   }
 
   report = run_trial(analyst, saved)
