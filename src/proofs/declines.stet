@@ -50,7 +50,6 @@ pub proof fn other_measures_ignore_declines(rule: Rule, orders: [Past], public: 
   )
   same_orders_counted(rule, orders, public, last, orders)
   same_measure(rule.measure, orders.filter(it => is_counted(rule, orders, public, last, it)))
-  same_measure(rule.measure, [last])
 }
 
 proof fn same_orders_counted(rule: Rule, orders: [Past], public: Public, last: Past, rest: [Past]) {

@@ -143,8 +143,6 @@ proof fn declines_link_nothing(known: [Past], public: Public) {
     every b: Detail {
       are_linked(declined, public, a, b) == are_linked(known, public, a, b)
     }
-  } by {
-    measures.same_details_same_links(declined, known, public, a, b)
   }
 }
 
