@@ -37,11 +37,10 @@ It listens on `HOST` and `PORT` (127.0.0.1:8080), and keeps its data in the fold
     # {"orders":2,"trial":{"caught":1,"missed":0,"wrongly_stopped":0, …
 
 ### Upgrading from an earlier release
-The last release's data opens as it is, with nothing public. Those before it compared addresses in
-other ways, so the first start on their data counts every stored order again before it listens. That
-has taken one to four minutes for a million orders. If it's stopped, the next start carries on.
-Decisions and labels stay as they are. Either way, take a backup first, since an earlier release can't
-open the folder afterward.
+Earlier releases didn't count declined orders, and some compared addresses in other ways. So the first
+start on their data counts every stored order again before it listens. That has taken one to four
+minutes for a million orders. If it's stopped, the next start carries on. Decisions, labels and marks
+stay as they are. Take a backup first, since an earlier release can't open the folder afterward.
 
 ## Routes
 | Route | Who | What it does |
@@ -75,10 +74,22 @@ reaches `review_at` is held for review, and one that reaches `decline_at` is dec
   `payment_token` or `group`. A group is the accounts that are linked by shared addresses and
   tokens, in any number of steps. A rule about an address or a token isn't met by an order with none.
 - **`measure`** is `orders`, their total `amount_cents`, how many different `accounts`, `addresses`
-  or `payment_tokens` they have, or how many are labeled: `honest_orders` or `fraudulent_orders`.
+  or `payment_tokens` they have, how many are labeled (`honest_orders` or `fraudulent_orders`), or how
+  many were declined (`declined_orders`).
 - **`within_seconds`** keeps just the orders that are less than that old. Without it, all count.
 
 The order that's being scored is included, and so are orders that were held or declined.
+
+That order has no outcome yet, so it never counts in its own `declined_orders`, which is always 0 with
+the scope `order`. Earlier orders count if the checkout was told `decline`, whichever scorecard was
+active and whatever their labels. Held orders don't. This rule gives 30 points to anyone who was
+declined in the last hour:
+
+    {"name": "retry", "measure": "declined_orders", "scope": "account",
+     "within_seconds": 3600, "at_least": 1, "points": 30}
+
+If such a rule helps to decline an order, that one counts too. So a buyer who keeps trying can stay
+declined for longer than the window.
 
 Case, spacing, commas and full stops make no difference to an address, so "P.O. Box 5, Leeds" is
 "po box5 leeds". There's one exception: between two digits, any run of spacing, commas and full stops
@@ -110,7 +121,8 @@ stopped being so. While a detail is public:
 - An order that has it still counts for its account, its group and its other detail, and the detail
   still counts once among their `addresses` or `payment_tokens`.
 
-Once a mark is off, new orders are scored as if it had never been on. Earlier decisions never change.
+Once a mark is off, new orders are scored as if it had never been on. Earlier decisions never change,
+so `declined_orders` still goes by those that were made while it was on.
 
 A request that changes anything counts the whole history again, beside the counts that are in use, and
 then takes effect all at once. **So put many values in one request, and allow minutes for its answer.**
@@ -127,6 +139,10 @@ also counted by label. `trial` has these for the scorecard, and `actual` for wha
 A trial compares all addresses as above, so for orders that an earlier release scored, the two can
 differ even with the same scorecard.
 
+In a trial, `declined_orders` counts the orders that the scorecard on trial would have declined, had it
+been active from the first order on, and not those that really were. So `trial` and `actual` can also
+differ for the active scorecard, if another decided some of the earlier orders.
+
 ## Size
 On four cores it takes 2,000 to 5,000 orders a second. A million orders, each with its own account and
 token, took 1.2 GB of memory and 20 to 30 s to start. A trial of them took 6 s and under 1 GB more with
@@ -137,6 +153,9 @@ Scoring is slowest in a group that's made of many groups of over 2,000 orders ea
 orders in 450 of those, three rules about the group's amount took 5 ms an order, and a hundred took up
 to 0.5 s. That grows with their number. It also grows, more slowly, for the amount of an account,
 address or token that's in use throughout the history.
+
+With half of a million orders declined, 99 rules on `declined_orders` took 3 ms an order, about as long
+as on `fraudulent_orders`. A trial of them took 17 s, and a request to mark 114 s.
 
 These are single runs of marking a locker that every order went to, each from its own account:
 
@@ -167,6 +186,9 @@ Proved for calls that return, taking the store's word for what it holds:
   outcome, including a mark that goes on or off. Its windows, groups and counts are those that "Rules"
   and "Public details" describe, which src/measures.stet defines with plain lists. Its groups are just
   those there would be if no order had had a public detail. That takes the keys of addresses as given.
+- **A trial's `declined_orders`** counts just the earlier orders that the trial itself declined, and
+  never the one that's being scored. Its other measures have the values that they'd have if no order
+  had been declined.
 - **A trial's report** is for the scorecard and the period that were asked for. It counts each order
   of that period once, under its outcome and the label that it has now, and `caught`, `missed` and
   `wrongly_stopped` follow from those counts. There's no report if the query has a parameter other
@@ -188,10 +210,11 @@ Proved for calls that return, taking the store's word for what it holds:
   that one change no mark, logged event or count that's in use. The proof stops at the stored data.
 - **The checkout's counts** have taken in the whole log whenever an order, a label or a request to mark
   is added, and the server doesn't listen until they've caught up. They're what comes of counting the
-  log into empty tables with just today's public details, whatever was public before and wherever a
-  rebuild's batches ended. Those details are the ones that the logged requests give, each taken whole.
-  That proof starts from empty counts, so it takes counts that an earlier release saved on trust. None
-  of this says that the counts are right (see below).
+  log into empty tables with the saved outcomes and just today's public details, whatever was public
+  before and wherever a rebuild's batches ended. An order is scored before its outcome is taken in.
+  Those details are the ones that the logged requests give, each taken whole. That proof starts from
+  empty counts, as an upgrade does, and takes the marks that an earlier release saved on trust. None of
+  this says that the counts are right (see below).
 - **Addresses** stay the same if invisible characters are added or removed. So they do for spacing,
   a comma or a full stop, unless that splits or joins a number. Taking all those out loses no other
   character, and no split in a number. That last proof stops before case and accents are evened out.
@@ -204,8 +227,9 @@ that nothing is logged unless the whole log has been counted.
 Only tested:
 - **The values that the checkout measures,** and so that it agrees with a trial. They're counts of
   ranges in the store's indexes, about which the prover knows nothing. That includes that a public
-  detail links nobody there, and that no other link is lost. Generated histories, marks and scorecards
-  compare them with a plain model, and a long history with a trial's proved values.
+  detail links nobody there, that no other link is lost, that `declined_orders` counts just the
+  earlier orders that were declined, and that no other measure depends on them. Generated histories,
+  marks and scorecards compare them with a plain model, and a long history with a trial's proved values.
 - That a request to mark finishes, that its answer has the right `changed`, and that orders don't wait
   long for it. slow/public_locker.stet tries that on 200,000 orders.
 - That the library's tables of invisible characters, which the proofs take as given, match Unicode's list.
