@@ -7,8 +7,8 @@ import graph { UnionFind }
 import ./events { Arrival, Cents, Detail, Event, Marking, Position, Verdict, address_key }
 import ./measures {
   Past, Public, are_linked, have_own_positions, is_counted, is_public, measure_of, named_in,
-  next_order, outcome_of, unless_public, value_of, with_decision, with_event, with_label,
-  with_last_declined, with_marking, with_marks,
+  next_order, outcome_of, unless_public, value_of, with_event, with_label, with_last_declined,
+  with_marking, with_marks,
 }
 import ./tallies { Tallies, add }
 import ./scorecard { Decision, Measure, Rule, Scope, Scorecard }
@@ -78,11 +78,12 @@ pub fn Scorer.new(card: Scorecard) -> Scorer {
 // Takes the next event of the log, and returns a decision if it's an order.
 pub fn Scorer.learn(edit self, position: Position, event: Event) -> Decision? {
   spec undecided = with_event(old @known, position, event)
+  spec is_declined = result?.outcome is some(:decline)
   claim (result is not none) == (event is :ordered(_))
+  claim @known == if is_declined { with_last_declined(undecided) } else { undecided }
   claim identical(@known_public, with_marks(old @known_public, event))
   claim if (old self).is_right() and have_own_positions(old @known) {
     @is_right()
-      and @known == with_decision(undecided, event, @card, @known_public)
       and if result is some(decision) {
         decision.outcome == outcome_of(@card, undecided, @known_public)
       }

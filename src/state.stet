@@ -314,8 +314,8 @@ pub fn State.prepare_batch(edit self, arrived: Size) -> Bool {
   claim @looks_like(old self) and if (old self).is_in_step() { @is_in_step() }
 
   if not @marks.has_plan() { return true }
-  @spare()
-    .catch_up(@log, @cases, @marks, :as_planned, min(batch_size + 2 * arrived, max_batch_size))
+  size = min(batch_size + 2 * arrived, max_batch_size)
+  @spare().catch_up(@log, @cases, @marks, :as_planned, size)
   @spare().events_learned == @log.size()
 }
 
