@@ -181,67 +181,77 @@ rules took 1 s, or 2 s and 160 MB with twenty requests among them. These are the
   order would get 422.
 
 ## What's proved, and what's tested
-Proved for calls that return, taking the store's word for what it holds:
-- **A trial** scores every order once, and nothing that was logged after an order can change its
-  outcome, including a mark that goes on or off. Its windows, groups and counts are those that "Rules"
-  and "Public details" describe, which src/measures.stet defines with plain lists. Its groups are just
-  those there would be if no order had had a public detail. That takes the keys of addresses as given.
+The proofs share three limits:
+- They're about requests that run to their end. One can still be stopped for lack of time, memory or
+  disk space, and then even a good order is refused.
+- They start once a request has been read, and stop before its answer is written out. A malformed
+  order gets 400 before any of this applies, even if its id is taken.
+- They trust the store to give back what was saved.
+
+The *log* is the stored list of orders, labels and requests to mark, in the order that they came.
+
+Proved:
+- **A trial** scores every order once, and nothing that came after an order can change its outcome,
+  including a mark that goes on or off. Its windows, groups and counts are those that "Rules" and
+  "Public details" describe, which src/measures.stet defines with plain lists. Its groups are just
+  those there would be if no order had had a public detail. Which addresses count as the same is only
+  partly proved: see "Addresses" below.
 - **A trial's `declined_orders`** counts just the earlier orders that the trial itself declined, and
-  never the one that's being scored. Its other measures have the values that they'd have if no order
-  had been declined.
+  never the one that's being scored. Declines make no difference to its other measures.
 - **A trial's report** is for the scorecard and the period that were asked for. It counts each order
   of that period once, under its outcome and the label that it has now, and `caught`, `missed` and
   `wrongly_stopped` follow from those counts. There's no report if the query has a parameter other
-  than `from` and `before`. The proof stops at the report that the handler returns.
-- **A repeat** changes no stored order, count or decision, and its reply is made from the decision
-  that was saved for the first, even if it has a blank detail. A different order with that id is
-  refused with 409.
+  than `from` and `before`.
+- **A repeat** changes no stored order, count or decision, and gets the decision that was saved for
+  the first, even if it has a blank detail. A different order with that id is refused with 409.
 - **An order with a new id** is taken, unless it has a blank detail. Then it gets 400, and nothing is
-  stored. This proof and the last start once the store runs the change, and stop at the reply or the
-  failure that's handed back.
+  stored.
 - **A decision** lists exactly the rules whose measured values are within their bounds. Their points
   add up to its score, and its outcome follows from the score and the two thresholds. No order is
   held or declined unless a listed rule has points against it.
 - **A scorecard** is saved as it was given, under a new version, and saving it activates nothing. The
-  one that's passed to the checkout's scoring is the active one, which the decision names.
+  checkout's scoring is given the active one, which the decision names.
 - **A label** replaces its order's verdict and no other's, and is logged whenever it changes one.
-- **A request to mark** leaves each detail that it names as it asks, and no other changes. If any
-  does change, the request is logged in the same step. It changes no decision, and the steps before
-  that one change no mark, logged event or count that's in use. The proof stops at the stored data.
-- **The checkout's counts** have taken in the whole log whenever an order, a label or a request to mark
-  is added, and the server doesn't listen until they've caught up. They're what comes of counting the
-  log into empty tables with the saved outcomes and just today's public details, whatever was public
-  before and wherever a rebuild's batches ended. An order is scored before its outcome is taken in.
-  Those details are the ones that the logged requests give, each taken whole. That proof starts from
-  empty counts, as an upgrade does, and takes the marks that an earlier release saved on trust. None of
-  this says that the counts are right (see below).
+- **A request to mark** leaves each detail that it names as it asks, and changes no other detail and
+  no decision. It takes effect in one step, and is logged in that step if it changed anything. Until
+  then, it changes nothing that's used to score an order.
+- **The checkout's counts** are up to date. The server doesn't listen until they've taken in the whole
+  log, and each new entry is counted as it's logged. An order is scored before its own outcome is counted.
+- **Those counts are what counting the log afresh would give,** with the saved outcomes and today's
+  public details. So they don't depend on what was public before, or on where a recount was paused.
+  The marks that an earlier release saved are taken on trust. That the counting gives the right
+  values is only tested.
 - **Addresses** stay the same if invisible characters are added or removed. So they do for spacing,
-  a comma or a full stop, unless that splits or joins a number. Taking all those out loses no other
-  character, and no split in a number. That last proof stops before case and accents are evened out.
-- **No route changes or removes** a logged order, label or request to mark, a decision or a scorecard.
+  a comma or a full stop, unless that splits or joins a number. Leaving all those out loses no other
+  character, and no split in a number. How case and accents are then compared is only tested.
+- **No route changes or removes** an entry in the log, a decision or a scorecard. A corrected label is
+  a new entry.
 - **Orders, labels, marks, new scorecards and activations** each come in through one handler.
 
-Also checked at every change: that nothing logged, decided or saved as a scorecard is rewritten, and
-that nothing is logged unless the whole log has been counted.
+Checked as the server runs, so that a change that fails the check isn't saved:
+- Nothing that's logged, decided or saved as a scorecard is rewritten.
+- Nothing is logged unless the whole log has been counted.
+- The counts that a request to mark puts to use were made for just the details that it changes.
 
 Only tested:
-- **The values that the checkout measures,** and so that it agrees with a trial. They're counts of
-  ranges in the store's indexes, about which the prover knows nothing. That includes that a public
-  detail links nobody there, that no other link is lost, that `declined_orders` counts just the
-  earlier orders that were declined, and that no other measure depends on them. Generated histories,
-  marks and scorecards compare them with a plain model, and a long history with a trial's proved values.
+- **The values that the checkout measures for each rule,** and so that it agrees with a trial. That
+  includes its windows and groups, that a public detail links nobody there, that no other link is
+  lost, that `declined_orders` counts just the earlier orders that were declined, and that no other
+  measure depends on them. Generated histories, marks and scorecards compare them with a plain model,
+  and a long history with a trial's proved values.
 - That a request to mark finishes, that its answer has the right `changed`, and that orders don't wait
   long for it. slow/public_locker.stet tries that on 200,000 orders.
 - That the library's tables of invisible characters, which the proofs take as given, match Unicode's list.
-- That case makes no difference, that every i is one letter, and that evening out case and accents
-  keeps other letters and digits apart. Every character of Unicode is tried alone, every accent on an
-  i, and a few characters in combination.
+- That case makes no difference to an address, that every i is one letter, and that other letters,
+  accents and digits stay apart. Every character of Unicode is tried alone, every accent on an i, and
+  a few characters in combination.
 - That the 400 for a blank detail names its field, that a trial's unknown or empty parameter gets a
   400 that names it, and that a trial with just `from` and `before` gets its report.
-- That no rule's work is a group's parts multiplied by the length of its history.
+- That a rule's work doesn't grow as the number of large groups that were joined, times the length of
+  the history.
 - That an `idempotency-key` header makes no difference to an order.
-- That the saved keys of addresses still match. Tests open folders that earlier releases wrote, and
-  pin the keys of all of Unicode, so they fail if a key changes and the counts aren't rebuilt.
+- That stored addresses still match new ones after an upgrade. Tests open folders that earlier
+  releases wrote, and fail if any character is compared in a new way without a recount.
 - That an upgrade counts each stored order once, even if it crashes.
 - Reading requests, finding the order that a path names, writing JSON, and what the lists show.
 - Who may call each route, and that answers survive crashes, disk faults and requests that overlap.
