@@ -1129,6 +1129,49 @@ test "an order that's declined during a request to mark counts after it" {
   })
 }
 
+// The sixth release wrote this one. Its clock was set back two hours after old-0, and put right
+// before old-4. The first scorecard has "large" and "retry", and the second holds an order whose
+// group had another account within the hour. "Locker 7" was marked public before old-3.
+const sixth_release_data: [(Str, [u8])] = embed "../test/sixth-release/"
+
+test "the sixth release's orders stay as far apart as it had them" {
+  scenarios.run(main, settings: token_settings, files: sixth_release_data, () => {
+    shown = List.filled_by(6, i => {
+      "{received_at("old-{i}")} {decision_in(client("ada").get("/orders/old-{i}"))}"
+    })
+
+    expect shown == [
+      "2027-03-01T09:00:00.093Z decline 70, large 90000",
+      "2027-03-01T07:00:00.102Z review 30, retry 1",
+      "2027-03-01T07:05:00.109Z accept 0",
+      "2027-03-01T07:10:00.140Z accept 0",
+      "2027-03-01T09:10:00.148Z accept 0",
+      "2027-03-01T09:10:00.164Z decline 70, large 90000",
+    ]
+
+    told = `{"caught":0,"missed":1,"wrongly_stopped":0,`
+      + `"fraudulent":{"accept":1,"review":0,"decline":0},`
+      + `"honest":{"accept":1,"review":0,"decline":0},`
+      + `"unlabeled":{"accept":1,"review":1,"decline":2}}`
+    second = `{"caught":0,"missed":1,"wrongly_stopped":1,`
+      + `"fraudulent":{"accept":1,"review":0,"decline":0},`
+      + `"honest":{"accept":0,"review":1,"decline":0},`
+      + `"unlabeled":{"accept":4,"review":0,"decline":0}}`
+    for (version, tried) in [(1, copy told), (2, second)] {
+      expect client("ada").get("/scorecards/{version}/trial").body
+        == `{"orders":6,"trial":` + tried + `,"actual":` + told + "}"
+    }
+
+    // New orders carry on from them, with the counts that it saved or with fresh ones.
+    wait(1h)
+    if each(false, true) { expect mark(false, ["Locker 7"]).int_at("changed") == 1 }
+    expect decision_in(submit("a", "ann")) == "accept 0"
+    expect decision_in(submit("b", "di")) == "review 30, retry 1"
+    wait(11m)
+    expect decision_in(submit("c", "di")) == "accept 0"
+  })
+}
+
 // Each route, and who may call it.
 const permissions: List<(Text, Text, List<Text>)> = [
   ("POST", "/orders", ["shop"]),

@@ -1,0 +1,2 @@
+
+2874781919 14877 14 3 11531
