@@ -1061,8 +1061,7 @@ test "another scorecard counts the orders that an earlier one declined" {
 
 test "orders that the fifth release declined count, and those that it held or accepted don't" {
   scenarios.run(main, settings: token_settings, files: fifth_release_data, () => {
-    declined_at = time.parse(received_at("old-di")) else panic("it's a time")
-    move_clock(declined_at + 59m - Clock.now())
+    move_clock(time_of("old-di") + 59m - Clock.now())
     use_rules(retry_rules)
     for account in ["di", "gus"] { expect buy(account, account, 400) == "review 30 [1, -, -]" }
     for account in ["ed", "flo"] { expect buy(account, account, 400) == "accept 0 [-, -, -]" }
@@ -1169,6 +1168,81 @@ test "the sixth release's orders stay as far apart as it had them" {
     expect decision_in(submit("b", "di")) == "review 30, retry 1"
     wait(11m)
     expect decision_in(submit("c", "di")) == "accept 0"
+  })
+}
+
+fn decline_ann() {
+  use_rules(retry_rules[..2])
+  expect decision_in(submit("o1", cents: 90_000)) == "decline 70, large 90000"
+}
+
+test "a clock that's wrong for one order empties no window" {
+  with_server(() => {
+    decline_ann()
+    wrong_by = each(-2h, 2h)
+    move_clock(wrong_by)
+    expect decision_in(submit("o2", "bo")) == "accept 0"
+    move_clock(-wrong_by)
+
+    wait(1m)
+    expect decision_in(submit("o3")) == "review 30, retry 1"
+    wait(1h)
+    expect decision_in(submit("o4")) == "accept 0"
+
+    for _ in 0..2 {
+      expect trial_with("").json_at("trial.unlabeled") == `{"accept":2,"review":1,"decline":1}`
+      start([])
+    }
+  })
+}
+
+fn time_of(id: Str) -> Moment { time.parse(received_at(id)) else panic("it's a time") }
+
+test "a request to mark keeps the orders' ages, and received_at and a period go by the clock" {
+  with_server(() => {
+    decline_ann()
+    move_clock(24h)
+    wait(1m)
+    expect mark(true, ["Locker 7"]).int_at("changed") == 1
+    expect decision_in(submit("o2")) == "review 30, retry 1"
+    expect 24h + 1m <= time_of("o2") - time_of("o1") < 24h + 61s
+    expect trial_with("?from={time_of("o1") + 24h}").json_at("trial.unlabeled")
+      == `{"accept":0,"review":1,"decline":0}`
+  })
+}
+
+test "time doesn't stand still after the clock is set back by under a minute" {
+  with_server(() => {
+    use_rules([busy_account.replace("3600", "2")])
+    _ = submit("zed", "zed")
+    move_clock(-50s)
+    for i in 0..5 {
+      if i > 0 { wait(10s) }
+      expect decision_in(submit("o{i}")) == "accept 0"
+    }
+
+    wait(500ms)
+    expect decision_in(submit("o5")) == "review 30, busy 2"
+    expect_trial_to_agree()
+  })
+}
+
+fn while_stopped(meanwhile: fn()) {
+  kill()
+  meanwhile()
+  start([])
+}
+
+test "across a restart, the clock says how much time passed, and none did if it went back" {
+  with_server(() => {
+    decline_ann()
+    while_stopped(() => wait(10m))
+    expect decision_in(submit("o2")) == "review 30, retry 1"
+    while_stopped(() => move_clock(-24h))
+    expect decision_in(submit("o3")) == "review 30, retry 1"
+    while_stopped(() => wait(2h))
+    expect decision_in(submit("o4")) == "accept 0"
+    expect_trial_to_agree()
   })
 }
 
