@@ -1246,6 +1246,67 @@ test "across a restart, the clock says how much time passed, and none did if it 
   })
 }
 
+// These are whole tens of seconds, so no order is near a window's edge.
+table Span | length: Duration {
+  brief    | 10s
+  zero     | 0s
+  short    | 50s
+  medium   | 2m
+  long     | 2h
+}
+
+const window_seconds = [5, 15, 65, 185, 7_225]
+
+// What happens before an order.
+type Interruption = nothing | marking | restart
+data Interval { pause: Span, clock_step: Span, is_set_back: Bool, interruption: Interruption }
+type Intervals = List<Interval> where 1 <= it.size <= 10
+
+// Each order has its own bit of the amount, so a total says just which orders are in the window.
+fn totals_in_windows(ages: [Duration]) -> List<Int> {
+  window_seconds.map(seconds => {
+    List.filled_by(ages.size, i => if ages[i] < 1s * seconds { 1 << i } else { 0 }).sum()
+  })
+}
+
+fn amount_rule(seconds: Int, at_least: Int = 0, at_most: Int = 1 << 30) -> Text {
+  rule = json.object().put("name", "{seconds}").put("measure", "amount_cents").put("points", 6)
+  bounded = rule.put("at_least", at_least).put("at_most", at_most)
+  bounded.put("scope", "account").put("within_seconds", seconds).finish()
+}
+
+test "a window has the orders that are really that young, whatever is done to the clock" (
+  intervals: Intervals,
+) {
+  with_server(() => {
+    any_total = window_seconds.map(it => amount_rule(it))
+    use_rules(any_total)
+    _ = submit("o0", cents: 1)
+    var ages: List<Duration> = [0s]
+    for i, Interval { pause, clock_step, is_set_back, interruption } in intervals {
+      move_clock(if is_set_back { -clock_step.length } else { clock_step.length })
+      wait(pause.length)
+      match interruption {
+        :nothing => {}
+        :marking => expect mark(true, ["Locker {i}"]).int_at("changed") == 1
+        :restart => while_stopped(() => {})
+      }
+
+      reply = submit("o{i + 1}", cents: 2 << i)
+      by_the_clock = max(time_of("o{i + 1}") - time_of("o{i}"), 0s)
+      passed = if interruption is :restart { by_the_clock } else { pause.length }
+      ages = ages.map(age => age + passed) + [0s]
+      expect List.filled_by(window_seconds.size, n => reply.int_at("rules.{n}.value"))
+        == totals_in_windows(ages)
+    }
+
+    // Only the last order can reach these totals, and it's held if a trial gives it them all.
+    totals = totals_in_windows(ages)
+    exact = List.filled_by(totals.size, i => amount_rule(window_seconds[i], totals[i], totals[i]))
+    expect try_rules(exact).int_at("trial.unlabeled.review") == 1
+  })
+}
+
 // Each route, and who may call it.
 const permissions: List<(Text, Text, List<Text>)> = [
   ("POST", "/orders", ["shop"]),
