@@ -34,6 +34,9 @@
 18. An order never counts in its own `declined_orders`.
 19. A scorecard that doesn't use `declined_orders` scores every order the same, whichever earlier orders
     were declined.
+20. Changing the clock while the server runs never changes which orders are in a window, at the checkout
+    or in a trial. README.md gives the limit at a restart.
+21. No upgrade changes how far apart stored orders are.
 
 ## Other rules
 - Old orders aren't imported. An order's time is when it reaches this service, so that no caller can
@@ -62,7 +65,8 @@
   between `/`, `\` or `;`. A slash is sent as `%2F`.
 - A window goes by when an order came, and not by when it was labeled. It limits which orders count,
   and not which links make up the group.
-- If the clock is set back, no time is taken to have passed between the orders on either side of that.
+- The times that are shown, such as `received_at`, stand still after the clock is set back by up to a
+  minute, until it has caught up. They follow a larger step.
 - Any order can be labeled, whatever its outcome. Giving the verdict that it already has changes nothing.
 - A trial takes the orders and labels as they happened. It doesn't guess which orders wouldn't have
   been placed, or which would have been reviewed, under the other scorecard.

@@ -80,6 +80,17 @@ reaches `review_at` is held for review, and one that reaches `decline_at` is dec
 
 The order that's being scored is included, and so are orders that were held or declined.
 
+While the server runs, an order's age is the time that has really passed since it came, whatever is done
+to the clock. A trial, a request to mark and a restart all keep the ages that the checkout used. There
+are three limits:
+- **Across a restart only the clock can tell.** From the last order before it to the first one after,
+  the time is the difference of their `received_at`, or none if that went back. So put a wrong clock
+  right while the server is running, and let an order come before the next restart.
+- Orders that an earlier release stored are apart by their `received_at` in the same way.
+- Time that the machine spends asleep, with the server still running, doesn't count.
+
+`received_at`, and a trial's `from` and `before`, go by the clock.
+
 That order has no outcome yet, so it never counts in its own `declined_orders`, which is always 0 with
 the scope `order`. Earlier orders count if the checkout was told `decline`, whichever scorecard was
 active and whatever their labels. Held orders don't. This rule gives 30 points to anyone who was

@@ -6,6 +6,7 @@ import unicode
 import server/store
 import ./measures { named_in }
 import ./scorecard { Scope }
+import ./stopwatch { Reading }
 
 // An event's place in the log, counting from 0. It settles what came first, whatever the clock
 // says.
@@ -127,7 +128,8 @@ fn has_visible_letter_or_digit(text: Str) -> Bool {
   text.chars.any(c => (unicode.is_letter(c) or unicode.is_digit(c)) and not is_invisible(c))
 }
 
-pub data Arrival { order: Order, at: Moment }
+// `at` is what the clock said. Orders that earlier releases stored have no reading.
+pub data Arrival { order: Order, at: Moment, reading: Reading? = none }
 
 pub type Verdict = honest | fraudulent
 

@@ -8,6 +8,7 @@ import ./events { Arrival, Cents, Event, EventLog, Position, Verdict, address_ke
 import ./marks { Marks, PublicFields, When }
 import ./scorecard { Decision, Measure, Outcome, Rule, Scope, Scorecard }
 import ./state { Cases }
+import ./stopwatch { Reading, ms_between }
 
 // A number that stands for one account, address, payment token or group.
 type Subject = Int
@@ -128,10 +129,10 @@ pub type History {
   max_orders_moved: Size = 2_000,
   total_orders_moved: Int = 0,  // This includes the public sightings that were annexed.
 
-  // Windows are measured in a time that only goes forward, so a clock that's set back can't stall
-  // them.
+  // Windows are measured in a time of History's own, which is the sum of the gaps between orders.
   elapsed_ms: Int = 0,
   last_arrival: Moment = Moment.epoch(),
+  last_reading: Reading? = none,
 }
 
 pub History is store.Tables { may edit }
@@ -151,6 +152,7 @@ pub fn History.is_empty(self) -> Bool {
     and @total_orders_moved == 0
     and @elapsed_ms == 0
     and @last_arrival == Moment.epoch()
+    and @last_reading is none
 }
 
 // Removes about as many rows as `batch_size` orders add, since the store can't drop a table at
@@ -165,6 +167,7 @@ pub fn History.discard_some(edit self, batch_size: Size) {
   @total_orders_moved = 0
   @elapsed_ms = 0
   @last_arrival = Moment.epoch()
+  @last_reading = none
 }
 
 // It's just what comes of learning the log's first events one by one, each once and in order, with
@@ -360,8 +363,9 @@ pub fn History.learn(
 }
 
 fn History.add_order(edit self, position: Position, arrival: Arrival, public: PublicFields) {
-  @elapsed_ms += max((arrival.at - @last_arrival).ms(), 0)
+  @elapsed_ms += ms_between((@last_arrival, @last_reading), (arrival.at, arrival.reading))
   @last_arrival = arrival.at
+  @last_reading = arrival.reading
 
   order = arrival.order
   var details = Details { account: @subject_for(:account, order.account), public }

@@ -14,6 +14,7 @@ import ./mark_routes { SpareTurn }
 import ./order_routes
 import ./scorecard_routes { TrialSlots, trials_at_once }
 import ./state { database }
+import ./stopwatch { Stopwatch }
 
 // The counts only take in an event as it's logged, or from the log in a rebuild.
 claim never uses history.History.learn except [
@@ -51,6 +52,7 @@ fn main() {
   // Check the settings first, since opening the data may upgrade it, and that can't be undone.
   http_config.validate(host)
   with saved_state.Store = database.open(),
+      settings.Given = settings.give(Stopwatch.start()),
       TrialSlots = semaphore.Semaphore.new(trials_at_once),
       SpareTurn = semaphore.Semaphore.new(1) {
     state.catch_up()

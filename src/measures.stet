@@ -2,12 +2,14 @@
 // and shares no code with the scoring except `address_key`.
 import ./events { Arrival, Cents, Detail, Event, EventLog, Marking, Position, Verdict, address_key }
 import ./scorecard { Measure, Outcome, Rule, Scope, Scorecard, points_for }
+import ./stopwatch { Reading }
 
-// An order, with the label that it has at some point in the log. `elapsed_ms` leaves out the times
-// that the clock was set back. `is_declined` is false until the order has been scored.
+// An order, with the label that it has at some point in the log. `elapsed_ms` adds up the gaps
+// between the orders so far. `is_declined` is false until the order has been scored.
 pub spec data Past {
   position: Position,
   at: Moment,
+  reading: Reading?,
   elapsed_ms: Int,
   cents: Cents,
   account: Detail,
@@ -93,12 +95,12 @@ pub spec fn is_public(detail: Detail?, public: Public) -> Bool {
 }
 
 pub spec fn next_order(orders: [Past], position: Position, arrival: Arrival) -> Past {
-  gap = arrival.at - (orders.last()?.at else Moment.epoch())
   order = arrival.order
   Past {
     position,
     at: arrival.at,
-    elapsed_ms: (orders.last()?.elapsed_ms else 0) + max(gap.ms(), 0),
+    reading: arrival.reading,
+    elapsed_ms: (orders.last()?.elapsed_ms else 0) + max(ms_since_last(orders, arrival), 0),
     cents: order.amount_cents,
     account: (:account, order.account),
     address: if order.address is some(text) and key_of(text) is some(key) {
@@ -110,6 +112,15 @@ pub spec fn next_order(orders: [Past], position: Position, arrival: Arrival) -> 
     verdict: none,
     is_declined: false,
   }
+}
+
+// The clock is only asked if the server has restarted, or an earlier release took either order.
+spec fn ms_since_last(orders: [Past], arrival: Arrival) -> Int {
+  if orders.last()?.reading is some(was) and arrival.reading is some(now) and was.run == now.run {
+    return now.ms - was.ms
+  }
+
+  (arrival.at - (orders.last()?.at else Moment.epoch())).ms()
 }
 
 // To a proof, this is none if `address_key` doesn't return.

@@ -8,6 +8,7 @@ import ./replay { replay }
 import ./scorecard { Hit, Measure, Outcome, Rule, Scope, Scorecard, WindowSeconds }
 import ./scorer { Scorer }
 import ./state { State, Version }
+import ./stopwatch { Reading }
 import ./trial { Outcomes, Period, Report, Tally }
 
 // There are few of each thing, so that orders often share them.
@@ -45,6 +46,8 @@ data Purchase {
   cents: Cents,
   delay: Seconds,
   fraction: Fraction,
+  clock_step: Seconds = 0,  // The clock is set ahead by this. A negative delay sets it back too.
+  follows_restart: Bool = false,
 }
 
 type Few = Int where 0 <= it <= 4
@@ -78,7 +81,7 @@ type Step =
   | prepare
   | finish_marking
 
-// `at` is what the clock said, and `ms` leaves out the times that it was set back.
+// `at` is what the clock said, and `ms` is the time that's taken to have passed.
 data Past {
   purchase: Purchase,
   at: Moment,
@@ -227,6 +230,7 @@ type Run {
   empty: History,
   rebuilt: History,
   now: Moment = Moment.from_seconds(1_800_000_000),
+  reading: Reading = Reading { run: 0, ms: 0 },
   card: Scorecard = scorecard.blank,
   version: Version? = none,
   orders: List<Past> = [],
@@ -249,9 +253,15 @@ fn Run.activate(edit self, card: Scorecard) {
 
 fn Run.buy(edit self, purchase: Purchase) {
   delay_ms = purchase.delay * 1000 + purchase.fraction.ms
-  @now += Duration.from_ms(delay_ms)
-  :first(position) = @shop.submit(to_order(@orders.size, purchase), @now) else panic("it's new")
-  @orders.push(Past { purchase, at: @now, ms: (@orders.last()?.ms else 0) + max(delay_ms, 0) })
+  (real_ms, clock_ms) = (max(delay_ms, 0), delay_ms + purchase.clock_step * 1000)
+  @now += Duration.from_ms(clock_ms)
+  @reading.ms += real_ms
+  if purchase.follows_restart { @reading = Reading { run: @reading.run + 1, ms: 0 } }
+
+  order = to_order(@orders.size, purchase)
+  :first(position) = @shop.submit(order, @now, @reading) else panic("it's new")
+  passed_ms = if purchase.follows_restart { max(clock_ms, 0) } else { real_ms }
+  @orders.push(Past { purchase, at: @now, ms: (@orders.last()?.ms else 0) + passed_ms })
   @known_then.push((@orders, @public))
 
   case = @shop.case_at(position)
@@ -273,7 +283,7 @@ fn Run.send_again(edit self, number: Int, purchase: Purchase) {
   order = to_order(number, purchase)
   (position, _) = @shop.find_order(order.id) else panic("it was submitted")
   is_same = order == to_order(number, @orders[number].purchase)
-  expect @shop.submit(order, @now) == if is_same { :repeat(position) } else { :id_taken }
+  expect @shop.submit(order, @now, @reading) == if is_same { :repeat(position) } else { :id_taken }
 }
 
 // Any request that's unfinished is dropped, as it would be by a crash.

@@ -2,6 +2,7 @@
 import error
 import format
 import json { Json }
+import settings
 import server/http { Request, Response }
 import server/rules
 import server/verbs { Verbs }
@@ -10,6 +11,7 @@ import ./events { Label, Order, Position, Verdict }
 import ./paging { Page, PageQuery }
 import ./scorecard { Decision }
 import ./state { Case, database, State, Version }
+import ./stopwatch { Reading, Stopwatch }
 
 pub fn add_routes(edit router: http.Router<Text>) {
   router.write("POST /orders", submit)
@@ -25,10 +27,15 @@ Answer is Json { writes_null = true }
 fn submit(checkout: Checkout, request: Request, order: Order) -> Response {
   // An order's id already tells a repeat, and the store's own check of keys can refuse a new order.
   caller = rules.caller(checkout.caller).ignore_idempotency_key()
-  database.write(request, caller, (state, tx) => take_order(edit state, order, tx.now))
+  stopwatch = settings.Given<Stopwatch>.get()
+
+  // It's read inside the change, so that the readings are in the order of the log.
+  database.write(request, caller, (state, tx) => {
+    take_order(edit state, order, tx.now, stopwatch.reading())
+  })
 }
 
-fn take_order(edit state: State, order: Order, now: Moment) -> Response {
+fn take_order(edit state: State, order: Order, now: Moment, reading: Reading) -> Response {
   // An order with a new id is taken, and is told the decision that's saved for it.
   claim if not (old state).has_order(order.id) and not order.has_blank() {
     succeeds and tells(result, 201, order, state.cases.row(old state.log.size()))
@@ -53,7 +60,7 @@ fn take_order(edit state: State, order: Order, now: Moment) -> Response {
 
   claim if (old state).has_order(order.id) { identical(state, old state) }
 
-  match state.submit(order, now) {
+  match state.submit(order, now, reading) {
     :first(at) => reply(201, order, state.case_at(at))
     :repeat(at) => reply(200, order, state.case_at(at))
     :id_taken => fail error.conflict("A different order has this id.", code: "id_taken")

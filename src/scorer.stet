@@ -12,6 +12,7 @@ import ./measures {
 }
 import ./tallies { Tallies, add }
 import ./scorecard { Decision, Measure, Rule, Scope, Scorecard }
+import ./stopwatch { Reading, ms_between }
 
 // A number that stands for one account, address or payment token. A group goes by the number of
 // one of its members.
@@ -58,8 +59,9 @@ pub type Scorer {
   subjects: Map<(Scope, Text), Subject> = Map(),
   public: Set<Subject> = Set(),
   groups: UnionFind = UnionFind(),
-  elapsed_ms: Int = 0,  // This only goes forward, even if the clock was set back.
+  elapsed_ms: Int = 0,  // The sum of the gaps between orders.
   last_arrival: Moment = Moment.epoch(),
+  last_reading: Reading? = none,
   pub readonly known: ProofOnly<List<Past>> = proof_only([]),
   pub readonly known_public: ProofOnly<Public> = proof_only(SpecSet<Detail>()),
 }
@@ -140,8 +142,9 @@ fn Scorer.add_order(edit self, position: Position, arrival: Arrival) {
   claim if (old self).is_right() { @is_true_to(@known) }
 
   spec past = next_order(@known, position, arrival)
-  @elapsed_ms += max((arrival.at - @last_arrival).ms(), 0)
+  @elapsed_ms += ms_between((@last_arrival, @last_reading), (arrival.at, arrival.reading))
   @last_arrival = arrival.at
+  @last_reading = arrival.reading
 
   order = arrival.order
   var seen = Seen {

@@ -7,6 +7,7 @@ import ./history { History }
 import ./marks { Marks }
 import ./measures { named_in, public_after }
 import ./scorecard { Decision, Scorecard }
+import ./stopwatch { Reading }
 
 // Scorecards are numbered from 1. To change one, an analyst saves another.
 pub type Version = Int
@@ -213,7 +214,7 @@ pub spec fn State.has_order(self, id: Str) -> Bool {
 
 pub type Submitted = first(Position) | repeat(Position) | id_taken | blank(LinkField)
 
-pub fn State.submit(edit self, order: Order, now: Moment) -> Submitted {
+pub fn State.submit(edit self, order: Order, now: Moment, reading: Reading) -> Submitted {
   claim if (old self).is_in_step() { @is_in_step() }
 
   // Submitting an order again changes nothing, so it can't raise a count. Nor does a blank one.
@@ -229,7 +230,7 @@ pub fn State.submit(edit self, order: Order, now: Moment) -> Submitted {
   // A new order is logged as it was sent, and gets a case that names the active scorecard.
   claim if result is :first(at) {
     at == old @log.size()
-      and @log.row(at) == :ordered(Arrival { order, at: now })
+      and @log.row(at) == :ordered(Arrival { order, at: now, reading })
       and @cases.row(at) is some(case)
       and case.version == old @active
       and case.label is none
@@ -254,7 +255,7 @@ pub fn State.submit(edit self, order: Order, now: Moment) -> Submitted {
 
   if order.blank_field() is some(field) { return :blank(field) }
 
-  position = @record(:ordered(Arrival { order, at: now }))
+  position = @record(:ordered(Arrival { order, at: now, reading }))
   decision = @counts().score_newest(@active_scorecard())
   spec undecided = self
   @cases.insert(position, Case { version: @active, decision })

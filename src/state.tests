@@ -3,12 +3,14 @@ import ./events { OrderId }
 
 fn order(id: OrderId) -> Order { Order { id, account: "ann", amount_cents: 500 } }
 
+fn reading(ms: Int = 0) -> Reading { Reading { run: 1, ms } }
+
 fn arrival_of(id: OrderId) -> Event { :ordered(Arrival { order: order(id), at: Moment.epoch() }) }
 
 // The first rule that this edit breaks, in a State that has one order and one scorecard.
 fn broken_rule(make_edit: fn(edit State)) -> Text? {
   var before = State {}
-  _ = before.submit(order("o1"), Moment.epoch())
+  _ = before.submit(order("o1"), Moment.epoch(), reading())
   _ = before.add_scorecard(scorecard.blank)
   var after = copy before, tx = saved_state.fake_tx("", Moment.epoch())
   make_edit(edit after)
@@ -23,7 +25,7 @@ fn breaks(word: Str, make_edit: fn(edit State)) -> Bool {
 }
 
 test "the past is never rewritten" {
-  expect is_allowed(state => _ = state.submit(order("o2"), Moment.epoch()))
+  expect is_allowed(state => _ = state.submit(order("o2"), Moment.epoch(), reading()))
   expect breaks("past", state => state.log.remove(0))
   expect breaks("past", state => state.log.put(0, arrival_of("o2")))
   expect breaks("past", state => state.log.insert(-1, arrival_of("o2")))
@@ -56,7 +58,10 @@ test "nothing is logged unless the whole log is counted" {
 
 test "a rebuild of several batches leaves the counts that the orders left as they came" {
   var live = State {}
-  for i in 0..2 * batch_size + 1 { _ = live.submit(order("o{i}"), Moment.from_ms(i * 7)) }
+  for i in 0..2 * batch_size + 1 {
+    _ = live.submit(order("o{i}"), Moment.from_ms(i * 7), reading(i * 7))
+  }
+
   live.label(3, Label { verdict: :fraudulent, reviewer: "rex", at: Moment.epoch() })
 
   var upgraded = State { ..live, history: History() }
@@ -77,7 +82,11 @@ const wallet = Marking { is_public: true, payment_tokens: ["wallet"] }
 fn State.pay_by_wallet(edit self, count: Int) -> Int {
   for _ in 0..count {
     id: OrderId = "o{@log.size()}"
-    _ = @submit(Order { ..order(id), account: id, payment_token: "wallet" }, Moment.epoch())
+    _ = @submit(
+      Order { ..order(id), account: id, payment_token: "wallet" },
+      Moment.epoch(),
+      reading(),
+    )
   }
 
   @accounts_in_last_group()

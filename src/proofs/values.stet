@@ -10,6 +10,7 @@ spec fn Scorer.is_true_to(self, known: [Past]) -> Bool {
     and stand_for_public(@public, @known_public, @subjects)
     and has_links(known, @known_public, @subjects, @groups)
     and @last_arrival == (known.last()?.at else Moment.epoch())
+    and @last_reading == known.last()?.reading
 }
 
 spec fn all_stand_for(orders: [Seen], known: [Past], numbers: Numbers, public: Public) -> Bool {
