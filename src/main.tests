@@ -5,8 +5,8 @@ import time
 import server/access_test { Customer }
 import server/request_search
 import server/scenarios {
-  Reply, TestClient, anonymous, as_user, becomes_true, checkpoint, kill, move_clock, start,
-  stored_rows, wait, wait_for,
+  Reply, TestClient, anonymous, as_user, becomes_true, checkpoint, kill, move_clock, set_disk_fault,
+  start, stored_rows, wait, wait_for,
 }
 
 with scenarios
@@ -1304,6 +1304,21 @@ test "a window has the orders that are really that young, whatever is done to th
     totals = totals_in_windows(ages)
     exact = List.filled_by(totals.size, i => amount_rule(window_seconds[i], totals[i], totals[i]))
     expect try_rules(exact).int_at("trial.unlabeled.review") == 1
+  })
+}
+
+test "a request to mark whose key is used is answered even if there's no room to count" {
+  with_old_locker(() => {
+    expect mark(true, ["Locker 7"], key: "k1").body == `{"changed":1}`
+    expect mark(false, ["Locker 7"]).body == `{"changed":1}`
+    wait(2s)
+
+    set_disk_fault(:full)
+    expect mark(true, ["Locker 8"]).status() == 507
+    expect mark(true, ["Locker 7"], key: "k1").body == `{"changed":1}`
+    reused = mark(true, ["Locker 8"], key: "k1")
+    expect reused.status() == 409 and reused.text_at("error") == "key_reused"
+    expect public_details() == []
   })
 }
 
