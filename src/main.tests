@@ -5,8 +5,8 @@ import time
 import server/access_test { Customer }
 import server/request_search
 import server/scenarios {
-  Reply, TestClient, anonymous, as_user, becomes_true, checkpoint, kill, move_clock, set_disk_fault,
-  start, stored_rows, wait, wait_for,
+  Reply, TestClient, anonymous, as_user, becomes_true, checkpoint, count_writes_containing, kill,
+  move_clock, set_disk_fault, start, stored_rows, wait, wait_for,
 }
 
 with scenarios
@@ -1319,6 +1319,87 @@ test "a request to mark whose key is used is answered even if there's no room to
     reused = mark(true, ["Locker 8"], key: "k1")
     expect reused.status() == 409 and reused.text_at("error") == "key_reused"
     expect public_details() == []
+  })
+}
+
+// Runs `work` while several real requests to mark wait for a slow disk, which takes over 5 s.
+fn during_other_requests(work: concurrent fn()) {
+  set_disk_fault(:slow(200ms))
+  began = Clock.monotonic()
+  _ = tasks.map_index(9, i => {
+    wait(10ms * i)
+    if i < 8 { expect mark(true, ["Depot {i}"]).status() == 200 } else { work() }
+    i
+  })
+
+  expect Clock.monotonic() - began > 5s
+  set_disk_fault(:ok)
+}
+
+// A request that counts the history begins by saving the keys of its addresses.
+fn writes_about_lockers() -> Int { count_writes_containing("locker") }
+
+data KeyedMark { public: Bool, locker: Few, key: Few }
+type KeyedMarks = List<KeyedMark> where 1 <= it.size <= 8
+
+fn KeyedMark.send(self) -> Reply { mark(@public, ["Locker {@locker}"], key: "k{@key}") }
+
+test "any request to mark whose key is used gets its answer at once, and starts no count" (
+  requests: KeyedMarks,
+) {
+  with_server(() => {
+    _ = submit("o1")
+    var firsts = Map<Few, (KeyedMark, Text)>()
+    for request in requests {
+      if firsts.has(request.key) { continue }
+      reply = request.send()
+      expect reply.status() == 200
+      firsts[request.key] = (request, reply.body)
+    }
+
+    _ = mark(false, ["Locker 0", "Locker 1", "Locker 2"])
+    wait(2s)
+    writes_before = writes_about_lockers()
+    during_other_requests(() => {
+      for request in requests {
+        (first, body) = firsts.get(request.key) else panic("each key was used")
+        sent_at = Clock.monotonic()
+        reply = request.send()
+        expect Clock.monotonic() - sent_at < 2s
+        if request == first {
+          expect reply.status() == 200 and reply.body == body
+        } else {
+          expect reply.status() == 409 and reply.text_at("error") == "key_reused"
+        }
+      }
+    })
+
+    expect writes_about_lockers() == writes_before
+    expect public_details().all(it => it.contains("Depot"))
+  })
+}
+
+// A client that gives up on a long request sends it again, and by then others may be waiting.
+test "so does one that came before its key was used, once the first has been answered" {
+  with_old_locker(() => {
+    (second, status) = each(("Locker 7", 200), ("Locker 8", 409))
+    set_disk_fault(:slow(200ms))
+    answered_at = tasks.map_index(10, i => {
+      wait(10ms * i)
+      match i {
+        0 => expect mark(true, ["Locker 7"], key: "k").body == `{"changed":1}`
+        9 => expect mark(true, [second], key: "k").status() == status
+        else => expect mark(true, ["Depot {i}"], key: "depot-{i}").body == `{"changed":1}`
+      }
+
+      Clock.monotonic()
+    })
+
+    expect answered_at[9] - answered_at[0] < 2s and answered_at[8] - answered_at[0] > 5s
+    expect count_writes_containing("locker8") == 0
+
+    // The others kept their places in the line.
+    expect answered_at[..9].is_sorted()
   })
 }
 
