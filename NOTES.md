@@ -37,6 +37,7 @@
 20. Changing the clock while the server runs never changes which orders are in a window, at the checkout
     or in a trial. README.md gives the limit at a restart.
 21. No upgrade changes how far apart stored orders are.
+22. A request whose key is already used changes nothing, and never has the history counted again.
 
 ## Other rules
 - Old orders aren't imported. An order's time is when it reaches this service, so that no caller can
@@ -61,6 +62,8 @@
 - A repeat has to match the first order exactly, including how its address is typed.
 - An order's `idempotency-key` header is ignored, since its id does that job. Other writes honor one:
   for a day, the same key gets the first reply and changes nothing. Each caller may use 100,000 a day.
+- A request to mark whose key is used gets its answer without waiting its turn. If the key is used while
+  it waits, it stops waiting.
 - An order's id has to work in a path, so it has no control character, and no part that's `.` or `..`
   between `/`, `\` or `;`. A slash is sent as `%2F`.
 - A window goes by when an order came, and not by when it was labeled. It limits which orders count,

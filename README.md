@@ -140,6 +140,9 @@ then takes effect all at once. **So put many values in one request, and allow mi
 Orders and labels are taken meanwhile, and other requests to mark wait their turn. It carries on if the
 client disconnects. If the server stops first, it has no effect, and can be sent again.
 
+If an answered request has used its `idempotency-key`, it gets that reply, or 409 `key_reused` if it's a
+different request. Nothing is counted for that, and it doesn't wait for other requests to mark.
+
 ## Trials
 A trial replays the orders, labels and marks in the order that they came, so each order is scored with
 the counts, links, labels and marks of that moment, including marks from before `from`. Only then are

@@ -8,9 +8,10 @@ import system
 import server/config
 import server/http
 import server/saved_state
+import server/slots
 import ./access
 import ./history
-import ./mark_routes { SpareTurn }
+import ./mark_routes
 import ./order_routes
 import ./scorecard_routes { TrialSlots, trials_at_once }
 import ./state { database }
@@ -54,7 +55,7 @@ fn main() {
   with saved_state.Store = database.open(),
       settings.Given = settings.give(Stopwatch.start()),
       TrialSlots = semaphore.Semaphore.new(trials_at_once),
-      SpareTurn = semaphore.Semaphore.new(1) {
+      slots.Slots = slots.SlotTable.new() {
     state.catch_up()
     cores.each(config.core_count(port), _ => {
       http.serve(

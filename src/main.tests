@@ -1384,22 +1384,28 @@ test "so does one that came before its key was used, once the first has been ans
   with_old_locker(() => {
     (second, status) = each(("Locker 7", 200), ("Locker 8", 409))
     set_disk_fault(:slow(200ms))
-    answered_at = tasks.map_index(10, i => {
-      wait(10ms * i)
-      match i {
-        0 => expect mark(true, ["Locker 7"], key: "k").body == `{"changed":1}`
-        9 => expect mark(true, [second], key: "k").status() == status
-        else => expect mark(true, ["Depot {i}"], key: "depot-{i}").body == `{"changed":1}`
+    (first, last, retry) = (16, 23, 24)
+    answered_at = tasks.map_index(retry + 1, i => {
+      // A crowd makes the line. The rest come further apart than a slow sync can hold up a core.
+      if i >= first { wait(2s + 1s * (i - first)) }
+      if i == first {
+        expect mark(true, ["Locker 7"], key: "k").body == `{"changed":1}`
+      } else if i == retry {
+        expect public_details().all(it => it.contains("Depot"))
+        expect mark(true, [second], key: "k").status() == status
+      } else {
+        expect mark(true, ["Depot {i}"], key: "depot-{i}").body == `{"changed":1}`
       }
 
       Clock.monotonic()
     })
 
-    expect answered_at[9] - answered_at[0] < 2s and answered_at[8] - answered_at[0] > 5s
+    expect answered_at[retry] - answered_at[first] < 2s
+    expect answered_at[last] - answered_at[first] > 5s
     expect count_writes_containing("locker8") == 0
 
     // The others kept their places in the line.
-    expect answered_at[..9].is_sorted()
+    expect answered_at[first..=last].is_sorted()
   })
 }
 

@@ -1,9 +1,9 @@
 // The routes for public details, such as a parcel locker's address, which link nobody.
 import error
 import json { Json }
-import semaphore
 import tasks
-import server/http { Request, Response }
+import server/http { Attempt, Request, Response }
+import server/slots
 import server/verbs { Verbs }
 import ./access { Analyst, Reader }
 import ./events { Id, MarkedAddress, Marking }
@@ -22,8 +22,12 @@ pub fn add_routes(edit router: http.Router<Text>) {
   router.background(keep_spare_empty)
 }
 
-// There's one spare History, so requests take turns with it.
-pub locked port SpareTurn = semaphore.Semaphore
+// There's one spare History, so requests take turns with it, in the order that they came. While
+// this waits, it keeps asking `is_wanted`. It returns none if that says no, or if the task is
+// stopped.
+fn with_spare<R, E>(is_wanted: fn() -> Bool, work: fn() -> R fails E) -> R? fails E {
+  slots.run_when_free("spare", () => if is_wanted() { 1 } else { none }, forever, work)
+}
 
 data MarkRequest is Json {
   public: Bool,
@@ -38,21 +42,49 @@ data Changed is Json { changed: Int }
 fn mark(analyst: Analyst, request: Request, asked: MarkRequest) -> Response {
   MarkRequest { public, addresses, payment_tokens } = asked
   marking = Marking { is_public: public, addresses, payment_tokens }
-  semaphore.with_permit(SpareTurn, () => {
-    state.prepare(marking)
-    database.write(request, analyst.caller, (state, tx) => {
-      http.json_of(200, Changed { changed: state.mark(marking, tx.user_id, tx.now) })
+
+  // Its key may have been used before it came, or be used while it waits.
+  var known: Attempt<Response>? = none
+  served = with_spare(
+    () => {
+      if known is none { known = answer_for_key(analyst, request) }
+      known is none
+    },
+    () => answer_for_key(analyst, request) else :passed(count_and_mark(analyst, request, marking)),
+  )
+
+  answer = served
+    else known
+    else fail error.new(503, "The request was stopped while it waited for its turn.", code: "busy")
+  answer.to_response()
+}
+
+// The first reply to a repeat, or a refusal such as `key_reused`. It's none if the request has no
+// idempotency key, or an unused one. Only a write looks at the key, so this makes an empty one.
+fn answer_for_key(analyst: Analyst, request: Request) -> Attempt<Response>? {
+  {
+    if request.header("idempotency-key") is none { return none }
+    reply = database.write(request, analyst.caller, (_, tx) => {
+      tx.rollback()
+      http.empty(409)  // That and this refusal leave the request free to write again.
     })
-  }) catch tasks.CancelReason(_) {
-    fail error.new(503, "The request was stopped while it waited for its turn.", code: "busy")
+
+    if reply.is_repeat { :passed(reply) } else { none }
+  } catch why {
+    :refused(why)
   }
+}
+
+fn count_and_mark(analyst: Analyst, request: Request, marking: Marking) -> Response {
+  state.prepare(marking)
+  database.write(request, analyst.caller, (state, tx) => {
+    http.json_of(200, Changed { changed: state.mark(marking, tx.user_id, tx.now) })
+  })
 }
 
 // Frees the counts that a request replaced, or that it left unfinished, however it ended.
 fn keep_spare_empty() {
-  while tasks.sleep(1s) is :woke {
-    semaphore.with_permit(SpareTurn, state.discard_leftovers) catch tasks.CancelReason(_) { return }
-  }
+  while tasks.sleep(1s) is :woke { _ = with_spare(() => true, state.discard_leftovers) }
 }
 
 data MarkView is Json { kind: Scope, value: Text, analyst: Text, at: Moment }
