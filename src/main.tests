@@ -5,8 +5,8 @@ import time
 import server/access_test { Customer }
 import server/request_search
 import server/scenarios {
-  Reply, TestClient, anonymous, as_user, becomes_true, checkpoint, count_writes_containing, kill,
-  move_clock, set_disk_fault, start, stored_rows, wait, wait_for,
+  Reply, TestClient, anonymous, as_user, becomes_true, checkpoint, consistently,
+  count_writes_containing, kill, move_clock, set_disk_fault, start, stored_rows, wait, wait_for,
 }
 
 with scenarios
@@ -1406,6 +1406,27 @@ test "so does one that came before its key was used, once the first has been ans
 
     // The others kept their places in the line.
     expect answered_at[first..=last].is_sorted()
+  })
+}
+
+fn health() -> Int { anonymous().get("/healthz").status() }
+
+test "/healthz gives 503 from when an order can't be saved until saving works again" {
+  with_server(() => {
+    expect submit("o1").status() == 201 and health() == 200
+    expect submit("o2", cents: -1).status() == 400 and submit("o1", cents: 1).status() == 409
+    expect consistently(3s, () => health() == 200)
+
+    set_disk_fault(:error)
+    expect submit("o2").status() == 503
+    wait(2s)
+    expect consistently(1m, () => health() == 503)
+
+    if each(false, true) { kill() }
+    set_disk_fault(:ok)
+    if not scenarios.program_is_running() { start([]) }
+    expect becomes_true(15s, () => health() == 200)
+    expect submit("o3").status() == 201
   })
 }
 
