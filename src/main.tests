@@ -5,7 +5,7 @@ import time
 import server/access_test { Customer }
 import server/request_search
 import server/scenarios {
-  Reply, TestClient, anonymous, as_user, becomes_true, checkpoint, consistently,
+  DiskFault, Reply, TestClient, anonymous, as_user, becomes_true, checkpoint, consistently,
   count_writes_containing, kill, move_clock, set_disk_fault, start, stored_rows, wait, wait_for,
 }
 
@@ -1427,6 +1427,44 @@ test "/healthz gives 503 from when an order can't be saved until saving works ag
     if not scenarios.program_is_running() { start([]) }
     expect becomes_true(15s, () => health() == 200)
     expect submit("o3").status() == 201
+  })
+}
+
+table Drive | fault: DiskFault {
+  working   | :ok
+  broken    | :error
+  full      | :full
+}
+
+table Sent  | id: Str? | cents: Int {
+  new_order | none     | 500
+  repeat    | "first"  | 500
+  id_taken  | "first"  | 1
+  malformed | none     | -1
+}
+
+type Episodes = List<(Drive, Sent?)> where it.size <= 8
+
+test "/healthz is down just from an order's 503 until the disk works, whatever else happens" (
+  episodes: Episodes,
+) {
+  with_server(() => {
+    _ = submit("first")
+    var is_down = false
+    for i, (disk, sent) in episodes {
+      set_disk_fault(disk.fault, optional: true)
+      if disk is :working {
+        wait(15s)
+        is_down = false
+      }
+
+      if sent is some(order) and submit(order.id else "o{i}", cents: order.cents).status() == 503 {
+        is_down = true
+      }
+
+      wait(2s)
+      expect consistently(5s, () => health() == if is_down { 503 } else { 200 })
+    }
   })
 }
 
