@@ -86,5 +86,7 @@
 - Thresholds are at least 1, and `review_at` is at most `decline_at`. If they're equal, nothing is held.
 - A scorecard has up to 100 rules with different names, each worth up to a million points either way.
   Names, ids and tokens take up to 200 bytes, an address 1,000, and an amount is 0 to 10^11 cents.
+- Only an order's 503 takes `/healthz` down, and not a label's or a scorecard's. It then stays down until
+  something can be saved, even if the fault turns into a full disk.
 - Nothing is ever deleted, so addresses and tokens stay in the data folder.
 - The server doesn't start unless all three lists of tokens are set, and no token is in two of them.

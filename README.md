@@ -55,7 +55,7 @@ stay as they are. Take a backup first, since an earlier release can't open the f
 | `GET /scorecards/:version/trial` | analyst | Runs a trial. `from` and `before`, as in `2027-01-01T00:00:00Z`, count just the orders of that period. An empty one, or any other parameter, gets 400, which names it |
 | `POST /public-details` | analyst | Marks addresses and tokens as public, or takes their marks off |
 | `GET /public-details` | analyst, reviewer | What's public now, oldest first. Each has its `kind`, and the `value`, `analyst` and `at` of the request that made it public |
-| `GET /healthz` | anyone | Says whether it's ready |
+| `GET /healthz` | anyone | Says whether it can take orders |
 
 A new order gets 400, naming the field, if its account or token has nothing but spacing and invisible
 characters, or its address has no visible letter or digit. **If there's no address or token, the
@@ -64,6 +64,13 @@ who sends it, until an analyst marks it as public.
 
 A list is `{"items": […], "next": …}`. Pass `next` as `from` for the next page, and `limit` for its
 size, up to 200. An error is `{"error": CODE, "message": …}`.
+
+`/healthz` gives 200 `ok` if the server is listening, and no order has failed to be saved since saving
+last worked. Once an order gets 503 because it can't be saved, as when the data folder has been removed
+or replaced, it gives 503. The server then tries a small save every two seconds, and gives 200 when one
+works. It also gives 503 while the server is stopping, stuck or nearly out of memory. **`ok` doesn't
+promise that the next order will be saved:** a fault goes unnoticed until an order meets it, and an order
+that gets 507, for a full disk or memory, doesn't change it.
 
 ## Rules
 A rule takes a `measure` of the orders in a `scope`. If the value is `at_least` and `at_most` what

@@ -10,6 +10,7 @@ import server/http
 import server/saved_state
 import server/slots
 import ./access
+import ./health { Saving }
 import ./history
 import ./mark_routes
 import ./order_routes
@@ -36,7 +37,7 @@ fn add_routes(edit router: http.Router<Text>) {
   order_routes.add_routes(edit router)
   scorecard_routes.add_routes(edit router)
   mark_routes.add_routes(edit router)
-  router.health("/healthz", () => true)
+  health.add_routes(edit router)
 }
 
 // HOSTS lists the names that the server answers to, and DATA is the folder for its data.
@@ -54,6 +55,7 @@ fn main() {
   http_config.validate(host)
   with saved_state.Store = database.open(),
       settings.Given = settings.give(Stopwatch.start()),
+      Saving = health.Failures.new(),
       TrialSlots = semaphore.Semaphore.new(trials_at_once),
       slots.Slots = slots.SlotTable.new() {
     state.catch_up()

@@ -1468,6 +1468,21 @@ test "/healthz is down just from an order's 503 until the disk works, whatever e
   })
 }
 
+test "orders that fail together take /healthz down, and one that's refused later takes it down again" {
+  with_server(() => {
+    for round in 0..2 {
+      set_disk_fault(:error)
+      statuses = simulate(only: [], () => tasks.map_index(3, i => submit("o{round}-{i}").status()))
+      expect statuses == [503, 503, 503]
+      wait(2s)
+      expect health() == 503
+
+      set_disk_fault(:ok)
+      expect becomes_true(15s, () => health() == 200)
+    }
+  })
+}
+
 // Each route, and who may call it.
 const permissions: List<(Text, Text, List<Text>)> = [
   ("POST", "/orders", ["shop"]),

@@ -8,6 +8,7 @@ import server/rules
 import server/verbs { Verbs }
 import ./access { Checkout, Reader, Reviewer }
 import ./events { Label, Order, Position, Verdict }
+import ./health
 import ./paging { Page, PageQuery }
 import ./scorecard { Decision }
 import ./state { Case, database, State, Version }
@@ -32,7 +33,10 @@ fn submit(checkout: Checkout, request: Request, order: Order) -> Response {
   // It's read inside the change, so that the readings are in the order of the log.
   database.write(request, caller, (state, tx) => {
     take_order(edit state, order, tx.now, stopwatch.reading())
-  })
+  }) catch why {
+    health.note_refusal(why)
+    fail why
+  }
 }
 
 fn take_order(edit state: State, order: Order, now: Moment, reading: Reading) -> Response {

@@ -38,6 +38,8 @@ pub type State {
   history: History = History(),
   second_history: History = History(),
   uses_second: Bool = false,
+
+  save_attempts: Int = 0,  // It's only here to be written.
 }
 
 fn State.counts(self) -> edit History {
@@ -428,6 +430,13 @@ pub fn State.activate(edit self, version: Version) -> Bool {
   true
 }
 
+// A change that edits nothing never reaches the disk, so it can't show that saving works.
+pub fn State.try_saving(edit self) {
+  claim @looks_like(old self) and if (old self).is_in_step() { @is_in_step() }
+
+  @save_attempts += 1
+}
+
 pub State is saved_state.Stored {
   // This runs after every change. If a rule is broken, nothing is saved.
   fn rules(before: State, after: State, edit tx: Tx) {
@@ -441,6 +450,7 @@ pub State is saved_state.Stored {
       history: _,
       second_history: _,
       uses_second: _,
+      save_attempts: _,
     } = after
 
     only_grows = log.all_changes(before.log, (position, was, _) => {
