@@ -1,4 +1,5 @@
 // model.tests compares a Scorer with a plain model. These show how it takes a mark.
+import sim
 import ./events { Address, Id, Label, Order }
 
 // A Scorer with one rule, which any value meets, and the position of its next event.
@@ -63,4 +64,29 @@ test "a public address counts once in each group, and once when they join" {
   expect replay.buy("bo", "2 Elm St", "visa", at: 40s) == 2
   expect replay.buy("ann", none, none, at: 60s) == 2
   expect replay.buy("ann", none, none, at: 90s) == 1
+}
+
+// It has a rule about the group for each measure. Each stranger has details of their own, and every
+// one of the lockers is shared by five accounts.
+fn Replay.among_strangers(count: Int) -> Replay {
+  rules = Measure.all.map(measure => {
+    Rule { name: "{measure}", measure, scope: :group, at_least: 0, points: 0 }
+  })
+
+  var replay = Replay { scorer: Scorer(Scorecard { ..scorecard.blank, rules }) }
+  for i in 0..count { _ = replay.buy("stranger {i}", "{i} High St", "card {i}") }
+  for i in 0..40 {
+    _ = replay.buy("neighbor {i}", "Locker {i % 8}", "wallet {i % 4}")
+  }
+
+  replay
+}
+
+test "marking a small locker takes no more memory in a long history" {
+  [short, long] = [100, 4_000].map(count => {
+    var replay = Replay.among_strangers(count)
+    sim.bytes_allocated(() => replay.mark_locker(true))
+  }) else panic("there are two")
+
+  expect long <= 2 * short
 }
