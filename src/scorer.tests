@@ -1,5 +1,6 @@
 // model.tests compares a Scorer with a plain model. These show how it takes a mark.
 import sim
+import tasks
 import ./events { Address, Id, Label, Order }
 
 // A Scorer with one rule, which any value meets, and the position of its next event.
@@ -89,4 +90,34 @@ test "marking a small locker takes no more memory in a long history" {
   }) else panic("there are two")
 
   expect long <= 2 * short
+}
+
+type Digit = Int where 0 <= it <= 9
+type Digits = List<Digit> where it.size <= 3
+data Request { is_public: Bool, lockers: Digits, wallets: Digits, repeats_placeholder: Bool }
+type Requests = List<Request> where 1 <= it.size <= 4
+
+const placeholder = Marking { is_public: true, addresses: ["N/A"] }
+
+fn Request.to_marking(self) -> Marking {
+  var marking = Marking { is_public: @is_public }
+  for n in @lockers { marking.addresses.push("Locker {n}") }
+  for n in @wallets { marking.payment_tokens.push("wallet {n}") }
+  if @is_public and @repeats_placeholder { marking.addresses.push("N/A") }
+  marking
+}
+
+// In a test, the limit on CPU time is a count of calls and loop passes. It has room for the history
+// and the neighbors' groups, but not for counting the history at each request.
+test "no request's work grows with the orders outside the groups that it splits or joins" (
+  requests: Requests,
+) {
+  tasks.isolated(limits: tasks.Limits { cpu: :total(200ms) }, () => {
+    var replay = Replay.among_strangers(0)
+    _ = replay.learn(:marked(placeholder, "ada", Moment.epoch()))
+    for i in 0..5_000 { _ = replay.buy("stranger {i}", "N/A", "card {i}") }
+    for i in 0..200 {
+      _ = replay.learn(:marked(requests[i % requests.size].to_marking(), "ada", Moment.epoch()))
+    }
+  })
 }
