@@ -3,8 +3,8 @@
 // time however long the history is. It has to agree with history.stet, and model.tests checks that.
 part proofs/totals, proofs/values
 
-import graph { UnionFind }
 import ./events { Arrival, Cents, Detail, Event, Marking, Position, Verdict, address_key }
+import ./groups { Groups }
 import ./measures {
   Past, Public, are_linked, have_own_positions, is_counted, is_public, measure_of, named_in,
   next_order, outcome_of, unless_public, value_of, with_event, with_label, with_last_declined,
@@ -58,7 +58,7 @@ pub type Scorer {
   orders: List<Seen> = [],
   subjects: Map<(Scope, Text), Subject> = Map(),
   public: Set<Subject> = Set(),
-  groups: UnionFind = UnionFind(),
+  groups: Groups = Groups(),
   elapsed_ms: Int = 0,  // The sum of the gaps between orders.
   last_arrival: Moment = Moment.epoch(),
   last_reading: Reading? = none,
@@ -118,7 +118,7 @@ fn Scorer.measure(edit self, position: Position, arrival: Arrival) -> List<Int?>
 
   @add_order(position, arrival)
   spec linked = self
-  values = slide_all(edit @windows, @orders, edit @groups)
+  values = slide_all(edit @windows, @orders, @groups)
   prove every i in 0..values.size {
     if (old self).is_right() { values[i] == value_of(@card.rules[i], @known, @known_public) }
   } by {
@@ -186,14 +186,7 @@ fn Scorer.link(edit self, a: Subject, b: Subject) {
   claim have_same_rules(@windows, old @windows)
   claim if all_cover(old @windows, @orders, old @groups) { all_cover(@windows, @orders, @groups) }
 
-  (group_a, group_b) = (@groups.find(a), @groups.find(b))
-  proof lookups_are_harmless(@windows, @orders, old @groups, @groups)
-  if group_a == group_b { return }
-  _ = @groups.union(a, b)
-
-  kept = @groups.find(a)
-  absorbed = if kept == group_a { group_b } else { group_a }
-  prove is_merge(@groups, old @groups, absorbed, kept)
+  (absorbed, kept) = @groups.join(a, b) else return
   for edit window in @windows { window.merge(absorbed, kept) }
 
   prove every i in 0..@windows.size {
@@ -233,28 +226,16 @@ fn Scorer.revise(edit self, index: Int, now: Seen) {
   require 0 <= index < @orders.size
   proved require now.is_revision_of(@orders[index])
   claim differ_in_a_revision(@orders, old @orders, index) and @orders[index] == now
-  claim are_same(@groups, old @groups)
   claim if (old self).is_sound() { @is_sound() }
 
   was = replace(edit @orders[index], now)
-  for done, edit window in @windows {
-    invariant are_same(@groups, old @groups)
-    invariant every i in 0..done {
-      @windows[i].is_recount_of((old @windows)[i], index, was, now, old @groups)
-    }
-
-    window.recount(index, was, now, edit @groups)
-  }
+  for edit window in @windows { window.recount(index, was, now, @groups) }
 
   prove every i in 0..@windows.size {
-    if (old @windows)[i].covers(old @orders, old @groups) {
-      @windows[i].covers(@orders, old @groups)
-    }
+    if (old @windows)[i].covers(old @orders, @groups) { @windows[i].covers(@orders, @groups) }
   } by {
-    revising(@windows[i], (old @windows)[i], @orders, old @orders, old @groups, index)
+    revising(@windows[i], (old @windows)[i], @orders, old @orders, @groups, index)
   }
-
-  proof lookups_are_harmless(@windows, @orders, old @groups, @groups)
 }
 
 // A group can't be split, so the groups and their totals are worked out again from the orders.
@@ -266,25 +247,13 @@ fn Scorer.mark(edit self, marking: Marking) {
   take_all_marks(edit @orders, @public)
   prove if (old self).is_right() { all_stand_for(@orders, @known, @subjects, @known_public) }
   @groups = @find_groups()
-
-  spec new_groups = @groups
-  for done, edit window in @windows {
-    invariant every i in 0..done {
-      @windows[i].is_regrouping_of((old @windows)[i], @orders, new_groups)
-    }
-
-    window.regroup(@orders, edit @groups, proof_only(new_groups))
-  }
+  for edit window in @windows { window.regroup(@orders, @groups) }
 
   prove every i in 0..@windows.size {
-    if (old @windows)[i].covers(old @orders, old @groups) {
-      @windows[i].covers(@orders, new_groups)
-    }
+    if (old @windows)[i].covers(old @orders, old @groups) { @windows[i].covers(@orders, @groups) }
   } by {
-    regrouping(@windows[i], (old @windows)[i], @orders, old @orders, new_groups, old @groups)
+    regrouping(@windows[i], (old @windows)[i], @orders, old @orders, @groups, old @groups)
   }
-
-  proof lookups_are_harmless(@windows, @orders, new_groups, @groups)
 }
 
 fn Scorer.set_public(edit self, marking: Marking) {
@@ -327,13 +296,13 @@ fn take_all_marks(edit orders: List<Seen>, public: Set<Subject>) {
   for edit seen in orders { seen.take_marks(public) }
 }
 
-fn Scorer.find_groups(self) -> UnionFind {
+fn Scorer.find_groups(self) -> Groups {
   spec is_known =
     all_stand_for(@orders, @known, @subjects, @known_public) and are_distinct(@subjects)
   claim are_grouped(@orders, result)
   claim if is_known { has_links(@known, @known_public, @subjects, result) }
 
-  var groups = UnionFind()
+  var groups = Groups()
   for done, seen in @orders {
     invariant every i in 0..done { @orders[i].is_grouped(groups) }
     invariant if is_known { has_links(@known[..done], @known_public, @subjects, groups) }
@@ -350,90 +319,73 @@ fn Scorer.find_groups(self) -> UnionFind {
   groups
 }
 
-fn Seen.join_details(self, edit groups: UnionFind) {
+fn Seen.join_details(self, edit groups: Groups) {
   claim has_joined(groups, old groups, self)
 
-  if @linking_address() is some(address) { _ = groups.union(@account, address) }
-  if @linking_token() is some(token) { _ = groups.union(@account, token) }
+  if @linking_address() is some(address) { _ = groups.join(@account, address) }
+  if @linking_token() is some(token) { _ = groups.join(@account, token) }
 }
 
 // Moves each window on to the last of the orders, and returns what its rule measures for that one.
-fn slide_all(edit windows: List<Window>, orders: [Seen], edit groups: UnionFind) -> List<Int?> {
+fn slide_all(edit windows: List<Window>, orders: [Seen], groups: Groups) -> List<Int?> {
   require orders.size > 0
-  spec was_sound = all_cover(old windows, orders[..orders.size - 1], old groups)
-    and are_grouped(orders, old groups)
+  spec was_sound = all_cover(old windows, orders[..orders.size - 1], groups)
+    and are_grouped(orders, groups)
     and are_in_order(orders)
 
-  claim are_same(groups, old groups) and have_same_rules(windows, old windows)
+  claim have_same_rules(windows, old windows)
   claim result.size == windows.size
   claim if was_sound { all_cover(windows, orders, groups) }
   claim if was_sound {
-    every i in 0..windows.size {
-      windows[i].covers(orders, old groups) and result[i] == windows[i].value_in(orders, old groups)
-    }
+    every i in 0..windows.size { result[i] == windows[i].value_in(orders, groups) }
   }
 
   var values = List<Int?>()
   for done, edit window in windows {
-    invariant are_same(groups, old groups) and values.size == done
+    invariant values.size == done
 
-    values.push(window.slide(orders, edit groups, proof_only(old groups)))
+    values.push(window.slide(orders, groups))
   }
 
-  proof lookups_are_harmless(windows, orders, old groups, groups)
   values
 }
 
-// `first_groups` is `groups` before any window looked something up in it.
-fn Window.slide(
-  edit self,
-  orders: [Seen],
-  edit groups: UnionFind,
-  first_groups: ProofOnly<UnionFind>,
-) -> Int? {
+fn Window.slide(edit self, orders: [Seen], groups: Groups) -> Int? {
   require orders.size > 0
-  proved require are_same(groups, first_groups)
-  claim are_same(groups, first_groups) and @has_same_rule(old self)
-  claim if (old self).covers(orders[..orders.size - 1], first_groups)
-      and are_grouped(orders, first_groups)
+  claim @has_same_rule(old self)
+  claim if (old self).covers(orders[..orders.size - 1], groups)
+      and are_grouped(orders, groups)
       and are_in_order(orders) {
-    @covers(orders, first_groups) and result == @value_in(orders, first_groups)
+    @covers(orders, groups) and result == @value_in(orders, groups)
   }
 
   seen = orders[orders.size - 1]
-  proof adding_an_order(@scope, @measure, first_groups, orders, @oldest)
-  @count(seen, 1, edit groups)
+  proof adding_an_order(@scope, @measure, groups, orders, @oldest)
+  @count(seen, 1, groups)
 
-  @expire(orders, seen.elapsed_ms, edit groups, first_groups)
+  @expire(orders, seen.elapsed_ms, groups)
   prove every it: Subject {
-    if @adds_up(orders, first_groups) {
+    if @adds_up(orders, groups) {
       @public_uses.items(it).size()
-        == public_details_in(@scope, @measure, first_groups, orders, @oldest, it)
+        == public_details_in(@scope, @measure, groups, orders, @oldest, it)
     }
   } by {
-    reading_public_details(self, orders, first_groups, it)
+    reading_public_details(self, orders, groups, it)
   }
 
-  @value_for(seen, edit groups)
+  @value_for(seen, groups)
 }
 
-fn Window.expire(
-  edit self,
-  orders: [Seen],
-  now_ms: Int,
-  edit groups: UnionFind,
-  first_groups: ProofOnly<UnionFind>,
-) {
-  proved require are_same(groups, first_groups)
-  claim are_same(groups, first_groups) and @has_same_rule(old self)
-  claim if (old self).adds_up(orders, first_groups) { @adds_up(orders, first_groups) }
+fn Window.expire(edit self, orders: [Seen], now_ms: Int, groups: Groups) {
+  claim @has_same_rule(old self)
+  claim if (old self).adds_up(orders, groups) { @adds_up(orders, groups) }
   claim @oldest >= old @oldest
   claim every i in old @oldest..@oldest { i < orders.size and @is_too_old(orders[i], now_ms) }
   claim if @oldest < orders.size { not @is_too_old(orders[@oldest], now_ms) }
 
   seconds = @seconds else return
   while now_ms - orders[@oldest].elapsed_ms >= seconds * 1000 {
-    @count(orders[@oldest], -1, edit groups)
+    @count(orders[@oldest], -1, groups)
     @oldest += 1
   }
 }
@@ -451,50 +403,44 @@ fn Window.merge(edit self, absorbed: Subject, kept: Subject) {
 }
 
 // Counts the orders that are inside the window again, for their new groups.
-fn Window.regroup(
-  edit self,
-  orders: [Seen],
-  edit groups: UnionFind,
-  first_groups: ProofOnly<UnionFind>,
-) {
-  proved require are_same(groups, first_groups)
-  claim are_same(groups, first_groups) and @is_regrouping_of(old self, orders, first_groups)
+fn Window.regroup(edit self, orders: [Seen], groups: Groups) {
+  claim @is_regrouping_of(old self, orders, groups)
 
   if @scope is not :group { return }
   self = Window { measure: @measure, scope: @scope, seconds: @seconds, oldest: @oldest }
   for index in @oldest..orders.size {
-    invariant are_same(groups, first_groups) and @has_same_reach(old self)
-    invariant if @oldest <= orders.size and are_grouped(orders, first_groups) {
-      @adds_up(orders[..index], first_groups)
+    invariant @has_same_reach(old self)
+    invariant if @oldest <= orders.size and are_grouped(orders, groups) {
+      @adds_up(orders[..index], groups)
     }
 
-    proof adding_an_order(@scope, @measure, first_groups, orders[..index + 1], @oldest)
-    @count(orders[index], 1, edit groups)
+    proof adding_an_order(@scope, @measure, groups, orders[..index + 1], @oldest)
+    @count(orders[index], 1, groups)
   }
 }
 
 // Counts the order at this index under its new label or outcome.
-fn Window.recount(edit self, index: Int, was: Seen, now: Seen, edit groups: UnionFind) {
+fn Window.recount(edit self, index: Int, was: Seen, now: Seen, groups: Groups) {
   proved require now.is_revision_of(was)
-  claim are_same(groups, old groups) and @is_recount_of(old self, index, was, now, old groups)
+  claim @is_recount_of(old self, index, was, now, groups)
 
   if index < @oldest or now.weight(@measure) == was.weight(@measure) { return }
-  @count(was, -1, edit groups)
-  @count(now, 1, edit groups)
+  @count(was, -1, groups)
+  @count(now, 1, groups)
 }
 
 // Counts an order in with a `sign` of 1, or back out with -1.
-fn Window.count(edit self, seen: Seen, sign: Int, edit groups: UnionFind) {
+fn Window.count(edit self, seen: Seen, sign: Int, groups: Groups) {
   require sign == 1 or sign == -1
-  spec counted_for = seen.subject_in(old @scope, old groups)
+  spec counted_for = seen.subject_in(old @scope, groups)
   spec key = seen.use_in(old @scope, old @measure)
-  spec public_key = seen.public_use_in(old @scope, old @measure, old groups)
+  spec public_key = seen.public_use_in(old @scope, old @measure, groups)
   spec has_other =
     key is some(it) and (old self).uses_of(it) > 0 and (old self).uses_of(it) + sign > 0
   spec weight = if has_other { 0 } else { seen.weight_in(old @scope, old @measure) }
   spec change = if sign == 1 { weight } else { -weight }
 
-  claim are_same(groups, old groups) and @has_same_reach(old self)
+  claim @has_same_reach(old self)
   claim every it: Use {
     @uses_of(it) == (old self).uses_of(it) + if key == it { sign } else { 0 }
   }
@@ -507,7 +453,7 @@ fn Window.count(edit self, seen: Seen, sign: Int, edit groups: UnionFind) {
     @total(it) == (old self).total(it) + if counted_for == it { change } else { 0 }
   }
 
-  subject = seen.subject(@scope, edit groups) else return
+  subject = seen.subject(@scope, groups) else return
   if seen.public_detail(@scope, @measure) is some(detail) {
     return @public_uses.add(subject, detail, sign)
   }
@@ -522,19 +468,18 @@ fn Window.count(edit self, seen: Seen, sign: Int, edit groups: UnionFind) {
   _ = add(edit @totals, subject, sign * seen.weight(@measure))
 }
 
-fn Window.value_for(self, seen: Seen, edit groups: UnionFind) -> Int? {
-  claim are_same(groups, old groups)
+fn Window.value_for(self, seen: Seen, groups: Groups) -> Int? {
   claim if @scope is :order {
     result == seen.weight(@measure)
-  } else if not seen.is_public_in(@scope) and seen.subject_in(@scope, old groups) is some(it) {
-    Size.of(it) is some(subject) and result == @total(subject) + @public_uses.items(subject).size()
+  } else if not seen.is_public_in(@scope) and seen.subject_in(@scope, groups) is some(subject) {
+    result == @total(subject) + @public_uses.items(subject).size()
   } else {
     result is none
   }
 
   if @scope is :order { return seen.weight(@measure) }
   if seen.is_public_in(@scope) { return none }
-  subject = try seen.subject(@scope, edit groups)
+  subject = try seen.subject(@scope, groups)
   (@totals.get(subject) else 0) + @public_uses.count_different(subject)
 }
 
@@ -566,15 +511,15 @@ fn Seen.public_detail(self, scope: Scope, measure: Measure) -> Subject? {
 }
 
 // What the order shares with others in this scope, if anything.
-fn Seen.subject(self, scope: Scope, edit groups: UnionFind) -> Subject? {
-  claim are_same(groups, old groups) and result == @subject_in(scope, old groups)
+fn Seen.subject(self, scope: Scope, groups: Groups) -> Subject? {
+  claim result == @subject_in(scope, groups)
 
   match scope {
     :order => none
     :account => @account
     :address => @address
     :payment_token => @payment_token
-    :group => groups.find(@account)
+    :group => groups.of(@account)
   }
 }
 

@@ -24,12 +24,12 @@ spec fn are_in_order(orders: [Seen]) -> Bool {
   }
 }
 
-spec fn all_cover(windows: [Window], orders: [Seen], groups: UnionFind) -> Bool {
+spec fn all_cover(windows: [Window], orders: [Seen], groups: Groups) -> Bool {
   every i in 0..windows.size { windows[i].covers(orders, groups) }
 }
 
 // It has the totals of just those orders that weren't too old when the last one came.
-spec fn Window.covers(self, orders: [Seen], groups: UnionFind) -> Bool {
+spec fn Window.covers(self, orders: [Seen], groups: Groups) -> Bool {
   @adds_up(orders, groups) and every i in 0..orders.size {
     (i < @oldest) == @is_too_old(orders[i], orders[orders.size - 1].elapsed_ms)
   }
@@ -39,7 +39,7 @@ spec fn Window.total(self, subject: Subject) -> Int { @totals.get(subject) else 
 spec fn Window.uses_of(self, key: Use) -> Int { @uses.get(key) else 0 }
 spec fn Window.public_uses_of(self, key: Use) -> Int { @public_uses.of(key.0, key.1) }
 
-spec fn Window.adds_up(self, orders: [Seen], groups: UnionFind) -> Bool {
+spec fn Window.adds_up(self, orders: [Seen], groups: Groups) -> Bool {
   @oldest <= orders.size
     and (every key: Use {
       @uses_of(key) == uses_in(@scope, @measure, orders, @oldest, key)
@@ -65,7 +65,7 @@ spec fn Window.is_too_old(self, seen: Seen, now_ms: Int) -> Bool {
 }
 
 // What the window's rule measures for the last of the orders.
-spec fn Window.value_in(self, orders: [Seen], groups: UnionFind) -> Int? {
+spec fn Window.value_in(self, orders: [Seen], groups: Groups) -> Int? {
   seen = try orders.last()
   if @scope is :order { return seen.weight(@measure) }
   if seen.is_public_in(@scope) { return none }
@@ -74,29 +74,24 @@ spec fn Window.value_in(self, orders: [Seen], groups: UnionFind) -> Int? {
     + public_details_in(@scope, @measure, groups, orders, @oldest, subject)
 }
 
-// Looking up a group edits the UnionFind, but leaves everything in the group that it was in.
-spec fn are_same(a: UnionFind, b: UnionFind) -> Bool {
-  every it: Subject { a.smallest_in_set(it) == b.smallest_in_set(it) }
-}
-
 // All of an order's details that aren't public are in one group.
-spec fn Seen.is_grouped(self, groups: UnionFind) -> Bool {
-  group = groups.smallest_in_set(@account)
-  groups.smallest_in_set(@linking_address() else @account) == group
-    and groups.smallest_in_set(@linking_token() else @account) == group
+spec fn Seen.is_grouped(self, groups: Groups) -> Bool {
+  group = groups.of(@account)
+  groups.of(@linking_address() else @account) == group
+    and groups.of(@linking_token() else @account) == group
 }
 
-spec fn are_grouped(orders: [Seen], groups: UnionFind) -> Bool {
+spec fn are_grouped(orders: [Seen], groups: Groups) -> Bool {
   every i in 0..orders.size { orders[i].is_grouped(groups) }
 }
 
-spec fn Seen.subject_in(self, scope: Scope, groups: UnionFind) -> Int? {
+spec fn Seen.subject_in(self, scope: Scope, groups: Groups) -> Subject? {
   match scope {
     :order => none
     :account => @account
     :address => @address
     :payment_token => @payment_token
-    :group => groups.smallest_in_set(@account)
+    :group => groups.of(@account)
   }
 }
 
@@ -113,9 +108,9 @@ spec fn Seen.use_in(self, scope: Scope, measure: Measure) -> Use? {
 }
 
 // The order's group, and the public detail that it counts there.
-spec fn Seen.public_use_in(self, scope: Scope, measure: Measure, groups: UnionFind) -> Use? {
+spec fn Seen.public_use_in(self, scope: Scope, measure: Measure, groups: Groups) -> Use? {
   detail = try @public_detail(scope, measure)
-  (try Size.of(groups.smallest_in_set(@account)), detail)
+  (groups.of(@account), detail)
 }
 
 spec fn Seen.weight_in(self, scope: Scope, measure: Measure) -> Int {
@@ -134,7 +129,7 @@ spec fn uses_in(scope: Scope, measure: Measure, orders: [Seen], start: Int, key:
 spec fn total_in(
   scope: Scope,
   measure: Measure,
-  groups: UnionFind,
+  groups: Groups,
   orders: [Seen],
   start: Int,
   subject: Int,
@@ -152,7 +147,7 @@ spec fn total_in(
 spec fn public_uses_in(
   scope: Scope,
   measure: Measure,
-  groups: UnionFind,
+  groups: Groups,
   orders: [Seen],
   start: Int,
   key: Use,
@@ -169,7 +164,7 @@ spec fn public_uses_in(
 spec fn public_details_in(
   scope: Scope,
   measure: Measure,
-  groups: UnionFind,
+  groups: Groups,
   orders: [Seen],
   start: Int,
   group: Int,
@@ -186,7 +181,7 @@ spec fn public_details_in(
 proof fn counting_public_details(
   scope: Scope,
   measure: Measure,
-  groups: UnionFind,
+  groups: Groups,
   orders: [Seen],
   start: Int,
   group: Subject,
@@ -217,7 +212,7 @@ proof fn counting_public_details(
   }
 }
 
-proof fn reading_public_details(window: Window, orders: [Seen], groups: UnionFind, group: Subject) {
+proof fn reading_public_details(window: Window, orders: [Seen], groups: Groups, group: Subject) {
   spec details = window.public_uses.items(group)
   claim if window.adds_up(orders, groups) {
     details.size()
@@ -247,7 +242,7 @@ proof fn adding_a_use(scope: Scope, measure: Measure, orders: [Seen], start: Int
 proof fn adding_to_a_total(
   scope: Scope,
   measure: Measure,
-  groups: UnionFind,
+  groups: Groups,
   orders: [Seen],
   start: Int,
   subject: Int,
@@ -274,7 +269,7 @@ proof fn adding_to_a_total(
 proof fn adding_an_order(
   scope: Scope,
   measure: Measure,
-  groups: UnionFind,
+  groups: Groups,
   orders: [Seen],
   start: Size,
 ) {
@@ -310,12 +305,12 @@ proof fn adding_an_order(
   }
 }
 
-spec fn are_together(groups: UnionFind, a: Subject, b: Subject) -> Bool {
-  groups.smallest_in_set(a) == groups.smallest_in_set(b)
+spec fn are_together(groups: Groups, a: Subject, b: Subject) -> Bool {
+  groups.of(a) == groups.of(b)
 }
 
 // The groups of a and b are now one, and the others are as they were.
-spec fn are_joined(now: UnionFind, was: UnionFind, a: Subject, b: Subject) -> Bool {
+spec fn are_joined(now: Groups, was: Groups, a: Subject, b: Subject) -> Bool {
   every x: Subject {
     every y: Subject {
       joins_x = are_together(was, x, a) or are_together(was, x, b)
@@ -325,10 +320,10 @@ spec fn are_joined(now: UnionFind, was: UnionFind, a: Subject, b: Subject) -> Bo
   }
 }
 
-spec fn is_merge(now: UnionFind, was: UnionFind, absorbed: Subject, kept: Subject) -> Bool {
+spec fn is_merge(now: Groups, was: Groups, absorbed: Subject, kept: Subject) -> Bool {
   every it: Subject {
-    group = was.smallest_in_set(it)
-    now.smallest_in_set(it) == if group == absorbed { kept } else { group }
+    group = was.of(it)
+    now.of(it) == if group == absorbed { kept } else { group }
   }
 }
 
@@ -353,8 +348,8 @@ proof fn merging_a_public_use(
   measure: Measure,
   orders: [Seen],
   start: Int,
-  now: UnionFind,
-  was: UnionFind,
+  now: Groups,
+  was: Groups,
   absorbed: Subject,
   kept: Subject,
   key: Use,
@@ -376,8 +371,8 @@ proof fn merging(
   merged: Window,
   window: Window,
   orders: [Seen],
-  now: UnionFind,
-  was: UnionFind,
+  now: Groups,
+  was: Groups,
   absorbed: Subject,
   kept: Subject,
 ) {
@@ -400,19 +395,13 @@ proof fn merging(
   }
 }
 
-// This is the merge of a group with itself.
-proof fn lookups_are_harmless(windows: [Window], orders: [Seen], was: UnionFind, now: UnionFind) {
-  require are_same(now, was)
-  claim if all_cover(windows, orders, was) { all_cover(windows, orders, now) }
-}
-
 spec fn Window.is_recount_of(
   self,
   window: Window,
   index: Int,
   was: Seen,
   now: Seen,
-  groups: UnionFind,
+  groups: Groups,
 ) -> Bool {
   change = if index < @oldest { 0 } else { now.weight(@measure) - was.weight(@measure) }
   @has_same_reach(window)
@@ -456,7 +445,7 @@ proof fn revising_a_use(
 proof fn revising_a_total(
   scope: Scope,
   measure: Measure,
-  groups: UnionFind,
+  groups: Groups,
   now: [Seen],
   was: [Seen],
   index: Int,
@@ -484,7 +473,7 @@ proof fn revising(
   window: Window,
   now: [Seen],
   was: [Seen],
-  groups: UnionFind,
+  groups: Groups,
   index: Int,
 ) {
   require differ_in_a_revision(now, was, index)
@@ -521,7 +510,7 @@ spec fn differ_in_marks(now: [Seen], was: [Seen]) -> Bool {
   now.size == was.size and every i in 0..now.size { now[i] == was[i].with_marks_of(now[i]) }
 }
 
-spec fn Window.is_regrouping_of(self, window: Window, orders: [Seen], groups: UnionFind) -> Bool {
+spec fn Window.is_regrouping_of(self, window: Window, orders: [Seen], groups: Groups) -> Bool {
   @has_same_reach(window)
     and if @scope is :group {
       if @oldest <= orders.size and are_grouped(orders, groups) { @adds_up(orders, groups) }
@@ -549,8 +538,8 @@ proof fn marking_a_use(
 proof fn marking_a_total(
   scope: Scope,
   measure: Measure,
-  groups: UnionFind,
-  old_groups: UnionFind,
+  groups: Groups,
+  old_groups: Groups,
   now: [Seen],
   was: [Seen],
   start: Int,
@@ -574,8 +563,8 @@ proof fn regrouping(
   window: Window,
   now: [Seen],
   was: [Seen],
-  groups: UnionFind,
-  old_groups: UnionFind,
+  groups: Groups,
+  old_groups: Groups,
 ) {
   require differ_in_marks(now, was), are_grouped(now, groups)
   require regrouped.is_regrouping_of(window, now, groups)

@@ -60,7 +60,7 @@ spec fn is_number_of(subject: Subject?, detail: Detail?, numbers: Numbers) -> Bo
 }
 
 // Each detail has its own number, and two are in one group just if the orders link them.
-spec fn has_links(known: [Past], public: Public, numbers: Numbers, groups: UnionFind) -> Bool {
+spec fn has_links(known: [Past], public: Public, numbers: Numbers, groups: Groups) -> Bool {
   are_distinct(numbers) and unused_are_alone(numbers, groups) and every a: Detail {
     every b: Detail {
       are_linked(known, public, a, b) == share_a_group(numbers, groups, a, b)
@@ -68,7 +68,7 @@ spec fn has_links(known: [Past], public: Public, numbers: Numbers, groups: Union
   }
 }
 
-spec fn share_a_group(numbers: Numbers, groups: UnionFind, a: Detail, b: Detail) -> Bool {
+spec fn share_a_group(numbers: Numbers, groups: Groups, a: Detail, b: Detail) -> Bool {
   a == b or (numbers.get(a) is some(x) and numbers.get(b) is some(y) and are_together(groups, x, y))
 }
 
@@ -80,7 +80,7 @@ spec fn are_distinct(numbers: Numbers) -> Bool {
   }
 }
 
-spec fn unused_are_alone(numbers: Numbers, groups: UnionFind) -> Bool {
+spec fn unused_are_alone(numbers: Numbers, groups: Groups) -> Bool {
   every x: Subject {
     every y: Subject {
       if x >= numbers.size and are_together(groups, x, y) { x == y }
@@ -88,14 +88,14 @@ spec fn unused_are_alone(numbers: Numbers, groups: UnionFind) -> Bool {
   }
 }
 
-spec fn Seen.joins(self, groups: UnionFind, subject: Subject) -> Bool {
+spec fn Seen.joins(self, groups: Groups, subject: Subject) -> Bool {
   are_together(groups, subject, @account)
     or are_together(groups, subject, @linking_address() else @account)
     or are_together(groups, subject, @linking_token() else @account)
 }
 
 // The groups of this order's details are now one, and the others are as they were.
-spec fn has_joined(now: UnionFind, was: UnionFind, seen: Seen) -> Bool {
+spec fn has_joined(now: Groups, was: Groups, seen: Seen) -> Bool {
   every x: Subject {
     every y: Subject {
       are_together(now, x, y)
@@ -110,8 +110,8 @@ proof fn linking(
   past: Past,
   seen: Seen,
   numbers: Numbers,
-  was: UnionFind,
-  now: UnionFind,
+  was: Groups,
+  now: Groups,
 ) {
   require has_joined(now, was, seen)
   claim if has_links(known, public, numbers, was) and seen.stands_for(past, numbers, public) {

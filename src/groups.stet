@@ -1,0 +1,56 @@
+// Numbers in groups, which can be joined, and taken apart again. A group goes by the number of one
+// of its members, its leader. Each number starts out alone.
+pub type Groups {
+  leaders: List<Size> = [],  // By member. The numbers past its end are alone.
+  followers: Map<Size, List<Size>> = Map(),
+}
+  claim every it: Size {
+    leader_in(@leaders, leader_in(@leaders, it)) == leader_in(@leaders, it)
+  }
+  claim every leader: Size {
+    every it: Size {
+      is_follower(@followers, leader, it) == (it != leader and leader_in(@leaders, it) == leader)
+    }
+  }
+
+spec fn leader_in(leaders: [Size], member: Size) -> Size { leaders.get(member) else member }
+
+spec fn is_follower(followers: Map<Size, List<Size>>, leader: Size, member: Size) -> Bool {
+  followers.get(leader) is some(members) and members.has(member)
+}
+
+pub fn Groups.new() -> Groups {
+  claim every it: Size { result.of(it) == it }
+
+  Groups {}
+}
+
+pub fn Groups.of(self, member: Size) -> Size { @leaders.get(member) else member }
+
+// Returns the group that was absorbed and the one that was kept, or none if they were one already.
+pub fn Groups.join(edit self, a: Size, b: Size) -> (Size, Size)? {
+  spec both = ((old self).of(a), (old self).of(b))
+  claim (result is none) == (both.0 == both.1)
+  claim result is none or result == both or result == (both.1, both.0)
+  claim every it: Size {
+    group = (old self).of(it)
+    @of(it) == if result is some((absorbed, kept)) and group == absorbed { kept } else { group }
+  }
+
+  // The larger is kept, so a member only moves when its group at least doubles.
+  var kept = @of(a), absorbed = @of(b)
+  if kept == absorbed { return none }
+  if (@followers.get(kept)?.size else 0) < (@followers.get(absorbed)?.size else 0) {
+    swap(edit kept, edit absorbed)
+  }
+
+  moved = @followers.swap_remove(absorbed) else []
+  while @leaders.size <= absorbed { @leaders.push(@leaders.size) }
+  @leaders[absorbed] = kept
+  for member in moved { @leaders[member] = kept }
+
+  edit followers = @followers.get_or_insert(kept, [])
+  followers.push(absorbed)
+  followers.extend(moved)
+  (absorbed, kept)
+}
