@@ -54,3 +54,18 @@ pub fn Groups.join(edit self, a: Size, b: Size) -> (Size, Size)? {
   followers.extend(moved)
   (absorbed, kept)
 }
+
+pub fn Groups.members(self, group: Size) -> List<Size> {
+  claim every it: Size { result.has(it) == (it == group or @of(it) == group) }
+
+  [group] + (@followers.get(group) else [])
+}
+
+// Leaves each of the group's members alone.
+pub fn Groups.dissolve(edit self, group: Size) {
+  claim every it: Size {
+    @of(it) == if (old self).of(it) == group { it } else { (old self).of(it) }
+  }
+
+  for member in @followers.swap_remove(group) else [] { @leaders[member] = member }
+}

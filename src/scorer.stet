@@ -57,6 +57,7 @@ pub type Scorer {
   windows: List<Window>,
   orders: List<Seen> = [],
   subjects: Map<(Scope, Text), Subject> = Map(),
+  orders_with: List<List<Size>> = [],  // By subject, the indexes of the orders that have it.
   public: Set<Subject> = Set(),
   groups: Groups = Groups(),
   elapsed_ms: Int = 0,  // The sum of the gaps between orders.
@@ -161,8 +162,20 @@ fn Scorer.add_order(edit self, position: Position, arrival: Arrival) {
   if seen.linking_address() is some(address) { @link(seen.account, address) }
   if seen.linking_token() is some(token) { @link(seen.account, token) }
   proof linking(@known, @known_public, past, seen, @subjects, old @groups, @groups)
+  file_order(edit @orders_with, seen, @orders.size)
   @orders.push(seen)
   @known = proof_only(@known + [past])
+}
+
+fn file_order(edit orders_with: List<List<Size>>, seen: Seen, index: Size) {
+  file_under(edit orders_with, seen.account, index)
+  if seen.address is some(address) { file_under(edit orders_with, address, index) }
+  if seen.payment_token is some(token) { file_under(edit orders_with, token, index) }
+}
+
+fn file_under(edit orders_with: List<List<Size>>, subject: Subject, index: Size) {
+  orders_with.grow_to(subject + 1, [])
+  orders_with[subject].push(index)
 }
 
 fn Scorer.subject_for(edit self, kind: Scope, name: Str) -> Subject {
@@ -238,25 +251,28 @@ fn Scorer.revise(edit self, index: Int, now: Seen) {
   }
 }
 
-// A group can't be split, so the groups and their totals are worked out again from the orders.
+// The groups that the request touches are taken apart, and put together again from their orders.
+// No other order is looked at.
 fn Scorer.mark(edit self, marking: Marking) {
   claim identical(@known_public, with_marking(old @known_public, marking))
   claim if (old self).is_right() { @is_right() }
 
-  @set_public(marking)
-  take_all_marks(edit @orders, @public)
-  prove if (old self).is_right() { all_stand_for(@orders, @known, @subjects, @known_public) }
-  @groups = @find_groups()
-  for edit window in @windows { window.regroup(@orders, @groups) }
+  changed = @set_public(marking)
+  touched = @groups_with(changed)
+  indexes = @orders_in(touched)
+  for edit window in @windows { window.leave_groups(@orders, indexes, @groups) }
 
-  prove every i in 0..@windows.size {
-    if (old @windows)[i].covers(old @orders, old @groups) { @windows[i].covers(@orders, @groups) }
-  } by {
-    regrouping(@windows[i], (old @windows)[i], @orders, old @orders, @groups, old @groups)
+  for group in touched { @groups.dissolve(group) }
+  for index in indexes {
+    @orders[index].take_marks(@public)
+    @orders[index].join_details(edit @groups)
   }
+
+  for edit window in @windows { window.enter_groups(@orders, indexes, @groups) }
 }
 
-fn Scorer.set_public(edit self, marking: Marking) {
+// Returns the details whose marks changed.
+fn Scorer.set_public(edit self, marking: Marking) -> List<Subject> {
   spec was_right =
     are_distinct(old @subjects) and stand_for_public(old @public, old @known_public, old @subjects)
   claim identical(@known_public, with_marking(old @known_public, marking))
@@ -265,6 +281,7 @@ fn Scorer.set_public(edit self, marking: Marking) {
     are_distinct(@subjects) and stand_for_public(@public, @known_public, @subjects)
   }
 
+  var changed = List<Subject>()
   details = marking.details()
   for done, (kind, name) in details {
     invariant if was_right {
@@ -277,6 +294,7 @@ fn Scorer.set_public(edit self, marking: Marking) {
     }
 
     subject = @subject_for(kind, name)
+    if @public.has(subject) != marking.is_public { changed.push(subject) }
     if marking.is_public {
       _ = @public.add(subject)
       @known_public = proof_only(@known_public.with_key((kind, name)))
@@ -287,36 +305,32 @@ fn Scorer.set_public(edit self, marking: Marking) {
   }
 
   @known_public = proof_only(with_marking(old @known_public, marking))
+  changed
 }
 
-fn take_all_marks(edit orders: List<Seen>, public: Set<Subject>) {
-  claim differ_in_marks(orders, old orders)
-  claim every i in 0..orders.size { orders[i].has_marks(public) }
+// The groups of these details, and of the orders that have one.
+fn Scorer.groups_with(self, details: [Subject]) -> Set<Subject> {
+  var found = Set<Subject>()
+  for detail in details {
+    found.add(@groups.of(detail))
+    for index in @orders_with.get(detail) else [] { found.add(@groups.of(@orders[index].account)) }
+  }
 
-  for edit seen in orders { seen.take_marks(public) }
+  found
 }
 
-fn Scorer.find_groups(self) -> Groups {
-  spec is_known =
-    all_stand_for(@orders, @known, @subjects, @known_public) and are_distinct(@subjects)
-  claim are_grouped(@orders, result)
-  claim if is_known { has_links(@known, @known_public, @subjects, result) }
-
-  var groups = Groups()
-  for done, seen in @orders {
-    invariant every i in 0..done { @orders[i].is_grouped(groups) }
-    invariant if is_known { has_links(@known[..done], @known_public, @subjects, groups) }
-
-    spec was = groups
-    seen.join_details(edit groups)
-    prove if is_known {
-      has_links(@known[..done + 1], @known_public, @subjects, groups)
-    } by {
-      linking(@known[..done], @known_public, @known[done], seen, @subjects, was, groups)
+// The indexes of these groups' orders.
+fn Scorer.orders_in(self, groups: Set<Subject>) -> Set<Size> {
+  var found = Set<Size>()
+  for group in groups {
+    for member in @groups.members(group) {
+      for index in @orders_with.get(member) else [] {
+        if @orders[index].account == member { found.add(index) }
+      }
     }
   }
 
-  groups
+  found
 }
 
 fn Seen.join_details(self, edit groups: Groups) {
@@ -402,11 +416,39 @@ fn Window.merge(edit self, absorbed: Subject, kept: Subject) {
   @public_uses.merge(absorbed, kept)
 }
 
-// Counts the orders that are inside the window again, for their new groups.
-fn Window.regroup(edit self, orders: [Seen], groups: Groups) {
-  claim @is_regrouping_of(old self, orders, groups)
+// The orders at these indexes are about to have other groups. Only a rule about the group minds.
+fn Window.leave_groups(edit self, orders: [Seen], indexes: Set<Size>, groups: Groups) {
+  if @scope is not :group or @is_quicker_afresh(orders, indexes) { return }
+  @count_each(orders, indexes, -1, groups)
+}
 
+// Now they have them.
+fn Window.enter_groups(edit self, orders: [Seen], indexes: Set<Size>, groups: Groups) {
   if @scope is not :group { return }
+  if @is_quicker_afresh(orders, indexes) {
+    @count_afresh(orders, groups)
+  } else {
+    @count_each(orders, indexes, 1, groups)
+  }
+}
+
+// Whether counting the whole window takes fewer steps than counting those orders out and in.
+fn Window.is_quicker_afresh(self, orders: [Seen], indexes: Set<Size>) -> Bool {
+  orders.size - @oldest < 2 * indexes.size
+}
+
+fn Window.count_each(edit self, orders: [Seen], indexes: Set<Size>, sign: Int, groups: Groups) {
+  require sign == 1 or sign == -1
+
+  for index in indexes {
+    if index >= @oldest { @count(orders[index], sign, groups) }
+  }
+}
+
+fn Window.count_afresh(edit self, orders: [Seen], groups: Groups) {
+  claim @has_same_reach(old self)
+  claim if @oldest <= orders.size and are_grouped(orders, groups) { @adds_up(orders, groups) }
+
   self = Window { measure: @measure, scope: @scope, seconds: @seconds, oldest: @oldest }
   for index in @oldest..orders.size {
     invariant @has_same_reach(old self)
