@@ -45,9 +45,15 @@ pub fn Groups.join(edit self, a: Size, b: Size) -> (Size, Size)? {
   }
 
   moved = @followers.swap_remove(absorbed) else []
-  while @leaders.size <= absorbed { @leaders.push(@leaders.size) }
-  @leaders[absorbed] = kept
-  for member in moved { @leaders[member] = kept }
+  set_leader(edit @leaders, absorbed, kept)
+  for done, member in moved {
+    invariant every it: Size {
+      leader_in(@leaders, it)
+        == if it == absorbed or moved[..done].has(it) { kept } else { leader_in(old @leaders, it) }
+    }
+
+    set_leader(edit @leaders, member, kept)
+  }
 
   edit followers = @followers.get_or_insert(kept, [])
   followers.push(absorbed)
@@ -67,5 +73,27 @@ pub fn Groups.dissolve(edit self, group: Size) {
     @of(it) == if (old self).of(it) == group { it } else { (old self).of(it) }
   }
 
-  for member in @followers.swap_remove(group) else [] { @leaders[member] = member }
+  followers = @followers.swap_remove(group) else []
+  for done, member in followers {
+    invariant every it: Size {
+      leader_in(@leaders, it)
+        == if followers[..done].has(it) { it } else { leader_in(old @leaders, it) }
+    }
+
+    set_leader(edit @leaders, member, member)
+  }
+}
+
+fn set_leader(edit leaders: List<Size>, member: Size, leader: Size) {
+  claim every it: Size {
+    leader_in(leaders, it) == if it == member { leader } else { leader_in(old leaders, it) }
+  }
+
+  while leaders.size <= member {
+    invariant every it: Size { leader_in(leaders, it) == leader_in(old leaders, it) }
+
+    leaders.push(leaders.size)
+  }
+
+  leaders[member] = leader
 }

@@ -123,6 +123,48 @@ spec fn ms_since_last(orders: [Past], arrival: Arrival) -> Int {
   (arrival.at - (orders.last()?.at else Moment.epoch())).ms()
 }
 
+// Orders that one run of the server took, one after another, are just as far apart as the stopwatch
+// says. Nothing here depends on what the clock said.
+pub proof fn the_clock_changes_no_age(
+  log: EventLog,
+  count: Int,
+  card: Scorecard,
+  run: Int,
+  first: Int,
+  last: Int,
+) {
+  spec known = known_after(log, count, card)
+
+  require 0 <= first <= last < known.size
+  require every i in first..=last { known[i].reading?.run == run }
+  require every i in first..last {
+    (known[i].reading?.ms else 0) <= (known[i + 1].reading?.ms else 0)
+  }
+
+  decreases last - first
+
+  claim known[last].elapsed_ms - known[first].elapsed_ms
+    == (known[last].reading?.ms else 0) - (known[first].reading?.ms else 0)
+
+  if first == last { return }
+  gaps_follow_the_stopwatch(log, count, card, last)
+  the_clock_changes_no_age(log, count, card, run, first, last - 1)
+}
+
+proof fn gaps_follow_the_stopwatch(log: EventLog, count: Int, card: Scorecard, index: Int) {
+  decreases count
+
+  spec known = known_after(log, count, card)
+  claim if 0 < index < known.size
+      and known[index - 1].reading is some(was)
+      and known[index].reading is some(now)
+      and was.run == now.run {
+    known[index].elapsed_ms - known[index - 1].elapsed_ms == max(now.ms - was.ms, 0)
+  }
+
+  if count > 0 { gaps_follow_the_stopwatch(log, count - 1, card, index) }
+}
+
 // To a proof, this is none if `address_key` doesn't return.
 pub fn key_of(address: Str) -> Text? { address_key(address) }
 

@@ -1,7 +1,7 @@
 // Scores a stream of events with one scorecard, for a trial. Each rule keeps running totals, which
 // an order joins when it comes and leaves when it's too old, so each order takes about the same
 // time however long the history is. It has to agree with history.stet, and model.tests checks that.
-part proofs/totals, proofs/values
+part proofs/totals, proofs/values, proofs/regrouped_links, proofs/regrouped_totals
 
 import ./events { Arrival, Cents, Detail, Event, Marking, Position, Verdict, address_key }
 import ./groups { Groups }
@@ -141,6 +141,7 @@ fn Scorer.add_order(edit self, position: Position, arrival: Arrival) {
 
   claim @known == old @known + [next_order(old @known, position, arrival)]
   claim if (old self).is_right() { @is_true_to(@known) }
+  claim if are_filed(old @orders, old @orders_with) { are_filed(@orders, @orders_with) }
 
   spec past = next_order(@known, position, arrival)
   @elapsed_ms += ms_between((@last_arrival, @last_reading), (arrival.at, arrival.reading))
@@ -168,12 +169,26 @@ fn Scorer.add_order(edit self, position: Position, arrival: Arrival) {
 }
 
 fn file_order(edit orders_with: List<List<Size>>, seen: Seen, index: Size) {
+  claim every subject: Subject {
+    every i: Size {
+      is_filed(orders_with, subject, i)
+        == (is_filed(old orders_with, subject, i) or (i == index and seen.has(subject)))
+    }
+  }
+
   file_under(edit orders_with, seen.account, index)
   if seen.address is some(address) { file_under(edit orders_with, address, index) }
   if seen.payment_token is some(token) { file_under(edit orders_with, token, index) }
 }
 
 fn file_under(edit orders_with: List<List<Size>>, subject: Subject, index: Size) {
+  claim every it: Subject {
+    every i: Size {
+      is_filed(orders_with, it, i)
+        == (is_filed(old orders_with, it, i) or (i == index and it == subject))
+    }
+  }
+
   orders_with.grow_to(subject + 1, [])
   orders_with[subject].push(index)
 }
@@ -212,6 +227,7 @@ fn Scorer.link(edit self, a: Subject, b: Subject) {
 fn Scorer.relabel(edit self, position: Position, verdict: Verdict) {
   claim @known == with_label(old @known, position, verdict)
   claim if (old self).is_sound() { @is_sound() }
+  claim if are_filed(old @orders, @orders_with) { are_filed(@orders, @orders_with) }
   claim if (old self).is_true_to(old @known) and have_own_positions(old @known) {
     @is_true_to(@known)
   }
@@ -240,6 +256,7 @@ fn Scorer.revise(edit self, index: Int, now: Seen) {
   proved require now.is_revision_of(@orders[index])
   claim differ_in_a_revision(@orders, old @orders, index) and @orders[index] == now
   claim if (old self).is_sound() { @is_sound() }
+  claim if are_filed(old @orders, @orders_with) { are_filed(@orders, @orders_with) }
 
   was = replace(edit @orders[index], now)
   for edit window in @windows { window.recount(index, was, now, @groups) }
@@ -257,18 +274,36 @@ fn Scorer.mark(edit self, marking: Marking) {
   claim identical(@known_public, with_marking(old @known_public, marking))
   claim if (old self).is_right() { @is_right() }
 
+  spec was = self
   changed = @set_public(marking)
   touched = @groups_with(changed)
   indexes = @orders_in(touched)
-  for edit window in @windows { window.leave_groups(@orders, indexes, @groups) }
+  leave_all(edit @windows, @orders, indexes, @groups)
+  spec left = @windows
 
-  for group in touched { @groups.dissolve(group) }
-  for index in indexes {
-    @orders[index].take_marks(@public)
-    @orders[index].join_details(edit @groups)
+  take_marks_at(edit @orders, indexes, @public)
+  prove if was.is_right() { @is_ready_to_regroup(was, indexes, touched) } by {
+    marks_are_confined(self, was, changed, indexes, touched)
   }
 
-  for edit window in @windows { window.enter_groups(@orders, indexes, @groups) }
+  @regroup(touched, indexes, proof_only(was))
+  enter_all(edit @windows, @orders, indexes, @groups)
+  prove every i in 0..@windows.size {
+    if was.is_right() { @windows[i].covers(@orders, @groups) }
+  } by {
+    if was.is_right() {
+      regrouping(
+        was.windows[i],
+        left[i],
+        @windows[i],
+        indexes,
+        @orders,
+        @groups,
+        was.orders,
+        was.groups,
+      )
+    }
+  }
 }
 
 // Returns the details whose marks changed.
@@ -277,6 +312,7 @@ fn Scorer.set_public(edit self, marking: Marking) -> List<Subject> {
     are_distinct(old @subjects) and stand_for_public(old @public, old @known_public, old @subjects)
   claim identical(@known_public, with_marking(old @known_public, marking))
   claim are_kept(@subjects, old @subjects)
+  claim every it: Subject { result.has(it) or @public.has(it) == (old @public).has(it) }
   claim if was_right {
     are_distinct(@subjects) and stand_for_public(@public, @known_public, @subjects)
   }
@@ -284,6 +320,8 @@ fn Scorer.set_public(edit self, marking: Marking) -> List<Subject> {
   var changed = List<Subject>()
   details = marking.details()
   for done, (kind, name) in details {
+    invariant are_kept(@subjects, old @subjects)
+    invariant every it: Subject { changed.has(it) or @public.has(it) == (old @public).has(it) }
     invariant if was_right {
       are_distinct(@subjects) and stand_for_public(@public, @known_public, @subjects)
     }
@@ -310,10 +348,36 @@ fn Scorer.set_public(edit self, marking: Marking) -> List<Subject> {
 
 // The groups of these details, and of the orders that have one.
 fn Scorer.groups_with(self, details: [Subject]) -> Set<Subject> {
+  claim every it: Subject {
+    if result.has(it) { @groups.of(it) == it }
+  }
+
+  claim every detail in details { @is_covered(detail, result) }
+
   var found = Set<Subject>()
-  for detail in details {
+  for done, detail in details {
+    invariant every it: Subject {
+      if found.has(it) { @groups.of(it) == it }
+    }
+
+    invariant every i in 0..done { @is_covered(details[i], found) }
+
+    spec before = found
     found.add(@groups.of(detail))
-    for index in @orders_with.get(detail) else [] { found.add(@groups.of(@orders[index].account)) }
+    indexes = @orders_with.get(detail) else continue
+    for at, index in indexes {
+      invariant every it: Subject {
+        if found.has(it) { @groups.of(it) == it }
+      }
+
+      invariant found.has(@groups.of(detail))
+        and every it: Subject { found.has(it) or not before.has(it) }
+      invariant every i in indexes[..at] {
+        i < @orders.size and found.has(@groups.of(@orders[i].account))
+      }
+
+      found.add(@groups.of(@orders[index].account))
+    }
   }
 
   found
@@ -321,20 +385,130 @@ fn Scorer.groups_with(self, details: [Subject]) -> Set<Subject> {
 
 // The indexes of these groups' orders.
 fn Scorer.orders_in(self, groups: Set<Subject>) -> Set<Size> {
+  claim if are_filed(@orders, @orders_with) and every it: Subject {
+    if groups.has(it) { @groups.of(it) == it }
+  } {
+    every i in 0..@orders.size { result.has(i) == groups.has(@groups.of(@orders[i].account)) }
+  }
+
   var found = Set<Size>()
   for group in groups {
-    for member in @groups.members(group) {
-      for index in @orders_with.get(member) else [] {
-        if @orders[index].account == member { found.add(index) }
+    invariant if are_filed(@orders, @orders_with) and every it: Subject {
+      if groups.has(it) { @groups.of(it) == it }
+    } {
+      every i in 0..@orders.size {
+        found.has(i)
+          == (groups.has(@groups.of(@orders[i].account))
+            and not _rest.has(@groups.of(@orders[i].account)))
       }
     }
+
+    @add_orders_of(@groups.members(group), edit found)
   }
 
   found
 }
 
+fn Scorer.add_orders_of(self, accounts: [Subject], edit found: Set<Size>) {
+  claim if are_filed(@orders, @orders_with) {
+    every i in 0..@orders.size {
+      found.has(i) == ((old found).has(i) or accounts.has(@orders[i].account))
+    }
+  }
+
+  for done, account in accounts {
+    invariant if are_filed(@orders, @orders_with) {
+      every i in 0..@orders.size {
+        found.has(i) == ((old found).has(i) or accounts[..done].has(@orders[i].account))
+      }
+    }
+
+    spec before = found
+    indexes = @orders_with.get(account) else continue
+    for at, index in indexes {
+      invariant every i in 0..@orders.size {
+        found.has(i) == (before.has(i) or (indexes[..at].has(i) and @orders[i].account == account))
+      }
+
+      if @orders[index].account == account { found.add(index) }
+    }
+  }
+}
+
+fn take_marks_at(edit orders: List<Seen>, indexes: Set<Size>, public: Set<Subject>) {
+  claim have_taken_marks(orders, old orders, indexes, public)
+
+  for index in indexes {
+    invariant differ_in_marks(orders, old orders)
+    invariant every i in 0..orders.size {
+      if indexes.has(i) and not _rest.has(i) {
+        orders[i].has_marks(public)
+      } else {
+        orders[i] == (old orders)[i]
+      }
+    }
+
+    orders[index].take_marks(public)
+  }
+}
+
+// Takes these groups apart, and has their orders link what they do now.
+fn Scorer.regroup(edit self, touched: Set<Subject>, indexes: Set<Size>, was: ProofOnly<Scorer>) {
+  proved require identical(@groups, was.groups)
+  spec is_ready = (old self).is_ready_to_regroup(was, indexes, touched)
+  claim if is_ready {
+    are_grouped(@orders, @groups) and differ_within(@groups, was.groups, touched)
+  }
+
+  claim if is_ready { has_links(@known, @known_public, @subjects, @groups) }
+
+  for group in touched {
+    invariant every it: Subject {
+      is_done = touched.has(was.groups.of(it)) and not _rest.has(was.groups.of(it))
+      @groups.of(it) == if is_done { it } else { was.groups.of(it) }
+    }
+
+    @groups.dissolve(group)
+  }
+
+  prove if is_ready { has_no_false_link(@known, @known_public, @subjects, @groups) } by {
+    dissolving_leaves_no_false_link(self, was, indexes, touched)
+  }
+
+  for index in indexes {
+    invariant if is_ready { has_no_false_link(@known, @known_public, @subjects, @groups) }
+    invariant if is_ready { differ_within(@groups, was.groups, touched) }
+    invariant every i in 0..@orders.size {
+      if indexes.has(i) and not _rest.has(i) { @orders[i].is_grouped(@groups) }
+    }
+
+    spec before = @groups
+    @orders[index].join_details(edit @groups)
+    prove if is_ready { differ_within(@groups, was.groups, touched) } by {
+      joining_stays_within(@orders[index], @groups, before, was.groups, touched)
+    }
+
+    prove if is_ready { has_no_false_link(@known, @known_public, @subjects, @groups) } by {
+      joining_makes_no_false_link(
+        @known,
+        @known_public,
+        @subjects,
+        index,
+        @orders[index],
+        @groups,
+        before,
+      )
+    }
+  }
+
+  prove if is_ready { are_grouped(@orders, @groups) }
+  prove if is_ready { has_links(@known, @known_public, @subjects, @groups) } by {
+    grouping_gives_the_links(@known, @known_public, @subjects, @orders, @groups)
+  }
+}
+
 fn Seen.join_details(self, edit groups: Groups) {
-  claim has_joined(groups, old groups, self)
+  claim has_joined(groups, old groups, self) and has_renamed_only(groups, old groups, self)
 
   if @linking_address() is some(address) { _ = groups.join(@account, address) }
   if @linking_token() is some(token) { _ = groups.join(@account, token) }
@@ -416,19 +590,43 @@ fn Window.merge(edit self, absorbed: Subject, kept: Subject) {
   @public_uses.merge(absorbed, kept)
 }
 
+fn leave_all(edit windows: List<Window>, orders: [Seen], indexes: Set<Size>, groups: Groups) {
+  claim windows.size == old windows.size
+  claim every i in 0..windows.size {
+    windows[i].has_left((old windows)[i], orders, indexes, groups)
+  }
+
+  for edit window in windows { window.leave_groups(orders, indexes, groups) }
+}
+
+fn enter_all(edit windows: List<Window>, orders: [Seen], indexes: Set<Size>, groups: Groups) {
+  claim windows.size == old windows.size
+  claim every i in 0..windows.size {
+    windows[i].has_entered((old windows)[i], orders, indexes, groups)
+  }
+
+  for edit window in windows { window.enter_groups(orders, indexes, groups) }
+}
+
 // The orders at these indexes are about to have other groups. Only a rule about the group minds.
 fn Window.leave_groups(edit self, orders: [Seen], indexes: Set<Size>, groups: Groups) {
+  claim @has_left(old self, orders, indexes, groups)
+
   if @scope is not :group or @is_quicker_afresh(orders, indexes) { return }
+  proof none_left_out(@measure, groups, orders, Indexes(), @oldest)
   @count_each(orders, indexes, -1, groups)
 }
 
 // Now they have them.
 fn Window.enter_groups(edit self, orders: [Seen], indexes: Set<Size>, groups: Groups) {
+  claim @has_entered(old self, orders, indexes, groups)
+
   if @scope is not :group { return }
   if @is_quicker_afresh(orders, indexes) {
     @count_afresh(orders, groups)
   } else {
     @count_each(orders, indexes, 1, groups)
+    proof none_left_out(@measure, groups, orders, Indexes(), @oldest)
   }
 }
 
@@ -439,10 +637,37 @@ fn Window.is_quicker_afresh(self, orders: [Seen], indexes: Set<Size>) -> Bool {
 
 fn Window.count_each(edit self, orders: [Seen], indexes: Set<Size>, sign: Int, groups: Groups) {
   require sign == 1 or sign == -1
+  spec all = SpecSet.of(indexes.keys())
+  spec first_out = if sign == 1 { all } else { Indexes() }
+  spec last_out = if sign == 1 { Indexes() } else { all }
+  spec was_right = (old self).scope is :group
+    and are_grouped(orders, groups)
+    and (old self).adds_up_without(orders, groups, first_out)
+  claim @has_same_reach(old self)
+  claim if was_right { @adds_up_without(orders, groups, last_out) }
 
+  spec var out = first_out
   for index in indexes {
-    if index >= @oldest { @count(orders[index], sign, groups) }
+    invariant @has_same_reach(old self)
+    invariant every it: Size {
+      out.has(it) == (indexes.has(it) and _rest.has(it) == (sign == 1))
+    }
+
+    invariant if was_right { @adds_up_without(orders, groups, out) }
+
+    spec next = if sign == 1 { out.without(index) } else { out.with_key(index) }
+    spec fewer = if sign == 1 { next } else { out }
+    spec more = if sign == 1 { out } else { next }
+    seen = orders[index]
+    if index >= @oldest { @count(seen, sign, groups) }
+    prove if was_right { @adds_up_without(orders, groups, next) } by {
+      one_more_left_out(@measure, groups, orders, fewer, more, index, @oldest)
+    }
+
+    spec out = next
   }
+
+  proof same_rest_same_totals(@measure, (orders, groups, last_out), (orders, groups, out), @oldest)
 }
 
 fn Window.count_afresh(edit self, orders: [Seen], groups: Groups) {

@@ -497,85 +497,3 @@ proof fn revising(
     }
   }
 }
-
-spec fn Seen.with_marks_of(self, other: Seen) -> Seen {
-  Seen {
-    ..self,
-    is_address_public: other.is_address_public,
-    is_token_public: other.is_token_public,
-  }
-}
-
-spec fn differ_in_marks(now: [Seen], was: [Seen]) -> Bool {
-  now.size == was.size and every i in 0..now.size { now[i] == was[i].with_marks_of(now[i]) }
-}
-
-spec fn Window.is_regrouping_of(self, window: Window, orders: [Seen], groups: Groups) -> Bool {
-  @has_same_reach(window)
-    and if @scope is :group {
-      if @oldest <= orders.size and are_grouped(orders, groups) { @adds_up(orders, groups) }
-    } else {
-      identical(self, window)
-    }
-}
-
-// Outside a group's windows, neither the marks nor the groups matter to what's counted.
-proof fn marking_a_use(
-  scope: Scope,
-  measure: Measure,
-  now: [Seen],
-  was: [Seen],
-  start: Int,
-  key: Use,
-) {
-  require differ_in_marks(now, was), scope is not :group
-  decreases now.size - start
-  claim uses_in(scope, measure, now, start, key) == uses_in(scope, measure, was, start, key)
-
-  if 0 <= start < now.size { marking_a_use(scope, measure, now, was, start + 1, key) }
-}
-
-proof fn marking_a_total(
-  scope: Scope,
-  measure: Measure,
-  groups: Groups,
-  old_groups: Groups,
-  now: [Seen],
-  was: [Seen],
-  start: Int,
-  it: Subject,
-) {
-  require differ_in_marks(now, was), scope is not :group
-  decreases now.size - start
-  claim total_in(scope, measure, groups, now, start, it)
-    == total_in(scope, measure, old_groups, was, start, it)
-
-  if 0 <= start < now.size {
-    marking_a_total(scope, measure, groups, old_groups, now, was, start + 1, it)
-    if was[start].use_in(scope, measure) is some(key) {
-      marking_a_use(scope, measure, now, was, start + 1, key)
-    }
-  }
-}
-
-proof fn regrouping(
-  regrouped: Window,
-  window: Window,
-  now: [Seen],
-  was: [Seen],
-  groups: Groups,
-  old_groups: Groups,
-) {
-  require differ_in_marks(now, was), are_grouped(now, groups)
-  require regrouped.is_regrouping_of(window, now, groups)
-  claim if window.covers(was, old_groups) { regrouped.covers(now, groups) }
-
-  Window { scope, measure, oldest, .. } = window
-  if window.covers(was, old_groups) and scope is not :group {
-    prove every it: Subject {
-      window.total(it) == total_in(scope, measure, groups, now, oldest, it)
-    } by {
-      marking_a_total(scope, measure, groups, old_groups, now, was, oldest, it)
-    }
-  }
-}

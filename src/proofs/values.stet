@@ -3,7 +3,9 @@ part of scorer
 
 type Numbers = Map<Detail, Subject>
 
-pub spec fn Scorer.is_right(self) -> Bool { @is_sound() and @is_true_to(@known) }
+pub spec fn Scorer.is_right(self) -> Bool {
+  @is_sound() and @is_true_to(@known) and are_filed(@orders, @orders_with)
+}
 
 spec fn Scorer.is_true_to(self, known: [Past]) -> Bool {
   all_stand_for(@orders, known, @subjects, @known_public)
@@ -46,8 +48,12 @@ spec fn Seen.has_marks(self, public: Set<Subject>) -> Bool {
 }
 
 spec fn are_kept(now: Numbers, was: Numbers) -> Bool {
-  every it: Detail {
-    if was.get(it) is some(number) { now.get(it) == number }
+  now.size >= was.size and every it: Detail {
+    if was.get(it) is some(number) {
+      now.get(it) == number
+    } else {
+      (now.get(it) else was.size) >= was.size
+    }
   }
 }
 

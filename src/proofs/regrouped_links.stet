@@ -1,0 +1,416 @@
+// Why the groups are right after a request to mark, though only those that it touches are redone.
+part of scorer
+
+spec fn Seen.has(self, subject: Subject) -> Bool {
+  @account == subject or @address == subject or @payment_token == subject
+}
+
+spec fn is_filed(orders_with: [List<Size>], subject: Subject, index: Int) -> Bool {
+  subject < orders_with.size and Size.of(index) is some(it) and orders_with[subject].has(it)
+}
+
+spec fn are_filed(orders: [Seen], orders_with: [List<Size>]) -> Bool {
+  every i in 0..orders.size {
+    every subject: Subject {
+      if orders[i].has(subject) { is_filed(orders_with, subject, i) }
+    }
+  }
+}
+
+// The order's account, and its details that aren't public, are all in these groups or all outside.
+spec fn Seen.is_within(self, touched: Set<Subject>, groups: Groups) -> Bool {
+  touched.has(groups.of(@account))
+    and touched.has(groups.of(@linking_address() else @account))
+    and touched.has(groups.of(@linking_token() else @account))
+}
+
+// The indexes are those of the touched groups' orders, whose new marks link them to no other group.
+// No other order's marks have changed.
+spec fn is_confined(
+  now: [Seen],
+  was: [Seen],
+  indexes: Set<Size>,
+  touched: Set<Subject>,
+  groups: Groups,
+) -> Bool {
+  differ_in_marks(now, was) and every i in 0..now.size {
+    if Size.of(i) is some(index) and indexes.has(index) {
+      now[i].is_within(touched, groups)
+    } else {
+      now[i] == was[i] and not touched.has(groups.of(now[i].account))
+    }
+  }
+}
+
+// The touched groups' members are only in groups with each other, and the rest are as they were.
+spec fn differ_within(now: Groups, was: Groups, touched: Set<Subject>) -> Bool {
+  every it: Subject {
+    if touched.has(was.of(it)) { touched.has(was.of(now.of(it))) } else { now.of(it) == was.of(it) }
+  }
+}
+
+// Two details are only in one group if the orders link them.
+spec fn has_no_false_link(known: [Past], public: Public, numbers: Numbers, groups: Groups) -> Bool {
+  unused_are_alone(numbers, groups) and every a: Detail {
+    every b: Detail {
+      if share_a_group(numbers, groups, a, b) { are_linked(known, public, a, b) }
+    }
+  }
+}
+
+proof fn new_numbers_link_nothing(
+  known: [Past],
+  public: Public,
+  now: Numbers,
+  was: Numbers,
+  groups: Groups,
+) {
+  require are_kept(now, was), are_distinct(now), has_links(known, public, was, groups)
+  claim has_links(known, public, now, groups)
+}
+
+proof fn links_are_mutual(known: [Past], public: Public, a: Detail, b: Detail) {
+  decreases known.size
+  claim are_linked(known, public, a, a)
+    and are_linked(known, public, a, b) == are_linked(known, public, b, a)
+
+  if known.size > 0 { links_are_mutual(known[..known.size - 1], public, a, b) }
+}
+
+proof fn links_carry_over(known: [Past], public: Public, a: Detail, b: Detail, c: Detail) {
+  decreases known.size
+  claim if are_linked(known, public, a, b) {
+    are_linked(known, public, a, c) == are_linked(known, public, b, c)
+  }
+
+  last = known.last() else return
+  earlier = known[..known.size - 1]
+  address = unless_public(last.address, public) else last.account
+  token = unless_public(last.payment_token, public) else last.account
+  links_carry_over(earlier, public, a, b, c)
+  links_carry_over(earlier, public, a, b, last.account)
+  links_carry_over(earlier, public, a, b, address)
+  links_carry_over(earlier, public, a, b, token)
+  links_carry_over(earlier, public, a, c, last.account)
+  links_carry_over(earlier, public, a, c, address)
+  links_carry_over(earlier, public, a, c, token)
+  links_carry_over(earlier, public, b, c, last.account)
+  links_carry_over(earlier, public, b, c, address)
+  links_carry_over(earlier, public, b, c, token)
+}
+
+proof fn an_order_links_its_details(known: [Past], public: Public, index: Int) {
+  require 0 <= index < known.size
+  decreases known.size
+
+  spec past = known[index]
+  claim are_linked(
+    known,
+    public,
+    past.account,
+    unless_public(past.address, public) else past.account,
+  )
+  claim are_linked(
+    known,
+    public,
+    past.account,
+    unless_public(past.payment_token, public) else past.account,
+  )
+
+  earlier = known[..known.size - 1]
+  if index < earlier.size { an_order_links_its_details(earlier, public, index) }
+  links_are_mutual(earlier, public, past.account, past.account)
+  links_are_mutual(earlier, public, past.address else past.account, past.account)
+  links_are_mutual(earlier, public, past.payment_token else past.account, past.account)
+}
+
+proof fn joining_makes_no_false_link(
+  known: [Past],
+  public: Public,
+  numbers: Numbers,
+  index: Int,
+  seen: Seen,
+  now: Groups,
+  was: Groups,
+) {
+  require 0 <= index < known.size,
+    seen.stands_for(known[index], numbers, public),
+    are_distinct(numbers)
+  require has_joined(now, was, seen), has_no_false_link(known, public, numbers, was)
+  claim has_no_false_link(known, public, numbers, now)
+
+  past = known[index]
+  address = unless_public(past.address, public) else past.account
+  token = unless_public(past.payment_token, public) else past.account
+  an_order_links_its_details(known, public, index)
+  prove every a: Detail {
+    if numbers.get(a) is some(it) and seen.joins(was, it) {
+      are_linked(known, public, past.account, a)
+    }
+  } by {
+    prove share_a_group(numbers, was, past.account, a)
+      or share_a_group(numbers, was, address, a)
+      or share_a_group(numbers, was, token, a)
+      or not (numbers.get(a) is some(it) and seen.joins(was, it))
+    links_carry_over(known, public, past.account, address, a)
+    links_carry_over(known, public, past.account, token, a)
+  }
+
+  prove every a: Detail {
+    every b: Detail {
+      if share_a_group(numbers, now, a, b) { are_linked(known, public, a, b) }
+    }
+  } by {
+    links_carry_over(known, public, past.account, a, b)
+    prove if share_a_group(numbers, was, a, b) { are_linked(known, public, a, b) }
+  }
+}
+
+proof fn no_link_is_lost(
+  known: [Past],
+  public: Public,
+  numbers: Numbers,
+  orders: [Seen],
+  groups: Groups,
+  a: Detail,
+  b: Detail,
+) {
+  require all_stand_for(orders, known, numbers, public), are_grouped(orders, groups)
+  decreases known.size
+  claim if are_linked(known, public, a, b) { share_a_group(numbers, groups, a, b) }
+
+  last = known.last() else return
+  (earlier, seen) = (known[..known.size - 1], orders[..known.size - 1])
+  address = unless_public(last.address, public) else last.account
+  token = unless_public(last.payment_token, public) else last.account
+  prove orders[known.size - 1].stands_for(last, numbers, public)
+    and orders[known.size - 1].is_grouped(groups)
+  no_link_is_lost(earlier, public, numbers, seen, groups, a, b)
+  no_link_is_lost(earlier, public, numbers, seen, groups, a, last.account)
+  no_link_is_lost(earlier, public, numbers, seen, groups, a, address)
+  no_link_is_lost(earlier, public, numbers, seen, groups, a, token)
+  no_link_is_lost(earlier, public, numbers, seen, groups, b, last.account)
+  no_link_is_lost(earlier, public, numbers, seen, groups, b, address)
+  no_link_is_lost(earlier, public, numbers, seen, groups, b, token)
+}
+
+// Each order's details that linked were all inside, or else all outside with their marks unchanged.
+spec fn stay_apart(known: [Past], now: Public, was: Public, inside: SpecSet<Detail>) -> Bool {
+  every i in 0..known.size { stays_apart(known[i], now, was, inside) }
+}
+
+spec fn stays_apart(past: Past, now: Public, was: Public, inside: SpecSet<Detail>) -> Bool {
+  (address, token) = (unless_public(past.address, was), unless_public(past.payment_token, was))
+  inside.has(address else past.account) == inside.has(past.account)
+    and inside.has(token else past.account) == inside.has(past.account)
+    and (inside.has(past.account)
+      or (unless_public(past.address, now) == address
+        and unless_public(past.payment_token, now) == token))
+}
+
+proof fn outside_links_stay(
+  known: [Past],
+  now: Public,
+  was: Public,
+  inside: SpecSet<Detail>,
+  a: Detail,
+  b: Detail,
+) {
+  require stay_apart(known, now, was, inside)
+  decreases known.size
+  claim if are_linked(known, was, a, b) {
+    inside.has(a) == inside.has(b) and (inside.has(a) or are_linked(known, now, a, b))
+  }
+
+  last = known.last() else return
+  earlier = known[..known.size - 1]
+  address = unless_public(last.address, was) else last.account
+  token = unless_public(last.payment_token, was) else last.account
+  prove stays_apart(last, now, was, inside)
+  outside_links_stay(earlier, now, was, inside, a, b)
+  outside_links_stay(earlier, now, was, inside, a, last.account)
+  outside_links_stay(earlier, now, was, inside, a, address)
+  outside_links_stay(earlier, now, was, inside, a, token)
+  outside_links_stay(earlier, now, was, inside, b, last.account)
+  outside_links_stay(earlier, now, was, inside, b, address)
+  outside_links_stay(earlier, now, was, inside, b, token)
+}
+
+spec fn are_dissolved(now: Groups, was: Groups, touched: Set<Subject>) -> Bool {
+  every it: Subject {
+    now.of(it) == if touched.has(was.of(it)) { it } else { was.of(it) }
+  }
+}
+
+// The orders have their new marks in `now`, and had their old ones in `was`.
+spec fn Scorer.is_ready_to_regroup(
+  self,
+  was: Scorer,
+  indexes: Set<Size>,
+  touched: Set<Subject>,
+) -> Bool {
+  all_stand_for(@orders, @known, @subjects, @known_public)
+    and all_stand_for(was.orders, @known, @subjects, was.known_public)
+    and has_links(@known, was.known_public, @subjects, was.groups)
+    and are_grouped(was.orders, was.groups)
+    and is_confined(@orders, was.orders, indexes, touched, was.groups)
+}
+
+proof fn dissolving_leaves_no_false_link(
+  now: Scorer,
+  was: Scorer,
+  indexes: Set<Size>,
+  touched: Set<Subject>,
+) {
+  require now.is_ready_to_regroup(was, indexes, touched),
+    are_dissolved(now.groups, was.groups, touched)
+  claim has_no_false_link(now.known, now.known_public, now.subjects, now.groups)
+
+  inside = SpecSet.of(now.subjects.keys())
+    .filter(it => now.subjects.get(it) is some(number) and touched.has(was.groups.of(number)))
+  prove every it: Detail {
+    inside.has(it) == (now.subjects.get(it) is some(number) and touched.has(was.groups.of(number)))
+  }
+
+  prove every i in 0..now.known.size {
+    stays_apart(now.known[i], now.known_public, was.known_public, inside)
+  } by {
+    prove now.orders[i].stands_for(now.known[i], now.subjects, now.known_public)
+    prove was.orders[i].stands_for(now.known[i], now.subjects, was.known_public)
+    prove was.orders[i].is_grouped(was.groups)
+  }
+
+  prove every x: Subject {
+    every y: Subject {
+      if x != y and are_together(now.groups, x, y) {
+        are_together(was.groups, x, y) and not touched.has(was.groups.of(x))
+      }
+    }
+  }
+
+  prove every a: Detail {
+    every b: Detail {
+      if share_a_group(now.subjects, now.groups, a, b) {
+        are_linked(now.known, now.known_public, a, b)
+      }
+    }
+  } by {
+    links_are_mutual(now.known, now.known_public, a, b)
+    prove are_linked(now.known, was.known_public, a, b)
+      == share_a_group(now.subjects, was.groups, a, b)
+    outside_links_stay(now.known, now.known_public, was.known_public, inside, a, b)
+  }
+}
+
+// The detail's group is among these, and so is that of each order that's filed under it.
+spec fn Scorer.is_covered(self, detail: Subject, touched: Set<Subject>) -> Bool {
+  touched.has(@groups.of(detail)) and every i in 0..@orders.size {
+    if is_filed(@orders_with, detail, i) { touched.has(@groups.of(@orders[i].account)) }
+  }
+}
+
+spec fn have_taken_marks(
+  now: [Seen],
+  was: [Seen],
+  indexes: Set<Size>,
+  public: Set<Subject>,
+) -> Bool {
+  differ_in_marks(now, was) and every i in 0..now.size {
+    if Size.of(i) is some(index) and indexes.has(index) {
+      now[i].has_marks(public)
+    } else {
+      now[i] == was[i]
+    }
+  }
+}
+
+proof fn marks_are_confined(
+  now: Scorer,
+  was: Scorer,
+  changed: [Subject],
+  indexes: Set<Size>,
+  touched: Set<Subject>,
+) {
+  require was.is_right(), now.known == was.known, are_kept(now.subjects, was.subjects)
+  require are_distinct(now.subjects), stand_for_public(now.public, now.known_public, now.subjects)
+  require every it: Subject { changed.has(it) or now.public.has(it) == was.public.has(it) }
+  require every detail in changed { was.is_covered(detail, touched) }
+  require every i in 0..was.orders.size {
+    indexes.has(i) == touched.has(was.groups.of(was.orders[i].account))
+  }
+
+  require have_taken_marks(now.orders, was.orders, indexes, now.public)
+  claim now.is_ready_to_regroup(was, indexes, touched)
+
+  new_numbers_link_nothing(now.known, was.known_public, now.subjects, was.subjects, was.groups)
+  prove every i in 0..was.orders.size { was.orders[i].has_marks(was.public) } by {
+    prove was.orders[i].stands_for(was.known[i], was.subjects, was.known_public)
+  }
+
+  prove all_stand_for(was.orders, now.known, now.subjects, was.known_public)
+  prove every i in 0..now.orders.size {
+    now.orders[i].has_marks(now.public)
+      and (now.orders[i].is_within(touched, was.groups) or not indexes.has(i))
+  } by {
+    seen = was.orders[i]
+    prove seen.has_marks(was.public) and seen.is_grouped(was.groups)
+    prove if seen.address is some(it) and changed.has(it) {
+      is_filed(was.orders_with, it, i) and was.is_covered(it, touched)
+    }
+
+    prove if seen.payment_token is some(it) and changed.has(it) {
+      is_filed(was.orders_with, it, i) and was.is_covered(it, touched)
+    }
+  }
+
+  prove every i in 0..now.orders.size {
+    now.orders[i].stands_for(now.known[i], now.subjects, now.known_public)
+  } by {
+    prove was.orders[i].stands_for(now.known[i], now.subjects, was.known_public)
+    prove now.orders[i].has_marks(now.public)
+  }
+}
+
+// Only the groups of this order's details have another number, which is that of one of them.
+spec fn has_renamed_only(now: Groups, was: Groups, seen: Seen) -> Bool {
+  every it: Subject {
+    if seen.joins(was, it) { seen.joins(was, now.of(it)) } else { now.of(it) == was.of(it) }
+  }
+}
+
+proof fn joining_stays_within(
+  seen: Seen,
+  now: Groups,
+  before: Groups,
+  first: Groups,
+  touched: Set<Subject>,
+) {
+  require seen.is_within(touched, first),
+    has_renamed_only(now, before, seen),
+    differ_within(before, first, touched)
+  claim differ_within(now, first, touched)
+
+  prove every it: Subject {
+    if seen.joins(before, it) { touched.has(first.of(it)) }
+  }
+}
+
+proof fn grouping_gives_the_links(
+  known: [Past],
+  public: Public,
+  numbers: Numbers,
+  orders: [Seen],
+  groups: Groups,
+) {
+  require all_stand_for(orders, known, numbers, public), are_grouped(orders, groups)
+  require are_distinct(numbers), has_no_false_link(known, public, numbers, groups)
+  claim has_links(known, public, numbers, groups)
+
+  prove every a: Detail {
+    every b: Detail {
+      are_linked(known, public, a, b) == share_a_group(numbers, groups, a, b)
+    }
+  } by {
+    no_link_is_lost(known, public, numbers, orders, groups, a, b)
+  }
+}
