@@ -320,8 +320,6 @@ fn Scorer.set_public(edit self, marking: Marking) -> List<Subject> {
   var changed = List<Subject>()
   details = marking.details()
   for done, (kind, name) in details {
-    invariant are_kept(@subjects, old @subjects)
-    invariant every it: Subject { changed.has(it) or @public.has(it) == (old @public).has(it) }
     invariant if was_right {
       are_distinct(@subjects) and stand_for_public(@public, @known_public, @subjects)
     }
@@ -348,28 +346,19 @@ fn Scorer.set_public(edit self, marking: Marking) -> List<Subject> {
 
 // The groups of these details, and of the orders that have one.
 fn Scorer.groups_with(self, details: [Subject]) -> Set<Subject> {
-  claim every it: Subject {
-    if result.has(it) { @groups.of(it) == it }
-  }
-
+  claim are_leaders(result, @groups)
   claim every detail in details { @is_covered(detail, result) }
 
   var found = Set<Subject>()
   for done, detail in details {
-    invariant every it: Subject {
-      if found.has(it) { @groups.of(it) == it }
-    }
-
+    invariant are_leaders(found, @groups)
     invariant every i in 0..done { @is_covered(details[i], found) }
 
     spec before = found
     found.add(@groups.of(detail))
     indexes = @orders_with.get(detail) else continue
     for at, index in indexes {
-      invariant every it: Subject {
-        if found.has(it) { @groups.of(it) == it }
-      }
-
+      invariant are_leaders(found, @groups)
       invariant found.has(@groups.of(detail))
         and every it: Subject { found.has(it) or not before.has(it) }
       invariant every i in indexes[..at] {
@@ -385,17 +374,13 @@ fn Scorer.groups_with(self, details: [Subject]) -> Set<Subject> {
 
 // The indexes of these groups' orders.
 fn Scorer.orders_in(self, groups: Set<Subject>) -> Set<Size> {
-  claim if are_filed(@orders, @orders_with) and every it: Subject {
-    if groups.has(it) { @groups.of(it) == it }
-  } {
+  claim if are_filed(@orders, @orders_with) and are_leaders(groups, @groups) {
     every i in 0..@orders.size { result.has(i) == groups.has(@groups.of(@orders[i].account)) }
   }
 
   var found = Set<Size>()
   for group in groups {
-    invariant if are_filed(@orders, @orders_with) and every it: Subject {
-      if groups.has(it) { @groups.of(it) == it }
-    } {
+    invariant if are_filed(@orders, @orders_with) and are_leaders(groups, @groups) {
       every i in 0..@orders.size {
         found.has(i)
           == (groups.has(@groups.of(@orders[i].account))
@@ -416,13 +401,7 @@ fn Scorer.add_orders_of(self, accounts: [Subject], edit found: Set<Size>) {
     }
   }
 
-  for done, account in accounts {
-    invariant if are_filed(@orders, @orders_with) {
-      every i in 0..@orders.size {
-        found.has(i) == ((old found).has(i) or accounts[..done].has(@orders[i].account))
-      }
-    }
-
+  for account in accounts {
     spec before = found
     indexes = @orders_with.get(account) else continue
     for at, index in indexes {
@@ -439,7 +418,6 @@ fn take_marks_at(edit orders: List<Seen>, indexes: Set<Size>, public: Set<Subjec
   claim have_taken_marks(orders, old orders, indexes, public)
 
   for index in indexes {
-    invariant differ_in_marks(orders, old orders)
     invariant every i in 0..orders.size {
       if indexes.has(i) and not _rest.has(i) {
         orders[i].has_marks(public)
@@ -676,7 +654,6 @@ fn Window.count_afresh(edit self, orders: [Seen], groups: Groups) {
 
   self = Window { measure: @measure, scope: @scope, seconds: @seconds, oldest: @oldest }
   for index in @oldest..orders.size {
-    invariant @has_same_reach(old self)
     invariant if @oldest <= orders.size and are_grouped(orders, groups) {
       @adds_up(orders[..index], groups)
     }

@@ -120,8 +120,6 @@ proof fn an_order_links_its_details(known: [Past], public: Public, index: Int) {
   earlier = known[..known.size - 1]
   if index < earlier.size { an_order_links_its_details(earlier, public, index) }
   links_are_mutual(earlier, public, past.account, past.account)
-  links_are_mutual(earlier, public, past.address else past.account, past.account)
-  links_are_mutual(earlier, public, past.payment_token else past.account, past.account)
 }
 
 proof fn joining_makes_no_false_link(
@@ -140,29 +138,38 @@ proof fn joining_makes_no_false_link(
   claim has_no_false_link(known, public, numbers, now)
 
   past = known[index]
-  address = unless_public(past.address, public) else past.account
-  token = unless_public(past.payment_token, public) else past.account
   an_order_links_its_details(known, public, index)
   prove every a: Detail {
     if numbers.get(a) is some(it) and seen.joins(was, it) {
       are_linked(known, public, past.account, a)
     }
   } by {
-    prove share_a_group(numbers, was, past.account, a)
-      or share_a_group(numbers, was, address, a)
-      or share_a_group(numbers, was, token, a)
-      or not (numbers.get(a) is some(it) and seen.joins(was, it))
-    links_carry_over(known, public, past.account, address, a)
-    links_carry_over(known, public, past.account, token, a)
+    // Whatever was in a group with the address is linked to the account through it.
+    links_carry_over(
+      known,
+      public,
+      past.account,
+      unless_public(past.address, public) else past.account,
+      a,
+    )
+
+    // And the same for the token.
+    links_carry_over(
+      known,
+      public,
+      past.account,
+      unless_public(past.payment_token, public) else past.account,
+      a,
+    )
   }
 
+  // So any two that the order joins are linked through its account.
   prove every a: Detail {
     every b: Detail {
       if share_a_group(numbers, now, a, b) { are_linked(known, public, a, b) }
     }
   } by {
     links_carry_over(known, public, past.account, a, b)
-    prove if share_a_group(numbers, was, a, b) { are_linked(known, public, a, b) }
   }
 }
 
@@ -226,7 +233,6 @@ proof fn outside_links_stay(
   earlier = known[..known.size - 1]
   address = unless_public(last.address, was) else last.account
   token = unless_public(last.payment_token, was) else last.account
-  prove stays_apart(last, now, was, inside)
   outside_links_stay(earlier, now, was, inside, a, b)
   outside_links_stay(earlier, now, was, inside, a, last.account)
   outside_links_stay(earlier, now, was, inside, a, address)
@@ -275,17 +281,8 @@ proof fn dissolving_leaves_no_false_link(
   prove every i in 0..now.known.size {
     stays_apart(now.known[i], now.known_public, was.known_public, inside)
   } by {
-    prove now.orders[i].stands_for(now.known[i], now.subjects, now.known_public)
     prove was.orders[i].stands_for(now.known[i], now.subjects, was.known_public)
     prove was.orders[i].is_grouped(was.groups)
-  }
-
-  prove every x: Subject {
-    every y: Subject {
-      if x != y and are_together(now.groups, x, y) {
-        are_together(was.groups, x, y) and not touched.has(was.groups.of(x))
-      }
-    }
   }
 
   prove every a: Detail {
@@ -296,9 +293,13 @@ proof fn dissolving_leaves_no_false_link(
     }
   } by {
     links_are_mutual(now.known, now.known_public, a, b)
-    prove are_linked(now.known, was.known_public, a, b)
-      == share_a_group(now.subjects, was.groups, a, b)
     outside_links_stay(now.known, now.known_public, was.known_public, inside, a, b)
+  }
+}
+
+spec fn are_leaders(subjects: Set<Subject>, groups: Groups) -> Bool {
+  every it: Subject {
+    if subjects.has(it) { groups.of(it) == it }
   }
 }
 
@@ -353,7 +354,6 @@ proof fn marks_are_confined(
       and (now.orders[i].is_within(touched, was.groups) or not indexes.has(i))
   } by {
     seen = was.orders[i]
-    prove seen.has_marks(was.public) and seen.is_grouped(was.groups)
     prove if seen.address is some(it) and changed.has(it) {
       is_filed(was.orders_with, it, i) and was.is_covered(it, touched)
     }
@@ -361,13 +361,6 @@ proof fn marks_are_confined(
     prove if seen.payment_token is some(it) and changed.has(it) {
       is_filed(was.orders_with, it, i) and was.is_covered(it, touched)
     }
-  }
-
-  prove every i in 0..now.orders.size {
-    now.orders[i].stands_for(now.known[i], now.subjects, now.known_public)
-  } by {
-    prove was.orders[i].stands_for(now.known[i], now.subjects, was.known_public)
-    prove now.orders[i].has_marks(now.public)
   }
 }
 
@@ -389,10 +382,6 @@ proof fn joining_stays_within(
     has_renamed_only(now, before, seen),
     differ_within(before, first, touched)
   claim differ_within(now, first, touched)
-
-  prove every it: Subject {
-    if seen.joins(before, it) { touched.has(first.of(it)) }
-  }
 }
 
 proof fn grouping_gives_the_links(
