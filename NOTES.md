@@ -1,10 +1,9 @@
 # Notes
 
 ## Open questions
-- Should rule 17 reach the outcomes that were given while a mark was on? A mark can change whether an
-  order is declined, and so a later `declined_orders`. It's taken not to, since the ticket counts the
-  orders that were declined and no others, and rules 6 and 15 keep those outcomes as they were. So
-  taking a mark off restores every link, but no earlier order is scored again.
+- Should rule 20 reach a clock that's changed while the server runs, but between a restart and the order
+  on either side of it? It's taken not to, since the ticket has that whole gap go by the clock. Saving the
+  time at each start and stop would narrow the gap to when the server was down.
 
 ## What must always hold
 1. A trial scores each order using only the orders, labels and marks known at that moment.
@@ -30,7 +29,8 @@
 15. Putting a mark on or taking it off never changes how an earlier order is scored, in an answer or a
     trial.
 16. No order is scored with half of a request to mark applied, even after a crash.
-17. Once a mark is off, new orders are scored as if it had never been on.
+17. Taking a mark off restores every link, as if it had never been on. It scores nothing again, so the
+    outcomes that were given meanwhile still count in `declined_orders`.
 18. An order never counts in its own `declined_orders`.
 19. A scorecard that doesn't use `declined_orders` scores every order the same, whichever earlier orders
     were declined.
@@ -77,6 +77,7 @@
   from the first order on, even before `from`. What the checkout was really told plays no part.
 - The checkout's `declined_orders` goes by the answer that each order got, whichever scorecard, marks
   or release gave it.
+- No mark or label clears a decline. Negative points for `honest_orders` can let such a buyer through.
 - A trial's parameters are compared once their percent escapes are decoded. Other routes ignore a
   parameter that they don't know.
 - Two trials run at a time, and others wait. One is stopped after ten minutes in all, and on a busy

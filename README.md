@@ -37,10 +37,11 @@ It listens on `HOST` and `PORT` (127.0.0.1:8080), and keeps its data in the fold
     # {"orders":2,"trial":{"caught":1,"missed":0,"wrongly_stopped":0, …
 
 ### Upgrading from an earlier release
-Earlier releases didn't count declined orders, and some compared addresses in other ways. So the first
-start on their data counts every stored order again before it listens. That has taken one to four
-minutes for a million orders. If it's stopped, the next start carries on. Decisions, labels and marks
-stay as they are. Take a backup first, since an earlier release can't open the folder afterward.
+The release before this one needs no recount. Those before it didn't count declined orders, and some
+compared addresses in other ways. So the first start on their data counts every stored order again before
+it listens. That has taken one to four minutes for a million orders. If it's stopped, the next start
+carries on. Decisions, labels and marks stay as they are. Take a backup first, since an earlier release
+can't open the folder afterward.
 
 ## Routes
 | Route | Who | What it does |
@@ -139,8 +140,8 @@ stopped being so. While a detail is public:
 - An order that has it still counts for its account, its group and its other detail, and the detail
   still counts once among their `addresses` or `payment_tokens`.
 
-Once a mark is off, new orders are scored as if it had never been on. Earlier decisions never change,
-so `declined_orders` still goes by those that were made while it was on.
+Taking a mark off restores every link. Earlier decisions never change, so `declined_orders` still goes by
+those that were made while it was on.
 
 A request that changes anything counts the whole history again, beside the counts that are in use, and
 then takes effect all at once. **So put many values in one request, and allow minutes for its answer.**
@@ -193,10 +194,15 @@ rules took 1 s, or 2 s and 160 MB with twenty requests among them. These are the
   the machine's. Without that, the request gets 507 and has no effect, and orders get 507 too for the
   second or so until its memory is freed.
 - Each order waits for a batch of the count, so a checkout that sends one at a time gets through about
-  a hundred a second. That goes on for some seconds after the answer, while the old counts are freed.
+  a hundred a second. That goes on after the answer while the old counts are freed, which took 100 s for
+  a million orders.
 - A request is stopped after 40 minutes of computing, or a day in all.
-- A trial works out its groups again at each request that changed something, in about 0.1 s for 200,000
-  earlier orders. So with many hundreds of requests, a trial can run out of time.
+- Each request that changed something costs every later trial the orders of the groups that had one of
+  its details at the time, for each rule about the group. Other orders add nothing: with 200,000 orders and
+  a hundred such rules, eight requests for lockers with 50 orders each left a trial at about 3.4 s.
+- **A request that touches a huge group still costs that whole group,** even if it splits off one account.
+  For a group of 200,000 orders, each request added 0.1 s to a trial with ten rules about the group, and
+  0.8 s with a hundred. So with hundreds of those, a trial can run out of time.
 - An order that joins two groups of over 2,000 orders each has to merge their public details. With
   40,000 different ones in each, that took 0.7 s. With many more it would take over a second, and that
   order would get 422.
@@ -217,6 +223,9 @@ Proved:
   "Public details" describe, which src/measures.stet defines with plain lists. Its groups are just
   those there would be if no order had had a public detail. Which addresses count as the same is only
   partly proved: see "Addresses" below.
+- **A trial's ages** for orders that one run of the server took are the differences of the times that
+  were logged with them from the monotonic clock, whatever `received_at` says. That the right times are
+  logged is only tested.
 - **A trial's `declined_orders`** counts just the earlier orders that the trial itself declined, and
   never the one that's being scored. Declines make no difference to its other measures.
 - **A trial's report** is for the scorecard and the period that were asked for. It counts each order
@@ -260,6 +269,12 @@ Only tested:
   lost, that `declined_orders` counts just the earlier orders that were declined, and that no other
   measure depends on them. Generated histories, marks and scorecards compare them with a plain model,
   and a long history with a trial's proved values.
+- That changing the clock changes no window at the checkout, including after a request to mark, and that
+  a restart goes by the clock. These tests use a simulated clock.
+- That a request to mark costs a trial only the groups that it touches. slow/marked_lockers.stet times
+  that on 200,000 orders.
+- That a request to mark whose key is used is answered at once, and starts no count.
+- That `/healthz` is down from an order's 503 until saving works, and not for a 400, a 409 or a 507.
 - That a request to mark finishes, that its answer has the right `changed`, and that orders don't wait
   long for it. slow/public_locker.stet tries that on 200,000 orders.
 - That the library's tables of invisible characters, which the proofs take as given, match Unicode's list.
@@ -273,6 +288,7 @@ Only tested:
 - That an `idempotency-key` header makes no difference to an order.
 - That stored addresses still match new ones after an upgrade. Tests open folders that earlier
   releases wrote, and fail if any character is compared in a new way without a recount.
-- That an upgrade counts each stored order once, even if it crashes.
+- That an upgrade counts each stored order once, even if it crashes, and that the last release's orders
+  stay as far apart as they were.
 - Reading requests, finding the order that a path names, writing JSON, and what the lists show.
 - Who may call each route, and that answers survive crashes, disk faults and requests that overlap.
