@@ -64,7 +64,7 @@ checkout should leave the field out.** A placeholder such as "N/A" is taken as r
 who sends it, until an analyst marks it as public.
 
 A list is `{"items": […], "next": …}`. Pass `next` as `from` for the next page, and `limit` for its
-size, up to 200. An error is `{"error": CODE, "message": …}`.
+size, up to 200. Every route but a trial ignores a parameter that it doesn't know. An error is `{"error": CODE, "message": …}`.
 
 `/healthz` gives 200 `ok` if the server is listening, and no order has failed to be saved since saving
 last worked. Once an order gets 503 because it can't be saved, as when the data folder has been removed
@@ -108,8 +108,10 @@ declined in the last hour:
      "within_seconds": 3600, "at_least": 1, "points": 30}
 
 If such a rule helps to decline an order, that one counts too. So a buyer who keeps trying can stay
-declined for longer than the window.
+declined for longer than the window. No mark or label clears a decline, but negative points for
+`honest_orders` can let such a buyer through.
 
+Accounts, tokens and ids are compared exactly.
 Case, spacing, commas and full stops make no difference to an address, so "P.O. Box 5, Leeds" is
 "po box5 leeds". There's one exception: between two digits, any run of spacing, commas and full stops
 is one break, so that "Flat 1, 12 High St" isn't "Flat 11, 2 High St". So "M1 1AA" and "M11AA" are
