@@ -23,10 +23,30 @@ fn client(name: Str) -> TestClient {
   as_user(name).with_header("authorization", "Bearer {name}-secret-0123456789")
 }
 
-// `key` is an idempotency-key header. An empty one isn't sent.
-fn submit(id: Str, account: Str = "ann", cents: Int = 500, key: Str = "") -> Reply {
-  order = json.object().put("id", id).put("account", account).put("amount_cents", cents)
+// Sends an order. With no `account`, it comes from one of its own, which is named by its id. `key`
+// is an idempotency-key header, and an empty one isn't sent.
+fn submit(
+  id: Str,
+  account: Str? = none,
+  address: Str? = none,
+  token: Str? = none,
+  cents: Int = 500,
+  key: Str = "",
+) -> Reply {
+  var order = json.object().put("id", id).put("account", account else id).put("amount_cents", cents)
+  if address is some(text) { order = order.put("address", text) }
+  if token is some(text) { order = order.put("payment_token", text) }
   client("shop").with_header("idempotency-key", key).post("/orders", order.finish())
+}
+
+// The outcome and the score, and then each listed rule with its value.
+fn decision_in(reply: Reply) -> Text {
+  var summary = "{reply.text_at("outcome")} {reply.int_at("score")}"
+  for i in 0..reply.int_at("rules.size") {
+    summary.add(", {reply.text_at("rules.{i}.name")} {reply.int_at("rules.{i}.value")}")
+  }
+
+  summary
 }
 
 // Saves a scorecard that holds an order at 30 points, and declines it at 70.
@@ -48,40 +68,40 @@ fn use_rules(rules: [Str]) {
 test "orders are accepted until a scorecard is active, and count toward its rules" {
   with_server(() => {
     _ = add_scorecard([busy_account])
-    expect submit("o1").body
+    expect submit("o1", "ann").body
       == `{"id":"o1","scorecard":null,"outcome":"accept","score":0,"rules":[]}`
 
     _ = activate(1)
-    expect submit("o2").body
+    expect submit("o2", "ann").body
       == `{"id":"o2","scorecard":1,"outcome":"review","score":30,`
         + `"rules":[{"name":"busy","value":2,"points":30}]}`
 
     wait(1h)
-    expect submit("o3").text_at("outcome") == "accept"
+    expect submit("o3", "ann").text_at("outcome") == "accept"
   })
 }
 
 test "an order that's sent again gets the first answer and raises no count, even after a crash" {
   with_server(() => {
     use_rules([busy_account])
-    _ = submit("o1")
-    first = submit("o2")
+    _ = submit("o1", "ann")
+    first = submit("o2", "ann")
     expect first.status() == 201
 
     kill()
     start([])
     use_rules([busy_account.replace("30", "70")])
-    again = submit("o2")
+    again = submit("o2", "ann")
     expect again.status() == 200 and again.body == first.body
-    expect submit("o3").int_at("rules.0.value") == 3
+    expect submit("o3", "ann").int_at("rules.0.value") == 3
   })
 }
 
 test "orders that arrive together each count those before them" {
   with_server(() => {
     use_rules([busy_account])
-    _ = submit("first")
-    replies = simulate(only: [], () => tasks.map_index(3, i => submit("o{i}")))
+    _ = submit("first", "ann")
+    replies = simulate(only: [], () => tasks.map_index(3, i => submit("o{i}", "ann")))
     expect replies.map(reply => reply.int_at("rules.0.value")).sorted() == [2, 3, 4]
   })
 }
@@ -90,32 +110,32 @@ test "orders that arrive together each count those before them" {
 test "whatever fails, an answer stands, and a retry doesn't count twice" {
   with_server(() => {
     use_rules([busy_account])
-    replies = simulate(() => tasks.map_index(3, i => submit("o{i}")))
+    replies = simulate(() => tasks.map_index(3, i => submit("o{i}", "ann")))
     for i, reply in replies {
-      retry = submit("o{i}")
+      retry = submit("o{i}", "ann")
       expect retry.status() == 200 or retry.status() == 201
       if reply.end is :status(201) { expect retry.status() == 200 and retry.body == reply.body }
     }
 
-    expect submit("last").int_at("rules.0.value") == 4
+    expect submit("last", "ann").int_at("rules.0.value") == 4
   })
 }
 
 test "a different order can't take an id that's in use" {
   with_server(() => {
     use_rules([busy_account])
-    _ = submit("o1")
-    expect submit("o1", cents: 501).status() == 409
-    expect submit("o1", account: "bo").text_at("error") == "id_taken"
-    expect submit("o2").int_at("rules.0.value") == 2
+    _ = submit("o1", "ann")
+    expect submit("o1", "ann", cents: 501).status() == 409
+    expect submit("o1", "bo").text_at("error") == "id_taken"
+    expect submit("o2", "ann").int_at("rules.0.value") == 2
   })
 }
 
 test "an idempotency key can't get a new order refused, or pass a repeat off as new" {
   with_server(() => {
-    expect submit("o1", key: "cart-7").status() == 201
-    expect submit("o2", key: "cart-7").status() == 201
-    expect submit("o1", key: "cart-7").status() == 200
+    expect submit("o1", "ann", key: "cart-7").status() == 201
+    expect submit("o2", "ann", key: "cart-7").status() == 201
+    expect submit("o1", "ann", key: "cart-7").status() == 200
   })
 }
 
@@ -132,7 +152,7 @@ test "an order's answer goes by its id and what it says, whatever key comes with
     use_rules([busy_account])
     var firsts = Map<Few, (Few, Text)>()
     for attempt in attempts {
-      reply = submit("o{attempt.id}", cents: attempt.cents, key: keys[attempt.key])
+      reply = submit("o{attempt.id}", "ann", cents: attempt.cents, key: keys[attempt.key])
       match firsts.get(attempt.id) {
         none => {
           expect reply.status() == 201
@@ -149,7 +169,7 @@ test "an order's answer goes by its id and what it says, whatever key comes with
 
 test "of several copies of an order that arrive together, one is the first" {
   with_server(() => {
-    statuses = simulate(only: [], () => tasks.map_index(3, _ => submit("o1").status()))
+    statuses = simulate(only: [], () => tasks.map_index(3, _ => submit("o1", "ann").status()))
     expect statuses.sorted() == [200, 200, 201]
   })
 }
@@ -216,24 +236,24 @@ const known_fraud =
 test "a label counts against later orders, until it's corrected" {
   with_server(() => {
     use_rules([known_fraud])
-    first = submit("o1")
+    first = submit("o1", "ann")
     expect label("o1", "fraudulent").text_at("reviewer") == "rex"
     expect label("o1", "fraudulent", "rae").text_at("reviewer") == "rex"
-    expect submit("o1").body == first.body
+    expect submit("o1", "ann").body == first.body
 
     kill()
     start([])
-    second = submit("o2")
+    second = submit("o2", "ann")
     expect second.text_at("outcome") == "decline" and second.int_at("rules.0.value") == 1
     expect label("o1", "honest", "rae").text_at("reviewer") == "rae"
-    expect submit("o3").text_at("outcome") == "accept"
+    expect submit("o3", "ann").text_at("outcome") == "accept"
   })
 }
 
 test "a label needs an order and a verdict" {
   with_server(() => {
     expect label("o1", "honest").status() == 404
-    _ = submit("o1")
+    _ = submit("o1", "ann")
     expect label("o1", "unsure").status() == 400
   })
 }
@@ -253,7 +273,7 @@ test "an order whose id needs escaping can be labeled" {
       "a;b",
       "\u{85}",
     ] {
-      expect submit(id).status() == 201 and label(id, "honest").status() == 200
+      expect submit(id, "ann").status() == 201 and label(id, "honest").status() == 200
     }
   })
 }
@@ -261,7 +281,7 @@ test "an order whose id needs escaping can be labeled" {
 test "an id that no path could name is refused" {
   with_server(() => {
     for id in ["..", ".", "a/../b", `a\.`, "..;a", "a\nb", "a\u{0}"] {
-      expect submit(id).status() == 400
+      expect submit(id, "ann").status() == 400
     }
   })
 }
@@ -269,9 +289,8 @@ test "an id that no path could name is refused" {
 test "a reviewer sees an order as it was sent, with its decision and its label" {
   with_server(() => {
     use_rules([busy_account])
-    _ = submit("o1")
-    sent = `{"id":"a/2","account":"ann","amount_cents":7,"address":"1 High St."}`
-    answer = client("shop").post("/orders", sent)
+    _ = submit("o1", "ann")
+    answer = submit("a/2", "ann", address: "1 High St.", cents: 7)
     _ = label("a/2", "honest")
 
     shown = client("rex").get("/orders/a%2F2")
@@ -292,9 +311,9 @@ fn ids_listed(path: Str) -> List<Text> {
 test "the queue has the held orders, oldest first, until they're labeled" {
   with_server(() => {
     use_rules([busy_account, known_fraud])
-    for id in ["accepted", "held-1", "held-2", "held-3"] { _ = submit(id) }
+    for id in ["accepted", "held-1", "held-2", "held-3"] { _ = submit(id, "ann") }
     _ = label("held-2", "fraudulent")
-    _ = submit("declined")
+    _ = submit("declined", "ann")
     expect ids_listed("/review-queue") == ["held-1", "held-3"]
     expect ids_listed("/orders?limit=3") == ["declined", "held-3", "held-2"]
 
@@ -335,10 +354,10 @@ test "a trial counts what a draft would have caught and wrongly stopped, and cha
 
 test "a trial doesn't know of a label until it was given" {
   with_server(() => {
-    _ = submit("unknown-1")
-    _ = submit("unknown-2")
+    _ = submit("unknown-1", "ann")
+    _ = submit("unknown-2", "ann")
     _ = label("unknown-1", "fraudulent")
-    _ = submit("known")
+    _ = submit("known", "ann")
     for id in ["unknown-2", "known"] { _ = label(id, "fraudulent") }
     report = try_rules([known_fraud])
     expect report.int_at("trial.caught") == 1 and report.int_at("trial.missed") == 2
@@ -347,28 +366,23 @@ test "a trial doesn't know of a label until it was given" {
 
 test "a trial goes by a label that was wrong at the time" {
   with_server(() => {
-    _ = submit("mistaken")
+    _ = submit("mistaken", "ann")
     _ = label("mistaken", "fraudulent")
-    _ = submit("stopped")
+    _ = submit("stopped", "ann")
     for id in ["mistaken", "stopped"] { _ = label(id, "honest") }
-    _ = submit("cleared")
+    _ = submit("cleared", "ann")
     report = try_rules([known_fraud])
     expect report.int_at("trial.wrongly_stopped") == 1
     expect report.int_at("trial.unlabeled.accept") == 1
   })
 }
 
-fn submit_with_token(id: Str, account: Str) -> Reply {
-  order = json.object().put("id", id).put("account", account).put("amount_cents", 1)
-  client("shop").post("/orders", order.put("payment_token", "visa").finish())
-}
-
 test "a trial doesn't know of a link until an order made it" {
   with_server(() => {
-    _ = submit_with_token("fraud", "thief")
+    _ = submit("fraud", "thief", token: "visa")
     _ = label("fraud", "fraudulent")
     _ = submit("before the link", "ann")
-    _ = submit_with_token("the link", "ann")
+    _ = submit("the link", "ann", token: "visa")
     _ = submit("after the link", "ann")
     expect try_rules([known_fraud]).json_at("trial.unlabeled")
       == `{"accept":1,"review":0,"decline":2}`
@@ -378,7 +392,7 @@ test "a trial doesn't know of a link until an order made it" {
 test "a trial of a period counts just its orders, which still have their history" {
   with_server(() => {
     for i in 0..3 {
-      _ = submit("o{i}")
+      _ = submit("o{i}", "ann")
       move_clock(10m)
     }
 
@@ -394,10 +408,10 @@ test "a trial of a period counts just its orders, which still have their history
 test "trials that overlap with orders, labels and each other all get a consistent answer" {
   with_server(() => {
     use_rules([known_fraud])
-    _ = submit("first")
+    _ = submit("first", "ann")
     replies = simulate(only: [], () => tasks.map_index(7, i => match i {
       0 => label("first", "fraudulent")
-      1 | 2 => submit("o{i}")
+      1 | 2 => submit("o{i}", "ann")
       else => client("ada").get("/scorecards/1/trial")
     }))
 
@@ -412,46 +426,29 @@ const address_rules: List<Text> = [
   `{"name":"linked to fraud","measure":"fraudulent_orders","scope":"group","at_least":1,"points":70}`,
 ]
 
-// Submits an order from an account of its own.
-fn ship(id: Str, address: Str?, token: Str? = none) -> Reply {
-  var order = json.object().put("id", id).put("account", id).put("amount_cents", 500)
-  if address is some(text) { order = order.put("address", text) }
-  if token is some(text) { order = order.put("payment_token", text) }
-  client("shop").post("/orders", order.finish())
-}
-
-// The outcome and the score, and then each listed rule with its value.
-fn decision_in(reply: Reply) -> Text {
-  var summary = "{reply.text_at("outcome")} {reply.int_at("score")}"
-  for i in 0..reply.int_at("rules.size") {
-    summary.add(", {reply.text_at("rules.{i}.name")} {reply.int_at("rules.{i}.value")}")
-  }
-
-  summary
-}
-
 test "one address is linked however it's typed, but is shown and repeated as it was sent" {
   with_server(() => {
     use_rules(address_rules)
-    expect decision_in(ship("box-1", "P.O. Box 5, Leeds")) == "accept 0"
-    second = ship("box-2", "PO Box 5, Leeds")
+    expect decision_in(submit("box-1", address: "P.O. Box 5, Leeds")) == "accept 0"
+    second = submit("box-2", address: "PO Box 5, Leeds")
     expect decision_in(second) == "review 40, shared address 2"
-    expect decision_in(ship("box-3", "p o box5 leeds")) == "review 40, shared address 3"
+    expect decision_in(submit("box-3", address: "p o box5 leeds")) == "review 40, shared address 3"
 
-    expect decision_in(ship("mill-1", "10 Mill Lane, London SW1A 1AA")) == "accept 0"
+    expect decision_in(submit("mill-1", address: "10 Mill Lane, London SW1A 1AA")) == "accept 0"
     _ = label("mill-1", "fraudulent")
-    expect decision_in(ship("mill-2", "10 Mill Lane, London SW1A1AA"))
+    expect decision_in(submit("mill-2", address: "10 Mill Lane, London SW1A1AA"))
       == "decline 110, shared address 2, linked to fraud 1"
 
     for flat in ["Flat 1, 12 High St", "Flat 11, 2 High St", "Flat 112 High St"] {
-      expect decision_in(ship(flat, flat)) == "accept 0"
+      expect decision_in(submit(flat, address: flat)) == "accept 0"
     }
 
-    expect decision_in(ship("flat", "flat1 . 12 HighSt.")) == "review 40, shared address 2"
+    expect decision_in(submit("flat", address: "flat1 . 12 HighSt."))
+      == "review 40, shared address 2"
 
-    again = ship("box-2", "PO Box 5, Leeds")
+    again = submit("box-2", address: "PO Box 5, Leeds")
     expect again.status() == 200 and again.body == second.body
-    expect ship("box-2", "P.O. Box 5, Leeds").status() == 409
+    expect submit("box-2", address: "P.O. Box 5, Leeds").status() == 409
     expect client("rex").get("/orders/box-2").text_at("address") == "PO Box 5, Leeds"
 
     report = client("ada").get("/scorecards/1/trial")
@@ -463,12 +460,14 @@ test "one address is linked however it's typed, but is shown and repeated as it 
 
 test "an address that's only a number is taken, in any script" {
   with_server(() => {
-    for number in ["123", "١٢٣", "１２３"] { expect ship(number, number).status() == 201 }
+    for number in ["123", "١٢٣", "１２３"] {
+      expect submit(number, address: number).status() == 201
+    }
   })
 }
 
 fn send_invisible_characters() {
-  expect decision_in(ship("high", "12 High St")) == "accept 0"
+  expect decision_in(submit("high", address: "12 High St")) == "accept 0"
   _ = label("high", "fraudulent")
   for i, address in [
     "12 Hi\u{200b}gh St",
@@ -477,13 +476,15 @@ fn send_invisible_characters() {
     "12 High St\u{3164}",
     "12 High St\u{1}",
   ] {
-    expect decision_in(ship("high-{i}", address))
+    expect decision_in(submit("high-{i}", address: address))
       == "decline 110, shared address {i + 2}, linked to fraud 1"
   }
 
-  expect decision_in(ship("split", "1 2 High St")) == "accept 0"
-  expect decision_in(ship("split-0", "1 \u{200b}2 High St")) == "review 40, shared address 2"
-  expect decision_in(ship("split-1", "1\u{200b}\t2 High St")) == "review 40, shared address 3"
+  expect decision_in(submit("split", address: "1 2 High St")) == "accept 0"
+  expect decision_in(submit("split-0", address: "1 \u{200b}2 High St"))
+    == "review 40, shared address 2"
+  expect decision_in(submit("split-1", address: "1\u{200b}\t2 High St"))
+    == "review 40, shared address 3"
 }
 
 test "invisible characters don't hide an address, which is shown and repeated as it was sent" {
@@ -491,19 +492,21 @@ test "invisible characters don't hide an address, which is shown and repeated as
     use_rules(address_rules)
     send_invisible_characters()
 
-    again = ship("high-0", "12 Hi\u{200b}gh St")
+    again = submit("high-0", address: "12 Hi\u{200b}gh St")
     expect again.status() == 200
     expect decision_in(again) == "decline 110, shared address 2, linked to fraud 1"
-    expect ship("high-0", "12 High St").status() == 409
+    expect submit("high-0", address: "12 High St").status() == 409
     expect client("rex").get("/orders/high-0").text_at("address") == "12 Hi\u{200b}gh St"
   })
 }
 
 fn send_turkish_addresses() {
-  expect decision_in(ship("izmir", "Işık Sk 3, İzmir")) == "accept 0"
-  expect decision_in(ship("izmir-0", "IŞIK SK 3, İZMİR")) == "review 40, shared address 2"
-  expect decision_in(ship("izmir-1", "işik sk 3, i\u{307}zmir")) == "review 40, shared address 3"
-  expect decision_in(ship("no-cedilla", "Isik Sk 3, Izmir")) == "accept 0"
+  expect decision_in(submit("izmir", address: "Işık Sk 3, İzmir")) == "accept 0"
+  expect decision_in(submit("izmir-0", address: "IŞIK SK 3, İZMİR"))
+    == "review 40, shared address 2"
+  expect decision_in(submit("izmir-1", address: "işik sk 3, i\u{307}zmir"))
+    == "review 40, shared address 3"
+  expect decision_in(submit("no-cedilla", address: "Isik Sk 3, Izmir")) == "accept 0"
 }
 
 test "a Turkish address is the same in capitals, but not without its accents" {
@@ -519,16 +522,16 @@ fn expect_refused(reply: Reply, field: Str) {
 }
 
 fn send_blank_details() {
-  expect_refused(ship("x", none, " "), "payment_token")
-  expect_refused(ship("x", none, "\t\u{200b}"), "payment_token")
-  expect_refused(submit("x", account: " "), "account")
-  expect_refused(ship("x", "\u{3164}"), "address")
+  expect_refused(submit("x", token: " "), "payment_token")
+  expect_refused(submit("x", token: "\t\u{200b}"), "payment_token")
+  expect_refused(submit("x", " "), "account")
+  expect_refused(submit("x", address: "\u{3164}"), "address")
   expect client("rex").get("/orders/x").status() == 404
 
-  taken = ship("x", none, "tok_1")
+  taken = submit("x", token: "tok_1")
   expect taken.status() == 201 and decision_in(taken) == "accept 0"
   _ = label("x", "fraudulent")
-  expect decision_in(ship("padded", none, " tok_1")) == "accept 0"
+  expect decision_in(submit("padded", token: " tok_1")) == "accept 0"
 }
 
 test "a new order with a blank detail is refused, and other tokens are compared exactly" {
@@ -623,8 +626,8 @@ const first_release_data: [(Str, [u8])] = embed "../test/first-release/"
 
 test "orders that the first release stored are linked too, and keep their decisions" {
   scenarios.run(main, settings: token_settings, files: first_release_data, () => {
-    expect decision_in(ship("c", none, "tok_b")) == "decline 70, linked to fraud 1"
-    again = ship("b", "PO Box 5, Leeds", "tok_b")
+    expect decision_in(submit("c", token: "tok_b")) == "decline 70, linked to fraud 1"
+    again = submit("b", address: "PO Box 5, Leeds", token: "tok_b")
     expect again.status() == 200 and decision_in(again) == "accept 0"
     expect client("rex").get("/orders/a").text_at("label.verdict") == "fraudulent"
 
@@ -634,7 +637,7 @@ test "orders that the first release stored are linked too, and keep their decisi
     expect report.json_at("actual.unlabeled") == `{"accept":1,"review":0,"decline":1}`
 
     start([])
-    expect decision_in(ship("d", "P.O. Box 5, Leeds"))
+    expect decision_in(submit("d", address: "P.O. Box 5, Leeds"))
       == "decline 110, shared address 3, linked to fraud 1"
   })
 }
@@ -649,7 +652,7 @@ test "the addresses that the second release stored are still found" {
   scenarios.run(main, settings: token_settings, files: second_release_data, () => {
     for i in 0..9 {
       address = client("rex").get("/orders/old-{i}").text_at("address")
-      expect decision_in(ship("new-{i}", address))
+      expect decision_in(submit("new-{i}", address: address))
         == "decline 110, shared address 2, linked to fraud 1"
     }
   })
@@ -658,7 +661,7 @@ test "the addresses that the second release stored are still found" {
 // Order old-6 went to this address, with "İstiklal" and "Işık".
 test "a Turkish address that was stored is found in capitals" {
   scenarios.run(main, settings: token_settings, files: second_release_data, () => {
-    expect decision_in(ship("new", "ISTIKLAL CD IŞIK ٣ ٤"))
+    expect decision_in(submit("new", address: "ISTIKLAL CD IŞIK ٣ ٤"))
       == "decline 110, shared address 2, linked to fraud 1"
 
     expect client("ada").get("/scorecards/1/trial").int_at("trial.unlabeled.decline") == 1
@@ -669,21 +672,18 @@ test "a Turkish address that was stored is found in capitals" {
 // was labeled fraudulent. Then came orders b and c, as they're sent below. All three were accepted.
 const third_release_data: [(Str, [u8])] = embed "../test/third-release/"
 
-fn submit_blanks(id: Str) -> Reply {
-  order = json.object().put("id", id).put("account", " ").put("amount_cents", 500)
-  client("shop")
-    .post("/orders", order.put("address", "\u{3164}").put("payment_token", " ").finish())
-}
-
 test "stored orders with invisible or blank details count, and keep their decisions" {
   scenarios.run(main, settings: token_settings, files: third_release_data, () => {
-    expect decision_in(ship("d", none, "tok_b")) == "decline 70, linked to fraud 1"
-    for again in [ship("b", "12 Hi\u{200b}gh St", "tok_b"), submit_blanks("c")] {
+    expect decision_in(submit("d", token: "tok_b")) == "decline 70, linked to fraud 1"
+    for again in [
+      submit("b", address: "12 Hi\u{200b}gh St", token: "tok_b"),
+      submit("c", " ", address: "\u{3164}", token: " "),
+    ] {
       expect again.status() == 200 and decision_in(again) == "accept 0"
     }
 
-    expect_refused(submit_blanks("new"), "account")
-    expect submit_blanks("b").status() == 409
+    expect_refused(submit("new", " ", address: "\u{3164}", token: " "), "account")
+    expect submit("b", " ", address: "\u{3164}", token: " ").status() == 409
 
     report = client("ada").get("/scorecards/1/trial")
     expect report.int_at("orders") == 4
@@ -691,30 +691,28 @@ test "stored orders with invisible or blank details count, and keep their decisi
     expect report.json_at("actual.unlabeled") == `{"accept":2,"review":0,"decline":1}`
 
     start([])
-    expect decision_in(ship("e", "12 High St"))
+    expect decision_in(submit("e", address: "12 High St"))
       == "decline 110, shared address 3, linked to fraud 1"
   })
 }
-
-fn is_ready() -> Bool { anonymous().get("/healthz").end is :status(200) }
 
 test "whatever fails during the upgrade, each stored order counts once" {
   scenarios.run(main, autostart: false, settings: token_settings, files: first_release_data, () => {
     // Under a fault, `start` can return before the server listens.
     simulate(() => {
       start([])
-      wait_for(5s, is_ready)
+      wait_for(5s, () => health() == 200)
     })
 
-    expect becomes_true(5s, is_ready)
-    expect decision_in(ship("c", "PO Box5 Leeds"))
+    expect becomes_true(5s, () => health() == 200)
+    expect decision_in(submit("c", address: "PO Box5 Leeds"))
       == "decline 110, shared address 3, linked to fraud 1"
 
     since = checkpoint()
     start([])
     expect not since.was_logged("counting")
     use_rules([`{"name":"all","measure":"orders","scope":"group","at_least":1,"points":1}`])
-    expect decision_in(ship("d", none, "tok_b")) == "accept 1, all 4"
+    expect decision_in(submit("d", token: "tok_b")) == "accept 1, all 4"
   })
 }
 
@@ -725,29 +723,6 @@ const locker_rules: List<Text> = [
   `{"name":"accounts","measure":"accounts","scope":"group","at_least":1,"points":1}`,
   `{"name":"addresses","measure":"addresses","scope":"group","at_least":1,"points":1}`,
 ]
-
-fn send(
-  id: Str,
-  account: Str,
-  address: Str? = none,
-  token: Str? = none,
-  cents: Int = 500,
-) -> Reply {
-  var order = json.object().put("id", id).put("account", account).put("amount_cents", cents)
-  if address is some(text) { order = order.put("address", text) }
-  if token is some(text) { order = order.put("payment_token", text) }
-  client("shop").post("/orders", order.finish())
-}
-
-// The outcome and the score, and then the value of each of these rules, or a dash.
-fn values_in(reply: Reply, rules: [Text] = locker_rules) -> Text {
-  listed = Map.of_pairs(List.filled_by(Size(reply.int_at("rules.size")), i => {
-    (reply.text_at("rules.{i}.name"), "{reply.int_at("rules.{i}.value")}")
-  }))
-
-  values = rules.map(rule => listed.get(json.parse(rule).at("name").text()) else "-")
-  "{reply.text_at("outcome")} {reply.int_at("score")} [{values.join(", ")}]"
-}
 
 fn mark(public: Bool, addresses: List<Text> = [], tokens: List<Text> = [], key: Str = "") -> Reply {
   var body = json.object().put("public", public)
@@ -764,15 +739,17 @@ fn public_details(query: Str = "") -> List<Text> {
   })
 }
 
-const alone = "accept 2 [-, -, -, 1, 1]"
+const alone = "accept 2, accounts 1, addresses 1"
 
 fn mark_a_locker() {
   use_rules(locker_rules)
-  expect values_in(send("o1", "ann", "Locker 7", "t_ann")) == alone
+  expect decision_in(submit("o1", "ann", address: "Locker 7", token: "t_ann")) == alone
   _ = label("o1", "fraudulent")
-  second = send("o2", "bo", "locker7", "t_bo")
-  expect values_in(second) == "decline 112 [2, -, 1, 2, 1]"
-  expect values_in(send("o3", "bo", "2 Elm St", "t_bo")) == "decline 72 [-, -, 1, 2, 2]"
+  second = submit("o2", "bo", address: "locker7", token: "t_bo")
+  expect decision_in(second)
+    == "decline 112, shared address 2, linked to fraud 1, accounts 2, addresses 1"
+  expect decision_in(submit("o3", "bo", address: "2 Elm St", token: "t_bo"))
+    == "decline 72, linked to fraud 1, accounts 2, addresses 2"
   for id in ["o2", "o3"] { _ = label(id, "honest") }
 
   orders_before = client("rex").get("/orders").body
@@ -780,20 +757,23 @@ fn mark_a_locker() {
   expect marked.status() == 200 and marked.body == `{"changed":1}`
   expect client("rex").get("/orders").body == orders_before
 
-  expect values_in(send("o4", "bo", "Locker 7", "t_bo")) == "accept 2 [-, -, -, 1, 2]"
-  again = send("o2", "bo", "locker7", "t_bo")
+  expect decision_in(submit("o4", "bo", address: "Locker 7", token: "t_bo"))
+    == "accept 2, accounts 1, addresses 2"
+  again = submit("o2", "bo", address: "locker7", token: "t_bo")
   expect again.status() == 200 and again.body == second.body
 
-  expect values_in(send("o5", "ann", "Locker 7")) == "decline 72 [-, -, 1, 1, 1]"
-  expect values_in(send("o6", "cy", "Locker 7", "t_ann")) == "decline 102 [-, 2, 1, 2, 1]"
-  expect values_in(send("o7", "di", "Locker 7")) == alone
+  expect decision_in(submit("o5", "ann", address: "Locker 7"))
+    == "decline 72, linked to fraud 1, accounts 1, addresses 1"
+  expect decision_in(submit("o6", "cy", address: "Locker 7", token: "t_ann"))
+    == "decline 102, shared card 2, linked to fraud 1, accounts 2, addresses 1"
+  expect decision_in(submit("o7", "di", address: "Locker 7")) == alone
 }
 
 fn mark_a_placeholder_and_a_token() {
   expect mark(true, ["N/A", "locker 7"], ["t_ann"]).int_at("changed") == 2
-  expect values_in(send("o8", "cy", none, "t_ann")) == alone
-  expect values_in(send("o9", "ed", "n/a")) == alone
-  expect values_in(send("o10", "flo", "N/A")) == alone
+  expect decision_in(submit("o8", "cy", token: "t_ann")) == alone
+  expect decision_in(submit("o9", "ed", address: "n/a")) == alone
+  expect decision_in(submit("o10", "flo", address: "N/A")) == alone
   expect public_details() == ["address LOCKER 7.", "address N/A", "payment_token t_ann"]
 }
 
@@ -802,7 +782,8 @@ fn take_the_lockers_mark_off() {
   kill()
   start([])
   expect public_details() == ["address N/A", "payment_token t_ann"]
-  expect values_in(send("o11", "di")) == "decline 72 [-, -, 1, 4, 2]"
+  expect decision_in(submit("o11", "di"))
+    == "decline 72, linked to fraud 1, accounts 4, addresses 2"
 }
 
 test "a public detail links nobody until its mark is off, and a trial has the marks of each moment" {
@@ -849,7 +830,7 @@ test "a bad request to mark changes nothing" {
 test "a blank detail can be marked, and a new order still can't have it" {
   with_server(() => {
     expect mark(true, [], [" "]).int_at("changed") == 1
-    expect_refused(send("o1", "ann", none, " "), "payment_token")
+    expect_refused(submit("o1", "ann", token: " "), "payment_token")
   })
 }
 
@@ -872,12 +853,13 @@ test "public details are listed in pages, with the time of their request" {
 test "a request to mark that's repeated under its key gets the first reply, and changes nothing" {
   with_server(() => {
     use_rules(locker_rules)
-    _ = send("o1", "ann", "Locker 7")
+    _ = submit("o1", "ann", address: "Locker 7")
     first = mark(true, ["Locker 7"], key: "k")
     _ = mark(false, ["Locker 7"])
     expect mark(true, ["Locker 7"], key: "k").body == first.body
     expect public_details() == []
-    expect values_in(send("o2", "bo", "Locker 7")) == "review 42 [2, -, -, 2, 1]"
+    expect decision_in(submit("o2", "bo", address: "Locker 7"))
+      == "review 42, shared address 2, accounts 2, addresses 1"
     expect mark(true, ["N/A"]).int_at("changed") == 1 and public_details() == ["address N/A"]
   })
 }
@@ -898,43 +880,46 @@ fn expect_trial_to_agree() {
 test "the fourth release's data opens with nothing public, and its links can be undone" {
   with_old_locker(() => {
     expect public_details() == []
-    expect values_in(ship("a", "Locker 7")) == "decline 112 [6, -, 1, 6, 1]"
+    expect decision_in(submit("a", address: "Locker 7"))
+      == "decline 112, shared address 6, linked to fraud 1, accounts 6, addresses 1"
     expect mark(true, ["Locker 7"]).int_at("changed") == 1
-    expect values_in(send("b", "old-1", "Locker 7")) == alone
-    expect values_in(send("c", "old-0", "Locker 7")) == "decline 72 [-, -, 1, 1, 1]"
+    expect decision_in(submit("b", "old-1", address: "Locker 7")) == alone
+    expect decision_in(submit("c", "old-0", address: "Locker 7"))
+      == "decline 72, linked to fraud 1, accounts 1, addresses 1"
     expect_trial_to_agree()
   })
 }
 
 // Either link alone would join the order to the fraud, so half of a request would show.
-fn ship_to_both(id: Str) -> Reply { ship(id, "Locker 7", "wallet") }
+fn submit_with_both(id: Str) -> Reply { submit(id, address: "Locker 7", token: "wallet") }
 fn mark_both(public: Bool) -> Reply { mark(public, ["Locker 7"], ["wallet"]) }
 
 // Returns true if the order was scored with both marks, and false if it was with neither.
 fn had_marks(reply: Reply) -> Bool {
-  if values_in(reply) == alone { return true }
+  if decision_in(reply) == alone { return true }
   expect reply.int_at("score") == 142
   false
 }
 
 test "orders and labels are taken during a request to mark, which takes effect at one moment" {
   with_old_locker(() => {
-    _ = ship_to_both("first")
+    _ = submit_with_both("first")
     marked = simulate(only: [], () => tasks.map_index(3, i => match i {
       0 => {
         expect mark_both(true).int_at("changed") == 2
-        expect had_marks(ship_to_both("after"))
+        expect had_marks(submit_with_both("after"))
         List<Bool>()
       }
       1 => {
         expect label("old-1", "fraudulent").status() == 200
         List<Bool>()
       }
-      else => List.filled_by(4, n => had_marks(ship_to_both("o{n}")))
+      else => List.filled_by(4, n => had_marks(submit_with_both("o{n}")))
     }))
 
     expect marked[2].is_sorted()
-    expect values_in(send("labeled", "old-1")) == "decline 72 [-, -, 1, 1, 1]"
+    expect decision_in(submit("labeled", "old-1"))
+      == "decline 72, linked to fraud 1, accounts 1, addresses 1"
     expect_trial_to_agree()
   })
 }
@@ -946,7 +931,7 @@ test "requests to mark that arrive together take turns" {
     }))
 
     expect changed.sorted() == [1, 1, 2] and public_details().size == 4
-    expect values_in(ship("new", "Locker 7")) == alone
+    expect decision_in(submit("new", address: "Locker 7")) == alone
   })
 }
 
@@ -954,21 +939,21 @@ test "whatever fails, a request to mark takes effect wholly or not at all, and a
   set_time_limit(120s)
   with_old_locker(() => {
     public = each(true, false)
-    _ = ship_to_both("first")
+    _ = submit_with_both("first")
     _ = mark_both(not public)
     replies = simulate(() => tasks.map_index(2, i => {
-      if i == 0 { mark_both(public) } else { ship_to_both("during") }
+      if i == 0 { mark_both(public) } else { submit_with_both("during") }
     }))
 
     // A request whose reply was lost may still be running, and this one waits its turn.
     expect mark(false, ["never marked"]).int_at("changed") == 0
-    is_marked = had_marks(ship_to_both("after"))
+    is_marked = had_marks(submit_with_both("after"))
     expect public_details().size == if is_marked { 2 } else { 0 }
     if replies[0].end is :status(200) { expect is_marked == public }
-    _ = had_marks(ship_to_both("during"))
+    _ = had_marks(submit_with_both("during"))
 
     expect mark_both(public).int_at("changed") == if is_marked == public { 0 } else { 2 }
-    expect had_marks(ship_to_both("last")) == public
+    expect had_marks(submit_with_both("last")) == public
     expect_trial_to_agree()
   })
 }
@@ -992,9 +977,10 @@ test "the fifth release's data is counted again, with its marks" {
     expect public_details() == ["address Locker 7"]
     expect_trial_to_agree()
     use_rules(locker_rules)
-    expect values_in(send("a", "di", "Locker 7")) == alone
+    expect decision_in(submit("a", "di", address: "Locker 7")) == alone
     expect mark(false, ["Locker 7"]).int_at("changed") == 1
-    expect values_in(send("b", "di", "Locker 7")) == "review 42 [4, -, -, 4, 1]"
+    expect decision_in(submit("b", "di", address: "Locker 7"))
+      == "review 42, shared address 4, accounts 4, addresses 1"
   })
 }
 
@@ -1008,28 +994,27 @@ const retry_rules: List<Text> = [
   `{"name":"ring","measure":"declined_orders","scope":"group","at_least":2,"points":40}`,
 ]
 
-// Sends an order, and shows what the rules about declined orders measured.
-fn buy(id: Str, account: Str, cents: Int, address: Str? = none, token: Str? = none) -> Text {
-  values_in(send(id, account, address, token, cents), retry_rules[1..])
-}
-
 fn retry_after_declines() {
   use_rules(retry_rules)
-  expect buy("o1", "ann", 90_000, "1 High St", "t1") == "decline 70 [-, -, -]"
-  expect buy("o2", "ann", 400, "1 High St", "t1") == "review 35 [1, 1, -]"
-  expect buy("o3", "ann", 400) == "review 30 [1, -, -]"
-  expect buy("o4", "bo", 60_000, "1 high st") == "decline 75 [-, 1, -]"
-  expect buy("o5", "cy", 400, none, "t1") == "review 40 [-, -, 2]"
+  expect decision_in(submit("o1", "ann", address: "1 High St", token: "t1", cents: 90_000))
+    == "decline 70, large 90000"
+  expect decision_in(submit("o2", "ann", address: "1 High St", token: "t1", cents: 400))
+    == "review 35, retry 1, address 1"
+  expect decision_in(submit("o3", "ann", cents: 400)) == "review 30, retry 1"
+  expect decision_in(submit("o4", "bo", address: "1 high st", cents: 60_000))
+    == "decline 75, large 60000, address 1"
+  expect decision_in(submit("o5", "cy", token: "t1", cents: 400)) == "review 40, ring 2"
 
   _ = label("o1", "honest")
   _ = label("o2", "fraudulent")
   kill()
   start([])
-  expect buy("o6", "ann", 400, "1 High St") == "decline 75 [1, 2, 2]"
+  expect decision_in(submit("o6", "ann", address: "1 High St", cents: 400))
+    == "decline 75, retry 1, address 2, ring 2"
 
   expect mark(true, ["1 High St"]).int_at("changed") == 1
-  expect buy("o7", "bo", 400, "1 High St") == "review 30 [1, -, -]"
-  expect buy("o8", "cy", 400) == "review 40 [-, -, 2]"
+  expect decision_in(submit("o7", "bo", address: "1 High St", cents: 400)) == "review 30, retry 1"
+  expect decision_in(submit("o8", "cy", cents: 400)) == "review 40, ring 2"
 }
 
 test "a declined order counts against later ones, across labels, a restart and a mark" {
@@ -1055,7 +1040,7 @@ test "another scorecard counts the orders that an earlier one declined" {
     ])
 
     wait(2s)
-    expect decision_in(submit("o9", cents: 400)) == "accept 3, own 0, ever 2"
+    expect decision_in(submit("o9", "ann", cents: 400)) == "accept 3, own 0, ever 2"
   })
 }
 
@@ -1063,23 +1048,29 @@ test "orders that the fifth release declined count, and those that it held or ac
   scenarios.run(main, settings: token_settings, files: fifth_release_data, () => {
     move_clock(time_of("old-di") + 59m - Clock.now())
     use_rules(retry_rules)
-    for account in ["di", "gus"] { expect buy(account, account, 400) == "review 30 [1, -, -]" }
-    for account in ["ed", "flo"] { expect buy(account, account, 400) == "accept 0 [-, -, -]" }
+    for account in ["di", "gus"] {
+      expect decision_in(submit(account, account, cents: 400)) == "review 30, retry 1"
+    }
+
+    for account in ["ed", "flo"] {
+      expect decision_in(submit(account, account, cents: 400)) == "accept 0"
+    }
 
     wait(1m)
-    expect buy("late", "di", 400) == "accept 0 [-, -, -]"
+    expect decision_in(submit("late", "di", cents: 400)) == "accept 0"
     _ = mark(false, ["Locker 7"])
-    expect buy("linked", "flo", 400, "Locker 7") == "review 45 [-, 2, 2]"
+    expect decision_in(submit("linked", "flo", address: "Locker 7", cents: 400))
+      == "review 45, address 2, ring 2"
   })
 }
 
 test "a trial counts the orders that its own scorecard declines, even before its period" {
   with_server(() => {
     use_rules([large.replace(`"at_least":50000`, `"at_most":1`)])
-    expect buy("declined then", "bo", 1) == "decline 70 [-, -, -]"
-    expect buy("declined in the trial", "ann", 90_000) == "accept 0 [-, -, -]"
+    expect decision_in(submit("declined then", "bo", cents: 1)) == "decline 70, large 1"
+    expect decision_in(submit("declined in the trial", "ann", cents: 90_000)) == "accept 0"
     move_clock(10m)
-    for id in ["ann", "bo"] { _ = submit(id, account: id) }
+    for id in ["ann", "bo"] { _ = submit(id, id) }
     _ = label("ann", "fraudulent")
     _ = label("bo", "honest")
 
@@ -1088,20 +1079,23 @@ test "a trial counts the orders that its own scorecard declines, even before its
 
     // The checkout goes by what was really declined, which the trial didn't change.
     use_rules(retry_rules)
-    expect buy("ann again", "ann", 400) == "accept 0 [-, -, -]"
-    expect buy("bo again", "bo", 400) == "review 30 [1, -, -]"
+    expect decision_in(submit("ann again", "ann", cents: 400)) == "accept 0"
+    expect decision_in(submit("bo again", "bo", cents: 400)) == "review 30, retry 1"
   })
 }
 
 test "taking a mark off restores its links, and leaves the outcomes that were given meanwhile" {
   with_server(() => {
     use_rules(retry_rules)
-    _ = buy("o1", "ann", 90_000, "Locker 7")
+    _ = submit("o1", "ann", address: "Locker 7", cents: 90_000)
     _ = mark(true, ["Locker 7"])
-    expect buy("o2", "bo", 90_000, "Locker 7") == "decline 70 [-, -, -]"
-    expect buy("would have been declined", "bo", 400, "Locker 7") == "review 30 [1, -, -]"
+    expect decision_in(submit("o2", "bo", address: "Locker 7", cents: 90_000))
+      == "decline 70, large 90000"
+    expect decision_in(submit("would have been declined", "bo", address: "Locker 7", cents: 400))
+      == "review 30, retry 1"
     _ = mark(false, ["Locker 7"])
-    expect buy("o4", "cy", 400, "Locker 7") == "review 45 [-, 2, 2]"
+    expect decision_in(submit("o4", "cy", address: "Locker 7", cents: 400))
+      == "review 45, address 2, ring 2"
     expect_trial_to_agree()
   })
 }
@@ -1110,10 +1104,10 @@ test "whatever fails, declined orders that arrive together count once each, and 
   set_time_limit(120s)
   with_server(() => {
     use_rules([large, retry_rules[1].replace(`"at_least":1`, `"at_least":0`)])
-    _ = simulate(() => tasks.map_index(3, i => submit("o{i}", cents: 90_000)))
-    repeats = List.filled_by(3, i => submit("o{i}", cents: 90_000))
+    _ = simulate(() => tasks.map_index(3, i => submit("o{i}", "ann", cents: 90_000)))
+    repeats = List.filled_by(3, i => submit("o{i}", "ann", cents: 90_000))
     expect repeats.map(reply => reply.int_at("rules.1.value")).sorted() == [0, 1, 2]
-    expect decision_in(submit("last")) == "review 30, retry 3"
+    expect decision_in(submit("last", "ann")) == "review 30, retry 3"
   })
 }
 
@@ -1121,10 +1115,10 @@ test "an order that's declined during a request to mark counts after it" {
   with_old_locker(() => {
     use_rules(retry_rules)
     _ = simulate(only: [], () => tasks.map_index(3, i => {
-      if i == 0 { mark(true, ["Locker 7"]) } else { submit("o{i}", cents: 90_000) }
+      if i == 0 { mark(true, ["Locker 7"]) } else { submit("o{i}", "ann", cents: 90_000) }
     }))
 
-    expect buy("last", "ann", 400) == "decline 70 [2, -, 2]"
+    expect decision_in(submit("last", "ann", cents: 400)) == "decline 70, retry 2, ring 2"
   })
 }
 
@@ -1173,7 +1167,7 @@ test "the sixth release's orders stay as far apart as it had them" {
 
 fn decline_ann() {
   use_rules(retry_rules[..2])
-  expect decision_in(submit("o1", cents: 90_000)) == "decline 70, large 90000"
+  expect decision_in(submit("o1", "ann", cents: 90_000)) == "decline 70, large 90000"
 }
 
 test "a clock that's wrong for one order empties no window" {
@@ -1185,9 +1179,9 @@ test "a clock that's wrong for one order empties no window" {
     move_clock(-wrong_by)
 
     wait(1m)
-    expect decision_in(submit("o3")) == "review 30, retry 1"
+    expect decision_in(submit("o3", "ann")) == "review 30, retry 1"
     wait(1h)
-    expect decision_in(submit("o4")) == "accept 0"
+    expect decision_in(submit("o4", "ann")) == "accept 0"
 
     for _ in 0..2 {
       expect trial_with("").json_at("trial.unlabeled") == `{"accept":2,"review":1,"decline":1}`
@@ -1204,7 +1198,7 @@ test "a request to mark keeps the orders' ages, and received_at and a period go 
     move_clock(24h)
     wait(1m)
     expect mark(true, ["Locker 7"]).int_at("changed") == 1
-    expect decision_in(submit("o2")) == "review 30, retry 1"
+    expect decision_in(submit("o2", "ann")) == "review 30, retry 1"
     expect 24h + 1m <= time_of("o2") - time_of("o1") < 24h + 61s
     expect trial_with("?from={time_of("o1") + 24h}").json_at("trial.unlabeled")
       == `{"accept":0,"review":1,"decline":0}`
@@ -1218,11 +1212,11 @@ test "time doesn't stand still after the clock is set back by under a minute" {
     move_clock(-50s)
     for i in 0..5 {
       if i > 0 { wait(10s) }
-      expect decision_in(submit("o{i}")) == "accept 0"
+      expect decision_in(submit("o{i}", "ann")) == "accept 0"
     }
 
     wait(500ms)
-    expect decision_in(submit("o5")) == "review 30, busy 2"
+    expect decision_in(submit("o5", "ann")) == "review 30, busy 2"
     expect_trial_to_agree()
   })
 }
@@ -1237,11 +1231,11 @@ test "across a restart, the clock says how much time passed, and none did if it 
   with_server(() => {
     decline_ann()
     while_stopped(() => wait(10m))
-    expect decision_in(submit("o2")) == "review 30, retry 1"
+    expect decision_in(submit("o2", "ann")) == "review 30, retry 1"
     while_stopped(() => move_clock(-24h))
-    expect decision_in(submit("o3")) == "review 30, retry 1"
+    expect decision_in(submit("o3", "ann")) == "review 30, retry 1"
     while_stopped(() => wait(2h))
-    expect decision_in(submit("o4")) == "accept 0"
+    expect decision_in(submit("o4", "ann")) == "accept 0"
     expect_trial_to_agree()
   })
 }
@@ -1281,7 +1275,7 @@ test "a window has the orders that are really that young, whatever is done to th
   with_server(() => {
     any_total = window_seconds.map(it => amount_rule(it))
     use_rules(any_total)
-    _ = submit("o0", cents: 1)
+    _ = submit("o0", "ann", cents: 1)
     var ages: List<Duration> = [0s]
     for i, Interval { pause, clock_step, is_set_back, interruption } in intervals {
       move_clock(if is_set_back { -clock_step.length } else { clock_step.length })
@@ -1292,7 +1286,7 @@ test "a window has the orders that are really that young, whatever is done to th
         :restart => while_stopped(() => {})
       }
 
-      reply = submit("o{i + 1}", cents: 2 << i)
+      reply = submit("o{i + 1}", "ann", cents: 2 << i)
       by_the_clock = max(time_of("o{i + 1}") - time_of("o{i}"), 0s)
       passed = if interruption is :restart { by_the_clock } else { pause.length }
       ages = ages.map(age => age + passed) + [0s]
@@ -1348,7 +1342,7 @@ test "any request to mark whose key is used gets its answer at once, and starts 
   requests: KeyedMarks,
 ) {
   with_server(() => {
-    _ = submit("o1")
+    _ = submit("o1", "ann")
     var firsts = Map<Few, (KeyedMark, Text)>()
     for request in requests {
       if firsts.has(request.key) { continue }
@@ -1409,16 +1403,20 @@ test "so does one that came before its key was used, once the first has been ans
   })
 }
 
-fn health() -> Int { anonymous().get("/healthz").status() }
+// The status of /healthz, or none if the server doesn't answer.
+fn health() -> Int? {
+  if anonymous().get("/healthz").end is :status(code) { code } else { none }
+}
 
 test "/healthz gives 503 from when an order can't be saved until saving works again" {
   with_server(() => {
-    expect submit("o1").status() == 201 and health() == 200
-    expect submit("o2", cents: -1).status() == 400 and submit("o1", cents: 1).status() == 409
+    expect submit("o1", "ann").status() == 201 and health() == 200
+    expect submit("o2", "ann", cents: -1).status() == 400
+      and submit("o1", "ann", cents: 1).status() == 409
     expect consistently(3s, () => health() == 200)
 
     set_disk_fault(:error)
-    expect submit("o2").status() == 503
+    expect submit("o2", "ann").status() == 503
     wait(2s)
     expect consistently(1m, () => health() == 503)
 
@@ -1426,7 +1424,7 @@ test "/healthz gives 503 from when an order can't be saved until saving works ag
     set_disk_fault(:ok)
     if not scenarios.program_is_running() { start([]) }
     expect becomes_true(15s, () => health() == 200)
-    expect submit("o3").status() == 201
+    expect submit("o3", "ann").status() == 201
   })
 }
 
@@ -1449,7 +1447,7 @@ test "/healthz is down just from an order's 503 until the disk works, whatever e
   episodes: Episodes,
 ) {
   with_server(() => {
-    _ = submit("first")
+    _ = submit("first", "ann")
     var is_down = false
     for i, (disk, sent) in episodes {
       set_disk_fault(disk.fault, optional: true)
@@ -1458,7 +1456,8 @@ test "/healthz is down just from an order's 503 until the disk works, whatever e
         is_down = false
       }
 
-      if sent is some(order) and submit(order.id else "o{i}", cents: order.cents).status() == 503 {
+      if sent is some(order)
+          and submit(order.id else "o{i}", "ann", cents: order.cents).status() == 503 {
         is_down = true
       }
 
@@ -1472,7 +1471,8 @@ test "orders that fail together take /healthz down, and one that's refused later
   with_server(() => {
     for round in 0..2 {
       set_disk_fault(:error)
-      statuses = simulate(only: [], () => tasks.map_index(3, i => submit("o{round}-{i}").status()))
+      statuses =
+        simulate(only: [], () => tasks.map_index(3, i => submit("o{round}-{i}", "ann").status()))
       expect statuses == [503, 503, 503]
       wait(2s)
       expect health() == 503
@@ -1527,7 +1527,7 @@ test "the server won't start if one token has two jobs" {
 
 fn set_up_shop(name: Str) -> Customer {
   use_rules([busy_account, known_fraud])
-  for i in 0..2 { _ = submit_with_token("{name}-{i}", name) }
+  for i in 0..2 { _ = submit("{name}-{i}", name, token: "visa") }
   _ = label("{name}-0", "fraudulent")
   _ = mark(true, ["Locker {name}"])
   Customer { people: [client("ada"), client("rex"), client("shop")] }
