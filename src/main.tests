@@ -1,5 +1,5 @@
 // These tests run the real server on a simulated network, disk and clock.
-import json
+import json { Json }
 import tasks
 import time
 import server/access_test { Customer }
@@ -17,7 +17,10 @@ const token_settings: List<Text> = [
   "REVIEWER_TOKENS=rex:rex-secret-0123456789,rae:rae-secret-0123456789",
 ]
 
-fn with_server(scene: fn()) { scenarios.run(main, settings: token_settings, scene) }
+// Runs a scene on a server that has just started. Its data folder is empty unless `data` gives one.
+fn with_server(data: [(Str, [u8])] = [], scene: fn()) {
+  scenarios.run(main, settings: token_settings, files: data, scene)
+}
 
 fn client(name: Str) -> TestClient {
   as_user(name).with_header("authorization", "Bearer {name}-secret-0123456789")
@@ -49,19 +52,37 @@ fn decision_in(reply: Reply) -> Text {
   summary
 }
 
+// A rule as an analyst sends it. It isn't the server's own type, so a change to the API shows here.
+data Rule is Json {
+  name: Text,
+  measure: Text,
+  scope: Text,
+  within_seconds: Int? = none,
+  at_least: Int? = none,
+  at_most: Int? = none,
+  points: Int,
+}
+
 // Saves a scorecard that holds an order at 30 points, and declines it at 70.
-fn add_scorecard(rules: [Str]) -> Reply {
-  start_of_card = `{"name":"card","review_at":30,"decline_at":70,"rules":[`
-  client("ada").post("/scorecards", "{start_of_card}{rules.join(",")}]}")
+fn add_scorecard(rules: List<Rule>) -> Reply {
+  card = json.object().put("name", "card").put("review_at", 30).put("decline_at", 70)
+  client("ada").post("/scorecards", card.put("rules", rules).finish())
 }
 
 fn activate(version: Int) -> Reply {
   client("ada").put("/active-scorecard", json.object().put("version", version).finish())
 }
 
-const busy_account = `{"name":"busy","measure":"orders","scope":"account","within_seconds":3600,"at_least":2,"points":30}`
+const busy_account = Rule {
+  name: "busy",
+  measure: "orders",
+  scope: "account",
+  within_seconds: 3_600,
+  at_least: 2,
+  points: 30,
+}
 
-fn use_rules(rules: [Str]) {
+fn use_rules(rules: List<Rule>) {
   expect activate(add_scorecard(rules).int_at("version")).status() == 200
 }
 
@@ -90,7 +111,7 @@ test "an order that's sent again gets the first answer and raises no count, even
 
     kill()
     start([])
-    use_rules([busy_account.replace("30", "70")])
+    use_rules([Rule { ..busy_account, points: 70 }])
     again = submit("o2", "ann")
     expect again.status() == 200 and again.body == first.body
     expect submit("o3", "ann").int_at("rules.0.value") == 3
@@ -112,9 +133,9 @@ test "whatever fails, an answer stands, and a retry doesn't count twice" {
     use_rules([busy_account])
     replies = simulate(() => tasks.map_index(3, i => submit("o{i}", "ann")))
     for i, reply in replies {
-      retry = submit("o{i}", "ann")
-      expect retry.status() == 200 or retry.status() == 201
-      if reply.end is :status(201) { expect retry.status() == 200 and retry.body == reply.body }
+      again = submit("o{i}", "ann")
+      expect again.status() == 200 or again.status() == 201
+      if reply.end is :status(201) { expect again.status() == 200 and again.body == reply.body }
     }
 
     expect submit("last", "ann").int_at("rules.0.value") == 4
@@ -202,7 +223,7 @@ test "a scorecard is a draft until it's activated" {
 
     kill()
     start([])
-    expect ada.get("/active-scorecard").json_at("rules.0") == busy_account
+    expect ada.get("/active-scorecard").json_at("rules.0") == json.encode(busy_account)
     expect ada.get("/scorecards/1").json_at("is_active") == "true"
     expect ada.get("/scorecards/2").json_at("is_active") == "false"
     expect ada.get("/scorecards/3").status() == 404
@@ -221,7 +242,9 @@ test "scorecards are listed in pages, newest first" {
 
 test "a misspelled field in a rule is refused, and not ignored" {
   with_server(() => {
-    expect add_scorecard([busy_account.replace("within_seconds", "within")]).status() == 400
+    card = `{"name":"card","review_at":30,"decline_at":70,"rules":[{"name":"busy",`
+      + `"measure":"orders","scope":"account","within":3600,"at_least":2,"points":30}]}`
+    expect client("ada").post("/scorecards", card).status() == 400
   })
 }
 
@@ -230,12 +253,17 @@ fn label(id: Str, verdict: Str, reviewer: Str = "rex") -> Reply {
   client(reviewer).put("/orders/{id.percent_encode()}/label", body)
 }
 
-const known_fraud =
-  `{"name":"fraud","measure":"fraudulent_orders","scope":"group","at_least":1,"points":70}`
+const linked_to_fraud = Rule {
+  name: "linked to fraud",
+  measure: "fraudulent_orders",
+  scope: "group",
+  at_least: 1,
+  points: 70,
+}
 
 test "a label counts against later orders, until it's corrected" {
   with_server(() => {
-    use_rules([known_fraud])
+    use_rules([linked_to_fraud])
     first = submit("o1", "ann")
     expect label("o1", "fraudulent").text_at("reviewer") == "rex"
     expect label("o1", "fraudulent", "rae").text_at("reviewer") == "rex"
@@ -310,7 +338,7 @@ fn ids_listed(path: Str) -> List<Text> {
 
 test "the queue has the held orders, oldest first, until they're labeled" {
   with_server(() => {
-    use_rules([busy_account, known_fraud])
+    use_rules([busy_account, linked_to_fraud])
     for id in ["accepted", "held-1", "held-2", "held-3"] { _ = submit(id, "ann") }
     _ = label("held-2", "fraudulent")
     _ = submit("declined", "ann")
@@ -323,8 +351,13 @@ test "the queue has the held orders, oldest first, until they're labeled" {
   })
 }
 
-fn try_rules(rules: [Str], query: Str = "") -> Reply {
-  client("ada").get("/scorecards/{add_scorecard(rules).int_at("version")}/trial{query}")
+fn run_trial(version: Int, query: Str = "") -> Reply {
+  client("ada").get("/scorecards/{version}/trial{query}")
+}
+
+// Saves these rules as a draft, and runs its trial.
+fn try_rules(rules: List<Rule>, query: Str = "") -> Reply {
+  run_trial(add_scorecard(rules).int_at("version"), query)
 }
 
 test "a trial counts what a draft would have caught and wrongly stopped, and changes nothing" {
@@ -337,7 +370,14 @@ test "a trial counts what a draft would have caught and wrongly stopped, and cha
     for id in ["o2", "o3", "o4"] { _ = label(id, "fraudulent") }
     orders_before = client("ada").get("/orders").body
 
-    very_busy = `{"name":"very busy","measure":"orders","scope":"account","at_least":3,"points":40}`
+    very_busy = Rule {
+      name: "very busy",
+      measure: "orders",
+      scope: "account",
+      at_least: 3,
+      points: 40,
+    }
+
     report = try_rules([busy_account, very_busy])
     expect report.int_at("orders") == 7
     expect report.json_at("trial")
@@ -359,7 +399,7 @@ test "a trial doesn't know of a label until it was given" {
     _ = label("unknown-1", "fraudulent")
     _ = submit("known", "ann")
     for id in ["unknown-2", "known"] { _ = label(id, "fraudulent") }
-    report = try_rules([known_fraud])
+    report = try_rules([linked_to_fraud])
     expect report.int_at("trial.caught") == 1 and report.int_at("trial.missed") == 2
   })
 }
@@ -371,7 +411,7 @@ test "a trial goes by a label that was wrong at the time" {
     _ = submit("stopped", "ann")
     for id in ["mistaken", "stopped"] { _ = label(id, "honest") }
     _ = submit("cleared", "ann")
-    report = try_rules([known_fraud])
+    report = try_rules([linked_to_fraud])
     expect report.int_at("trial.wrongly_stopped") == 1
     expect report.int_at("trial.unlabeled.accept") == 1
   })
@@ -384,7 +424,7 @@ test "a trial doesn't know of a link until an order made it" {
     _ = submit("before the link", "ann")
     _ = submit("the link", "ann", token: "visa")
     _ = submit("after the link", "ann")
-    expect try_rules([known_fraud]).json_at("trial.unlabeled")
+    expect try_rules([linked_to_fraud]).json_at("trial.unlabeled")
       == `{"accept":1,"review":0,"decline":2}`
   })
 }
@@ -401,18 +441,18 @@ test "a trial of a period counts just its orders, which still have their history
     expect report.int_at("orders") == 1 and report.int_at("trial.unlabeled.review") == 1
     expect try_rules([], "?from=2099-01-01T00:00:00Z").int_at("orders") == 0
     expect try_rules([], "?from={before}&before={from}").status() == 400
-    expect client("ada").get("/scorecards/9/trial").status() == 404
+    expect run_trial(9).status() == 404
   })
 }
 
 test "trials that overlap with orders, labels and each other all get a consistent answer" {
   with_server(() => {
-    use_rules([known_fraud])
+    use_rules([linked_to_fraud])
     _ = submit("first", "ann")
     replies = simulate(only: [], () => tasks.map_index(7, i => match i {
       0 => label("first", "fraudulent")
       1 | 2 => submit("o{i}", "ann")
-      else => client("ada").get("/scorecards/1/trial")
+      else => run_trial(1)
     }))
 
     for report in replies[3..] { expect report.json_at("trial") == report.json_at("actual") }
@@ -421,10 +461,15 @@ test "trials that overlap with orders, labels and each other all get a consisten
 
 fn received_at(id: Str) -> Text { client("ada").get("/orders/{id}").text_at("received_at") }
 
-const address_rules: List<Text> = [
-  `{"name":"shared address","measure":"accounts","scope":"address","at_least":2,"points":40}`,
-  `{"name":"linked to fraud","measure":"fraudulent_orders","scope":"group","at_least":1,"points":70}`,
-]
+const shared_address = Rule {
+  name: "shared address",
+  measure: "accounts",
+  scope: "address",
+  at_least: 2,
+  points: 40,
+}
+
+const address_rules: List<Rule> = [shared_address, linked_to_fraud]
 
 test "one address is linked however it's typed, but is shown and repeated as it was sent" {
   with_server(() => {
@@ -451,7 +496,7 @@ test "one address is linked however it's typed, but is shown and repeated as it 
     expect submit("box-2", address: "P.O. Box 5, Leeds").status() == 409
     expect client("rex").get("/orders/box-2").text_at("address") == "PO Box 5, Leeds"
 
-    report = client("ada").get("/scorecards/1/trial")
+    report = run_trial(1)
     expect report.int_at("orders") == 9 and report.json_at("trial") == report.json_at("actual")
     expect report.json_at("trial.fraudulent") == `{"accept":1,"review":0,"decline":0}`
     expect report.json_at("trial.unlabeled") == `{"accept":4,"review":3,"decline":1}`
@@ -541,8 +586,6 @@ test "a new order with a blank detail is refused, and other tokens are compared 
   })
 }
 
-fn trial_with(query: Str) -> Reply { client("ada").get("/scorecards/1/trial{query}") }
-
 test "a trial refuses a parameter that it doesn't know, and otherwise agrees with the checkout" {
   with_server(() => {
     use_rules(address_rules)
@@ -550,11 +593,11 @@ test "a trial refuses a parameter that it doesn't know, and otherwise agrees wit
     send_turkish_addresses()
     send_blank_details()
 
-    expect_refused(trial_with("?until=2020-01-01T00:00:00Z"), "until")
-    expect_refused(trial_with("?From=2020-01-01T00:00:00Z"), "From")
-    expect_refused(trial_with("?from=2020-01-01T00:00:00Z&limit=5"), "limit")
+    expect_refused(run_trial(1, "?until=2020-01-01T00:00:00Z"), "until")
+    expect_refused(run_trial(1, "?From=2020-01-01T00:00:00Z"), "From")
+    expect_refused(run_trial(1, "?from=2020-01-01T00:00:00Z&limit=5"), "limit")
     for query in ["?from=2020-01-01T00:00:00Z", ""] {
-      report = trial_with(query)
+      report = run_trial(1, query)
       expect report.int_at("orders") == 15 and report.json_at("trial") == report.json_at("actual")
       expect report.json_at("trial.fraudulent") == `{"accept":2,"review":0,"decline":0}`
       expect report.json_at("trial.unlabeled") == `{"accept":4,"review":4,"decline":5}`
@@ -588,7 +631,7 @@ test "a trial reports just if it knows every parameter, and otherwise names one 
   with_server(() => {
     _ = add_scorecard([])
     parameters = Set.of(drawn).keys()
-    reply = trial_with("?{parameters.map(it => it.sent).join("&")}")
+    reply = run_trial(1, "?{parameters.map(it => it.sent).join("&")}")
     unknown = parameters.filter_map(it => it.unknown)
     expect reply.status() == if unknown.is_empty() { 200 } else { 400 }
     expect unknown.is_empty()
@@ -599,9 +642,9 @@ test "a trial reports just if it knows every parameter, and otherwise names one 
 test "an unknown parameter is refused with no name too, and is named before a bad time is" {
   with_server(() => {
     _ = add_scorecard([])
-    expect trial_with("?=2020-01-01T00:00:00Z").status() == 400
-    expect_refused(trial_with("?from=yesterday&until=today"), "until")
-    expect_refused(trial_with("?from=yesterday"), "from")
+    expect run_trial(1, "?=2020-01-01T00:00:00Z").status() == 400
+    expect_refused(run_trial(1, "?from=yesterday&until=today"), "until")
+    expect_refused(run_trial(1, "?from=yesterday"), "from")
   })
 }
 
@@ -610,10 +653,10 @@ test "a trial refuses an empty time, and names it" {
     _ = add_scorecard([])
     for (name, other) in [("from", "before"), ("before", "from")] {
       for empty in ["{name}=", "{name}"] {
-        expect_refused(trial_with("?{empty}"), name)
-        expect_refused(trial_with("?{other}=2020-01-01T00:00:00Z&{empty}"), name)
-        expect_refused(trial_with("?{name}=2020-01-01T00:00:00Z&{empty}"), name)
-        expect_refused(trial_with("?{empty}&{name}=2020-01-01T00:00:00Z"), name)
+        expect_refused(run_trial(1, "?{empty}"), name)
+        expect_refused(run_trial(1, "?{other}=2020-01-01T00:00:00Z&{empty}"), name)
+        expect_refused(run_trial(1, "?{name}=2020-01-01T00:00:00Z&{empty}"), name)
+        expect_refused(run_trial(1, "?{empty}&{name}=2020-01-01T00:00:00Z"), name)
       }
     }
   })
@@ -625,13 +668,13 @@ test "a trial refuses an empty time, and names it" {
 const first_release_data: [(Str, [u8])] = embed "../test/first-release/"
 
 test "orders that the first release stored are linked too, and keep their decisions" {
-  scenarios.run(main, settings: token_settings, files: first_release_data, () => {
+  with_server(data: first_release_data, () => {
     expect decision_in(submit("c", token: "tok_b")) == "decline 70, linked to fraud 1"
     again = submit("b", address: "PO Box 5, Leeds", token: "tok_b")
     expect again.status() == 200 and decision_in(again) == "accept 0"
     expect client("rex").get("/orders/a").text_at("label.verdict") == "fraudulent"
 
-    report = client("ada").get("/scorecards/1/trial")
+    report = run_trial(1)
     expect report.int_at("orders") == 3
     expect report.json_at("trial.unlabeled") == `{"accept":0,"review":0,"decline":2}`
     expect report.json_at("actual.unlabeled") == `{"accept":1,"review":0,"decline":1}`
@@ -649,7 +692,7 @@ const second_release_data: [(Str, [u8])] = embed "../test/second-release/"
 // This fails if the keys of addresses change and History keeps its saved name. Rename History in
 // state.stet, and leave the folder as it is.
 test "the addresses that the second release stored are still found" {
-  scenarios.run(main, settings: token_settings, files: second_release_data, () => {
+  with_server(data: second_release_data, () => {
     for i in 0..9 {
       address = client("rex").get("/orders/old-{i}").text_at("address")
       expect decision_in(submit("new-{i}", address: address))
@@ -660,11 +703,11 @@ test "the addresses that the second release stored are still found" {
 
 // Order old-6 went to this address, with "İstiklal" and "Işık".
 test "a Turkish address that was stored is found in capitals" {
-  scenarios.run(main, settings: token_settings, files: second_release_data, () => {
+  with_server(data: second_release_data, () => {
     expect decision_in(submit("new", address: "ISTIKLAL CD IŞIK ٣ ٤"))
       == "decline 110, shared address 2, linked to fraud 1"
 
-    expect client("ada").get("/scorecards/1/trial").int_at("trial.unlabeled.decline") == 1
+    expect run_trial(1).int_at("trial.unlabeled.decline") == 1
   })
 }
 
@@ -673,7 +716,7 @@ test "a Turkish address that was stored is found in capitals" {
 const third_release_data: [(Str, [u8])] = embed "../test/third-release/"
 
 test "stored orders with invisible or blank details count, and keep their decisions" {
-  scenarios.run(main, settings: token_settings, files: third_release_data, () => {
+  with_server(data: third_release_data, () => {
     expect decision_in(submit("d", token: "tok_b")) == "decline 70, linked to fraud 1"
     for again in [
       submit("b", address: "12 Hi\u{200b}gh St", token: "tok_b"),
@@ -685,7 +728,7 @@ test "stored orders with invisible or blank details count, and keep their decisi
     expect_refused(submit("new", " ", address: "\u{3164}", token: " "), "account")
     expect submit("b", " ", address: "\u{3164}", token: " ").status() == 409
 
-    report = client("ada").get("/scorecards/1/trial")
+    report = run_trial(1)
     expect report.int_at("orders") == 4
     expect report.json_at("trial.unlabeled") == `{"accept":1,"review":0,"decline":2}`
     expect report.json_at("actual.unlabeled") == `{"accept":2,"review":0,"decline":1}`
@@ -711,17 +754,23 @@ test "whatever fails during the upgrade, each stored order counts once" {
     since = checkpoint()
     start([])
     expect not since.was_logged("counting")
-    use_rules([`{"name":"all","measure":"orders","scope":"group","at_least":1,"points":1}`])
+    use_rules([Rule { name: "all", measure: "orders", scope: "group", at_least: 1, points: 1 }])
     expect decision_in(submit("d", token: "tok_b")) == "accept 1, all 4"
   })
 }
 
-const locker_rules: List<Text> = [
-  `{"name":"shared address","measure":"accounts","scope":"address","at_least":2,"points":40}`,
-  `{"name":"shared card","measure":"accounts","scope":"payment_token","at_least":2,"points":30}`,
-  `{"name":"linked to fraud","measure":"fraudulent_orders","scope":"group","at_least":1,"points":70}`,
-  `{"name":"accounts","measure":"accounts","scope":"group","at_least":1,"points":1}`,
-  `{"name":"addresses","measure":"addresses","scope":"group","at_least":1,"points":1}`,
+const locker_rules: List<Rule> = [
+  shared_address,
+  Rule {
+    name: "shared card",
+    measure: "accounts",
+    scope: "payment_token",
+    at_least: 2,
+    points: 30,
+  },
+  linked_to_fraud,
+  Rule { name: "accounts", measure: "accounts", scope: "group", at_least: 1, points: 1 },
+  Rule { name: "addresses", measure: "addresses", scope: "group", at_least: 1, points: 1 },
 ]
 
 fn mark(public: Bool, addresses: List<Text> = [], tokens: List<Text> = [], key: Str = "") -> Reply {
@@ -792,14 +841,14 @@ test "a public detail links nobody until its mark is off, and a trial has the ma
     mark_a_placeholder_and_a_token()
     take_the_lockers_mark_off()
 
-    report = trial_with("")
+    report = run_trial(1)
     expect report.int_at("orders") == 11 and report.json_at("trial") == report.json_at("actual")
     expect report.json_at("trial.fraudulent") == `{"accept":1,"review":0,"decline":0}`
     expect report.json_at("trial.honest") == `{"accept":0,"review":0,"decline":2}`
     expect report.json_at("trial.unlabeled") == `{"accept":5,"review":0,"decline":3}`
 
     expect mark(true, ["Locker 7"]).int_at("changed") == 1
-    expect trial_with("").body == report.body
+    expect run_trial(1).body == report.body
     expect public_details() == ["address N/A", "payment_token t_ann", "address Locker 7"]
   })
 }
@@ -868,17 +917,13 @@ test "a request to mark that's repeated under its key gets the first reply, and 
 // to "Locker 7", and the first, old-0, was labeled fraudulent.
 const fourth_release_data: [(Str, [u8])] = embed "../test/fourth-release/"
 
-fn with_old_locker(scene: fn()) {
-  scenarios.run(main, settings: token_settings, files: fourth_release_data, scene)
-}
-
 fn expect_trial_to_agree() {
-  report = trial_with("")
+  report = run_trial(1)
   expect report.json_at("trial") == report.json_at("actual")
 }
 
 test "the fourth release's data opens with nothing public, and its links can be undone" {
-  with_old_locker(() => {
+  with_server(data: fourth_release_data, () => {
     expect public_details() == []
     expect decision_in(submit("a", address: "Locker 7"))
       == "decline 112, shared address 6, linked to fraud 1, accounts 6, addresses 1"
@@ -902,7 +947,7 @@ fn had_marks(reply: Reply) -> Bool {
 }
 
 test "orders and labels are taken during a request to mark, which takes effect at one moment" {
-  with_old_locker(() => {
+  with_server(data: fourth_release_data, () => {
     _ = submit_with_both("first")
     marked = simulate(only: [], () => tasks.map_index(3, i => match i {
       0 => {
@@ -925,7 +970,7 @@ test "orders and labels are taken during a request to mark, which takes effect a
 }
 
 test "requests to mark that arrive together take turns" {
-  with_old_locker(() => {
+  with_server(data: fourth_release_data, () => {
     changed = simulate(only: [], () => tasks.map_index(3, i => {
       mark(true, ["Locker 7", "Locker 1{i}"]).int_at("changed")
     }))
@@ -937,7 +982,7 @@ test "requests to mark that arrive together take turns" {
 
 test "whatever fails, a request to mark takes effect wholly or not at all, and an answer stands" {
   set_time_limit(120s)
-  with_old_locker(() => {
+  with_server(data: fourth_release_data, () => {
     public = each(true, false)
     _ = submit_with_both("first")
     _ = mark_both(not public)
@@ -959,7 +1004,7 @@ test "whatever fails, a request to mark takes effect wholly or not at all, and a
 }
 
 test "the counts that a request replaced are freed" {
-  with_old_locker(() => {
+  with_server(data: fourth_release_data, () => {
     _ = mark(true, ["Locker 7"])
     wait(2s)
     expect stored_rows("history_4.entries").size == 0
@@ -973,7 +1018,7 @@ test "the counts that a request replaced are freed" {
 const fifth_release_data: [(Str, [u8])] = embed "../test/fifth-release/"
 
 test "the fifth release's data is counted again, with its marks" {
-  scenarios.run(main, settings: token_settings, files: fifth_release_data, () => {
+  with_server(data: fifth_release_data, () => {
     expect public_details() == ["address Locker 7"]
     expect_trial_to_agree()
     use_rules(locker_rules)
@@ -984,14 +1029,28 @@ test "the fifth release's data is counted again, with its marks" {
   })
 }
 
-const large =
-  `{"name":"large","measure":"amount_cents","scope":"order","at_least":50000,"points":70}`
+const large = Rule {
+  name: "large",
+  measure: "amount_cents",
+  scope: "order",
+  at_least: 50_000,
+  points: 70,
+}
 
-const retry_rules: List<Text> = [
+const retry = Rule {
+  name: "retry",
+  measure: "declined_orders",
+  scope: "account",
+  within_seconds: 3_600,
+  at_least: 1,
+  points: 30,
+}
+
+const retry_rules: List<Rule> = [
   large,
-  `{"name":"retry","measure":"declined_orders","scope":"account","within_seconds":3600,"at_least":1,"points":30}`,
-  `{"name":"address","measure":"declined_orders","scope":"address","at_least":1,"points":5}`,
-  `{"name":"ring","measure":"declined_orders","scope":"group","at_least":2,"points":40}`,
+  retry,
+  Rule { name: "address", measure: "declined_orders", scope: "address", at_least: 1, points: 5 },
+  Rule { name: "ring", measure: "declined_orders", scope: "group", at_least: 2, points: 40 },
 ]
 
 fn retry_after_declines() {
@@ -1020,9 +1079,9 @@ fn retry_after_declines() {
 test "a declined order counts against later ones, across labels, a restart and a mark" {
   with_server(() => {
     retry_after_declines()
-    expect client("ada").get("/scorecards/1").json_at("rules.1") == retry_rules[1]
+    expect client("ada").get("/scorecards/1").json_at("rules.1") == json.encode(retry)
 
-    report = trial_with("")
+    report = run_trial(1)
     expect report.int_at("orders") == 8 and report.json_at("trial") == report.json_at("actual")
     expect report.json_at("trial.honest") == `{"accept":0,"review":0,"decline":1}`
     expect report.json_at("trial.fraudulent") == `{"accept":0,"review":1,"decline":0}`
@@ -1034,9 +1093,16 @@ test "another scorecard counts the orders that an earlier one declined" {
   with_server(() => {
     retry_after_declines()
     use_rules([
-      `{"name":"own","measure":"declined_orders","scope":"order","at_most":0,"points":1}`,
-      `{"name":"ever","measure":"declined_orders","scope":"account","at_least":1,"points":2}`,
-      `{"name":"just now","measure":"declined_orders","scope":"account","within_seconds":1,"at_least":1,"points":4}`,
+      Rule { name: "own", measure: "declined_orders", scope: "order", at_most: 0, points: 1 },
+      Rule { name: "ever", measure: "declined_orders", scope: "account", at_least: 1, points: 2 },
+      Rule {
+        name: "just now",
+        measure: "declined_orders",
+        scope: "account",
+        within_seconds: 1,
+        at_least: 1,
+        points: 4,
+      },
     ])
 
     wait(2s)
@@ -1045,7 +1111,7 @@ test "another scorecard counts the orders that an earlier one declined" {
 }
 
 test "orders that the fifth release declined count, and those that it held or accepted don't" {
-  scenarios.run(main, settings: token_settings, files: fifth_release_data, () => {
+  with_server(data: fifth_release_data, () => {
     move_clock(time_of("old-di") + 59m - Clock.now())
     use_rules(retry_rules)
     for account in ["di", "gus"] {
@@ -1066,8 +1132,8 @@ test "orders that the fifth release declined count, and those that it held or ac
 
 test "a trial counts the orders that its own scorecard declines, even before its period" {
   with_server(() => {
-    use_rules([large.replace(`"at_least":50000`, `"at_most":1`)])
-    expect decision_in(submit("declined then", "bo", cents: 1)) == "decline 70, large 1"
+    use_rules([Rule { ..large, name: "tiny", at_least: none, at_most: 1 }])
+    expect decision_in(submit("declined then", "bo", cents: 1)) == "decline 70, tiny 1"
     expect decision_in(submit("declined in the trial", "ann", cents: 90_000)) == "accept 0"
     move_clock(10m)
     for id in ["ann", "bo"] { _ = submit(id, id) }
@@ -1103,7 +1169,7 @@ test "taking a mark off restores its links, and leaves the outcomes that were gi
 test "whatever fails, declined orders that arrive together count once each, and not for themselves" {
   set_time_limit(120s)
   with_server(() => {
-    use_rules([large, retry_rules[1].replace(`"at_least":1`, `"at_least":0`)])
+    use_rules([large, Rule { ..retry, at_least: 0 }])
     _ = simulate(() => tasks.map_index(3, i => submit("o{i}", "ann", cents: 90_000)))
     repeats = List.filled_by(3, i => submit("o{i}", "ann", cents: 90_000))
     expect repeats.map(reply => reply.int_at("rules.1.value")).sorted() == [0, 1, 2]
@@ -1112,7 +1178,7 @@ test "whatever fails, declined orders that arrive together count once each, and 
 }
 
 test "an order that's declined during a request to mark counts after it" {
-  with_old_locker(() => {
+  with_server(data: fourth_release_data, () => {
     use_rules(retry_rules)
     _ = simulate(only: [], () => tasks.map_index(3, i => {
       if i == 0 { mark(true, ["Locker 7"]) } else { submit("o{i}", "ann", cents: 90_000) }
@@ -1128,7 +1194,7 @@ test "an order that's declined during a request to mark counts after it" {
 const sixth_release_data: [(Str, [u8])] = embed "../test/sixth-release/"
 
 test "the sixth release's orders stay as far apart as it had them" {
-  scenarios.run(main, settings: token_settings, files: sixth_release_data, () => {
+  with_server(data: sixth_release_data, () => {
     shown = List.filled_by(6, i => {
       "{received_at("old-{i}")} {decision_in(client("ada").get("/orders/old-{i}"))}"
     })
@@ -1151,8 +1217,7 @@ test "the sixth release's orders stay as far apart as it had them" {
       + `"honest":{"accept":0,"review":1,"decline":0},`
       + `"unlabeled":{"accept":4,"review":0,"decline":0}}`
     for (version, tried) in [(1, copy told), (2, second)] {
-      expect client("ada").get("/scorecards/{version}/trial").body
-        == `{"orders":6,"trial":` + tried + `,"actual":` + told + "}"
+      expect run_trial(version).body == `{"orders":6,"trial":` + tried + `,"actual":` + told + "}"
     }
 
     // New orders carry on from them, with the counts that it saved or with fresh ones.
@@ -1166,7 +1231,7 @@ test "the sixth release's orders stay as far apart as it had them" {
 }
 
 fn decline_ann() {
-  use_rules(retry_rules[..2])
+  use_rules([large, retry])
   expect decision_in(submit("o1", "ann", cents: 90_000)) == "decline 70, large 90000"
 }
 
@@ -1184,7 +1249,7 @@ test "a clock that's wrong for one order empties no window" {
     expect decision_in(submit("o4", "ann")) == "accept 0"
 
     for _ in 0..2 {
-      expect trial_with("").json_at("trial.unlabeled") == `{"accept":2,"review":1,"decline":1}`
+      expect run_trial(1).json_at("trial.unlabeled") == `{"accept":2,"review":1,"decline":1}`
       start([])
     }
   })
@@ -1200,14 +1265,14 @@ test "a request to mark keeps the orders' ages, and received_at and a period go 
     expect mark(true, ["Locker 7"]).int_at("changed") == 1
     expect decision_in(submit("o2", "ann")) == "review 30, retry 1"
     expect 24h + 1m <= time_of("o2") - time_of("o1") < 24h + 61s
-    expect trial_with("?from={time_of("o1") + 24h}").json_at("trial.unlabeled")
+    expect run_trial(1, "?from={time_of("o1") + 24h}").json_at("trial.unlabeled")
       == `{"accept":0,"review":1,"decline":0}`
   })
 }
 
 test "time doesn't stand still after the clock is set back by under a minute" {
   with_server(() => {
-    use_rules([busy_account.replace("3600", "2")])
+    use_rules([Rule { ..busy_account, within_seconds: 2 }])
     _ = submit("zed", "zed")
     move_clock(-50s)
     for i in 0..5 {
@@ -1263,10 +1328,16 @@ fn totals_in_windows(ages: [Duration]) -> List<Int> {
   })
 }
 
-fn amount_rule(seconds: Int, at_least: Int = 0, at_most: Int = 1 << 30) -> Text {
-  rule = json.object().put("name", "{seconds}").put("measure", "amount_cents").put("points", 6)
-  bounded = rule.put("at_least", at_least).put("at_most", at_most)
-  bounded.put("scope", "account").put("within_seconds", seconds).finish()
+fn amount_rule(seconds: Int, at_least: Int = 0, at_most: Int = 1 << 30) -> Rule {
+  Rule {
+    name: "{seconds}",
+    measure: "amount_cents",
+    scope: "account",
+    within_seconds: seconds,
+    at_least,
+    at_most,
+    points: 6,
+  }
 }
 
 test "a window has the orders that are really that young, whatever is done to the clock" (
@@ -1302,7 +1373,7 @@ test "a window has the orders that are really that young, whatever is done to th
 }
 
 test "a request to mark whose key is used is answered even if there's no room to count" {
-  with_old_locker(() => {
+  with_server(data: fourth_release_data, () => {
     expect mark(true, ["Locker 7"], key: "k1").body == `{"changed":1}`
     expect mark(false, ["Locker 7"]).body == `{"changed":1}`
     wait(2s)
@@ -1375,16 +1446,16 @@ test "any request to mark whose key is used gets its answer at once, and starts 
 
 // A client that gives up on a long request sends it again, and by then others may be waiting.
 test "so does one that came before its key was used, once the first has been answered" {
-  with_old_locker(() => {
+  with_server(data: fourth_release_data, () => {
     (second, status) = each(("Locker 7", 200), ("Locker 8", 409))
     set_disk_fault(:slow(200ms))
-    (first, last, retry) = (16, 23, 24)
-    answered_at = tasks.map_index(retry + 1, i => {
+    (first, last, repeat) = (16, 23, 24)
+    answered_at = tasks.map_index(repeat + 1, i => {
       // A crowd makes the line. The rest come further apart than a slow sync can hold up a core.
       if i >= first { wait(2s + 1s * (i - first)) }
       if i == first {
         expect mark(true, ["Locker 7"], key: "k").body == `{"changed":1}`
-      } else if i == retry {
+      } else if i == repeat {
         expect public_details().all(it => it.contains("Depot"))
         expect mark(true, [second], key: "k").status() == status
       } else {
@@ -1394,7 +1465,7 @@ test "so does one that came before its key was used, once the first has been ans
       Clock.monotonic()
     })
 
-    expect answered_at[retry] - answered_at[first] < 2s
+    expect answered_at[repeat] - answered_at[first] < 2s
     expect answered_at[last] - answered_at[first] > 5s
     expect count_writes_containing("locker8") == 0
 
@@ -1526,7 +1597,7 @@ test "the server won't start if one token has two jobs" {
 }
 
 fn set_up_shop(name: Str) -> Customer {
-  use_rules([busy_account, known_fraud])
+  use_rules([busy_account, linked_to_fraud])
   for i in 0..2 { _ = submit("{name}-{i}", name, token: "visa") }
   _ = label("{name}-0", "fraudulent")
   _ = mark(true, ["Locker {name}"])
@@ -1535,5 +1606,5 @@ fn set_up_shop(name: Str) -> Customer {
 
 // This sends thousands of generated requests, and fails if one causes a panic or gets a 500.
 test "no sequence of requests breaks a rule" (seed: request_search.Seed) {
-  request_search.run(with_server, seed, set_up_shop)
+  request_search.run(scene => with_server(scene), seed, set_up_shop)
 }
