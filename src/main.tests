@@ -1,90 +1,27 @@
 // These tests run the real server on a simulated network, disk and clock.
-import json { Json }
+import json
 import tasks
-import time
 import server/access_test { Customer }
 import server/request_search
 import server/scenarios {
-  DiskFault, Reply, TestClient, anonymous, as_user, becomes_true, checkpoint, consistently,
-  count_writes_containing, kill, move_clock, set_disk_fault, start, stored_rows, wait, wait_for,
+  DiskFault, Reply, anonymous, becomes_true, checkpoint, consistently, count_writes_containing,
+  kill, move_clock, set_disk_fault, start, stored_rows, wait, wait_for,
+}
+import ./scenes/helpers {
+  Few, activate, add_scorecard, client, decision_in, expect_refused, expect_trial_to_agree, health,
+  label, mark, public_details, received_at, run_trial, submit, time_of, token_settings, try_rules,
+  use_rules, with_server,
+}
+import ./scenes/releases {
+  fifth_release_data, first_release_data, fourth_release_data, second_release_data,
+  sixth_release_data, third_release_data,
+}
+import ./scenes/rules {
+  Rule, address_rules, alone, busy_account, large, linked_to_fraud, locker_rules, retry,
+  retry_rules,
 }
 
 with scenarios
-
-const token_settings: List<Text> = [
-  "CHECKOUT_TOKENS=shop:shop-secret-0123456789",
-  "ANALYST_TOKENS=ada:ada-secret-0123456789",
-  "REVIEWER_TOKENS=rex:rex-secret-0123456789,rae:rae-secret-0123456789",
-]
-
-// Runs a scene on a server that has just started. Its data folder is empty unless `data` gives one.
-fn with_server(data: [(Str, [u8])] = [], scene: fn()) {
-  scenarios.run(main, settings: token_settings, files: data, scene)
-}
-
-fn client(name: Str) -> TestClient {
-  as_user(name).with_header("authorization", "Bearer {name}-secret-0123456789")
-}
-
-// Sends an order. With no `account`, it comes from one of its own, which is named by its id. `key`
-// is an idempotency-key header, and an empty one isn't sent.
-fn submit(
-  id: Str,
-  account: Str? = none,
-  address: Str? = none,
-  token: Str? = none,
-  cents: Int = 500,
-  key: Str = "",
-) -> Reply {
-  var order = json.object().put("id", id).put("account", account else id).put("amount_cents", cents)
-  if address is some(text) { order = order.put("address", text) }
-  if token is some(text) { order = order.put("payment_token", text) }
-  client("shop").with_header("idempotency-key", key).post("/orders", order.finish())
-}
-
-// The outcome and the score, and then each listed rule with its value.
-fn decision_in(reply: Reply) -> Text {
-  var summary = "{reply.text_at("outcome")} {reply.int_at("score")}"
-  for i in 0..reply.int_at("rules.size") {
-    summary.add(", {reply.text_at("rules.{i}.name")} {reply.int_at("rules.{i}.value")}")
-  }
-
-  summary
-}
-
-// A rule as an analyst sends it. It isn't the server's own type, so a change to the API shows here.
-data Rule is Json {
-  name: Text,
-  measure: Text,
-  scope: Text,
-  within_seconds: Int? = none,
-  at_least: Int? = none,
-  at_most: Int? = none,
-  points: Int,
-}
-
-// Saves a scorecard that holds an order at 30 points, and declines it at 70.
-fn add_scorecard(rules: List<Rule>) -> Reply {
-  card = json.object().put("name", "card").put("review_at", 30).put("decline_at", 70)
-  client("ada").post("/scorecards", card.put("rules", rules).finish())
-}
-
-fn activate(version: Int) -> Reply {
-  client("ada").put("/active-scorecard", json.object().put("version", version).finish())
-}
-
-const busy_account = Rule {
-  name: "busy",
-  measure: "orders",
-  scope: "account",
-  within_seconds: 3_600,
-  at_least: 2,
-  points: 30,
-}
-
-fn use_rules(rules: List<Rule>) {
-  expect activate(add_scorecard(rules).int_at("version")).status() == 200
-}
 
 test "orders are accepted until a scorecard is active, and count toward its rules" {
   with_server(() => {
@@ -160,7 +97,6 @@ test "an idempotency key can't get a new order refused, or pass a repeat off as 
   })
 }
 
-type Few = Int where 0 <= it <= 2
 data Attempt { id: Few, cents: Few, key: Few }
 
 // No key, a usual one, and one that the store would refuse.
@@ -246,19 +182,6 @@ test "a misspelled field in a rule is refused, and not ignored" {
       + `"measure":"orders","scope":"account","within":3600,"at_least":2,"points":30}]}`
     expect client("ada").post("/scorecards", card).status() == 400
   })
-}
-
-fn label(id: Str, verdict: Str, reviewer: Str = "rex") -> Reply {
-  body = json.object().put("verdict", verdict).finish()
-  client(reviewer).put("/orders/{id.percent_encode()}/label", body)
-}
-
-const linked_to_fraud = Rule {
-  name: "linked to fraud",
-  measure: "fraudulent_orders",
-  scope: "group",
-  at_least: 1,
-  points: 70,
 }
 
 test "a label counts against later orders, until it's corrected" {
@@ -349,15 +272,6 @@ test "the queue has the held orders, oldest first, until they're labeled" {
     _ = label("held-1", "honest")
     expect ids_listed("/review-queue?from={next}") == ["held-3"]
   })
-}
-
-fn run_trial(version: Int, query: Str = "") -> Reply {
-  client("ada").get("/scorecards/{version}/trial{query}")
-}
-
-// Saves these rules as a draft, and runs its trial.
-fn try_rules(rules: List<Rule>, query: Str = "") -> Reply {
-  run_trial(add_scorecard(rules).int_at("version"), query)
 }
 
 test "a trial counts what a draft would have caught and wrongly stopped, and changes nothing" {
@@ -459,18 +373,6 @@ test "trials that overlap with orders, labels and each other all get a consisten
   })
 }
 
-fn received_at(id: Str) -> Text { client("ada").get("/orders/{id}").text_at("received_at") }
-
-const shared_address = Rule {
-  name: "shared address",
-  measure: "accounts",
-  scope: "address",
-  at_least: 2,
-  points: 40,
-}
-
-const address_rules: List<Rule> = [shared_address, linked_to_fraud]
-
 test "one address is linked however it's typed, but is shown and repeated as it was sent" {
   with_server(() => {
     use_rules(address_rules)
@@ -559,11 +461,6 @@ test "a Turkish address is the same in capitals, but not without its accents" {
     use_rules(address_rules)
     send_turkish_addresses()
   })
-}
-
-fn expect_refused(reply: Reply, field: Str) {
-  expect reply.status() == 400
-  expect reply.text_at("field") == field and reply.text_at("message").starts_with("{field}: ")
 }
 
 fn send_blank_details() {
@@ -662,11 +559,6 @@ test "a trial refuses an empty time, and names it" {
   })
 }
 
-// The first release wrote this data folder, with `address_rules` active. Order a went to
-// "P.O. Box 5, Leeds" and was labeled fraudulent. Then order b went to "PO Box 5, Leeds" with the
-// token tok_b. Both were accepted.
-const first_release_data: [(Str, [u8])] = embed "../test/first-release/"
-
 test "orders that the first release stored are linked too, and keep their decisions" {
   with_server(data: first_release_data, () => {
     expect decision_in(submit("c", token: "tok_b")) == "decline 70, linked to fraud 1"
@@ -684,10 +576,6 @@ test "orders that the first release stored are linked too, and keep their decisi
       == "decline 110, shared address 3, linked to fraud 1"
   })
 }
-
-// The second release wrote this one, with `address_rules` active. Each of its nine orders went to
-// an address of its own, with unusual characters in it, and was labeled fraudulent.
-const second_release_data: [(Str, [u8])] = embed "../test/second-release/"
 
 // This fails if the keys of addresses change and History keeps its saved name. Rename History in
 // state.stet, and leave the folder as it is.
@@ -710,10 +598,6 @@ test "a Turkish address that was stored is found in capitals" {
     expect run_trial(1).int_at("trial.unlabeled.decline") == 1
   })
 }
-
-// The third release wrote this one, with `address_rules` active. Order a went to "12 High St" and
-// was labeled fraudulent. Then came orders b and c, as they're sent below. All three were accepted.
-const third_release_data: [(Str, [u8])] = embed "../test/third-release/"
 
 test "stored orders with invisible or blank details count, and keep their decisions" {
   with_server(data: third_release_data, () => {
@@ -758,37 +642,6 @@ test "whatever fails during the upgrade, each stored order counts once" {
     expect decision_in(submit("d", token: "tok_b")) == "accept 1, all 4"
   })
 }
-
-const locker_rules: List<Rule> = [
-  shared_address,
-  Rule {
-    name: "shared card",
-    measure: "accounts",
-    scope: "payment_token",
-    at_least: 2,
-    points: 30,
-  },
-  linked_to_fraud,
-  Rule { name: "accounts", measure: "accounts", scope: "group", at_least: 1, points: 1 },
-  Rule { name: "addresses", measure: "addresses", scope: "group", at_least: 1, points: 1 },
-]
-
-fn mark(public: Bool, addresses: List<Text> = [], tokens: List<Text> = [], key: Str = "") -> Reply {
-  var body = json.object().put("public", public)
-  if not addresses.is_empty() { body = body.put("addresses", addresses) }
-  if not tokens.is_empty() { body = body.put("payment_tokens", tokens) }
-  client("ada").with_header("idempotency-key", key).post("/public-details", body.finish())
-}
-
-fn public_details(query: Str = "") -> List<Text> {
-  page = client("rex").get("/public-details{query}")
-  List.filled_by(Size(page.int_at("items.size")), i => {
-    expect page.text_at("items.{i}.analyst") == "ada"
-    "{page.text_at("items.{i}.kind")} {page.text_at("items.{i}.value")}"
-  })
-}
-
-const alone = "accept 2, accounts 1, addresses 1"
 
 fn mark_a_locker() {
   use_rules(locker_rules)
@@ -913,15 +766,6 @@ test "a request to mark that's repeated under its key gets the first reply, and 
   })
 }
 
-// The fourth release wrote this one, with `locker_rules` active. Five accounts each sent an order
-// to "Locker 7", and the first, old-0, was labeled fraudulent.
-const fourth_release_data: [(Str, [u8])] = embed "../test/fourth-release/"
-
-fn expect_trial_to_agree() {
-  report = run_trial(1)
-  expect report.json_at("trial") == report.json_at("actual")
-}
-
 test "the fourth release's data opens with nothing public, and its links can be undone" {
   with_server(data: fourth_release_data, () => {
     expect public_details() == []
@@ -1012,11 +856,6 @@ test "the counts that a request replaced are freed" {
   })
 }
 
-// The fifth release wrote this one, with rules on the amount. Di's order was declined, Ed's held
-// and Flo's accepted. Then "Locker 7" was marked public, and Gus's was declined. All four went
-// there.
-const fifth_release_data: [(Str, [u8])] = embed "../test/fifth-release/"
-
 test "the fifth release's data is counted again, with its marks" {
   with_server(data: fifth_release_data, () => {
     expect public_details() == ["address Locker 7"]
@@ -1028,30 +867,6 @@ test "the fifth release's data is counted again, with its marks" {
       == "review 42, shared address 4, accounts 4, addresses 1"
   })
 }
-
-const large = Rule {
-  name: "large",
-  measure: "amount_cents",
-  scope: "order",
-  at_least: 50_000,
-  points: 70,
-}
-
-const retry = Rule {
-  name: "retry",
-  measure: "declined_orders",
-  scope: "account",
-  within_seconds: 3_600,
-  at_least: 1,
-  points: 30,
-}
-
-const retry_rules: List<Rule> = [
-  large,
-  retry,
-  Rule { name: "address", measure: "declined_orders", scope: "address", at_least: 1, points: 5 },
-  Rule { name: "ring", measure: "declined_orders", scope: "group", at_least: 2, points: 40 },
-]
 
 fn retry_after_declines() {
   use_rules(retry_rules)
@@ -1188,11 +1003,6 @@ test "an order that's declined during a request to mark counts after it" {
   })
 }
 
-// The sixth release wrote this one. Its clock was set back two hours after old-0, and put right
-// before old-4. The first scorecard has "large" and "retry", and the second holds an order whose
-// group had another account within the hour. "Locker 7" was marked public before old-3.
-const sixth_release_data: [(Str, [u8])] = embed "../test/sixth-release/"
-
 test "the sixth release's orders stay as far apart as it had them" {
   with_server(data: sixth_release_data, () => {
     shown = List.filled_by(6, i => {
@@ -1254,8 +1064,6 @@ test "a clock that's wrong for one order empties no window" {
     }
   })
 }
-
-fn time_of(id: Str) -> Moment { time.parse(received_at(id)) else panic("it's a time") }
 
 test "a request to mark keeps the orders' ages, and received_at and a period go by the clock" {
   with_server(() => {
@@ -1472,11 +1280,6 @@ test "so does one that came before its key was used, once the first has been ans
     // The others kept their places in the line.
     expect answered_at[first..=last].is_sorted()
   })
-}
-
-// The status of /healthz, or none if the server doesn't answer.
-fn health() -> Int? {
-  if anonymous().get("/healthz").end is :status(code) { code } else { none }
 }
 
 test "/healthz gives 503 from when an order can't be saved until saving works again" {
