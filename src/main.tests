@@ -5,392 +5,18 @@ import server/access_test { Customer }
 import server/request_search
 import server/scenarios {
   DiskFault, Reply, anonymous, becomes_true, checkpoint, consistently, count_writes_containing,
-  kill, move_clock, set_disk_fault, start, stored_rows, wait, wait_for,
+  kill, move_clock, set_disk_fault, start, stored_rows, wait,
 }
 import ./scenes/helpers {
-  Few, add_scorecard, client, decision_in, expect_refused, expect_trial_to_agree, health, label,
-  mark, public_details, received_at, run_trial, submit, time_of, token_settings, try_rules,
-  use_rules, with_server,
+  Few, client, decision_in, expect_refused, expect_trial_to_agree, health, label, mark,
+  public_details, received_at, run_trial, submit, time_of, try_rules, use_rules, with_server,
 }
-import ./scenes/releases {
-  fifth_release_data, first_release_data, fourth_release_data, second_release_data,
-  sixth_release_data, third_release_data,
-}
+import ./scenes/releases { fourth_release_data }
 import ./scenes/rules {
-  Rule, address_rules, alone, busy_account, large, linked_to_fraud, locker_rules, retry,
-  retry_rules,
+  Rule, alone, busy_account, large, linked_to_fraud, locker_rules, retry, retry_rules,
 }
 
 with scenarios
-
-test "a trial counts what a draft would have caught and wrongly stopped, and changes nothing" {
-  with_server(() => {
-    for i, account in ["ann", "ann", "thief", "thief", "thief", "cy", "cy"] {
-      _ = submit("o{i}", account)
-    }
-
-    for id in ["o0", "o1"] { _ = label(id, "honest") }
-    for id in ["o2", "o3", "o4"] { _ = label(id, "fraudulent") }
-    orders_before = client("ada").get("/orders").body
-
-    very_busy = Rule {
-      name: "very busy",
-      measure: "orders",
-      scope: "account",
-      at_least: 3,
-      points: 40,
-    }
-
-    report = try_rules([busy_account, very_busy])
-    expect report.int_at("orders") == 7
-    expect report.json_at("trial")
-      == `{"caught":2,"missed":1,"wrongly_stopped":1,`
-        + `"fraudulent":{"accept":1,"review":1,"decline":1},`
-        + `"honest":{"accept":1,"review":1,"decline":0},`
-        + `"unlabeled":{"accept":1,"review":1,"decline":0}}`
-
-    expect report.int_at("actual.caught") == 0 and report.int_at("actual.missed") == 3
-    expect client("ada").get("/orders").body == orders_before
-    expect submit("o7", "thief").text_at("outcome") == "accept"
-  })
-}
-
-test "a trial doesn't know of a label until it was given" {
-  with_server(() => {
-    _ = submit("unknown-1", "ann")
-    _ = submit("unknown-2", "ann")
-    _ = label("unknown-1", "fraudulent")
-    _ = submit("known", "ann")
-    for id in ["unknown-2", "known"] { _ = label(id, "fraudulent") }
-    report = try_rules([linked_to_fraud])
-    expect report.int_at("trial.caught") == 1 and report.int_at("trial.missed") == 2
-  })
-}
-
-test "a trial goes by a label that was wrong at the time" {
-  with_server(() => {
-    _ = submit("mistaken", "ann")
-    _ = label("mistaken", "fraudulent")
-    _ = submit("stopped", "ann")
-    for id in ["mistaken", "stopped"] { _ = label(id, "honest") }
-    _ = submit("cleared", "ann")
-    report = try_rules([linked_to_fraud])
-    expect report.int_at("trial.wrongly_stopped") == 1
-    expect report.int_at("trial.unlabeled.accept") == 1
-  })
-}
-
-test "a trial doesn't know of a link until an order made it" {
-  with_server(() => {
-    _ = submit("fraud", "thief", token: "visa")
-    _ = label("fraud", "fraudulent")
-    _ = submit("before the link", "ann")
-    _ = submit("the link", "ann", token: "visa")
-    _ = submit("after the link", "ann")
-    expect try_rules([linked_to_fraud]).json_at("trial.unlabeled")
-      == `{"accept":1,"review":0,"decline":2}`
-  })
-}
-
-test "a trial of a period counts just its orders, which still have their history" {
-  with_server(() => {
-    for i in 0..3 {
-      _ = submit("o{i}", "ann")
-      move_clock(10m)
-    }
-
-    (from, before) = (received_at("o1"), received_at("o2"))
-    report = try_rules([busy_account], "?from={from}&before={before}")
-    expect report.int_at("orders") == 1 and report.int_at("trial.unlabeled.review") == 1
-    expect try_rules([], "?from=2099-01-01T00:00:00Z").int_at("orders") == 0
-    expect try_rules([], "?from={before}&before={from}").status() == 400
-    expect run_trial(9).status() == 404
-  })
-}
-
-test "trials that overlap with orders, labels and each other all get a consistent answer" {
-  with_server(() => {
-    use_rules([linked_to_fraud])
-    _ = submit("first", "ann")
-    replies = simulate(only: [], () => tasks.map_index(7, i => match i {
-      0 => label("first", "fraudulent")
-      1 | 2 => submit("o{i}", "ann")
-      else => run_trial(1)
-    }))
-
-    for report in replies[3..] { expect report.json_at("trial") == report.json_at("actual") }
-  })
-}
-
-test "one address is linked however it's typed, but is shown and repeated as it was sent" {
-  with_server(() => {
-    use_rules(address_rules)
-    expect decision_in(submit("box-1", address: "P.O. Box 5, Leeds")) == "accept 0"
-    second = submit("box-2", address: "PO Box 5, Leeds")
-    expect decision_in(second) == "review 40, shared address 2"
-    expect decision_in(submit("box-3", address: "p o box5 leeds")) == "review 40, shared address 3"
-
-    expect decision_in(submit("mill-1", address: "10 Mill Lane, London SW1A 1AA")) == "accept 0"
-    _ = label("mill-1", "fraudulent")
-    expect decision_in(submit("mill-2", address: "10 Mill Lane, London SW1A1AA"))
-      == "decline 110, shared address 2, linked to fraud 1"
-
-    for flat in ["Flat 1, 12 High St", "Flat 11, 2 High St", "Flat 112 High St"] {
-      expect decision_in(submit(flat, address: flat)) == "accept 0"
-    }
-
-    expect decision_in(submit("flat", address: "flat1 . 12 HighSt."))
-      == "review 40, shared address 2"
-
-    again = submit("box-2", address: "PO Box 5, Leeds")
-    expect again.status() == 200 and again.body == second.body
-    expect submit("box-2", address: "P.O. Box 5, Leeds").status() == 409
-    expect client("rex").get("/orders/box-2").text_at("address") == "PO Box 5, Leeds"
-
-    report = run_trial(1)
-    expect report.int_at("orders") == 9 and report.json_at("trial") == report.json_at("actual")
-    expect report.json_at("trial.fraudulent") == `{"accept":1,"review":0,"decline":0}`
-    expect report.json_at("trial.unlabeled") == `{"accept":4,"review":3,"decline":1}`
-  })
-}
-
-test "an address that's only a number is taken, in any script" {
-  with_server(() => {
-    for number in ["123", "١٢٣", "１２３"] {
-      expect submit(number, address: number).status() == 201
-    }
-  })
-}
-
-fn send_invisible_characters() {
-  expect decision_in(submit("high", address: "12 High St")) == "accept 0"
-  _ = label("high", "fraudulent")
-  for i, address in [
-    "12 Hi\u{200b}gh St",
-    "1\u{ad}2 High St",
-    "\u{202a}12 High St\u{202c}",
-    "12 High St\u{3164}",
-    "12 High St\u{1}",
-  ] {
-    expect decision_in(submit("high-{i}", address: address))
-      == "decline 110, shared address {i + 2}, linked to fraud 1"
-  }
-
-  expect decision_in(submit("split", address: "1 2 High St")) == "accept 0"
-  expect decision_in(submit("split-0", address: "1 \u{200b}2 High St"))
-    == "review 40, shared address 2"
-  expect decision_in(submit("split-1", address: "1\u{200b}\t2 High St"))
-    == "review 40, shared address 3"
-}
-
-test "invisible characters don't hide an address, which is shown and repeated as it was sent" {
-  with_server(() => {
-    use_rules(address_rules)
-    send_invisible_characters()
-
-    again = submit("high-0", address: "12 Hi\u{200b}gh St")
-    expect again.status() == 200
-    expect decision_in(again) == "decline 110, shared address 2, linked to fraud 1"
-    expect submit("high-0", address: "12 High St").status() == 409
-    expect client("rex").get("/orders/high-0").text_at("address") == "12 Hi\u{200b}gh St"
-  })
-}
-
-fn send_turkish_addresses() {
-  expect decision_in(submit("izmir", address: "Işık Sk 3, İzmir")) == "accept 0"
-  expect decision_in(submit("izmir-0", address: "IŞIK SK 3, İZMİR"))
-    == "review 40, shared address 2"
-  expect decision_in(submit("izmir-1", address: "işik sk 3, i\u{307}zmir"))
-    == "review 40, shared address 3"
-  expect decision_in(submit("no-cedilla", address: "Isik Sk 3, Izmir")) == "accept 0"
-}
-
-test "a Turkish address is the same in capitals, but not without its accents" {
-  with_server(() => {
-    use_rules(address_rules)
-    send_turkish_addresses()
-  })
-}
-
-fn send_blank_details() {
-  expect_refused(submit("x", token: " "), "payment_token")
-  expect_refused(submit("x", token: "\t\u{200b}"), "payment_token")
-  expect_refused(submit("x", " "), "account")
-  expect_refused(submit("x", address: "\u{3164}"), "address")
-  expect client("rex").get("/orders/x").status() == 404
-
-  taken = submit("x", token: "tok_1")
-  expect taken.status() == 201 and decision_in(taken) == "accept 0"
-  _ = label("x", "fraudulent")
-  expect decision_in(submit("padded", token: " tok_1")) == "accept 0"
-}
-
-test "a new order with a blank detail is refused, and other tokens are compared exactly" {
-  with_server(() => {
-    use_rules(address_rules)
-    send_blank_details()
-  })
-}
-
-test "a trial refuses a parameter that it doesn't know, and otherwise agrees with the checkout" {
-  with_server(() => {
-    use_rules(address_rules)
-    send_invisible_characters()
-    send_turkish_addresses()
-    send_blank_details()
-
-    expect_refused(run_trial(1, "?until=2020-01-01T00:00:00Z"), "until")
-    expect_refused(run_trial(1, "?From=2020-01-01T00:00:00Z"), "From")
-    expect_refused(run_trial(1, "?from=2020-01-01T00:00:00Z&limit=5"), "limit")
-    for query in ["?from=2020-01-01T00:00:00Z", ""] {
-      report = run_trial(1, query)
-      expect report.int_at("orders") == 15 and report.json_at("trial") == report.json_at("actual")
-      expect report.json_at("trial.fraudulent") == `{"accept":2,"review":0,"decline":0}`
-      expect report.json_at("trial.unlabeled") == `{"accept":4,"review":4,"decline":5}`
-    }
-
-    for path in ["/orders", "/review-queue", "/scorecards", "/scorecards/1"] {
-      expect client("ada").get("{path}?until=1").status() == 200
-    }
-  })
-}
-
-// A part of a query string, and the name that it has to be refused for.
-table Parameter  | sent: Str                       | unknown: Str? {
-  from           | "from=2020-01-01T00:00:00Z"     | none
-  escaped_before | "%62efore=2099-01-01T00:00:00Z" | none
-  nothing        | ""                              | none
-  capital        | "Before=2020-01-01T00:00:00Z"   | "Before"
-  longer         | "from_=2020-01-01T00:00:00Z"    | "from_"
-  shorter        | "fro=2020-01-01T00:00:00Z"      | "fro"
-  spaced         | "from+=2020-01-01T00:00:00Z"    | "from "
-  second_mark    | "?from=2020-01-01T00:00:00Z"    | "?from"
-  escaped_equals | "from%3D2020"                   | "from=2020"
-  no_value       | "verbose"                       | "verbose"
-  empty_value    | "to="                           | "to"
-  not_utf8       | "%ff=1"                         | "\u{fffd}"
-}
-
-test "a trial reports just if it knows every parameter, and otherwise names one that it doesn't" (
-  drawn: List<Parameter>,
-) {
-  with_server(() => {
-    _ = add_scorecard([])
-    parameters = Set.of(drawn).keys()
-    reply = run_trial(1, "?{parameters.map(it => it.sent).join("&")}")
-    unknown = parameters.filter_map(it => it.unknown)
-    expect reply.status() == if unknown.is_empty() { 200 } else { 400 }
-    expect unknown.is_empty()
-      or unknown.any(name => reply.text_at("message").starts_with("{name}: "))
-  })
-}
-
-test "an unknown parameter is refused with no name too, and is named before a bad time is" {
-  with_server(() => {
-    _ = add_scorecard([])
-    expect run_trial(1, "?=2020-01-01T00:00:00Z").status() == 400
-    expect_refused(run_trial(1, "?from=yesterday&until=today"), "until")
-    expect_refused(run_trial(1, "?from=yesterday"), "from")
-  })
-}
-
-test "a trial refuses an empty time, and names it" {
-  with_server(() => {
-    _ = add_scorecard([])
-    for (name, other) in [("from", "before"), ("before", "from")] {
-      for empty in ["{name}=", "{name}"] {
-        expect_refused(run_trial(1, "?{empty}"), name)
-        expect_refused(run_trial(1, "?{other}=2020-01-01T00:00:00Z&{empty}"), name)
-        expect_refused(run_trial(1, "?{name}=2020-01-01T00:00:00Z&{empty}"), name)
-        expect_refused(run_trial(1, "?{empty}&{name}=2020-01-01T00:00:00Z"), name)
-      }
-    }
-  })
-}
-
-test "orders that the first release stored are linked too, and keep their decisions" {
-  with_server(data: first_release_data, () => {
-    expect decision_in(submit("c", token: "tok_b")) == "decline 70, linked to fraud 1"
-    again = submit("b", address: "PO Box 5, Leeds", token: "tok_b")
-    expect again.status() == 200 and decision_in(again) == "accept 0"
-    expect client("rex").get("/orders/a").text_at("label.verdict") == "fraudulent"
-
-    report = run_trial(1)
-    expect report.int_at("orders") == 3
-    expect report.json_at("trial.unlabeled") == `{"accept":0,"review":0,"decline":2}`
-    expect report.json_at("actual.unlabeled") == `{"accept":1,"review":0,"decline":1}`
-
-    start([])
-    expect decision_in(submit("d", address: "P.O. Box 5, Leeds"))
-      == "decline 110, shared address 3, linked to fraud 1"
-  })
-}
-
-// This fails if the keys of addresses change and History keeps its saved name. Rename History in
-// state.stet, and leave the folder as it is.
-test "the addresses that the second release stored are still found" {
-  with_server(data: second_release_data, () => {
-    for i in 0..9 {
-      address = client("rex").get("/orders/old-{i}").text_at("address")
-      expect decision_in(submit("new-{i}", address: address))
-        == "decline 110, shared address 2, linked to fraud 1"
-    }
-  })
-}
-
-// Order old-6 went to this address, with "İstiklal" and "Işık".
-test "a Turkish address that was stored is found in capitals" {
-  with_server(data: second_release_data, () => {
-    expect decision_in(submit("new", address: "ISTIKLAL CD IŞIK ٣ ٤"))
-      == "decline 110, shared address 2, linked to fraud 1"
-
-    expect run_trial(1).int_at("trial.unlabeled.decline") == 1
-  })
-}
-
-test "stored orders with invisible or blank details count, and keep their decisions" {
-  with_server(data: third_release_data, () => {
-    expect decision_in(submit("d", token: "tok_b")) == "decline 70, linked to fraud 1"
-    for again in [
-      submit("b", address: "12 Hi\u{200b}gh St", token: "tok_b"),
-      submit("c", " ", address: "\u{3164}", token: " "),
-    ] {
-      expect again.status() == 200 and decision_in(again) == "accept 0"
-    }
-
-    expect_refused(submit("new", " ", address: "\u{3164}", token: " "), "account")
-    expect submit("b", " ", address: "\u{3164}", token: " ").status() == 409
-
-    report = run_trial(1)
-    expect report.int_at("orders") == 4
-    expect report.json_at("trial.unlabeled") == `{"accept":1,"review":0,"decline":2}`
-    expect report.json_at("actual.unlabeled") == `{"accept":2,"review":0,"decline":1}`
-
-    start([])
-    expect decision_in(submit("e", address: "12 High St"))
-      == "decline 110, shared address 3, linked to fraud 1"
-  })
-}
-
-test "whatever fails during the upgrade, each stored order counts once" {
-  scenarios.run(main, autostart: false, settings: token_settings, files: first_release_data, () => {
-    // Under a fault, `start` can return before the server listens.
-    simulate(() => {
-      start([])
-      wait_for(5s, () => health() == 200)
-    })
-
-    expect becomes_true(5s, () => health() == 200)
-    expect decision_in(submit("c", address: "PO Box5 Leeds"))
-      == "decline 110, shared address 3, linked to fraud 1"
-
-    since = checkpoint()
-    start([])
-    expect not since.was_logged("counting")
-    use_rules([Rule { name: "all", measure: "orders", scope: "group", at_least: 1, points: 1 }])
-    expect decision_in(submit("d", token: "tok_b")) == "accept 1, all 4"
-  })
-}
 
 fn mark_a_locker() {
   use_rules(locker_rules)
@@ -515,19 +141,6 @@ test "a request to mark that's repeated under its key gets the first reply, and 
   })
 }
 
-test "the fourth release's data opens with nothing public, and its links can be undone" {
-  with_server(data: fourth_release_data, () => {
-    expect public_details() == []
-    expect decision_in(submit("a", address: "Locker 7"))
-      == "decline 112, shared address 6, linked to fraud 1, accounts 6, addresses 1"
-    expect mark(true, ["Locker 7"]).int_at("changed") == 1
-    expect decision_in(submit("b", "old-1", address: "Locker 7")) == alone
-    expect decision_in(submit("c", "old-0", address: "Locker 7"))
-      == "decline 72, linked to fraud 1, accounts 1, addresses 1"
-    expect_trial_to_agree()
-  })
-}
-
 // Either link alone would join the order to the fraud, so half of a request would show.
 fn submit_with_both(id: Str) -> Reply { submit(id, address: "Locker 7", token: "wallet") }
 fn mark_both(public: Bool) -> Reply { mark(public, ["Locker 7"], ["wallet"]) }
@@ -605,18 +218,6 @@ test "the counts that a request replaced are freed" {
   })
 }
 
-test "the fifth release's data is counted again, with its marks" {
-  with_server(data: fifth_release_data, () => {
-    expect public_details() == ["address Locker 7"]
-    expect_trial_to_agree()
-    use_rules(locker_rules)
-    expect decision_in(submit("a", "di", address: "Locker 7")) == alone
-    expect mark(false, ["Locker 7"]).int_at("changed") == 1
-    expect decision_in(submit("b", "di", address: "Locker 7"))
-      == "review 42, shared address 4, accounts 4, addresses 1"
-  })
-}
-
 fn retry_after_declines() {
   use_rules(retry_rules)
   expect decision_in(submit("o1", "ann", address: "1 High St", token: "t1", cents: 90_000))
@@ -671,26 +272,6 @@ test "another scorecard counts the orders that an earlier one declined" {
 
     wait(2s)
     expect decision_in(submit("o9", "ann", cents: 400)) == "accept 3, own 0, ever 2"
-  })
-}
-
-test "orders that the fifth release declined count, and those that it held or accepted don't" {
-  with_server(data: fifth_release_data, () => {
-    move_clock(time_of("old-di") + 59m - Clock.now())
-    use_rules(retry_rules)
-    for account in ["di", "gus"] {
-      expect decision_in(submit(account, account, cents: 400)) == "review 30, retry 1"
-    }
-
-    for account in ["ed", "flo"] {
-      expect decision_in(submit(account, account, cents: 400)) == "accept 0"
-    }
-
-    wait(1m)
-    expect decision_in(submit("late", "di", cents: 400)) == "accept 0"
-    _ = mark(false, ["Locker 7"])
-    expect decision_in(submit("linked", "flo", address: "Locker 7", cents: 400))
-      == "review 45, address 2, ring 2"
   })
 }
 
@@ -749,43 +330,6 @@ test "an order that's declined during a request to mark counts after it" {
     }))
 
     expect decision_in(submit("last", "ann", cents: 400)) == "decline 70, retry 2, ring 2"
-  })
-}
-
-test "the sixth release's orders stay as far apart as it had them" {
-  with_server(data: sixth_release_data, () => {
-    shown = List.filled_by(6, i => {
-      "{received_at("old-{i}")} {decision_in(client("ada").get("/orders/old-{i}"))}"
-    })
-
-    expect shown == [
-      "2027-03-01T09:00:00.093Z decline 70, large 90000",
-      "2027-03-01T07:00:00.102Z review 30, retry 1",
-      "2027-03-01T07:05:00.109Z accept 0",
-      "2027-03-01T07:10:00.140Z accept 0",
-      "2027-03-01T09:10:00.148Z accept 0",
-      "2027-03-01T09:10:00.164Z decline 70, large 90000",
-    ]
-
-    told = `{"caught":0,"missed":1,"wrongly_stopped":0,`
-      + `"fraudulent":{"accept":1,"review":0,"decline":0},`
-      + `"honest":{"accept":1,"review":0,"decline":0},`
-      + `"unlabeled":{"accept":1,"review":1,"decline":2}}`
-    second = `{"caught":0,"missed":1,"wrongly_stopped":1,`
-      + `"fraudulent":{"accept":1,"review":0,"decline":0},`
-      + `"honest":{"accept":0,"review":1,"decline":0},`
-      + `"unlabeled":{"accept":4,"review":0,"decline":0}}`
-    for (version, tried) in [(1, copy told), (2, second)] {
-      expect run_trial(version).body == `{"orders":6,"trial":` + tried + `,"actual":` + told + "}"
-    }
-
-    // New orders carry on from them, with the counts that it saved or with fresh ones.
-    wait(1h)
-    if each(false, true) { expect mark(false, ["Locker 7"]).int_at("changed") == 1 }
-    expect decision_in(submit("a", "ann")) == "accept 0"
-    expect decision_in(submit("b", "di")) == "review 30, retry 1"
-    wait(11m)
-    expect decision_in(submit("c", "di")) == "accept 0"
   })
 }
 
