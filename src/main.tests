@@ -3,7 +3,7 @@
 import server/access_test { Customer }
 import server/request_search
 import server/scenarios { anonymous, checkpoint, kill, start }
-import ./scenes/helpers { client, label, mark, submit, use_rules, with_server }
+import ./scenes/helpers { client, label, mark, submit, token_settings, use_rules, with_server }
 import ./scenes/rules { busy_account, linked_to_fraud }
 
 with scenarios
@@ -48,6 +48,26 @@ test "the server won't start if one token has two jobs" {
     start([shared_token])
     expect since.exit_codes() == [2] and since.was_logged("also in another list")
   })
+}
+
+test "the server won't start without all three lists of tokens, and makes no data folder" {
+  missing = each("CHECKOUT_TOKENS", "ANALYST_TOKENS", "REVIEWER_TOKENS")
+  others = token_settings.filter(it => not it.starts_with(missing))
+
+  // A scene's usual data folder is there from the start.
+  scenarios.run(main, autostart: false, settings: others + ["DATA=unmade"], () => {
+    since = checkpoint()
+    start([])
+    expect since.exit_codes() == [2] and since.was_logged(missing)
+    expect not has_data_folder()
+
+    start(token_settings)
+    expect has_data_folder()
+  })
+}
+
+fn has_data_folder() -> Bool {
+  scenarios.main_host().edit_disk(disk => disk.folders.has("unmade"))
 }
 
 fn set_up_shop(name: Str) -> Customer {

@@ -15,23 +15,23 @@ fn retry_after_declines() {
   use_rules(retry_rules)
   expect decision_in(submit("o1", "ann", address: "1 High St", token: "t1", cents: 90_000))
     == "decline 70, large 90000"
-  expect decision_in(submit("o2", "ann", address: "1 High St", token: "t1", cents: 400))
+  expect decision_in(submit("o2", "ann", address: "1 High St", token: "t1"))
     == "review 35, retry 1, address 1"
-  expect decision_in(submit("o3", "ann", cents: 400)) == "review 30, retry 1"
+  expect decision_in(submit("o3", "ann")) == "review 30, retry 1"
   expect decision_in(submit("o4", "bo", address: "1 high st", cents: 60_000))
     == "decline 75, large 60000, address 1"
-  expect decision_in(submit("o5", "cy", token: "t1", cents: 400)) == "review 40, ring 2"
+  expect decision_in(submit("o5", "cy", token: "t1")) == "review 40, ring 2"
 
   _ = label("o1", "honest")
   _ = label("o2", "fraudulent")
   kill()
   start([])
-  expect decision_in(submit("o6", "ann", address: "1 High St", cents: 400))
+  expect decision_in(submit("o6", "ann", address: "1 High St"))
     == "decline 75, retry 1, address 2, ring 2"
 
   expect mark(true, ["1 High St"]).int_at("changed") == 1
-  expect decision_in(submit("o7", "bo", address: "1 High St", cents: 400)) == "review 30, retry 1"
-  expect decision_in(submit("o8", "cy", cents: 400)) == "review 40, ring 2"
+  expect decision_in(submit("o7", "bo", address: "1 High St")) == "review 30, retry 1"
+  expect decision_in(submit("o8", "cy")) == "review 40, ring 2"
 }
 
 test "a declined order counts against later ones, across labels, a restart and a mark" {
@@ -64,7 +64,7 @@ test "another scorecard counts the orders that an earlier one declined" {
     ])
 
     wait(2s)
-    expect decision_in(submit("o9", "ann", cents: 400)) == "accept 3, own 0, ever 2"
+    expect decision_in(submit("o9", "ann")) == "accept 3, own 0, ever 2"
   })
 }
 
@@ -83,8 +83,8 @@ test "a trial counts the orders that its own scorecard declines, even before its
 
     // The checkout goes by what was really declined, which the trial didn't change.
     use_rules(retry_rules)
-    expect decision_in(submit("ann again", "ann", cents: 400)) == "accept 0"
-    expect decision_in(submit("bo again", "bo", cents: 400)) == "review 30, retry 1"
+    expect decision_in(submit("ann again", "ann")) == "accept 0"
+    expect decision_in(submit("bo again", "bo")) == "review 30, retry 1"
   })
 }
 
@@ -95,11 +95,10 @@ test "taking a mark off restores its links, and leaves the outcomes that were gi
     _ = mark(true, ["Locker 7"])
     expect decision_in(submit("o2", "bo", address: "Locker 7", cents: 90_000))
       == "decline 70, large 90000"
-    expect decision_in(submit("would have been declined", "bo", address: "Locker 7", cents: 400))
+    expect decision_in(submit("would have been declined", "bo", address: "Locker 7"))
       == "review 30, retry 1"
     _ = mark(false, ["Locker 7"])
-    expect decision_in(submit("o4", "cy", address: "Locker 7", cents: 400))
-      == "review 45, address 2, ring 2"
+    expect decision_in(submit("o4", "cy", address: "Locker 7")) == "review 45, address 2, ring 2"
     expect_trial_to_agree()
   })
 }
@@ -122,6 +121,6 @@ test "an order that's declined during a request to mark counts after it" {
       if i == 0 { mark(true, ["Locker 7"]) } else { submit("o{i}", "ann", cents: 90_000) }
     }))
 
-    expect decision_in(submit("last", "ann", cents: 400)) == "decline 70, retry 2, ring 2"
+    expect decision_in(submit("last", "ann")) == "decline 70, retry 2, ring 2"
   })
 }

@@ -2,7 +2,7 @@
 // them.
 import server/scenarios
 import ./helpers {
-  client, decision_in, expect_refused, label, run_trial, submit, use_rules, with_server,
+  client, decision_in, expect_refused, ids_listed, label, run_trial, submit, use_rules, with_server,
 }
 import ./rules { address_rules }
 
@@ -115,6 +115,20 @@ test "a new order with a blank detail is refused, and other tokens are compared 
   with_server(() => {
     use_rules(address_rules)
     send_blank_details()
+  })
+}
+
+test "an empty field or an address with no letter is refused before a taken id or another blank is" {
+  with_server(() => {
+    expect submit("o1", "ann").status() == 201
+    expect_refused(submit("o1", "ann", address: "-"), "address")
+    taken = submit("o1", "ann", address: "\u{3164}")
+    expect taken.status() == 409 and taken.text_at("error") == "id_taken"
+
+    expect_refused(submit("o2", " ", address: "-"), "address")
+    expect_refused(submit("o2", " ", address: "\u{3164}"), "account")
+    expect_refused(submit("o2", " ", token: ""), "payment_token")
+    expect ids_listed("/orders") == ["o1"]
   })
 }
 

@@ -1,7 +1,7 @@
 // What /healthz says while the disk fails.
 import tasks
 import server/scenarios { DiskFault, becomes_true, consistently, kill, set_disk_fault, start, wait }
-import ./helpers { health, submit, with_server }
+import ./helpers { add_scorecard, health, label, submit, with_server }
 
 with scenarios
 
@@ -25,6 +25,20 @@ test "/healthz gives 503 from when an order can't be saved until saving works ag
   })
 }
 
+test "a label or a scorecard that can't be saved doesn't take /healthz down" {
+  with_server(() => {
+    _ = submit("o1", "ann")
+    set_disk_fault(:error)
+    expect label("o1", "honest").status() == 503 and add_scorecard([]).status() == 503
+    wait(3s)
+    expect health() == 200
+
+    expect submit("o2", "ann").status() == 503
+    wait(3s)
+    expect health() == 503
+  })
+}
+
 table Drive | fault: DiskFault {
   working   | :ok
   broken    | :error
@@ -32,8 +46,8 @@ table Drive | fault: DiskFault {
 }
 
 table Sent  | id: Str? | cents: Int {
-  new_order | none     | 500
-  repeat    | "first"  | 500
+  new_order | none     | 400
+  repeat    | "first"  | 400
   id_taken  | "first"  | 1
   malformed | none     | -1
 }

@@ -17,8 +17,10 @@ pub fn with_server(data: [(Str, [u8])] = [], scene: fn()) {
   scenarios.run(main.main, settings: token_settings, files: data, scene)
 }
 
-pub fn client(name: Str) -> TestClient {
-  as_user(name).with_header("authorization", "Bearer {name}-secret-0123456789")
+// `key` is an idempotency-key header, here and below. An empty one isn't sent.
+pub fn client(name: Str, key: Str = "") -> TestClient {
+  signed_in = as_user(name).with_header("authorization", "Bearer {name}-secret-0123456789")
+  signed_in.with_header("idempotency-key", key)
 }
 
 // The status of /healthz, or none if the server doesn't answer.
@@ -26,20 +28,19 @@ pub fn health() -> Int? {
   if anonymous().get("/healthz").end is :status(code) { code } else { none }
 }
 
-// Sends an order. With no `account`, it comes from one of its own, which is named by its id. `key`
-// is an idempotency-key header, and an empty one isn't sent.
+// Sends an order. With no `account`, it comes from one of its own, which is named by its id.
 pub fn submit(
   id: Str,
   account: Str? = none,
   address: Str? = none,
   token: Str? = none,
-  cents: Int = 500,
+  cents: Int = 400,
   key: Str = "",
 ) -> Reply {
   var order = json.object().put("id", id).put("account", account else id).put("amount_cents", cents)
   if address is some(text) { order = order.put("address", text) }
   if token is some(text) { order = order.put("payment_token", text) }
-  client("shop").with_header("idempotency-key", key).post("/orders", order.finish())
+  client("shop", key).post("/orders", order.finish())
 }
 
 // The outcome and the score, and then each listed rule with its value.
@@ -61,15 +62,25 @@ pub fn received_at(id: Str) -> Text { client("ada").get("/orders/{id}").text_at(
 
 pub fn time_of(id: Str) -> Moment { time.parse(received_at(id)) else panic("it's a time") }
 
-pub fn label(id: Str, verdict: Str, reviewer: Str = "rex") -> Reply {
-  body = json.object().put("verdict", verdict).finish()
-  client(reviewer).put("/orders/{id.percent_encode()}/label", body)
+pub fn ids_listed(path: Str) -> List<Text> {
+  page = client("rex").get(path)
+  List.filled_by(Size(page.int_at("items.size")), i => page.text_at("items.{i}.id"))
 }
 
-// Saves a scorecard that holds an order at 30 points, and declines it at 70.
-pub fn add_scorecard(rules: List<Rule>) -> Reply {
-  card = json.object().put("name", "card").put("review_at", 30).put("decline_at", 70)
-  client("ada").post("/scorecards", card.put("rules", rules).finish())
+pub fn label(id: Str, verdict: Str, reviewer: Str = "rex", key: Str = "") -> Reply {
+  body = json.object().put("verdict", verdict).finish()
+  client(reviewer, key).put("/orders/{id.percent_encode()}/label", body)
+}
+
+// Saves a scorecard that holds an order at 30 points.
+pub fn add_scorecard(
+  rules: List<Rule>,
+  name: Str = "card",
+  decline_at: Int = 70,
+  key: Str = "",
+) -> Reply {
+  card = json.object().put("name", name).put("review_at", 30).put("decline_at", decline_at)
+  client("ada", key).post("/scorecards", card.put("rules", rules).finish())
 }
 
 pub fn activate(version: Int) -> Reply {
@@ -103,7 +114,7 @@ pub fn mark(
   var body = json.object().put("public", public)
   if not addresses.is_empty() { body = body.put("addresses", addresses) }
   if not tokens.is_empty() { body = body.put("payment_tokens", tokens) }
-  client("ada").with_header("idempotency-key", key).post("/public-details", body.finish())
+  client("ada", key).post("/public-details", body.finish())
 }
 
 pub fn public_details(query: Str = "") -> List<Text> {

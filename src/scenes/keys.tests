@@ -1,11 +1,38 @@
 // Requests that repeat an idempotency key. An order ignores its key, which orders.tests shows.
 import tasks
 import server/scenarios { Reply, count_writes_containing, set_disk_fault, wait }
-import ./helpers { Few, decision_in, mark, public_details, submit, use_rules, with_server }
+import ./helpers {
+  Few, add_scorecard, client, decision_in, label, mark, public_details, submit, use_rules,
+  with_server,
+}
 import ./releases { fourth_release_data }
 import ./rules { locker_rules }
 
 with scenarios
+
+test "a scorecard that's repeated under its key is saved once, and no other can use that key" {
+  with_server(() => {
+    for _ in 0..2 {
+      saved = add_scorecard([], key: "k1")
+      expect saved.status() == 201 and saved.int_at("version") == 1
+    }
+
+    reused = add_scorecard([], name: "other", key: "k1")
+    expect reused.status() == 409 and reused.text_at("error") == "key_reused"
+    expect add_scorecard([]).int_at("version") == 2
+  })
+}
+
+test "a label that's repeated under its key gets the first reply, and undoes no correction" {
+  with_server(() => {
+    _ = submit("o1", "ann")
+    first = label("o1", "fraudulent", key: "k2")
+    _ = label("o1", "honest")
+    again = label("o1", "fraudulent", key: "k2")
+    expect again.status() == 200 and again.body == first.body
+    expect client("rex").get("/orders/o1").text_at("label.verdict") == "honest"
+  })
+}
 
 test "a request to mark that's repeated under its key gets the first reply, and changes nothing" {
   with_server(() => {

@@ -1,7 +1,10 @@
 // Taking orders, answering their repeats, and showing them.
 import tasks
 import server/scenarios { kill, start, wait }
-import ./helpers { Few, activate, add_scorecard, client, label, submit, use_rules, with_server }
+import ./helpers {
+  Few, activate, add_scorecard, client, expect_refused, ids_listed, label, submit, use_rules,
+  with_server,
+}
 import ./rules { Rule, busy_account, linked_to_fraud }
 
 with scenarios
@@ -139,6 +142,19 @@ test "an id that no path could name is refused" {
   })
 }
 
+test "an id has up to 200 bytes, and may have a control character that's not in ASCII" {
+  with_server(() => {
+    expect submit("é".repeat(100), "ann").status() == 201
+    expect_refused(submit("é".repeat(100) + "x", "ann"), "id")
+    expect_refused(submit("a\u{7f}", "ann"), "id")
+    expect submit("a\u{9f}", "ann").status() == 201
+  })
+}
+
+test "an order for nothing is taken" {
+  with_server(() => { expect submit("o1", "ann", cents: 0).status() == 201 })
+}
+
 test "a reviewer sees an order as it was sent, with its decision and its label" {
   with_server(() => {
     use_rules([busy_account])
@@ -156,9 +172,24 @@ test "a reviewer sees an order as it was sent, with its decision and its label" 
   })
 }
 
-fn ids_listed(path: Str) -> List<Text> {
-  page = client("rex").get(path)
-  List.filled_by(Size(page.int_at("items.size")), i => page.text_at("items.{i}.id"))
+test "orders are listed in pages, newest first, and from the start if `from` isn't a cursor" {
+  with_server(() => {
+    for n in 1..=51 { _ = submit("o{n}", "ann") }
+    newest_first = List.filled_by(51, i => "o{51 - i}")
+    expect ids_listed("/orders") == newest_first[..50]
+
+    first = client("rex").get("/orders")
+    last = "/orders?from={first.text_at("next")}"
+    expect ids_listed(last) == ["o1"] and client("rex").get(last).json_at("next") == "null"
+    for other in ["junk", "2099-01-01T00:00:00Z"] {
+      expect client("rex").get("/orders?from={other}").body == first.body
+    }
+
+    expect ids_listed("/orders?limit=200") == newest_first
+    for limit in [0, 201] {
+      expect_refused(client("rex").get("/orders?limit={limit}"), "limit")
+    }
+  })
 }
 
 test "the queue has the held orders, oldest first, until they're labeled" {

@@ -16,7 +16,7 @@ with scenarios
 test "orders that the first release stored are linked too, and keep their decisions" {
   with_server(data: first_release_data, () => {
     expect decision_in(submit("c", token: "tok_b")) == "decline 70, linked to fraud 1"
-    again = submit("b", address: "PO Box 5, Leeds", token: "tok_b")
+    again = submit("b", address: "PO Box 5, Leeds", token: "tok_b", cents: 500)
     expect again.status() == 200 and decision_in(again) == "accept 0"
     expect client("rex").get("/orders/a").text_at("label.verdict") == "fraudulent"
 
@@ -83,8 +83,8 @@ test "stored orders with invisible or blank details count, and keep their decisi
   with_server(data: third_release_data, () => {
     expect decision_in(submit("d", token: "tok_b")) == "decline 70, linked to fraud 1"
     for again in [
-      submit("b", address: "12 Hi\u{200b}gh St", token: "tok_b"),
-      submit("c", " ", address: "\u{3164}", token: " "),
+      submit("b", address: "12 Hi\u{200b}gh St", token: "tok_b", cents: 500),
+      submit("c", " ", address: "\u{3164}", token: " ", cents: 500),
     ] {
       expect again.status() == 200 and decision_in(again) == "accept 0"
     }
@@ -132,18 +132,14 @@ test "orders that the fifth release declined count, and those that it held or ac
   with_server(data: fifth_release_data, () => {
     move_clock(time_of("old-di") + 59m - Clock.now())
     use_rules(retry_rules)
-    for account in ["di", "gus"] {
-      expect decision_in(submit(account, account, cents: 400)) == "review 30, retry 1"
-    }
+    for account in ["di", "gus"] { expect decision_in(submit(account)) == "review 30, retry 1" }
 
-    for account in ["ed", "flo"] {
-      expect decision_in(submit(account, account, cents: 400)) == "accept 0"
-    }
+    for account in ["ed", "flo"] { expect decision_in(submit(account)) == "accept 0" }
 
     wait(1m)
-    expect decision_in(submit("late", "di", cents: 400)) == "accept 0"
+    expect decision_in(submit("late", "di")) == "accept 0"
     _ = mark(false, ["Locker 7"])
-    expect decision_in(submit("linked", "flo", address: "Locker 7", cents: 400))
+    expect decision_in(submit("linked", "flo", address: "Locker 7"))
       == "review 45, address 2, ring 2"
   })
 }
