@@ -12,9 +12,10 @@ pub const token_settings: List<Text> = [
   "REVIEWER_TOKENS=rex:rex-secret-0123456789,rae:rae-secret-0123456789",
 ]
 
-// Runs a scene on a server that has just started. Its data folder is empty unless `data` gives one.
-pub fn with_server(data: [(Str, [u8])] = [], scene: fn()) {
-  scenarios.run(main.main, settings: token_settings, files: data, scene)
+// Runs a scene on a server whose data folder is empty, unless `data` gives one. Without
+// `autostart`, the scene has to start it.
+pub fn with_server(data: [(Str, [u8])] = [], autostart: Bool = true, scene: fn()) {
+  scenarios.run(main.main, autostart: autostart, settings: token_settings, files: data, scene)
 }
 
 // `key` is an idempotency-key header, here and below. An empty one isn't sent.

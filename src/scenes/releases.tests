@@ -10,7 +10,8 @@ pub const first_release_data: [(Str, [u8])] = embed "../../test/first-release/"
 pub const second_release_data: [(Str, [u8])] = embed "../../test/second-release/"
 
 // The third release wrote this one, with `address_rules` active. Order a went to "12 High St" and
-// was labeled fraudulent. Then came orders b and c, as they're sent below. All three were accepted.
+// was labeled fraudulent. Order b went there with a zero-width space, and had the token tok_b.
+// Order c's details were all blank. All three were accepted.
 pub const third_release_data: [(Str, [u8])] = embed "../../test/third-release/"
 
 // The fourth release wrote this one, with `locker_rules` active. Five accounts each sent an order
@@ -26,3 +27,8 @@ pub const fifth_release_data: [(Str, [u8])] = embed "../../test/fifth-release/"
 // before old-4. The first scorecard has "large" and "retry", and the second holds an order whose
 // group had another account within the hour. "Locker 7" was marked public before old-3.
 pub const sixth_release_data: [(Str, [u8])] = embed "../../test/sixth-release/"
+
+// The seventh release wrote this one, with `locker_rules` active. Ann's order to "Locker 7" was
+// labeled fraudulent. Bo's went there too, and shared the token "wallet" with Cy's to "2 Elm St".
+// Then the locker and the token were marked public, and Bo sent an order to "2 Elm St".
+pub const seventh_release_data: [(Str, [u8])] = embed "../../test/seventh-release/"

@@ -1,13 +1,12 @@
 // Starting on the data of an earlier release. releases.tests says what each folder holds.
 import server/scenarios { becomes_true, checkpoint, move_clock, start, wait, wait_for }
-import ../main
 import ./helpers {
   client, decision_in, expect_refused, expect_trial_to_agree, health, mark, public_details,
-  received_at, run_trial, submit, time_of, token_settings, use_rules, with_server,
+  received_at, run_trial, submit, time_of, use_rules, with_server,
 }
 import ./releases {
   fifth_release_data, first_release_data, fourth_release_data, second_release_data,
-  sixth_release_data, third_release_data,
+  seventh_release_data, sixth_release_data, third_release_data,
 }
 import ./rules { Rule, alone, locker_rules, retry_rules }
 
@@ -32,29 +31,23 @@ test "orders that the first release stored are linked too, and keep their decisi
 }
 
 test "whatever fails during the upgrade, each stored order counts once" {
-  scenarios.run(
-    main.main,
-    autostart: false,
-    settings: token_settings,
-    files: first_release_data,
-    () => {
-      // Under a fault, `start` can return before the server listens.
-      simulate(() => {
-        start([])
-        wait_for(5s, () => health() == 200)
-      })
-
-      expect becomes_true(5s, () => health() == 200)
-      expect decision_in(submit("c", address: "PO Box5 Leeds"))
-        == "decline 110, shared address 3, linked to fraud 1"
-
-      since = checkpoint()
+  with_server(data: first_release_data, autostart: false, () => {
+    // Under a fault, `start` can return before the server listens.
+    simulate(() => {
       start([])
-      expect not since.was_logged("counting")
-      use_rules([Rule { name: "all", measure: "orders", scope: "group", at_least: 1, points: 1 }])
-      expect decision_in(submit("d", token: "tok_b")) == "accept 1, all 4"
-    },
-  )
+      wait_for(5s, () => health() == 200)
+    })
+
+    expect becomes_true(5s, () => health() == 200)
+    expect decision_in(submit("c", address: "PO Box5 Leeds"))
+      == "decline 110, shared address 3, linked to fraud 1"
+
+    since = checkpoint()
+    start([])
+    expect not since.was_logged("counting")
+    use_rules([Rule { name: "all", measure: "orders", scope: "group", at_least: 1, points: 1 }])
+    expect decision_in(submit("d", token: "tok_b")) == "accept 1, all 4"
+  })
 }
 
 // This fails if the keys of addresses change and History keeps its saved name. Rename History in
@@ -90,7 +83,7 @@ test "stored orders with invisible or blank details count, and keep their decisi
     }
 
     expect_refused(submit("new", " ", address: "\u{3164}", token: " "), "account")
-    expect submit("b", " ", address: "\u{3164}", token: " ").status() == 409
+    expect submit("b", " ", address: "\u{3164}", token: " ", cents: 500).status() == 409
 
     report = run_trial(1)
     expect report.int_at("orders") == 4
@@ -133,7 +126,6 @@ test "orders that the fifth release declined count, and those that it held or ac
     move_clock(time_of("old-di") + 59m - Clock.now())
     use_rules(retry_rules)
     for account in ["di", "gus"] { expect decision_in(submit(account)) == "review 30, retry 1" }
-
     for account in ["ed", "flo"] { expect decision_in(submit(account)) == "accept 0" }
 
     wait(1m)
@@ -178,5 +170,21 @@ test "the sixth release's orders stay as far apart as it had them" {
     expect decision_in(submit("b", "di")) == "review 30, retry 1"
     wait(11m)
     expect decision_in(submit("c", "di")) == "accept 0"
+  })
+}
+
+test "the seventh release's data opens with no recount, and keeps its marks and its groups" {
+  with_server(data: seventh_release_data, autostart: false, () => {
+    since = checkpoint()
+    start([])
+    expect not since.was_logged("counting")
+    expect public_details() == ["address Locker 7", "payment_token wallet"]
+    expect decision_in(submit("a", "cy", address: "Locker 7", token: "wallet"))
+      == "accept 2, accounts 2, addresses 2"
+
+    expect mark(false, ["Locker 7"]).int_at("changed") == 1
+    expect decision_in(submit("b", "cy"))
+      == "decline 72, linked to fraud 1, accounts 3, addresses 2"
+    expect_trial_to_agree()
   })
 }
