@@ -51,11 +51,14 @@ test "spacing, commas and full stops only matter where they split a number" {
   }
 }
 
-test "the same goes for a longer address" (before: List<Typed>, after: List<Typed>) {
+test "in a long address, spacing, commas and full stops only matter where they split a number" (
+  before: List<Typed>,
+  after: List<Typed>,
+) {
   check_filler_between(before, after)
 }
 
-test "case makes no difference" (address: List<Typed>) {
+test "case makes no difference to an address" (address: List<Typed>) {
   text = text_of(address)
   expect address_key(unicode.upper(text)) == address_key(unicode.lower(text))
 }
@@ -211,7 +214,9 @@ table Tricky    | text: Str {
   joiner        | "\u{34f}"
 }
 
-test "nor does case matter in combination, or how accents are stored" (address: List<Tricky>) {
+test "in a run of special letters, neither case nor how accents are stored matters" (
+  address: List<Tricky>,
+) {
   text = address.map(it => it.text).join("")
   check_every_case_of(text)
   expect address_key(unicode.nfd(text)) == address_key(unicode.nfc(text))
@@ -219,7 +224,7 @@ test "nor does case matter in combination, or how accents are stored" (address: 
 
 // Keys are saved, and a toolchain with a newer Unicode can change them as well as an edit can. If
 // this fails, give History a new saved name in state.stet before you update the digest.
-test "the keys are those that history_3 was saved with" {
+test "the keys of addresses are those that the stored counts and marks were saved with" {
   var hash = sha256.Sha256()
   for chars in every_char().chunks(64) {
     hash.add(address_key(chars.map(c => "1 {c}a{c}").join("")))

@@ -2,7 +2,8 @@ import sim
 import ./events { Address, Id, Label, Order }
 import ./scorecard { WindowSeconds }
 
-// Adds an order that arrives this long after the start. Lockers and wallets are public.
+// Adds an order for which the clock says `at`, counting from the start. Lockers and wallets are
+// public.
 fn History.buy(
   edit self,
   account: Id,
@@ -11,6 +12,7 @@ fn History.buy(
   token: Id? = none,
   cents: Cents = 100,
   previous: Outcome? = none,
+  reading: Reading? = none,
 ) {
   position = @events_learned
   order = Order { id: "o{position}", account, amount_cents: cents, address, payment_token: token }
@@ -21,7 +23,7 @@ fn History.buy(
 
   @learn(
     position,
-    :ordered(Arrival { order, at: Moment.from_seconds(1_800_000_000) + at }),
+    :ordered(Arrival { order, at: Moment.from_seconds(1_800_000_000) + at, reading }),
     public,
     previous,
   )
@@ -84,13 +86,22 @@ test "an account and a token that are spelled alike are unrelated" {
   expect history.value(:orders, :payment_token) == 1
 }
 
-test "windows keep sliding after a clock that ran far ahead is put right" {
+test "orders with no reading keep aging after a clock that ran far ahead is put right" {
   var history = History()
   history.buy("ann", at: 24h * 3650)
   history.buy("ann", at: 0s)
   expect history.value(:orders, :account, within: 60) == 2
   history.buy("ann", at: 60s)
   expect history.value(:orders, :account, within: 60) == 1
+}
+
+test "orders with readings age by those alone, even if the clock ran far ahead between them" {
+  var history = History()
+  history.buy("ann", at: 0s, reading: Reading { run: 1, ms: 0 })
+  history.buy("ann", at: 24h * 3650, reading: Reading { run: 1, ms: 1 })
+  expect history.value(:orders, :account, within: 60) == 2
+  history.buy("ann", at: 0s, reading: Reading { run: 1, ms: 60_000 })
+  expect history.value(:orders, :account, within: 60) == 2
 }
 
 test "accounts are linked through any number of shared details" {
@@ -187,7 +198,7 @@ test "an amount is exact wherever its window begins among the blocks" {
   }
 }
 
-test "so is a group's, among blocks of every size, whether its orders were moved or annexed" {
+test "a group's amount is exact among blocks of every size, whether it was moved or annexed" {
   edges = [1, 2, 7, 8, 9, 63, 64, 72, 511, 512, 1024].map(block => block * block_size)
   positions = edges.flat_map(edge => List.filled_by(3, i => edge - 1 + i))
   var history = History.moving_at_most(each(0, 2_000))

@@ -382,7 +382,7 @@ test "decisions and a trial's report agree with the model, for any scorecards an
 }
 
 // Few drafts have an order's outcome hang on those before it. In these two, it always does.
-test "so they do where one decline leads to the next, or prevents it" (
+test "decisions and trials agree with the model where one decline leads to the next, or prevents it" (
   steps: List<Step>,
   scopes: (Scope, Scope),
   window: Length?,

@@ -122,7 +122,7 @@ test "any request to mark whose key is used gets its answer at once, and starts 
 }
 
 // A client that gives up on a long request sends it again, and by then others may be waiting.
-test "so does one that came before its key was used, once the first has been answered" {
+test "a request to mark whose key is used while it waits is answered without waiting its turn" {
   with_server(data: fourth_release_data, () => {
     (second, status) = each(("Locker 7", 200), ("Locker 8", 409))
     set_disk_fault(:slow(200ms))
