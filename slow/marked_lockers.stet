@@ -4,12 +4,10 @@
 //
 //     export PROGRAM=$PWD/tmp/main PORT=8099 URL=http://127.0.0.1:8099 DATA=$(mktemp -d)
 //     stet run slow/marked_lockers.stet
-import exec
-import json
 import tasks
-import web
 import /test/service {
-  Answer, Marking, Order, Rule, Scorecard, Version, client, mark, run_trial, start,
+  Marking, Order, Scorecard, Version, add_scorecard, client, hundred_rules, mark, run_trial, start,
+  stop, submit,
 }
 
 const order_count = 200_000
@@ -19,22 +17,17 @@ const measures: List<Text> = [
   "fraudulent_orders", "declined_orders",
 ]
 
-fn hundred_rules() -> Scorecard {
-  rules = List.filled_by(100, i => Rule {
-    name: "{i}",
-    measure: measures[i % measures.size],
-    scope: "group",
-    within_seconds: 3_600 * (i + 1),
-    at_least: 2,
-    points: 1,
+fn draft_scorecard() -> Scorecard {
+  rules = hundred_rules(measures, (i, rule) => {
+    rule.within_seconds = 3_600 * (i + 1)
+    rule.at_least = 2
   })
 
   Scorecard { name: "hundred", review_at: 30, decline_at: 70, rules }
 }
 
-fn submit(shop: web.Client, id: Str, address: Str) -> Answer {
-  order = Order { id, account: id, amount_cents: 100, address, payment_token: id }
-  shop.post_json<Answer>("/orders", json.encode(order))
+fn strangers_order(id: Str, address: Str) -> Order {
+  Order { id, account: id, amount_cents: 100, address, payment_token: id }
 }
 
 // Returns the quickest of three.
@@ -52,21 +45,21 @@ fn time_trial(draft: Version, accepted: Int) -> Duration {
 fn main() {
   server = start()
   (shop, analyst) = (client("shop"), client("ada"))
-  draft = analyst.post_json<Version>("/scorecards", json.encode(hundred_rules()))
+  draft = add_scorecard(analyst, draft_scorecard())
   _ = tasks.map_index(order_count, max_tasks: 64, i => {
     address = if i % 500 == 0 { "Locker {i / 500 % 8 + 1}" } else { "{i} High St" }
-    submit(shop, "{i}", address).score
+    submit(shop, strangers_order("{i}", address)).score
   })
 
   before = time_trial(draft, accepted: 199_608)
   for n in 1..=8 {
     marking = Marking { public: true, addresses: ["Locker {n}"] }
     if mark(analyst, marking) != 1 { panic("the locker wasn't marked") }
-    _ = submit(shop, "after {n}", "Locker {n}")
+    _ = submit(shop, strangers_order("after {n}", "Locker {n}"))
   }
 
   after = time_trial(draft, accepted: 199_616)
   Console.print("the trial took {before}, and {after} after the requests")
   if after > before + before / 2 { panic("the requests slowed the trial") }
-  if exec.stop(server, :term, 10s) is not :exited(0) { panic("the server didn't stop cleanly") }
+  stop(server)
 }

@@ -4,13 +4,11 @@
 //
 //     export PROGRAM=$PWD/tmp/main PORT=8099 URL=http://127.0.0.1:8099 DATA=$(mktemp -d)
 //     stet run slow/public_locker.stet
-import exec
-import json
 import tasks
 import web
 import /test/service {
-  Answer, Marking, Order, Rule, Scorecard, activate, client, label_fraudulent, mark, run_trial,
-  start,
+  Marking, Order, Rule, Scorecard, activate, client, label_fraudulent, mark, run_trial, start, stop,
+  submit,
 }
 
 const order_count = 200_000
@@ -41,10 +39,10 @@ fn ten_rules() -> Scorecard {
 }
 
 // Sends an order to the locker from an account of its own, and returns its score.
-fn submit(shop: web.Client, id: Str) -> Int {
+fn send_to_locker(shop: web.Client, id: Str) -> Int {
   order = Order { id, account: id, amount_cents: 1, address: "Locker 7" }
   sent_at = Clock.monotonic()
-  answer = shop.post_json<Answer>("/orders", json.encode(order))
+  answer = submit(shop, order)
   if Clock.monotonic() - sent_at > 2s { panic("an order waited for over two seconds") }
   answer.score
 }
@@ -59,7 +57,7 @@ fn mark_locker(public: Bool) {
 fn keep_ordering(shop: web.Client, till: Int) {
   var sent = 0, marked = 0
   while marked < 100 {
-    score = submit(shop, "till {till} {sent}")
+    score = send_to_locker(shop, "till {till} {sent}")
     sent += 1
     if score == alone {
       marked += 1
@@ -73,12 +71,12 @@ fn main() {
   server = start()
   (shop, analyst) = (client("shop"), client("ada"))
   saved = activate(analyst, ten_rules())
-  _ = submit(shop, "fraud")
+  _ = send_to_locker(shop, "fraud")
   label_fraudulent(client("rex"), "fraud")
 
   // The mark goes on and off twenty times, and is left off.
   for round in 0..20 {
-    _ = tasks.map_index(order_count / 20, max_tasks: 64, i => submit(shop, "{round} {i}"))
+    _ = tasks.map_index(order_count / 20, max_tasks: 64, i => send_to_locker(shop, "{round} {i}"))
     mark_locker(public: round % 2 == 0)
   }
 
@@ -88,7 +86,7 @@ fn main() {
       keep_ordering(shop, till: task)
     } else {
       mark_locker(public: true)
-      if submit(shop, "after") != alone { panic("the answer came before the mark") }
+      if send_to_locker(shop, "after") != alone { panic("the answer came before the mark") }
     }
 
     task
@@ -96,5 +94,5 @@ fn main() {
 
   report = run_trial(analyst, saved)
   if report.trial != report.actual { panic("the trial doesn't match what happened") }
-  if exec.stop(server, :term, 10s) is not :exited(0) { panic("the server didn't stop cleanly") }
+  stop(server)
 }

@@ -1,12 +1,9 @@
 // Runs the built server through an attack, with the largest scorecard, orders and request to mark
 // that it takes.
-import exec
-import json
 import tasks
-import web
 import ./service {
-  Answer, Marking, Order, Rule, Scorecard, activate, client, label_fraudulent, mark, run_trial,
-  start,
+  Marking, Order, Scorecard, activate, client, hundred_rules, kill, label_fraudulent, mark,
+  run_trial, start, stop, submit,
 }
 
 // Each of two accounts gets half, which is too many to move when they're linked.
@@ -20,28 +17,24 @@ const measures: List<Text> = [
 fn longest(name: Str) -> Text { name.pad_end(200, 'x') }
 
 fn largest_scorecard() -> Scorecard {
-  rules = List.filled_by(100, i => Rule {
-    name: longest("{i}"),
-    measure: measures[i % measures.size],
-    scope: "group",
-    within_seconds: 3_155_760_000,
-    at_least: 1 + i / measures.size * 100,
-    points: 1_000_000,
+  rules = hundred_rules(measures, (i, rule) => {
+    rule.name = longest(rule.name)
+    rule.within_seconds = 3_155_760_000
+    rule.at_least = 1 + i / measures.size * 100
+    rule.points = 1_000_000
   })
 
   Scorecard { name: longest("card"), review_at: 30_000_000, decline_at: 50_000_000, rules }
 }
 
-fn submit(shop: web.Client, id: Str, account: Int, token: Int) -> Answer {
-  order = Order {
+fn largest_order(id: Str, account: Int, token: Int) -> Order {
+  Order {
     id: longest(id),
     account: longest("{account}"),
     amount_cents: max_cents,
     address: "{id} ".pad_end(1000, 'x'),
     payment_token: longest("{token}"),
   }
-
-  shop.post_json<Answer>("/orders", json.encode(order))
 }
 
 fn main() {
@@ -52,7 +45,7 @@ fn main() {
   outcomes = tasks.map_index(
     order_count,
     max_tasks: 32,
-    i => submit(shop, "{i}", account: i % 2, token: i).outcome,
+    i => submit(shop, largest_order("{i}", account: i % 2, token: i)).outcome,
   )
 
   declined = List.filled_by(order_count, i => i).filter(i => outcomes[i] == "decline")
@@ -60,25 +53,27 @@ fn main() {
   label_fraudulent(reviewer, longest("{order_count - 1}"))
 
   // All of that is really on the disk, and one order joins the two accounts.
-  _ = exec.stop(server, :kill, 0s)
+  kill(server)
   server = start()
-  link = submit(shop, "link", account: 0, token: 1)
+  link = submit(shop, largest_order("link", account: 0, token: 1))
   total = order_count + 1
   if link.rules[..5].map(hit => hit.value) != [total, total * max_cents, 2, order_count, 1] {
     panic("the joined group's counts are wrong")
   }
 
   if link.rules[5].value != declined.size { panic("the joined group's declines are wrong") }
-  if submit(shop, "link", account: 0, token: 1) != link { panic("a repeat got another answer") }
+  if submit(shop, largest_order("link", account: 0, token: 1)) != link {
+    panic("a repeat got another answer")
+  }
 
   // These take six bytes for each of their own in JSON. The token splits the group again.
   addresses = List.filled_by(999, i => "{i}".pad_end(1000, '\u{1}'))
   marking = Marking { public: true, addresses, payment_tokens: [longest("1")] }
   if mark(analyst, marking) != 1_000 { panic("a detail wasn't marked") }
 
-  _ = exec.stop(server, :kill, 0s)
+  kill(server)
   server = start()
-  split = submit(shop, "split", account: 1, token: 1)
+  split = submit(shop, largest_order("split", account: 1, token: 1))
   half = order_count / 2
   if split.rules[..5].map(hit => hit.value) != [half + 1, (half + 1) * max_cents, 1, half, 1] {
     panic("the split group's counts are wrong")
@@ -93,5 +88,5 @@ fn main() {
     panic("the trial doesn't match what happened")
   }
 
-  if exec.stop(server, :term, 10s) is not :exited(0) { panic("the server didn't stop cleanly") }
+  stop(server)
 }

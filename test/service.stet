@@ -24,6 +24,12 @@ pub fn start() -> exec.Child {
   server
 }
 
+pub fn stop(server: exec.Child) {
+  if exec.stop(server, :term, 10s) is not :exited(0) { panic("the server didn't stop cleanly") }
+}
+
+pub fn kill(server: exec.Child) { _ = exec.stop(server, :kill, 0s) }
+
 pub fn client(name: Str) -> web.Client {
   url = settings.url("URL") else panic("URL isn't set")
   web.Client { site: web.site(url), auth: web.bearer_from_secret(token_of(name), url) }
@@ -36,6 +42,23 @@ pub data Rule is json.Json {
   within_seconds: Int? = none,
   at_least: Int,
   points: Int,
+}
+
+// As many rules as a scorecard may have. They're all about the group, and take the measures in
+// turn. `adjust` is given each one with its index, to set its window, bound or points.
+pub fn hundred_rules(measures: [Str], adjust: fn(Int, edit Rule)) -> List<Rule> {
+  List.filled_by(100, i => {
+    var rule = Rule {
+      name: "{i}",
+      measure: measures[i % measures.size],
+      scope: "group",
+      at_least: 0,
+      points: 1,
+    }
+
+    adjust(i, edit rule)
+    rule
+  })
 }
 
 pub data Scorecard is json.Json { name: Text, review_at: Int, decline_at: Int, rules: List<Rule> }
@@ -52,8 +75,20 @@ pub data Order is json.Json {
 pub data Hit { value: Int, points: Int }
 pub data Answer is json.Json { outcome: Text, score: Int, rules: List<Hit> }
 
+// `key` is an idempotency-key header.
+pub fn submit(shop: web.Client, order: Order, key: Str? = none) -> Answer {
+  var headers = List<(Str, Str)>()
+  if key is some(text) { headers.push(("idempotency-key", text)) }
+  request = web.Request { method: "POST", headers, body: :json(json.encode(order)) }
+  shop.request("/orders", request).parse_json<Answer>()
+}
+
+pub fn add_scorecard(analyst: web.Client, card: Scorecard) -> Version {
+  analyst.post_json<Version>("/scorecards", json.encode(card))
+}
+
 pub fn activate(analyst: web.Client, card: Scorecard) -> Version {
-  saved = analyst.post_json<Version>("/scorecards", json.encode(card))
+  saved = add_scorecard(analyst, card)
   _ = analyst.request("/active-scorecard", web.Request {
     method: "PUT",
     body: :json(json.encode(saved)),
