@@ -5,7 +5,6 @@ import json { Json }
 import unicode
 import server/store
 import ./measures { named_in }
-import ./scorecard { Scope }
 import ./stopwatch { Reading }
 
 // An event's place in the log, counting from 0. It settles what came first, whatever the clock
@@ -104,17 +103,28 @@ pub data Order is Json {
   payment_token: Id? = none,
 }
 
-// The fields that link orders, and what to tell a checkout that sends a blank one.
-pub table LinkField | if_blank: Literal {
-  account           | "must have more than spacing and invisible characters"
-  address           | "must have a visible letter or a digit"
-  payment_token     | "must have more than spacing and invisible characters"
+// An order's details are the fields that can link it to others. Each kind has the name of its
+// field. The names and the codes are saved in keys, so they must never change.
+pub table DetailKind | code: u8 {
+  account            | 1
+  address            | 2
+  payment_token      | 3
 }
+
+// A Mark's kind used to be saved as a Scope, though no Mark ever had one of these two.
+pub DetailKind is store.Row { removed = ["order", "group"] }
+
+claim DetailKind.account.name == "account"
+  and DetailKind.address.name == "address"
+  and DetailKind.payment_token.name == "payment_token"
+
+// An account, an address's key or a payment token.
+pub type Detail = (DetailKind, Text)
 
 // A new order can't have a blank detail. The types allow one, since stored orders may have it, and
 // so may their repeats.
-pub fn Order.blank_field(self) -> LinkField? {
-  claim if result is some(field) { @is_blank_at(field.name) } else { not @has_blank() }
+pub fn Order.blank_detail(self) -> DetailKind? {
+  claim if result is some(kind) { @is_blank_at(kind) } else { not @has_blank() }
 
   if is_blank(@account) { return :account }
   if @address is some(address) and not has_visible_letter_or_digit(address) { return :address }
@@ -136,9 +146,6 @@ pub type Verdict = honest | fraudulent
 // What a reviewer found out about an order. A later label replaces it.
 pub data Label is Json { verdict: Verdict, reviewer: Text, at: Moment }
 
-// An account, an address's key or a payment token.
-pub type Detail = (Scope, Text)
-
 // It may be blank, since some stored orders' addresses are.
 pub type MarkedAddress = Text where 1 <= it.size <= 1_000
 
@@ -158,8 +165,8 @@ pub fn Marking.values(self) -> List<Text> {
 pub fn Marking.details(self) -> List<Detail> {
   claim result == named_in(self)
 
-  @addresses.map(it => (Scope.address, address_key(it)))
-    + @payment_tokens.map(it => (Scope.payment_token, Text(it)))
+  @addresses.map(it => (DetailKind.address, address_key(it)))
+    + @payment_tokens.map(it => (DetailKind.payment_token, Text(it)))
 }
 
 pub type Event =

@@ -134,7 +134,7 @@ test "a detail is blank if it has only spacing and invisible characters, or an a
       Order { ..plain, payment_token: text },
     ]
 
-    refused = orders.map(order => order.blank_field() is not none)
+    refused = orders.map(order => order.blank_detail() is not none)
     expect (c, refused) == (c, [is_empty, is_wordless, is_empty])
   }
 }

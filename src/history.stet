@@ -4,7 +4,7 @@
 //
 // A History is for one set of public details. To change that set, another is counted from the log.
 import server/store
-import ./events { Arrival, Cents, Event, EventLog, Position, Verdict, address_key }
+import ./events { Arrival, Cents, DetailKind, Event, EventLog, Position, Verdict, address_key }
 import ./marks { Marks, PublicFields, When }
 import ./scorecard { Decision, Measure, Outcome, Rule, Scope, Scorecard }
 import ./state { Cases }
@@ -13,13 +13,6 @@ import ./stopwatch { Reading, ms_between }
 // A number that stands for one account, address, payment token or group.
 type Subject = Int
 
-// The code is saved in keys, so it must never change.
-table Kind      | code: u8 {
-  account       | 1
-  address       | 2
-  payment_token | 3
-}
-
 data Details {
   account: Subject,
   address: Subject? = none,
@@ -27,14 +20,14 @@ data Details {
   public: PublicFields = PublicFields {},
 }
 
-fn Details.list(self) -> List<(Kind, Subject)> {
-  var all: List<(Kind, Subject)> = [(:account, @account)]
+fn Details.list(self) -> List<(DetailKind, Subject)> {
+  var all: List<(DetailKind, Subject)> = [(:account, @account)]
   if @address is some(address) { all.push((:address, address)) }
   if @payment_token is some(token) { all.push((:payment_token, token)) }
   all
 }
 
-fn Details.is_public(self, kind: Kind) -> Bool {
+fn Details.is_public(self, kind: DetailKind) -> Bool {
   match kind {
     :account => false
     :address => @public.address
@@ -99,7 +92,7 @@ type Orders = store.Iter<Position, Entry, store.InMemory, store.ByIndex<(Subject
 
 // The latest order in which a subject was seen with some detail, such as an account with a token.
 // Counting the recent sightings counts each such detail once.
-data Sighting { kind: Kind, latest: Position, is_public: Bool = false }
+data Sighting { kind: DetailKind, latest: Position, is_public: Bool = false }
 data SightingIndexes { recency: store.Index<(Subject, u8, Position)>, public: store.Index<Subject> }
 
 SightingIndexes is store.Indexes<(Subject, Subject), Sighting> {
@@ -396,7 +389,7 @@ fn History.new_subject(edit self) -> Subject {
   @last_subject
 }
 
-fn History.subject_for(edit self, kind: Kind, name: Str) -> Subject {
+fn History.subject_for(edit self, kind: DetailKind, name: Str) -> Subject {
   if @subjects.get((kind.code, name)) is some(known) { return known }
   subject = @new_subject()
   @subjects.insert((kind.code, name), subject)
@@ -553,7 +546,7 @@ fn History.total_between(self, subject: Subject, start: Position, end: Position)
   orders.map(row => Int(row.value().cents)).sum()
 }
 
-fn History.count_details(self, kind: Kind, subject: Subject, start: Position) -> Int {
+fn History.count_details(self, kind: DetailKind, subject: Subject, start: Position) -> Int {
   of_kind = @sightings.all_by(it => it.recency).under((subject, kind.code))
   of_kind.from((subject, kind.code, start)).count()
 }

@@ -6,9 +6,8 @@ import server/http { Attempt, Request, Response }
 import server/slots
 import server/verbs { Verbs }
 import ./access { Analyst, Reader }
-import ./events { Id, MarkedAddress, Marking }
+import ./events { DetailKind, Id, MarkedAddress, Marking }
 import ./paging { Page, PageQuery }
-import ./scorecard { Scope }
 import ./state { database }
 
 pub fn add_routes(edit router: http.Router<Text>) {
@@ -87,7 +86,7 @@ fn keep_spare_empty() {
   while tasks.sleep(1s) is :woke { _ = with_spare(() => true, state.discard_leftovers) }
 }
 
-data MarkView is Json { kind: Scope, value: Text, analyst: Text, at: Moment }
+data MarkView is Json { kind: DetailKind, value: Text, analyst: Text, at: Moment }
 
 fn list(_: Reader, request: Request, query: PageQuery) -> Page<MarkView> {
   database.read(request, state => {

@@ -1,12 +1,11 @@
 // Which addresses and tokens are public now, and which will be once a request has been worked out.
 import server/store
-import ./events { Arrival, Detail, Event, Marking, Position, address_key }
+import ./events { Arrival, Detail, DetailKind, Event, Marking, Position, address_key }
 import ./measures { Public, key_of, named_in }
-import ./scorecard { Scope }
 
 // Who made a detail public, and how they spelled it. `place` is the position of their request, and
 // then of the value within it.
-pub data Mark { kind: Scope, value: Text, analyst: Text, at: Moment, place: (Position, Int) }
+pub data Mark { kind: DetailKind, value: Text, analyst: Text, at: Moment, place: (Position, Int) }
 
 data MarkIndexes { place: store.Index<(Position, Int)> }
 

@@ -1,6 +1,8 @@
 // What a rule measures, as README.md defines it. This is only for claims, so it's slow and plain,
 // and shares no code with the scoring except `address_key`.
-import ./events { Arrival, Cents, Detail, Event, EventLog, Marking, Position, Verdict, address_key }
+import ./events {
+  Arrival, Cents, Detail, DetailKind, Event, EventLog, Marking, Position, Verdict, address_key,
+}
 import ./scorecard { Measure, Outcome, Rule, Scope, Scorecard, points_for }
 import ./stopwatch { Reading }
 
@@ -86,8 +88,8 @@ pub spec fn with_marking(public: Public, marking: Marking) -> Public {
 }
 
 pub spec fn named_in(marking: Marking) -> [Detail] {
-  marking.addresses.map(it => (Scope.address, key_of(it) else ""))
-    + marking.payment_tokens.map(it => (Scope.payment_token, Text(it)))
+  marking.addresses.map(it => (DetailKind.address, key_of(it) else ""))
+    + marking.payment_tokens.map(it => (DetailKind.payment_token, Text(it)))
 }
 
 pub spec fn is_public(detail: Detail?, public: Public) -> Bool {

@@ -7,7 +7,7 @@ import server/http { Request, Response }
 import server/rules
 import server/verbs { Verbs }
 import ./access { Checkout, Reader, Reviewer }
-import ./events { Label, Order, Position, Verdict }
+import ./events { DetailKind, Label, Order, Position, Verdict }
 import ./health
 import ./paging { Page, PageQuery }
 import ./scorecard { Decision }
@@ -68,8 +68,13 @@ fn take_order(edit state: State, order: Order, now: Moment, reading: Reading) ->
     :first(at) => reply(201, order, state.case_at(at))
     :repeat(at) => reply(200, order, state.case_at(at))
     :id_taken => fail error.conflict("A different order has this id.", code: "id_taken")
-    :blank(field) => fail error.with_field(error.bad_request("{field.if_blank}"), field.name)
+    :blank(kind) => fail error.with_field(error.bad_request("{why_blank(kind)}"), kind.name)
   }
+}
+
+table why_blank(kind: DetailKind) -> Literal {
+  :account or :payment_token => "must have more than spacing and invisible characters"
+  :address                   => "must have a visible letter or a digit"
 }
 
 fn reply(status: http.Success, order: Order, case: Case) -> Response {

@@ -3,7 +3,9 @@
 // time however long the history is. It has to agree with history.stet, and model.tests checks that.
 part proofs/totals, proofs/values, proofs/regrouped_links, proofs/regrouped_totals
 
-import ./events { Arrival, Cents, Detail, Event, Marking, Position, Verdict, address_key }
+import ./events {
+  Arrival, Cents, Detail, DetailKind, Event, Marking, Position, Verdict, address_key,
+}
 import ./groups { Groups }
 import ./measures {
   Past, Public, are_linked, have_own_positions, is_counted, is_public, measure_of, named_in,
@@ -56,7 +58,7 @@ pub type Scorer {
   pub readonly card: Scorecard,
   windows: List<Window>,
   orders: List<Seen> = [],
-  subjects: Map<(Scope, Text), Subject> = Map(),
+  subjects: Map<Detail, Subject> = Map(),
   orders_with: List<List<Size>> = [],  // By subject, the indexes of the orders that have it.
   public: Set<Subject> = Set(),
   groups: Groups = Groups(),
@@ -193,7 +195,7 @@ fn file_under(edit orders_with: List<List<Size>>, subject: Subject, index: Size)
   orders_with[subject].push(index)
 }
 
-fn Scorer.subject_for(edit self, kind: Scope, name: Str) -> Subject {
+fn Scorer.subject_for(edit self, kind: DetailKind, name: Str) -> Subject {
   claim @subjects.get((kind, name)) == result
   claim are_kept(@subjects, old @subjects)
   claim if has_links(@known, @known_public, old @subjects, @groups) {

@@ -2,7 +2,7 @@
 import server/rules
 import server/saved_state { Tx }
 import server/store
-import ./events { Arrival, Detail, Event, EventLog, Label, LinkField, Marking, Order, Position }
+import ./events { Arrival, Detail, DetailKind, Event, EventLog, Label, Marking, Order, Position }
 import ./history { History }
 import ./marks { Marks }
 import ./measures { named_in, public_after }
@@ -214,7 +214,7 @@ pub spec fn State.has_order(self, id: Str) -> Bool {
   }
 }
 
-pub type Submitted = first(Position) | repeat(Position) | id_taken | blank(LinkField)
+pub type Submitted = first(Position) | repeat(Position) | id_taken | blank(DetailKind)
 
 pub fn State.submit(edit self, order: Order, now: Moment, reading: Reading) -> Submitted {
   claim if (old self).is_in_step() { @is_in_step() }
@@ -223,8 +223,8 @@ pub fn State.submit(edit self, order: Order, now: Moment, reading: Reading) -> S
   claim (result is :first(_)) == (not (old self).has_order(order.id) and not order.has_blank())
   claim if result is not :first(_) { identical(self, old self) }
 
-  // A field that's said to be blank is blank.
-  claim if result is :blank(field) { order.is_blank_at(field.name) }
+  // A detail that's said to be blank is blank.
+  claim if result is :blank(kind) { order.is_blank_at(kind) }
 
   // Once an order has been taken, its id is known.
   claim if not order.has_blank() { @has_order(order.id) }
@@ -255,7 +255,7 @@ pub fn State.submit(edit self, order: Order, now: Moment, reading: Reading) -> S
     return if earlier.order == order { :repeat(position) } else { :id_taken }
   }
 
-  if order.blank_field() is some(field) { return :blank(field) }
+  if order.blank_detail() is some(kind) { return :blank(kind) }
 
   position = @record(:ordered(Arrival { order, at: now, reading }))
   decision = @counts().score_newest(@active_scorecard())
