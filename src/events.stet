@@ -121,6 +121,9 @@ claim DetailKind.account.name == "account"
 // An account, an address's key or a payment token.
 pub type Detail = (DetailKind, Text)
 
+// Which of an order's details are public.
+pub data PublicFields { address: Bool = false, payment_token: Bool = false }
+
 // A new order can't have a blank detail. The types allow one, since stored orders may have it, and
 // so may their repeats.
 pub fn Order.blank_detail(self) -> DetailKind? {

@@ -4,8 +4,10 @@
 //
 // A History is for one set of public details. To change that set, another is counted from the log.
 import server/store
-import ./events { Arrival, Cents, DetailKind, Event, EventLog, Position, Verdict, address_key }
-import ./marks { Marks, PublicFields, When }
+import ./events {
+  Arrival, Cents, DetailKind, Event, EventLog, Position, PublicFields, Verdict, address_key,
+}
+import ./marks { Marks, When }
 import ./scorecard { Decision, Measure, Outcome, Rule, Scope, Scorecard }
 import ./state { Cases }
 import ./stopwatch { Reading, ms_between }

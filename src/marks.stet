@@ -1,6 +1,6 @@
 // Which addresses and tokens are public now, and which will be once a request has been worked out.
 import server/store
-import ./events { Arrival, Detail, DetailKind, Event, Marking, Position, address_key }
+import ./events { Arrival, Detail, DetailKind, Event, Marking, Position, PublicFields, address_key }
 import ./measures { Public, key_of, named_in }
 
 // Who made a detail public, and how they spelled it. `place` is the position of their request, and
@@ -53,9 +53,6 @@ fn Marks.is_public(self, detail: Detail, when: When) -> Bool {
   key = saved_key(detail)
   if when is :as_planned and @plan.get(key) is some(planned) { planned } else { @public.has(key) }
 }
-
-// Which of an order's details are public.
-pub data PublicFields { address: Bool = false, payment_token: Bool = false }
 
 pub spec fn Marks.fields_of(self, event: Event, when: When) -> PublicFields {
   :ordered(Arrival { order, .. }) = event else return PublicFields {}

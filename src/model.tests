@@ -1,9 +1,8 @@
 // Compares the service with a slow, plain model that's written from README.md. The model keeps a
 // list of orders, and works out each window and group afresh.
 import random
-import ./events { Arrival, Event, Label, Marking, Order, Verdict }
+import ./events { Arrival, Event, Label, Marking, Order, PublicFields, Verdict }
 import ./history { History }
-import ./marks { PublicFields }
 import ./replay { replay }
 import ./scorecard { Hit, Measure, Outcome, Rule, Scope, Scorecard, WindowSeconds }
 import ./scorer { Scorer }

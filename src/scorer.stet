@@ -4,7 +4,7 @@
 part proofs/totals, proofs/values, proofs/regrouped_links, proofs/regrouped_totals
 
 import ./events {
-  Arrival, Cents, Detail, DetailKind, Event, Marking, Position, Verdict, address_key,
+  Arrival, Cents, Detail, DetailKind, Event, Marking, Position, PublicFields, Verdict, address_key,
 }
 import ./groups { Groups }
 import ./measures {
@@ -30,9 +30,8 @@ data Seen {
   verdict: Verdict? = none,
   is_declined: Bool = false,  // By this scorecard, whatever the checkout was told.
 
-  // These say what's public now, and not what was when the order came.
-  is_address_public: Bool = false,
-  is_token_public: Bool = false,
+  // This says what's public now, and not what was when the order came.
+  public: PublicFields = PublicFields {},
 }
 
 // A subject, and a detail that it was seen with.
@@ -730,28 +729,30 @@ fn Window.value_for(self, seen: Seen, groups: Groups) -> Int? {
 }
 
 fn Seen.take_marks(edit self, public: Set<Subject>) {
-  @is_address_public = @address is some(address) and public.has(address)
-  @is_token_public = @payment_token is some(token) and public.has(token)
+  @public = PublicFields {
+    address: @address is some(address) and public.has(address),
+    payment_token: @payment_token is some(token) and public.has(token),
+  }
 }
 
 fn Seen.linking_address(self) -> Subject? {
-  if @is_address_public { none } else { @address }
+  if @public.address { none } else { @address }
 }
 
 fn Seen.linking_token(self) -> Subject? {
-  if @is_token_public { none } else { @payment_token }
+  if @public.payment_token { none } else { @payment_token }
 }
 
 // The orders of a public address or token are still totaled, for when its mark is taken off.
 fn Seen.is_public_in(self, scope: Scope) -> Bool {
-  (scope is :address and @is_address_public) or (scope is :payment_token and @is_token_public)
+  (scope is :address and @public.address) or (scope is :payment_token and @public.payment_token)
 }
 
 // The detail that this rule counts in `Window.public_uses`, if any.
 fn Seen.public_detail(self, scope: Scope, measure: Measure) -> Subject? {
   match (scope, measure) {
-    (:group, :addresses) if @is_address_public => @address
-    (:group, :payment_tokens) if @is_token_public => @payment_token
+    (:group, :addresses) if @public.address => @address
+    (:group, :payment_tokens) if @public.payment_token => @payment_token
     else => none
   }
 }

@@ -171,16 +171,9 @@ proof fn same_rest_same_totals(
   if 0 <= start < now.0.size { same_rest_same_totals(measure, now, was, start + 1) }
 }
 
-spec fn Seen.with_marks_of(self, other: Seen) -> Seen {
-  Seen {
-    ..self,
-    is_address_public: other.is_address_public,
-    is_token_public: other.is_token_public,
-  }
-}
-
 spec fn differ_in_marks(now: [Seen], was: [Seen]) -> Bool {
-  now.size == was.size and every i in 0..now.size { now[i] == was[i].with_marks_of(now[i]) }
+  now.size == was.size
+    and every i in 0..now.size { now[i] == Seen { ..was[i], public: now[i].public } }
 }
 
 // Outside a group's windows, neither the marks nor the groups matter to what's counted.

@@ -29,8 +29,8 @@ spec fn Seen.stands_for(self, past: Past, numbers: Numbers, public: Public) -> B
     and numbers.get(past.account) == @account
     and is_number_of(@address, past.address, numbers)
     and is_number_of(@payment_token, past.payment_token, numbers)
-    and @is_address_public == is_public(past.address, public)
-    and @is_token_public == is_public(past.payment_token, public)
+    and @public.address == is_public(past.address, public)
+    and @public.payment_token == is_public(past.payment_token, public)
 }
 
 spec fn stand_for_public(subjects: Set<Subject>, public: Public, numbers: Numbers) -> Bool {
@@ -43,8 +43,8 @@ spec fn stand_for_public(subjects: Set<Subject>, public: Public, numbers: Number
 }
 
 spec fn Seen.has_marks(self, public: Set<Subject>) -> Bool {
-  @is_address_public == (@address is some(it) and public.has(it))
-    and @is_token_public == (@payment_token is some(it) and public.has(it))
+  @public.address == (@address is some(it) and public.has(it))
+    and @public.payment_token == (@payment_token is some(it) and public.has(it))
 }
 
 spec fn are_kept(now: Numbers, was: Numbers) -> Bool {
