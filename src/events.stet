@@ -1,5 +1,5 @@
 // What the service learns about the shop. Each event is kept in a log, in the order that it came.
-part proofs/addresses, proofs/details
+part proofs/addresses, proofs/blanks
 
 import json { Json }
 import unicode
@@ -64,12 +64,12 @@ fn is_invisible(c: Char) -> Bool {
 
 // An invisible character is skipped, so it neither makes a break nor hides one.
 fn close_gaps(address: Str) -> Text {
-  claim result.char_list() == without_gaps(seen(address.char_list()))
+  claim result.char_list() == without_gaps(visible(address.char_list()))
 
   var kept = "", follows_digit = false, follows_gap = false
   spec var done: [Char] = []
   for c in address.chars {
-    invariant seen(address.char_list()) == done + seen(_rest.char_list())
+    invariant visible(address.char_list()) == done + visible(_rest.char_list())
     invariant kept.char_list() == without_gaps(done)
     invariant follows_digit == ends_in_digit(without_gaps(done))
     invariant follows_gap == ends_in_gap(done)

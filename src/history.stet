@@ -15,21 +15,22 @@ import ./stopwatch { Reading, ms_between }
 // A number that stands for one account, address, payment token or group.
 type Subject = Int
 
-data Details {
+// The subjects that stand for one order's details.
+data OrderSubjects {
   account: Subject,
   address: Subject? = none,
   payment_token: Subject? = none,
   public: PublicFields = PublicFields {},
 }
 
-fn Details.list(self) -> List<(DetailKind, Subject)> {
+fn OrderSubjects.list(self) -> List<(DetailKind, Subject)> {
   var all: List<(DetailKind, Subject)> = [(:account, @account)]
   if @address is some(address) { all.push((:address, address)) }
   if @payment_token is some(token) { all.push((:payment_token, token)) }
   all
 }
 
-fn Details.is_public(self, kind: DetailKind) -> Bool {
+fn OrderSubjects.is_public(self, kind: DetailKind) -> Bool {
   match kind {
     :account => false
     :address => @public.address
@@ -37,8 +38,8 @@ fn Details.is_public(self, kind: DetailKind) -> Bool {
   }
 }
 
-// The details that an order is filed under. A public one has no orders, and so is in no group.
-fn Details.links(self) -> List<Subject> {
+// The details that can link the order to others. A public one has no orders, and so is in no group.
+fn OrderSubjects.links(self) -> List<Subject> {
   @list().filter_map(((kind, subject)) => if @is_public(kind) { none } else { some(subject) })
 }
 
@@ -46,13 +47,13 @@ fn Details.links(self) -> List<Subject> {
 data Entry {
   elapsed_ms: Int,
   cents: Cents,
-  details: Details,
+  details: OrderSubjects,
   group: Subject,
   verdict: Verdict? = none,
   is_declined: Bool = false,
 }
 
-fn Entry.subjects(self) -> List<Subject> { @details.links() + [@group] }
+fn Entry.filed_under(self) -> List<Subject> { @details.links() + [@group] }
 
 // The store can count a range of keys without reading its rows, but it can only total one key. So
 // amounts are also kept for each block of this many positions.
@@ -74,7 +75,7 @@ data EntryIndexes {
 EntryIndexes is store.Indexes<Position, Entry> {
   fn add_keys(edit self, position: Position, entry: Entry) {
     @time.add(entry.elapsed_ms)
-    for subject in entry.subjects() {
+    for subject in entry.filed_under() {
       @subject.add((subject, position))
       if entry.verdict is some(verdict) { @verdict.add((subject, verdict.name, position)) }
       if entry.is_declined { @declined.add((subject, position)) }
@@ -122,7 +123,10 @@ pub type History {
   // many to move in one change, it's annexed: it keeps its orders, and they count for the larger.
   annexed_by: store.Table<Subject, Subject, store.InMemory, AnnexIndexes> = store.Table(),
   max_orders_moved: Size = 2_000,
-  total_orders_moved: Int = 0,  // This includes the public sightings that were annexed.
+
+  // The orders that have been moved, and the public sightings of groups that were annexed. It tells
+  // a recount how much a batch has written.
+  rows_moved: Int = 0,
 
   // Windows are measured in a time of History's own, which is the sum of the gaps between orders.
   elapsed_ms: Int = 0,
@@ -130,7 +134,10 @@ pub type History {
   last_reading: Reading? = none,
 }
 
-pub History is store.Tables { may edit }
+pub History is store.Tables {
+  may edit
+  rows_moved as "total_orders_moved"
+}
 
 pub fn History.new() -> History { History {} }
 
@@ -144,7 +151,7 @@ pub fn History.is_empty(self) -> Bool {
     and @sightings.size() == 0
     and @annexed_by.size() == 0
     and @last_subject == 0
-    and @total_orders_moved == 0
+    and @rows_moved == 0
     and @elapsed_ms == 0
     and @last_arrival == Moment.epoch()
     and @last_reading is none
@@ -159,7 +166,7 @@ pub fn History.discard_some(edit self, batch_size: Size) {
   _ = @annexed_by.remove_range(:all, batch_size)
   @events_learned = 0
   @last_subject = 0
-  @total_orders_moved = 0
+  @rows_moved = 0
   @elapsed_ms = 0
   @last_arrival = Moment.epoch()
   @last_reading = none
@@ -278,7 +285,7 @@ proof fn same_events_same_history(
 }
 
 // Learns the events that it's missing, but stops once it has written `batch_size` orders, so that
-// they fit in one change. Moved orders count too, since one event can move thousands.
+// they fit in one change. Moved rows count too, since one event can move thousands.
 pub fn History.catch_up(
   edit self,
   log: EventLog,
@@ -298,15 +305,15 @@ pub fn History.catch_up(
     @events_learned == old @events_learned
   }
 
-  stop_at = @events_learned + @total_orders_moved + batch_size
-  while @events_learned < log.size() and @events_learned + @total_orders_moved < stop_at {
+  stop_at = @events_learned + @rows_moved + batch_size
+  while @events_learned < log.size() and @events_learned + @rows_moved < stop_at {
     // This holds after every event, so it doesn't matter where a batch ends.
     invariant if (old self).is_built_from(log, cases, marks, when) {
       @is_built_from(log, cases, marks, when)
     }
 
     invariant old @events_learned < @events_learned <= log.size()
-      or (@events_learned == old @events_learned and @total_orders_moved == old @total_orders_moved)
+      or (@events_learned == old @events_learned and @rows_moved == old @rows_moved)
 
     @learn_next(log, cases, marks, when)
   }
@@ -363,7 +370,7 @@ fn History.add_order(edit self, position: Position, arrival: Arrival, public: Pu
   @last_reading = arrival.reading
 
   order = arrival.order
-  var details = Details { account: @subject_for(:account, order.account), public }
+  var details = OrderSubjects { account: @subject_for(:account, order.account), public }
   if order.address is some(address) {
     details.address = @subject_for(:address, address_key(address))
   }
@@ -399,7 +406,7 @@ fn History.subject_for(edit self, kind: DetailKind, name: Str) -> Subject {
 }
 
 // Joins the groups that these details belong to, and returns the group that results.
-fn History.link(edit self, details: Details) -> Subject {
+fn History.link(edit self, details: OrderSubjects) -> Subject {
   groups = Set.of(details.links().filter_map(detail => @group_of(detail))).keys()
 
   // The largest stays where it is, so an order only moves when its group at least doubles.
@@ -436,7 +443,7 @@ fn History.parts_of(self, group: Subject) -> List<Subject> {
 fn History.move_group(edit self, source: Subject, target: Subject) {
   for position in @orders_of(source).keys() {
     _ = @entries.update(position, entry => { entry.group = target })
-    @total_orders_moved += 1
+    @rows_moved += 1
   }
 
   for (key, sighting) in @sightings.all().under(source).to_list() {
@@ -448,7 +455,7 @@ fn History.annex_group(edit self, source: Subject, target: Subject) {
   for part in @parts_of(source) { @annexed_by.put(part, target) }
   for (key, sighting) in @sightings.all_with_key(it => it.public, source).to_list() {
     @move_sighting(key, sighting, target)
-    @total_orders_moved += 1
+    @rows_moved += 1
   }
 }
 

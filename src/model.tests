@@ -117,7 +117,7 @@ fn group_of_last(orders: [Past], public: Public) -> List<Past> {
 // What the rule measures for the last of these orders, whose group is given.
 fn expected_value(orders: [Past], group: [Past], public: Public, rule: Rule) -> Int? {
   last = orders[orders.size - 1]
-  var seen: List<Past> = match rule.scope {
+  var counted: List<Past> = match rule.scope {
     :order => [last]
     :account => orders.filter(it => it.purchase.account == last.purchase.account)
     :address if not is_private(last.purchase.address, public.addresses) => return none
@@ -127,16 +127,16 @@ fn expected_value(orders: [Past], group: [Past], public: Public, rule: Rule) -> 
     :group => group
   }
 
-  if rule.within_seconds is some(window) { seen.retain(it => last.ms - it.ms < window * 1000) }
+  if rule.within_seconds is some(window) { counted.retain(it => last.ms - it.ms < window * 1000) }
   match rule.measure {
-    :orders => seen.size
-    :amount_cents => seen.sum(it => Int(it.purchase.cents))
-    :accounts => Set.of(seen.map(it => it.purchase.account)).size
-    :addresses => Set.of(seen.filter_map(it => it.purchase.address)).size
-    :payment_tokens => Set.of(seen.filter_map(it => it.purchase.token)).size
-    :honest_orders => seen.count(it => it.verdict is some(:honest))
-    :fraudulent_orders => seen.count(it => it.verdict is some(:fraudulent))
-    :declined_orders => seen.count(it => it.outcome is some(:decline))
+    :orders => counted.size
+    :amount_cents => counted.sum(it => Int(it.purchase.cents))
+    :accounts => Set.of(counted.map(it => it.purchase.account)).size
+    :addresses => Set.of(counted.filter_map(it => it.purchase.address)).size
+    :payment_tokens => Set.of(counted.filter_map(it => it.purchase.token)).size
+    :honest_orders => counted.count(it => it.verdict is some(:honest))
+    :fraudulent_orders => counted.count(it => it.verdict is some(:fraudulent))
+    :declined_orders => counted.count(it => it.outcome is some(:decline))
   }
 }
 

@@ -20,7 +20,8 @@ import ./stopwatch { Reading, ms_between }
 // one of its members.
 type Subject = Size
 
-data Seen {
+// An order as a Scorer keeps it, with a number for each of its details.
+data TrialOrder {
   position: Position,
   elapsed_ms: Int,
   cents: Cents,
@@ -56,7 +57,7 @@ type Window {
 pub type Scorer {
   pub readonly card: Scorecard,
   windows: List<Window>,
-  orders: List<Seen> = [],
+  orders: List<TrialOrder> = [],
   subjects: Map<Detail, Subject> = Map(),
   orders_with: List<List<Size>> = [],  // By subject, the indexes of the orders that have it.
   public: Set<Subject> = Set(),
@@ -149,37 +150,37 @@ fn Scorer.add_order(edit self, position: Position, arrival: Arrival) {
   @last_arrival = arrival.at
   @last_reading = arrival.reading
 
-  order = arrival.order
-  var seen = Seen {
+  sent = arrival.order
+  var order = TrialOrder {
     position,
     elapsed_ms: @elapsed_ms,
-    cents: order.amount_cents,
-    account: @subject_for(:account, order.account),
-    address: order.address.map(address => @subject_for(:address, address_key(address))),
-    payment_token: order.payment_token.map(token => @subject_for(:payment_token, token)),
+    cents: sent.amount_cents,
+    account: @subject_for(:account, sent.account),
+    address: sent.address.map(address => @subject_for(:address, address_key(address))),
+    payment_token: sent.payment_token.map(token => @subject_for(:payment_token, token)),
   }
 
-  seen.take_marks(@public)
+  order.take_marks(@public)
   prove if (old self).is_right() { all_stand_for(@orders, @known, @subjects, @known_public) }
-  if seen.linking_address() is some(address) { @link(seen.account, address) }
-  if seen.linking_token() is some(token) { @link(seen.account, token) }
-  proof linking(@known, @known_public, past, seen, @subjects, old @groups, @groups)
-  file_order(edit @orders_with, seen, @orders.size)
-  @orders.push(seen)
+  if order.linking_address() is some(address) { @link(order.account, address) }
+  if order.linking_token() is some(token) { @link(order.account, token) }
+  proof linking(@known, @known_public, past, order, @subjects, old @groups, @groups)
+  file_order(edit @orders_with, order, @orders.size)
+  @orders.push(order)
   @known = proof_only(@known + [past])
 }
 
-fn file_order(edit orders_with: List<List<Size>>, seen: Seen, index: Size) {
+fn file_order(edit orders_with: List<List<Size>>, order: TrialOrder, index: Size) {
   claim every subject: Subject {
     every i: Size {
       is_filed(orders_with, subject, i)
-        == (is_filed(old orders_with, subject, i) or (i == index and seen.has(subject)))
+        == (is_filed(old orders_with, subject, i) or (i == index and order.has(subject)))
     }
   }
 
-  file_under(edit orders_with, seen.account, index)
-  if seen.address is some(address) { file_under(edit orders_with, address, index) }
-  if seen.payment_token is some(token) { file_under(edit orders_with, token, index) }
+  file_under(edit orders_with, order.account, index)
+  if order.address is some(address) { file_under(edit orders_with, address, index) }
+  if order.payment_token is some(token) { file_under(edit orders_with, token, index) }
 }
 
 fn file_under(edit orders_with: List<List<Size>>, subject: Subject, index: Size) {
@@ -235,9 +236,9 @@ fn Scorer.relabel(edit self, position: Position, verdict: Verdict) {
 
   proof labels_link_nothing(@known, @known_public, position, verdict)
   @known = proof_only(with_label(@known, position, verdict))
-  index = @orders.partition_point(seen => seen.position < position)
+  index = @orders.partition_point(order => order.position < position)
   if @orders[index].position != position { panic("a label names an order") }
-  @revise(index, Seen { ..@orders[index], verdict })
+  @revise(index, TrialOrder { ..@orders[index], verdict })
 }
 
 fn Scorer.decline_newest(edit self) {
@@ -248,11 +249,11 @@ fn Scorer.decline_newest(edit self) {
   proof declines_link_nothing(@known, @known_public)
   @known = proof_only(with_last_declined(@known))
   newest = @orders.size - 1
-  @revise(newest, Seen { ..@orders[newest], is_declined: true })
+  @revise(newest, TrialOrder { ..@orders[newest], is_declined: true })
 }
 
 // Replaces the order at this index, which has been labeled or declined.
-fn Scorer.revise(edit self, index: Int, now: Seen) {
+fn Scorer.revise(edit self, index: Int, now: TrialOrder) {
   require 0 <= index < @orders.size
   proved require now.is_revision_of(@orders[index])
   claim differ_in_a_revision(@orders, old @orders, index) and @orders[index] == now
@@ -415,7 +416,7 @@ fn Scorer.add_orders_of(self, accounts: [Subject], edit found: Set<Size>) {
   }
 }
 
-fn take_marks_at(edit orders: List<Seen>, indexes: Set<Size>, public: Set<Subject>) {
+fn take_marks_at(edit orders: List<TrialOrder>, indexes: Set<Size>, public: Set<Subject>) {
   claim have_taken_marks(orders, old orders, indexes, public)
 
   for index in indexes {
@@ -486,7 +487,7 @@ fn Scorer.regroup(edit self, touched: Set<Subject>, indexes: Set<Size>, was: Pro
   }
 }
 
-fn Seen.join_details(self, edit groups: Groups) {
+fn TrialOrder.join_details(self, edit groups: Groups) {
   claim has_joined(groups, old groups, self) and has_renamed_only(groups, old groups, self)
 
   if @linking_address() is some(address) { _ = groups.join(@account, address) }
@@ -494,7 +495,7 @@ fn Seen.join_details(self, edit groups: Groups) {
 }
 
 // Moves each window on to the last of the orders, and returns what its rule measures for that one.
-fn slide_all(edit windows: List<Window>, orders: [Seen], groups: Groups) -> List<Int?> {
+fn slide_all(edit windows: List<Window>, orders: [TrialOrder], groups: Groups) -> List<Int?> {
   require orders.size > 0
   spec was_sound = all_cover(old windows, orders[..orders.size - 1], groups)
     and are_grouped(orders, groups)
@@ -517,7 +518,7 @@ fn slide_all(edit windows: List<Window>, orders: [Seen], groups: Groups) -> List
   values
 }
 
-fn Window.slide(edit self, orders: [Seen], groups: Groups) -> Int? {
+fn Window.slide(edit self, orders: [TrialOrder], groups: Groups) -> Int? {
   require orders.size > 0
   claim @has_same_rule(old self)
   claim if (old self).covers(orders[..orders.size - 1], groups)
@@ -526,11 +527,11 @@ fn Window.slide(edit self, orders: [Seen], groups: Groups) -> Int? {
     @covers(orders, groups) and result == @value_in(orders, groups)
   }
 
-  seen = orders[orders.size - 1]
+  order = orders[orders.size - 1]
   proof adding_an_order(@scope, @measure, groups, orders, @oldest)
-  @count(seen, 1, groups)
+  @count(order, 1, groups)
 
-  @expire(orders, seen.elapsed_ms, groups)
+  @expire(orders, order.elapsed_ms, groups)
   prove every it: Subject {
     if @adds_up(orders, groups) {
       @public_uses.items(it).size()
@@ -540,10 +541,10 @@ fn Window.slide(edit self, orders: [Seen], groups: Groups) -> Int? {
     reading_public_details(self, orders, groups, it)
   }
 
-  @value_for(seen, groups)
+  @value_for(order, groups)
 }
 
-fn Window.expire(edit self, orders: [Seen], now_ms: Int, groups: Groups) {
+fn Window.expire(edit self, orders: [TrialOrder], now_ms: Int, groups: Groups) {
   claim @has_same_rule(old self)
   claim if (old self).adds_up(orders, groups) { @adds_up(orders, groups) }
   claim @oldest >= old @oldest
@@ -569,7 +570,7 @@ fn Window.merge(edit self, absorbed: Subject, kept: Subject) {
   @public_uses.merge(absorbed, kept)
 }
 
-fn leave_all(edit windows: List<Window>, orders: [Seen], indexes: Set<Size>, groups: Groups) {
+fn leave_all(edit windows: List<Window>, orders: [TrialOrder], indexes: Set<Size>, groups: Groups) {
   claim windows.size == old windows.size
   claim every i in 0..windows.size {
     windows[i].has_left((old windows)[i], orders, indexes, groups)
@@ -578,7 +579,7 @@ fn leave_all(edit windows: List<Window>, orders: [Seen], indexes: Set<Size>, gro
   for edit window in windows { window.leave_groups(orders, indexes, groups) }
 }
 
-fn enter_all(edit windows: List<Window>, orders: [Seen], indexes: Set<Size>, groups: Groups) {
+fn enter_all(edit windows: List<Window>, orders: [TrialOrder], indexes: Set<Size>, groups: Groups) {
   claim windows.size == old windows.size
   claim every i in 0..windows.size {
     windows[i].has_entered((old windows)[i], orders, indexes, groups)
@@ -588,7 +589,7 @@ fn enter_all(edit windows: List<Window>, orders: [Seen], indexes: Set<Size>, gro
 }
 
 // The orders at these indexes are about to have other groups. Only a rule about the group minds.
-fn Window.leave_groups(edit self, orders: [Seen], indexes: Set<Size>, groups: Groups) {
+fn Window.leave_groups(edit self, orders: [TrialOrder], indexes: Set<Size>, groups: Groups) {
   claim @has_left(old self, orders, indexes, groups)
 
   if @scope is not :group or @is_quicker_afresh(orders, indexes) { return }
@@ -597,7 +598,7 @@ fn Window.leave_groups(edit self, orders: [Seen], indexes: Set<Size>, groups: Gr
 }
 
 // Now they have them.
-fn Window.enter_groups(edit self, orders: [Seen], indexes: Set<Size>, groups: Groups) {
+fn Window.enter_groups(edit self, orders: [TrialOrder], indexes: Set<Size>, groups: Groups) {
   claim @has_entered(old self, orders, indexes, groups)
 
   if @scope is not :group { return }
@@ -610,11 +611,17 @@ fn Window.enter_groups(edit self, orders: [Seen], indexes: Set<Size>, groups: Gr
 }
 
 // Whether counting the whole window takes fewer steps than counting those orders out and in.
-fn Window.is_quicker_afresh(self, orders: [Seen], indexes: Set<Size>) -> Bool {
+fn Window.is_quicker_afresh(self, orders: [TrialOrder], indexes: Set<Size>) -> Bool {
   orders.size - @oldest < 2 * indexes.size
 }
 
-fn Window.count_each(edit self, orders: [Seen], indexes: Set<Size>, sign: Int, groups: Groups) {
+fn Window.count_each(
+  edit self,
+  orders: [TrialOrder],
+  indexes: Set<Size>,
+  sign: Int,
+  groups: Groups,
+) {
   require sign == 1 or sign == -1
   spec all = SpecSet.of(indexes.keys())
   spec first_out = if sign == 1 { all } else { Indexes() }
@@ -637,8 +644,8 @@ fn Window.count_each(edit self, orders: [Seen], indexes: Set<Size>, sign: Int, g
     spec next = if sign == 1 { out.without(index) } else { out.with_key(index) }
     spec fewer = if sign == 1 { next } else { out }
     spec more = if sign == 1 { out } else { next }
-    seen = orders[index]
-    if index >= @oldest { @count(seen, sign, groups) }
+    order = orders[index]
+    if index >= @oldest { @count(order, sign, groups) }
     prove if was_right { @adds_up_without(orders, groups, next) } by {
       one_more_left_out(@measure, groups, orders, fewer, more, index, @oldest)
     }
@@ -649,7 +656,7 @@ fn Window.count_each(edit self, orders: [Seen], indexes: Set<Size>, sign: Int, g
   proof same_rest_same_totals(@measure, (orders, groups, last_out), (orders, groups, out), @oldest)
 }
 
-fn Window.count_afresh(edit self, orders: [Seen], groups: Groups) {
+fn Window.count_afresh(edit self, orders: [TrialOrder], groups: Groups) {
   claim @has_same_reach(old self)
   claim if @oldest <= orders.size and are_grouped(orders, groups) { @adds_up(orders, groups) }
 
@@ -665,7 +672,7 @@ fn Window.count_afresh(edit self, orders: [Seen], groups: Groups) {
 }
 
 // Counts the order at this index under its new label or outcome.
-fn Window.recount(edit self, index: Int, was: Seen, now: Seen, groups: Groups) {
+fn Window.recount(edit self, index: Int, was: TrialOrder, now: TrialOrder, groups: Groups) {
   proved require now.is_revision_of(was)
   claim @is_recount_of(old self, index, was, now, groups)
 
@@ -675,14 +682,14 @@ fn Window.recount(edit self, index: Int, was: Seen, now: Seen, groups: Groups) {
 }
 
 // Counts an order in with a `sign` of 1, or back out with -1.
-fn Window.count(edit self, seen: Seen, sign: Int, groups: Groups) {
+fn Window.count(edit self, order: TrialOrder, sign: Int, groups: Groups) {
   require sign == 1 or sign == -1
-  spec counted_for = seen.subject_in(old @scope, groups)
-  spec key = seen.use_in(old @scope, old @measure)
-  spec public_key = seen.public_use_in(old @scope, old @measure, groups)
+  spec counted_for = order.subject_in(old @scope, groups)
+  spec key = order.use_in(old @scope, old @measure)
+  spec public_key = order.public_use_in(old @scope, old @measure, groups)
   spec has_other =
     key is some(it) and (old self).uses_of(it) > 0 and (old self).uses_of(it) + sign > 0
-  spec weight = if has_other { 0 } else { seen.weight_in(old @scope, old @measure) }
+  spec weight = if has_other { 0 } else { order.weight_in(old @scope, old @measure) }
   spec change = if sign == 1 { weight } else { -weight }
 
   claim @has_same_reach(old self)
@@ -698,58 +705,58 @@ fn Window.count(edit self, seen: Seen, sign: Int, groups: Groups) {
     @total(it) == (old self).total(it) + if counted_for == it { change } else { 0 }
   }
 
-  subject = seen.subject(@scope, groups) else return
-  if seen.public_detail(@scope, @measure) is some(detail) {
+  subject = order.subject(@scope, groups) else return
+  if order.public_detail(@scope, @measure) is some(detail) {
     return @public_uses.add(subject, detail, sign)
   }
 
-  if seen.detail(@measure) is some(detail) {
+  if order.detail(@measure) is some(detail) {
     // A group's number may change, but a detail is in just one group, so it can stand in for that.
     holder = if @scope is :group { detail } else { subject }
     uses = add(edit @uses, (holder, detail), sign)
     if uses > 0 and uses - sign > 0 { return }  // Another order has it too.
   }
 
-  _ = add(edit @totals, subject, sign * seen.weight(@measure))
+  _ = add(edit @totals, subject, sign * order.weight(@measure))
 }
 
-fn Window.value_for(self, seen: Seen, groups: Groups) -> Int? {
+fn Window.value_for(self, order: TrialOrder, groups: Groups) -> Int? {
   claim if @scope is :order {
-    result == seen.weight(@measure)
-  } else if not seen.is_public_in(@scope) and seen.subject_in(@scope, groups) is some(subject) {
+    result == order.weight(@measure)
+  } else if not order.is_public_in(@scope) and order.subject_in(@scope, groups) is some(subject) {
     result == @total(subject) + @public_uses.items(subject).size()
   } else {
     result is none
   }
 
-  if @scope is :order { return seen.weight(@measure) }
-  if seen.is_public_in(@scope) { return none }
-  subject = try seen.subject(@scope, groups)
+  if @scope is :order { return order.weight(@measure) }
+  if order.is_public_in(@scope) { return none }
+  subject = try order.subject(@scope, groups)
   (@totals.get(subject) else 0) + @public_uses.count_different(subject)
 }
 
-fn Seen.take_marks(edit self, public: Set<Subject>) {
+fn TrialOrder.take_marks(edit self, public: Set<Subject>) {
   @public = PublicFields {
     address: @address is some(address) and public.has(address),
     payment_token: @payment_token is some(token) and public.has(token),
   }
 }
 
-fn Seen.linking_address(self) -> Subject? {
+fn TrialOrder.linking_address(self) -> Subject? {
   if @public.address { none } else { @address }
 }
 
-fn Seen.linking_token(self) -> Subject? {
+fn TrialOrder.linking_token(self) -> Subject? {
   if @public.payment_token { none } else { @payment_token }
 }
 
 // The orders of a public address or token are still totaled, for when its mark is taken off.
-fn Seen.is_public_in(self, scope: Scope) -> Bool {
+fn TrialOrder.is_public_in(self, scope: Scope) -> Bool {
   (scope is :address and @public.address) or (scope is :payment_token and @public.payment_token)
 }
 
 // The detail that this rule counts in `Window.public_uses`, if any.
-fn Seen.public_detail(self, scope: Scope, measure: Measure) -> Subject? {
+fn TrialOrder.public_detail(self, scope: Scope, measure: Measure) -> Subject? {
   match (scope, measure) {
     (:group, :addresses) if @public.address => @address
     (:group, :payment_tokens) if @public.payment_token => @payment_token
@@ -758,7 +765,7 @@ fn Seen.public_detail(self, scope: Scope, measure: Measure) -> Subject? {
 }
 
 // What the order shares with others in this scope, if anything.
-fn Seen.subject(self, scope: Scope, groups: Groups) -> Subject? {
+fn TrialOrder.subject(self, scope: Scope, groups: Groups) -> Subject? {
   claim result == @subject_in(scope, groups)
 
   match scope {
@@ -771,7 +778,7 @@ fn Seen.subject(self, scope: Scope, groups: Groups) -> Subject? {
 }
 
 // The detail that this measure counts once, however many orders have it.
-fn Seen.detail(self, measure: Measure) -> Subject? {
+fn TrialOrder.detail(self, measure: Measure) -> Subject? {
   match measure {
     :accounts => @account
     :addresses => @address
@@ -781,7 +788,7 @@ fn Seen.detail(self, measure: Measure) -> Subject? {
 }
 
 // What the order comes to by itself.
-fn Seen.weight(self, measure: Measure) -> Int {
+fn TrialOrder.weight(self, measure: Measure) -> Int {
   match measure {
     :orders => 1
     :amount_cents => @cents

@@ -1,15 +1,15 @@
 // Which addresses are the same. These stop at `unicode.name_key`, which has no claims.
 part of events
 
-spec fn is_seen(c: Char) -> Bool {
+spec fn is_visible(c: Char) -> Bool {
   not unicode.is_default_ignorable(c) and if unicode.category(c) is :control { c.is_space() }
 }
 
-spec fn seen(chars: [Char]) -> [Char] { chars.filter(c => is_seen(c)) }
+spec fn visible(chars: [Char]) -> [Char] { chars.filter(c => is_visible(c)) }
 
 // Adding or removing invisible characters never makes an address a different one.
 pub proof fn invisible_characters_are_ignored(a: Str, b: Str) {
-  require seen(a.char_list()) == seen(b.char_list())
+  require visible(a.char_list()) == visible(b.char_list())
   claim address_key(a) == address_key(b)
 
   same_chars_same_text(close_gaps(a), close_gaps(b))
@@ -47,10 +47,10 @@ spec fn splits_a_number(before: [Char], after: [Char]) -> Bool {
 // the same goes for removing one.
 pub proof fn a_gap_is_ignored(a: Str, b: Str, before: [Char], gap: Char, after: [Char]) {
   require a.char_list() == before + after, b.char_list() == before + [gap] + after
-  require is_gap(gap), not splits_a_number(seen(before), seen(after))
+  require is_gap(gap), not splits_a_number(visible(before), visible(after))
   claim address_key(a) == address_key(b)
 
-  adding_a_gap(seen(before), gap, seen(after))
+  adding_a_gap(visible(before), gap, visible(after))
   same_chars_same_text(close_gaps(a), close_gaps(b))
 }
 
@@ -89,12 +89,12 @@ spec fn reading(chars: [Char]) -> [(Char, Bool)] {
 // number is split.
 pub proof fn only_gaps_are_ignored(a: Str, b: Str) {
   claim if close_gaps(a) == close_gaps(b) {
-    reading(seen(a.char_list())) == reading(seen(b.char_list()))
+    reading(visible(a.char_list())) == reading(visible(b.char_list()))
   }
 
   // Each reads just as it does with its gaps closed.
-  reading_is_kept(seen(a.char_list()))
-  reading_is_kept(seen(b.char_list()))
+  reading_is_kept(visible(a.char_list()))
+  reading_is_kept(visible(b.char_list()))
 }
 
 proof fn reading_is_kept(chars: [Char]) {

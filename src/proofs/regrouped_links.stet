@@ -1,7 +1,7 @@
 // Why the groups are right after a request to mark, though only those that it touches are redone.
 part of scorer
 
-spec fn Seen.has(self, subject: Subject) -> Bool {
+spec fn TrialOrder.has(self, subject: Subject) -> Bool {
   @account == subject or @address == subject or @payment_token == subject
 }
 
@@ -9,7 +9,7 @@ spec fn is_filed(orders_with: [List<Size>], subject: Subject, index: Int) -> Boo
   subject < orders_with.size and Size.of(index) is some(it) and orders_with[subject].has(it)
 }
 
-spec fn are_filed(orders: [Seen], orders_with: [List<Size>]) -> Bool {
+spec fn are_filed(orders: [TrialOrder], orders_with: [List<Size>]) -> Bool {
   every i in 0..orders.size {
     every subject: Subject {
       if orders[i].has(subject) { is_filed(orders_with, subject, i) }
@@ -18,7 +18,7 @@ spec fn are_filed(orders: [Seen], orders_with: [List<Size>]) -> Bool {
 }
 
 // The order's account, and its details that aren't public, are all in these groups or all outside.
-spec fn Seen.is_within(self, touched: Set<Subject>, groups: Groups) -> Bool {
+spec fn TrialOrder.is_within(self, touched: Set<Subject>, groups: Groups) -> Bool {
   touched.has(groups.of(@account))
     and touched.has(groups.of(@linking_address() else @account))
     and touched.has(groups.of(@linking_token() else @account))
@@ -27,8 +27,8 @@ spec fn Seen.is_within(self, touched: Set<Subject>, groups: Groups) -> Bool {
 // The indexes are those of the touched groups' orders, whose new marks link them to no other group.
 // No other order's marks have changed.
 spec fn is_confined(
-  now: [Seen],
-  was: [Seen],
+  now: [TrialOrder],
+  was: [TrialOrder],
   indexes: Set<Size>,
   touched: Set<Subject>,
   groups: Groups,
@@ -127,20 +127,20 @@ proof fn joining_makes_no_false_link(
   public: Public,
   numbers: Numbers,
   index: Int,
-  seen: Seen,
+  order: TrialOrder,
   now: Groups,
   was: Groups,
 ) {
   require 0 <= index < known.size,
-    seen.stands_for(known[index], numbers, public),
+    order.stands_for(known[index], numbers, public),
     are_distinct(numbers)
-  require has_joined(now, was, seen), has_no_false_link(known, public, numbers, was)
+  require has_joined(now, was, order), has_no_false_link(known, public, numbers, was)
   claim has_no_false_link(known, public, numbers, now)
 
   past = known[index]
   an_order_links_its_details(known, public, index)
   prove every a: Detail {
-    if numbers.get(a) is some(it) and seen.joins(was, it) {
+    if numbers.get(a) is some(it) and order.joins(was, it) {
       are_linked(known, public, past.account, a)
     }
   } by {
@@ -177,7 +177,7 @@ proof fn no_link_is_lost(
   known: [Past],
   public: Public,
   numbers: Numbers,
-  orders: [Seen],
+  orders: [TrialOrder],
   groups: Groups,
   a: Detail,
   b: Detail,
@@ -187,18 +187,18 @@ proof fn no_link_is_lost(
   claim if are_linked(known, public, a, b) { share_a_group(numbers, groups, a, b) }
 
   last = known.last() else return
-  (earlier, seen) = (known[..known.size - 1], orders[..known.size - 1])
+  (earlier, earlier_orders) = (known[..known.size - 1], orders[..known.size - 1])
   address = unless_public(last.address, public) else last.account
   token = unless_public(last.payment_token, public) else last.account
   prove orders[known.size - 1].stands_for(last, numbers, public)
     and orders[known.size - 1].is_grouped(groups)
-  no_link_is_lost(earlier, public, numbers, seen, groups, a, b)
-  no_link_is_lost(earlier, public, numbers, seen, groups, a, last.account)
-  no_link_is_lost(earlier, public, numbers, seen, groups, a, address)
-  no_link_is_lost(earlier, public, numbers, seen, groups, a, token)
-  no_link_is_lost(earlier, public, numbers, seen, groups, b, last.account)
-  no_link_is_lost(earlier, public, numbers, seen, groups, b, address)
-  no_link_is_lost(earlier, public, numbers, seen, groups, b, token)
+  no_link_is_lost(earlier, public, numbers, earlier_orders, groups, a, b)
+  no_link_is_lost(earlier, public, numbers, earlier_orders, groups, a, last.account)
+  no_link_is_lost(earlier, public, numbers, earlier_orders, groups, a, address)
+  no_link_is_lost(earlier, public, numbers, earlier_orders, groups, a, token)
+  no_link_is_lost(earlier, public, numbers, earlier_orders, groups, b, last.account)
+  no_link_is_lost(earlier, public, numbers, earlier_orders, groups, b, address)
+  no_link_is_lost(earlier, public, numbers, earlier_orders, groups, b, token)
 }
 
 // Each order's details that linked were all inside, or else all outside with their marks unchanged.
@@ -311,8 +311,8 @@ spec fn Scorer.is_covered(self, detail: Subject, touched: Set<Subject>) -> Bool 
 }
 
 spec fn have_taken_marks(
-  now: [Seen],
-  was: [Seen],
+  now: [TrialOrder],
+  was: [TrialOrder],
   indexes: Set<Size>,
   public: Set<Subject>,
 ) -> Bool {
@@ -353,33 +353,33 @@ proof fn marks_are_confined(
     now.orders[i].has_marks(now.public)
       and (now.orders[i].is_within(touched, was.groups) or not indexes.has(i))
   } by {
-    seen = was.orders[i]
-    prove if seen.address is some(it) and changed.has(it) {
+    order = was.orders[i]
+    prove if order.address is some(it) and changed.has(it) {
       is_filed(was.orders_with, it, i) and was.is_covered(it, touched)
     }
 
-    prove if seen.payment_token is some(it) and changed.has(it) {
+    prove if order.payment_token is some(it) and changed.has(it) {
       is_filed(was.orders_with, it, i) and was.is_covered(it, touched)
     }
   }
 }
 
 // Only the groups of this order's details have another number, which is that of one of them.
-spec fn has_renamed_only(now: Groups, was: Groups, seen: Seen) -> Bool {
+spec fn has_renamed_only(now: Groups, was: Groups, order: TrialOrder) -> Bool {
   every it: Subject {
-    if seen.joins(was, it) { seen.joins(was, now.of(it)) } else { now.of(it) == was.of(it) }
+    if order.joins(was, it) { order.joins(was, now.of(it)) } else { now.of(it) == was.of(it) }
   }
 }
 
 proof fn joining_stays_within(
-  seen: Seen,
+  order: TrialOrder,
   now: Groups,
   before: Groups,
   first: Groups,
   touched: Set<Subject>,
 ) {
-  require seen.is_within(touched, first),
-    has_renamed_only(now, before, seen),
+  require order.is_within(touched, first),
+    has_renamed_only(now, before, order),
     differ_within(before, first, touched)
   claim differ_within(now, first, touched)
 }
@@ -388,7 +388,7 @@ proof fn grouping_gives_the_links(
   known: [Past],
   public: Public,
   numbers: Numbers,
-  orders: [Seen],
+  orders: [TrialOrder],
   groups: Groups,
 ) {
   require all_stand_for(orders, known, numbers, public), are_grouped(orders, groups)

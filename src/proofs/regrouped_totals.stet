@@ -8,7 +8,7 @@ spec fn is_among(indexes: Indexes, index: Int) -> Bool {
 }
 
 // It has the totals of a rule about the group, with the orders at these indexes left out.
-spec fn Window.adds_up_without(self, orders: [Seen], groups: Groups, out: Indexes) -> Bool {
+spec fn Window.adds_up_without(self, orders: [TrialOrder], groups: Groups, out: Indexes) -> Bool {
   (every key: Use {
     @uses_of(key) == uses_without(@measure, orders, out, @oldest, key)
   })
@@ -20,7 +20,13 @@ spec fn Window.adds_up_without(self, orders: [Seen], groups: Groups, out: Indexe
     }
 }
 
-spec fn uses_without(measure: Measure, orders: [Seen], out: Indexes, start: Int, key: Use) -> Int {
+spec fn uses_without(
+  measure: Measure,
+  orders: [TrialOrder],
+  out: Indexes,
+  start: Int,
+  key: Use,
+) -> Int {
   decreases orders.size - start
   claim result >= 0
 
@@ -32,7 +38,7 @@ spec fn uses_without(measure: Measure, orders: [Seen], out: Indexes, start: Int,
 spec fn public_uses_without(
   measure: Measure,
   groups: Groups,
-  orders: [Seen],
+  orders: [TrialOrder],
   out: Indexes,
   start: Int,
   key: Use,
@@ -47,7 +53,7 @@ spec fn public_uses_without(
 spec fn total_without(
   measure: Measure,
   groups: Groups,
-  orders: [Seen],
+  orders: [TrialOrder],
   out: Indexes,
   start: Int,
   group: Subject,
@@ -55,17 +61,17 @@ spec fn total_without(
   decreases orders.size - start
 
   if not (0 <= start < orders.size) { return 0 }
-  seen = orders[start]
+  order = orders[start]
   later = total_without(measure, groups, orders, out, start + 1, group)
-  if is_among(out, start) or groups.of(seen.account) != group { return later }
-  seen.weight_beside(measure, orders, out, start + 1) + later
+  if is_among(out, start) or groups.of(order.account) != group { return later }
+  order.weight_beside(measure, orders, out, start + 1) + later
 }
 
 // What the order adds to those from `start` on. It's nothing if one of them has its detail.
-spec fn Seen.weight_beside(
+spec fn TrialOrder.weight_beside(
   self,
   measure: Measure,
-  orders: [Seen],
+  orders: [TrialOrder],
   out: Indexes,
   start: Int,
 ) -> Int {
@@ -76,7 +82,13 @@ spec fn Seen.weight_beside(
   @weight_in(:group, measure)
 }
 
-proof fn none_left_out(measure: Measure, groups: Groups, orders: [Seen], out: Indexes, start: Int) {
+proof fn none_left_out(
+  measure: Measure,
+  groups: Groups,
+  orders: [TrialOrder],
+  out: Indexes,
+  start: Int,
+) {
   require every it: Size { not out.has(it) }
   decreases orders.size - start
   claim every key: Use {
@@ -100,7 +112,7 @@ proof fn none_left_out(measure: Measure, groups: Groups, orders: [Seen], out: In
 proof fn one_more_left_out(
   measure: Measure,
   groups: Groups,
-  orders: [Seen],
+  orders: [TrialOrder],
   fewer: Indexes,
   more: Indexes,
   index: Size,
@@ -111,24 +123,24 @@ proof fn one_more_left_out(
   require orders.size <= 1 << 56
   decreases orders.size - start
 
-  spec seen = orders[index]
+  spec order = orders[index]
   claim every key: Use {
     uses_without(measure, orders, fewer, start, key)
       == uses_without(measure, orders, more, start, key)
-        + Int(start <= index and seen.use_in(:group, measure) == key)
+        + Int(start <= index and order.use_in(:group, measure) == key)
   }
 
   claim every key: Use {
     public_uses_without(measure, groups, orders, fewer, start, key)
       == public_uses_without(measure, groups, orders, more, start, key)
-        + Int(start <= index and seen.public_use_in(:group, measure, groups) == key)
+        + Int(start <= index and order.public_use_in(:group, measure, groups) == key)
   }
 
   claim every group: Subject {
-    counts = start <= index and groups.of(seen.account) == group
+    counts = start <= index and groups.of(order.account) == group
     total_without(measure, groups, orders, fewer, start, group)
       == total_without(measure, groups, orders, more, start, group)
-        + if counts { seen.weight_beside(measure, orders, more, start) } else { 0 }
+        + if counts { order.weight_beside(measure, orders, more, start) } else { 0 }
   }
 
   if start < orders.size {
@@ -137,7 +149,10 @@ proof fn one_more_left_out(
 }
 
 // Both leave out the same orders, and the others are the same, and in the same groups.
-spec fn have_same_rest(now: ([Seen], Groups, Indexes), was: ([Seen], Groups, Indexes)) -> Bool {
+spec fn have_same_rest(
+  now: ([TrialOrder], Groups, Indexes),
+  was: ([TrialOrder], Groups, Indexes),
+) -> Bool {
   now.0.size == was.0.size and every i in 0..now.0.size {
     is_among(now.2, i) == is_among(was.2, i)
       and (is_among(now.2, i)
@@ -147,8 +162,8 @@ spec fn have_same_rest(now: ([Seen], Groups, Indexes), was: ([Seen], Groups, Ind
 
 proof fn same_rest_same_totals(
   measure: Measure,
-  now: ([Seen], Groups, Indexes),
-  was: ([Seen], Groups, Indexes),
+  now: ([TrialOrder], Groups, Indexes),
+  was: ([TrialOrder], Groups, Indexes),
   start: Int,
 ) {
   require have_same_rest(now, was)
@@ -171,17 +186,17 @@ proof fn same_rest_same_totals(
   if 0 <= start < now.0.size { same_rest_same_totals(measure, now, was, start + 1) }
 }
 
-spec fn differ_in_marks(now: [Seen], was: [Seen]) -> Bool {
+spec fn differ_in_marks(now: [TrialOrder], was: [TrialOrder]) -> Bool {
   now.size == was.size
-    and every i in 0..now.size { now[i] == Seen { ..was[i], public: now[i].public } }
+    and every i in 0..now.size { now[i] == TrialOrder { ..was[i], public: now[i].public } }
 }
 
 // Outside a group's windows, neither the marks nor the groups matter to what's counted.
 proof fn marking_a_use(
   scope: Scope,
   measure: Measure,
-  now: [Seen],
-  was: [Seen],
+  now: [TrialOrder],
+  was: [TrialOrder],
   start: Int,
   key: Use,
 ) {
@@ -197,8 +212,8 @@ proof fn marking_a_total(
   measure: Measure,
   groups: Groups,
   old_groups: Groups,
-  now: [Seen],
-  was: [Seen],
+  now: [TrialOrder],
+  was: [TrialOrder],
   start: Int,
   it: Subject,
 ) {
@@ -218,7 +233,7 @@ proof fn marking_a_total(
 spec fn Window.has_left(
   self,
   was: Window,
-  orders: [Seen],
+  orders: [TrialOrder],
   indexes: Set<Size>,
   groups: Groups,
 ) -> Bool {
@@ -237,7 +252,7 @@ spec fn Window.has_left(
 spec fn Window.has_entered(
   self,
   was: Window,
-  orders: [Seen],
+  orders: [TrialOrder],
   indexes: Set<Size>,
   groups: Groups,
 ) -> Bool {
@@ -258,9 +273,9 @@ proof fn regrouping(
   between: Window,
   after: Window,
   indexes: Set<Size>,
-  now: [Seen],
+  now: [TrialOrder],
   groups: Groups,
-  was: [Seen],
+  was: [TrialOrder],
   old_groups: Groups,
 ) {
   spec out = SpecSet.of(indexes.keys())

@@ -18,18 +18,18 @@ spec fn have_same_rules(a: [Window], b: [Window]) -> Bool {
   a.size == b.size and every i in 0..a.size { a[i].has_same_rule(b[i]) }
 }
 
-spec fn are_in_order(orders: [Seen]) -> Bool {
+spec fn are_in_order(orders: [TrialOrder]) -> Bool {
   every j in 0..orders.size {
     every i in 0..j { orders[i].elapsed_ms <= orders[j].elapsed_ms }
   }
 }
 
-spec fn all_cover(windows: [Window], orders: [Seen], groups: Groups) -> Bool {
+spec fn all_cover(windows: [Window], orders: [TrialOrder], groups: Groups) -> Bool {
   every i in 0..windows.size { windows[i].covers(orders, groups) }
 }
 
 // It has the totals of just those orders that weren't too old when the last one came.
-spec fn Window.covers(self, orders: [Seen], groups: Groups) -> Bool {
+spec fn Window.covers(self, orders: [TrialOrder], groups: Groups) -> Bool {
   @adds_up(orders, groups) and every i in 0..orders.size {
     (i < @oldest) == @is_too_old(orders[i], orders[orders.size - 1].elapsed_ms)
   }
@@ -39,7 +39,7 @@ spec fn Window.total(self, subject: Subject) -> Int { @totals.get(subject) else 
 spec fn Window.uses_of(self, key: Use) -> Int { @uses.get(key) else 0 }
 spec fn Window.public_uses_of(self, key: Use) -> Int { @public_uses.of(key.0, key.1) }
 
-spec fn Window.adds_up(self, orders: [Seen], groups: Groups) -> Bool {
+spec fn Window.adds_up(self, orders: [TrialOrder], groups: Groups) -> Bool {
   @oldest <= orders.size
     and (every key: Use {
       @uses_of(key) == uses_in(@scope, @measure, orders, @oldest, key)
@@ -60,32 +60,32 @@ spec fn Window.has_same_reach(self, other: Window) -> Bool {
   @has_same_rule(other) and @oldest == other.oldest
 }
 
-spec fn Window.is_too_old(self, seen: Seen, now_ms: Int) -> Bool {
-  @seconds is some(seconds) and now_ms - seen.elapsed_ms >= seconds * 1000
+spec fn Window.is_too_old(self, order: TrialOrder, now_ms: Int) -> Bool {
+  @seconds is some(seconds) and now_ms - order.elapsed_ms >= seconds * 1000
 }
 
 // What the window's rule measures for the last of the orders.
-spec fn Window.value_in(self, orders: [Seen], groups: Groups) -> Int? {
-  seen = try orders.last()
-  if @scope is :order { return seen.weight(@measure) }
-  if seen.is_public_in(@scope) { return none }
-  subject = try seen.subject_in(@scope, groups)
+spec fn Window.value_in(self, orders: [TrialOrder], groups: Groups) -> Int? {
+  order = try orders.last()
+  if @scope is :order { return order.weight(@measure) }
+  if order.is_public_in(@scope) { return none }
+  subject = try order.subject_in(@scope, groups)
   total_in(@scope, @measure, groups, orders, @oldest, subject)
     + public_details_in(@scope, @measure, groups, orders, @oldest, subject)
 }
 
 // All of an order's details that aren't public are in one group.
-spec fn Seen.is_grouped(self, groups: Groups) -> Bool {
+spec fn TrialOrder.is_grouped(self, groups: Groups) -> Bool {
   group = groups.of(@account)
   groups.of(@linking_address() else @account) == group
     and groups.of(@linking_token() else @account) == group
 }
 
-spec fn are_grouped(orders: [Seen], groups: Groups) -> Bool {
+spec fn are_grouped(orders: [TrialOrder], groups: Groups) -> Bool {
   every i in 0..orders.size { orders[i].is_grouped(groups) }
 }
 
-spec fn Seen.subject_in(self, scope: Scope, groups: Groups) -> Subject? {
+spec fn TrialOrder.subject_in(self, scope: Scope, groups: Groups) -> Subject? {
   match scope {
     :order => none
     :account => @account
@@ -95,7 +95,7 @@ spec fn Seen.subject_in(self, scope: Scope, groups: Groups) -> Subject? {
   }
 }
 
-spec fn Seen.use_in(self, scope: Scope, measure: Measure) -> Use? {
+spec fn TrialOrder.use_in(self, scope: Scope, measure: Measure) -> Use? {
   if @public_detail(scope, measure) is not none { return none }
   detail = try @detail(measure)
   match scope {
@@ -108,17 +108,17 @@ spec fn Seen.use_in(self, scope: Scope, measure: Measure) -> Use? {
 }
 
 // The order's group, and the public detail that it counts there.
-spec fn Seen.public_use_in(self, scope: Scope, measure: Measure, groups: Groups) -> Use? {
+spec fn TrialOrder.public_use_in(self, scope: Scope, measure: Measure, groups: Groups) -> Use? {
   detail = try @public_detail(scope, measure)
   (groups.of(@account), detail)
 }
 
-spec fn Seen.weight_in(self, scope: Scope, measure: Measure) -> Int {
+spec fn TrialOrder.weight_in(self, scope: Scope, measure: Measure) -> Int {
   if @public_detail(scope, measure) is none { @weight(measure) } else { 0 }
 }
 
 // These go over the orders from the index `start` on.
-spec fn uses_in(scope: Scope, measure: Measure, orders: [Seen], start: Int, key: Use) -> Int {
+spec fn uses_in(scope: Scope, measure: Measure, orders: [TrialOrder], start: Int, key: Use) -> Int {
   decreases orders.size - start
   claim result >= 0
 
@@ -130,25 +130,25 @@ spec fn total_in(
   scope: Scope,
   measure: Measure,
   groups: Groups,
-  orders: [Seen],
+  orders: [TrialOrder],
   start: Int,
   subject: Int,
 ) -> Int {
   decreases orders.size - start
 
   if not (0 <= start < orders.size) { return 0 }
-  seen = orders[start]
+  order = orders[start]
   later = total_in(scope, measure, groups, orders, start + 1, subject)
-  counts = seen.subject_in(scope, groups) == subject
-    and not is_used(scope, measure, orders, start + 1, seen)
-  if counts { seen.weight_in(scope, measure) + later } else { later }
+  counts = order.subject_in(scope, groups) == subject
+    and not is_used(scope, measure, orders, start + 1, order)
+  if counts { order.weight_in(scope, measure) + later } else { later }
 }
 
 spec fn public_uses_in(
   scope: Scope,
   measure: Measure,
   groups: Groups,
-  orders: [Seen],
+  orders: [TrialOrder],
   start: Int,
   key: Use,
 ) -> Int {
@@ -165,7 +165,7 @@ spec fn public_details_in(
   scope: Scope,
   measure: Measure,
   groups: Groups,
-  orders: [Seen],
+  orders: [TrialOrder],
   start: Int,
   group: Int,
 ) -> Int {
@@ -182,7 +182,7 @@ proof fn counting_public_details(
   scope: Scope,
   measure: Measure,
   groups: Groups,
-  orders: [Seen],
+  orders: [TrialOrder],
   start: Int,
   group: Subject,
   details: SpecMap<Subject, Int>,
@@ -212,7 +212,12 @@ proof fn counting_public_details(
   }
 }
 
-proof fn reading_public_details(window: Window, orders: [Seen], groups: Groups, group: Subject) {
+proof fn reading_public_details(
+  window: Window,
+  orders: [TrialOrder],
+  groups: Groups,
+  group: Subject,
+) {
   spec details = window.public_uses.items(group)
   claim if window.adds_up(orders, groups) {
     details.size()
@@ -225,11 +230,17 @@ proof fn reading_public_details(window: Window, orders: [Seen], groups: Groups, 
   }
 }
 
-spec fn is_used(scope: Scope, measure: Measure, orders: [Seen], start: Int, seen: Seen) -> Bool {
-  seen.use_in(scope, measure) is some(key) and uses_in(scope, measure, orders, start, key) > 0
+spec fn is_used(
+  scope: Scope,
+  measure: Measure,
+  orders: [TrialOrder],
+  start: Int,
+  order: TrialOrder,
+) -> Bool {
+  order.use_in(scope, measure) is some(key) and uses_in(scope, measure, orders, start, key) > 0
 }
 
-proof fn adding_a_use(scope: Scope, measure: Measure, orders: [Seen], start: Int, key: Use) {
+proof fn adding_a_use(scope: Scope, measure: Measure, orders: [TrialOrder], start: Int, key: Use) {
   require 0 <= start < orders.size
   decreases orders.size - start
   claim uses_in(scope, measure, orders, start, key)
@@ -243,7 +254,7 @@ proof fn adding_to_a_total(
   scope: Scope,
   measure: Measure,
   groups: Groups,
-  orders: [Seen],
+  orders: [TrialOrder],
   start: Int,
   subject: Int,
 ) {
@@ -251,12 +262,12 @@ proof fn adding_to_a_total(
   decreases orders.size - start
 
   spec earlier = orders[..orders.size - 1]
-  spec seen = orders[orders.size - 1]
-  spec counts =
-    seen.subject_in(scope, groups) == subject and not is_used(scope, measure, earlier, start, seen)
+  spec order = orders[orders.size - 1]
+  spec counts = order.subject_in(scope, groups) == subject
+    and not is_used(scope, measure, earlier, start, order)
   claim total_in(scope, measure, groups, orders, start, subject)
     == total_in(scope, measure, groups, earlier, start, subject)
-      + if counts { seen.weight_in(scope, measure) } else { 0 }
+      + if counts { order.weight_in(scope, measure) } else { 0 }
 
   if start < earlier.size {
     adding_to_a_total(scope, measure, groups, orders, start + 1, subject)
@@ -270,17 +281,17 @@ proof fn adding_an_order(
   scope: Scope,
   measure: Measure,
   groups: Groups,
-  orders: [Seen],
+  orders: [TrialOrder],
   start: Size,
 ) {
   require orders.size > 0
 
   spec earlier = orders[..orders.size - 1]
-  spec seen = orders[orders.size - 1]
+  spec order = orders[orders.size - 1]
   claim every key: Use {
     if start < orders.size {
       uses_in(scope, measure, orders, start, key)
-        == uses_in(scope, measure, earlier, start, key) + Int(seen.use_in(scope, measure) == key)
+        == uses_in(scope, measure, earlier, start, key) + Int(order.use_in(scope, measure) == key)
     }
   }
 
@@ -288,17 +299,17 @@ proof fn adding_an_order(
     if start < orders.size {
       public_uses_in(scope, measure, groups, orders, start, key)
         == public_uses_in(scope, measure, groups, earlier, start, key)
-          + Int(seen.public_use_in(scope, measure, groups) == key)
+          + Int(order.public_use_in(scope, measure, groups) == key)
     }
   }
 
   claim every subject: Subject {
     if start < orders.size and are_grouped(orders, groups) {
-      counts = seen.subject_in(scope, groups) == subject
-        and not is_used(scope, measure, earlier, start, seen)
+      counts = order.subject_in(scope, groups) == subject
+        and not is_used(scope, measure, earlier, start, order)
       total_in(scope, measure, groups, orders, start, subject)
         == total_in(scope, measure, groups, earlier, start, subject)
-          + if counts { seen.weight_in(scope, measure) } else { 0 }
+          + if counts { order.weight_in(scope, measure) } else { 0 }
     }
   } by {
     adding_to_a_total(scope, measure, groups, orders, start, subject)
@@ -346,7 +357,7 @@ spec fn Window.is_merge_of(self, was: Window, absorbed: Subject, kept: Subject) 
 proof fn merging_a_public_use(
   scope: Scope,
   measure: Measure,
-  orders: [Seen],
+  orders: [TrialOrder],
   start: Int,
   now: Groups,
   was: Groups,
@@ -370,7 +381,7 @@ proof fn merging_a_public_use(
 proof fn merging(
   merged: Window,
   window: Window,
-  orders: [Seen],
+  orders: [TrialOrder],
   now: Groups,
   was: Groups,
   absorbed: Subject,
@@ -399,8 +410,8 @@ spec fn Window.is_recount_of(
   self,
   window: Window,
   index: Int,
-  was: Seen,
-  now: Seen,
+  was: TrialOrder,
+  now: TrialOrder,
   groups: Groups,
 ) -> Bool {
   change = if index < @oldest { 0 } else { now.weight(@measure) - was.weight(@measure) }
@@ -413,11 +424,11 @@ spec fn Window.is_recount_of(
 }
 
 // It's the same order, but may have another label or outcome.
-spec fn Seen.is_revision_of(self, was: Seen) -> Bool {
-  self == Seen { ..was, verdict: @verdict, is_declined: @is_declined }
+spec fn TrialOrder.is_revision_of(self, was: TrialOrder) -> Bool {
+  self == TrialOrder { ..was, verdict: @verdict, is_declined: @is_declined }
 }
 
-spec fn differ_in_a_revision(now: [Seen], was: [Seen], index: Int) -> Bool {
+spec fn differ_in_a_revision(now: [TrialOrder], was: [TrialOrder], index: Int) -> Bool {
   now.size == was.size
     and 0 <= index < now.size
     and now[index].is_revision_of(was[index])
@@ -427,8 +438,8 @@ spec fn differ_in_a_revision(now: [Seen], was: [Seen], index: Int) -> Bool {
 proof fn revising_a_use(
   scope: Scope,
   measure: Measure,
-  now: [Seen],
-  was: [Seen],
+  now: [TrialOrder],
+  was: [TrialOrder],
   index: Int,
   start: Int,
   key: Use,
@@ -446,8 +457,8 @@ proof fn revising_a_total(
   scope: Scope,
   measure: Measure,
   groups: Groups,
-  now: [Seen],
-  was: [Seen],
+  now: [TrialOrder],
+  was: [TrialOrder],
   index: Int,
   start: Int,
   it: Subject,
@@ -471,8 +482,8 @@ proof fn revising_a_total(
 proof fn revising(
   recounted: Window,
   window: Window,
-  now: [Seen],
-  was: [Seen],
+  now: [TrialOrder],
+  was: [TrialOrder],
   groups: Groups,
   index: Int,
 ) {

@@ -15,12 +15,17 @@ spec fn Scorer.is_true_to(self, known: [Past]) -> Bool {
     and @last_reading == known.last()?.reading
 }
 
-spec fn all_stand_for(orders: [Seen], known: [Past], numbers: Numbers, public: Public) -> Bool {
+spec fn all_stand_for(
+  orders: [TrialOrder],
+  known: [Past],
+  numbers: Numbers,
+  public: Public,
+) -> Bool {
   orders.size == known.size
     and every i in 0..orders.size { orders[i].stands_for(known[i], numbers, public) }
 }
 
-spec fn Seen.stands_for(self, past: Past, numbers: Numbers, public: Public) -> Bool {
+spec fn TrialOrder.stands_for(self, past: Past, numbers: Numbers, public: Public) -> Bool {
   @position == past.position
     and @elapsed_ms == past.elapsed_ms
     and @cents == past.cents
@@ -42,7 +47,7 @@ spec fn stand_for_public(subjects: Set<Subject>, public: Public, numbers: Number
     }
 }
 
-spec fn Seen.has_marks(self, public: Set<Subject>) -> Bool {
+spec fn TrialOrder.has_marks(self, public: Set<Subject>) -> Bool {
   @public.address == (@address is some(it) and public.has(it))
     and @public.payment_token == (@payment_token is some(it) and public.has(it))
 }
@@ -94,18 +99,18 @@ spec fn unused_are_alone(numbers: Numbers, groups: Groups) -> Bool {
   }
 }
 
-spec fn Seen.joins(self, groups: Groups, subject: Subject) -> Bool {
+spec fn TrialOrder.joins(self, groups: Groups, subject: Subject) -> Bool {
   are_together(groups, subject, @account)
     or are_together(groups, subject, @linking_address() else @account)
     or are_together(groups, subject, @linking_token() else @account)
 }
 
 // The groups of this order's details are now one, and the others are as they were.
-spec fn has_joined(now: Groups, was: Groups, seen: Seen) -> Bool {
+spec fn has_joined(now: Groups, was: Groups, order: TrialOrder) -> Bool {
   every x: Subject {
     every y: Subject {
       are_together(now, x, y)
-        == (are_together(was, x, y) or (seen.joins(was, x) and seen.joins(was, y)))
+        == (are_together(was, x, y) or (order.joins(was, x) and order.joins(was, y)))
     }
   }
 }
@@ -114,17 +119,17 @@ proof fn linking(
   known: [Past],
   public: Public,
   past: Past,
-  seen: Seen,
+  order: TrialOrder,
   numbers: Numbers,
   was: Groups,
   now: Groups,
 ) {
-  require has_joined(now, was, seen)
-  claim if has_links(known, public, numbers, was) and seen.stands_for(past, numbers, public) {
+  require has_joined(now, was, order)
+  claim if has_links(known, public, numbers, was) and order.stands_for(past, numbers, public) {
     has_links(known + [past], public, numbers, now)
   }
 
-  if has_links(known, public, numbers, was) and seen.stands_for(past, numbers, public) {
+  if has_links(known, public, numbers, was) and order.stands_for(past, numbers, public) {
     prove every a: Detail {
       every b: Detail {
         are_linked(known + [past], public, a, b) == share_a_group(numbers, now, a, b)
@@ -189,23 +194,23 @@ proof fn one_more_order(
   measure: Measure,
   past: Past,
   later: [Past],
-  seen: Seen,
+  order: TrialOrder,
   numbers: Numbers,
   public: Public,
 ) {
-  require seen.stands_for(past, numbers, public)
+  require order.stands_for(past, numbers, public)
   claim measure_of(measure, [past] + later)
     == measure_of(measure, later)
-      + if has_detail_of(later, measure, past) { 0 } else { seen.weight(measure) }
+      + if has_detail_of(later, measure, past) { 0 } else { order.weight(measure) }
 }
 
 proof fn same_use_same_detail(
   scope: Scope,
   measure: Measure,
   scorer: Scorer,
-  a: Seen,
+  a: TrialOrder,
   past_a: Past,
-  b: Seen,
+  b: TrialOrder,
   past_b: Past,
 ) {
   require a.stands_for(past_a, scorer.subjects, scorer.known_public),
@@ -242,10 +247,10 @@ proof fn uses_are_right(
     index < start
   decreases known.size - start
 
-  spec seen = scorer.orders[index]
-  spec is_used_publicly = seen.public_use_in(rule.scope, rule.measure, scorer.groups) is some(key)
+  spec order = scorer.orders[index]
+  spec is_used_publicly = order.public_use_in(rule.scope, rule.measure, scorer.groups) is some(key)
     and public_uses_in(rule.scope, rule.measure, scorer.groups, scorer.orders, start, key) > 0
-  claim (is_used(rule.scope, rule.measure, scorer.orders, start, seen) or is_used_publicly)
+  claim (is_used(rule.scope, rule.measure, scorer.orders, start, order) or is_used_publicly)
     == has_detail_of(
       counted_from(rule, known, scorer.known_public, start),
       rule.measure,

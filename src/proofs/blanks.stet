@@ -1,12 +1,14 @@
-// Which accounts, tokens and addresses can tell one customer from another.
+// Which accounts, tokens and addresses are blank, and so can't tell one customer from another.
 part of events
 
 spec fn shows_something(text: Str) -> Bool {
-  any c in text.char_list() { is_seen(c) and not c.is_space() }
+  any c in text.char_list() { is_visible(c) and not c.is_space() }
 }
 
 spec fn shows_letter_or_digit(text: Str) -> Bool {
-  any c in text.char_list() { is_seen(c) and (unicode.is_letter(c) or unicode.is_digit(c)) }
+  any c in text.char_list() {
+    is_visible(c) and (unicode.is_letter(c) or unicode.is_digit(c))
+  }
 }
 
 // The detail of this kind holds nothing of its own, so it would link everyone who sent it.
