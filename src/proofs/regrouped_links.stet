@@ -403,3 +403,71 @@ proof fn grouping_gives_the_links(
     no_link_is_lost(known, public, numbers, orders, groups, a, b)
   }
 }
+
+// While groups are put together again, they have no false link, and only the touched ones change.
+spec fn Scorer.is_regrouping(self, first: Groups, touched: Set<Subject>) -> Bool {
+  has_no_false_link(@known, @known_public, @subjects, @groups)
+    and differ_within(@groups, first, touched)
+}
+
+proof fn dissolving_starts_regrouping(
+  now: Scorer,
+  was: Scorer,
+  indexes: Set<Size>,
+  touched: Set<Subject>,
+) {
+  require are_dissolved(now.groups, was.groups, touched)
+  claim if now.is_ready_to_regroup(was, indexes, touched) { now.is_regrouping(was.groups, touched) }
+
+  if now.is_ready_to_regroup(was, indexes, touched) {
+    dissolving_leaves_no_false_link(now, was, indexes, touched)
+  }
+}
+
+// The order at this index has just joined its details, and `before` is the Scorer until then.
+proof fn joining_keeps_regrouping(
+  now: Scorer,
+  before: Scorer,
+  was: Scorer,
+  indexes: Set<Size>,
+  touched: Set<Subject>,
+  index: Size,
+) {
+  require identical(now, Scorer { ..before, groups: now.groups })
+  require indexes.has(index), index < now.orders.size
+
+  spec order = now.orders[index]
+  spec is_ready =
+    now.is_ready_to_regroup(was, indexes, touched) and before.is_regrouping(was.groups, touched)
+
+  require has_joined(now.groups, before.groups, order),
+    has_renamed_only(now.groups, before.groups, order)
+
+  claim if is_ready { now.is_regrouping(was.groups, touched) }
+
+  if not is_ready { return }
+  joining_stays_within(order, now.groups, before.groups, was.groups, touched)
+  Scorer { known, known_public, subjects, groups, .. } = now
+  joining_makes_no_false_link(known, known_public, subjects, index, order, groups, before.groups)
+}
+
+proof fn regrouping_gives_the_links(
+  now: Scorer,
+  was: Scorer,
+  indexes: Set<Size>,
+  touched: Set<Subject>,
+) {
+  require every i in 0..now.orders.size {
+    if indexes.has(i) { now.orders[i].is_grouped(now.groups) }
+  }
+
+  spec is_ready =
+    now.is_ready_to_regroup(was, indexes, touched) and now.is_regrouping(was.groups, touched)
+  claim if is_ready {
+    are_grouped(now.orders, now.groups)
+      and has_links(now.known, now.known_public, now.subjects, now.groups)
+  }
+
+  if not is_ready { return }
+  grouping_gives_the_links(now.known, now.known_public, now.subjects, now.orders, now.groups)
+}

@@ -173,48 +173,33 @@ fn Scorer.regroup(edit self, touched: Set<Subject>, indexes: Set<Size>, was: Pro
 
   claim if is_ready { has_links(@known, @known_public, @subjects, @groups) }
 
-  for group in touched {
-    invariant every it: Subject {
-      is_done = touched.has(was.groups.of(it)) and not _rest.has(was.groups.of(it))
-      @groups.of(it) == if is_done { it } else { was.groups.of(it) }
-    }
-
-    @groups.dissolve(group)
-  }
-
-  prove if is_ready { has_no_false_link(@known, @known_public, @subjects, @groups) } by {
-    dissolving_leaves_no_false_link(self, was, indexes, touched)
-  }
+  dissolve_all(edit @groups, touched)
+  proof dissolving_starts_regrouping(self, was, indexes, touched)
 
   for index in indexes {
-    invariant if is_ready { has_no_false_link(@known, @known_public, @subjects, @groups) }
-    invariant if is_ready { differ_within(@groups, was.groups, touched) }
+    invariant if is_ready { @is_regrouping(was.groups, touched) }
     invariant every i in 0..@orders.size {
       if indexes.has(i) and not _rest.has(i) { @orders[i].is_grouped(@groups) }
     }
 
-    spec before = @groups
+    spec before = self
     @orders[index].join_details(edit @groups)
-    prove if is_ready { differ_within(@groups, was.groups, touched) } by {
-      joining_stays_within(@orders[index], @groups, before, was.groups, touched)
-    }
-
-    prove if is_ready { has_no_false_link(@known, @known_public, @subjects, @groups) } by {
-      joining_makes_no_false_link(
-        @known,
-        @known_public,
-        @subjects,
-        index,
-        @orders[index],
-        @groups,
-        before,
-      )
-    }
+    proof joining_keeps_regrouping(self, before, was, indexes, touched, index)
   }
 
-  prove if is_ready { are_grouped(@orders, @groups) }
-  prove if is_ready { has_links(@known, @known_public, @subjects, @groups) } by {
-    grouping_gives_the_links(@known, @known_public, @subjects, @orders, @groups)
+  proof regrouping_gives_the_links(self, was, indexes, touched)
+}
+
+fn dissolve_all(edit groups: Groups, touched: Set<Subject>) {
+  claim are_dissolved(groups, old groups, touched)
+
+  for group in touched {
+    invariant every it: Subject {
+      was_in = (old groups).of(it)
+      groups.of(it) == if touched.has(was_in) and not _rest.has(was_in) { it } else { was_in }
+    }
+
+    groups.dissolve(group)
   }
 }
 
@@ -243,7 +228,8 @@ fn enter_all(edit windows: List<Window>, orders: [TrialOrder], indexes: Set<Size
   for edit window in windows { window.enter_groups(orders, indexes, groups) }
 }
 
-// The orders at these indexes are about to have other groups. Only a rule about the group minds.
+// Counts out the orders at these indexes, which are about to have other groups. That's only needed
+// for a rule about the group, and not if `enter_groups` is going to count its window afresh.
 fn Window.leave_groups(edit self, orders: [TrialOrder], indexes: Set<Size>, groups: Groups) {
   claim @has_left(old self, orders, indexes, groups)
 
@@ -252,7 +238,7 @@ fn Window.leave_groups(edit self, orders: [TrialOrder], indexes: Set<Size>, grou
   @count_each(orders, indexes, -1, groups)
 }
 
-// Now they have them.
+// Counts those orders in again, under their new groups.
 fn Window.enter_groups(edit self, orders: [TrialOrder], indexes: Set<Size>, groups: Groups) {
   claim @has_entered(old self, orders, indexes, groups)
 
@@ -266,6 +252,9 @@ fn Window.enter_groups(edit self, orders: [TrialOrder], indexes: Set<Size>, grou
 }
 
 // Whether counting the whole window takes fewer steps than counting those orders out and in.
+// `leave_groups` and `enter_groups` must get the same answer, or an order could be counted in
+// without having been counted out. So this mustn't look at the marks, the groups or the totals,
+// which change between them.
 fn Window.is_quicker_afresh(self, orders: [TrialOrder], indexes: Set<Size>) -> Bool {
   orders.size - @oldest < 2 * indexes.size
 }
