@@ -31,8 +31,8 @@ pub type Address = Text
 
 // Case, spacing, commas and full stops make no difference to an address, except that between two
 // digits a run of them is one break. Invisible characters never do. These keys are saved, so if
-// they change, History needs a new name in State's line for store.Tables. Tests fail until it has
-// one. The keys of Marks then need a new version too.
+// they change, both of State's Histories need new names in state/saved_names.stet, and the keys of
+// Marks need a new version. A test in events.tests fails if any key changes.
 pub fn address_key(address: Str) -> Text {
   // Gaps go first, so that one can't keep an accent from joining its letter.
   with_plain_i(unicode.name_key(close_gaps(address)))

@@ -223,7 +223,8 @@ test "in a run of special letters, neither case nor how accents are stored matte
 }
 
 // Keys are saved, and a toolchain with a newer Unicode can change them as well as an edit can. If
-// this fails, give History a new saved name in state.stet before you update the digest.
+// this fails, give both Histories new names in state/saved_names.stet, and the keys of Marks a new
+// version, before you update the digest.
 test "the keys of addresses are those that the stored counts and marks were saved with" {
   var hash = sha256.Sha256()
   for chars in every_char().chunks(64) {

@@ -50,8 +50,8 @@ test "whatever fails during the upgrade, each stored order counts once" {
   })
 }
 
-// This fails if the keys of addresses change and History keeps its saved name. Rename History in
-// state.stet, and leave the folder as it is.
+// This fails if the keys of addresses change and the Histories keep their saved names. Rename both
+// in state/saved_names.stet, and leave the folder as it is.
 test "the addresses that the second release stored are still found" {
   with_server(data: second_release_data, () => {
     for i in 0..9 {
