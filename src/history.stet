@@ -3,6 +3,8 @@
 // This serves the checkout, whose scorecard can change at any time. A trial uses scorer.stet.
 //
 // A History is for one set of public details. To change that set, another is counted from the log.
+part history/linking, history/measuring, history/recount, proofs/built
+
 import server/store
 import ./events {
   Arrival, Cents, DetailKind, Event, EventLog, Position, PublicFields, Verdict, address_key,
@@ -144,198 +146,6 @@ pub fn History.new() -> History { History {} }
 // For tests, in which a small group has to stand for a huge one.
 pub fn History.moving_at_most(max_orders_moved: Size) -> History { History { max_orders_moved } }
 
-pub fn History.is_empty(self) -> Bool {
-  @events_learned == 0
-    and @entries.size() == 0
-    and @subjects.size() == 0
-    and @sightings.size() == 0
-    and @annexed_by.size() == 0
-    and @last_subject == 0
-    and @rows_moved == 0
-    and @elapsed_ms == 0
-    and @last_arrival == Moment.epoch()
-    and @last_reading is none
-}
-
-// Removes about as many rows as `batch_size` orders add, since the store can't drop a table at
-// once. The counts mean nothing from then on, until it's empty.
-pub fn History.discard_some(edit self, batch_size: Size) {
-  _ = @entries.remove_range(:all, batch_size)
-  _ = @subjects.remove_range(:all, batch_size * 3)
-  _ = @sightings.remove_range(:all, batch_size * 12)
-  _ = @annexed_by.remove_range(:all, batch_size)
-  @events_learned = 0
-  @last_subject = 0
-  @rows_moved = 0
-  @elapsed_ms = 0
-  @last_arrival = Moment.epoch()
-  @last_reading = none
-}
-
-// It's just what comes of learning the log's first events one by one, each once and in order, with
-// the outcomes that these cases have and these marks throughout. To a proof, tables that have been
-// emptied aren't the same as new ones, so it may have started from either.
-pub spec fn History.is_built_from(
-  self,
-  log: EventLog,
-  cases: Cases,
-  marks: Marks,
-  when: When,
-) -> Bool {
-  any start: History { @is_built_on(start, log, cases, marks, when) }
-}
-
-spec fn History.is_built_on(
-  self,
-  start: History,
-  log: EventLog,
-  cases: Cases,
-  marks: Marks,
-  when: When,
-) -> Bool {
-  start.is_empty()
-    and history_after(start, log, cases, @events_learned, marks, when) is some(expected)
-    and identical(self, expected)
-}
-
-spec fn history_after(
-  start: History,
-  log: EventLog,
-  cases: Cases,
-  count: Int,
-  marks: Marks,
-  when: When,
-) -> History? {
-  if count <= 0 { return start }
-  position = try Size.of(count - 1)
-  event = try log.row(position)
-  earlier = try history_after(start, log, cases, count - 1, marks, when)
-  previous = cases.row(position - 1)?.decision.outcome
-  learned(earlier, position, event, marks.fields_of(event, when), previous)
-}
-
-pub spec fn have_same_decisions(a: Cases, b: Cases, end: Int) -> Bool {
-  every at: Position { at >= end or a.row(at)?.decision == b.row(at)?.decision }
-}
-
-// This lets a claim call History's code. To a proof, it's none if that code doesn't return.
-fn learned(
-  known: History,
-  position: Position,
-  event: Event,
-  public: PublicFields,
-  previous: Outcome?,
-) -> History? {
-  var next = copy known
-  next.learn(position, event, public, previous)
-  next
-}
-
-pub proof fn empty_is_built(
-  history: History,
-  log: EventLog,
-  cases: Cases,
-  marks: Marks,
-  when: When,
-) {
-  claim if history.is_empty() { history.is_built_from(log, cases, marks, when) }
-}
-
-// It makes no difference what comes later, which labels the cases have, or how marks are stored.
-pub proof fn is_still_built(
-  history: History,
-  was: (EventLog, Cases, Marks, When),
-  now: (EventLog, Cases, Marks, When),
-) {
-  require now.2.agree(now.3, was.2, was.3)
-  require every at in 0..history.events_learned {
-    was.0.row(at) is none or now.0.row(at) == was.0.row(at)
-  }
-
-  require have_same_decisions(now.1, was.1, end: history.events_learned - 1)
-
-  claim if history.is_built_from(was.0, was.1, was.2, was.3) {
-    history.is_built_from(now.0, now.1, now.2, now.3)
-  }
-
-  prove every start: History {
-    if history.is_built_on(start, was.0, was.1, was.2, was.3) {
-      history.is_built_on(start, now.0, now.1, now.2, now.3)
-    }
-  } by {
-    same_events_same_history(start, history.events_learned, was, now)
-  }
-}
-
-proof fn same_events_same_history(
-  start: History,
-  count: Int,
-  was: (EventLog, Cases, Marks, When),
-  now: (EventLog, Cases, Marks, When),
-) {
-  require now.2.agree(now.3, was.2, was.3)
-  require every at in 0..count { was.0.row(at) is none or now.0.row(at) == was.0.row(at) }
-  require have_same_decisions(now.1, was.1, end: count - 1)
-  decreases count
-
-  spec before = history_after(start, was.0, was.1, count, was.2, was.3)
-  claim before is none or identical(history_after(start, now.0, now.1, count, now.2, now.3), before)
-
-  if count > 0 { same_events_same_history(start, count - 1, was, now) }
-}
-
-// Learns the events that it's missing, but stops once it has written `batch_size` orders, so that
-// they fit in one change. Moved rows count too, since one event can move thousands.
-pub fn History.catch_up(
-  edit self,
-  log: EventLog,
-  cases: Cases,
-  marks: Marks,
-  when: When,
-  batch_size: Size,
-) {
-  claim if (old self).is_built_from(log, cases, marks, when) {
-    @is_built_from(log, cases, marks, when)
-  }
-
-  // Every batch gets further, and none goes past the end.
-  claim if old @events_learned < log.size() and batch_size > 0 {
-    old @events_learned < @events_learned <= log.size()
-  } else {
-    @events_learned == old @events_learned
-  }
-
-  stop_at = @events_learned + @rows_moved + batch_size
-  while @events_learned < log.size() and @events_learned + @rows_moved < stop_at {
-    // This holds after every event, so it doesn't matter where a batch ends.
-    invariant if (old self).is_built_from(log, cases, marks, when) {
-      @is_built_from(log, cases, marks, when)
-    }
-
-    invariant old @events_learned < @events_learned <= log.size()
-      or (@events_learned == old @events_learned and @rows_moved == old @rows_moved)
-
-    @learn_next(log, cases, marks, when)
-  }
-}
-
-// Learns the first event that it's missing.
-pub fn History.learn_next(edit self, log: EventLog, cases: Cases, marks: Marks, when: When) {
-  claim @events_learned == old @events_learned + 1
-  claim if (old self).is_built_from(log, cases, marks, when) {
-    @is_built_from(log, cases, marks, when)
-  }
-
-  event = log.get(@events_learned) else panic("the log has no gaps")
-  previous = cases.get(@events_learned - 1)?.decision.outcome
-  @learn(@events_learned, event, marks.public_in(event, when), previous)
-  prove every start: History {
-    if (old self).is_built_on(start, log, cases, marks, when) {
-      @is_built_on(start, log, cases, marks, when)
-    }
-  }
-}
-
 // Adds the next event of the log. An order has no outcome until it's been added and scored, so that
 // comes with the event after it, as `previous`.
 pub fn History.learn(
@@ -405,166 +215,6 @@ fn History.subject_for(edit self, kind: DetailKind, name: Str) -> Subject {
   subject
 }
 
-// Joins the groups that these details belong to, and returns the group that results.
-fn History.link(edit self, details: OrderSubjects) -> Subject {
-  groups = Set.of(details.links().filter_map(detail => @group_of(detail))).keys()
-
-  // The largest stays where it is, so an order only moves when its group at least doubles.
-  largest = groups.max_by(group => @orders_of(group).count()) else return @new_subject()
-  for group in groups {
-    if group == largest { continue }
-    if @orders_of(group).count() <= @max_orders_moved {
-      @move_group(group, largest)
-    } else {
-      @annex_group(group, largest)
-    }
-  }
-
-  largest
-}
-
-// Returns none for a detail that no order has had yet.
-fn History.group_of(self, detail: Subject) -> Subject? {
-  part = try @part_of(detail)
-  @annexed_by.get(part) else part
-}
-
-// The part of its group that has this detail's first order.
-fn History.part_of(self, detail: Subject) -> Subject? {
-  @orders_of(detail).limit(1).values().first()?.group
-}
-
-// A group, and those that it has annexed.
-fn History.parts_of(self, group: Subject) -> List<Subject> {
-  @annexed_by.all_with_key(it => it.owner, group).keys() + [group]
-}
-
-// The source has no other parts, since only a group that's too large to move can annex one.
-fn History.move_group(edit self, source: Subject, target: Subject) {
-  for position in @orders_of(source).keys() {
-    _ = @entries.update(position, entry => { entry.group = target })
-    @rows_moved += 1
-  }
-
-  for (key, sighting) in @sightings.all().under(source).to_list() {
-    @move_sighting(key, sighting, target)
-  }
-}
-
-fn History.annex_group(edit self, source: Subject, target: Subject) {
-  for part in @parts_of(source) { @annexed_by.put(part, target) }
-  for (key, sighting) in @sightings.all_with_key(it => it.public, source).to_list() {
-    @move_sighting(key, sighting, target)
-    @rows_moved += 1
-  }
-}
-
-// Both groups may have seen a public detail, and then the later sighting stands.
-fn History.move_sighting(edit self, key: (Subject, Subject), sighting: Sighting, target: Subject) {
-  @sightings.remove(key)
-  if @sightings.get((target, key.1)) is some(other) and other.latest > sighting.latest { return }
-  @sightings.put((target, key.1), sighting)
-}
-
 fn History.orders_of(self, subject: Subject) -> Orders {
   @entries.all_by(it => it.subject).under(subject)
-}
-
-// Scores the order that was added last. Each count includes that order, which has no outcome yet.
-pub fn History.score_newest(self, card: Scorecard) -> Decision {
-  [newest] = @entries.all().reversed().limit(1).values() else panic("no order has been added")
-  card.decide(card.rules.map(rule => @measure(rule, newest)))
-}
-
-fn History.measure(self, rule: Rule, newest: Entry) -> Int? {
-  subjects: List<Subject> = match rule.scope {
-    :order => return newest.measure_alone(rule.measure)
-    :account => [newest.details.account]
-    :address if newest.details.public.address => return none
-    :address => [try newest.details.address]
-    :payment_token if newest.details.public.payment_token => return none
-    :payment_token => [try newest.details.payment_token]
-    :group => @parts_of(newest.group)
-  }
-
-  // A group's parts have no order or detail in common, so their values add up.
-  start = @window_start(rule)
-  subjects.sum(subject => @measure_since(rule, subject, start))
-}
-
-fn Entry.measure_alone(self, measure: Measure) -> Int {
-  match measure {
-    :orders | :accounts => 1
-    :amount_cents => @cents
-    :addresses => if @details.address is none { 0 } else { 1 }
-    :payment_tokens => if @details.payment_token is none { 0 } else { 1 }
-    // It's scored before it has an outcome, and before anyone can label it.
-    :honest_orders | :fraudulent_orders | :declined_orders => 0
-  }
-}
-
-// The position of the first order in the rule's window. One that's exactly as old as the window is
-// outside it.
-fn History.window_start(self, rule: Rule) -> Position {
-  seconds = rule.within_seconds else return 0
-  inside = @entries.all_by(it => it.time).after(@elapsed_ms - seconds * 1000)
-  [first] = inside.limit(1).keys() else panic("the newest order is in every window")
-  first
-}
-
-fn History.measure_since(self, rule: Rule, subject: Subject, start: Position) -> Int {
-  match rule.measure {
-    :orders => @orders_of(subject).from((subject, start)).count()
-    :amount_cents if rule.scope is :group => @total_for_part(subject, start)
-    :amount_cents => @total_for_detail(subject, start)
-    :accounts => @count_details(:account, subject, start)
-    :addresses => @count_details(:address, subject, start)
-    :payment_tokens => @count_details(:payment_token, subject, start)
-    :honest_orders => @count_labeled(:honest, subject, start)
-    :fraudulent_orders => @count_labeled(:fraudulent, subject, start)
-    :declined_orders => @count_declined(subject, start)
-  }
-}
-
-// Skips to each block in which the detail has an order.
-fn History.total_for_detail(self, detail: Subject, start: Position) -> Int {
-  var edge = start.round_up(block_size), total = @total_between(detail, start, edge)
-  loop {
-    [next] = @orders_of(detail).from((detail, edge)).limit(1).keys() else return total
-    block = next / block_size
-    total += @entries.sum_by(it => it.detail_cents, (detail, block))
-    edge = (block + 1) * block_size
-  }
-}
-
-// Takes the largest block that begins at each edge.
-fn History.total_for_part(self, part: Subject, start: Position) -> Int {
-  var edge = start.round_up(block_size), total = @total_between(part, start, edge)
-  while edge < @events_learned {
-    size = group_block_sizes.first_where(it => edge % it == 0) else panic("a block begins here")
-    total += @entries.sum_by(it => it.group_cents, (part, size, edge / size))
-    edge += size
-  }
-
-  total
-}
-
-// Reads the orders one by one, so it's only for those before a window's first whole block.
-fn History.total_between(self, subject: Subject, start: Position, end: Position) -> Int {
-  orders = @orders_of(subject).from((subject, start)).before((subject, end))
-  orders.map(row => Int(row.value().cents)).sum()
-}
-
-fn History.count_details(self, kind: DetailKind, subject: Subject, start: Position) -> Int {
-  of_kind = @sightings.all_by(it => it.recency).under((subject, kind.code))
-  of_kind.from((subject, kind.code, start)).count()
-}
-
-fn History.count_labeled(self, verdict: Verdict, subject: Subject, start: Position) -> Int {
-  labeled = @entries.all_by(it => it.verdict).under((subject, verdict.name))
-  labeled.from((subject, verdict.name, start)).count()
-}
-
-fn History.count_declined(self, subject: Subject, start: Position) -> Int {
-  @entries.all_by(it => it.declined).under(subject).from((subject, start)).count()
 }
