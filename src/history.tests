@@ -277,9 +277,10 @@ test "a batch ends early if its events move many orders" {
     log.insert(position, :ordered(Arrival { order, at: Moment.epoch() }))
   }
 
+  (cases, marks) = (Cases(), Marks())
   var history = History()
   for learned in [4, 7, 10, 10] {
-    history.catch_up(log, Cases(), Marks(), :now, batch_size: 4)
+    history.catch_up(Source { log, cases, marks, when: :now }, batch_size: 4)
     expect history.events_learned == learned
   }
 

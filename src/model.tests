@@ -2,7 +2,7 @@
 // list of orders, and works out each window and group afresh.
 import random
 import ./events { Arrival, Event, Label, Marking, Order, PublicFields, Verdict }
-import ./history { History }
+import ./history { History, Source }
 import ./replay { replay }
 import ./scorecard { Hit, Measure, Outcome, Rule, Scope, Scorecard, WindowSeconds }
 import ./scorer { Scorer }
@@ -270,9 +270,8 @@ fn Run.buy(edit self, purchase: Purchase) {
 
   // A History that's filled from the log afterward, in batches, has the same counts.
   if @orders.size % 3 == 0 {
-    while @rebuilt.events_learned < @shop.log.size() {
-      @rebuilt.catch_up(@shop.log, @shop.cases, @shop.marks, :now, 2)
-    }
+    source = Source { log: @shop.log, cases: @shop.cases, marks: @shop.marks, when: :now }
+    while @rebuilt.events_learned < @shop.log.size() { @rebuilt.catch_up(source, batch_size: 2) }
 
     expect @rebuilt.score_newest(@card) == case.decision
   }

@@ -6,8 +6,8 @@ import server/rules
 import server/saved_state { Tx }
 import server/store
 import ./events { Arrival, Detail, DetailKind, Event, EventLog, Label, Marking, Order, Position }
-import ./history { History }
-import ./marks { Marks }
+import ./history { History, Source }
+import ./marks { Marks, When }
 import ./measures { named_in, public_after }
 import ./scorecard { Decision, Scorecard }
 import ./stopwatch { Reading }
@@ -149,17 +149,10 @@ fn State.record(edit self, event: Event) -> Position {
   position = @log.size()
   @log.insert(position, event)
   proof measures.later_marks_are_ignored(old @log, @log, position)
-  proof history.is_still_built(
-    @counts(),
-    (old @log, @cases, @marks, :now),
-    (@log, @cases, @marks, :now),
-  )
-  proof history.is_still_built(
-    @spare(),
-    (old @log, @cases, @marks, :as_planned),
-    (@log, @cases, @marks, :as_planned),
-  )
-  @counts().learn_next(@log, @cases, @marks, :now)
+  proof history.is_still_built(@counts(), (old self).source(:now), @source(:now))
+  proof history.is_still_built(@spare(), (old self).source(:as_planned), @source(:as_planned))
+  source = Source { log: @log, cases: @cases, marks: @marks, when: :now }
+  @counts().learn_next(source)
   position
 }
 

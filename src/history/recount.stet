@@ -1,55 +1,44 @@
 // Filling a History from the log, and emptying it again, a batch at a time.
 part of history
 
+// All that a History is counted from: the events, the outcomes that their cases have, and the marks
+// as they are now or as they're planned.
+pub data Source { log: read EventLog, cases: read Cases, marks: read Marks, when: When }
+
 // Learns the events that it's missing, but stops once it has written `batch_size` orders, so that
 // they fit in one change. Moved rows count too, since one event can move thousands.
-pub fn History.catch_up(
-  edit self,
-  log: EventLog,
-  cases: Cases,
-  marks: Marks,
-  when: When,
-  batch_size: Size,
-) {
-  claim if (old self).is_built_from(log, cases, marks, when) {
-    @is_built_from(log, cases, marks, when)
-  }
+pub fn History.catch_up(edit self, source: Source, batch_size: Size) {
+  claim if (old self).is_built_from(source) { @is_built_from(source) }
 
   // Every batch gets further, and none goes past the end.
-  claim if old @events_learned < log.size() and batch_size > 0 {
-    old @events_learned < @events_learned <= log.size()
+  claim if old @events_learned < source.log.size() and batch_size > 0 {
+    old @events_learned < @events_learned <= source.log.size()
   } else {
     @events_learned == old @events_learned
   }
 
   stop_at = @events_learned + @rows_moved + batch_size
-  while @events_learned < log.size() and @events_learned + @rows_moved < stop_at {
+  while @events_learned < source.log.size() and @events_learned + @rows_moved < stop_at {
     // This holds after every event, so it doesn't matter where a batch ends.
-    invariant if (old self).is_built_from(log, cases, marks, when) {
-      @is_built_from(log, cases, marks, when)
-    }
+    invariant if (old self).is_built_from(source) { @is_built_from(source) }
 
-    invariant old @events_learned < @events_learned <= log.size()
+    invariant old @events_learned < @events_learned <= source.log.size()
       or (@events_learned == old @events_learned and @rows_moved == old @rows_moved)
 
-    @learn_next(log, cases, marks, when)
+    @learn_next(source)
   }
 }
 
 // Learns the first event that it's missing.
-pub fn History.learn_next(edit self, log: EventLog, cases: Cases, marks: Marks, when: When) {
+pub fn History.learn_next(edit self, source: Source) {
   claim @events_learned == old @events_learned + 1
-  claim if (old self).is_built_from(log, cases, marks, when) {
-    @is_built_from(log, cases, marks, when)
-  }
+  claim if (old self).is_built_from(source) { @is_built_from(source) }
 
-  event = log.get(@events_learned) else panic("the log has no gaps")
-  previous = cases.get(@events_learned - 1)?.decision.outcome
-  @learn(@events_learned, event, marks.public_in(event, when), previous)
+  event = source.log.get(@events_learned) else panic("the log has no gaps")
+  previous = source.cases.get(@events_learned - 1)?.decision.outcome
+  @learn(@events_learned, event, source.marks.public_in(event, source.when), previous)
   prove every start: History {
-    if (old self).is_built_on(start, log, cases, marks, when) {
-      @is_built_on(start, log, cases, marks, when)
-    }
+    if (old self).is_built_on(start, source) { @is_built_on(start, source) }
   }
 }
 

@@ -1,16 +1,20 @@
 // Why the counts and the marks are always those that the log gives.
 part of state
 
+// Code builds its own Source, since this borrows the whole State, and no History could be edited.
+spec fn State.source(self, when: When) -> Source {
+  Source { log: @log, cases: @cases, marks: @marks, when }
+}
+
 // What's public is what the logged requests say, each taken whole. The counts are those that the
 // log and the saved outcomes give with just those details public throughout, whatever was public
 // before and wherever a rebuild's batches ended. A State can't have a claim, so each method that
 // edits one claims to keep this true.
 spec fn State.is_in_step(self) -> Bool {
   @marks.are(public_after(@log, @log.size()))
-    and @counts().is_built_from(@log, @cases, @marks, :now)
+    and @counts().is_built_from(@source(:now))
     and if @marks.has_plan() {
-      @spare().is_built_from(@log, @cases, @marks, :as_planned)
-        and @spare().events_learned <= @log.size()
+      @spare().is_built_from(@source(:as_planned)) and @spare().events_learned <= @log.size()
     }
 }
 
@@ -39,15 +43,9 @@ spec fn State.looks_like(self, was: State) -> Bool {
 
 proof fn counts_still_stand(now: State, was: State) {
   require now.looks_like(was)
-  claim if was.is_in_step() {
-    now.counts().is_built_from(now.log, now.cases, now.marks, :now)
-  }
+  claim if was.is_in_step() { now.counts().is_built_from(now.source(:now)) }
 
-  history.is_still_built(
-    was.counts(),
-    (was.log, was.cases, was.marks, :now),
-    (now.log, now.cases, now.marks, :now),
-  )
+  history.is_still_built(was.counts(), was.source(:now), now.source(:now))
 }
 
 // The counts have taken nothing from the cases' labels, or from the last event's decision.
@@ -57,16 +55,8 @@ proof fn cases_leave_it_in_step(now: State, was: State) {
   require history.have_same_decisions(now.cases, was.cases, end: was.log.size() - 1)
   claim if was.is_in_step() { now.is_in_step() }
 
-  history.is_still_built(
-    was.counts(),
-    (was.log, was.cases, was.marks, :now),
-    (now.log, now.cases, now.marks, :now),
-  )
+  history.is_still_built(was.counts(), was.source(:now), now.source(:now))
   if was.spare().events_learned <= was.log.size() {
-    history.is_still_built(
-      was.spare(),
-      (was.log, was.cases, was.marks, :as_planned),
-      (now.log, now.cases, now.marks, :as_planned),
-    )
+    history.is_still_built(was.spare(), was.source(:as_planned), now.source(:as_planned))
   }
 }

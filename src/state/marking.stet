@@ -25,7 +25,7 @@ pub fn State.plan(edit self, marking: Marking) {
 
   @marks.make_plan(marking)
   proof counts_still_stand(self, old self)
-  proof history.empty_is_built(@spare(), @log, @cases, @marks, :as_planned)
+  proof history.empty_is_built(@spare(), @source(:as_planned))
 }
 
 // The second step, which is repeated until it returns true, while orders and labels keep coming.
@@ -36,7 +36,8 @@ pub fn State.prepare_batch(edit self, arrived: Size) -> Bool {
 
   if not @marks.has_plan() { return true }
   size = min(batch_size + 2 * arrived, max_batch_size)
-  @spare().catch_up(@log, @cases, @marks, :as_planned, size)
+  source = Source { log: @log, cases: @cases, marks: @marks, when: :as_planned }
+  @spare().catch_up(source, size)
   @spare().events_learned == @log.size()
 }
 
@@ -67,16 +68,13 @@ pub fn State.mark(edit self, marking: Marking, analyst: Str, now: Moment) -> Int
   @log.insert(@log.size(), :marked(marking, analyst, now))
   @uses_second = not @uses_second
   proof measures.later_marks_are_ignored(old @log, @log, old @log.size())
-  proof history.is_still_built(
-    @counts(),
-    (old @log, @cases, old @marks, :as_planned),
-    (@log, @cases, @marks, :now),
-  )
+  proof history.is_still_built(@counts(), (old self).source(:as_planned), @source(:now))
+  source = Source { log: @log, cases: @cases, marks: @marks, when: :now }
   edit counts = @counts()
   while counts.events_learned != @log.size() {
-    invariant if (old self).is_in_step() { counts.is_built_from(@log, @cases, @marks, :now) }
+    invariant if (old self).is_in_step() { counts.is_built_from(source) }
 
-    counts.learn_next(@log, @cases, @marks, :now)
+    counts.learn_next(source)
   }
 
   changed

@@ -22,7 +22,8 @@ fn State.count_batch(edit self) {
     @counts().events_learned > (old self).counts().events_learned
   }
 
-  @counts().catch_up(@log, @cases, @marks, :now, batch_size)
+  source = Source { log: @log, cases: @cases, marks: @marks, when: :now }
+  @counts().catch_up(source, batch_size)
 }
 
 fn State.events_behind(self) -> Int {
