@@ -21,13 +21,6 @@ pub fn add_routes(edit router: http.Router<Text>) {
   router.background(keep_spare_empty)
 }
 
-// There's one spare History, so requests take turns with it, in the order that they came. While
-// this waits, it keeps asking `is_wanted`. It returns none if that says no, or if the task is
-// stopped.
-fn with_spare<R, E>(is_wanted: fn() -> Bool, work: fn() -> R fails E) -> R? fails E {
-  slots.run_when_free("spare", () => if is_wanted() { 1 } else { none }, forever, work)
-}
-
 data MarkRequest is Json {
   public: Bool,
   addresses: List<MarkedAddress> = [],
@@ -43,35 +36,12 @@ fn mark(analyst: Analyst, request: Request, asked: MarkRequest) -> Response {
   marking = Marking { is_public: public, addresses, payment_tokens }
 
   // Its key may have been used before it came, or be used while it waits.
-  var known: Attempt<Response>? = none
-  served = with_spare(
-    () => {
-      if known is none { known = answer_for_key(analyst, request) }
-      known is none
-    },
-    () => answer_for_key(analyst, request) else :passed(count_and_mark(analyst, request, marking)),
-  )
+  answer = with_spare_unless(
+    () => answer_for_used_key(analyst, request),
+    () => :passed(count_and_mark(analyst, request, marking)),
+  ) else fail error.new(503, "The request was stopped while it waited for its turn.", code: "busy")
 
-  answer = served
-    else known
-    else fail error.new(503, "The request was stopped while it waited for its turn.", code: "busy")
   answer.to_response()
-}
-
-// The first reply to a repeat, or a refusal such as `key_reused`. It's none if the request has no
-// idempotency key, or an unused one. Only a write looks at the key, so this makes an empty one.
-fn answer_for_key(analyst: Analyst, request: Request) -> Attempt<Response>? {
-  {
-    if request.header("idempotency-key") is none { return none }
-    reply = database.write(request, analyst.caller, (_, tx) => {
-      tx.rollback()
-      http.empty(409)  // That and this refusal leave the request free to write again.
-    })
-
-    if reply.is_repeat { :passed(reply) } else { none }
-  } catch why {
-    :refused(why)
-  }
 }
 
 fn count_and_mark(analyst: Analyst, request: Request, marking: Marking) -> Response {
@@ -81,9 +51,54 @@ fn count_and_mark(analyst: Analyst, request: Request, marking: Marking) -> Respo
   })
 }
 
+// The first reply to a repeat, or a refusal such as `key_reused`. It's none if the request has no
+// idempotency key, or an unused one. Once it has given an answer, the request can't write again.
+fn answer_for_used_key(analyst: Analyst, request: Request) -> Attempt<Response>? {
+  {
+    if request.header("idempotency-key") is none { return none }
+    reply = write_nothing(analyst, request)
+    if reply.is_repeat { :passed(reply) } else { none }
+  } catch why {
+    :refused(why)
+  }
+}
+
+// The store only looks at a request's key as it writes, and runs the change only if the key is
+// unused. A request gets one write, unless that both rolls back and refuses it. So this change does
+// both, and leaves the key unused for the real one. Any 4xx would do, since it's never sent.
+fn write_nothing(analyst: Analyst, request: Request) -> Response {
+  database.write(request, analyst.caller, (_, tx) => {
+    tx.rollback()
+    http.empty(409)
+  })
+}
+
+// State has one spare History, so only one task can use it at a time.
+const spare_count = 1
+
+// Waits in line for the spare History, and returns the result of `work`, or none if the task is
+// stopped. But as soon as `early_result` has one, it returns that instead. It asks before the wait,
+// now and then during it, and when its turn comes, but never again once it has a result.
+fn with_spare_unless<R, E>(early_result: concurrent fn() -> R?, work: fn() -> R fails E) -> R?
+    fails E {
+  var early: R? = none
+  finished = slots.run_when_free(
+    "spare",
+    // This is asked how many may have a turn at once, and none gives up the place in line.
+    () => {
+      if early is none { early = early_result() }
+      if early is none { spare_count } else { none }
+    },
+    forever,
+    () => early_result() else work(),
+  )
+
+  finished else early
+}
+
 // Frees the counts that a request replaced, or that it left unfinished, however it ended.
 fn keep_spare_empty() {
-  while tasks.sleep(1s) is :woke { _ = with_spare(() => true, state.discard_leftovers) }
+  while tasks.sleep(1s) is :woke { _ = with_spare_unless(() => none, state.discard_leftovers) }
 }
 
 data MarkView is Json { kind: DetailKind, value: Text, analyst: Text, at: Moment }
