@@ -18,7 +18,7 @@ import ./scorecard_routes { TrialSlots, trials_at_once }
 import ./state { database }
 import ./stopwatch { Stopwatch }
 
-// The counts only take in an event as it's logged, or from the log in a rebuild.
+// The counts only take in an event as it's logged, or from the log in a recount.
 claim never uses history.History.learn except [
   state.State.record,
   state.State.count_batch,

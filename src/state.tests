@@ -56,7 +56,7 @@ test "nothing is logged unless the whole log is counted" {
   expect breaks("counted", state => state.log.insert(1, arrival_of("o2")))
 }
 
-test "a rebuild of several batches leaves the counts that the orders left as they came" {
+test "a recount of several batches leaves the counts that the orders left as they came" {
   var live = State {}
   for i in 0..2 * batch_size + 1 {
     _ = live.submit(order("o{i}"), Moment.from_ms(i * 7), reading(i * 7))

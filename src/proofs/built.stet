@@ -2,8 +2,8 @@
 part of history
 
 // It's just what comes of learning the log's first events one by one, each once and in order, with
-// the source's outcomes, and with its marks throughout. To a proof, tables that have been
-// emptied aren't the same as new ones, so it may have started from either.
+// the source's outcomes, and with its marks throughout. To a proof, tables that have been emptied
+// aren't the same as new ones, so it may have started from either.
 pub spec fn History.is_built_from(self, source: Source) -> Bool {
   any start: History { @is_built_on(start, source) }
 }

@@ -1,14 +1,14 @@
 // Why the counts and the marks are always those that the log gives.
 part of state
 
-// Code builds its own Source, since this borrows the whole State, and no History could be edited.
+// This is only for claims. It borrows the whole State, so code that edits a History can't use it.
 spec fn State.source(self, when: When) -> Source {
   Source { log: @log, cases: @cases, marks: @marks, when }
 }
 
 // What's public is what the logged requests say, each taken whole. The counts are those that the
 // log and the saved outcomes give with just those details public throughout, whatever was public
-// before and wherever a rebuild's batches ended. A State can't have a claim, so each method that
+// before and wherever a recount's batches ended. A State can't have a claim, so each method that
 // edits one claims to keep this true.
 spec fn State.is_in_step(self) -> Bool {
   @marks.are(public_after(@log, @log.size()))
